@@ -1,0 +1,30 @@
+// The things that a decree can say about a kind.
+import ./english { Noun }
+import ./nature { Build, Food, Part, Place }
+
+pub type Diet = food(Food) | prey(Noun)
+
+// Something that the player made up, such as "are pink" or "have stripes". It meets no need.
+pub type Quirk = being(Text) | having(Text)
+
+pub type Trait =
+  | home(Place)
+  | bed(Place)
+  | diet(Diet)
+  | build(Build)
+  | part(Part, is_given: Bool)
+  | quirk(Quirk, is_given: Bool)
+
+// A question that a trait answers. Two traits on the same topic can't both hold.
+pub type Topic = home | bed | diet | build | part(Part) | quirk(Quirk)
+
+pub fn Trait.topic(self) -> Topic {
+  match self {
+    :home(_) => :home
+    :bed(_) => :bed
+    :diet(_) => :diet
+    :build(_) => :build
+    :part(part, _) => :part(part)
+    :quirk(quirk, _) => :quirk(quirk)
+  }
+}
