@@ -7,6 +7,8 @@ pub data Ruling { trait: Trait, kind: Kind, decree: Size }
 
 pub type Rulings { pub readonly own: Map<(Kind, Topic), Ruling> = Map() }
 
+pub fn Rulings.new() -> Rulings { Rulings {} }
+
 spec fn inherited(rulings: Rulings, nodes: [Node], kind: Kind, topic: Topic) -> Ruling? {
   require is_tree(nodes), kind < nodes.size
   decreases nodes[kind].depth

@@ -40,7 +40,7 @@ pub fn Place.gaits(self) -> List<Part> {
   match self {
     :sky => [:wings]
     :sea | :deep => [:fins, :tentacles]
-    :plains | :desert => [:legs, :long_legs, :hooves, :scales]
+    :plains | :desert => [:legs, :hooves, :scales]
     :trees => [:claws, :gripping_tail, :wings]
     :river => [:webbed_feet, :fins]
     :ice => [:claws, :webbed_feet]
@@ -61,7 +61,6 @@ pub table Part  | one: Str          | many: Str {
   fins          | "fins"            | "fins"
   tentacles     | "tentacles"       | "tentacles"
   legs          | "legs"            | "legs"
-  long_legs     | "long legs"       | "long legs"
   hooves        | "hooves"          | "hooves"
   claws         | "claws"           | "claws"
   webbed_feet   | "webbed feet"     | "webbed feet"

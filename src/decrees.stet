@@ -1,0 +1,77 @@
+// A decree, and the words that it's written down in.
+import ./english { Noun, capitalized, series }
+import ./traits { Quirk, Trait }
+
+// With no parent and no traits, a decree just calls its subject into being.
+pub data Decree {
+  subject: Noun,
+  parent: Noun? = none,
+  traits: List<Trait> = [],
+  is_amendment: Bool = false,  // It answers a petition.
+}
+
+// The form that a verb takes: "it has", "they have" or "let them have".
+pub type Form = singular | plural | bare
+
+table Verb | singular: Str | plural: Str | bare: Str {
+  be    | "is"     | "are"   | "be"
+  have  | "has"    | "have"  | "have"
+  live  | "lives"  | "live"  | "live"
+  sleep | "sleeps" | "sleep" | "sleep"
+  eat   | "eats"   | "eat"   | "eat"
+}
+
+fn Verb.text(self, form: Form) -> Str {
+  match form {
+    :singular => @singular
+    :plural => @plural
+    :bare => @bare
+  }
+}
+
+fn lacking(thing: Str) -> Text { "no {thing.trim_prefix("a ").trim_prefix("an ")}" }
+
+fn verb_and_object(trait: Trait, form: Form) -> (Verb, Text) {
+  match trait {
+    :home(place) => (:live, place.at)
+    :bed(place) => (:sleep, place.at)
+    :diet(:food(food)) => (:eat, food.name)
+    :diet(:prey(prey)) => (:eat, prey.many)
+    :build(build) => (:be, build.name)
+    :part(part, is_given) => {
+      thing = if form == :singular { part.one } else { part.many }
+      (:have, if is_given { thing } else { lacking(thing) })
+    }
+    :quirk(:having(thing), is_given) => (:have, if is_given { thing } else { lacking(thing) })
+    :quirk(:being(quality), is_given) => (:be, if is_given { quality } else { "not {quality}" })
+  }
+}
+
+// Words traits as in "is heavy and has wings and a beak". Neighbors share their verb.
+pub fn predicate(traits: [Trait], form: Form) -> Text {
+  var groups = List<(Verb, List<Text>)>()
+  for trait in traits {
+    (verb, object) = verb_and_object(trait, form)
+    if groups.last()?.0 != verb { groups.push((verb, [])) }
+    groups[groups.size - 1].1.push(object)
+  }
+
+  phrases = groups.map(((verb, objects)) => "{verb.text(form)} {series(objects)}")
+  if groups.size > 1 and groups.any(group => group.1.size > 1) {
+    return "{phrases[..phrases.size - 1].join(", ")}, and {phrases[phrases.size - 1]}"
+  }
+
+  series(phrases)
+}
+
+// The decree as a sentence, without its full stop.
+pub fn Decree.text(self) -> Text {
+  if @parent is some(parent) {
+    kinship = "{capitalized(@subject.with_article())} is {parent.with_article()}"
+    return if @traits.is_empty() { kinship } else { "{kinship} that {predicate(@traits, :singular)}" }
+  }
+
+  if @traits.is_empty() { return "Let there be {@subject.many}" }
+  if @is_amendment { return "Let {@subject.many} {predicate(@traits, :bare)}" }
+  "All {@subject.many} {predicate(@traits, :plural)}"
+}

@@ -1,0 +1,86 @@
+// The decrees so far, and the kinds and traits that follow from them.
+import ./decrees { Decree }
+import ./english { Noun }
+import ./family { Family, Kind }
+import ./heredity { Ruling, Rulings }
+import ./traits { Quirk, Topic }
+
+pub type World {
+  pub readonly decrees: List<Decree> = [],
+  pub readonly tree: Family = Family.new(),
+  pub readonly quirks: List<Quirk> = [],
+  rulings: Rulings = Rulings.new(),
+  names: List<Noun> = [creature],
+  by_spelling: Map<Text, Kind> =
+    Map.of_pairs([("creature", family.root), ("creatures", family.root)]),
+  // The position of the decree that gave a kind its present parent.
+  kinship: Map<Kind, Size> = Map(),
+}
+
+// The root of the family tree.
+pub const creature = Noun { one: "creature", many: "creatures" }
+
+pub data Paradox { kind: Noun, parent: Noun }
+
+pub fn World.new() -> World { World {} }
+
+pub fn World.name(self, kind: Kind) -> read Noun { @names[kind] }
+
+pub fn World.find(self, noun: Noun) -> Kind? {
+  @by_spelling.get(noun.one) else @by_spelling.get(noun.many)
+}
+
+// For a noun that a decree of this world has used.
+pub fn World.kind(self, noun: Noun) -> Kind {
+  @find(noun) else panic("a decree creates every kind that it names")
+}
+
+pub fn World.governing(self, kind: Kind, topic: Topic) -> Ruling? {
+  @rulings.governing(@tree, kind, topic)
+}
+
+// The decrees that make `kind` one of `broader`, which has to be the kind or an ancestor of it.
+pub fn World.kinship_decrees(self, kind: Kind, broader: Kind) -> List<Size> {
+  var found = List<Size>(), at = kind
+
+  // Every kind is a creature, with no need of a decree.
+  while at != broader and broader != family.root {
+    found.push(@kinship.get(at) else panic("only a decree puts a kind below another"))
+    at = @tree.parent(at) else panic("`broader` is an ancestor")
+  }
+
+  found
+}
+
+fn World.find_or_create(edit self, noun: Noun) -> Kind {
+  if @find(noun) is some(kind) { return kind }
+  kind = @tree.add()
+  @names.push(noun)
+  @by_spelling[noun.one] = kind
+  @by_spelling[noun.many] = kind
+  kind
+}
+
+// Returns a new world, so that a decree that fails halfway leaves no trace.
+pub fn World.after(take self, decree: Decree) -> World {
+  var next = self
+  position = next.decrees.size
+  parent = decree.parent.map(noun => next.find_or_create(noun))
+  kind = next.find_or_create(decree.subject)
+  if parent is some(broader) {
+    next.tree.adopt(kind, broader) catch _ {
+      fail Paradox { kind: next.name(kind), parent: next.name(broader) }
+    }
+
+    next.kinship[kind] = position
+  }
+
+  for trait in decree.traits {
+    if trait is :diet(:prey(prey)) { _ = next.find_or_create(prey) }
+    if trait is :quirk(quirk, _) { _ = next.quirks.push_unique(quirk) }
+    next.rulings.enact(Ruling { trait, kind, decree: position })
+  }
+
+  next.decrees.push(decree)
+  next
+}
