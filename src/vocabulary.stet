@@ -1,0 +1,107 @@
+// The words that a player may use for the things in nature.stet.
+import unicode
+import ./nature { Build, Food, Part, Place }
+
+// Splits a line into lower-case words. A comma counts as "and", and other punctuation as a space.
+pub fn words(line: Str) -> List<Text> {
+  var spaced = ""
+  for char in unicode.lower(unicode.nfc(line)).chars {
+    match char {
+      ',' => spaced.add(" and ")
+      '\'' | '’' => spaced.add("'")
+      '-' => spaced.add("-")
+      else => spaced.push_char(if is_word_char(char) { char } else { ' ' })
+    }
+  }
+
+  spaced.words().map(word => word.trim_chars("'")).filter(word => word != "").flat_map(spelled_out)
+}
+
+fn is_word_char(char: Char) -> Bool {
+  is_visible = unicode.is_printable(char) and not char.is_space() and not char.is_unsafe_to_print()
+  is_visible and not unicode.is_punctuation_or_symbol(char)
+}
+
+fn spelled_out(word: Str) -> List<Text> {
+  match word {
+    "cannot" | "can't" => ["can", "not"]
+    "don't" | "doesn't" => ["do", "not"]
+    "isn't" | "aren't" => ["be", "not"]
+    else => [word]
+  }
+}
+
+pub fn without_article(phrase: [Text]) -> [Text] {
+  if phrase is ["a" | "an" | "the", _, ..] { phrase[1..] } else { phrase }
+}
+
+pub fn place(name: Str) -> Place? {
+  match name {
+    "skies" | "air" | "heavens" => :sky
+    "seas" | "ocean" | "oceans" | "water" | "waters" => :sea
+    "plain" | "land" | "ground" | "grassland" | "fields" | "savanna" => :plains
+    "tree" | "forest" | "forests" | "woods" | "jungle" => :trees
+    "rivers" | "lake" | "lakes" | "pond" | "ponds" | "swamp" => :river
+    "snow" | "arctic" | "antarctic" | "tundra" => :ice
+    "deserts" | "sand" => :desert
+    "mountain" | "hills" | "cliffs" => :mountains
+    "cave" | "underground" | "burrows" => :caves
+    "deeps" | "depths" | "deep sea" | "abyss" => :deep
+    else => Place.from_name(name)
+  }
+}
+
+pub fn food(name: Str) -> Food? {
+  match name {
+    "berries" | "apples" | "bananas" | "figs" | "fruits" => :fruit
+    "grain" | "seed" => :seeds
+    "acorns" | "nut" => :nuts
+    "algae" | "kelp" => :seaweed
+    "hay" => :grass
+    "lichen" => :moss
+    "gnat" => :gnats
+    "grub" => :grubs
+    "termite" => :termites
+    else => Food.from_name(name)
+  }
+}
+
+pub fn build(name: Str) -> Build? {
+  match name {
+    "huge" | "big" | "large" | "enormous" | "fat" => :heavy
+    "small" | "little" => :tiny
+    else => Build.from_name(name)
+  }
+}
+
+pub fn part(name: Str) -> Part? {
+  match name {
+    "flippers" => :fins
+    "talons" => :claws
+    "hair" | "wool" => :fur
+    "sharp teeth" => :fangs
+    "bill" | "bills" => :beak
+    "quills" | "spikes" => :spines
+    "poison" | "sting" | "stings" => :venom
+    "large ears" | "huge ears" => :big_ears
+    else =>
+      try Part.all.first_where(part => name == part.many or name == part.one.trim_prefix("a "))
+  }
+}
+
+// The part that "can fly" or "is furry" stands for.
+pub fn implied_part(word: Str) -> Part? {
+  match word {
+    "fly" | "flies" | "winged" => :wings
+    "swim" | "swims" => :fins
+    "walk" | "walks" | "run" | "runs" => :legs
+    "climb" | "climbs" | "dig" | "digs" => :claws
+    "glow" | "glows" => :lantern
+    "slither" | "slithers" | "scaly" => :scales
+    "furry" | "hairy" | "woolly" => :fur
+    "venomous" | "poisonous" => :venom
+    "spiny" | "prickly" => :spines
+    "smelly" => :stink
+    else => none
+  }
+}
