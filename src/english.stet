@@ -76,21 +76,23 @@ fn singular(word: Str) -> Text? {
   try word.strip_suffix("s")
 }
 
-// Splits "sea lion" into "sea " and "lion", since only the last word takes a plural.
-fn split_last_word(name: Str) -> (Str, Str) {
-  start = if name.find_last(' ') is some(space) { space + 1 } else { 0 }
-  (name[..start], name[start..])
+// Splits a name around the word that takes the plural: "lion" in "sea lion", or "bird" in "bird of
+// prey".
+fn split_at_head(name: Str) -> (Str, Str, Str) {
+  end = name.find_bytes(" of ") else name.size
+  start = if name[..end].find_last(' ') is some(space) { space + 1 } else { 0 }
+  (name[..start], name[start..end], name[end..])
 }
 
 pub fn Noun.from_one(name: Str) -> Noun {
-  (front, word) = split_last_word(name)
-  Noun { one: name, many: "{front}{plural(word)}" }
+  (front, head, back) = split_at_head(name)
+  Noun { one: name, many: "{front}{plural(head)}{back}" }
 }
 
 // Returns none if the name doesn't look like a plural.
 pub fn Noun.from_many(name: Str) -> Noun? {
-  (front, word) = split_last_word(name)
-  Noun { one: "{front}{try singular(word)}", many: name }
+  (front, head, back) = split_at_head(name)
+  Noun { one: "{front}{try singular(head)}{back}", many: name }
 }
 
 // For a name whose number the sentence doesn't give away.

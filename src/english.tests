@@ -15,6 +15,7 @@ test "a name is the same noun in either number" {
     ("starfish", "starfish"),
     ("field mouse", "field mice"),
     ("tortoise", "tortoises"),
+    ("bird of prey", "birds of prey"),
   )
   expect Noun.from_one(one) == Noun { one, many }
   expect Noun.from_many(many) == Noun { one, many }

@@ -1,0 +1,239 @@
+// Reads a sentence, such as "a penguin is a bird that is heavy", as a decree.
+import ./decrees { Decree }
+import ./english { Noun }
+import ./family
+import ./nature
+import ./traits { Quirk, Trait }
+import ./vocabulary { without_article }
+import ./world { World }
+
+pub type Misreading =
+  | no_verb
+  | not_one_kind
+  | not_a_kind(Text)
+  | unknown_place(Text)
+  | unknown_food(Text)
+  | unknown_phrase(Text)
+  | only_says_what_not
+  | two_parents
+  | clash(Trait, Trait)
+
+// An `act` is a verb such as "fly", which stands for a body part.
+type Verb = be | have | live | sleep | eat | act
+
+// What one part of a sentence says, as in "has" and "no wings".
+data Phrase { verb: Verb, is_denied: Bool, object: [Text] }
+
+fn verb_of(word: Str) -> Verb? {
+  match word {
+    "is" | "are" | "be" => :be
+    "has" | "have" | "with" | "without" => :have
+    "live" | "lives" | "dwell" | "dwells" => :live
+    "sleep" | "sleeps" | "rest" | "rests" | "roost" | "roosts" | "nest" | "nests" => :sleep
+    "eat" | "eats" | "hunt" | "hunts" => :eat
+    else => none
+  }
+}
+
+fn is_auxiliary(word: Str) -> Bool {
+  word is "shall" | "will" | "must" | "may" | "should" | "can" | "do" | "does" | "also" | "now"
+}
+
+fn is_denial(word: Str) -> Bool { word is "not" | "never" | "no" }
+
+fn is_joiner(word: Str) -> Bool { word is "and" | "but" | "that" | "which" | "who" }
+
+// These would make a name that picks out some of a kind, or several kinds, or none.
+fn is_grammar(word: Str) -> Bool {
+  is_joiner(word)
+    or is_denial(word)
+    or verb_of(word) is not none
+    or word is "a" | "an" | "all" | "some" | "most" | "or" | "except" | "in" | "on" | "there"
+    or word is "i" | "you" | "it" | "they" | "them" | "what" | "where" | "why" | "how"
+}
+
+// Returns the world's own spelling of the name, if it has such a kind.
+pub fn noun(world: World, phrase: [Text], is_singular: Bool = false) -> Noun {
+  if phrase.is_empty() or phrase.any(word => is_grammar(word)) { fail Misreading.not_one_kind }
+  name = phrase.join(" ")
+  if name is "animal" | "animals" | "things" | "everything" { return world.name(family.root) }
+  if vocabulary.place(name) is not none or vocabulary.food(name) is not none {
+    fail Misreading.not_a_kind(name)
+  }
+
+  spoken = if is_singular { Noun.from_one(name) } else { Noun.guess(name) }
+  if world.find(spoken) is some(kind) { world.name(kind) } else { spoken }
+}
+
+fn is_kind(world: World, phrase: [Text]) -> Bool {
+  world.find(Noun.guess(phrase.join(" "))) is not none
+}
+
+fn is_plural(phrase: [Text]) -> Bool { Noun.from_many(phrase.join(" ")) is not none }
+
+// Returns the first position, at `from` or later, at which the rest of the words pass the test.
+fn find_suffix(words: [Text], from: Size, passes: fn([Text]) -> Bool) -> Size? {
+  for at in from..words.size {
+    if passes(words[at..]) { return at }
+  }
+
+  none
+}
+
+// "Fly" is a verb in "birds fly", and not in "a fruit fly is an insect".
+fn starts_predicate(rest: [Text]) -> Bool {
+  word = rest[0]
+  is_act = vocabulary.implied_part(word) is not none and rest is [_] | [_, "and" | "but", ..]
+  is_act or verb_of(word) is not none or is_auxiliary(word) or is_denial(word)
+}
+
+fn subject(world: World, phrase: [Text], verb: Str) -> Noun {
+  is_singular = phrase is ["a" | "an" | "every" | "each", ..] or verb is "is" | "has"
+  name =
+    without_article(if phrase is ["all" | "every" | "each", _, ..] { phrase[1..] } else { phrase })
+
+  // "All heavy birds" would otherwise become a new kind, which no bird belongs to.
+  if name is [first, _, ..] and vocabulary.build(first) is not none and is_kind(world, name[1..]) {
+    fail Misreading.not_one_kind
+  }
+
+  noun(world, name, is_singular)
+}
+
+// Splits a predicate at each joiner. A phrase that has no verb takes the one before it.
+fn phrases(predicate: [Text]) -> List<Phrase> {
+  var found = List<Phrase>(), start = 0
+  for end in 1..=predicate.size {
+    next = predicate.get(end)
+    if next is some(word) and not is_joiner(word) and word is not ("with" | "without") { continue }
+    words = predicate[start..end]
+    start = end
+    if words is [only] and is_joiner(only) { continue }
+    found.push(phrase(words, found.last()?.verb))
+  }
+
+  found
+}
+
+fn phrase(words: [Text], previous: Verb?) -> Phrase {
+  var verb: Verb? = none, is_denied = false, at = 0
+  while at < words.size {
+    word = words[at]
+    if is_denial(word) or word == "without" { is_denied = true }
+    if verb is none and verb_of(word) is some(spoken) {
+      verb = spoken
+    } else if not (is_joiner(word)
+        or is_auxiliary(word)
+        or is_denial(word)
+        or word == "longer" and is_denied) {
+      break
+    }
+
+    at += 1
+  }
+
+  object = words[at..]
+  if verb is none and object is [act] and vocabulary.implied_part(act) is not none { verb = :act }
+  unknown = Misreading.unknown_phrase(words.join(" ").trim_prefix("and "))
+  if object.is_empty() { fail unknown }
+  Phrase { verb: verb else previous else fail unknown, is_denied, object }
+}
+
+fn place(object: [Text]) -> nature.Place {
+  has_preposition = object is ["in" | "on" | "at" | "among" | "under", _, ..]
+  name = without_article(if has_preposition { object[1..] } else { object }).join(" ")
+  vocabulary.place(name) else fail Misreading.unknown_place(name)
+}
+
+fn diet(world: World, object: [Text]) -> traits.Diet {
+  name = without_article(object)
+  if vocabulary.food(name.join(" ")) is some(food) { return :food(food) }
+  if not is_kind(world, name) and not is_plural(name) {
+    fail Misreading.unknown_food(name.join(" "))
+  }
+
+  :prey(noun(world, name))
+}
+
+fn possession(world: World, object: [Text], is_given: Bool) -> Trait {
+  name = without_article(object)
+
+  // "Thick fur" is fur.
+  for start in 0..name.size {
+    if vocabulary.part(name[start..].join(" ")) is some(part) { return :part(part, is_given) }
+  }
+
+  // "No manes" has to be on the same topic as "a mane".
+  stem = Noun.guess(name.join(" ")).one
+  known = world.quirks.first_where(
+    quirk => quirk is :having(thing)
+      and Noun.guess(without_article(vocabulary.words(thing)).join(" ")).one == stem
+  )
+  :quirk(if known is some(quirk) { quirk } else { :having(object.join(" ")) }, is_given)
+}
+
+fn quality(object: [Text], is_given: Bool) -> Trait {
+  word = object[object.size - 1]
+  if vocabulary.build(word) is some(build) {
+    return :build(if is_given { build } else if build == :light { :heavy } else { :light })
+  }
+
+  if vocabulary.implied_part(word) is some(part) { return :part(part, is_given) }
+  :quirk(:being(object.join(" ")), is_given)
+}
+
+// Reads "a bird", "birds" or "a heavy pink bird", and returns false if the words name no kind.
+fn add_parent(edit decree: Decree, world: World, object: [Text]) -> Bool {
+  var name = without_article(object)
+  is_singular = name.size < object.size
+  if not is_singular and not is_kind(world, name) and not is_plural(name) { return false }
+  if name is ["kind" | "kinds" | "sort", "of", _, ..] { name = name[2..] }
+  if decree.parent is not none { fail Misreading.two_parents }
+
+  // A bird of prey isn't a sort of prey, so only the words before "of" can be adjectives.
+  known_from = if name.has("of") {
+    none
+  } else {
+    find_suffix(name, 0, rest => is_kind(world, rest))
+  }
+
+  adjectives = known_from else name.find_where(word => vocabulary.build(word) is none) else 0
+  decree.parent = noun(world, name[adjectives..], is_singular)
+  for at in 0..adjectives { add_trait(edit decree, quality(name[at..at + 1], true)) }
+  true
+}
+
+fn add_trait(edit decree: Decree, trait: Trait) {
+  rival = decree.traits.first_where(other => other.topic() == trait.topic() and other != trait)
+  if rival is some(other) { fail Misreading.clash(other, trait) }
+  _ = decree.traits.push_unique(trait)
+}
+
+pub fn read_decree(world: World, sentence: [Text]) -> Decree {
+  words = if sentence is ["let", ..] { sentence[1..] } else { sentence }
+  name_start = if words is ["a" | "an" | "the" | "all" | "every" | "each", ..] { 1 } else { 0 }
+  verb_at = find_suffix(words, name_start + 1, starts_predicate) else fail Misreading.no_verb
+  if words[verb_at] is "with" | "without" { fail Misreading.not_one_kind }
+
+  var decree = Decree { subject: subject(world, words[..verb_at], words[verb_at]) }
+  for Phrase { verb, is_denied, object } in phrases(words[verb_at..]) {
+    if is_denied and (verb is :live | :sleep | :eat or object is ["a" | "an", ..] and verb == :be) {
+      fail Misreading.only_says_what_not
+    }
+
+    if verb == :be and not is_denied and add_parent(edit decree, world, object) { continue }
+    add_trait(edit decree, match verb {
+      :live => :home(place(object))
+      :sleep => :bed(place(object))
+      :eat => :diet(diet(world, object))
+      :have => possession(world, object, not is_denied)
+      :be => quality(object, not is_denied)
+      :act => :part(
+        vocabulary.implied_part(object[0]) else fail Misreading.unknown_phrase(object.join(" ")),
+        not is_denied,
+      )
+    })
+  }
+
+  decree
+}
