@@ -31,6 +31,8 @@ pub fn Family.new() -> Family { Family { nodes: [Node { parent: root, depth: 0 }
 
 pub fn Family.size(self) -> Size { @nodes.size }
 
+pub fn Family.kinds(self) -> List<Kind> { List.filled_by(@nodes.size, kind => Size(kind)) }
+
 pub fn Family.depth(self, kind: Kind) -> Size { @nodes[kind].depth }
 
 pub fn Family.parent(self, kind: Kind) -> Kind? {
