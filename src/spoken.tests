@@ -1,7 +1,10 @@
 // Helpers that let tests build a world from sentences.
+import ./decrees { Decree }
 import ./english { Noun }
 import ./family { Kind }
 import ./grammar
+import ./nature { Build, Food, Part, Place }
+import ./traits { Trait }
 import ./vocabulary
 import ./world { World }
 
@@ -17,3 +20,36 @@ pub fn world_of(sentences: Str) -> World {
 }
 
 pub fn kind_named(world: World, name: Str) -> Kind { world.kind(Noun.guess(name)) }
+
+// Few kinds and few topics, so that generated decrees often collide.
+pub type Name = creature | bird | emu | fish | eel
+pub type Saying =
+  | kinship(Name, Name)
+  | home(Name, Place)
+  | bed(Name, Place)
+  | food(Name, Food)
+  | prey(Name, Name)
+  | build(Name, Build)
+  | part(Name, Part, Bool)
+
+pub fn Saying.decree(self) -> Decree {
+  (name, trait): (Name, Trait) = match self {
+    :kinship(name, parent) => return Decree { subject: name.noun(), parent: parent.noun() }
+    :home(name, place) => (name, :home(place))
+    :bed(name, place) => (name, :bed(place))
+    :food(name, food) => (name, :diet(:food(food)))
+    :prey(name, prey) => (name, :diet(:prey(prey.noun())))
+    :build(name, build) => (name, :build(build))
+    :part(name, part, is_given) => (name, :part(part, is_given))
+  }
+  Decree { subject: name.noun(), traits: [trait] }
+}
+
+fn Name.noun(self) -> Noun { Noun.from_one(self.name) }
+
+// Starts with everyone in one place, so that most worlds have someone alive. Paradoxes are skipped.
+pub fn generated_world(start: Place, sayings: [Saying]) -> World {
+  var world = World.new().after(Saying.home(:creature, start).decree())
+  for saying in sayings { world = world.after(saying.decree()) catch _ { continue } }
+  world
+}

@@ -1,0 +1,138 @@
+// Who is in difficulty, which decrees are to blame, and who speaks for whom.
+import ./census { Census, hunt_of }
+import ./english { Noun }
+import ./family { Kind }
+import ./nature { Part }
+import ./needs { Hardship, Life, Need, is_met }
+import ./traits { Topic }
+
+pub type Petition {
+  pub readonly kind: Kind,
+  pub readonly life: Life,
+  pub readonly hardship: Hardship,
+}
+  // Every petition is about a hardship that is really suffered, and a need that is really unmet.
+  claim @life.suffers(@hardship) and not is_met(@life, @hardship.need)
+
+// What makes one trouble the same as another, in another kind or at a later time.
+pub data Trouble { hardship: Hardship, decrees: List<Size> }
+
+pub fn Petition.of(kind: Kind, life: Life, need: Need) -> Petition? {
+  claim (result is none) == is_met(life, need)
+  claim if result is some(petition) {
+    petition.kind == kind and petition.life == life and petition.hardship.need == need
+  }
+
+  Petition { kind, life, hardship: try life.hardship(need) }
+}
+
+// One petition for each unmet need, whoever may end up speaking for it.
+pub fn grievances(census: Census, kind: Kind) -> List<Petition> {
+  life = census.life(kind) else return []
+  Need.all.filter_map(need => Petition.of(kind, life, need))
+}
+
+// The kind's own traits that the hardship turns on.
+fn Petition.topics(self) -> List<Topic> {
+  var topics: List<Topic> = match @hardship.need {
+    :move => [:home]
+    :eat => if @hardship == :too_dark { [:home] } else { [:home, :diet] }
+    :rest => [:home, :bed]
+  }
+
+  topics += match @hardship {
+    :too_heavy | :bed_gives_way => [:build]
+    :prey_is_too_big => @worn([:wings, :hump]) + [:build]
+    :gasping => @worn([:gills])
+    :sweltering => @worn([:fur, :blubber])
+    else => []
+  }
+
+  // A remedy was either never given, or taken away by decree, or is wings on something heavy.
+  for part in @life.remedies(@hardship) {
+    topics.push(:part(part))
+    if @life.has(part) { topics.push(:build) }
+  }
+
+  topics
+}
+
+fn Petition.worn(self, parts: [Part]) -> List<Topic> {
+  parts.filter(part => @life.has(part)).map(part => Topic.part(part))
+}
+
+// The decrees that gave the traits behind a hardship, and the pairs of a kind and its ancestor
+// that bring them to bear.
+type Grounds { decrees: List<Size> = [], kinships: List<(Kind, Kind)> = [] }
+
+fn Grounds.add(edit self, census: Census, kind: Kind, topic: Topic) {
+  ruling = census.world.governing(kind, topic) else return
+  @decrees.push(ruling.decree)
+  @kinships.push((kind, ruling.kind))
+}
+
+fn Petition.grounds(self, census: Census) -> Grounds {
+  var grounds = Grounds {}
+  for topic in @topics() { grounds.add(census, @kind, topic) }
+
+  if @hardship == :hunted {
+    hunt = census.threat(@kind, @life.bed) else panic("the hunted have a hunter")
+    for topic in [Topic.home, :diet] { grounds.add(census, hunt.hunter, topic) }
+    grounds.kinships.push((@kind, hunt.prey))
+  }
+
+  is_about_prey = @hardship is :food_is_absent | :food_is_far | :prey_is_too_big
+  if is_about_prey and hunt_of(census.world, @kind) is some(hunt) {
+    topics: List<Topic> = if @hardship == :prey_is_too_big { [:home, :build] } else { [:home] }
+
+    // One victim stands for all that are governed by the same rulings.
+    var seen = Set<List<Size?>>()
+    for (victim, _) in census.victims(hunt) {
+      if not seen.add(topics.map(topic => census.world.governing(victim, topic)?.decree)) {
+        continue
+      }
+
+      for topic in topics { grounds.add(census, victim, topic) }
+      grounds.kinships.push((victim, hunt.prey))
+    }
+  }
+
+  grounds
+}
+
+// The positions of the decrees behind the hardship, in the order in which they were spoken.
+pub fn Petition.causes(self, census: Census) -> List<Size> {
+  grounds = @grounds(census)
+  kinships =
+    grounds.kinships.flat_map(((kind, broader)) => census.world.kinship_decrees(kind, broader))
+  in_order(grounds.decrees + kinships)
+}
+
+pub fn Petition.trouble(self, census: Census) -> Trouble {
+  Trouble { hardship: @hardship, decrees: in_order(@grounds(census).decrees) }
+}
+
+fn in_order(positions: [Size]) -> List<Size> { Set.of(positions).keys().sorted() }
+
+// A petition, and the narrower kinds that have the same trouble and leave it to this spokesman.
+pub data Case { petition: Petition, trouble: Trouble, followers: List<Noun> = [] }
+
+// Broad kinds come first, since what they are granted may spare the narrow ones a journey.
+pub fn docket(census: Census) -> List<Case> {
+  tree = census.world.tree
+  var cases = List<Case>(), case_of = Map<(Kind, Trouble), Size>()
+  for kind in tree.kinds().sorted_by(kind => tree.depth(kind)) {
+    for petition in grievances(census, kind) {
+      trouble = petition.trouble(census)
+      if tree.parent(kind) is some(parent) and case_of.get((parent, trouble)) is some(position) {
+        case_of[(kind, trouble)] = position
+        cases[position].followers.push(census.world.name(kind))
+      } else {
+        case_of[(kind, trouble)] = cases.size
+        cases.push(Case { petition, trouble })
+      }
+    }
+  }
+
+  cases
+}
