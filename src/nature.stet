@@ -5,10 +5,10 @@ pub type Climate = mild | cold | hot
 pub table Place | title: Str      | at: Str            | climate: Climate {
   sky           | "the sky"       | "in the sky"       | :mild
   sea           | "the sea"       | "in the sea"       | :mild
-  plains        | "the plains"    | "on the plains"    | :mild
   trees         | "the trees"     | "in the trees"     | :mild
-  river         | "the river"     | "in the river"     | :mild
   ice           | "the ice"       | "on the ice"       | :cold
+  plains        | "the plains"    | "on the plains"    | :mild
+  river         | "the river"     | "in the river"     | :mild
   desert        | "the desert"    | "in the desert"    | :hot
   mountains     | "the mountains" | "in the mountains" | :cold
   caves         | "the caves"     | "in the caves"     | :mild
