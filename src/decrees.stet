@@ -14,11 +14,11 @@ pub data Decree {
 pub type Form = singular | plural | bare
 
 table Verb | singular: Str | plural: Str | bare: Str {
-  be    | "is"     | "are"   | "be"
-  have  | "has"    | "have"  | "have"
-  live  | "lives"  | "live"  | "live"
-  sleep | "sleeps" | "sleep" | "sleep"
-  eat   | "eats"   | "eat"   | "eat"
+  be       | "is"          | "are"       | "be"
+  have     | "has"         | "have"      | "have"
+  live     | "lives"       | "live"      | "live"
+  sleep    | "sleeps"      | "sleep"     | "sleep"
+  eat      | "eats"        | "eat"       | "eat"
 }
 
 fn Verb.text(self, form: Form) -> Str {
@@ -68,7 +68,11 @@ pub fn predicate(traits: [Trait], form: Form) -> Text {
 pub fn Decree.text(self) -> Text {
   if @parent is some(parent) {
     kinship = "{capitalized(@subject.with_article())} is {parent.with_article()}"
-    return if @traits.is_empty() { kinship } else { "{kinship} that {predicate(@traits, :singular)}" }
+    return if @traits.is_empty() {
+      kinship
+    } else {
+      "{kinship} that {predicate(@traits, :singular)}"
+    }
   }
 
   if @traits.is_empty() { return "Let there be {@subject.many}" }

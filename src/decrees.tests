@@ -4,6 +4,7 @@ const emu = Noun.guess("emu")
 expect Decree { subject: bird }.text() == "Let there be birds"
 expect Decree { subject: bird, traits: [:home(:sky)] }.text() == "All birds live in the sky"
 expect Decree { subject: emu, parent: bird }.text() == "An emu is a bird"
+
 expect Decree { subject: emu, traits: [:build(:light)], is_amendment: true }.text()
   == "Let emus be light"
 

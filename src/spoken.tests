@@ -23,6 +23,7 @@ pub fn kind_named(world: World, name: Str) -> Kind { world.kind(Noun.guess(name)
 
 // Few kinds and few topics, so that generated decrees often collide.
 pub type Name = creature | bird | emu | fish | eel
+
 pub type Saying =
   | kinship(Name, Name)
   | home(Name, Place)
@@ -42,14 +43,18 @@ pub fn Saying.decree(self) -> Decree {
     :build(name, build) => (name, :build(build))
     :part(name, part, is_given) => (name, :part(part, is_given))
   }
+
   Decree { subject: name.noun(), traits: [trait] }
 }
 
-fn Name.noun(self) -> Noun { Noun.from_one(self.name) }
+fn Name.noun(self) -> Noun { Noun.from_one(@name) }
 
 // Starts with everyone in one place, so that most worlds have someone alive. Paradoxes are skipped.
 pub fn generated_world(start: Place, sayings: [Saying]) -> World {
   var world = World.new().after(Saying.home(:creature, start).decree())
-  for saying in sayings { world = world.after(saying.decree()) catch _ { continue } }
+  for saying in sayings {
+    world = world.after(saying.decree()) catch _ { continue }
+  }
+
   world
 }

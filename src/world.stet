@@ -3,6 +3,7 @@ import ./decrees { Decree }
 import ./english { Noun }
 import ./family { Family, Kind }
 import ./heredity { Ruling, Rulings }
+import ./nature { Place }
 import ./traits { Quirk, Topic }
 
 pub type World {
@@ -83,4 +84,8 @@ pub fn World.after(take self, decree: Decree) -> World {
 
   next.decrees.push(decree)
   next
+}
+
+pub fn World.has_named(self, place: Place) -> Bool {
+  @decrees.any(decree => decree.traits.has(:home(place)) or decree.traits.has(:bed(place)))
 }

@@ -1,0 +1,41 @@
+// Tells a command from a decree.
+import ./decrees { Decree }
+import ./english { Noun }
+import ./grammar
+import ./vocabulary { without_article }
+import ./world { World }
+
+pub type Command =
+  | decree(Decree)
+  | wonder(Text)  // "Let there be" something that isn't alive.
+  | help
+  | quit
+
+// These would otherwise be taken for kinds, by their article or their plural.
+const wonders: List<Text> = [
+  "sun", "moon", "star", "cloud", "rainbow", "storm", "wind", "flower", "season", "world",
+  "exception",
+]
+
+pub fn read_command(world: World, words: [Text]) -> Command {
+  match words {
+    [] | ["help"] => :help
+    ["quit" | "exit" | "amen"] => :quit
+    ["let", "there", "be", _, ..] => summons(world, words[3..])
+    else => :decree(grammar.read_decree(world, words))
+  }
+}
+
+// "Let there be" makes a kind of "birds" or "a bird", and a wonder of "light" or "a sea".
+fn summons(world: World, phrase: [Text]) -> Command {
+  name = without_article(phrase)
+  text = name.join(" ")
+  is_singular = phrase[0] is "a" | "an"
+  is_countable = is_singular or Noun.from_many(text) is not none
+  is_scenery = wonders.has(Noun.guess(text).one)
+    or vocabulary.place(text) is not none
+    or vocabulary.food(text) is not none
+  is_kind = world.find(Noun.guess(text)) is not none or is_countable and not is_scenery
+  if not is_kind { return :wonder(phrase.join(" ")) }
+  :decree(Decree { subject: grammar.noun(world, name, is_singular) })
+}

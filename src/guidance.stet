@@ -1,0 +1,62 @@
+// What the game says to a player who is new, or who wasn't understood.
+import ./decrees { predicate }
+import ./english { capitalized, series }
+import ./grammar { Misreading }
+import ./nature { Food, Part, Place }
+import ./page { Page }
+
+pub fn welcome(edit page: Page) {
+  page.say("LET THERE BE EXCEPTIONS")
+  page.gap()
+  page.say("There is a cloud of dust, and it is listening. You might say:")
+  page.item("    ", "all birds live in the sky")
+  page.item("    ", "a penguin is a bird that is heavy")
+  page.say("Say \"help\" for the rest.")
+}
+
+fn places() -> Text { series(Place.all.map(place => place.title)) }
+fn foods() -> Text { series(Food.all.map(food => food.name)) }
+
+const decree_samples: List<Text> = [
+  "let there be light",
+  "all beasts live on the plains and have legs and fur",
+  "a lion is a beast that eats beasts",
+  "a flamingo is a pink bird with a long neck",
+  "let kiwis have no wings and sleep in the caves",
+]
+
+const command_help: List<(Text, Text)> = [("quit", "end the game")]
+
+pub fn help(edit page: Page) {
+  page.say("Speak a decree, about any kind that you care to name:")
+  for sample in decree_samples { page.item("    ", sample) }
+  page.gap()
+  page.item("Places: ", "{places()}.")
+  page.item("Foods:  ", "{foods()}, or any kind of creature.")
+  page.item("Builds: ", "tiny, light and heavy.")
+  page.item("Parts:  ", "{series(Part.all.map(part => part.one))}. Anything else is for show.")
+  page.gap()
+  page.say("Or give a command:")
+  for (command, meaning) in command_help { page.item("    {command.pad_end(14)}", meaning) }
+}
+
+pub fn explain(misreading: Misreading) -> Text {
+  match misreading {
+    :no_verb => "The dust stirs, and settles again. Say what a kind is, has or eats, or where it "
+      + "lives or sleeps. Or say \"help\"."
+    :not_one_kind => "A decree is for one whole kind, as in \"all birds have wings\". To single "
+      + "some out, name them, as in \"a kiwi is a bird with no wings\"."
+    :not_a_kind(name) =>
+      "\"{capitalized(name)}\" is the name of a place or a food, and can't be a kind of creature."
+    :unknown_place(name) => "The dust knows no place called \"{name}\". It knows {places()}."
+    :unknown_food(name) =>
+      "The dust knows no food called \"{name}\". It knows {foods()}. Or name a "
+        + "kind of creature, in the plural."
+    :unknown_phrase(phrase) =>
+      "The dust can make nothing of \"{phrase}\". Say \"help\" to see what it knows."
+    :only_says_what_not => "That says only what isn't so. Say what is so instead."
+    :two_parents => "A kind can be put directly under only one other."
+    :clash(first, second) =>
+      "A kind can't both {predicate([first], :bare)} and {predicate([second], :bare)}."
+  }
+}
