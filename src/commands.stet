@@ -1,13 +1,15 @@
 // Tells a command from a decree.
 import ./decrees { Decree }
 import ./english { Noun }
-import ./grammar
+import ./family { Kind }
+import ./grammar { Misreading }
 import ./vocabulary { without_article }
 import ./world { World }
 
 pub type Command =
   | decree(Decree)
   | wonder(Text)  // "Let there be" something that isn't alive.
+  | hear(Kind?)
   | help
   | quit
 
@@ -21,9 +23,16 @@ pub fn read_command(world: World, words: [Text]) -> Command {
   match words {
     [] | ["help"] => :help
     ["quit" | "exit" | "amen"] => :quit
+    ["hear"] => :hear(none)
+    ["hear", ..] => :hear(kind_named(world, words[1..]))
     ["let", "there", "be", _, ..] => summons(world, words[3..])
     else => :decree(grammar.read_decree(world, words))
   }
+}
+
+fn kind_named(world: World, phrase: [Text]) -> Kind {
+  name = without_article(phrase).join(" ")
+  world.find(Noun.guess(name)) else fail Misreading.unknown_kind(name)
 }
 
 // "Let there be" makes a kind of "birds" or "a bird", and a wonder of "light" or "a sea".

@@ -110,6 +110,11 @@ pub fn series(items: [Text], conjunction: Str = "and") -> Text {
   "{items[..items.size - 1].join(", ")} {conjunction} {last}"
 }
 
+// Joins items as in "a, b, c and 4 more", so that a crowd doesn't fill the screen.
+pub fn short_series(items: [Text]) -> Text {
+  if items.size <= 4 { series(items) } else { "{items[..3].join(", ")} and {items.size - 3} more" }
+}
+
 pub fn capitalized(text: Str) -> Text {
   (first, size) = text.decode_char(0) else return ""
   "{unicode.title_char(first)}{text[size..]}"

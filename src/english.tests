@@ -29,3 +29,5 @@ expect Noun.guess("emus").with_article() == "an emu"
 expect Noun.guess("unicorn").with_article() == "a unicorn"
 expect series([]) == "" and series(["a"]) == "a" and series(["a", "b", "c"], "or") == "a, b or c"
 expect capitalized("élan") == "Élan" and capitalized("") == ""
+
+expect short_series(["a", "b", "c", "d", "e"]) == "a, b, c and 2 more"

@@ -1,10 +1,14 @@
 // One sitting of the game: a line goes in, and lines come out.
+import ./census { Census }
 import ./commands { Command }
 import ./decrees { Decree }
 import ./english { capitalized, series }
+import ./family { Kind }
 import ./grammar { Misreading }
 import ./guidance
+import ./hearings { Hearing, show_gate }
 import ./page { Page }
+import ./petitions { cases_of, docket }
 import ./scenery
 import ./vocabulary
 import ./world { Paradox, World }
@@ -28,6 +32,7 @@ fn Game.obey(edit self, edit page: Page, command: Command) {
   match command {
     :decree(decree) => @speak(edit page, decree)
     :wonder(thing) => page.say("And it was so: {thing}.")
+    :hear(kind) => @hear(edit page, kind)
     :help => guidance.help(edit page)
     :quit => @is_over = true
   }
@@ -36,6 +41,19 @@ fn Game.obey(edit self, edit page: Page, command: Command) {
 fn Game.speak(edit self, edit page: Page, decree: Decree) {
   before = replace(edit @world, @world.after(decree))
   announce(edit page, before, @world)
+  show_gate(edit page, @world, docket(Census.new(@world)))
+}
+
+fn Game.hear(self, edit page: Page, summoned: Kind?) {
+  census = Census.new(@world)
+  cases = if summoned is some(kind) { cases_of(census, kind) } else { docket(census) }
+  if cases.first() is some(case) {
+    Hearing.of(census, case).show(edit page, @world)
+  } else if summoned is some(kind) {
+    page.say("{capitalized(@world.name(kind).many)} have no complaint.")
+  } else {
+    page.say("Nobody is at the gate.")
+  }
 }
 
 // Repeats the latest decree as it was understood, and says what is new in the world.

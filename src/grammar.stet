@@ -11,6 +11,7 @@ pub type Misreading =
   | no_verb
   | not_one_kind
   | not_a_kind(Text)
+  | unknown_kind(Text)
   | unknown_place(Text)
   | unknown_food(Text)
   | unknown_phrase(Text)

@@ -25,7 +25,10 @@ const decree_samples: List<Text> = [
   "let kiwis have no wings and sleep in the caves",
 ]
 
-const command_help: List<(Text, Text)> = [("quit", "end the game")]
+const command_help: List<(Text, Text)> = [
+  ("hear [KIND]", "let in the next spokesman, or one of that kind"),
+  ("quit", "end the game"),
+]
 
 pub fn help(edit page: Page) {
   page.say("Speak a decree, about any kind that you care to name:")
@@ -48,6 +51,7 @@ pub fn explain(misreading: Misreading) -> Text {
       + "some out, name them, as in \"a kiwi is a bird with no wings\"."
     :not_a_kind(name) =>
       "\"{capitalized(name)}\" is the name of a place or a food, and can't be a kind of creature."
+    :unknown_kind(name) => "You have made no kind called \"{name}\"."
     :unknown_place(name) => "The dust knows no place called \"{name}\". It knows {places()}."
     :unknown_food(name) =>
       "The dust knows no food called \"{name}\". It knows {foods()}. Or name a "

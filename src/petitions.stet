@@ -136,3 +136,15 @@ pub fn docket(census: Census) -> List<Case> {
 
   cases
 }
+
+// The kind's own cases, including those that it would have left to a broader kind.
+pub fn cases_of(census: Census, kind: Kind) -> List<Case> {
+  world = census.world
+  kin = world.tree.kinds().filter(other => other != kind and world.tree.is_a(other, kind))
+  grievances(census, kind).map(petition => {
+    trouble = petition.trouble(census)
+    followers =
+      kin.filter(other => grievances(census, other).any(it => it.trouble(census) == trouble))
+    Case { petition, trouble, followers: followers.map(other => world.name(other)) }
+  })
+}

@@ -1,0 +1,45 @@
+// A spokesman's turn before the player.
+import ./census { Census }
+import ./complaints
+import ./decrees { Decree }
+import ./english { Noun, capitalized, short_series }
+import ./family { Kind }
+import ./page { Page }
+import ./petitions { Case, Petition, Trouble }
+import ./pleas { pleas }
+import ./world { World }
+
+// The case as it stood when it was heard.
+pub data Hearing { case: Case, causes: List<Size>, pleas: List<Decree> }
+
+pub fn Hearing.of(census: Census, case: Case) -> Hearing {
+  Hearing { case, causes: case.petition.causes(census), pleas: pleas(census, case.petition) }
+}
+
+pub fn Hearing.kind(self) -> Kind { @case.petition.kind }
+
+pub fn Hearing.show(self, edit page: Page, world: World) {
+  petition = @case.petition
+  name = world.name(petition.kind)
+  page.say(
+    "{capitalized(name.with_article())} {complaints.entrance(petition.hardship)}. "
+      + "{capitalized(short_series([name.many] + @case.followers.map(noun => noun.many)))} "
+      + "cannot {petition.hardship.need.name}."
+  )
+
+  page.item("    ", "\"{complaints.complaint(petition)}\"")
+  page.say("It blames {if @causes.size == 1 { "this decree" } else { "these decrees" }}:")
+  for position in @causes {
+    page.item("    [{position + 1}] ", "{world.decrees[position].text()}.")
+  }
+
+  page.say("It asks for an exception:")
+  for at, plea in @pleas { page.item("    {at + 1}. ", "{plea.text()}.") }
+}
+
+pub fn show_gate(edit page: Page, world: World, waiting: [Case]) {
+  if waiting.is_empty() { return }
+  kinds = Set.of(waiting.map(case => case.petition.kind)).keys()
+  page.gap()
+  page.say("At the gate: {short_series(kinds.map(kind => world.name(kind).many))}. Say \"hear\".")
+}
