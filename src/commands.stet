@@ -10,6 +10,8 @@ pub type Command =
   | decree(Decree)
   | wonder(Text)  // "Let there be" something that isn't alive.
   | hear(Kind?)
+  | grant(Int)
+  | refuse
   | help
   | quit
 
@@ -20,11 +22,14 @@ const wonders: List<Text> = [
 ]
 
 pub fn read_command(world: World, words: [Text]) -> Command {
+  if words is [word] | ["grant", word] and word.to_int() is some(number) { return :grant(number) }
   match words {
     [] | ["help"] => :help
     ["quit" | "exit" | "amen"] => :quit
     ["hear"] => :hear(none)
     ["hear", ..] => :hear(kind_named(world, words[1..]))
+    ["grant" | "yes"] => :grant(1)
+    ["refuse" | "no"] => :refuse
     ["let", "there", "be", _, ..] => summons(world, words[3..])
     else => :decree(grammar.read_decree(world, words))
   }

@@ -1,25 +1,33 @@
 // One sitting of the game: a line goes in, and lines come out.
 import ./census { Census }
+import ./chronicle { Chronicle, Event }
 import ./commands { Command }
 import ./decrees { Decree }
-import ./english { capitalized, series }
+import ./english { capitalized }
 import ./family { Kind }
 import ./grammar { Misreading }
 import ./guidance
 import ./hearings { Hearing, show_gate }
 import ./page { Page }
-import ./petitions { cases_of, docket }
+import ./petitions { Case, cases_of, docket, grievances }
 import ./scenery
 import ./vocabulary
-import ./world { Paradox, World }
+import ./world { Paradox }
 
-pub type Game { world: World = World.new(), pub readonly is_over: Bool = false }
+pub type Game {
+  chronicle: Chronicle = Chronicle.new(),
+  present: Hearing? = none,  // The spokesman who is waiting for an answer.
+  pub readonly is_over: Bool = false,
+}
+
+const nobody_present = "Nobody is before you. Say \"hear\" to let a spokesman in."
 
 pub fn Game.new() -> Game { Game {} }
 
 pub fn Game.respond(edit self, edit page: Page, line: Str) {
   if line.is_blank() { return }
-  @obey(edit page, commands.read_command(@world, vocabulary.words(line))) catch problem {
+  words = vocabulary.words(line)
+  @obey(edit page, commands.read_command(@chronicle.world, words)) catch problem {
     page.say(match problem {
       Misreading(misreading) => guidance.explain(misreading)
       Paradox(paradox) => "The dust will not have it. Every {paradox.parent.one} is already "
@@ -31,50 +39,106 @@ pub fn Game.respond(edit self, edit page: Page, line: Str) {
 fn Game.obey(edit self, edit page: Page, command: Command) {
   match command {
     :decree(decree) => @speak(edit page, decree)
-    :wonder(thing) => page.say("And it was so: {thing}.")
+    :wonder(thing) => {
+      @chronicle.record(:wonder(thing))
+      page.say("And it was so: {thing}.")
+    }
     :hear(kind) => @hear(edit page, kind)
+    :grant(number) => @grant(edit page, number)
+    :refuse => @refuse(edit page)
     :help => guidance.help(edit page)
     :quit => @is_over = true
   }
 }
 
-fn Game.speak(edit self, edit page: Page, decree: Decree) {
-  before = replace(edit @world, @world.after(decree))
-  announce(edit page, before, @world)
-  show_gate(edit page, @world, docket(Census.new(@world)))
+// The cases at the gate.
+fn Game.waiting(self, census: Census) -> List<Case> {
+  docket(census).filter(case => not @chronicle.has_refused(case))
 }
 
-fn Game.hear(self, edit page: Page, summoned: Kind?) {
-  census = Census.new(@world)
-  cases = if summoned is some(kind) { cases_of(census, kind) } else { docket(census) }
-  if cases.first() is some(case) {
-    Hearing.of(census, case).show(edit page, @world)
+// A decree that ends the hardship of the spokesman who is present counts as the answer to him.
+fn Game.speak(edit self, edit page: Page, decree: Decree) {
+  after = @chronicle.world.after(decree)
+  hearing = @present.take()
+  if hearing is some(heard) and heard.is_answered(after) {
+    return @amend(edit page, heard, Decree { ..decree, is_amendment: true })
+  }
+
+  @enact(edit page, :spoken(decree))
+  census = Census.new(@chronicle.world)
+  if hearing is some(heard) and census.life(heard.kind()) is not none {
+    page.say("The {after.name(heard.kind()).one} is none the better for that, and withdraws.")
+  }
+
+  show_gate(edit page, @chronicle.world, @waiting(census))
+}
+
+fn Game.enact(edit self, edit page: Page, event: Event) {
+  before = copy @chronicle.world
+  @chronicle.record(event)
+  scenery.announce(edit page, before, @chronicle.world)
+}
+
+fn Game.hear(edit self, edit page: Page, summoned: Kind?) {
+  census = Census.new(@chronicle.world)
+  cases = if summoned is some(kind) { cases_of(census, kind) } else { @waiting(census) }
+
+  // A kind that is sent for may raise a refused petition again, once it has no other.
+  if (cases.first_where(case => not @chronicle.has_refused(case)) else cases.first())
+      is some(case) {
+    @admit(edit page, Hearing.of(census, case))
   } else if summoned is some(kind) {
-    page.say("{capitalized(@world.name(kind).many)} have no complaint.")
+    page.say("{capitalized(@chronicle.world.name(kind).many)} have no complaint.")
   } else {
     page.say("Nobody is at the gate.")
   }
 }
 
-// Repeats the latest decree as it was understood, and says what is new in the world.
-fn announce(edit page: Page, before: World, after: World) {
-  position = before.decrees.size
-  decree = after.decrees[position]
-  page.item("[{position + 1}] ", "{decree.text()}.")
-
-  newborn = after.tree.kinds()[before.tree.size()..].map(kind => after.name(kind).many)
-  if not newborn.is_empty() {
-    page.item("    ", "{capitalized(series(newborn))} stir in the dust.")
+fn Game.admit(edit self, edit page: Page, take hearing: Hearing) {
+  hearing.show(edit page, @chronicle.world)
+  if not @chronicle.events.any(event => event is :granted(_, _) | :refused(_)) {
+    page.say("Answer with a number, with \"refuse\", or with a decree of your own.")
   }
 
-  for trait in decree.traits {
-    if trait is :home(place) | :bed(place) and not before.has_named(place) {
-      page.item("    ", scenery.arrival(place))
-    }
+  @present = hearing
+}
+
+fn Game.grant(edit self, edit page: Page, number: Int) {
+  hearing = copy @present else return page.say(nobody_present)
+  if not (1 <= number <= hearing.pleas.size) { return page.say("There is no plea {number}.") }
+  @amend(edit page, hearing, hearing.pleas[number - 1])
+}
+
+fn Game.amend(edit self, edit page: Page, hearing: Hearing, decree: Decree) {
+  @enact(edit page, :granted(hearing, decree))
+  if grievances(Census.new(@chronicle.world), hearing.kind()).is_empty() {
+    name = capitalized(@chronicle.world.name(hearing.kind()).many)
+    page.item("    ", "{name} can now move, eat and rest.")
   }
 
-  if decree.traits.any(trait => trait is :quirk(quirk, _) and not before.quirks.has(quirk)) {
-    quirks = decree.traits.filter(trait => trait is :quirk(_, _))
-    page.item("    ", "To {decrees.predicate(quirks, :bare)} is of no use at all, but it is so.")
+  @admit_next(edit page, hearing.kind())
+}
+
+fn Game.refuse(edit self, edit page: Page) {
+  hearing = copy @present else return page.say(nobody_present)
+  @chronicle.record(:refused(hearing))
+  page.say("The {@chronicle.world.name(hearing.kind()).one} bows stiffly. This will be remembered.")
+  @admit_next(edit page, hearing.kind())
+}
+
+// The kind that was just answered goes first, so that its business is done in one go.
+fn Game.admit_next(edit self, edit page: Page, answered: Kind) {
+  census = Census.new(@chronicle.world)
+  waiting = @waiting(census)
+  unfinished = cases_of(census, answered).filter(
+    case => not @chronicle.has_refused(case) and waiting.any(other => other.trouble == case.trouble)
+  )
+
+  page.gap()
+  if (unfinished.first() else waiting.first()) is some(case) {
+    @admit(edit page, Hearing.of(census, case))
+  } else {
+    @present = none
+    page.say("The gate is empty, and you see that it is good enough.")
   }
 }

@@ -55,11 +55,52 @@ test "a spokesman names the need, the decrees behind it and what he asks for" {
       + "It blames these decrees: [1] All birds live in the sky. "
       + "[2] A penguin is a bird that is heavy. It asks for an exception: "
       + "1. Let penguins live in the sea. 2. Let penguins live on the plains. "
-      + "3. Let penguins be light."
+      + "3. Let penguins be light. "
+      + "Answer with a number, with \"refuse\", or with a decree of your own."
 }
 
 test "a broad kind speaks for narrower ones, unless they are called" {
   lines: List<Text> = ["birds live in the sky", "owls are birds", "barn owls are owls"]
   expect answer(lines + ["hear"]).contains("Birds, owls and barn owls cannot move.")
   expect answer(lines + ["hear owls"]).contains("in. Owls and barn owls cannot move.")
+}
+
+test "a granted plea is an exception for that kind alone" {
+  var game = Game.new()
+  reply = game.play(opening + ["hear penguins", each("1", "grant 1", "yes")])
+  expect reply.starts_with("[3] Let penguins live in the sea.")
+  expect reply.contains("Penguins cannot move. \"We have nothing to swim with.")
+  expect game.play(["hear birds"]).contains("We hang in the sky")
+}
+
+test "answering every petition empties the gate" {
+  expect answer(["cows live on the plains", "hear", "1", "1"]).ends_with(
+    "Cows can now move, eat and rest. The gate is empty, and you see that it is good enough."
+  )
+}
+
+test "the player's own decree is an answer if it helps" {
+  heard = opening + ["hear penguins"]
+  expect answer(heard + ["penguins live on the ice"])
+    .starts_with("[3] Let penguins live on the ice.")
+  expect answer(heard + ["penguins have wings"])
+    .starts_with("[3] All penguins have wings. The penguin is none the better")
+  expect answer(heard + ["penguins have wings", "1"]) == nobody_present
+}
+
+test "the refused stay away until they are sent for, or other decrees are to blame" {
+  refused: List<Text> = ["cows live on the plains and eat grass", "hear", "refuse"]
+  expect answer(refused + ["a calf is a cow", "hear"]) == "Nobody is at the gate."
+  expect answer(refused + ["hear cows"]).contains("Cows cannot move.")
+  expect answer(refused + ["cows live in the mountains"]).contains("At the gate: cows.")
+}
+
+test "a line that is turned down changes nothing, even during a hearing" {
+  var game = Game.new()
+  _ = game.play(opening + ["hear"])
+  before = copy game
+  _ = game.play([
+    each("0", "4", "-1", "hear yetis", "birds are penguins with wings", "yetis eat cake"),
+  ])
+  expect game == before
 }

@@ -27,6 +27,8 @@ const decree_samples: List<Text> = [
 
 const command_help: List<(Text, Text)> = [
   ("hear [KIND]", "let in the next spokesman, or one of that kind"),
+  ("1, 2 or 3", "grant that plea, or answer with a decree of your own"),
+  ("refuse", "leave him as he is"),
   ("quit", "end the game"),
 ]
 

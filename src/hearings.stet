@@ -18,6 +18,11 @@ pub fn Hearing.of(census: Census, case: Case) -> Hearing {
 
 pub fn Hearing.kind(self) -> Kind { @case.petition.kind }
 
+// Whether the petitioner would live in the world, and be free of the hardship.
+pub fn Hearing.is_answered(self, world: World) -> Bool {
+  Census.new(world).life(@kind()) is some(life) and not life.suffers(@case.petition.hardship)
+}
+
 pub fn Hearing.show(self, edit page: Page, world: World) {
   petition = @case.petition
   name = world.name(petition.kind)

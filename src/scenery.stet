@@ -1,7 +1,11 @@
-// What is seen when a decree first names a place.
+// What is seen when a decree is spoken.
+import ./decrees
+import ./english { capitalized, series }
 import ./nature { Place }
+import ./page { Page }
+import ./world { World }
 
-pub table arrival(place: Place) -> Str {
+table arrival(place: Place) -> Str {
   :sky       => "The sky lifts off the dust, with gnats in it."
   :sea       => "The sea pours in, green with plankton and seaweed."
   :trees     => "Trees shoulder up, hung with leaves, fruit, nuts, nectar and grubs."
@@ -12,4 +16,27 @@ pub table arrival(place: Place) -> Str {
   :mountains => "The mountains buckle upward, cold and steep, with grass and moss in the cracks."
   :caves     => "Caves open underfoot. It is very dark, and there are grubs."
   :deep      => "The deep sinks out of the light, and plankton and grubs sink with it."
+}
+
+// Repeats the latest decree as it was understood, and says what is new in the world.
+pub fn announce(edit page: Page, before: World, after: World) {
+  position = before.decrees.size
+  decree = after.decrees[position]
+  page.item("[{position + 1}] ", "{decree.text()}.")
+
+  newborn = after.tree.kinds()[before.tree.size()..].map(kind => after.name(kind).many)
+  if not newborn.is_empty() {
+    page.item("    ", "{capitalized(series(newborn))} stir in the dust.")
+  }
+
+  for trait in decree.traits {
+    if trait is :home(place) | :bed(place) and not before.has_named(place) {
+      page.item("    ", arrival(place))
+    }
+  }
+
+  if decree.traits.any(trait => trait is :quirk(quirk, _) and not before.quirks.has(quirk)) {
+    quirks = decree.traits.filter(trait => trait is :quirk(_, _))
+    page.item("    ", "To {decrees.predicate(quirks, :bare)} is of no use at all, but it is so.")
+  }
 }
