@@ -12,6 +12,8 @@ pub type Command =
   | hear(Kind?)
   | grant(Int)
   | refuse
+  | look(Kind?)
+  | decrees
   | help
   | quit
 
@@ -30,6 +32,10 @@ pub fn read_command(world: World, words: [Text]) -> Command {
     ["hear", ..] => :hear(kind_named(world, words[1..]))
     ["grant" | "yes"] => :grant(1)
     ["refuse" | "no"] => :refuse
+    ["look"] => :look(none)
+    ["look", "at", _, ..] => :look(kind_named(world, words[2..]))
+    ["look", ..] => :look(kind_named(world, words[1..]))
+    ["decrees"] => :decrees
     ["let", "there", "be", _, ..] => summons(world, words[3..])
     else => :decree(grammar.read_decree(world, words))
   }

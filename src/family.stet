@@ -39,6 +39,20 @@ pub fn Family.parent(self, kind: Kind) -> Kind? {
   if kind == root { none } else { @nodes[kind].parent }
 }
 
+// Every kind, each followed by the kinds below it.
+pub fn Family.outline(self) -> List<Kind> {
+  var children = List.filled(@nodes.size, List<Kind>())
+  for kind in reverse 1..@nodes.size { children[@nodes[kind].parent].push(kind) }
+
+  var listed = List<Kind>(), pending: List<Kind> = [root]
+  while pending.pop() is some(kind) {
+    listed.push(kind)
+    pending.extend(children[kind])
+  }
+
+  listed
+}
+
 // Adds a kind directly below the root.
 pub fn Family.add(edit self) -> Kind {
   claim result == (old @nodes).size

@@ -11,6 +11,7 @@ import ./hearings { Hearing, show_gate }
 import ./page { Page }
 import ./petitions { Case, cases_of, docket, grievances }
 import ./scenery
+import ./survey
 import ./vocabulary
 import ./world { Paradox }
 
@@ -46,6 +47,9 @@ fn Game.obey(edit self, edit page: Page, command: Command) {
     :hear(kind) => @hear(edit page, kind)
     :grant(number) => @grant(edit page, number)
     :refuse => @refuse(edit page)
+    :look(none) => survey.show_tree(edit page, Census.new(@chronicle.world))
+    :look(some(kind)) => survey.show_kind(edit page, Census.new(@chronicle.world), kind)
+    :decrees => survey.show_decrees(edit page, @chronicle.world)
     :help => guidance.help(edit page)
     :quit => @is_over = true
   }

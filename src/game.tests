@@ -104,3 +104,12 @@ test "a line that is turned down changes nothing, even during a hearing" {
   ])
   expect game == before
 }
+
+test "the player can look about without sending the spokesman away" {
+  heard = opening + ["hear"]
+  expect answer(heard + ["look"]).contains("penguins: in the sky, unable to move, eat or rest")
+  expect answer(heard + [each("look birds", "look at a bird")])
+    .ends_with("They live in the sky [1].")
+  expect answer(heard + ["decrees"]).ends_with("[2] A penguin is a bird that is heavy.")
+  expect answer(heard + ["look", "decrees", "help", "1"]).starts_with("[3] Let birds have wings.")
+}

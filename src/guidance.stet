@@ -29,6 +29,8 @@ const command_help: List<(Text, Text)> = [
   ("hear [KIND]", "let in the next spokesman, or one of that kind"),
   ("1, 2 or 3", "grant that plea, or answer with a decree of your own"),
   ("refuse", "leave him as he is"),
+  ("look [KIND]", "see how all creatures fare, or why one is as it is"),
+  ("decrees", "list all that you have decreed"),
   ("quit", "end the game"),
 ]
 

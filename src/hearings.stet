@@ -7,6 +7,7 @@ import ./family { Kind }
 import ./page { Page }
 import ./petitions { Case, Petition, Trouble }
 import ./pleas { pleas }
+import ./survey
 import ./world { World }
 
 // The case as it stood when it was heard.
@@ -34,9 +35,7 @@ pub fn Hearing.show(self, edit page: Page, world: World) {
 
   page.item("    ", "\"{complaints.complaint(petition)}\"")
   page.say("It blames {if @causes.size == 1 { "this decree" } else { "these decrees" }}:")
-  for position in @causes {
-    page.item("    [{position + 1}] ", "{world.decrees[position].text()}.")
-  }
+  for position in @causes { survey.show_decree(edit page, world, position, "    ") }
 
   page.say("It asks for an exception:")
   for at, plea in @pleas { page.item("    {at + 1}. ", "{plea.text()}.") }

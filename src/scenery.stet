@@ -3,6 +3,7 @@ import ./decrees
 import ./english { capitalized, series }
 import ./nature { Place }
 import ./page { Page }
+import ./survey
 import ./world { World }
 
 table arrival(place: Place) -> Str {
@@ -22,7 +23,7 @@ table arrival(place: Place) -> Str {
 pub fn announce(edit page: Page, before: World, after: World) {
   position = before.decrees.size
   decree = after.decrees[position]
-  page.item("[{position + 1}] ", "{decree.text()}.")
+  survey.show_decree(edit page, after, position)
 
   newborn = after.tree.kinds()[before.tree.size()..].map(kind => after.name(kind).many)
   if not newborn.is_empty() {

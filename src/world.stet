@@ -3,7 +3,7 @@ import ./decrees { Decree }
 import ./english { Noun }
 import ./family { Family, Kind }
 import ./heredity { Ruling, Rulings }
-import ./nature { Place }
+import ./nature { Part, Place }
 import ./traits { Quirk, Topic }
 
 pub type World {
@@ -38,6 +38,20 @@ pub fn World.kind(self, noun: Noun) -> Kind {
 
 pub fn World.governing(self, kind: Kind, topic: Topic) -> Ruling? {
   @rulings.governing(@tree, kind, topic)
+}
+
+// All that governs the kind, a ruling for each topic.
+pub fn World.rulings_for(self, kind: Kind) -> List<Ruling> {
+  var topics: List<Topic> = [:home, :bed, :diet, :build]
+  topics += Part.all.map(part => Topic.part(part))
+  topics += @quirks.map(quirk => Topic.quirk(quirk))
+  topics.filter_map(topic => @governing(kind, topic))
+}
+
+// The broader ruling that this one is an exception to.
+pub fn World.overridden(self, ruling: Ruling) -> Ruling? {
+  general = try @governing(try @tree.parent(ruling.kind), ruling.trait.topic())
+  if general.trait == ruling.trait { none } else { general }
 }
 
 // The decrees that make `kind` one of `broader`, which has to be the kind or an ancestor of it.
