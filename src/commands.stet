@@ -14,6 +14,7 @@ pub type Command =
   | refuse
   | look(Kind?)
   | decrees
+  | myth
   | help
   | quit
 
@@ -36,6 +37,7 @@ pub fn read_command(world: World, words: [Text]) -> Command {
     ["look", "at", _, ..] => :look(kind_named(world, words[2..]))
     ["look", ..] => :look(kind_named(world, words[1..]))
     ["decrees"] => :decrees
+    ["myth"] => :myth
     ["let", "there", "be", _, ..] => summons(world, words[3..])
     else => :decree(grammar.read_decree(world, words))
   }

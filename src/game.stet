@@ -8,6 +8,7 @@ import ./family { Kind }
 import ./grammar { Misreading }
 import ./guidance
 import ./hearings { Hearing, show_gate }
+import ./myth
 import ./page { Page }
 import ./petitions { Case, cases_of, docket, grievances }
 import ./scenery
@@ -16,7 +17,7 @@ import ./vocabulary
 import ./world { Paradox }
 
 pub type Game {
-  chronicle: Chronicle = Chronicle.new(),
+  pub readonly chronicle: Chronicle = Chronicle.new(),
   present: Hearing? = none,  // The spokesman who is waiting for an answer.
   pub readonly is_over: Bool = false,
 }
@@ -50,6 +51,7 @@ fn Game.obey(edit self, edit page: Page, command: Command) {
     :look(none) => survey.show_tree(edit page, Census.new(@chronicle.world))
     :look(some(kind)) => survey.show_kind(edit page, Census.new(@chronicle.world), kind)
     :decrees => survey.show_decrees(edit page, @chronicle.world)
+    :myth => myth.tell(edit page, @chronicle)
     :help => guidance.help(edit page)
     :quit => @is_over = true
   }
@@ -143,6 +145,6 @@ fn Game.admit_next(edit self, edit page: Page, answered: Kind) {
     @admit(edit page, Hearing.of(census, case))
   } else {
     @present = none
-    page.say("The gate is empty, and you see that it is good enough.")
+    page.say("The gate is empty, and you see that it is good enough. Decree more, or say \"myth\".")
   }
 }

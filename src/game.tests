@@ -75,7 +75,8 @@ test "a granted plea is an exception for that kind alone" {
 
 test "answering every petition empties the gate" {
   expect answer(["cows live on the plains", "hear", "1", "1"]).ends_with(
-    "Cows can now move, eat and rest. The gate is empty, and you see that it is good enough."
+    "Cows can now move, eat and rest. The gate is empty, and you see that it is good enough. "
+      + "Decree more, or say \"myth\"."
   )
 }
 

@@ -31,7 +31,8 @@ const command_help: List<(Text, Text)> = [
   ("refuse", "leave him as he is"),
   ("look [KIND]", "see how all creatures fare, or why one is as it is"),
   ("decrees", "list all that you have decreed"),
-  ("quit", "end the game"),
+  ("myth", "read the story so far"),
+  ("quit", "end the game, and read the whole myth"),
 ]
 
 pub fn help(edit page: Page) {

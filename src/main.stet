@@ -3,6 +3,7 @@ import cli
 import io
 import ./game { Game }
 import ./guidance
+import ./myth
 import ./page { Page }
 
 // Speak a world into being, then hear its complaints. Say "help" once it has started.
@@ -28,6 +29,8 @@ fn play() {
       page.say("That line isn't UTF-8 text, so the dust didn't hear it.")
     })
   }
+
+  show(page => myth.tell(edit page, game.chronicle))
 }
 
 fn main() -> u8 {

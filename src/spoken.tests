@@ -1,9 +1,12 @@
 // Helpers that let tests build a world from sentences.
+import ./chronicle { Chronicle }
 import ./decrees { Decree }
 import ./english { Noun }
 import ./family { Kind }
+import ./game { Game }
 import ./grammar
 import ./nature { Build, Food, Part, Place }
+import ./page { Page }
 import ./traits { Trait }
 import ./vocabulary
 import ./world { World }
@@ -17,6 +20,13 @@ pub fn world_of(sentences: Str) -> World {
   }
 
   world
+}
+
+// Plays the lines, which are separated by full stops.
+pub fn chronicle_of(lines: Str) -> Chronicle {
+  var game = Game.new(), page = Page.new()
+  for line in lines.split('.') { game.respond(edit page, line) }
+  game.chronicle
 }
 
 pub fn kind_named(world: World, name: Str) -> Kind { world.kind(Noun.guess(name)) }
