@@ -4,6 +4,7 @@ import ./chronicle { Chronicle, Event }
 import ./english { series, short_series }
 import ./page { Page }
 import ./petitions { docket }
+import ./tales { tales }
 import ./world { World }
 
 // A morning of decrees, and the evening of petitions that followed it.
@@ -88,6 +89,13 @@ pub fn tell(edit page: Page, chronicle: Chronicle) {
     page.say(day.text(number))
   }
 
+  census = Census.new(chronicle.world)
   page.gap()
-  page.say(ending(Census.new(chronicle.world)))
+  page.say(ending(census))
+  for tale in tales(census, chronicle) {
+    for paragraph in [tale.title, tale.story, tale.moral] {
+      page.gap()
+      page.say(paragraph)
+    }
+  }
 }

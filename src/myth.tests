@@ -18,6 +18,7 @@ test "a new day begins with the first decree after a hearing" {
 
 test "the ending is happy only if every need is met" {
   expect myth_of(each("", "let there be owls")).ends_with("there have been no complaints.")
-  expect myth_of("cows live on the plains. hear. 1. 1").ends_with("the Maker rested too.")
-  expect myth_of("cows live on the plains. hear. 1. refuse").ends_with("shutters closed.")
+  expect myth_of("cows live on the plains. hear. 1. 1").contains("rested too. WHY THE COW HAS LEGS")
+  expect myth_of("cows live on the plains. hear. 1. refuse")
+    .contains("shutters closed. WHY THE COW CANNOT EAT")
 }

@@ -1,0 +1,108 @@
+import ./game { Game }
+import ./nature { Place }
+import ./needs
+import ./page { Page }
+import ./spoken { Saying, chronicle_of, kind_named, world_of }
+
+fn tale_of(lines: Str, name: Str) -> Tale {
+  chronicle = chronicle_of(lines)
+  kind = kind_named(chronicle.world, name)
+  found = tales(Census.new(chronicle.world), chronicle)
+  found.first_where(tale => tale.kind == kind) else panic("the {name} has no tale")
+}
+
+const penguins = "birds live in the sky and have wings. a penguin is a heavy bird. hear penguins. "
+  + "penguins live on the ice. penguins have webbed feet. penguins eat moss. penguins have blubber"
+
+test "a tale explains each oddity by the decrees and the trouble behind it" {
+  tale = tale_of(penguins, "penguin")
+  expect tale.title == "WHY THE PENGUIN LIVES ON THE ICE"
+  expect tale.story.starts_with(
+    "The Maker said, \"All birds live in the sky and have wings. A penguin is a bird that is heavy.\" "
+      + "But the penguin was too heavy for the sky. So the Maker said, \"Let penguins live on the ice.\" "
+      + "Back it came, for it could not get about on the ice."
+  )
+
+  expect tale.moral
+    == "And so to this day the penguin lives on the ice, eats moss, is heavy, and has "
+      + "webbed feet and blubber. Being a bird, it has wings. Its wings are only for show."
+}
+
+test "a refusal is remembered" {
+  tale = tale_of("cows live on the plains and eat grass. hear. refuse", "cow")
+  expect tale.title == "WHY THE COW CANNOT MOVE"
+  expect tale.story.ends_with("on the plains. The Maker would not hear of an exception.")
+  expect tale.moral.ends_with("It cannot move, and would like that known.")
+}
+
+test "an amendment that was overruled is in the story, and not in the moral" {
+  tale = tale_of(penguins + ". penguins live in the river", "penguin")
+  expect tale.story.ends_with("Later the Maker said, \"All penguins live in the river.\"")
+  expect tale.story.contains("the ice") and not tale.moral.contains("the ice")
+}
+
+test "a kind that has lost its home keeps its story" {
+  tale = tale_of("birds live in the sky. a bat is a bird. hear bats. 1. a bat is a beast", "bat")
+  expect tale.story.contains("Let bats have wings") and tale.moral.ends_with("only dust.")
+}
+
+type Turn = say(Saying) | grant_first | grant_second | refuse
+
+fn played(start: Place, turns: [Turn]) -> Chronicle {
+  var game = Game.new(), page = Page.new()
+  game.respond(edit page, "creatures live {start.at}")
+  for turn in turns {
+    if turn is not :say(_) { game.respond(edit page, "hear") }
+    game.respond(edit page, match turn {
+      :say(saying) => saying.decree().text()
+      :grant_first => "1"
+      :grant_second => "2"
+      :refuse => "refuse"
+    })
+  }
+
+  game.chronicle
+}
+
+test "a creature made from the words of the moral alone is the same creature" (
+  start: Place,
+  turns: List<Turn>,
+) {
+  chronicle = played(start, turns)
+  census = Census.new(chronicle.world)
+  found = tales(census, chronicle)
+  expect found.size == chronicle.world.tree.size()
+  for tale in found {
+    name = chronicle.world.name(tale.kind).one
+    facts = tale.moral.replace("to this day the {name} ", "it ")
+      .split('.')
+      .filter_map(sentence => sentence.cut_text(" it ").1.map(fact => "the copy {fact}"))
+    remade = world_of(facts.join("."))
+    copied = Census.new(remade).life(kind_named(remade, "copy")) else panic("no home was told")
+    life = census.life(tale.kind) else panic("all creatures were given a home")
+    expect copied.home == life.home and copied.bed == life.bed and copied.build == life.build
+    expect copied.parts == life.parts and dinner(copied.menu) == dinner(life.menu)
+    expect tale.moral.contains("It cannot")
+      == needs.Need.all.any(need => life.hardship(need) is not none)
+  }
+}
+
+test "a story has each of its kind's hearings and answers, in order" (
+  start: Place,
+  turns: List<Turn>,
+) {
+  chronicle = played(start, turns)
+  for tale in tales(Census.new(chronicle.world), chronicle) {
+    var rest = tale.story[..], refusals = 0
+    for event in chronicle.events {
+      :granted(hearing, _) | :refused(hearing) = event else continue
+      if hearing.kind() != tale.kind { continue }
+      answer = if event is :granted(_, decree) { decree.text() } else { "would not hear" }
+      rest = rest.cut_text(plight(hearing.case.petition)).1 else panic("a hearing is missing")
+      rest = rest.cut_text(answer).1 else panic("an answer is missing")
+      if event is :refused(_) { refusals += 1 }
+    }
+
+    expect tale.story.count("would not hear") == refusals
+  }
+}
