@@ -30,3 +30,14 @@ pub fn Chronicle.record(edit self, event: Event) {
 pub fn Chronicle.has_refused(self, case: Case) -> Bool {
   @refusals.has((case.petition.kind, case.trouble))
 }
+
+// Takes back the last event and returns it, by living through the others again.
+pub fn Chronicle.undo(edit self) -> Event? {
+  var events = replace(edit self, Chronicle.new()).events
+  last = events.pop()
+  for event in events {
+    @record(event) catch _ { panic("the same events were recorded once already") }
+  }
+
+  last
+}

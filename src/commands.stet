@@ -15,6 +15,7 @@ pub type Command =
   | look(Kind?)
   | decrees
   | myth
+  | undo
   | help
   | quit
 
@@ -38,6 +39,7 @@ pub fn read_command(world: World, words: [Text]) -> Command {
     ["look", ..] => :look(kind_named(world, words[1..]))
     ["decrees"] => :decrees
     ["myth"] => :myth
+    ["undo"] => :undo
     ["let", "there", "be", _, ..] => summons(world, words[3..])
     else => :decree(grammar.read_decree(world, words))
   }

@@ -52,6 +52,7 @@ fn Game.obey(edit self, edit page: Page, command: Command) {
     :look(some(kind)) => survey.show_kind(edit page, Census.new(@chronicle.world), kind)
     :decrees => survey.show_decrees(edit page, @chronicle.world)
     :myth => myth.tell(edit page, @chronicle)
+    :undo => @undo(edit page)
     :help => guidance.help(edit page)
     :quit => @is_over = true
   }
@@ -147,4 +148,16 @@ fn Game.admit_next(edit self, edit page: Page, answered: Kind) {
     @present = none
     page.say("The gate is empty, and you see that it is good enough. Decree more, or say \"myth\".")
   }
+}
+
+fn Game.undo(edit self, edit page: Page) {
+  event = @chronicle.undo() else return page.say("There is nothing to take back.")
+  @present = none
+  page.say(match event {
+    :spoken(decree) | :granted(_, decree) => "You never said, \"{decree.text()}.\""
+    :wonder(thing) => "You never said, \"Let there be {thing}.\""
+    :refused(hearing) => "You never refused the {@chronicle.world.name(hearing.kind()).one}."
+  })
+
+  show_gate(edit page, @chronicle.world, @waiting(Census.new(@chronicle.world)))
 }

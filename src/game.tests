@@ -114,3 +114,14 @@ test "the player can look about without sending the spokesman away" {
   expect answer(heard + ["decrees"]).ends_with("[2] A penguin is a bird that is heavy.")
   expect answer(heard + ["look", "decrees", "help", "1"]).starts_with("[3] Let birds have wings.")
 }
+
+test "undo leaves the chronicle as if the line had never been said" {
+  var game = Game.new()
+  _ = game.play(opening + ["hear", "refuse"])
+  before = copy game.chronicle
+  line = each("1", "refuse", "let there be light", "penguins are fish that eat eels and are shy")
+  expect game.play([line, "undo"]).starts_with("You never")
+  expect game.chronicle == before and game.present is none
+}
+
+expect answer(["let there be owls", "undo", "undo"]) == "There is nothing to take back."

@@ -32,6 +32,7 @@ const command_help: List<(Text, Text)> = [
   ("look [KIND]", "see how all creatures fare, or why one is as it is"),
   ("decrees", "list all that you have decreed"),
   ("myth", "read the story so far"),
+  ("undo", "take back your last decree or answer"),
   ("quit", "end the game, and read the whole myth"),
 ]
 
