@@ -19,7 +19,7 @@ pub type Misreading =
   | two_parents
   | clash(Trait, Trait)
 
-// An `act` is a verb such as "fly", which stands for a body part.
+// An `act` is something that a creature can do, such as "fly" or "lay eggs".
 type Verb = be | have | live | sleep | eat | act
 
 // What one part of a sentence says, as in "has" and "no wings".
@@ -81,11 +81,18 @@ fn find_suffix(words: [Text], from: Size, passes: fn([Text]) -> Bool) -> Size? {
   none
 }
 
+fn is_preposition(word: Str) -> Bool { word is "in" | "on" | "at" | "among" | "under" }
+
 // "Fly" is a verb in "birds fly", and not in "a fruit fly is an insect".
+fn starts_act(rest: [Text]) -> Bool {
+  word = rest.first() else return false
+  is_alone = rest.size == 1 or rest[1] is "and" | "but" or is_preposition(rest[1])
+  vocabulary.trick(word) is not none or vocabulary.implied_part(word) is not none and is_alone
+}
+
 fn starts_predicate(rest: [Text]) -> Bool {
   word = rest[0]
-  is_act = vocabulary.implied_part(word) is not none and rest is [_] | [_, "and" | "but", ..]
-  is_act or verb_of(word) is not none or is_auxiliary(word) or is_denial(word)
+  starts_act(rest) or verb_of(word) is not none or is_auxiliary(word) or is_denial(word)
 }
 
 fn subject(world: World, phrase: [Text], verb: Str) -> Noun {
@@ -133,15 +140,17 @@ fn phrase(words: [Text], previous: Verb?) -> Phrase {
     at += 1
   }
 
-  object = words[at..]
-  if verb is none and object is [act] and vocabulary.implied_part(act) is not none { verb = :act }
+  is_able = verb == :be and words[at..] is ["able", "to", ..]
+  object = words[if is_able { at + 2 } else { at }..]
+  if is_able or verb is none and (words[..at].has("can") or starts_act(object)) { verb = :act }
   unknown = Misreading.unknown_phrase(words.join(" ").trim_prefix("and "))
-  if object.is_empty() { fail unknown }
+  if object.is_empty() or verb is none and words[0] is "that" | "which" | "who" { fail unknown }
   Phrase { verb: verb else previous else fail unknown, is_denied, object }
 }
 
 fn place(object: [Text]) -> nature.Place {
-  has_preposition = object is ["in" | "on" | "at" | "among" | "under", _, ..]
+  if object is ["under", "the", "ground"] { return :caves }
+  has_preposition = object.size > 1 and is_preposition(object[0])
   name = without_article(if has_preposition { object[1..] } else { object }).join(" ")
   vocabulary.place(name) else fail Misreading.unknown_place(name)
 }
@@ -149,6 +158,7 @@ fn place(object: [Text]) -> nature.Place {
 fn diet(world: World, object: [Text]) -> traits.Diet {
   name = without_article(object)
   if vocabulary.food(name.join(" ")) is some(food) { return :food(food) }
+  if name is ["meat"] { return :prey(world.name(family.root)) }
   if not is_kind(world, name) and not is_plural(name) {
     fail Misreading.unknown_food(name.join(" "))
   }
@@ -181,6 +191,17 @@ fn quality(object: [Text], is_given: Bool) -> Trait {
 
   if vocabulary.implied_part(word) is some(part) { return :part(part, is_given) }
   :quirk(:being(object.join(" ")), is_given)
+}
+
+// "Swim in the sea" gives fins and a home. An act that stands for no body part is a quirk.
+fn abilities(act: [Text], is_given: Bool) -> List<Trait> {
+  if vocabulary.implied_part(act[0]) is some(part) {
+    if act.size == 1 { return [:part(part, is_given)] }
+    if is_given and is_preposition(act[1]) { return [:part(part, true), :home(place(act[1..]))] }
+  }
+
+  verb = vocabulary.trick(act[0]) else act[0]
+  [:quirk(:being("able to {verb} {act[1..].join(" ")}".trim_end()), is_given)]
 }
 
 // Reads "a bird", "birds" or "a heavy pink bird", and returns false if the words name no kind.
@@ -223,17 +244,16 @@ pub fn read_decree(world: World, sentence: [Text]) -> Decree {
     }
 
     if verb == :be and not is_denied and add_parent(edit decree, world, object) { continue }
-    add_trait(edit decree, match verb {
-      :live => :home(place(object))
-      :sleep => :bed(place(object))
-      :eat => :diet(diet(world, object))
-      :have => possession(world, object, not is_denied)
-      :be => quality(object, not is_denied)
-      :act => :part(
-        vocabulary.implied_part(object[0]) else fail Misreading.unknown_phrase(object.join(" ")),
-        not is_denied,
-      )
-    })
+    said: List<Trait> = match verb {
+      :live => [:home(place(object))]
+      :sleep => [:bed(place(object))]
+      :eat => [:diet(diet(world, object))]
+      :have => [possession(world, object, not is_denied)]
+      :be => [quality(object, not is_denied)]
+      :act => abilities(object, not is_denied)
+    }
+
+    for trait in said { add_trait(edit decree, trait) }
   }
 
   decree

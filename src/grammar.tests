@@ -24,6 +24,15 @@ test "sentences are read as they were meant" {
     ("every mouse shall dwell underground", "All mice live in the caves"),
     ("let owls eat mice", "All owls eat mice"),
     ("birds fly and eat berries", "All birds have wings and eat fruit"),
+    ("fish swim in the sea", "All fish have fins and live in the sea"),
+    ("a platypus is a beast that lays eggs", "A platypus is a beast that is able to lay eggs"),
+    ("birds can whistle", "All birds are able to whistle"),
+    ("owls don't sing", "All owls are not able to sing"),
+    (
+      "emus are able to lay eggs but are not able to fly",
+      "All emus are able to lay eggs and have no wings",
+    ),
+    ("moles live under the ground and eat meat", "All moles live in the caves and eat creatures"),
     ("kiwis can't fly", "All kiwis have no wings"),
     ("birds no longer have crests", "All birds have no crest"),
     ("yaks have thick fur, hooves, and no wings", "All yaks have fur, hooves and no wings"),
@@ -34,7 +43,7 @@ test "sentences are read as they were meant" {
 }
 
 test "a sentence that can't be obeyed exactly is turned down" {
-  expect reading(each("", "birds", "let", "all birds sing")) fails :no_verb
+  expect reading(each("", "birds", "let", "all birds moult")) fails :no_verb
   expect reading(
     each("some birds are heavy", "all heavy birds swim", "cats and dogs have fur")
   ) fails :not_one_kind
@@ -44,7 +53,7 @@ test "a sentence that can't be obeyed exactly is turned down" {
   expect reading("the sea is a bird") fails :not_a_kind("sea")
   expect reading("birds live on the moon") fails :unknown_place("moon")
   expect reading("birds eat cake") fails :unknown_food("cake")
-  expect reading("birds can sing") fails :unknown_phrase("can sing")
+  expect reading("an owl is a bird that hoots") fails :unknown_phrase("that hoots")
   expect reading(each("birds don't eat nuts", "a bat is not a bird")) fails :only_says_what_not
   expect reading("a bat is a bird and a beast") fails :two_parents
   expect reading("birds live in the sky and the sea") fails :clash(:home(:sky), :home(:sea))
@@ -79,7 +88,7 @@ test "a decree reads back from its own words" (first: Plain, rest: List<Plain>, 
   expect decree_in(with_birds(), decree.text()) == decree
 }
 
-const jumble: List<Text> = "a all let birds bird emu is are have with without no not longer and that can fly heavy pink eat live in the sky kind of wings".words()
+const jumble: List<Text> = "a all let birds bird emu is are have with without no not longer and that can fly heavy pink eat live in the sky kind of wings able to lay".words()
   .map(word => word)
 
 test "any jumble of words is turned down or says something" (picks: List<u8>) {

@@ -51,8 +51,8 @@ pub fn help(edit page: Page) {
 
 pub fn explain(misreading: Misreading) -> Text {
   match misreading {
-    :no_verb => "The dust stirs, and settles again. Say what a kind is, has or eats, or where it "
-      + "lives or sleeps. Or say \"help\"."
+    :no_verb => "The dust stirs, and settles again. Say what a kind is, has, eats or can do, or "
+      + "where it lives or sleeps. Or say \"help\"."
     :not_one_kind => "A decree is for one whole kind, as in \"all birds have wings\". To single "
       + "some out, name them, as in \"a kiwi is a bird with no wings\"."
     :not_a_kind(name) =>

@@ -45,7 +45,7 @@ pub fn place(name: Str) -> Place? {
     "snow" | "arctic" | "antarctic" | "tundra" => :ice
     "deserts" | "sand" => :desert
     "mountain" | "hills" | "cliffs" => :mountains
-    "cave" | "underground" | "burrows" => :caves
+    "cave" | "underground" | "burrows" | "earth" | "soil" => :caves
     "deeps" | "depths" | "deep sea" | "abyss" => :deep
     else => Place.from_name(name)
   }
@@ -57,6 +57,7 @@ pub fn food(name: Str) -> Food? {
     "grain" | "seed" => :seeds
     "acorns" | "nut" => :nuts
     "algae" | "kelp" => :seaweed
+    "honey" => :nectar
     "hay" => :grass
     "lichen" => :moss
     "gnat" => :gnats
@@ -104,4 +105,14 @@ pub fn implied_part(word: Str) -> Part? {
     "smelly" => :stink
     else => none
   }
+}
+
+const tricks: List<Text> = [
+  "bark", "breathe", "build", "dance", "hop", "howl", "hum", "jump", "laugh", "lay", "make", "purr",
+  "roar", "sing", "spin", "spit", "talk",
+]
+
+// The plain form of a verb that is understood without a "can", as in "a platypus lays eggs".
+pub fn trick(word: Str) -> Text? {
+  try tricks.first_where(verb => word == verb or word == "{verb}s")
 }
