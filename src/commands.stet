@@ -46,8 +46,8 @@ pub fn read_command(world: World, words: [Text]) -> Command {
 }
 
 fn kind_named(world: World, phrase: [Text]) -> Kind {
-  name = without_article(phrase).join(" ")
-  world.find(Noun.guess(name)) else fail Misreading.unknown_kind(name)
+  name = without_article(phrase)
+  world.find(grammar.noun(world, name)) else fail Misreading.unknown_kind(name.join(" "))
 }
 
 // "Let there be" makes a kind of "birds" or "a bird", and a wonder of "light" or "a sea".

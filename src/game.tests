@@ -125,3 +125,9 @@ test "undo leaves the chronicle as if the line had never been said" {
 }
 
 expect answer(["let there be owls", "undo", "undo"]) == "There is nothing to take back."
+
+test "a kind with no home says what it's waiting for" {
+  expect answer(["snakes are reptiles"]).ends_with("Snakes are waiting to be told where to live.")
+  expect not answer(opening).contains("waiting")
+  expect answer(["look at animals"]).starts_with("Creatures are still dust")
+}

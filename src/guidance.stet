@@ -21,14 +21,14 @@ const decree_samples: List<Text> = [
   "let there be light",
   "all beasts live on the plains and have legs and fur",
   "a lion is a beast that eats beasts",
-  "a flamingo is a pink bird with a long neck",
+  "a zebra is a nervous beast with stripes",
   "let kiwis have no wings and sleep in the caves",
 ]
 
 const command_help: List<(Text, Text)> = [
   ("hear [KIND]", "let in the next spokesman, or one of that kind"),
   ("1, 2 or 3", "grant that plea, or answer with a decree of your own"),
-  ("refuse", "leave him as he is"),
+  ("refuse", "turn the petition down"),
   ("look [KIND]", "see how all creatures fare, or why one is as it is"),
   ("decrees", "list all that you have decreed"),
   ("myth", "read the story so far"),

@@ -19,6 +19,12 @@ table arrival(place: Place) -> Str {
   :deep      => "The deep sinks out of the light, and plankton and grubs sink with it."
 }
 
+const remarks: List<Text> = [
+  "is of no use at all, but it is so",
+  "will feed nobody, but it is so",
+  "is pure decoration, and the dust is glad to oblige",
+]
+
 // Repeats the latest decree as it was understood, and says what is new in the world.
 pub fn announce(edit page: Page, before: World, after: World) {
   position = before.decrees.size
@@ -26,8 +32,13 @@ pub fn announce(edit page: Page, before: World, after: World) {
   survey.show_decree(edit page, after, position)
 
   newborn = after.tree.kinds()[before.tree.size()..].map(kind => after.name(kind).many)
+  is_homeless = after.governing(after.kind(decree.subject), :home) is none
   if not newborn.is_empty() {
     page.item("    ", "{capitalized(series(newborn))} stir in the dust.")
+  }
+
+  if is_homeless {
+    page.item("    ", "{capitalized(decree.subject.many)} are waiting to be told where to live.")
   }
 
   for trait in decree.traits {
@@ -38,6 +49,7 @@ pub fn announce(edit page: Page, before: World, after: World) {
 
   if decree.traits.any(trait => trait is :quirk(quirk, _) and not before.quirks.has(quirk)) {
     quirks = decree.traits.filter(trait => trait is :quirk(_, _))
-    page.item("    ", "To {decrees.predicate(quirks, :bare)} is of no use at all, but it is so.")
+    remark = remarks[before.quirks.size % remarks.size]
+    page.item("    ", "To {decrees.predicate(quirks, :bare)} {remark}.")
   }
 }

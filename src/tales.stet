@@ -57,7 +57,7 @@ fn Story.quote(edit self, world: World, opening: Str) {
   @unquoted.clear()
 }
 
-const returns: List<Text> = ["Back it came, for it", "But now it", "It came again, because it"]
+const returns: List<Text> = ["Back it came, for it", "But then it", "It came again, because it"]
 
 const assents: List<Text> = [
   "So the Maker said",
@@ -120,14 +120,16 @@ fn moral(census: Census, kind: Kind) -> Text {
   var sentences = List<Text>()
   rulings = world.rulings_for(kind).sorted_by(ruling => -world.tree.depth(ruling.kind))
   for group in rulings.chunks_by(ruling => ruling.kind) {
-    subject = if sentences.is_empty() { "to this day the {name}" } else { "it" }
-    reason = if group[0].kind == kind {
-      "And so"
+    source = world.name(group[0].kind).with_article()
+    subject = if group[0].kind == kind {
+      "And so to this day the {name}"
+    } else if sentences.is_empty() {
+      "To this day, being {source}, it"
     } else {
-      "Being {world.name(group[0].kind).with_article()},"
+      "Being {source}, it"
     }
 
-    sentences.push("{reason} {subject} {describe(group)}.")
+    sentences.push("{subject} {describe(group)}.")
   }
 
   if life.has(:wings) and not life.can_use(:wings) {
@@ -142,11 +144,10 @@ fn moral(census: Census, kind: Kind) -> Text {
   sentences.join(" ")
 }
 
-// An exception is odder than a plain amendment, and that is odder than what was freely given.
-fn oddness(world: World, ruling: Ruling) -> Int {
-  if world.overridden(ruling) is not none { return 3 }
-  if ruling.trait is not (:part(_, _) | :quirk(_, _)) { return 0 }
-  if world.decrees[ruling.decree].is_amendment { 2 } else { 1 }
+// What had to be asked for is oddest, then what sets a kind apart from its parent, then what shows.
+fn oddness(world: World, ruling: Ruling) -> (Bool, Bool, Bool) {
+  was_asked_for = world.decrees[ruling.decree].is_amendment
+  (was_asked_for, world.overridden(ruling) is not none, ruling.trait is :part(_, _) | :quirk(_, _))
 }
 
 fn title(census: Census, kind: Kind) -> Text {
@@ -156,7 +157,7 @@ fn title(census: Census, kind: Kind) -> Text {
   if not unmet.is_empty() { return "Why the {name} cannot {series(unmet, "or")}" }
   own = world.rulings_for(kind).filter(ruling => ruling.kind == kind)
   oddest =
-    own.min_by(ruling => (-oddness(world, ruling), ruling.decree)) else return "Of the {name}"
+    own.max_by(ruling => (oddness(world, ruling), -ruling.decree)) else return "Of the {name}"
   "Why the {name} {describe([oddest])}"
 }
 

@@ -28,6 +28,12 @@ test "a tale explains each oddity by the decrees and the trouble behind it" {
       + "webbed feet and blubber. Being a bird, it has wings. Its wings are only for show."
 }
 
+test "a tale is named for what the animal had to ask for" {
+  lines =
+    "beasts live on the plains and have legs and eat grass. a giraffe is a beast that eats leaves"
+  expect tale_of(lines + ". hear. 1", "giraffe").title == "WHY THE GIRAFFE HAS A LONG NECK"
+}
+
 test "a refusal is remembered" {
   tale = tale_of("cows live on the plains and eat grass. hear. refuse", "cow")
   expect tale.title == "WHY THE COW CANNOT MOVE"
