@@ -42,7 +42,10 @@ fn Petition.topics(self) -> List<Topic> {
 
   topics += match @hardship {
     :too_heavy | :bed_gives_way => [:build]
-    :prey_is_too_big => @worn([:wings, :hump]) + [:build]
+    :food_is_awkward if @life.menu is :food(food) and food.tools(@life.home, :tiny).is_empty() => [
+      :build,
+    ]
+    :prey_is_too_big => [:part(:wings), :part(:hump), :build]
     :gasping => @worn([:gills])
     :sweltering => @worn([:fur, :blubber])
     else => []

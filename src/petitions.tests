@@ -36,33 +36,71 @@ test "hunter and hunted cite each other's decrees" {
   expect summary(start + "cats live in the desert") == ["cat food_is_far [1, 2, 3]"]
 }
 
+test "a whale that has outgrown its food cites the decree that made it heavy" {
+  expect summary(
+    "fish are tiny and live in the sea and have fins and gills and eat plankton. "
+      + "a whale is a fish. whales are heavy"
+  ) == ["whale food_is_awkward [0, 1, 2]"]
+}
+
 // Reads the decrees afresh, and calls nothing that the game uses to find a ruling.
 fn is_in_force(decrees: [Decree], position: Size) -> Bool {
   decree = decrees[position]
-  not decrees[position + 1..].any(
-    later => later.subject == decree.subject
-      and later.traits.first()?.topic() == decree.traits.first()?.topic()
-  )
+  later = decrees[position + 1..].filter(other => other.subject == decree.subject)
+  later_topics = later.flat_map(other => other.traits.map(trait => trait.topic()))
+  decree.traits.any(trait => not later_topics.has(trait.topic()))
+    or standing(decrees, position).parent is not none
 }
 
-test "the cited decrees are in force, and cause the hardship by themselves" (
-  start: Place,
-  sayings: List<Saying>,
-) {
-  world = generated_world(start, sayings)
+// The decree, without a parent that its subject has since left. Said again, that could be a
+// paradox.
+fn standing(decrees: [Decree], position: Size) -> Decree {
+  decree = decrees[position]
+  has_moved = decrees[position + 1..].any(
+    other => other.subject == decree.subject and other.parent is not none
+  )
+  if has_moved { Decree { ..decree, parent: none } } else { decree }
+}
+
+fn check_citations(world: World) {
   census = Census.new(world)
   for kind in world.tree.kinds() {
     for petition in grievances(census, kind) {
       var alone = World.new().after(Decree { subject: world.name(kind) })
       for position in petition.causes(census) {
         expect is_in_force(world.decrees, position)
-        alone = alone.after(world.decrees[position])
+        alone = alone.after(standing(world.decrees, position))
       }
 
       expect Census.new(alone).life(alone.kind(world.name(kind))) is some(life)
         and life.suffers(petition.hardship)
     }
   }
+}
+
+test "the cited decrees are in force, and cause the hardship by themselves" (
+  start: Place,
+  sayings: List<Saying>,
+) {
+  check_citations(generated_world(start, sayings))
+}
+
+// A cited decree may give other traits too, which an uncited one has since overruled.
+test "so do cited decrees that say several things at once" (
+  start: Place,
+  sentences: List<(Saying, List<Saying>)>,
+) {
+  var world = generated_world(start, [])
+  for (first, rest) in sentences {
+    var decree = first.decree()
+    for trait in rest.flat_map(saying => saying.decree().traits) {
+      if decree.traits.all(other => other.topic() != trait.topic()) { decree.traits.push(trait) }
+    }
+
+    world = world.after(decree) catch _ { continue }
+  }
+
+  check_citations(world)
 }
 
 test "every unmet need is on the docket once" (start: Place, sayings: List<Saying>) {
