@@ -18,7 +18,7 @@ import ./world { Paradox }
 
 pub type Game {
   pub readonly chronicle: Chronicle = Chronicle.new(),
-  present: Hearing? = none,  // The spokesman who is waiting for an answer.
+  pub readonly present: Hearing? = none,  // The spokesman who is waiting for an answer.
   pub readonly is_over: Bool = false,
 }
 

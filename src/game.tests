@@ -1,3 +1,6 @@
+import ./nature { Place }
+import ./spoken { Turn, played }
+
 // Says each line, and returns the answer to the last, unwrapped.
 fn Game.play(edit self, lines: [Text]) -> Text {
   var page = Page.new()
@@ -130,4 +133,31 @@ test "a kind with no home says what it's waiting for" {
   expect answer(["snakes are reptiles"]).ends_with("Snakes are waiting to be told where to live.")
   expect not answer(opening).contains("waiting")
   expect answer(["look at animals"]).starts_with("Creatures are still dust")
+}
+
+test "the spokesman who is present speaks of the world as it is now" (
+  start: Place,
+  turns: List<Turn>,
+) {
+  game = played(start, turns)
+  hearing = game.present else return
+  census = Census.new(game.chronicle.world)
+  expect grievances(census, hearing.kind()).has(hearing.case.petition)
+  expect hearing.causes == hearing.case.petition.causes(census)
+}
+
+test "when the gate is empty, every unmet need has been refused" (start: Place, turns: List<Turn>) {
+  var game = played(start, turns)
+  while game.play(["hear"]) != "Nobody is at the gate." { _ = game.play(["refuse"]) }
+
+  world = game.chronicle.world
+  for kind in world.tree.kinds() {
+    for petition in grievances(Census.new(world), kind) {
+      expect game.chronicle.events.any(
+        event => event is :refused(hearing)
+          and hearing.case.petition.hardship == petition.hardship
+          and world.tree.is_a(kind, hearing.kind())
+      )
+    }
+  }
 }

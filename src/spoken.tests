@@ -68,3 +68,29 @@ pub fn generated_world(start: Place, sayings: [Saying]) -> World {
 
   world
 }
+
+pub type Turn = say(Saying) | hear | call(Name) | grant_first | grant_second | refuse | undo
+
+// An answer is given to whoever is present, or else to the next at the gate.
+pub fn played(start: Place, turns: [Turn]) -> Game {
+  var game = Game.new(), page = Page.new()
+  game.respond(edit page, "creatures live {start.at}")
+  for turn in turns {
+    if turn is :undo and game.chronicle.events.size == 1 { continue }
+    if turn is :grant_first | :grant_second | :refuse and game.present is none {
+      game.respond(edit page, "hear")
+    }
+
+    game.respond(edit page, match turn {
+      :say(saying) => saying.decree().text()
+      :hear => "hear"
+      :call(name) => "hear {name.name}"
+      :grant_first => "1"
+      :grant_second => "2"
+      :refuse => "refuse"
+      :undo => "undo"
+    })
+  }
+
+  game
+}

@@ -1,8 +1,6 @@
-import ./game { Game }
 import ./nature { Place }
 import ./needs
-import ./page { Page }
-import ./spoken { Saying, chronicle_of, kind_named, world_of }
+import ./spoken { Turn, chronicle_of, kind_named, played, world_of }
 
 fn tale_of(lines: Str, name: Str) -> Tale {
   chronicle = chronicle_of(lines)
@@ -52,29 +50,11 @@ test "a kind that has lost its home keeps its story" {
   expect tale.story.contains("Let bats have wings") and tale.moral.ends_with("only dust.")
 }
 
-type Turn = say(Saying) | grant_first | grant_second | refuse
-
-fn played(start: Place, turns: [Turn]) -> Chronicle {
-  var game = Game.new(), page = Page.new()
-  game.respond(edit page, "creatures live {start.at}")
-  for turn in turns {
-    if turn is not :say(_) { game.respond(edit page, "hear") }
-    game.respond(edit page, match turn {
-      :say(saying) => saying.decree().text()
-      :grant_first => "1"
-      :grant_second => "2"
-      :refuse => "refuse"
-    })
-  }
-
-  game.chronicle
-}
-
 test "a creature made from the words of the moral alone is the same creature" (
   start: Place,
   turns: List<Turn>,
 ) {
-  chronicle = played(start, turns)
+  chronicle = played(start, turns).chronicle
   census = Census.new(chronicle.world)
   found = tales(census, chronicle)
   expect found.size == chronicle.world.tree.size()
@@ -97,7 +77,7 @@ test "a story has each of its kind's hearings and answers, in order" (
   start: Place,
   turns: List<Turn>,
 ) {
-  chronicle = played(start, turns)
+  chronicle = played(start, turns).chronicle
   for tale in tales(Census.new(chronicle.world), chronicle) {
     var rest = tale.story[..], refusals = 0
     for event in chronicle.events {

@@ -1,3 +1,6 @@
+import ./spoken { Saying, generated_world }
+import ./traits { Trait }
+
 fn kinship(kind: Str, parent: Str) -> Decree {
   Decree { subject: Noun.guess(kind), parent: Noun.guess(parent) }
 }
@@ -23,4 +26,25 @@ test "a decree that would make a kind its own ancestor fails" {
     kinship("creature", "cat"),
   )
   expect world.after(decree) fails Paradox { .. }
+}
+
+// The spec's rule, read straight off the decrees: a kind's own last word on the topic, or else
+// whatever holds for the last parent that it was given.
+fn model(decrees: [Decree], name: Noun, topic: Topic) -> Trait? {
+  own = decrees.filter(decree => decree.subject == name)
+  traits = own.flat_map(decree => decree.traits)
+  if traits.last_where(trait => trait.topic() == topic) is some(trait) { return trait }
+  if name == creature { return none }
+  parents = own.filter_map(decree => decree.parent)
+  model(decrees, parents.last() else creature, topic)
+}
+
+test "every kind has the traits of the narrowest decrees" (start: Place, sayings: List<Saying>) {
+  world = generated_world(start, sayings)
+  for kind in world.tree.kinds() {
+    for trait in world.decrees.flat_map(decree => decree.traits) {
+      expect world.governing(kind, trait.topic())?.trait
+        == model(world.decrees, world.name(kind), trait.topic())
+    }
+  }
 }
