@@ -71,7 +71,7 @@ fn tried(census: Census, petition: Petition, traits: List<Trait>) -> List<Idea> 
 }
 
 fn trial(world: World, petition: Petition, trait: Trait) -> Idea? {
-  amended = world.after(amendment(world, petition, trait)) catch _ {
+  amended = (copy world).after(amendment(world, petition, trait)) catch _ {
     panic("only a change of parent can be a paradox")
   }
 

@@ -1,6 +1,7 @@
 #!/bin/sh
-# Plays the built program, $PROGRAM, through a pipe.
+# Plays the game in penguin.txt, where the player's lines begin with "> ", and expects the rest.
 set -eu
 
-printf 'all birds live in the sky\na penguin is a bird that is heavy\n' | "$PROGRAM" > out
-grep -qxF '[2] A penguin is a bird that is heavy.' out
+transcript="$(dirname "$0")/penguin.txt"
+sed -n 's/^> //p' "$transcript" | "$PROGRAM" > out
+grep -v '^> ' "$transcript" | diff - out

@@ -1,0 +1,20 @@
+#!/bin/sh
+# Plays a world of 300 kinds, in all the places and some hunting others, through every command.
+set -eu
+
+awk 'BEGIN {
+  split("sky sea trees ice plains river desert mountains caves deep", places)
+  print "creatures live on the plains"
+  for (i = 1; i <= 300; i++) {
+    parent = i < 3 ? "creature" : "k" int(i / 3) "b"
+    diet = i % 5 == 0 ? " and eats k" int(i / 2) "bs" : ""
+    print "a k" i "b is a " parent " that lives in the " places[i % 10 + 1] diet
+  }
+  print "hear"
+  for (i = 1; i <= 150; i++) print 1
+  print "refuse\nundo\nlook\nlook k300b\nhear k300b\ndecrees\nmyth"
+}' | "$PROGRAM" > out
+
+grep -q '^\[451\] Let ' out
+grep -q '^You never refused' out
+test "$(grep -cE '^(WHY|OF) THE ' out)" -eq 602  # A tale for each kind and for the root, told twice.
