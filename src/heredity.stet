@@ -20,11 +20,13 @@ spec fn inherited(rulings: Rulings, nodes: [Node], kind: Kind, topic: Topic) -> 
 pub fn Rulings.governing(self, tree: Family, kind: Kind, topic: Topic) -> Ruling? {
   require kind < tree.nodes.size
   claim result == inherited(self, tree.nodes, kind, topic)
+  claim terminates
 
   var at = kind
   loop {
     invariant at < tree.nodes.size
     invariant inherited(self, tree.nodes, at, topic) == inherited(self, tree.nodes, kind, topic)
+    decreases tree.nodes[at].depth
 
     if @own.get((at, topic)) is some(ruling) { return ruling }
     at = try tree.parent(at)
