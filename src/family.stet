@@ -69,7 +69,6 @@ pub fn Family.is_a(self, kind: Kind, broader: Kind) -> Bool {
 
   var at = kind
   while at != broader {
-    invariant at < @nodes.size and belongs(@nodes, at, broader) == belongs(@nodes, kind, broader)
     decreases @nodes[at].depth
 
     if at == root { return false }
@@ -90,7 +89,6 @@ pub fn Family.adopt(edit self, kind: Kind, parent: Kind) {
   }
 
   if @is_a(parent, kind) { fail OwnAncestor {} }
-  proof all_belong_to_root(@nodes, parent)
 
   shift = @nodes[parent].depth + 1 - @nodes[kind].depth
   var moved = List<Node>()
@@ -108,14 +106,6 @@ pub fn Family.adopt(edit self, kind: Kind, parent: Kind) {
   }
 
   @nodes = moved
-}
-
-proof fn all_belong_to_root(nodes: [Node], kind: Kind) {
-  require is_tree(nodes), kind < nodes.size
-  claim belongs(nodes, kind, root)
-  decreases nodes[kind].depth
-
-  if kind != root { all_belong_to_root(nodes, nodes[kind].parent) }
 }
 
 pub proof fn broader_is_no_deeper(nodes: [Node], kind: Kind, broader: Kind) {

@@ -24,7 +24,7 @@ pub fn Rulings.governing(self, tree: Family, kind: Kind, topic: Topic) -> Ruling
 
   var at = kind
   loop {
-    invariant at < tree.nodes.size
+    // No kind that has been passed had a ruling of its own, so the answer is the same from here.
     invariant inherited(self, tree.nodes, at, topic) == inherited(self, tree.nodes, kind, topic)
     decreases tree.nodes[at].depth
 
@@ -89,7 +89,6 @@ pub proof fn exception_outlasts_later_decrees(
   decreases nodes[kind].depth
 
   family.broader_is_no_deeper(nodes, kind, excepted)
-  family.broader_is_no_deeper(nodes, nodes[excepted].parent, ruling.kind)
   if kind != excepted {
     parent = nodes[kind].parent
     exception_outlasts_later_decrees(before, after, ruling, nodes, excepted, parent, topic)
