@@ -16,3 +16,23 @@
 5. A spokesman always has something to ask for, and granting it ends the trouble that he came about.
 6. The myth tells what really happened, and what it says of an animal "to this day" is true.
 7. A line that is turned down changes nothing.
+
+## Other rules
+- Naming a kind creates it, directly under "creature". Places and foods can't be kinds.
+- A kind with no home is still dust. It has no needs, and neither hunts nor is hunted.
+- A kind has one home, one bed, one food and one build. Until it's told otherwise, it sleeps at home
+  and is light. A kind's later decree replaces its earlier one on the same topic.
+- All ten places, and what grows in them, are there from the start. Naming one only describes it.
+- Wings are no use to the heavy. Working wings or a hump let a creature eat in a neighboring place.
+- Nobody eats its own kind. Prey can't rest where its hunter lives, unless it has a defense.
+- Traits that the game doesn't know, such as stripes or laying eggs, meet no need. They and the
+  wonders, as in "let there be light", are there for the myth.
+- A petition is about one need. A kind speaks for the narrower kinds that have the same trouble by
+  the same decrees, broad kinds go first, and `hear KIND` lets a narrower one speak for itself.
+- A decree spoken during a hearing is the answer if it ends the hardship. Otherwise it stands as an
+  ordinary decree, and the spokesman withdraws.
+- A refused spokesman stays away until the hardship or the decrees that gave the traits behind it
+  change, or until he's sent for by name.
+- The myth begins a new day at the first decree after a hearing. A kind that is dust has no tale,
+  unless it was once heard.
+- `undo` takes back one decree, wonder or answer, as if it had never been said.
