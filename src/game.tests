@@ -161,3 +161,45 @@ test "when the gate is empty, every unmet need has been refused" (start: Place, 
     }
   }
 }
+
+// Expects that the line changes nothing, and that the answer has the advice in it.
+fn expect_turned_down(lines: [Text], line: Str, advice: Str) {
+  var game = Game.new()
+  _ = game.play(lines)
+  before = copy game
+  expect game.play([line]).contains(advice)
+  expect game == before
+}
+
+test "a denial takes away all of a list that ends in or" {
+  var game = Game.new()
+  reply = game.play([
+    "beasts live on the plains, have legs and wings, and eat grass",
+    "a snake is a beast",
+    "snakes {each("have no legs or", "have neither legs nor", "don't have legs or")} wings",
+  ])
+  expect reply.starts_with("[3] All snakes have no legs and no wings.")
+  expect game.play(["look"])
+    .ends_with("beasts: on the plains, content snakes: on the plains, unable to move")
+}
+
+expect answer(["Snakes have no legs, wings or fins"])
+  .starts_with("[1] All snakes have no legs, no wings and no fins.")
+
+expect answer(["Penguins cannot fly or swim"])
+  .starts_with("[1] All penguins have no wings and no fins.")
+
+test "an or with no denial is turned down" {
+  expect_turned_down([], "Snakes have legs or wings", "no legs or wings")
+  expect answer(["Snakes have legs or wings", "look"]) == "creatures: dust"
+}
+
+test "a heavy penguin is a heavy bird, however that is put" {
+  var game = Game.new()
+  line = "a penguin is a bird that is too heavy to fly"
+  expect game.play(["birds live in the sky and have wings", line])
+    .starts_with("[2] A penguin is a bird that is heavy.")
+  petition = game.play(["hear penguins"])
+  expect petition.contains("Penguins cannot move.")
+  expect petition.contains("decrees: [1] All birds live in the sky and have wings. [2] A penguin")
+}
