@@ -96,3 +96,105 @@ test "any jumble of words is turned down or says something" (picks: List<u8>) {
   decree = read_decree(with_birds(), sentence) catch _ { return }
   expect decree.parent is not none or not decree.traits.is_empty()
 }
+
+// Whether the two have the same traits, in any order.
+fn is_same_set(found: [Trait], meant: [Trait]) -> Bool { Set.of(found) == Set.of(meant) }
+
+// Three ways to speak of one body part.
+table Asset | part: Part | thing: Str | act: Str  | quality: Str {
+  wings     | :wings     | "wings"    | "fly"     | "winged"
+  fins      | :fins      | "flippers" | "swim"    | "able to swim"
+  legs      | :legs      | "two legs" | "walk"    | "able to run"
+  scales    | :scales    | "scales"   | "slither" | "scaly"
+  lantern   | :lantern   | "lanterns" | "glow"    | "able to glow"
+}
+
+type Wording = thing | act | quality
+
+fn Asset.text(self, wording: Wording) -> Text {
+  match wording {
+    :thing => @thing
+    :act => @act
+    :quality => @quality
+  }
+}
+
+table Denial   | opening: Str        | wording: Wording {
+  have_no      | "have no"           | :thing
+  have_neither | "have neither"      | :thing
+  do_not_have  | "don't have"        | :thing
+  have_not_any | "haven't any"       | :thing
+  never_have   | "never have"        | :thing
+  without      | "are birds without" | :thing
+  cannot       | "cannot"            | :act
+  can_neither  | "can neither"       | :act
+  neither      | "neither"           | :act
+  will_not     | "won't"             | :act
+  unable       | "are unable to"     | :act
+  are_not      | "aren't"            | :quality
+  are_neither  | "are neither"       | :quality
+}
+
+type Assets = List<Asset> where 1 <= it.size <= 5
+
+test "a denial covers its whole list, and nothing beside it" (denial: Denial, assets: Assets) {
+  list = english.series(assets.map(asset => asset.text(denial.wording)), "or")
+  denied = assets.map(asset => Trait.part(asset.part, false))
+  for ending in [" or ", ", or ", " nor ", ", nor "] {
+    said = "{denial.opening} {list.replace(" or ", ending)}"
+    expect is_same_set(decree_in(with_birds(), "emus {said}").traits, denied)
+    for line in ["have fur and {said}", "{said} and have fur", "{said}, but are furry"] {
+      expect is_same_set(
+        decree_in(with_birds(), "emus {line}").traits,
+        denied + [:part(:fur, true)],
+      )
+    }
+  }
+}
+
+test "however a thing is denied, it's taken away or the line is turned down" {
+  line = each(
+    "have fur not THING",
+    "have almost no THING",
+    "have fur; no THING",
+    "have no THING at all",
+    "have fur and lack THING",
+    "have fur instead of THING",
+    "don't have fur and THING",
+    "are birds without fur and THING",
+    "shouldn't have THING",
+    "don't sing or have THING",
+    "have no fur, nor do they have THING",
+    "are heavy so cannot ACT",
+    "can't even ACT",
+    "are heavy and they cannot ACT",
+    "can't ACT any more",
+    "don't sing, nor can they ACT",
+    "are forbidden to ACT",
+    "are heavy yet not QUALITY",
+  )
+  for asset in Asset.all {
+    said =
+      line.replace("THING", asset.thing).replace("ACT", asset.act).replace("QUALITY", asset.quality)
+    decree = decree_in(with_birds(), "emus {said}") catch _ { continue }
+    expect decree.subject.one == "emu"
+    expect decree.traits.filter(trait => trait.topic() == :part(asset.part))
+      == [:part(asset.part, false)]
+  }
+}
+
+test "too heavy to do something gives the build alone" (build: Build, assets: Assets) {
+  acts = assets.map(asset => asset.text(:act))
+  for outcome in [
+    english.series(acts, "or"),
+    english.series(acts),
+    "eat birds",
+    "hunt with claws",
+  ] {
+    for opening in ["emus are", "emus are far", "an emu is a bird", "an emu is a bird that is"] {
+      decree = decree_in(with_birds(), "{opening} too {build.name} to {outcome}")
+      expect decree.traits == [:build(build)]
+      expect decree.parent == if opening.contains("bird") { Noun.guess("bird") } else { none }
+    }
+  }
+}
