@@ -1,11 +1,5 @@
 # Notes
 
-## Open questions
-- SPEC.md says that an exception holds "for that kind alone". Does that take in the kinds below it?
-  Here it does: an emperor is a penguin, so it shares the penguins' exceptions until it has its own.
-- May a kind belong to two kinds at once? Here it may not, so that "narrower" always has one answer.
-  Calling a bat a bird, after calling it a beast, moves it and all the kinds below it.
-
 ## What must always hold
 1. No kind ever becomes its own ancestor.
 2. An exception beats the general decree, whichever was spoken first, and changes the traits of no
@@ -16,9 +10,12 @@
 5. A spokesman always has something to ask for, and granting it ends the trouble that he came about.
 6. The myth tells what really happened, and what it says of an animal "to this day" is true.
 7. A line that is turned down changes nothing.
+8. Nothing that I deny is given, or left in place, by that decree.
 
 ## Other rules
 - Naming a kind creates it, directly under "creature". Places and foods can't be kinds.
+- An exception reaches the kinds below its kind, until they have their own.
+- A kind has one parent. Calling a bat a bird, after calling it a beast, moves it and all below it.
 - A kind with no home is still dust. It has no needs, and neither hunts nor is hunted.
 - A kind has one home, one bed, one food and one build. Until it's told otherwise, it sleeps at home
   and is light. A kind's later decree replaces its earlier one on the same topic.
@@ -36,3 +33,7 @@
 - The myth begins a new day at the first decree after a hearing. A kind that is dust has no tale,
   unless it was once heard.
 - `undo` takes back one decree, wonder or answer, as if it had never been said.
+- A denial covers every item of a list that ends in "or" or "nor". Any other "or" is turned down.
+- A denial in the middle of a phrase, as in "fins not wings" or "fins instead of wings", is turned
+  down. So is the denial of a home, a bed, a food or a parent.
+- "Too heavy to fly" gives the build, and neither gives nor takes anything else.

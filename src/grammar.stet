@@ -17,6 +17,8 @@ pub type Misreading =
   | unknown_food(Text)
   | unknown_phrase(Text)
   | only_says_what_not
+  | stray_denial
+  | undenied_or
   | two_parents
   | clash(Trait, Trait)
 
@@ -88,7 +90,7 @@ fn diet(world: World, object: [Text]) -> traits.Diet {
   :prey(noun(world, name))
 }
 
-fn possession(world: World, object: [Text], is_given: Bool) -> Trait {
+fn possession(world: World, earlier: [Trait], object: [Text], is_given: Bool) -> Trait {
   name = without_article(object)
 
   // "Thick fur" is fur.
@@ -96,16 +98,25 @@ fn possession(world: World, object: [Text], is_given: Bool) -> Trait {
     if vocabulary.part(name[start..].join(" ")) is some(part) { return :part(part, is_given) }
   }
 
-  // "No manes" has to be on the same topic as "a mane".
-  stem = Noun.guess(name.join(" ")).one
-  known = world.quirks.first_where(
-    quirk => quirk is :having(thing)
-      and Noun.guess(without_article(vocabulary.words(thing)).join(" ")).one == stem
-  )
+  // "No manes" has to be on the same topic as "a mane", in an earlier decree or in this one.
+  wanted = stem(object.join(" "))
+  in_decree = earlier.filter_map(trait => if trait is :quirk(quirk, _) { quirk } else { none })
+  known = world.quirks.first_where(quirk => quirk is :having(thing) and stem(thing) == wanted)
+    else in_decree.first_where(quirk => quirk is :having(thing) and stem(thing) == wanted)
   :quirk(if known is some(quirk) { quirk } else { :having(object.join(" ")) }, is_given)
 }
 
+fn stem(thing: Str) -> Text {
+  Noun.guess(without_article(vocabulary.words(thing)).join(" ")).one
+}
+
 fn quality(object: [Text], is_given: Bool) -> Trait {
+  // The last word is the quality in "quite furry", and not in "too lazy to fly" or "afraid of
+  // flies".
+  is_about_another = object.has("too") and object.has("to")
+    or object.has("of") and object is not ["kind" | "sort", "of", _]
+  if is_about_another { return :quirk(:being(object.join(" ")), is_given) }
+
   word = object[object.size - 1]
   if vocabulary.build(word) is some(build) {
     return :build(if is_given { build } else if build == :light { :heavy } else { :light })
@@ -153,6 +164,46 @@ fn add_trait(edit decree: Decree, trait: Trait) {
   _ = decree.traits.push_unique(trait)
 }
 
+// A kind always has one home, bed, food and parent, so a denial would leave the old one in place.
+fn can_be_denied(world: World, phrase: Phrase) -> Bool {
+  object = phrase.object
+  match phrase.verb {
+    :live | :sleep | :eat => false
+    :have => true
+    :be => object is not ["a" | "an", ..] and not is_kind(world, without_article(object))
+    :act => object.size == 1 or verb_of(object[0]) is none and not is_moving_home(object)
+  }
+}
+
+// As in "swim in the sea".
+fn is_moving_home(act: [Text]) -> Bool {
+  act is [verb, preposition, _, ..]
+    and vocabulary.implied_part(verb) is not none
+    and is_preposition(preposition)
+    and vocabulary.place(without_article(act[2..]).join(" ")) is not none
+}
+
+fn add_phrase(edit decree: Decree, world: World, phrase: Phrase) {
+  Phrase { verb, is_denied, object, .. } = phrase
+  if is_denied and not can_be_denied(world, phrase) { fail Misreading.only_says_what_not }
+  if phrase.excess() is some((name, build)) {
+    if not is_denied and not name.is_empty() { _ = add_parent(edit decree, world, name) }
+    return add_trait(edit decree, quality([build.name], not is_denied))
+  }
+
+  if verb == :be and not is_denied and add_parent(edit decree, world, object) { return }
+  said: List<Trait> = match verb {
+    :live => [:home(place(object))]
+    :sleep => [:bed(place(object))]
+    :eat => [:diet(diet(world, object))]
+    :have => [possession(world, decree.traits, object, not is_denied)]
+    :be => [quality(object, not is_denied)]
+    :act => abilities(object, not is_denied)
+  }
+
+  for trait in said { add_trait(edit decree, trait) }
+}
+
 pub fn read_decree(world: World, sentence: [Text]) -> Decree {
   words = if sentence is ["let", ..] { sentence[1..] } else { sentence }
   name_start = if words is ["a" | "an" | "the" | "all" | "every" | "each", ..] { 1 } else { 0 }
@@ -160,23 +211,6 @@ pub fn read_decree(world: World, sentence: [Text]) -> Decree {
   if words[verb_at] is "with" | "without" { fail Misreading.not_one_kind }
 
   var decree = Decree { subject: subject(world, words[..verb_at], words[verb_at]) }
-  for Phrase { verb, is_denied, object } in phrases.split(words[verb_at..]) {
-    if is_denied and (verb is :live | :sleep | :eat or object is ["a" | "an", ..] and verb == :be) {
-      fail Misreading.only_says_what_not
-    }
-
-    if verb == :be and not is_denied and add_parent(edit decree, world, object) { continue }
-    said: List<Trait> = match verb {
-      :live => [:home(place(object))]
-      :sleep => [:bed(place(object))]
-      :eat => [:diet(diet(world, object))]
-      :have => [possession(world, object, not is_denied)]
-      :be => [quality(object, not is_denied)]
-      :act => abilities(object, not is_denied)
-    }
-
-    for trait in said { add_trait(edit decree, trait) }
-  }
-
+  for phrase in phrases.split(words[verb_at..]) { add_phrase(edit decree, world, phrase) }
   decree
 }

@@ -59,6 +59,38 @@ test "a sentence that can't be obeyed exactly is turned down" {
   expect reading("birds live in the sky and the sea") fails :clash(:home(:sky), :home(:sea))
 }
 
+test "a denial stops where a gift begins" {
+  line = each("have no legs but fur", "don't have legs, just fur", "cannot walk and are furry")
+  expect decree_in(with_birds(), "seals {line}").traits == [:part(:legs, false), :part(:fur, true)]
+}
+
+test "an or that no denial reaches is turned down" {
+  line = each(
+    "have legs or no wings",
+    "have legs nor wings",
+    "have no legs but wings or fins",
+    "have no legs or can fly",
+    "can't fly and have legs or fins",
+    "live in the sky or the sea",
+  )
+  expect reading("emus {line}") fails :undenied_or
+}
+
+test "a denial that would leave the thing in place is turned down" {
+  line = each(
+    "are not birds",
+    "don't swim in the sea",
+    "are not able to eat nuts",
+    "don't fly or eat nuts",
+  )
+  expect reading("emus {line}") fails :only_says_what_not
+  expect reading("emus have a mane and no manes") fails :clash(_, _)
+}
+
+expect reading("emus are too lazy to fly") == "All emus are too lazy to fly"
+expect reading("emus are afraid of flies") == "All emus are afraid of flies"
+expect reading("an emu is too big to fly and runs") == "All emus are heavy and have legs"
+
 type Plain =
   | home(Place)
   | bed(Place)

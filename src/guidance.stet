@@ -65,6 +65,10 @@ pub fn explain(misreading: Misreading) -> Text {
     :unknown_phrase(phrase) =>
       "The dust can make nothing of \"{phrase}\". Say \"help\" to see what it knows."
     :only_says_what_not => "That says only what isn't so. Say what is so instead."
+    :stray_denial => "The dust can't tell what you are denying. Put the denial by itself, as in "
+      + "\"penguins have fins and no wings\" or \"penguins are heavy and cannot fly\"."
+    :undenied_or => "The dust will not choose for you. Say \"legs and wings\" to give both, or "
+      + "\"no legs or wings\" to deny both."
     :two_parents => "A kind can be put directly under only one other."
     :clash(first, second) =>
       "A kind can't both {predicate([first], :bare)} and {predicate([second], :bare)}."

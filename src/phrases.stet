@@ -1,12 +1,19 @@
 // Splits what a sentence says of its subject into phrases, each with a verb and an object.
 import ./grammar { Misreading }
+import ./nature { Build }
 import ./vocabulary
 
 // An `act` is something that a creature can do, such as "fly" or "lay eggs".
 pub type Verb = be | have | live | sleep | eat | act
 
-// What one part of a sentence says, as in "has" and "no wings".
-pub data Phrase { verb: Verb, is_denied: Bool, object: [Text] }
+// What one part of a sentence says, as in "and has no" and "wings".
+pub data Phrase {
+  lead: [Text],  // The words before the object.
+  verb: Verb,
+  has_verb: Bool,  // If not, `verb` is that of an earlier phrase.
+  is_denied: Bool,
+  object: List<Text>,
+}
 
 pub fn verb_of(word: Str) -> Verb? {
   match word {
@@ -23,22 +30,49 @@ fn is_auxiliary(word: Str) -> Bool {
   word is "shall" | "will" | "must" | "may" | "should" | "can" | "do" | "does" | "also" | "now"
 }
 
-pub fn is_denial(word: Str) -> Bool { word is "not" | "never" | "no" }
+fn is_pronoun(word: Str) -> Bool { word is "it" | "they" }
 
-pub fn is_joiner(word: Str) -> Bool { word is "and" | "but" | "that" | "which" | "who" }
+pub fn is_denial(word: Str) -> Bool { word is "not" | "never" | "no" | "neither" }
+
+fn denies(word: Str) -> Bool { is_denial(word) or word == "without" }
+
+// In "fins not wings" or "fins instead of wings", the denial is where no phrase can have one.
+fn hides_denial(object: [Text]) -> Bool {
+  object.any(
+    word => is_denial(word)
+      or word is "instead" | "except" | "lack" | "lacks" | "lacking" | "zero" | "forbidden"
+  )
+}
+
+pub fn is_joiner(word: Str) -> Bool {
+  word is "and" | "but" | "or" | "nor" | "that" | "which" | "who"
+}
 
 pub fn is_preposition(word: Str) -> Bool { word is "in" | "on" | "at" | "among" | "under" }
 
 // "Fly" is a verb in "birds fly", and not in "a fruit fly is an insect".
 fn starts_act(rest: [Text]) -> Bool {
   word = rest.first() else return false
-  is_alone = rest.size == 1 or rest[1] is "and" | "but" or is_preposition(rest[1])
+  is_alone = rest.size == 1 or rest[1] is "and" | "but" | "or" | "nor" or is_preposition(rest[1])
   vocabulary.trick(word) is not none or vocabulary.implied_part(word) is not none and is_alone
 }
 
 pub fn starts_predicate(rest: [Text]) -> Bool {
   word = rest[0]
   starts_act(rest) or verb_of(word) is not none or is_auxiliary(word) or is_denial(word)
+}
+
+// For "a bird far too heavy to fly", returns "a bird" and the build.
+fn excess_in(words: [Text]) -> (List<Text>, Build)? {
+  at = try words.find("too")
+  [_, word, "to", ..] = words[at..] else return none
+  build = try vocabulary.build(word)
+  if words[..at] is ["a", "bit" | "little"] { return ([], build) }
+  (words[..at].filter(other => other is not ("far" | "much")), build)
+}
+
+pub fn Phrase.excess(self) -> (List<Text>, Build)? {
+  if @verb == :be { excess_in(@object) } else { none }
 }
 
 // Splits a predicate at each joiner. A phrase that has no verb takes the one before it.
@@ -48,23 +82,32 @@ pub fn split(predicate: [Text]) -> List<Phrase> {
     next = predicate.get(end)
     if next is some(word) and not is_joiner(word) and word is not ("with" | "without") { continue }
     words = predicate[start..end]
+    if next is some("with" | "without") and excess_in(words) is not none { continue }
     start = end
-    if words is [only] and is_joiner(only) { continue }
-    found.push(phrase(words, found.last()?.verb))
+    if words is [only] and is_joiner(only) and only is not ("or" | "nor") { continue }
+    found.push(phrase(words, found.last().map(before => before.verb_for(words[0]))))
+    if words[0] is "or" | "nor" { close_list(edit found) } else { extend_denial(edit found) }
   }
 
   found
+}
+
+// The verb for a following phrase that has none. It's "be" in "are pink, able to sing and shy".
+fn Phrase.verb_for(self, joiner: Str) -> Verb {
+  shares_be = @lead.has("able") and @lead.all(word => verb_of(word) is none)
+  if shares_be and joiner is not ("or" | "nor") { :be } else { @verb }
 }
 
 fn phrase(words: [Text], previous: Verb?) -> Phrase {
   var verb: Verb? = none, is_denied = false, at = 0
   while at < words.size {
     word = words[at]
-    if is_denial(word) or word == "without" { is_denied = true }
+    if denies(word) { is_denied = true }
     if verb is none and verb_of(word) is some(spoken) {
       verb = spoken
     } else if not (is_joiner(word)
         or is_auxiliary(word)
+        or is_pronoun(word)
         or is_denial(word)
         or word == "longer" and is_denied) {
       break
@@ -73,10 +116,90 @@ fn phrase(words: [Text], previous: Verb?) -> Phrase {
     at += 1
   }
 
-  is_able = verb == :be and words[at..] is ["able", "to", ..]
-  object = words[if is_able { at + 2 } else { at }..]
-  if is_able or verb is none and (words[..at].has("can") or starts_act(object)) { verb = :act }
+  is_able = (verb else :be) == :be and words[at..] is ["able", "to", ..]
+  if is_able { at += 2 }
+  lead = words[..at]
+  if hides_denial(words[at..]) { fail Misreading.stray_denial }
+  object = if is_denied or words[0] is "or" | "nor" {
+    without_emphasis(words[at..])
+  } else {
+    copy words[at..]
+  }
+
+  is_quality = object is [word] and vocabulary.part_for_quality(word) is not none
+    or object is ["too", _, "to", ..]
+  if is_able or verb is none and not is_quality and (lead.has("can") or starts_act(object)) {
+    verb = :act
+  }
+
   unknown = Misreading.unknown_phrase(words.join(" ").trim_prefix("and "))
   if object.is_empty() or verb is none and words[0] is "that" | "which" | "who" { fail unknown }
-  Phrase { verb: verb else previous else fail unknown, is_denied, object }
+  implied: Verb? = if is_quality { :be } else { previous }
+  Phrase {
+    lead,
+    verb: verb else implied else fail unknown,
+    has_verb: verb is not none,
+    is_denied,
+    object,
+  }
+}
+
+// To deny "any wings at all" is to deny wings.
+fn without_emphasis(object: [Text]) -> List<Text> {
+  has_tag = object.last_items(2) is ["at", "all"] | ["any", "more" | "longer"]
+  object[..if has_tag { object.size - 2 } else { object.size }].filter(
+    word => word is not ("any" | "anymore" | "either" | "even" | "ever" | "really" | "whatsoever")
+  )
+}
+
+// Whether this is like "do not have legs", which another verb may follow, and not "have no legs".
+fn Phrase.denies_verb(self) -> Bool {
+  denial = @lead.find_where(word => denies(word)) else return false
+  @verb == :act or @lead[denial..].any(word => verb_of(word) is not none)
+}
+
+// The last phrase begins with "or" or "nor", and so ends a list that runs back to the last denial.
+// The rest of a list such as "too heavy to fly or swim" says nothing, and is dropped.
+fn close_list(edit found: List<Phrase>) {
+  last = found.size - 1
+  head = found[..last].find_last_where(
+    other => other.lead.any(word => denies(word)) or other.excess() is not none
+  ) else fail Misreading.undenied_or
+
+  is_excess = found[head].excess() is not none
+  is_list_of_verbs =
+    (is_excess or found[head].denies_verb()) and (found[last].has_verb or found[last].verb == :act)
+  for edit item in found[head + 1..] {
+    if not item.can_be_listed(is_list_of_verbs) { fail Misreading.undenied_or }
+    item.is_denied = true
+  }
+
+  if is_excess { found.truncate(head + 1) }
+}
+
+// "But", "with" and "and can" start afresh, so that no earlier denial reaches past them.
+fn Phrase.can_be_listed(self, is_list_of_verbs: Bool) -> Bool {
+  match @lead {
+    ["nor", ..] | ["and" | "or", "able", "to"] => true
+    ["and" | "or", ..] => not @lead.any(word => is_auxiliary(word) or is_pronoun(word))
+      and (is_list_of_verbs or not @has_verb)
+    else => false
+  }
+}
+
+// An "and" usually ends a denial. It doesn't in "do not have legs and wings", "without legs and
+// wings" or "too heavy to fly and swim".
+fn extend_denial(edit found: List<Phrase>) {
+  [before, last] = found.last_items(2) else return
+  is_listed = last.lead is ["and"]
+  if before.excess() is not none {
+    is_infinitive = last.verb == :act and last.object is [act] and not act.ends_with("s")
+    if is_listed and is_infinitive { _ = found.pop() }
+  } else if before.verb == :have
+      and before.denies_verb()
+      and is_listed
+      and not last.has_verb
+      and last.object is not ["just", ..] {
+    found[found.size - 1] = Phrase { ..before, object: last.object }
+  }
 }

@@ -24,9 +24,11 @@ fn is_word_char(char: Char) -> Bool {
 
 fn spelled_out(word: Str) -> List<Text> {
   match word {
-    "cannot" | "can't" => ["can", "not"]
-    "don't" | "doesn't" => ["do", "not"]
-    "isn't" | "aren't" => ["be", "not"]
+    "cannot" | "can't" | "couldn't" => ["can", "not"]
+    "isn't" | "aren't" | "wasn't" | "weren't" | "ain't" => ["be", "not"]
+    "hasn't" | "haven't" => ["do", "not", "have"]
+    "unable" => ["not", "able"]
+    _ if word.ends_with("n't") => ["do", "not"]
     else => [word]
   }
 }
@@ -93,12 +95,20 @@ pub fn part(name: Str) -> Part? {
 // The part that "can fly" or "is furry" stands for.
 pub fn implied_part(word: Str) -> Part? {
   match word {
-    "fly" | "flies" | "winged" => :wings
+    "fly" | "flies" => :wings
     "swim" | "swims" => :fins
     "walk" | "walks" | "run" | "runs" => :legs
     "climb" | "climbs" | "dig" | "digs" => :claws
     "glow" | "glows" => :lantern
-    "slither" | "slithers" | "scaly" => :scales
+    "slither" | "slithers" => :scales
+    else => part_for_quality(word)
+  }
+}
+
+pub fn part_for_quality(word: Str) -> Part? {
+  match word {
+    "winged" => :wings
+    "scaly" => :scales
     "furry" | "hairy" | "woolly" => :fur
     "venomous" | "poisonous" => :venom
     "spiny" | "prickly" => :spines
