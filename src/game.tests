@@ -203,3 +203,10 @@ test "a heavy penguin is a heavy bird, however that is put" {
   expect petition.contains("Penguins cannot move.")
   expect petition.contains("decrees: [1] All birds live in the sky and have wings. [2] A penguin")
 }
+
+const cats: List<Text> = ["mice are tiny", "birds are tiny", "a cat is a beast"]
+
+test "a verb that the dust doesn't know is turned down" {
+  expect_turned_down(cats, "cats are furry and chase mice", "\"can chase mice\"")
+  expect_turned_down([], "bees are tiny and gather pollen", "\"can gather pollen\"")
+}
