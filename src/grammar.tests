@@ -230,3 +230,19 @@ test "too heavy to do something gives the build alone" (build: Build, assets: As
     }
   }
 }
+
+test "a verb that isn't known never gives a parent" (letters: List<u8>) {
+  var verb = "z"  // No word that the game knows is a "z" and then "a" to "j".
+  for letter in letters.first_items(6) { verb.push('a' + letter % 10) }
+
+  world = with_birds().after(Decree { subject: Noun.guess("fish") })
+  for opening in ["cats are furry", "cats are a menace", "a cat is a pet", "a cat is big, shy"] {
+    for joiner in [" and", " but", ",", ", and also", " and will"] {
+      form = if opening.starts_with("a ") and joiner != " and will" { "{verb}s" } else { verb }
+      for object in ["birds", "voles", "a bird", "small birds", "fish", "at birds", "pollen"] {
+        line = "{opening}{joiner} {form} {object}"
+        expect decree_in(world, line) fails _
+      }
+    }
+  }
+}
