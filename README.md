@@ -15,6 +15,13 @@ Build it with `stet build`, run `tmp/main`, and type a line at a time:
 your own. `help` lists the places, foods, body parts and other commands. The myth is told when you
 quit, and nothing is saved. [test/penguin.txt](test/penguin.txt) is a whole game.
 
+## What the dust can't tell
+It knows few verbs, and words without one take the verb before them. After "is" or "are" they have
+to be a single word, not counting "quite" and its like or an "of ..." at the end. So "bees are tiny
+and gather pollen" is turned down, and so is "bees are tiny and bright yellow". Say "and can gather
+pollen" or "and are bright yellow". But a lone verb, as in "owls are shy and hoot", passes for a
+quality, and after "have" any words pass for a thing, as in "cats have fur and chase mice".
+
 ## What is proved
 - No kind is its own ancestor, and a kind is refused a new parent only if it would become so.
 - On each topic, such as home or food, a kind follows its own decree, or else its nearest ancestor's.

@@ -16,11 +16,18 @@ pub type Misreading =
   | unknown_place(Text)
   | unknown_food(Text)
   | unknown_phrase(Text)
+  | unknown_verb(Text)
   | only_says_what_not
   | stray_denial
   | undenied_or
   | two_parents
   | clash(Trait, Trait)
+
+// What follows one of these is about something else, as "mice" is in "a friend to mice".
+fn is_link(word: Str) -> Bool {
+  is_preposition(word)
+    or word is "to" | "for" | "from" | "by" | "like" | "near" | "about" | "around"
+}
 
 // These would make a name that picks out some of a kind, or several kinds, or none.
 fn is_grammar(word: Str) -> Bool {
@@ -137,13 +144,18 @@ fn abilities(act: [Text], is_given: Bool) -> List<Trait> {
   [:quirk(:being("able to {verb} {act[1..].join(" ")}".trim_end()), is_given)]
 }
 
-// Reads "a bird", "birds" or "a heavy pink bird", and returns false if the words name no kind.
-fn add_parent(edit decree: Decree, world: World, object: [Text]) -> Bool {
+// "Small birds" is a kind, and "friendly to birds" is a quality.
+fn names_kind(world: World, object: [Text]) -> Bool {
+  if without_article(object).size < object.size { return true }
+  (is_kind(world, object) or is_plural(object)) and not object[1..].any(word => is_link(word))
+}
+
+// Reads "a bird", "birds" or "a heavy pink bird".
+fn add_parent(edit decree: Decree, world: World, object: [Text]) {
   var name = without_article(object)
   is_singular = name.size < object.size
-  if not is_singular and not is_kind(world, name) and not is_plural(name) { return false }
+  if name.any(word => is_link(word)) { fail Misreading.not_one_kind }
   if name is ["kind" | "kinds" | "sort", "of", _, ..] { name = name[2..] }
-  if decree.parent is not none { fail Misreading.two_parents }
 
   // A bird of prey isn't a sort of prey, so only the words before "of" can be adjectives.
   known_from = if name.has("of") {
@@ -155,7 +167,6 @@ fn add_parent(edit decree: Decree, world: World, object: [Text]) -> Bool {
   adjectives = known_from else name.find_where(word => vocabulary.build(word) is none) else 0
   decree.parent = noun(world, name[adjectives..], is_singular)
   for at in 0..adjectives { add_trait(edit decree, quality(name[at..at + 1], true)) }
-  true
 }
 
 fn add_trait(edit decree: Decree, trait: Trait) {
@@ -187,11 +198,24 @@ fn add_phrase(edit decree: Decree, world: World, phrase: Phrase) {
   Phrase { verb, is_denied, object, .. } = phrase
   if is_denied and not can_be_denied(world, phrase) { fail Misreading.only_says_what_not }
   if phrase.excess() is some((name, build)) {
-    if not is_denied and not name.is_empty() { _ = add_parent(edit decree, world, name) }
+    if not is_denied and names_kind(world, name) {
+      add_phrase(edit decree, world, Phrase { ..phrase, object: name })
+    }
+
     return add_trait(edit decree, quality([build.name], not is_denied))
   }
 
-  if verb == :be and not is_denied and add_parent(edit decree, world, object) { return }
+  // Only a phrase with an "is" or an "are" of its own gives a parent. "And chase mice" has neither.
+  if verb == :be and not is_denied and names_kind(world, object) {
+    if decree.parent is not none and (phrase.has_verb or object is ["a" | "an", ..]) {
+      fail Misreading.two_parents
+    }
+
+    if not phrase.has_verb { fail Misreading.unknown_verb(object.join(" ")) }
+    return add_parent(edit decree, world, object)
+  }
+
+  if phrase.may_hide_verb() { fail Misreading.unknown_verb(object.join(" ")) }
   said: List<Trait> = match verb {
     :live => [:home(place(object))]
     :sleep => [:bed(place(object))]

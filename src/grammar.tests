@@ -91,6 +91,21 @@ expect reading("emus are too lazy to fly") == "All emus are too lazy to fly"
 expect reading("emus are afraid of flies") == "All emus are afraid of flies"
 expect reading("an emu is too big to fly and runs") == "All emus are heavy and have legs"
 
+test "what is plainly a quality needs no verb of its own" {
+  quality = each("shy", "rather shy", "afraid of birds", "able to hoot", "not bright red")
+  expect reading("mice are tiny and {quality}") == "All mice are tiny and {quality}"
+}
+
+expect reading("cats are big, furry and shy") == "All cats are heavy, have fur and are shy"
+expect reading("cats are friendly to birds") == "All cats are friendly to birds"
+expect reading("emus are shy and are birds") == "An emu is a bird that is shy"
+
+expect reading("cats are furry and can chase birds")
+  == "All cats have fur and are able to chase birds"
+
+expect reading("cats have fur and don't hoot") fails :unknown_verb("hoot")
+expect reading("emus are shy and birds") fails :unknown_verb("birds")
+
 type Plain =
   | home(Place)
   | bed(Place)

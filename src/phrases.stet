@@ -32,6 +32,10 @@ fn is_auxiliary(word: Str) -> Bool {
 
 fn is_pronoun(word: Str) -> Bool { word is "it" | "they" }
 
+fn calls_for_verb(word: Str) -> Bool {
+  is_pronoun(word) or is_auxiliary(word) and word is not ("also" | "now")
+}
+
 pub fn is_denial(word: Str) -> Bool { word is "not" | "never" | "no" | "neither" }
 
 fn denies(word: Str) -> Bool { is_denial(word) or word == "without" }
@@ -62,13 +66,27 @@ pub fn starts_predicate(rest: [Text]) -> Bool {
   starts_act(rest) or verb_of(word) is not none or is_auxiliary(word) or is_denial(word)
 }
 
+// Whether the words can't be a verb and its object. "Bright yellow" looks just like "gather
+// pollen".
+pub fn is_plain_quality(object: [Text]) -> Bool {
+  object.filter(word => not vocabulary.is_degree(word)) is [] | [_] | [_, "of", ..]
+}
+
+// No verb follows a bare "not", so "and not bright yellow" is a quality.
+pub fn Phrase.may_hide_verb(self) -> Bool {
+  @verb == :be
+    and not @has_verb
+    and (not @is_denied or @lead.has("never"))
+    and not is_plain_quality(@object)
+}
+
 // For "a bird far too heavy to fly", returns "a bird" and the build.
 fn excess_in(words: [Text]) -> (List<Text>, Build)? {
   at = try words.find("too")
   [_, word, "to", ..] = words[at..] else return none
   build = try vocabulary.build(word)
   if words[..at] is ["a", "bit" | "little"] { return ([], build) }
-  (words[..at].filter(other => other is not ("far" | "much")), build)
+  (words[..at].filter(other => not vocabulary.is_degree(other)), build)
 }
 
 pub fn Phrase.excess(self) -> (List<Text>, Build)? {
@@ -135,6 +153,13 @@ fn phrase(words: [Text], previous: Verb?) -> Phrase {
   unknown = Misreading.unknown_phrase(words.join(" ").trim_prefix("and "))
   if object.is_empty() or verb is none and words[0] is "that" | "which" | "who" { fail unknown }
   implied: Verb? = if is_quality { :be } else { previous }
+  if verb is none
+      and implied is some(other)
+      and other != :act
+      and lead.any(word => calls_for_verb(word)) {
+    fail Misreading.unknown_verb(object.join(" "))
+  }
+
   Phrase {
     lead,
     verb: verb else implied else fail unknown,
@@ -181,8 +206,8 @@ fn close_list(edit found: List<Phrase>) {
 fn Phrase.can_be_listed(self, is_list_of_verbs: Bool) -> Bool {
   match @lead {
     ["nor", ..] | ["and" | "or", "able", "to"] => true
-    ["and" | "or", ..] => not @lead.any(word => is_auxiliary(word) or is_pronoun(word))
-      and (is_list_of_verbs or not @has_verb)
+    ["and" | "or", ..] =>
+      not @lead.any(word => calls_for_verb(word)) and (is_list_of_verbs or not @has_verb)
     else => false
   }
 }

@@ -77,6 +77,11 @@ pub fn build(name: Str) -> Build? {
   }
 }
 
+pub fn is_degree(word: Str) -> Bool {
+  word is "quite" | "rather" | "too" | "so" | "far" | "much" | "really" | "fairly" | "slightly"
+    or word is "somewhat" | "mostly" | "highly" | "extremely" | "terribly" | "incredibly"
+}
+
 pub fn part(name: Str) -> Part? {
   match name {
     "flippers" => :fins
