@@ -196,7 +196,7 @@ test "an or with no denial is turned down" {
 
 test "a heavy penguin is a heavy bird, however that is put" {
   var game = Game.new()
-  line = "a penguin is a bird that is too heavy to fly"
+  line = "a penguin is a {each("bird that is too heavy to fly", "big, heavy bird")}"
   expect game.play(["birds live in the sky and have wings", line])
     .starts_with("[2] A penguin is a bird that is heavy.")
   petition = game.play(["hear penguins"])
@@ -209,4 +209,25 @@ const cats: List<Text> = ["mice are tiny", "birds are tiny", "a cat is a beast"]
 test "a verb that the dust doesn't know is turned down" {
   expect_turned_down(cats, "cats are furry and chase mice", "\"can chase mice\"")
   expect_turned_down([], "bees are tiny and gather pollen", "\"can gather pollen\"")
+}
+
+test "a parent that is described is still the parent" {
+  (description, meaning) = each(
+    ("black and white bird", "bird that is black and white"),
+    ("type of bird", "bird"),
+    ("species of bird", "bird"),
+  )
+  var game = Game.new()
+  expect game.play(["birds live in the sky", "a penguin is a {description}"])
+    .starts_with("[2] A penguin is a {meaning}.")
+  world = game.chronicle.world
+  expect world.tree.kinds().map(kind => world.name(kind).many) == ["creatures", "birds", "penguins"]
+}
+
+test "a name or a thing may be of several words" {
+  expect answer(["a sea lion is a beast"]).contains("Beasts and sea lions stir")
+  expect answer(["a hawk is a bird of prey"]).contains("Birds of prey and hawks stir")
+  reply = answer(["zebras have hooves and black stripes"])
+  expect reply.starts_with("[1] All zebras have hooves and black stripes.")
+  expect reply.contains("To have black stripes is of no use")
 }
