@@ -1,4 +1,5 @@
 import ./nature { Build, Food, Part, Place }
+import ./spoken { world_of }
 
 fn decree_in(world: World, sentence: Str) -> Decree {
   read_decree(world, vocabulary.words(sentence))
@@ -258,6 +259,46 @@ test "a verb that isn't known never gives a parent" (letters: List<u8>) {
         line = "{opening}{joiner} {form} {object}"
         expect decree_in(world, line) fails _
       }
+    }
+  }
+}
+
+type Adjective = big | furry | black | white | nervous | rather_shy
+
+fn Adjective.text(self) -> Text { @name.replace("_", " ") }
+
+fn Adjective.trait(self) -> Trait {
+  match self {
+    :big => :build(:heavy)
+    :furry => :part(:fur, true)
+    else => :quirk(:being(@text()), true)
+  }
+}
+
+table Gap   | text: Str {
+  space     | " "
+  comma     | ", "
+  plain_and | " and "
+  comma_and | ", and "
+  but       | " but "
+}
+
+type Description = List<(Gap, Adjective)> where it.size <= 5
+
+test "however a parent is described, it's the parent and the rest are qualities" (
+  first: Adjective,
+  rest: Description,
+) {
+  world = world_of("birds are shy. fish are shy. sea lions are shy. birds of prey are shy")
+  description = first.text() + rest.map(((gap, adjective)) => gap.text + adjective.text()).join("")
+  for parent in ["bird", "fish", "sea lion", "bird of prey", "animal"] {
+    for sort in ["", "kind of", "sort of", "type of", "species of"] {
+      decree = decree_in(world, "an emu is a {description} {sort} {parent} with legs")
+      expect decree.parent == Noun.from_one(parent.replace("animal", "creature"))
+      expect is_same_set(
+        decree.traits,
+        rest.map(pair => pair.1.trait()) + [first.trait(), :part(:legs, true)],
+      )
     }
   }
 }
