@@ -37,4 +37,6 @@
 - A denial in the middle of a phrase, as in "fins not wings" or "fins instead of wings", is turned
   down. So is the denial of a home, a bed, a food or a parent.
 - "Too heavy to fly" gives the build, and neither gives nor takes anything else.
-- Words after "and", "but" or a comma that have no known verb never give a parent.
+- Words after "and", "but" or a comma that have no known verb never give a parent. The one exception
+  is a description such as "is a black and white bird", which has to end in a kind that exists.
+- "A type of bird" and "a species of bird" are a bird. No kind is named that way.

@@ -38,11 +38,21 @@ fn is_grammar(word: Str) -> Bool {
     or word is "i" | "you" | "it" | "they" | "them" | "what" | "where" | "why" | "how"
 }
 
+fn is_every_creature(name: Str) -> Bool { name is "animal" | "animals" | "things" | "everything" }
+
+// A "big type of bird" is a big bird.
+fn without_sort(name: [Text]) -> List<Text> {
+  at = name.find("of") else return name
+  is_sort = 0 < at < name.size - 1 and vocabulary.is_sort(name[at - 1])
+  if is_sort { name[..at - 1] + name[at + 1..] } else { name }
+}
+
 // Returns the world's own spelling of the name, if it has such a kind.
 pub fn noun(world: World, phrase: [Text], is_singular: Bool = false) -> Noun {
   if phrase.is_empty() or phrase.any(word => is_grammar(word)) { fail Misreading.not_one_kind }
+  if without_sort(phrase).size < phrase.size { fail Misreading.not_one_kind }
   name = phrase.join(" ")
-  if name is "animal" | "animals" | "things" | "everything" { return world.name(family.root) }
+  if is_every_creature(name) { return world.name(family.root) }
   if vocabulary.place(name) is not none or vocabulary.food(name) is not none {
     fail Misreading.not_a_kind(name)
   }
@@ -52,7 +62,8 @@ pub fn noun(world: World, phrase: [Text], is_singular: Bool = false) -> Noun {
 }
 
 fn is_kind(world: World, phrase: [Text]) -> Bool {
-  world.find(Noun.guess(phrase.join(" "))) is not none
+  name = phrase.join(" ")
+  is_every_creature(name) or world.find(Noun.guess(name)) is not none
 }
 
 fn is_plural(phrase: [Text]) -> Bool { Noun.from_many(phrase.join(" ")) is not none }
@@ -150,23 +161,55 @@ fn names_kind(world: World, object: [Text]) -> Bool {
   (is_kind(world, object) or is_plural(object)) and not object[1..].any(word => is_link(word))
 }
 
+// Returns where the name of a known kind begins, after any adjectives. A bird of prey isn't a sort
+// of prey, so only the words before "of" can be adjectives.
+fn kind_start(world: World, name: [Text]) -> Size? {
+  start = try find_suffix(name, 0, rest => is_kind(world, rest))
+  if name[..start].has("of") { none } else { start }
+}
+
 // Reads "a bird", "birds" or "a heavy pink bird".
 fn add_parent(edit decree: Decree, world: World, object: [Text]) {
-  var name = without_article(object)
-  is_singular = name.size < object.size
+  is_singular = without_article(object).size < object.size
+  name = without_sort(without_article(object))
   if name.any(word => is_link(word)) { fail Misreading.not_one_kind }
-  if name is ["kind" | "kinds" | "sort", "of", _, ..] { name = name[2..] }
+  adjectives = kind_start(world, name)
+    else name.find_where(word => vocabulary.build(word) is none)
+    else fail Misreading.not_one_kind
+  decree.parent = noun(world, name[adjectives..], is_singular)
 
-  // A bird of prey isn't a sort of prey, so only the words before "of" can be adjectives.
-  known_from = if name.has("of") {
-    none
-  } else {
-    find_suffix(name, 0, rest => is_kind(world, rest))
+  var start = 0
+  for end in 1..=adjectives {
+    if vocabulary.is_degree(name[end - 1]) { continue }
+    add_trait(edit decree, quality(name[start..end], true))
+    start = end
+  }
+}
+
+// A verb that goes with "is" ends in "s", as in "is a pet and chases fish".
+fn may_be_adjective(word: Str) -> Bool {
+  may_be_verb = word.ends_with("s") and not word.ends_with("ss") and not word.ends_with("ous")
+  not (may_be_verb or is_grammar(word) or is_link(word) or word is "of" | "the")
+}
+
+// Returns how many phrases to read as one. That's 1, unless they are like "is a black" and "and
+// white bird", which end in a kind that is known.
+fn description_size(world: World, rest: [Phrase]) -> Size {
+  if not rest[0].lead.has("is") or rest[0].object is not ["a" | "an" | "the", _, ..] { return 1 }
+  for at, phrase in rest {
+    if at > 0 and (phrase.has_verb or phrase.lead is not ["and" | "but"]) { break }
+    name = without_sort(without_article(phrase.excess()?.0 else phrase.object))
+    start = kind_start(world, name)
+    if at > 0 and not may_be_adjective(phrase.object[0]) { break }
+    if not name[..start else name.size].all(word => may_be_adjective(word)) { break }
+    if start is some(adjectives) {
+      kind = name[adjectives..]
+      is_one = not is_plural(kind) or noun(world, kind).one == kind.join(" ")
+      return if adjectives > 0 and is_one { at + 1 } else { 1 }
+    }
   }
 
-  adjectives = known_from else name.find_where(word => vocabulary.build(word) is none) else 0
-  decree.parent = noun(world, name[adjectives..], is_singular)
-  for at in 0..adjectives { add_trait(edit decree, quality(name[at..at + 1], true)) }
+  1
 }
 
 fn add_trait(edit decree: Decree, trait: Trait) {
@@ -181,7 +224,8 @@ fn can_be_denied(world: World, phrase: Phrase) -> Bool {
   match phrase.verb {
     :live | :sleep | :eat => false
     :have => true
-    :be => object is not ["a" | "an", ..] and not is_kind(world, without_article(object))
+    :be => object is not ["a" | "an", ..]
+      and not (names_kind(world, object) and kind_start(world, without_sort(object)) is not none)
     :act => object.size == 1 or verb_of(object[0]) is none and not is_moving_home(object)
   }
 }
@@ -235,6 +279,17 @@ pub fn read_decree(world: World, sentence: [Text]) -> Decree {
   if words[verb_at] is "with" | "without" { fail Misreading.not_one_kind }
 
   var decree = Decree { subject: subject(world, words[..verb_at], words[verb_at]) }
-  for phrase in phrases.split(words[verb_at..]) { add_phrase(edit decree, world, phrase) }
+  said = phrases.split(words[verb_at..])
+  var rest = said[..]
+  while not rest.is_empty() {
+    size = description_size(world, rest)
+    add_phrase(edit decree, world, Phrase {
+      ..rest[0],
+      object: rest[..size].flat_map(phrase => phrase.object),
+    })
+
+    rest = rest[size..]
+  }
+
   decree
 }

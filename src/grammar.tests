@@ -107,6 +107,24 @@ expect reading("cats are furry and can chase birds")
 expect reading("cats have fur and don't hoot") fails :unknown_verb("hoot")
 expect reading("emus are shy and birds") fails :unknown_verb("birds")
 
+test "a description has to end in one of a kind that is known" {
+  line = each(
+    "a big, pink wader",
+    "a mammal and bird",
+    "a pet and chase birds",
+    "a big but not heavy bird",
+  )
+  expect reading("an emu is {line}") fails _
+}
+
+expect decree_in(world_of("fish are shy"), "a cat is a pet and zs fish") fails :unknown_verb(
+  "zs fish"
+)
+
+expect reading("a type of bird has fins") fails :not_one_kind
+expect reading("emus are not small birds") fails :only_says_what_not
+expect reading("a walrus is a sea lion") == "A walrus is a sea lion"
+
 type Plain =
   | home(Place)
   | bed(Place)

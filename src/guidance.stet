@@ -65,8 +65,9 @@ pub fn explain(misreading: Misreading) -> Text {
     :unknown_phrase(phrase) =>
       "The dust can make nothing of \"{phrase}\". Say \"help\" to see what it knows."
     :unknown_verb(phrase) =>
-      "The dust finds no verb that it knows in \"{phrase}\". Say \"can {phrase}\" for "
-        + "what they do, or \"are {phrase}\" for what they are."
+      "The dust finds no verb that it knows in \"{phrase}\". If that is something they do, "
+        + "say \"can {phrase}\". Otherwise name any kind first, and repeat the \"is\", as in "
+        + "\"a flamingo is a bird that is big and is bright pink\"."
     :only_says_what_not => "That says only what isn't so. Say what is so instead."
     :stray_denial => "The dust can't tell what you are denying. Put the denial by itself, as in "
       + "\"penguins have fins and no wings\" or \"penguins are heavy and cannot fly\"."

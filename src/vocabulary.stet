@@ -77,6 +77,11 @@ pub fn build(name: Str) -> Build? {
   }
 }
 
+pub fn is_sort(word: Str) -> Bool {
+  word.trim_suffix("s") is "kind" | "sort" | "type" | "breed"
+    or word is "species" | "variety" | "varieties"
+}
+
 pub fn is_degree(word: Str) -> Bool {
   word is "quite" | "rather" | "too" | "so" | "far" | "much" | "really" | "fairly" | "slightly"
     or word is "somewhat" | "mostly" | "highly" | "extremely" | "terribly" | "incredibly"
