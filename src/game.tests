@@ -196,7 +196,8 @@ test "an or with no denial is turned down" {
 
 test "a heavy penguin is a heavy bird, however that is put" {
   var game = Game.new()
-  line = "a penguin is a {each("bird that is too heavy to fly", "big, heavy bird")}"
+  line =
+    "a penguin is a " + each("bird that is too heavy to fly", "big, heavy bird", "very heavy bird")
   expect game.play(["birds live in the sky and have wings", line])
     .starts_with("[2] A penguin is a bird that is heavy.")
   petition = game.play(["hear penguins"])
@@ -230,4 +231,21 @@ test "a name or a thing may be of several words" {
   reply = answer(["zebras have hooves and black stripes"])
   expect reply.starts_with("[1] All zebras have hooves and black stripes.")
   expect reply.contains("To have black stripes is of no use")
+}
+
+test "little words are passed over" {
+  (line, reply) = each(
+    ("Birds always live in the sky", "[1] All birds live in the sky. Birds stir"),
+    ("Cows only eat grass", "[1] All cows eat grass. Cows stir"),
+    ("Pandas eat only leaves", "[1] All pandas eat leaves. Pandas stir"),
+    ("Sharks eat other fish", "[1] All sharks eat fish. Sharks and fish stir"),
+    ("Let there be other birds", "[1] Let there be birds. Birds stir"),
+  )
+  expect answer([line]).starts_with(reply)
+}
+
+test "a comparison, or a part of a kind, is turned down" {
+  expect_turned_down(cats, "cats eat small birds", "name them")
+  expect_turned_down(cats, "cats are bigger than mice", "\"whales are heavy\"")
+  expect_turned_down(cats, "let there be cats bigger than mice", "\"whales are heavy\"")
 }
