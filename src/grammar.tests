@@ -1,5 +1,5 @@
 import ./nature { Build, Food, Part, Place }
-import ./spoken { world_of }
+import ./spoken { Saying, world_of }
 
 fn decree_in(world: World, sentence: Str) -> Decree {
   read_decree(world, vocabulary.words(sentence))
@@ -319,4 +319,21 @@ test "however a parent is described, it's the parent and the rest are qualities"
       )
     }
   }
+}
+
+// The words of the saying's decree, with another put in at any position.
+fn with_word(saying: Saying, word: Str, position: u8) -> List<Text> {
+  var words = vocabulary.words(saying.decree().text())
+  words.insert(Int(position) % (words.size + 1), word)
+  words
+}
+
+test "a little word changes nothing, wherever it stands" (saying: Saying, position: u8) {
+  for word in ["always", "usually", "only", "other", "very"] {
+    expect read_decree(with_birds(), with_word(saying, word, position)) == saying.decree()
+  }
+}
+
+test "than is turned down, wherever it stands" (saying: Saying, position: u8) {
+  expect read_decree(with_birds(), with_word(saying, "than", position)) fails _
 }
