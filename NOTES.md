@@ -40,3 +40,6 @@
 - Words after "and", "but" or a comma that have no known verb never give a parent. The one exception
   is a description such as "is a black and white bird", which has to end in a kind that exists.
 - "A type of bird" and "a species of bird" are a bird. No kind is named that way.
+- "Always", "usually", "only", "other" and "very" are passed over, and "not only" denies nothing.
+- A line with "than" is turned down, and so is a name with "often", "every" or the like in it.
+- Once there are birds, "small birds" is turned down as a subject or as prey, unless it's a kind.

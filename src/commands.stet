@@ -52,9 +52,10 @@ fn kind_named(world: World, phrase: [Text]) -> Kind {
 
 // "Let there be" makes a kind of "birds" or "a bird", and a wonder of "light" or "a sea".
 fn summons(world: World, phrase: [Text]) -> Command {
-  name = without_article(phrase)
+  plain = grammar.plain_words(phrase)
+  name = without_article(plain)
   text = name.join(" ")
-  is_singular = phrase[0] is "a" | "an"
+  is_singular = plain is ["a" | "an", ..]
   is_countable = is_singular or Noun.from_many(text) is not none
   is_scenery = wonders.has(Noun.guess(text).one)
     or vocabulary.place(text) is not none

@@ -98,10 +98,12 @@ pub fn Noun.from_many(name: Str) -> Noun? {
 // For a name whose number the sentence doesn't give away.
 pub fn Noun.guess(name: Str) -> Noun { Noun.from_many(name) else Noun.from_one(name) }
 
-pub fn Noun.with_article(self) -> Text {
-  starts_with_vowel = @one.bytes.first() is some(first) and is_vowel(first)
-  if starts_with_vowel and not @one.starts_with("uni") { "an {@one}" } else { "a {@one}" }
+pub fn article(word: Str) -> Text {
+  starts_with_vowel = word.bytes.first() is some(first) and is_vowel(first)
+  if starts_with_vowel and not word.starts_with("uni") { "an" } else { "a" }
 }
+
+pub fn Noun.with_article(self) -> Text { "{article(@one)} {@one}" }
 
 // Joins items as in "a, b and c".
 pub fn series(items: [Text], conjunction: Str = "and") -> Text {

@@ -17,6 +17,7 @@ pub type Misreading =
   | unknown_food(Text)
   | unknown_phrase(Text)
   | unknown_verb(Text)
+  | comparison
   | only_says_what_not
   | stray_denial
   | undenied_or
@@ -36,6 +37,8 @@ fn is_grammar(word: Str) -> Bool {
     or verb_of(word) is not none
     or word is "a" | "an" | "all" | "some" | "most" | "or" | "except" | "in" | "on" | "there"
     or word is "i" | "you" | "it" | "they" | "them" | "what" | "where" | "why" | "how"
+    or word is "every" | "each" | "any" | "often" | "sometimes" | "rarely" | "seldom" | "mostly"
+      | "too"
 }
 
 fn is_every_creature(name: Str) -> Bool { name is "animal" | "animals" | "things" | "everything" }
@@ -81,9 +84,15 @@ fn subject(world: World, phrase: [Text], verb: Str) -> Noun {
   is_singular = phrase is ["a" | "an" | "every" | "each", ..] or verb is "is" | "has"
   name =
     without_article(if phrase is ["all" | "every" | "each", _, ..] { phrase[1..] } else { phrase })
+  whole_kind(world, name, is_singular)
+}
 
-  // "All heavy birds" would otherwise become a new kind, which no bird belongs to.
-  if name is [first, _, ..] and vocabulary.build(first) is not none and is_kind(world, name[1..]) {
+// "Heavy birds" would otherwise become a new kind, which no bird belongs to.
+fn whole_kind(world: World, name: [Text], is_singular: Bool = false) -> Noun {
+  if name is [first, _, ..]
+      and vocabulary.build(first) is not none
+      and is_kind(world, name[1..])
+      and not is_kind(world, name) {
     fail Misreading.not_one_kind
   }
 
@@ -105,7 +114,7 @@ fn diet(world: World, object: [Text]) -> traits.Diet {
     fail Misreading.unknown_food(name.join(" "))
   }
 
-  :prey(noun(world, name))
+  :prey(whole_kind(world, name))
 }
 
 fn possession(world: World, earlier: [Trait], object: [Text], is_given: Bool) -> Trait {
@@ -272,8 +281,29 @@ fn add_phrase(edit decree: Decree, world: World, phrase: Phrase) {
   for trait in said { add_trait(edit decree, trait) }
 }
 
+// Returns the sentence without the little words that add nothing to a decree.
+pub fn plain_words(sentence: [Text]) -> List<Text> {
+  if sentence.has("than") { fail Misreading.comparison }
+  var kept = List<Text>()
+  for at, word in sentence {
+    match sentence[..at + 1] {
+      [.., "not", "only"] => _ = kept.pop()    // This denies nothing.
+      [.., "and", "only"] => kept.push("but")  // "No legs, only scales" gives scales.
+      [_, .., "each", "other"] => kept.push(word)
+      [.., "always" | "usually" | "only" | "other" | "very"] => if kept is [.., "a" | "an"]
+          and sentence.get(at + 1) is some(next) {
+        kept[kept.size - 1] = english.article(next)
+      }
+      else => kept.push(word)
+    }
+  }
+
+  kept
+}
+
 pub fn read_decree(world: World, sentence: [Text]) -> Decree {
-  words = if sentence is ["let", ..] { sentence[1..] } else { sentence }
+  plain = plain_words(sentence)
+  words = plain[if plain is ["let", ..] { 1 } else { 0 }..]
   name_start = if words is ["a" | "an" | "the" | "all" | "every" | "each", ..] { 1 } else { 0 }
   verb_at = find_suffix(words, name_start + 1, starts_predicate) else fail Misreading.no_verb
   if words[verb_at] is "with" | "without" { fail Misreading.not_one_kind }

@@ -125,6 +125,22 @@ expect reading("a type of bird has fins") fails :not_one_kind
 expect reading("emus are not small birds") fails :only_says_what_not
 expect reading("a walrus is a sea lion") == "A walrus is a sea lion"
 
+test "passing over a little word leaves the sense as it was" {
+  (said, meaning) = each(
+    ("not only fly but also swim", "have wings and fins"),
+    ("have a very odd nose", "have an odd nose"),
+    ("talk to each other", "are able to talk to each other"),
+  )
+  expect reading("emus {said}") == "All emus {meaning}"
+  expect decree_in(with_birds(), "emus don't have legs, only fins").traits.has(:part(:fins, true))
+}
+
+test "a kind may have a build in its name" {
+  world = world_of("a big cat has fangs. cats have fur")
+  expect decree_in(world, "big cats eat big cats").text() == "All big cats eat big cats"
+  expect decree_in(world, "owls eat {each("very small cats", "small animals")}") fails :not_one_kind
+}
+
 type Plain =
   | home(Place)
   | bed(Place)

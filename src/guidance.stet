@@ -68,6 +68,8 @@ pub fn explain(misreading: Misreading) -> Text {
       "The dust finds no verb that it knows in \"{phrase}\". If that is something they do, "
         + "say \"can {phrase}\". Otherwise name any kind first, and repeat the \"is\", as in "
         + "\"a flamingo is a bird that is big and is bright pink\"."
+    :comparison =>
+      "The dust makes no comparisons. Speak of one kind at a time, as in \"whales are heavy\"."
     :only_says_what_not => "That says only what isn't so. Say what is so instead."
     :stray_denial => "The dust can't tell what you are denying. Put the denial by itself, as in "
       + "\"penguins have fins and no wings\" or \"penguins are heavy and cannot fly\"."
