@@ -249,3 +249,10 @@ test "a comparison, or a part of a kind, is turned down" {
   expect_turned_down(cats, "cats are bigger than mice", "\"whales are heavy\"")
   expect_turned_down(cats, "let there be cats bigger than mice", "\"whales are heavy\"")
 }
+
+test "a gift is told before a denial" {
+  lines: List<Text> = ["penguins live in the sea", "Penguins can't fly but can swim"]
+  expect answer(lines).starts_with("[2] All penguins have fins and no wings.")
+  expect answer(lines + ["myth"])
+    .contains("to this day the penguin lives in the sea, and has fins and no wings")
+}
