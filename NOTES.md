@@ -43,3 +43,4 @@
 - "Always", "usually", "only", "other" and "very" are passed over, and "not only" denies nothing.
 - A line with "than" is turned down, and so is a name with "often", "every" or the like in it.
 - Once there are birds, "small birds" is turned down as a subject or as prey, unless it's a kind.
+- Where traits share a "have" or a "be", what is given is told before what is denied.

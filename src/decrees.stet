@@ -47,13 +47,16 @@ fn verb_and_object(trait: Trait, form: Form) -> (Verb, Text) {
   }
 }
 
-// Words traits as in "is heavy and has wings and a beak". Neighbors share their verb.
+// Words traits as in "is heavy and has wings and a beak". Neighbors share their verb. What they
+// give goes before what they deny, since "no wings and fins" reads as neither.
 pub fn predicate(traits: [Trait], form: Form) -> Text {
   var groups = List<(Verb, List<Text>)>()
-  for trait in traits {
-    (verb, object) = verb_and_object(trait, form)
-    if groups.last()?.0 != verb { groups.push((verb, [])) }
-    groups[groups.size - 1].1.push(object)
+  for neighbors in traits.chunks_by(trait => verb_and_object(trait, form).0) {
+    for trait in neighbors.sorted_by(other => other.is_denied()) {
+      (verb, object) = verb_and_object(trait, form)
+      if groups.last()?.0 != verb { groups.push((verb, [])) }
+      groups[groups.size - 1].1.push(object)
+    }
   }
 
   phrases = groups.map(((verb, objects)) => "{verb.text(form)} {series(objects)}")

@@ -167,7 +167,10 @@ test "a decree reads back from its own words" (first: Plain, rest: List<Plain>, 
     if decree.traits.all(other => other.topic() != trait.topic()) { decree.traits.push(trait) }
   }
 
-  expect decree_in(with_birds(), decree.text()) == decree
+  reread = decree_in(with_birds(), decree.text())
+  expect Decree { ..reread, traits: decree.traits } == decree
+  expect reread.traits.size == decree.traits.size and is_same_set(reread.traits, decree.traits)
+  expect reread.text() == decree.text()
 }
 
 const jumble: List<Text> = "a all let birds bird emu is are have with without no not longer and that can fly heavy pink eat live in the sky kind of wings able to lay".words()

@@ -28,3 +28,5 @@ pub fn Trait.topic(self) -> Topic {
     :quirk(quirk, _) => :quirk(quirk)
   }
 }
+
+pub fn Trait.is_denied(self) -> Bool { self is :part(_, false) | :quirk(_, false) }
