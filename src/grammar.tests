@@ -356,3 +356,14 @@ test "a little word changes nothing, wherever it stands" (saying: Saying, positi
 test "than is turned down, wherever it stands" (saying: Saying, position: u8) {
   expect read_decree(with_birds(), with_word(saying, "than", position)) fails _
 }
+
+test "an echo repeats a verb that can't be left out" {
+  line = each(
+    "All emus are able to lay eggs and are heavy",
+    "All emus are shy and are bright pink",
+    "All emus have wings and have nests",
+  )
+  expect reading(line) == line
+}
+
+expect reading("a berry has legs") fails :not_a_kind(_)
