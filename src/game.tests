@@ -256,3 +256,77 @@ test "a gift is told before a denial" {
   expect answer(lines + ["myth"])
     .contains("to this day the penguin lives in the sea, and has fins and no wings")
 }
+
+const subjects: List<Text> = [
+  "emus", "an emu", "a thing", "a berry", "a fruit fly", "birds", "let there be", "let there be a",
+]
+
+const openings: List<Text> = [
+  "", "is", "is a", "are", "are not", "have", "have no", "can", "cannot", "eat", "are able to",
+  "not", "with",
+]
+
+const objects: List<Text> = [
+  "wings", "fly", "heavy", "furry", "pink", "bright pink", "rather shy", "lay eggs", "hoot",
+  "nests", "bark", "a mane", "manes", "bird", "birds", "pink bird", "bird bird", "plains bird",
+  "type of bird", "afraid of birds", "too heavy to fly", "very other", "caribou", "hill", "thing",
+  "pine bark beetles", "will power",
+]
+
+type Joiner = comma | but | that | nor
+type Clauses = List<(u8, u8, Joiner)> where 1 <= it.size <= 4
+
+fn pick(choices: [Text], choice: u8) -> Text { choices[Int(choice) % choices.size] }
+
+// Each kind's name and parent, and all that it has been given or denied.
+fn Game.facts(self) -> Set<Text> {
+  world = @chronicle.world
+  var found = Set<Text>()
+  for kind in world.tree.kinds() {
+    name = world.name(kind).many
+    if world.tree.parent(kind) is some(parent) {
+      _ = found.add("{name} under {world.name(parent).many}")
+    }
+
+    for ruling in world.rulings_for(kind) {
+      wording = decrees.predicate([ruling.trait], :plural)
+      _ = found.add("{name} {wording}{if ruling.trait is :quirk(_, _) { " for show" } else { "" }}")
+    }
+  }
+
+  found
+}
+
+fn expect_faithful_echo(line: Str) {
+  var game = Game.new()
+  _ = game.play(["birds have wings", line])
+  [_, decree] = game.chronicle.world.decrees else return
+  for is_amendment in [false, true] {
+    var replay = Game.new()
+    _ = replay.play(["birds have wings", Decree { ..decree, is_amendment }.text()])
+    expect replay.chronicle.world.decrees.size == 2 and replay.facts() == game.facts()
+  }
+
+  // A plea may be for any kind that the line made.
+  world = game.chronicle.world
+  for kind in world.tree.kinds() {
+    plea = Decree { subject: world.name(kind), traits: [:build(:tiny)], is_amendment: true }
+    expect grammar.read_decree(world, vocabulary.words(plea.text())).subject == plea.subject
+  }
+}
+
+test "an echo, said in place of a line, makes the same world" (subject: u8, clauses: Clauses) {
+  var line = pick(subjects, subject)
+  for (verb, object, joiner) in clauses {
+    line += " {pick(openings, verb)} {pick(objects, object)}"
+    expect_faithful_echo(line)
+    line += if joiner == :comma { "," } else { " {joiner.name}" }
+  }
+}
+
+test "so does the echo of every short line" {
+  subject = each(subjects + ["emus are shy and", "emus sing and", "emus have no fur and"])
+  for verb in openings {
+    for object in objects { expect_faithful_echo("{subject} {verb} {object}") }
+  }
+}
