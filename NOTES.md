@@ -11,6 +11,7 @@
 6. The myth tells what really happened, and what it says of an animal "to this day" is true.
 7. A line that is turned down changes nothing.
 8. Nothing that I deny is given, or left in place, by that decree.
+9. Any decree that the game echoes, typed in place of my own words, gives the same kinds and traits.
 
 ## Other rules
 - Naming a kind creates it, directly under "creature". Places and foods can't be kinds.
@@ -44,3 +45,5 @@
 - A line with "than" is turned down, and so is a name with "often", "every" or the like in it.
 - Once there are birds, "small birds" is turned down as a subject or as prey, unless it's a kind.
 - Where traits share a "have" or a "be", what is given is told before what is denied.
+- An echo repeats its verb where it would otherwise be misread, as in "are able to sing and are shy".
+- A name with a verb after its first word, such as "pine bark beetle", needs hyphens.

@@ -3,7 +3,7 @@ import ./decrees { Decree }
 import ./english { Noun }
 import ./family { Kind }
 import ./grammar { Misreading }
-import ./vocabulary { without_article }
+import ./vocabulary { is_place_or_food, without_article }
 import ./world { World }
 
 pub type Command =
@@ -57,10 +57,9 @@ fn summons(world: World, phrase: [Text]) -> Command {
   text = name.join(" ")
   is_singular = plain is ["a" | "an", ..]
   is_countable = is_singular or Noun.from_many(text) is not none
-  is_scenery = wonders.has(Noun.guess(text).one)
-    or vocabulary.place(text) is not none
-    or vocabulary.food(text) is not none
-  is_kind = world.find(Noun.guess(text)) is not none or is_countable and not is_scenery
+  guess = Noun.guess(text)
+  is_scenery = wonders.has(guess.one) or is_place_or_food(guess.one) or is_place_or_food(guess.many)
+  is_kind = world.find(guess) is not none or is_countable and not is_scenery
   if not is_kind { return :wonder(phrase.join(" ")) }
   :decree(Decree { subject: grammar.noun(world, name, is_singular) })
 }

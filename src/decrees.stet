@@ -1,5 +1,6 @@
 // A decree, and the words that it's written down in.
 import ./english { Noun, capitalized, series }
+import ./phrases { can_share_verb }
 import ./traits { Quirk, Trait }
 
 // With no parent and no traits, a decree just calls its subject into being.
@@ -47,24 +48,27 @@ fn verb_and_object(trait: Trait, form: Form) -> (Verb, Text) {
   }
 }
 
-// Words traits as in "is heavy and has wings and a beak". Neighbors share their verb. What they
-// give goes before what they deny, since "no wings and fins" reads as neither.
+// Words traits as in "is heavy and has wings and a beak". Neighbors share their verb if they can.
+// What they give goes before what they deny, since "no wings and fins" reads as neither.
 pub fn predicate(traits: [Trait], form: Form) -> Text {
   var groups = List<(Verb, List<Text>)>()
   for neighbors in traits.chunks_by(trait => verb_and_object(trait, form).0) {
     for trait in neighbors.sorted_by(other => other.is_denied()) {
       (verb, object) = verb_and_object(trait, form)
-      if groups.last()?.0 != verb { groups.push((verb, [])) }
+      shares_verb = groups.last() is some((shared, [.., earlier]))
+        and shared == verb
+        and can_share_verb(verb.bare, earlier, object)
+      if not shares_verb { groups.push((verb, [])) }
       groups[groups.size - 1].1.push(object)
     }
   }
 
-  phrases = groups.map(((verb, objects)) => "{verb.text(form)} {series(objects)}")
+  clauses = groups.map(((verb, objects)) => "{verb.text(form)} {series(objects)}")
   if groups.size > 1 and groups.any(group => group.1.size > 1) {
-    return "{phrases[..phrases.size - 1].join(", ")}, and {phrases[phrases.size - 1]}"
+    return "{clauses[..clauses.size - 1].join(", ")}, and {clauses[clauses.size - 1]}"
   }
 
-  series(phrases)
+  series(clauses)
 }
 
 // The decree as a sentence, without its full stop.
@@ -78,7 +82,12 @@ pub fn Decree.text(self) -> Text {
     }
   }
 
-  if @traits.is_empty() { return "Let there be {@subject.many}" }
+  if @traits.is_empty() {
+    // "Caribous" doesn't look like a plural, so it would be read as a wonder.
+    is_plain = Noun.from_many(@subject.many) is not none
+    return "Let there be {if is_plain { @subject.many } else { @subject.with_article() }}"
+  }
+
   if @is_amendment { return "Let {@subject.many} {predicate(@traits, :bare)}" }
   "All {@subject.many} {predicate(@traits, :plural)}"
 }

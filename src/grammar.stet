@@ -12,6 +12,7 @@ pub type Misreading =
   | no_verb
   | not_one_kind
   | not_a_kind(Text)
+  | verb_in_name(Text)
   | unknown_kind(Text)
   | unknown_place(Text)
   | unknown_food(Text)
@@ -21,6 +22,7 @@ pub type Misreading =
   | only_says_what_not
   | stray_denial
   | undenied_or
+  | ambiguous(Text)
   | two_parents
   | clash(Trait, Trait)
 
@@ -55,12 +57,17 @@ pub fn noun(world: World, phrase: [Text], is_singular: Bool = false) -> Noun {
   if phrase.is_empty() or phrase.any(word => is_grammar(word)) { fail Misreading.not_one_kind }
   if without_sort(phrase).size < phrase.size { fail Misreading.not_one_kind }
   name = phrase.join(" ")
-  if is_every_creature(name) { return world.name(family.root) }
-  if vocabulary.place(name) is not none or vocabulary.food(name) is not none {
-    fail Misreading.not_a_kind(name)
+  spoken = if is_singular { Noun.from_one(name) } else { Noun.guess(name) }
+
+  // The name will be echoed in either number, and as the subject of a decree.
+  for spelling in [spoken.one, spoken.many] {
+    if is_every_creature(spelling) { return world.name(family.root) }
+    if vocabulary.is_place_or_food(spelling) { fail Misreading.not_a_kind(name) }
+    if find_suffix(vocabulary.words("{spelling} be"), 1, starts_predicate) != phrase.size {
+      fail Misreading.verb_in_name(name)
+    }
   }
 
-  spoken = if is_singular { Noun.from_one(name) } else { Noun.guess(name) }
   if world.find(spoken) is some(kind) { world.name(kind) } else { spoken }
 }
 
@@ -301,7 +308,7 @@ pub fn plain_words(sentence: [Text]) -> List<Text> {
   kept
 }
 
-pub fn read_decree(world: World, sentence: [Text]) -> Decree {
+fn parse(world: World, sentence: [Text]) -> Decree {
   plain = plain_words(sentence)
   words = plain[if plain is ["let", ..] { 1 } else { 0 }..]
   name_start = if words is ["a" | "an" | "the" | "all" | "every" | "each", ..] { 1 } else { 0 }
@@ -321,5 +328,36 @@ pub fn read_decree(world: World, sentence: [Text]) -> Decree {
     rest = rest[size..]
   }
 
+  decree
+}
+
+// A plural such as "cactuses" doesn't give its singular away, but it finds the same kind.
+fn is_same_kind(first: Noun, second: Noun) -> Bool {
+  first.one == second.one or first.many == second.many
+}
+
+// "A mane" and "manes" are one trait.
+fn senses(decree: Decree) -> Set<Trait> {
+  Set.of(decree.traits.map(trait => if trait is :quirk(:having(thing), is_given) {
+    Trait.quirk(:having(stem(thing)), is_given)
+  } else {
+    trait
+  }))
+}
+
+fn reads_back(world: World, decree: Decree) -> Bool {
+  echo = parse(world, vocabulary.words(decree.text())) catch _ { return false }
+  has_same_parent = match (echo.parent, decree.parent) {
+    (some(first), some(second)) => is_same_kind(first, second)
+    (first, second) => first == second
+  }
+
+  has_same_parent and is_same_kind(echo.subject, decree.subject) and senses(echo) == senses(decree)
+}
+
+// Turns down a decree whose own words would mean something else, so that the myth never misquotes.
+pub fn read_decree(world: World, sentence: [Text]) -> Decree {
+  decree = parse(world, sentence)
+  if not reads_back(world, decree) { fail Misreading.ambiguous(decree.text()) }
   decree
 }

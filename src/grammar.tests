@@ -367,3 +367,7 @@ test "an echo repeats a verb that can't be left out" {
 }
 
 expect reading("a berry has legs") fails :not_a_kind(_)
+expect reading("an emu is a plains bird") fails :ambiguous("An emu is a bird that is plains")
+expect reading("emus eat pine bark beetles") fails :verb_in_name("pine bark beetles")
+expect reading("emus don't have a mane") == "All emus have no mane"
+expect reading("a cactus has spines") == "All cactuses have spines"

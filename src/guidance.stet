@@ -57,6 +57,8 @@ pub fn explain(misreading: Misreading) -> Text {
       + "some out, name them, as in \"a kiwi is a bird with no wings\"."
     :not_a_kind(name) =>
       "\"{capitalized(name)}\" is the name of a place or a food, and can't be a kind of creature."
+    :verb_in_name(name) =>
+      "The dust hears a verb in \"{name}\". If it's a name, say \"{name.replace(" ", "-")}\"."
     :unknown_kind(name) => "You have made no kind called \"{name}\"."
     :unknown_place(name) => "The dust knows no place called \"{name}\". It knows {places()}."
     :unknown_food(name) =>
@@ -75,6 +77,9 @@ pub fn explain(misreading: Misreading) -> Text {
       + "\"penguins have fins and no wings\" or \"penguins are heavy and cannot fly\"."
     :undenied_or => "The dust will not choose for you. Say \"legs and wings\" to give both, or "
       + "\"no legs or wings\" to deny both."
+    :ambiguous(echo) =>
+      "The dust heard \"{echo}\", and can't be sure of that. Say one thing at a time, "
+        + "as in \"an emu is a bird\" and then \"emus are heavy\"."
     :two_parents => "A kind can be put directly under only one other."
     :clash(first, second) =>
       "A kind can't both {predicate([first], :bare)} and {predicate([second], :bare)}."

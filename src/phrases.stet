@@ -80,6 +80,19 @@ pub fn Phrase.may_hide_verb(self) -> Bool {
     and not is_plain_quality(@object)
 }
 
+// Whether "and OBJECT" is understood after an earlier object of "be" or "have", with no verb.
+pub fn can_share_verb(verb: Str, earlier: Str, object: Str) -> Bool {
+  words = vocabulary.words("and {object}")
+  previous = if earlier.trim_prefix("not ").starts_with("able to ") {
+    some(Verb.act)
+  } else {
+    verb_of(verb)
+  }
+
+  alone = phrase(words, previous) catch _ { return false }
+  alone.lead.has("able") or alone.verb == verb_of(verb) and not alone.may_hide_verb()
+}
+
 // For "a bird far too heavy to fly", returns "a bird" and the build.
 fn excess_in(words: [Text]) -> (List<Text>, Build)? {
   at = try words.find("too")

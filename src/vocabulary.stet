@@ -69,6 +69,8 @@ pub fn food(name: Str) -> Food? {
   }
 }
 
+pub fn is_place_or_food(name: Str) -> Bool { place(name) is not none or food(name) is not none }
+
 pub fn build(name: Str) -> Build? {
   match name {
     "huge" | "big" | "large" | "enormous" | "fat" => :heavy
