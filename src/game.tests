@@ -299,7 +299,10 @@ fn Game.facts(self) -> Set<Text> {
 
 fn expect_faithful_echo(line: Str) {
   var game = Game.new()
-  _ = game.play(["birds have wings", line])
+  _ = game.play(["birds have wings"])
+  before = copy game
+  reply = game.play([line])
+  expect reply.starts_with("[2] ") or reply.starts_with("And it was so") or game == before
   [_, decree] = game.chronicle.world.decrees else return
   for is_amendment in [false, true] {
     var replay = Game.new()
@@ -329,4 +332,19 @@ test "so does the echo of every short line" {
   for verb in openings {
     for object in objects { expect_faithful_echo("{subject} {verb} {object}") }
   }
+}
+
+test "a line that is turned down says how to put it instead" {
+  (line, advice) = each(
+    ("the sea is a bird", "sea lions"),
+    ("cats don't eat mice", "penguins live on the ice"),
+    ("a bat is a bird and a beast", "a bat is a beast"),
+    ("bats eat voles and eels", "eat voles"),
+    ("an owl is a bird that hoots", "owls can hoot"),
+    ("a stork is a big, white wader", "a penguin is a bird that is big"),
+    ("eels have fins not legs", "penguins have fins and no wings"),
+    ("a zebra is a plains beast", "an emu is a bird"),
+    ("owls eat pine bark beetles", "pine-bark-beetles"),
+  )
+  expect_turned_down(cats, line, "\"{advice}\"")
 }

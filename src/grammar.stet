@@ -23,6 +23,7 @@ pub type Misreading =
   | stray_denial
   | undenied_or
   | ambiguous(Text)
+  | no_parent(Text)
   | two_parents
   | clash(Trait, Trait)
 
@@ -191,7 +192,7 @@ fn add_parent(edit decree: Decree, world: World, object: [Text]) {
   if name.any(word => is_link(word)) { fail Misreading.not_one_kind }
   adjectives = kind_start(world, name)
     else name.find_where(word => vocabulary.build(word) is none)
-    else fail Misreading.not_one_kind
+    else fail Misreading.no_parent(name.join(" "))
   decree.parent = noun(world, name[adjectives..], is_singular)
 
   var start = 0

@@ -56,7 +56,8 @@ pub fn explain(misreading: Misreading) -> Text {
     :not_one_kind => "A decree is for one whole kind, as in \"all birds have wings\". To single "
       + "some out, name them, as in \"a kiwi is a bird with no wings\"."
     :not_a_kind(name) =>
-      "\"{capitalized(name)}\" is the name of a place or a food, and can't be a kind of creature."
+      "\"{capitalized(name)}\" is the name of a place or a food, and can't be a kind of creature. "
+        + "Give the kind a name of its own, such as \"sea lions\"."
     :verb_in_name(name) =>
       "The dust hears a verb in \"{name}\". If it's a name, say \"{name.replace(" ", "-")}\"."
     :unknown_kind(name) => "You have made no kind called \"{name}\"."
@@ -65,14 +66,16 @@ pub fn explain(misreading: Misreading) -> Text {
       "The dust knows no food called \"{name}\". It knows {foods()}. Or name a "
         + "kind of creature, in the plural."
     :unknown_phrase(phrase) =>
-      "The dust can make nothing of \"{phrase}\". Say \"help\" to see what it knows."
+      "The dust can make nothing of \"{phrase}\". Say \"help\" to see what it knows. "
+        + "Any other verb needs a \"can\", as in \"owls can hoot\"."
     :unknown_verb(phrase) =>
       "The dust finds no verb that it knows in \"{phrase}\". If that is something they do, "
         + "say \"can {phrase}\". Otherwise name any kind first, and repeat the \"is\", as in "
         + "\"a flamingo is a bird that is big and is bright pink\"."
     :comparison =>
       "The dust makes no comparisons. Speak of one kind at a time, as in \"whales are heavy\"."
-    :only_says_what_not => "That says only what isn't so. Say what is so instead."
+    :only_says_what_not => "That says only what isn't so. Say what is so instead, "
+      + "as in \"penguins live on the ice\" or \"a bat is a beast\"."
     :stray_denial => "The dust can't tell what you are denying. Put the denial by itself, as in "
       + "\"penguins have fins and no wings\" or \"penguins are heavy and cannot fly\"."
     :undenied_or => "The dust will not choose for you. Say \"legs and wings\" to give both, or "
@@ -80,8 +83,13 @@ pub fn explain(misreading: Misreading) -> Text {
     :ambiguous(echo) =>
       "The dust heard \"{echo}\", and can't be sure of that. Say one thing at a time, "
         + "as in \"an emu is a bird\" and then \"emus are heavy\"."
-    :two_parents => "A kind can be put directly under only one other."
+    :no_parent(build) =>
+      "\"{capitalized(build)}\" is a build, and not a kind. Name the kind first, as in "
+        + "\"a penguin is a bird that is {build}\"."
+    :two_parents =>
+      "A kind can be put directly under only one other. Choose one, as in \"a bat is a beast\"."
     :clash(first, second) =>
-      "A kind can't both {predicate([first], :bare)} and {predicate([second], :bare)}."
+      "A kind can't both {predicate([first], :bare)} and {predicate([second], :bare)}. "
+        + "Choose one, as in \"{predicate([first], :bare)}\"."
   }
 }
