@@ -4,7 +4,7 @@ import ./english { Noun }
 import ./family
 import ./nature
 import ./phrases { Phrase, is_denial, is_joiner, is_preposition, starts_predicate, verb_of }
-import ./traits { Quirk, Trait }
+import ./traits { Topic, Trait }
 import ./vocabulary { without_article }
 import ./world { World }
 
@@ -125,7 +125,7 @@ fn diet(world: World, object: [Text]) -> traits.Diet {
   :prey(whole_kind(world, name))
 }
 
-fn possession(world: World, earlier: [Trait], object: [Text], is_given: Bool) -> Trait {
+fn possession(world: World, object: [Text], is_given: Bool) -> Trait {
   name = without_article(object)
 
   // "Thick fur" is fur.
@@ -133,11 +133,9 @@ fn possession(world: World, earlier: [Trait], object: [Text], is_given: Bool) ->
     if vocabulary.part(name[start..].join(" ")) is some(part) { return :part(part, is_given) }
   }
 
-  // "No manes" has to be on the same topic as "a mane", in an earlier decree or in this one.
+  // "No manes" has to be on the same topic as "a mane".
   wanted = stem(object.join(" "))
-  in_decree = earlier.filter_map(trait => if trait is :quirk(quirk, _) { quirk } else { none })
   known = world.quirks.first_where(quirk => quirk is :having(thing) and stem(thing) == wanted)
-    else in_decree.first_where(quirk => quirk is :having(thing) and stem(thing) == wanted)
   :quirk(if known is some(quirk) { quirk } else { :having(object.join(" ")) }, is_given)
 }
 
@@ -198,7 +196,7 @@ fn add_parent(edit decree: Decree, world: World, object: [Text]) {
   var start = 0
   for end in 1..=adjectives {
     if vocabulary.is_degree(name[end - 1]) { continue }
-    add_trait(edit decree, quality(name[start..end], true))
+    decree.traits.push(quality(name[start..end], true))
     start = end
   }
 }
@@ -229,10 +227,24 @@ fn description_size(world: World, rest: [Phrase]) -> Size {
   1
 }
 
-fn add_trait(edit decree: Decree, trait: Trait) {
-  rival = decree.traits.first_where(other => other.topic() == trait.topic() and other != trait)
-  if rival is some(other) { fail Misreading.clash(other, trait) }
-  _ = decree.traits.push_unique(trait)
+// "A mane" and "manes" are one trait.
+fn sense(trait: Trait) -> Trait {
+  if trait is :quirk(:having(thing), is_given) {
+    :quirk(:having(stem(thing)), is_given)
+  } else {
+    trait
+  }
+}
+
+// Leaves out what is said twice, and fails if two traits can't both hold.
+fn one_per_topic(said: [Trait]) -> List<Trait> {
+  var by_topic = Map<Topic, Trait>()
+  for trait in said {
+    first = by_topic.get_or_insert(sense(trait).topic(), trait)
+    if sense(first) != sense(trait) { fail Misreading.clash(first, trait) }
+  }
+
+  by_topic.values()
 }
 
 // A kind always has one home, bed, food and parent, so a denial would leave the old one in place.
@@ -263,7 +275,7 @@ fn add_phrase(edit decree: Decree, world: World, phrase: Phrase) {
       add_phrase(edit decree, world, Phrase { ..phrase, object: name })
     }
 
-    return add_trait(edit decree, quality([build.name], not is_denied))
+    return decree.traits.push(quality([build.name], not is_denied))
   }
 
   // Only a phrase with an "is" or an "are" of its own gives a parent. "And chase mice" has neither.
@@ -281,12 +293,12 @@ fn add_phrase(edit decree: Decree, world: World, phrase: Phrase) {
     :live => [:home(place(object))]
     :sleep => [:bed(place(object))]
     :eat => [:diet(diet(world, object))]
-    :have => [possession(world, decree.traits, object, not is_denied)]
+    :have => [possession(world, object, not is_denied)]
     :be => [quality(object, not is_denied)]
     :act => abilities(object, not is_denied)
   }
 
-  for trait in said { add_trait(edit decree, trait) }
+  decree.traits += said
 }
 
 // Returns the sentence without the little words that add nothing to a decree.
@@ -329,21 +341,13 @@ fn parse(world: World, sentence: [Text]) -> Decree {
     rest = rest[size..]
   }
 
+  decree.traits = one_per_topic(decree.traits)
   decree
 }
 
 // A plural such as "cactuses" doesn't give its singular away, but it finds the same kind.
 fn is_same_kind(first: Noun, second: Noun) -> Bool {
   first.one == second.one or first.many == second.many
-}
-
-// "A mane" and "manes" are one trait.
-fn senses(decree: Decree) -> Set<Trait> {
-  Set.of(decree.traits.map(trait => if trait is :quirk(:having(thing), is_given) {
-    Trait.quirk(:having(stem(thing)), is_given)
-  } else {
-    trait
-  }))
 }
 
 fn reads_back(world: World, decree: Decree) -> Bool {
@@ -353,7 +357,9 @@ fn reads_back(world: World, decree: Decree) -> Bool {
     (first, second) => first == second
   }
 
-  has_same_parent and is_same_kind(echo.subject, decree.subject) and senses(echo) == senses(decree)
+  has_same_parent
+    and is_same_kind(echo.subject, decree.subject)
+    and Set.of(echo.traits.map(sense)) == Set.of(decree.traits.map(sense))
 }
 
 // Turns down a decree whose own words would mean something else, so that the myth never misquotes.

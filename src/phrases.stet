@@ -68,7 +68,7 @@ pub fn starts_predicate(rest: [Text]) -> Bool {
 
 // Whether the words can't be a verb and its object. "Bright yellow" looks just like "gather
 // pollen".
-pub fn is_plain_quality(object: [Text]) -> Bool {
+fn is_plain_quality(object: [Text]) -> Bool {
   object.filter(word => not vocabulary.is_degree(word)) is [] | [_] | [_, "of", ..]
 }
 

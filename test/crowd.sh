@@ -18,3 +18,12 @@ awk 'BEGIN {
 grep -q '^\[451\] Let ' out
 grep -q '^You never refused' out
 test "$(grep -cE '^(WHY|OF) THE ' out)" -eq 602  # A tale for each kind and for the root, told twice.
+
+# One denial covers a list of 5,000 things.
+awk 'BEGIN {
+  printf "snakes have no legs"
+  for (i = 1; i <= 4998; i++) printf ", t%ds", i
+  print " or wings\nlook snakes"
+}' | "$PROGRAM" > out
+
+test "$(grep -c '^    They have no ' out)" -eq 5000
