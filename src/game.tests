@@ -348,3 +348,5 @@ test "a line that is turned down says how to put it instead" {
   )
   expect_turned_down(cats, line, "\"{advice}\"")
 }
+
+expect answer(["let there be light that won't fade"]) == "And it was so: light that will not fade."

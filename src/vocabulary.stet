@@ -27,6 +27,9 @@ fn spelled_out(word: Str) -> List<Text> {
     "cannot" | "can't" | "couldn't" => ["can", "not"]
     "isn't" | "aren't" | "wasn't" | "weren't" | "ain't" => ["be", "not"]
     "hasn't" | "haven't" => ["do", "not", "have"]
+    "won't" => ["will", "not"]
+    "shan't" => ["shall", "not"]
+    "mustn't" | "shouldn't" => [word.trim_suffix("n't"), "not"]
     "unable" => ["not", "able"]
     _ if word.ends_with("n't") => ["do", "not"]
     else => [word]
