@@ -1,5 +1,14 @@
 # Notes
 
+## Open questions
+- Does a denial reach past "and"? Here "no legs and a long tongue" gives the tongue, and so "no legs
+  and wings" gives wings, and "cannot fly and swim" fins. It does reach past it in "don't have legs
+  and wings", "without legs and wings" and "too heavy to fly and swim".
+- Should "penguins are black and white birds" make them birds? Here it's turned down, since it has
+  no "is a" and looks just like "cats are furry and chase mice".
+- Should "birds don't always fly" be turned down? Here "always" is passed over, so they lose their
+  wings.
+
 ## What must always hold
 1. No kind ever becomes its own ancestor.
 2. An exception beats the general decree, whichever was spoken first, and changes the traits of no
