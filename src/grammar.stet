@@ -38,7 +38,7 @@ fn is_grammar(word: Str) -> Bool {
   is_joiner(word)
     or is_denial(word)
     or verb_of(word) is not none
-    or word is "a" | "an" | "all" | "some" | "most" | "or" | "except" | "in" | "on" | "there"
+    or word is "a" | "an" | "all" | "some" | "most" | "except" | "in" | "on" | "there"
     or word is "i" | "you" | "it" | "they" | "them" | "what" | "where" | "why" | "how"
     or word is "every" | "each" | "any" | "often" | "sometimes" | "rarely" | "seldom" | "mostly"
       | "too"
@@ -172,6 +172,7 @@ fn abilities(act: [Text], is_given: Bool) -> List<Trait> {
 
 // "Small birds" is a kind, and "friendly to birds" is a quality.
 fn names_kind(world: World, object: [Text]) -> Bool {
+  if object.is_empty() { return false }
   if without_article(object).size < object.size { return true }
   (is_kind(world, object) or is_plural(object)) and not object[1..].any(word => is_link(word))
 }
@@ -271,8 +272,9 @@ fn add_phrase(edit decree: Decree, world: World, phrase: Phrase) {
   Phrase { verb, is_denied, object, .. } = phrase
   if is_denied and not can_be_denied(world, phrase) { fail Misreading.only_says_what_not }
   if phrase.excess() is some((name, build)) {
-    if not is_denied and names_kind(world, name) {
-      add_phrase(edit decree, world, Phrase { ..phrase, object: name })
+    opening = Phrase { ..phrase, object: name }
+    if not is_denied and names_kind(world, name) or opening.may_hide_verb() {
+      add_phrase(edit decree, world, opening)
     }
 
     return decree.traits.push(quality([build.name], not is_denied))

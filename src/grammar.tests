@@ -371,3 +371,10 @@ expect reading("an emu is a plains bird") fails :ambiguous("An emu is a bird tha
 expect reading("emus eat pine bark beetles") fails :verb_in_name("pine bark beetles")
 expect reading("emus don't have a mane") == "All emus have no mane"
 expect reading("a cactus has spines") == "All cactuses have spines"
+
+// An empty name has the plural "s".
+expect decree_in(world_of("an s is shy"), "emus are too heavy to fly").traits == [:build(:heavy)]
+
+expect reading("bees are shy and gather pollen too heavy to lift") fails :unknown_verb(
+  "gather pollen"
+)
