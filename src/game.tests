@@ -350,3 +350,11 @@ test "a line that is turned down says how to put it instead" {
 }
 
 expect answer(["let there be light that won't fade"]) == "And it was so: light that will not fade."
+
+test "a denial with a reason isn't taken for a trait for show" {
+  expect_turned_down(
+    ["birds have wings", "a penguin is a bird"],
+    "Penguins cannot fly because they are heavy",
+    "\"penguins are heavy and cannot fly\"",
+  )
+}

@@ -89,6 +89,8 @@ fn find_suffix(words: [Text], from: Size, passes: fn([Text]) -> Bool) -> Size? {
 }
 
 fn subject(world: World, phrase: [Text], verb: Str) -> Noun {
+  // "Penguins fail to fly" would give wings to a kind called "penguins fail to".
+  if phrase is [.., "to"] { fail Misreading.no_verb }
   is_singular = phrase is ["a" | "an" | "every" | "each", ..] or verb is "is" | "has"
   name =
     without_article(if phrase is ["all" | "every" | "each", _, ..] { phrase[1..] } else { phrase })
@@ -250,22 +252,34 @@ fn one_per_topic(said: [Trait]) -> List<Trait> {
 
 // A kind always has one home, bed, food and parent, so a denial would leave the old one in place.
 fn can_be_denied(world: World, phrase: Phrase) -> Bool {
-  object = phrase.object
+  object = phrase.excess()?.0 else phrase.object
   match phrase.verb {
     :live | :sleep | :eat => false
     :have => true
+    _ if find_suffix(object, 0, is_about_living) is not none => false
     :be => object is not ["a" | "an", ..]
+      and not (object.size > 1 and is_kind(world, object[..1]))
+      and not is_somewhere(object)
       and not (names_kind(world, object) and kind_start(world, without_sort(object)) is not none)
     :act => object.size == 1 or verb_of(object[0]) is none and not is_moving_home(object)
   }
 }
 
+// As in the end of "allowed to eat nuts".
+fn is_about_living(words: [Text]) -> Bool {
+  words is ["to", verb, _, ..] and verb_of(verb) is some(:live | :sleep | :eat)
+}
+
+// As in "in the sea".
+fn is_somewhere(words: [Text]) -> Bool {
+  words is [preposition, _, ..]
+    and is_preposition(preposition)
+    and vocabulary.place(without_article(words[1..]).join(" ")) is not none
+}
+
 // As in "swim in the sea".
 fn is_moving_home(act: [Text]) -> Bool {
-  act is [verb, preposition, _, ..]
-    and vocabulary.implied_part(verb) is not none
-    and is_preposition(preposition)
-    and vocabulary.place(without_article(act[2..]).join(" ")) is not none
+  vocabulary.implied_part(act[0]) is not none and is_somewhere(act[1..])
 }
 
 fn add_phrase(edit decree: Decree, world: World, phrase: Phrase) {

@@ -378,3 +378,36 @@ expect decree_in(world_of("an s is shy"), "emus are too heavy to fly").traits ==
 expect reading("bees are shy and gather pollen too heavy to lift") fails :unknown_verb(
   "gather pollen"
 )
+
+test "a denial with a reason or a condition is turned down" (denial: Denial, assets: Assets) {
+  list = english.series(assets.map(asset => asset.text(denial.wording)), "or")
+  for clause in ["because they are heavy", "as they have fur", "if wet", "until spring"] {
+    for gap in [" ", ", "] {
+      expect reading("emus {denial.opening} {list}{gap}{clause}") fails _
+    }
+  }
+}
+
+test "a denial that would give the thing, or be dropped, is turned down" {
+  line = each(
+    "are not covered with fur",
+    "have lost their wings",
+    "are incapable of flight",
+    "are too heavy to fly, nor can they swim",
+  )
+  expect reading("emus {line}") fails :stray_denial
+}
+
+test "a home, a food or a parent can't be denied in a roundabout way" {
+  line = each("in the sky", "allowed to live in the sky", "meant to eat nuts", "birds today")
+  expect reading("emus are not {line}") fails :only_says_what_not
+}
+
+expect reading("emus fail to fly") fails :no_verb
+expect reading("emus are not good to eat") == "All emus are not good to eat"
+expect reading("emus are not too heavy to eat nuts") == "All emus are light"
+
+test "a denial needs no apostrophe" {
+  line = each("cant fly", "wont fly", "dont have wings", "havent wings", "arent winged")
+  expect reading("emus {line}") == "All emus have no wings"
+}

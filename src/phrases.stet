@@ -42,9 +42,20 @@ fn denies(word: Str) -> Bool { is_denial(word) or word == "without" }
 
 // In "fins not wings" or "fins instead of wings", the denial is where no phrase can have one.
 fn hides_denial(object: [Text]) -> Bool {
+  object is ["lost" | "missing", _, ..]
+    or object.any(
+      word => is_denial(word)
+        or word is "instead" | "except" | "lack" | "lacks" | "lacking" | "zero" | "forbidden"
+        or word is "incapable" | "devoid" | "none"
+    )
+}
+
+// A denial with a reason or a condition, as in "cannot fly because they are heavy", would be taken
+// whole for a trait of its own, or for the last thing that it names.
+fn has_clause(object: [Text]) -> Bool {
   object.any(
-    word => is_denial(word)
-      or word is "instead" | "except" | "lack" | "lacks" | "lacking" | "zero" | "forbidden"
+    word => word is "because" | "since" | "although" | "though" | "if" | "unless" | "until" | "when"
+      | "while" | "they"
   )
 }
 
@@ -120,6 +131,7 @@ pub fn split(predicate: [Text]) -> List<Phrase> {
     if words[0] is "or" | "nor" { close_list(edit found) } else { extend_denial(edit found) }
   }
 
+  if found.any(said => said.is_denied and has_clause(said.object)) { fail Misreading.stray_denial }
   found
 }
 
@@ -209,6 +221,10 @@ fn close_list(edit found: List<Phrase>) {
     (is_excess or found[head].denies_verb()) and (found[last].has_verb or found[last].verb == :act)
   for edit item in found[head + 1..] {
     if not item.can_be_listed(is_list_of_verbs) { fail Misreading.undenied_or }
+
+    // "Too heavy to fly, nor can they swim" denies something, so it mustn't be dropped.
+    has_own_denial = item.lead is ["nor", _, ..] or item.lead.any(word => denies(word))
+    if is_excess and has_own_denial { fail Misreading.stray_denial }
     item.is_denied = true
   }
 
@@ -229,6 +245,12 @@ fn Phrase.can_be_listed(self, is_list_of_verbs: Bool) -> Bool {
 // wings" or "too heavy to fly and swim".
 fn extend_denial(edit found: List<Phrase>) {
   [before, last] = found.last_items(2) else return
+
+  // In "not covered with fur", the "with" may belong to the denial, and so may ", because".
+  begins_clause = has_clause(last.object[..1]) or last.object is [_, "they", ..]
+  may_continue = begins_clause or before.verb != :have and last.lead is ["with"]
+  if before.is_denied and may_continue { fail Misreading.stray_denial }
+
   is_listed = last.lead is ["and"]
   if before.excess() is not none {
     is_infinitive = last.verb == :act and last.object is [act] and not act.ends_with("s")

@@ -24,10 +24,11 @@ fn is_word_char(char: Char) -> Bool {
 
 fn spelled_out(word: Str) -> List<Text> {
   match word {
-    "cannot" | "can't" | "couldn't" => ["can", "not"]
-    "isn't" | "aren't" | "wasn't" | "weren't" | "ain't" => ["be", "not"]
-    "hasn't" | "haven't" => ["do", "not", "have"]
-    "won't" => ["will", "not"]
+    "cannot" | "can't" | "cant" | "couldn't" => ["can", "not"]
+    "isn't" | "isnt" | "aren't" | "arent" | "wasn't" | "weren't" | "ain't" => ["be", "not"]
+    "hasn't" | "hasnt" | "haven't" | "havent" => ["do", "not", "have"]
+    "dont" | "doesnt" => ["do", "not"]
+    "won't" | "wont" => ["will", "not"]
     "shan't" => ["shall", "not"]
     "mustn't" | "shouldn't" => [word.trim_suffix("n't"), "not"]
     "unable" => ["not", "able"]
