@@ -358,3 +358,13 @@ test "a denial with a reason isn't taken for a trait for show" {
     "\"penguins are heavy and cannot fly\"",
   )
 }
+
+test "a denial that would leave something in place says how to take it away" {
+  (gift, denial, advice) = each(
+    ("have black stripes", "have no stripes", "have no black stripes"),
+    ("fly", "cannot fly south", "have no wings"),
+    ("are heavy", "are not heavy today", "are not heavy"),
+  )
+  expect_turned_down(["emus {gift}"], "emus {denial}", "say \"{advice}\"")
+  expect answer(["emus {gift}", "emus {advice}", "emus {denial}"]).starts_with("[3] ")
+}

@@ -1,5 +1,6 @@
 // Reads a sentence, such as "a penguin is a bird that is heavy", as a decree.
 import ./decrees { Decree }
+import ./denials { denials_in, left_in_place }
 import ./english { Noun }
 import ./family
 import ./nature
@@ -21,6 +22,7 @@ pub type Misreading =
   | comparison
   | only_says_what_not
   | stray_denial
+  | left_in_place(Trait)
   | undenied_or
   | ambiguous(Text)
   | no_parent(Text)
@@ -337,6 +339,19 @@ pub fn plain_words(sentence: [Text]) -> List<Text> {
   kept
 }
 
+// Tries the decree in a copy of the world, and fails if its subject keeps something that it denies.
+fn check_denials(world: World, decree: Decree, said: [Phrase]) {
+  denied = said.flat_map(phrase => denials_in(phrase))
+  if denied.is_empty() { return }
+
+  // A paradox is reported when the decree is enacted.
+  after = (copy world).after(decree) catch _ { return }
+  rulings = after.rulings_for(after.kind(decree.subject))
+  var kept = rulings.map(ruling => ruling.trait).filter(trait => not trait.is_denied())
+  if not kept.any(trait => trait is :build(_)) { kept.push(:build(:light)) }
+  if left_in_place(denied, kept) is some(trait) { fail Misreading.left_in_place(trait) }
+}
+
 fn parse(world: World, sentence: [Text]) -> Decree {
   plain = plain_words(sentence)
   words = plain[if plain is ["let", ..] { 1 } else { 0 }..]
@@ -358,6 +373,7 @@ fn parse(world: World, sentence: [Text]) -> Decree {
   }
 
   decree.traits = one_per_topic(decree.traits)
+  check_denials(world, decree, said)
   decree
 }
 

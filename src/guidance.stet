@@ -4,6 +4,7 @@ import ./english { capitalized, series }
 import ./grammar { Misreading }
 import ./nature { Food, Part, Place }
 import ./page { Page }
+import ./traits { Trait }
 
 pub fn welcome(edit page: Page) {
   page.say("LET THERE BE EXCEPTIONS")
@@ -49,6 +50,15 @@ pub fn help(edit page: Page) {
   for (command, meaning) in command_help { page.item("    {command.pad_end(14)}", meaning) }
 }
 
+fn denial_of(trait: Trait) -> Text {
+  match trait {
+    :part(part, _) => predicate([:part(part, false)], :plural)
+    :quirk(quirk, _) => predicate([:quirk(quirk, false)], :plural)
+    :build(build) => "are not {build.name}"
+    :home(_) | :bed(_) | :diet(_) => panic("no denial is held against a home, a bed or a food")
+  }
+}
+
 pub fn explain(misreading: Misreading) -> Text {
   match misreading {
     :no_verb => "The dust stirs, and settles again. Say what a kind is, has, eats or can do, or "
@@ -78,6 +88,8 @@ pub fn explain(misreading: Misreading) -> Text {
       + "as in \"penguins live on the ice\" or \"a bat is a beast\"."
     :stray_denial => "The dust can't tell what you are denying. Put the denial by itself, as in "
       + "\"penguins have fins and no wings\" or \"penguins are heavy and cannot fly\"."
+    :left_in_place(trait) => "The dust can't tell what you are denying, for they would still "
+      + "{predicate([trait], :bare)}. If they shouldn't, say \"{denial_of(trait)}\"."
     :undenied_or => "The dust will not choose for you. Say \"legs and wings\" to give both, or "
       + "\"no legs or wings\" to deny both."
     :ambiguous(echo) =>

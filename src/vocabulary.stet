@@ -121,6 +121,19 @@ pub fn implied_part(word: Str) -> Part? {
   }
 }
 
+// The part that "not capable of flying" speaks of.
+pub fn part_for_activity(word: Str) -> Part? {
+  match word {
+    "flight" | "flying" => :wings
+    "swimming" => :fins
+    "walking" | "running" => :legs
+    "climbing" | "digging" => :claws
+    "glowing" => :lantern
+    "slithering" => :scales
+    else => none
+  }
+}
+
 pub fn part_for_quality(word: Str) -> Part? {
   match word {
     "winged" => :wings

@@ -1,0 +1,88 @@
+// Finds a trait that a denial speaks of and fails to take away, as "no stripes" does "black
+// stripes". It goes by the words alone, so it also catches a denial that the grammar has misread.
+import ./english { Noun }
+import ./nature { Part }
+import ./phrases { Phrase, Verb }
+import ./traits { Trait }
+import ./vocabulary { without_article }
+
+pub data Denial { verb: Verb, words: List<Text> }
+
+// What a phrase denies outright, and by words such as "stripeless" or "non-toxic".
+pub fn denials_in(phrase: Phrase) -> List<Denial> {
+  words = phrase.excess()?.0 else phrase.object
+  if phrase.is_denied {
+    // One that "cannot fly well" can still fly.
+    is_manner = phrase.verb == :act and words is [_, "well" | "fast" | "far" | "high"]
+    return if is_manner or words.is_empty() { [] } else { [Denial { verb: phrase.verb, words }] }
+  }
+
+  if phrase.verb is not (:be | :have) { return [] }
+  words.filter_map(word => hidden_denial(word))
+}
+
+fn hidden_denial(word: Str) -> Denial? {
+  if word.strip_suffix("less") is some(thing) and thing != "" {
+    return Denial { verb: :have, words: [thing.trim_suffix("-")] }
+  }
+
+  Denial { verb: :be, words: [(try word.strip_prefix("non")).trim_prefix("-")] }
+}
+
+// The words in the singular and between spaces, so that `contains` matches only whole words.
+fn gist(words: [Text]) -> Text {
+  " {without_article(words).map(word => Noun.guess(word).one).join(" ")} "
+}
+
+fn parts_named(words: [Text]) -> List<Part> {
+  var names = words + words.map(word => Noun.from_one(word).many)
+  for end in 2..=words.size { names.push(words[end - 2..end].join(" ")) }
+  names.filter_map(
+    name => vocabulary.part(name)
+      else vocabulary.implied_part(name)
+      else vocabulary.part_for_activity(name)
+  )
+}
+
+// The verb that gives a part or a quirk, and the gist of what follows it.
+fn wording(trait: Trait) -> (Verb, Text)? {
+  (verb, text): (Verb, Str) = match trait {
+    :part(part, _) => (:have, part.many)
+    :quirk(:having(thing), _) => (:have, thing)
+    :quirk(:being(quality), _) => (:be, quality.trim_prefix("able to "))
+    else => return none
+  }
+
+  (verb, gist(vocabulary.words(text)))
+}
+
+// Returns the first of the traits that a kind has kept which one of the denials speaks of.
+pub fn left_in_place(denials: [Denial], kept: [Trait]) -> Trait? {
+  wordings = kept.map(wording)
+  for denial in denials {
+    denied = gist(denial.words)
+    parts = parts_named(denial.words)
+    is_thing = denial.verb == :have
+
+    // "No big ears" is about that part, and leaves any other ears.
+    is_one_part = vocabulary.part(without_article(denial.words).join(" ")) is not none
+    for at, trait in kept {
+      if trait is :part(part, _) and parts.has(part) { return trait }
+      if trait is :build(build)
+          and denial.verb == :be
+          and denial.words.any(word => vocabulary.build(word) == build) {
+        return trait
+      }
+
+      // "No pink feet" doesn't deny being pink, and nor does "not pink" deny having pink feet.
+      (verb, given) = wordings[at] else continue
+      if denied.contains(given) and not is_one_part and (verb == :have or not is_thing) {
+        return trait
+      }
+
+      if given.contains(denied) and (verb == :have) == is_thing { return trait }
+    }
+  }
+
+  none
+}

@@ -1,0 +1,75 @@
+import ./grammar
+import ./spoken { kind_named, world_of }
+
+// What emus are left with, if birds were told one thing and then emus another.
+fn traits_after(gift: Str, denial: Str) -> List<Trait> {
+  world = world_of("birds {gift}. emus are birds that {denial}")
+  rulings = world.rulings_for(kind_named(world, "emu"))
+  rulings.map(ruling => ruling.trait).filter(trait => not trait.is_denied())
+}
+
+test "a denial is turned down if the kind would keep what it speaks of" {
+  (gift, denial) = each(
+    ("fly", "cannot fly south"),
+    ("fly", "are not capable of flying"),
+    ("fly", "have wingless bodies"),
+    ("fly", "have no wings only fins"),
+    ("have fur", "have no fur on their legs"),
+    ("have black stripes", "have no stripes"),
+    ("have stripes", "are stripeless"),
+    ("have gripping tails", "have no tails"),
+    ("can fly fast", "cannot fly"),
+    ("are toxic", "are non-toxic"),
+    ("are huge", "are not heavy today"),
+    ("are shy", "are not light today"),
+    ("are shy", "have black stripes and no stripes"),
+  )
+  expect traits_after(gift, denial) fails grammar.Misreading.left_in_place(_)
+}
+
+test "a denial that leaves nothing of what it speaks of is accepted" {
+  (gift, denial) = each(
+    ("have fur", "cannot fly south"),
+    ("fly", "cannot fly well"),
+    ("fly", "are not too heavy to fly"),
+    ("fly", "eat wingless beetles"),
+    ("are pink", "have no pink feet"),
+    ("have pink feet", "are not pink"),
+    ("have ears", "have no big ears"),
+    ("are heavy", "have no big ears"),
+    ("have black stripes", "have no stripes or black stripes"),
+    ("have cartwheels", "have no wheels"),
+  )
+  expect traits_after(gift, denial) succeeds
+}
+
+table Gift  | given: Str        | denied: Str {
+  wings     | "have wings"      | "have no wings"
+  flight    | "have wings"      | "cannot fly"
+  swimming  | "have flippers"   | "are unable to swim"
+  long_neck | "have long necks" | "don't have a long neck"
+  fur       | "have wool"       | "are not furry"
+  weight    | "are heavy"       | "are not huge"
+  mane      | "have manes"      | "have no mane"
+  color     | "are pink"        | "aren't pink"
+  eggs      | "lay eggs"        | "never lay eggs"
+}
+
+const afterthoughts: List<Text> = [
+  "because", "they", "are", "so", "as", "today", "to", "speak", "of", "like", "bats", "on", "their",
+  "backs", "at", "all", "really", "just", "only", "claws", "with", "tiny", "dig", "the", "a",
+]
+
+type Afterthought = List<u8> where it.size <= 5
+
+test "whatever follows a denial, the thing is taken away or the line is turned down" (
+  picks: Afterthought,
+) {
+  ending = picks.map(pick => afterthoughts[Int(pick) % afterthoughts.size]).join(" ")
+  for gift in Gift.all {
+    trait = world_of("birds {gift.given}").decrees[0].traits[0]
+    expect not traits_after(gift.given, gift.denied).has(trait)
+    left = traits_after(gift.given, "{gift.denied} {ending}") catch _ { continue }
+    expect not left.has(trait)
+  }
+}
