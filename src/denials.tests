@@ -1,10 +1,10 @@
 import ./grammar
-import ./spoken { kind_named, world_of }
+import ./spoken { world_of }
 
 // What emus are left with, if birds were told one thing and then emus another.
 fn traits_after(gift: Str, denial: Str) -> List<Trait> {
   world = world_of("birds {gift}. emus are birds that {denial}")
-  rulings = world.rulings_for(kind_named(world, "emu"))
+  rulings = world.rulings_for(world.kind(world.decrees[1].subject))
   rulings.map(ruling => ruling.trait).filter(trait => not trait.is_denied())
 }
 

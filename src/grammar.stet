@@ -160,6 +160,7 @@ fn quality(object: [Text], is_given: Bool) -> Trait {
   }
 
   if vocabulary.implied_part(word) is some(part) { return :part(part, is_given) }
+  if vocabulary.lacked_part(word) is some(part) { return :part(part, not is_given) }
   :quirk(:being(object.join(" ")), is_given)
 }
 

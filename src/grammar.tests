@@ -411,3 +411,10 @@ test "a denial needs no apostrophe" {
   line = each("cant fly", "wont fly", "dont have wings", "havent wings", "arent winged")
   expect reading("emus {line}") == "All emus have no wings"
 }
+
+test "flightless and its like deny a part" {
+  expect reading("an emu is a flightless bird") == "An emu is a bird that has no wings"
+  expect reading("slugs are legless, hairless and shell-less")
+    == "All slugs have no legs, no fur and no shells"
+  expect reading("emus are fearless but not wingless") == "All emus are fearless and have wings"
+}

@@ -134,6 +134,12 @@ pub fn part_for_activity(word: Str) -> Part? {
   }
 }
 
+// The part that "wingless" or "flightless" denies.
+pub fn lacked_part(word: Str) -> Part? {
+  thing = (try word.strip_suffix("less")).trim_suffix("-")
+  part(thing) else part("{thing}s") else part_for_activity(thing)
+}
+
 pub fn part_for_quality(word: Str) -> Part? {
   match word {
     "winged" => :wings
