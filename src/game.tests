@@ -368,3 +368,69 @@ test "a denial that would leave something in place says how to take it away" {
   expect_turned_down(["emus {gift}"], "emus {denial}", "say \"{advice}\"")
   expect answer(["emus {gift}", "emus {advice}", "emus {denial}"]).starts_with("[3] ")
 }
+
+// Undo lives through the events again, so it's compared with copies that were put aside.
+test "undo goes back through any game, a decree, wonder or answer at a time" (
+  start: Place,
+  turns: List<Turn>,
+) {
+  var game = played(start, []), earlier: List<Chronicle> = [Chronicle.new()]
+  for turn in turns + List.filled(turns.size + 2, Turn.undo) {
+    line = turn.prepare(edit game)
+    before = copy game.chronicle
+    reply = game.play([line])
+    if turn is :undo {
+      expect reply.starts_with("You never") == not earlier.is_empty()
+      restored = earlier.pop() else Chronicle.new()
+      expect game.chronicle == restored and game.present is none
+    } else if reply.starts_with("[")
+        or reply.starts_with("And it was so")
+        or reply.contains("bows stiffly") {
+      earlier.push(before)
+    } else {
+      expect game.chronicle == before
+    }
+  }
+}
+
+test "at any point in a game, a line that is turned down or only looks changes nothing" (
+  start: Place,
+  turns: List<Turn>,
+) {
+  var game = played(start, turns)
+  var lines: List<Text> = [
+    "0",
+    "4",
+    "hear yetis",
+    "yetis have fur and eat cake",
+    "yetis have legs or wings",
+    "a yeti is a yeti",
+    "creatures are yetis",
+    "creatures have black stripes and no stripes",
+    "look",
+    "look creatures",
+    "decrees",
+    "myth",
+    "help",
+  ]
+
+  // Each of these is a paradox that would have answered many a spokesman.
+  world = copy game.chronicle.world
+  for kind in world.tree.kinds() {
+    for broader in world.tree.kinds().filter(other => world.tree.is_a(kind, other)) {
+      lines.push(
+        "{world.name(broader).many} are {world.name(kind).many} that are tiny and pink, "
+          + "have wings, fins, legs and claws, and eat voles"
+      )
+    }
+  }
+
+  for opener in ["", "hear"] {
+    _ = game.play([opener])
+    before = copy game
+    for line in lines {
+      _ = game.play([line])
+      expect game == before
+    }
+  }
+}

@@ -69,27 +69,51 @@ pub fn generated_world(start: Place, sayings: [Saying]) -> World {
   world
 }
 
-pub type Turn = say(Saying) | hear | call(Name) | grant_first | grant_second | refuse | undo
+pub type Turn =
+  | say(Saying)
+  | hear
+  | call(Name)
+  | grant_first
+  | grant_second
+  | decree_plea  // Grants a plea by saying it, and not by its number.
+  | refuse
+  | wonder
+  | undo
 
-// An answer is given to whoever is present, or else to the next at the gate.
+// The line that takes the turn. An answer is given to whoever is present, or else to the next at
+// the gate, who is let in first.
+pub fn Turn.prepare(self, edit game: Game) -> Text {
+  if self is :grant_first | :grant_second | :decree_plea | :refuse and game.present is none {
+    _ = reply(edit game, "hear")
+  }
+
+  match self {
+    :say(saying) => saying.decree().text()
+    :hear => "hear"
+    :call(name) => "hear {name.name}"
+    :grant_first => "1"
+    :grant_second => "2"
+    :decree_plea => if game.present?.pleas is some([.., plea]) { plea.text() } else { "" }
+    :refuse => "refuse"
+    :wonder => "let there be light"
+    :undo => "undo"
+  }
+}
+
+// What the game answers to the line, unwrapped.
+pub fn reply(edit game: Game, line: Str) -> Text {
+  var page = Page.new()
+  game.respond(edit page, line)
+  page.lines.join(" ").words().list().join(" ")
+}
+
 pub fn played(start: Place, turns: [Turn]) -> Game {
-  var game = Game.new(), page = Page.new()
-  game.respond(edit page, "creatures live {start.at}")
+  var game = Game.new()
+  _ = reply(edit game, "creatures live {start.at}")
   for turn in turns {
     if turn is :undo and game.chronicle.events.size == 1 { continue }
-    if turn is :grant_first | :grant_second | :refuse and game.present is none {
-      game.respond(edit page, "hear")
-    }
-
-    game.respond(edit page, match turn {
-      :say(saying) => saying.decree().text()
-      :hear => "hear"
-      :call(name) => "hear {name.name}"
-      :grant_first => "1"
-      :grant_second => "2"
-      :refuse => "refuse"
-      :undo => "undo"
-    })
+    line = turn.prepare(edit game)
+    _ = reply(edit game, line)
   }
 
   game
