@@ -38,12 +38,12 @@ pub fn hunt_of(world: World, hunter: Kind) -> Hunt? {
   Hunt { hunter, prey: world.kind(prey), told: ruling.kind }
 }
 
-// Nobody eats its own kind. Lions that are told to eat beasts spare every sort of lion.
+// Nobody eats its own kind. Lions that are told to eat beasts spare every sort of lion, and if fish
+// are told to eat sprats, no sort of sprat eats another.
 fn Census.is_fair_game(self, hunt: Hunt, victim: Kind) -> Bool {
   tree = @world.tree
   tree.is_a(victim, hunt.prey)
-    and victim != hunt.hunter
-    and not (tree.is_a(hunt.told, hunt.prey) and tree.is_a(victim, hunt.told))
+    and not (tree.is_a(hunt.hunter, hunt.prey) and tree.is_a(victim, hunt.told))
 }
 
 // The kinds that the hunter may eat, with their homes. Those that are still dust are left out.

@@ -86,6 +86,12 @@ fn Petition.grounds(self, census: Census) -> Grounds {
 
   is_about_prey = @hardship is :food_is_absent | :food_is_far | :prey_is_too_big
   if is_about_prey and hunt_of(census.world, @kind) is some(hunt) {
+    // A sprat that is told to eat sprats goes hungry because it is one.
+    tree = census.world.tree
+    if tree.is_a(@kind, hunt.prey) and tree.is_a(hunt.prey, hunt.told) {
+      grounds.kinships.push((@kind, hunt.prey))
+    }
+
     topics: List<Topic> = if @hardship == :prey_is_too_big { [:home, :build] } else { [:home] }
 
     // One victim stands for all that are governed by the same rulings.

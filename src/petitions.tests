@@ -43,6 +43,13 @@ test "a whale that has outgrown its food cites the decree that made it heavy" {
   ) == ["whale food_is_awkward [0, 1, 2]"]
 }
 
+test "a hunter that must spare all its prey cites the decree that made it one of them" {
+  world = world_of("creatures live on the plains, have legs and eat voles. a pup is a vole")
+  census = Census.new(world)
+  petition = grievances(census, world.kind(Noun.guess("pup")))[0]
+  expect petition.hardship == :food_is_absent and petition.causes(census) == [0, 1]
+}
+
 // Reads the decrees afresh, and calls nothing that the game uses to find a ruling.
 fn is_in_force(decrees: [Decree], position: Size) -> Bool {
   decree = decrees[position]

@@ -69,6 +69,38 @@ pub fn generated_world(start: Place, sayings: [Saying]) -> World {
   world
 }
 
+// The plains border on the desert and the trees, and the ice borders on none of them.
+pub type Haunt = plains | desert | trees | ice
+
+// What one kind is told, of all that bears on hunting.
+pub data Habits {
+  parent: Name,
+  home: Haunt?,
+  build: Build?,
+  prey: Name?,
+  has_wings: Bool?,
+  has_hump: Bool?,
+}
+
+// Sayings seldom add up to a hunt. Here everyone is a hunter, and there are habits for each Name.
+pub fn hunting_world(prey: Name, all_habits: [Habits; 5]) -> World {
+  var sayings: List<Saying> = [:prey(:creature, prey)]
+  for at, habits in all_habits {
+    name = Name.all[at]
+    sayings.push(:kinship(name, habits.parent))
+    if habits.home is some(haunt) and Place.from_name(haunt.name) is some(place) {
+      sayings.push(:home(name, place))
+    }
+
+    if habits.build is some(build) { sayings.push(:build(name, build)) }
+    if habits.prey is some(other) { sayings.push(:prey(name, other)) }
+    if habits.has_wings is some(is_given) { sayings.push(:part(name, :wings, is_given)) }
+    if habits.has_hump is some(is_given) { sayings.push(:part(name, :hump, is_given)) }
+  }
+
+  generated_world(:plains, sayings)
+}
+
 pub type Turn =
   | say(Saying)
   | hear
