@@ -2,7 +2,7 @@
 import ./census { Census, hunt_of }
 import ./english { Noun }
 import ./family { Kind }
-import ./nature { Part }
+import ./nature { Part, Place }
 import ./needs { Hardship, Life, Need, is_met }
 import ./traits { Topic }
 
@@ -45,7 +45,7 @@ fn Petition.topics(self) -> List<Topic> {
     :food_is_awkward if @life.menu is :food(food) and food.tools(@life.home, :tiny).is_empty() => [
       :build,
     ]
-    :prey_is_too_big => [:part(:wings), :part(:hump), :build]
+    :prey_is_too_big => @reach() + [:build]
     :gasping => @worn([:gills])
     :sweltering => @worn([:fur, :blubber])
     else => []
@@ -58,6 +58,24 @@ fn Petition.topics(self) -> List<Topic> {
   }
 
   topics
+}
+
+// Wings or a hump bear on a hunt if they are what reaches the prey, or if they would reach prey
+// that is small enough.
+fn Petition.reach(self) -> List<Topic> {
+  if @has_small_prey_near() { return [:part(:wings), :part(:hump)] }
+  if @life.menu.is_found(@life.home) { [] } else { @worn([:wings, :hump]) }
+}
+
+fn Petition.has_small_prey_near(self) -> Bool {
+  @life.menu is :prey(_, quarries)
+    and quarries.any(it => @life.home.is_near(it.home) and Int(it.build) <= Int(@life.build))
+}
+
+// Whether it's their size, and not the distance, that keeps the hunter from prey in this place.
+fn Petition.blames_size(self, place: Place) -> Bool {
+  @hardship == :prey_is_too_big
+    and (place == @life.home or @life.home.is_near(place) and not @has_small_prey_near())
 }
 
 fn Petition.worn(self, parts: [Part]) -> List<Topic> {
@@ -96,12 +114,13 @@ fn Petition.grounds(self, census: Census) -> Grounds {
 
     // One victim stands for all that are governed by the same rulings.
     var seen = Set<List<Size?>>()
-    for (victim, _) in census.victims(hunt) {
+    for (victim, home) in census.victims(hunt) {
       if not seen.add(topics.map(topic => census.world.governing(victim, topic)?.decree)) {
         continue
       }
 
-      for topic in topics { grounds.add(census, victim, topic) }
+      grounds.add(census, victim, :home)
+      if @blames_size(home) { grounds.add(census, victim, :build) }
       grounds.kinships.push((victim, hunt.prey))
     }
   }

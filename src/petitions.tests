@@ -1,6 +1,7 @@
 import ./decrees { Decree }
-import ./nature { Place }
-import ./spoken { Saying, generated_world, world_of }
+import ./nature { Build, Food, Place }
+import ./needs { Quarry }
+import ./spoken { Habits, Name, Saying, generated_world, hunting_world, world_of }
 import ./world { World }
 
 // Lists each case as the kind, its hardship, the decrees that it cites and its followers.
@@ -126,4 +127,178 @@ test "every unmet need is on the docket once" (start: Place, sayings: List<Sayin
       expect speakers.all(case => world.tree.is_a(kind, case.petition.kind))
     }
   }
+}
+
+test "a hunter of big prey blames neither wings that it doesn't need nor the size of distant prey" {
+  expect summary(
+    "cats live on the plains, have legs and eat cows. cats have wings. "
+      + "cows are heavy, live on the plains, have legs, claws, fur and shells and eat grass. "
+      + "a yak is a cow that lives on the ice and eats moss. yaks are tiny"
+  ) == ["cat prey_is_too_big [0, 2, 3]"]
+}
+
+test "it blames a lack of wings only if they would reach smaller prey" {
+  start = "cats live on the plains, have legs and eat cows. cats have no wings. "
+    + "cows are heavy and live on the plains. a zebu is a cow that lives in the desert"
+  expect summary(start).has("cat prey_is_too_big [0, 2, 3]")
+  expect summary(start + " and is tiny").has("cat prey_is_too_big [0, 1, 2, 3]")
+}
+
+test "it cites all that keeps small prey far away" {
+  check_citations(
+    world_of(
+      "creatures live on the plains. fish live on the ice. birds are fish. eels are tiny birds. "
+        + "emus are eels that live on the plains and eat creatures"
+    )
+  )
+}
+
+// What is to the point is found below by trying other lives, and not from a list of topics.
+
+// The lives that another decree on the topic could have given.
+fn other_lives(life: Life, topic: Topic) -> List<Life> {
+  match topic {
+    :bed => Place.all.map(bed => Life { ..life, bed, hunter: none })
+    :diet => Food.all.map(food => Life { ..life, menu: :food(food) })
+    :build => Build.all.map(build => Life { ..life, build })
+    :part(part) => [Life { ..life, parts: Part.all.filter(it => life.has(it) != (it == part)) }]
+    :home | :quirk(_) => []
+  }
+}
+
+fn can_end(life: Life, hardship: Hardship, topic: Topic) -> Bool {
+  other_lives(life, topic).any(other => not other.suffers(hardship))
+}
+
+// The life, and those that differ in one part or in build and have the same hardship. They show up
+// a cause that another one masks, as fur does blubber in the desert.
+fn Petition.like_lives(self) -> List<Life> {
+  topics = Part.all.map(part => Topic.part(part)) + [:build]
+  [@life] + topics.flat_map(topic => other_lives(@life, topic)).filter(it => it.suffers(@hardship))
+}
+
+fn with_quarry(life: Life, quarry: Quarry) -> Life {
+  :prey(prey, quarries) = life.menu else panic("only a hunter has victims")
+  Life { ..life, menu: :prey(prey, quarries + [quarry]) }
+}
+
+// The latest decree to give a parent to each kind from `kind` up to `broader`.
+fn descent(world: World, kind: Kind, broader: Kind) -> List<Size> {
+  if kind == broader or broader == 0 { return [] }
+  position = world.decrees.find_last_where(
+    decree => decree.subject == world.name(kind) and decree.parent is not none
+  ) else panic("a decree gave it a parent")
+  [position] + descent(world, world.tree.nodes[kind].parent, broader)
+}
+
+fn behind(world: World, kind: Kind, topic: Topic) -> List<Size> {
+  ruling = world.governing(kind, topic) else return []
+  [ruling.decree] + descent(world, kind, ruling.kind)
+}
+
+fn to_the_point(census: Census, petition: Petition) -> Set<Size> {
+  world = census.world
+  Petition { kind, life, hardship } = petition
+  lives = petition.like_lives()
+
+  // With no home it would be dust, and have no hardship.
+  var found = behind(world, kind, :home)
+  for topic in world.rulings_for(kind).map(ruling => ruling.trait.topic()) {
+    if lives.any(like => can_end(like, hardship, topic)) { found += behind(world, kind, topic) }
+  }
+
+  // Wings are why it matters to be heavy, when a spokesman is "too heavy for these wings".
+  if life.has(:wings)
+      and can_end(life, hardship, :build)
+      and not can_end(other_lives(life, :part(:wings))[0], hardship, :build) {
+    found += behind(world, kind, :part(:wings))
+  }
+
+  if life.hunter is some(name) and not (Life { ..life, hunter: none }).suffers(hardship) {
+    hunt = hunt_of(world, world.kind(name)) else panic("a hunter has prey")
+    found += behind(world, hunt.hunter, :home) + behind(world, hunt.hunter, :diet)
+    found += descent(world, kind, hunt.prey)
+  }
+
+  hunt = hunt_of(world, kind) else return Set.of(found)
+  if hardship == :food_is_absent
+      and census.victims(hunt).is_empty()
+      and world.tree.is_a(kind, hunt.prey) {
+    found += descent(world, kind, hunt.prey)
+  }
+
+  for (victim, home) in census.victims(hunt) {
+    if not with_quarry(life, Quarry { home: life.home, build: :tiny }).suffers(hardship) {
+      found += behind(world, victim, :home) + descent(world, victim, hunt.prey)
+    }
+
+    is_tiny = world.governing(victim, :build)?.trait is some(:build(:tiny))
+    shrunk = Quarry { home, build: :tiny }
+    if not is_tiny and lives.any(like => not with_quarry(like, shrunk).suffers(hardship)) {
+      found += behind(world, victim, :build)
+    }
+  }
+
+  Set.of(found)
+}
+
+fn check_relevance(world: World) {
+  census = Census.new(world)
+  for kind in world.tree.kinds() {
+    for petition in grievances(census, kind) {
+      cited = Set.of(petition.causes(census))
+      expect cited.difference(to_the_point(census, petition)).is_empty()
+
+      // Nor is a decree left out, if a change to it alone would end the hardship.
+      for topic in world.rulings_for(kind).map(ruling => ruling.trait.topic()) {
+        if can_end(petition.life, petition.hardship, topic) {
+          expect cited.has_all(Set.of(behind(world, kind, topic)))
+        }
+      }
+    }
+  }
+}
+
+test "no cited decree is beside the point" (start: Place, sayings: List<Saying>) {
+  check_relevance(generated_world(start, sayings))
+}
+
+test "nor is one when there's a decree on every topic to choose from" (
+  home: Place,
+  bed: Place,
+  food: Food,
+  build: Build,
+  parts: List<Part>,
+) {
+  var sayings: List<Saying> = [
+    :kinship(:emu, :bird),
+    :bed(:bird, bed),
+    :food(:bird, food),
+    :build(:bird, build),
+  ]
+  sayings += Part.all.map(part => Saying.part(:bird, part, false))
+  sayings += (parts + [:gills, :fur, :wings]).map(part => Saying.part(:emu, part, true))
+  check_relevance(generated_world(home, sayings))
+}
+
+test "among hunters, the cited decrees are enough, and are to the point" (
+  prey: Name,
+  habits: [Habits; 5],
+) {
+  check_citations(hunting_world(prey, habits))
+  check_relevance(hunting_world(prey, habits))
+}
+
+test "so are they when each kind is told everything in one decree" (
+  prey: Name,
+  habits: [Habits; 5],
+) {
+  var world = World.new()
+  for told in hunting_world(prey, habits).decrees.chunks_by(decree => decree.subject) {
+    traits = Map.of(told.flat_map(decree => decree.traits), trait => (trait.topic(), trait))
+    world = world.after(Decree { ..told[0], traits: traits.values() })
+  }
+
+  check_citations(world)
+  check_relevance(world)
 }

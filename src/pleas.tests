@@ -1,5 +1,5 @@
 import ./petitions { docket, grievances }
-import ./spoken { Saying, generated_world, kind_named, world_of }
+import ./spoken { Habits, Name, Saying, generated_world, hunting_world, kind_named, world_of }
 
 fn first_pleas(sentences: Str, name: Str) -> List<Text> {
   world = world_of(sentences)
@@ -19,11 +19,7 @@ test "the hungry ask for what grows nearby, or for their neighbors" {
   ) == ["Let seals eat plankton", "Let seals eat fish", "Let seals eat seaweed"]
 }
 
-test "every petition has a plea, and each plea ends its hardship" (
-  start: Place,
-  sayings: List<Saying>,
-) {
-  world = generated_world(start, sayings)
+fn check_pleas(world: World) {
   census = Census.new(world)
   for kind in world.tree.kinds() {
     for petition in grievances(census, kind) {
@@ -36,6 +32,17 @@ test "every petition has a plea, and each plea ends its hardship" (
       }
     }
   }
+}
+
+test "every petition has a plea, and each plea ends its hardship" (
+  start: Place,
+  sayings: List<Saying>,
+) {
+  check_pleas(generated_world(start, sayings))
+}
+
+test "so it is among hunters" (prey: Name, habits: [Habits; 5]) {
+  check_pleas(hunting_world(prey, habits))
 }
 
 test "granting every first plea brings peace" (start: Place, sayings: List<Saying>) {
