@@ -17,6 +17,10 @@ pub type World {
   // The position of the decree that gave a kind its present parent.
   kinship: Map<Kind, Size> = Map(),
 }
+  // Every kind has a name that finds it, and no other kind.
+  claim @names.size == @tree.nodes.size
+  claim every _, kind in @by_spelling { kind < @names.size }
+  claim every kind, name in @names { @by_spelling.get(name.one) == kind }
 
 // The root of the family tree.
 pub const creature = Noun { one: "creature", many: "creatures" }
@@ -67,8 +71,23 @@ pub fn World.kinship_decrees(self, kind: Kind, broader: Kind) -> List<Size> {
   found
 }
 
+// Every word that named a kind still names it.
+spec fn keeps_names(before: World, after: World) -> Bool {
+  before.names.is_prefix_of(after.names)
+    and every spelling, kind in before.by_spelling { after.by_spelling.get(spelling) == kind }
+}
+
 fn World.find_or_create(edit self, noun: Noun) -> Kind {
-  if @find(noun) is some(kind) { return kind }
+  claim @by_spelling.get(noun.one) == result
+  claim result == ((old self).find(noun) else (old @names).size)
+  claim keeps_names(old self, self)
+
+  // If only the plural is known, the singular is taken too, so that no later kind can claim it.
+  if @find(noun) is some(kind) {
+    @by_spelling[noun.one] = kind
+    return kind
+  }
+
   kind = @tree.add()
   @names.push(noun)
   @by_spelling[noun.one] = kind
@@ -78,6 +97,10 @@ fn World.find_or_create(edit self, noun: Noun) -> Kind {
 
 // Returns a new world, so that a decree that fails halfway leaves no trace.
 pub fn World.after(take self, decree: Decree) -> World {
+  claim if succeeds {
+    result.decrees == @decrees + [decree] and keeps_names(self, result)
+  }
+
   var next = self
   position = next.decrees.size
   parent = decree.parent.map(noun => next.find_or_create(noun))

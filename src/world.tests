@@ -48,3 +48,12 @@ test "every kind has the traits of the narrowest decrees" (start: Place, sayings
     }
   }
 }
+
+test "a later kind can't take the place of one that a decree named" {
+  cookie = Noun.from_one("cookie")
+  prey = Noun.guess("cookies")  // Its singular is taken to be "cooky".
+  world = World.new()
+    .after(Decree { subject: cookie, traits: [:diet(:prey(prey))] })
+    .after(Decree { subject: Noun.guess("cookys") })
+  expect world.kind(prey) == world.kind(cookie)
+}
