@@ -2,7 +2,9 @@
 import ./decrees { Decree }
 import ./english { Noun }
 import ./family { Family, Kind }
-import ./heredity { Ruling, Rulings }
+import ./heredity {
+  Ruling, Rulings, differs_only_in, follows, inherited, last_on, only_followers_change,
+}
 import ./nature { Part, Place }
 import ./traits { Quirk, Topic }
 
@@ -40,7 +42,17 @@ pub fn World.kind(self, noun: Noun) -> Kind {
   @find(noun) else panic("a decree creates every kind that it names")
 }
 
+// `kind`, for claims.
+pub spec fn World.named(self, noun: Noun) -> Kind { @find(noun) else family.root }
+
+// `governing`, for claims.
+pub spec fn World.ruling(self, kind: Kind, topic: Topic) -> Ruling? {
+  if kind < @tree.nodes.size { inherited(@rulings, @tree.nodes, kind, topic) } else { none }
+}
+
 pub fn World.governing(self, kind: Kind, topic: Topic) -> Ruling? {
+  claim result == @ruling(kind, topic)
+
   @rulings.governing(@tree, kind, topic)
 }
 
@@ -77,10 +89,22 @@ spec fn keeps_names(before: World, after: World) -> Bool {
     and every spelling, kind in before.by_spelling { after.by_spelling.get(spelling) == kind }
 }
 
+// Nothing has changed, except that there may be new kinds directly below the root.
+spec fn only_adds_kinds(before: World, after: World) -> Bool {
+  keeps_names(before, after)
+    and before.tree.nodes.is_prefix_of(after.tree.nodes)
+    and (every kind in before.names.size..after.names.size {
+      after.tree.nodes[kind].parent == family.root
+    })
+    and after.decrees == before.decrees
+    and identical(after.rulings, before.rulings)
+    and identical(after.kinship, before.kinship)
+}
+
 fn World.find_or_create(edit self, noun: Noun) -> Kind {
   claim @by_spelling.get(noun.one) == result
   claim result == ((old self).find(noun) else (old @names).size)
-  claim keeps_names(old self, self)
+  claim only_adds_kinds(old self, self)
 
   // If only the plural is known, the singular is taken too, so that no later kind can claim it.
   if @find(noun) is some(kind) {
@@ -95,17 +119,70 @@ fn World.find_or_create(edit self, noun: Noun) -> Kind {
   kind
 }
 
+// Creates whichever of the decree's parent, subject and prey are new.
+fn World.create_kinds(edit self, decree: Decree) {
+  claim only_adds_kinds(old self, self)
+  claim knows_names(@by_spelling, decree)
+
+  if decree.parent is some(parent) { _ = @find_or_create(parent) }
+  _ = @find_or_create(decree.subject)
+  spec named = self
+  for at, trait in decree.traits {
+    invariant only_adds_kinds(named, self)
+    invariant every done in decree.traits[..at] {
+      if done is :diet(:prey(prey)) { @by_spelling.has(prey.one) }
+    }
+
+    if trait is :diet(:prey(prey)) { _ = @find_or_create(prey) }
+  }
+}
+
+spec fn knows_names(by_spelling: Map<Text, Kind>, decree: Decree) -> Bool {
+  by_spelling.has(decree.subject.one)
+    and (if decree.parent is some(parent) { by_spelling.has(parent.one) })
+    and every trait in decree.traits {
+      if trait is :diet(:prey(prey)) { by_spelling.has(prey.one) }
+    }
+}
+
 // Returns a new world, so that a decree that fails halfway leaves no trace.
 pub fn World.after(take self, decree: Decree) -> World {
   claim if succeeds {
     result.decrees == @decrees + [decree] and keeps_names(self, result)
   }
 
+  // The subject gets each trait that the decree gives it, whatever broader kinds were told.
+  claim if succeeds {
+    kind = result.named(decree.subject)
+    every topic: Topic {
+      if last_on(decree.traits, topic) is some(trait) {
+        result.ruling(kind, topic) == Ruling { trait, kind, decree: @decrees.size }
+      }
+    }
+  }
+
+  // Narrower kinds follow the subject unless they have an exception, and no other kind changes.
+  claim if succeeds {
+    subject = result.named(decree.subject)
+    every kind in 0..@names.size {
+      every topic: Topic {
+        result.ruling(kind, topic)
+          == if follows(@rulings, @tree.nodes, kind, subject, topic) {
+            result.ruling(subject, topic)
+          } else {
+            @ruling(kind, topic)
+          }
+      }
+    }
+  }
+
+  spec before = self
   var next = self
+  next.create_kinds(decree)
   position = next.decrees.size
-  parent = decree.parent.map(noun => next.find_or_create(noun))
-  kind = next.find_or_create(decree.subject)
-  if parent is some(broader) {
+  kind = next.kind(decree.subject)
+  if decree.parent is some(parent) {
+    broader = next.kind(parent)
     next.tree.adopt(kind, broader) catch _ {
       fail Paradox { kind: next.name(kind), parent: next.name(broader) }
     }
@@ -114,12 +191,27 @@ pub fn World.after(take self, decree: Decree) -> World {
   }
 
   for trait in decree.traits {
-    if trait is :diet(:prey(prey)) { _ = next.find_or_create(prey) }
     if trait is :quirk(quirk, _) { _ = next.quirks.push_unique(quirk) }
-    next.rulings.enact(Ruling { trait, kind, decree: position })
   }
 
+  next.rulings.enact_all(decree.traits, kind, position)
   next.decrees.push(decree)
+  prove differs_only_in(kind, before.rulings, next.rulings, before.tree.nodes, next.tree.nodes)
+  prove every other in 0..before.names.size {
+    every topic: Topic {
+      next.ruling(other, topic)
+        == if follows(before.rulings, before.tree.nodes, other, kind, topic) {
+          next.ruling(kind, topic)
+        } else {
+          before.ruling(other, topic)
+        }
+    }
+  } by {
+    only_followers_change(
+      kind, before.rulings, next.rulings, before.tree.nodes, next.tree.nodes, other, topic,
+    )
+  }
+
   next
 }
 
