@@ -125,3 +125,14 @@ pub proof fn no_kind_is_its_own_ancestor(family: Family, kind: Kind) {
     broader_is_no_deeper(family.nodes, parent, kind)
   }
 }
+
+pub proof fn new_kinds_change_no_descent(nodes: [Node], more: [Node], kind: Kind, broader: Kind) {
+  require is_tree(nodes), is_tree(more), nodes.is_prefix_of(more), kind < nodes.size
+  claim belongs(more, kind, broader) == belongs(nodes, kind, broader)
+  claim if belongs(more, kind, broader) { broader < nodes.size }
+  decreases nodes[kind].depth
+
+  if kind != root {
+    new_kinds_change_no_descent(nodes, more, nodes[kind].parent, broader)
+  }
+}

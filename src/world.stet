@@ -1,7 +1,7 @@
 // The decrees so far, and the kinds and traits that follow from them.
 import ./decrees { Decree }
 import ./english { Noun }
-import ./family { Family, Kind }
+import ./family { Family, Kind, belongs }
 import ./heredity {
   Ruling, Rulings, differs_only_in, follows, inherited, last_on, only_followers_change,
 }
@@ -23,6 +23,37 @@ pub type World {
   claim @names.size == @tree.nodes.size
   claim every _, kind in @by_spelling { kind < @names.size }
   claim every kind, name in @names { @by_spelling.get(name.one) == kind }
+  // Every kind that a decree names exists.
+  claim every decree in @decrees { knows_names(@by_spelling, decree) }
+  // A kind's own ruling on a topic is the last word that the decrees gave it on that topic.
+  claim every kind: Kind, topic: Topic {
+    if @rulings.own.get((kind, topic)) is some(ruling) {
+      @decrees.get(ruling.decree) is some(decree)
+        and @by_spelling.get(decree.subject.one) == kind
+        and last_on(decree.traits, topic) == ruling.trait
+    }
+  }
+  claim every position, decree in @decrees {
+    every topic: Topic {
+      if last_on(decree.traits, topic) is not none
+          and @by_spelling.get(decree.subject.one) is some(kind) {
+        @rulings.own.get((kind, topic)) is some(ruling) and ruling.decree >= position
+      }
+    }
+  }
+  // A kind's parent is the last that a decree gave it, or else the root.
+  claim every kind, node in @tree.nodes { @kinship.has(kind) or node.parent == family.root }
+  claim every kind, position in @kinship {
+    @decrees.get(position) is some(decree)
+      and @by_spelling.get(decree.subject.one) == kind
+      and decree.parent is some(parent)
+      and @by_spelling.get(parent.one) == @tree.nodes.get(kind)?.parent
+  }
+  claim every position, decree in @decrees {
+    if decree.parent is not none and @by_spelling.get(decree.subject.one) is some(kind) {
+      @kinship.get(kind) is some(latest) and latest >= position
+    }
+  }
 
 // The root of the family tree.
 pub const creature = Noun { one: "creature", many: "creatures" }
@@ -42,7 +73,7 @@ pub fn World.kind(self, noun: Noun) -> Kind {
   @find(noun) else panic("a decree creates every kind that it names")
 }
 
-// `kind`, for claims.
+// `kind`, for claims. A kind that doesn't exist yet counts as the root, below which it would begin.
 pub spec fn World.named(self, noun: Noun) -> Kind { @find(noun) else family.root }
 
 // `governing`, for claims.
@@ -103,6 +134,12 @@ spec fn only_adds_kinds(before: World, after: World) -> Bool {
 
 fn World.find_or_create(edit self, noun: Noun) -> Kind {
   claim @by_spelling.get(noun.one) == result
+  claim every other: Text {
+    other == noun.one
+      or other == noun.many
+      or @by_spelling.get(other) == (old @by_spelling).get(other)
+  }
+
   claim result == ((old self).find(noun) else (old @names).size)
   claim only_adds_kinds(old self, self)
 
@@ -123,6 +160,12 @@ fn World.find_or_create(edit self, noun: Noun) -> Kind {
 fn World.create_kinds(edit self, decree: Decree) {
   claim only_adds_kinds(old self, self)
   claim knows_names(@by_spelling, decree)
+  claim if decree.parent is some(parent) and not share_spelling(parent, decree.subject) {
+    (kind, broader) = (@named(decree.subject), @named(parent))
+    is_same_or_new(old self, self, parent)
+      and is_same_or_new(old self, self, decree.subject)
+      and (kind != broader or kind < (old @names).size)
+  }
 
   if decree.parent is some(parent) { _ = @find_or_create(parent) }
   _ = @find_or_create(decree.subject)
@@ -137,6 +180,14 @@ fn World.create_kinds(edit self, decree: Decree) {
   }
 }
 
+spec fn is_same_or_new(before: World, after: World, noun: Noun) -> Bool {
+  if before.find(noun) is some(kind) {
+    after.named(noun) == kind
+  } else {
+    after.named(noun) >= before.names.size
+  }
+}
+
 spec fn knows_names(by_spelling: Map<Text, Kind>, decree: Decree) -> Bool {
   by_spelling.has(decree.subject.one)
     and (if decree.parent is some(parent) { by_spelling.has(parent.one) })
@@ -145,10 +196,26 @@ spec fn knows_names(by_spelling: Map<Text, Kind>, decree: Decree) -> Bool {
     }
 }
 
+spec fn share_spelling(first: Noun, second: Noun) -> Bool {
+  first.one == second.one
+    or first.one == second.many
+    or first.many == second.one
+    or first.many == second.many
+}
+
 // Returns a new world, so that a decree that fails halfway leaves no trace.
 pub fn World.after(take self, decree: Decree) -> World {
   claim if succeeds {
     result.decrees == @decrees + [decree] and keeps_names(self, result)
+  }
+
+  // A decree is refused only if its parent is its subject, or is below it.
+  claim match decree.parent {
+    none => succeeds
+    some(parent) if share_spelling(parent, decree.subject) =>
+      fails or parent.one != decree.subject.one
+    some(parent) =>
+      fails == (@find(decree.subject) is some(kind) and belongs(@tree.nodes, @named(parent), kind))
   }
 
   // The subject gets each trait that the decree gives it, whatever broader kinds were told.
@@ -183,6 +250,12 @@ pub fn World.after(take self, decree: Decree) -> World {
   kind = next.kind(decree.subject)
   if decree.parent is some(parent) {
     broader = next.kind(parent)
+    proof family.new_kinds_change_no_descent(
+      before.tree.nodes,
+      next.tree.nodes,
+      before.named(parent),
+      kind,
+    )
     next.tree.adopt(kind, broader) catch _ {
       fail Paradox { kind: next.name(kind), parent: next.name(broader) }
     }
