@@ -78,6 +78,8 @@ pub spec fn World.named(self, noun: Noun) -> Kind { @find(noun) else family.root
 
 // `governing`, for claims.
 pub spec fn World.ruling(self, kind: Kind, topic: Topic) -> Ruling? {
+  claim if result is some(ruling) { ruling.trait.topic() == topic }
+
   if kind < @tree.nodes.size { inherited(@rulings, @tree.nodes, kind, topic) } else { none }
 }
 
