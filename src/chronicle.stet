@@ -12,11 +12,30 @@ pub type Chronicle {
   pub readonly world: World = World.new(),
   refusals: Set<(Kind, Trouble)> = Set(),
 }
+  // The world is made of the decrees that the myth will tell of, and no others.
+  claim @world.decrees == decrees_in(@events)
+  // Nobody is kept from the gate who wasn't refused.
+  claim every (kind, trouble) in @refusals {
+    any event in @events {
+      event is :refused(hearing)
+        and hearing.case.petition.kind == kind
+        and hearing.case.trouble == trouble
+    }
+  }
+
+spec fn decrees_in(events: [Event]) -> [Decree] {
+  last = events.last() else return []
+  earlier = decrees_in(events[..events.size - 1])
+  if last is :spoken(decree) | :granted(_, decree) { earlier + [decree] } else { earlier }
+}
 
 pub fn Chronicle.new() -> Chronicle { Chronicle {} }
 
 // If the event's decree is a paradox, this fails and records nothing.
 pub fn Chronicle.record(edit self, event: Event) {
+  claim if fails { identical(self, old self) } else { @events == old @events + [event] }
+  claim if event is :wonder(_) | :refused(_) { succeeds and identical(@world, old @world) }
+
   match event {
     :spoken(decree) | :granted(_, decree) => @world = (copy @world).after(decree)
     :refused(hearing) => _ = @refusals.add((hearing.kind(), hearing.case.trouble))
@@ -33,6 +52,14 @@ pub fn Chronicle.has_refused(self, case: Case) -> Bool {
 
 // Takes back the last event and returns it, by living through the others again.
 pub fn Chronicle.undo(edit self) -> Event? {
+  claim result == (old @events).last()
+  claim if result is some(last) {
+    @events + [last] == old @events
+  } else {
+    identical(self, old self)
+  }
+
+  if @events.is_empty() { return none }
   var events = replace(edit self, Chronicle.new()).events
   last = events.pop()
   for event in events {

@@ -27,6 +27,8 @@ const nobody_present = "Nobody is before you. Say \"hear\" to let a spokesman in
 pub fn Game.new() -> Game { Game {} }
 
 pub fn Game.respond(edit self, edit page: Page, line: Str) {
+  claim if commands.read_command failed _ or Game.obey failed _ { identical(self, old self) }
+
   if line.is_blank() { return }
   words = vocabulary.words(line)
   @obey(edit page, commands.read_command(@chronicle.world, words)) catch problem {
@@ -39,6 +41,10 @@ pub fn Game.respond(edit self, edit page: Page, line: Str) {
 }
 
 fn Game.obey(edit self, edit page: Page, command: Command) {
+  // A decree that is turned down changes nothing, and doesn't send the spokesman away.
+  claim if fails { identical(self, old self) }
+  claim if command is :look(_) | :decrees | :myth | :help { identical(self, old self) }
+
   match command {
     :decree(decree) => @speak(edit page, decree)
     :wonder(thing) => {
@@ -66,7 +72,7 @@ fn Game.waiting(self, census: Census) -> List<Case> {
 // A decree that ends the hardship of the spokesman who is present counts as the answer to him.
 fn Game.speak(edit self, edit page: Page, decree: Decree) {
   after = @chronicle.world.after(decree)
-  hearing = @present.take()
+  hearing = copy @present
   if hearing is some(heard) and heard.is_answered(after) {
     return @amend(edit page, heard, Decree { ..decree, is_amendment: true })
   }
@@ -83,6 +89,7 @@ fn Game.speak(edit self, edit page: Page, decree: Decree) {
 fn Game.enact(edit self, edit page: Page, event: Event) {
   before = copy @chronicle.world
   @chronicle.record(event)
+  @present = none
   scenery.announce(edit page, before, @chronicle.world)
 }
 
@@ -111,6 +118,8 @@ fn Game.admit(edit self, edit page: Page, take hearing: Hearing) {
 }
 
 fn Game.grant(edit self, edit page: Page, number: Int) {
+  claim identical(self, old self) or old @present is some(heard) and 1 <= number <= heard.pleas.size
+
   hearing = copy @present else return page.say(nobody_present)
   if not (1 <= number <= hearing.pleas.size) { return page.say("There is no plea {number}.") }
   @amend(edit page, hearing, hearing.pleas[number - 1])
