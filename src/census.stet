@@ -24,6 +24,8 @@ pub type Census {
   }
 
 pub fn Census.new(world: World) -> Census {
+  claim identical(result.world, world)
+
   kinds = world.tree.kinds()
   Census {
     world,

@@ -21,6 +21,8 @@ pub type Game {
   pub readonly present: Hearing? = none,  // The spokesman who is waiting for an answer.
   pub readonly is_over: Bool = false,
 }
+  // The spokesman who is present speaks of the world as it is now.
+  claim if @present is some(hearing) { hearing.is_truthful(@chronicle.world) }
 
 const nobody_present = "Nobody is before you. Say \"hear\" to let a spokesman in."
 
@@ -109,6 +111,8 @@ fn Game.hear(edit self, edit page: Page, summoned: Kind?) {
 }
 
 fn Game.admit(edit self, edit page: Page, take hearing: Hearing) {
+  proved require hearing.is_truthful(@chronicle.world)
+
   hearing.show(edit page, @chronicle.world)
   if not @chronicle.events.any(event => event is :granted(_, _) | :refused(_)) {
     page.say("Answer with a number, with \"refuse\", or with a decree of your own.")

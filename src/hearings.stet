@@ -13,7 +13,18 @@ import ./world { World }
 // The case as it stood when it was heard.
 pub data Hearing { case: Case, causes: List<Size>, pleas: List<Decree> }
 
+// The need is really unmet, the decrees blamed are in force, and each plea is for the kind itself.
+pub spec fn Hearing.is_truthful(self, world: World) -> Bool {
+  @case.petition.is_real(world)
+    and (every position in @causes { world.is_in_force(position) })
+    and every plea in @pleas {
+      plea.parent is none and world.named(plea.subject) == @case.petition.kind
+    }
+}
+
 pub fn Hearing.of(census: Census, case: Case) -> Hearing {
+  claim if case.petition.is_real(census.world) { result.is_truthful(census.world) }
+
   Hearing { case, causes: case.petition.causes(census), pleas: pleas(census, case.petition) }
 }
 
@@ -25,6 +36,8 @@ pub fn Hearing.is_answered(self, world: World) -> Bool {
 }
 
 pub fn Hearing.show(self, edit page: Page, world: World) {
+  proved require @is_truthful(world)
+
   petition = @case.petition
   name = world.name(petition.kind)
   page.say(

@@ -1,10 +1,11 @@
 // Who is in difficulty, which decrees are to blame, and who speaks for whom.
-import ./census { Census, hunt_of }
+import ./census { Census, hunt_of, is_life_of }
 import ./english { Noun }
 import ./family { Kind }
 import ./nature { Part, Place }
 import ./needs { Hardship, Life, Need, is_met }
 import ./traits { Topic }
+import ./world { World }
 
 pub type Petition {
   pub readonly kind: Kind,
@@ -26,8 +27,18 @@ pub fn Petition.of(kind: Kind, life: Life, need: Need) -> Petition? {
   Petition { kind, life, hardship: try life.hardship(need) }
 }
 
+// The life that the petition describes, and so its unmet need, is the kind's own in this world.
+pub spec fn Petition.is_real(self, world: World) -> Bool { is_life_of(world, @kind, @life) }
+
 // One petition for each unmet need, whoever may end up speaking for it.
 pub fn grievances(census: Census, kind: Kind) -> List<Petition> {
+  claim every petition in result { petition.kind == kind and petition.is_real(census.world) }
+  claim if census.life(kind) returns some(life) {
+    every need: Need {
+      is_met(life, need) or any petition in result { petition.hardship.need == need }
+    }
+  }
+
   life = census.life(kind) else return []
   Need.all.filter_map(need => Petition.of(kind, life, need))
 }
@@ -93,6 +104,8 @@ fn Grounds.add(edit self, census: Census, kind: Kind, topic: Topic) {
 }
 
 fn Petition.grounds(self, census: Census) -> Grounds {
+  claim every position in result.decrees { census.world.is_in_force(position) }
+
   var grounds = Grounds {}
   for topic in @topics() { grounds.add(census, @kind, topic) }
 
@@ -130,6 +143,8 @@ fn Petition.grounds(self, census: Census) -> Grounds {
 
 // The positions of the decrees behind the hardship, in the order in which they were spoken.
 pub fn Petition.causes(self, census: Census) -> List<Size> {
+  claim every position in result { census.world.is_in_force(position) }
+
   grounds = @grounds(census)
   kinships =
     grounds.kinships.flat_map(((kind, broader)) => census.world.kinship_decrees(kind, broader))
@@ -147,6 +162,8 @@ pub data Case { petition: Petition, trouble: Trouble, followers: List<Noun> = []
 
 // Broad kinds come first, since what they are granted may spare the narrow ones a journey.
 pub fn docket(census: Census) -> List<Case> {
+  claim every case in result { case.petition.is_real(census.world) }
+
   tree = census.world.tree
   var cases = List<Case>(), case_of = Map<(Kind, Trouble), Size>()
   for kind in tree.kinds().sorted_by(kind => tree.depth(kind)) {
@@ -167,6 +184,8 @@ pub fn docket(census: Census) -> List<Case> {
 
 // The kind's own cases, including those that it would have left to a broader kind.
 pub fn cases_of(census: Census, kind: Kind) -> List<Case> {
+  claim every case in result { case.petition.is_real(census.world) }
+
   world = census.world
   kin = world.tree.kinds().filter(other => other != kind and world.tree.is_a(other, kind))
   grievances(census, kind).map(petition => {

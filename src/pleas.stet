@@ -14,6 +14,10 @@ data Idea { trait: Trait, needs_left: Int }
 
 // Returns amendments for the petitioner's own kind, each of which ends its hardship.
 pub fn pleas(census: Census, petition: Petition) -> List<Decree> {
+  claim every plea in result {
+    plea.parent is none and census.world.named(plea.subject) == petition.kind
+  }
+
   lists = ideas(census, petition)
   var chosen = List<Trait>()
 

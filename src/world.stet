@@ -83,8 +83,15 @@ pub spec fn World.ruling(self, kind: Kind, topic: Topic) -> Ruling? {
   if kind < @tree.nodes.size { inherited(@rulings, @tree.nodes, kind, topic) } else { none }
 }
 
+// Whether the decree is still the last word on some kind's parent, or on one of its traits.
+pub spec fn World.is_in_force(self, position: Size) -> Bool {
+  (any kind: Kind { @kinship.get(kind) == position })
+    or any kind: Kind, topic: Topic { @rulings.own.get((kind, topic))?.decree == position }
+}
+
 pub fn World.governing(self, kind: Kind, topic: Topic) -> Ruling? {
   claim result == @ruling(kind, topic)
+  claim if result is some(ruling) { @is_in_force(ruling.decree) }
 
   @rulings.governing(@tree, kind, topic)
 }
@@ -105,6 +112,8 @@ pub fn World.overridden(self, ruling: Ruling) -> Ruling? {
 
 // The decrees that make `kind` one of `broader`, which has to be the kind or an ancestor of it.
 pub fn World.kinship_decrees(self, kind: Kind, broader: Kind) -> List<Size> {
+  claim every position in result { @is_in_force(position) }
+
   var found = List<Size>(), at = kind
 
   // Every kind is a creature, with no need of a decree.
