@@ -1,7 +1,7 @@
 // Who is in difficulty, which decrees are to blame, and who speaks for whom.
 import ./census { Census, hunt_of, is_life_of }
 import ./english { Noun }
-import ./family { Kind }
+import ./family { Kind, belongs }
 import ./nature { Part, Place }
 import ./needs { Hardship, Life, Need, is_met }
 import ./traits { Topic }
@@ -160,14 +160,55 @@ fn in_order(positions: [Size]) -> List<Size> { Set.of(positions).keys().sorted()
 // A petition, and the narrower kinds that have the same trouble and leave it to this spokesman.
 pub data Case { petition: Petition, trouble: Trouble, followers: List<Noun> = [] }
 
+// Whether the case is about this hardship, and is brought by the kind or one of its ancestors.
+spec fn Case.speaks_for(self, world: World, kind: Kind, hardship: Hardship) -> Bool {
+  nodes = world.tree.nodes
+  @petition.hardship == hardship and kind < nodes.size and belongs(nodes, kind, @petition.kind)
+}
+
+spec fn has_spokesman(cases: [Case], world: World, petition: Petition) -> Bool {
+  any at in 0..cases.size {
+    cases[at].speaks_for(world, petition.kind, petition.hardship)
+  }
+}
+
+spec fn is_index(case_of: Map<(Kind, Trouble), Size>, cases: [Case], world: World) -> Bool {
+  every (kind, trouble), at in case_of {
+    at < cases.size and cases[at].speaks_for(world, kind, trouble.hardship)
+  }
+}
+
 // Broad kinds come first, since what they are granted may spare the narrow ones a journey.
 pub fn docket(census: Census) -> List<Case> {
   claim every case in result { case.petition.is_real(census.world) }
+  claim every kind in 0..census.world.tree.nodes.size {
+    if grievances(census, kind) returns unmet {
+      every petition in unmet { has_spokesman(result, census.world, petition) }
+    }
+  }
 
   tree = census.world.tree
+  kinds = tree.kinds().sorted_by(kind => tree.depth(kind))
+  prove every kind in 0..tree.nodes.size { kinds.has(kind) }
   var cases = List<Case>(), case_of = Map<(Kind, Trouble), Size>()
-  for kind in tree.kinds().sorted_by(kind => tree.depth(kind)) {
-    for petition in grievances(census, kind) {
+  for turn, kind in kinds {
+    invariant is_index(case_of, cases, census.world)
+    invariant every done in kinds[..turn] {
+      if grievances(census, done) returns listed {
+        every petition in listed { has_spokesman(cases, census.world, petition) }
+      }
+    }
+
+    unmet = grievances(census, kind)
+    for at, petition in unmet {
+      invariant is_index(case_of, cases, census.world)
+      invariant every done in unmet[..at] { has_spokesman(cases, census.world, done) }
+      invariant every done in kinds[..turn] {
+        if grievances(census, done) returns listed {
+          every other in listed { has_spokesman(cases, census.world, other) }
+        }
+      }
+
       trouble = petition.trouble(census)
       if tree.parent(kind) is some(parent) and case_of.get((parent, trouble)) is some(position) {
         case_of[(kind, trouble)] = position
