@@ -434,3 +434,27 @@ test "at any point in a game, a line that is turned down or only looks changes n
     }
   }
 }
+
+// The proofs stop at the Hearing, so this goes on to what is printed and what a number grants.
+test "a hearing prints its need and decrees, and each number grants the plea beside it" (
+  start: Place,
+  turns: List<Turn>,
+) {
+  var game = played(start, turns)
+  speech = game.play(["hear"])
+  if speech == "Nobody is at the gate." { return }
+  hearing = game.present else panic("somebody spoke")
+  expect speech.contains("cannot {hearing.case.petition.hardship.need.name}. \"")
+
+  blamed = hearing.causes.map(at => "[{at + 1}] {game.chronicle.world.decrees[at].text()}.")
+  expect not blamed.is_empty() and speech.contains(": {blamed.join(" ")} It asks")
+
+  for number in 1..=hearing.pleas.size {
+    plea = speech.cut_text(" {number}. ").1 else panic("a plea wasn't printed")
+    var granted = copy game
+    expect granted.play(["{number}"])
+      .starts_with("[{game.chronicle.world.decrees.size + 1}] {plea.cut('.').0}.")
+    life = Census.new(granted.chronicle.world).life(hearing.kind()) else panic("it had a home")
+    expect not life.suffers(hearing.case.petition.hardship)
+  }
+}
