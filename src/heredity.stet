@@ -53,11 +53,7 @@ pub fn Rulings.enact(edit self, ruling: Ruling) {
 pub fn Rulings.enact_all(edit self, said: [Trait], kind: Kind, decree: Size) {
   claim adds_all(old self, self, said, kind, decree)
 
-  for at, trait in said {
-    invariant adds_all(old self, self, said[..at], kind, decree)
-
-    @enact(Ruling { trait, kind, decree })
-  }
+  for trait in said { @enact(Ruling { trait, kind, decree }) }
 }
 
 // The last of the traits that is on the topic.
