@@ -418,3 +418,5 @@ test "flightless and its like deny a part" {
     == "All slugs have no legs, no fur and no shells"
   expect reading("emus are fearless but not wingless") == "All emus are fearless and have wings"
 }
+
+expect reading("emus {each("are hoofless", "have no hoofs")}") == "All emus have no hooves"

@@ -96,6 +96,7 @@ pub fn is_degree(word: Str) -> Bool {
 pub fn part(name: Str) -> Part? {
   match name {
     "flippers" => :fins
+    "hoofs" => :hooves
     "talons" => :claws
     "hair" | "wool" => :fur
     "sharp teeth" => :fangs
