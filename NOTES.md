@@ -8,6 +8,8 @@
   no "is a" and looks just like "cats are furry and chase mice".
 - Should "birds don't always fly" be turned down? Here "always" is passed over, so they lose their
   wings.
+- Should "horses cannot walk" take their hooves too? Here each act stands for one part, so it takes
+  only legs, as its echo says, and they still get about. "Cannot swim" leaves tentacles likewise.
 
 ## What must always hold
 1. No kind ever becomes its own ancestor.
@@ -15,7 +17,8 @@
    creature outside its kind.
 3. Nobody petitions about a need that is met, and nobody in trouble goes without a spokesman, unless
    I have refused him.
-4. A petition cites decrees that are in force, and they are enough to cause the trouble.
+4. A petition cites decrees that are in force. They are enough to cause the trouble, and none is
+   beside the point.
 5. A spokesman always has something to ask for, and granting it ends the trouble that he came about.
 6. The myth tells what really happened, and what it says of an animal "to this day" is true.
 7. A line that is turned down changes nothing.
@@ -31,21 +34,31 @@
   and is light. A kind's later decree replaces its earlier one on the same topic.
 - All ten places, and what grows in them, are there from the start. Naming one only describes it.
 - Wings are no use to the heavy. Working wings or a hump let a creature eat in a neighboring place.
-- Nobody eats its own kind. Prey can't rest where its hunter lives, unless it has a defense.
+- Nobody eats its own kind: those that one decree tells to eat a kind, and that belong to it, leave
+  each other alone. If fish are told to eat sprats, other fish do, and every sort of sprat goes hungry.
+- Prey can't rest where its hunter lives, unless it has a defense.
 - Traits that the game doesn't know, such as stripes or laying eggs, meet no need. They and the
   wonders, as in "let there be light", are there for the myth.
 - A petition is about one need. A kind speaks for the narrower kinds that have the same trouble by
   the same decrees, broad kinds go first, and `hear KIND` lets a narrower one speak for itself.
+- A petition always cites the decree that gave its kind a home, since dust has no needs. One that is
+  too heavy for wings that would have helped cites the decree that gave them.
 - A decree spoken during a hearing is the answer if it ends the hardship. Otherwise it stands as an
   ordinary decree, and the spokesman withdraws.
 - A refused spokesman stays away until the hardship or the decrees that gave the traits behind it
   change, or until he's sent for by name.
-- The myth begins a new day at the first decree after a hearing. A kind that is dust has no tale,
-  unless it was once heard.
+- The myth begins a new day at the first decree or wonder after an answer. It leaves out a hearing
+  that got no answer. A kind that is dust has no tale, unless it was once answered.
 - `undo` takes back one decree, wonder or answer, as if it had never been said.
 - A denial covers every item of a list that ends in "or" or "nor". Any other "or" is turned down.
 - A denial in the middle of a phrase, as in "fins not wings" or "fins instead of wings", is turned
   down. So is the denial of a home, a bed, a food or a parent.
+- A denial is made by "no", "not", "never", "neither", "nor", "without" or "unable", with or without
+  the apostrophe in "can't" or "don't", or by a word such as "flightless" or "non-toxic".
+- A denial with a reason or a condition is turned down, and so is "not covered with fur".
+- A denial is turned down if the kind would keep something that it names, even in "not afraid of
+  claws". If it has no such thing, "cannot fly south" is for show, and doesn't keep off later wings.
+- "Cannot fly well", "fast", "far" or "high" denies only the manner, and is for show.
 - "Too heavy to fly" gives the build, and neither gives nor takes anything else.
 - Words after "and", "but" or a comma that have no known verb never give a parent. The one exception
   is a description such as "is a black and white bird", which has to end in a kind that exists.

@@ -22,30 +22,54 @@ and gather pollen" is turned down, and so is "bees are tiny and bright yellow". 
 pollen" or "and are bright yellow". But a lone verb, as in "owls are shy and hoot", passes for a
 quality, and after "have" any words pass for a thing, as in "cats have fur and chase mice".
 
-A denial covers a list that ends in "or" or "nor", so say "no legs or wings" to deny both. Words that
-it doesn't know are for show, and are denied only by the same words: "flightless" and "cannot fly
-well" leave the wings, and "no stripes" leaves "black stripes".
+A denial covers a list that ends in "or" or "nor", so say "no legs or wings" to deny both. One that
+has a reason, as in "cannot fly because they are heavy", is turned down. So is one that would leave
+something that it names, as "no stripes" would leave "black stripes". But the dust goes by words and
+not by sense: "not striped" leaves the stripes, and "earthbound" is for show and leaves the wings.
 
 ## What is proved
-- No kind is its own ancestor, and a kind is refused a new parent only if it would become so.
-- On each topic, such as home or food, a kind follows its own decree, or else its nearest ancestor's.
-  An exception changes no trait outside its kind, and a later decree for a broader kind doesn't
-  undo it. Turning a sentence into the right kinds and traits is only tested.
-- Given a creature's traits, prey and hunters, it has a petition about a need exactly when that need
-  is unmet. Gathering those facts is only tested. The tables of borders, of what grows where and of
-  which food needs which body part are taken as given.
+The proofs begin once a line has been read as a decree or a command, and stop before the answer is
+put into words. They don't rule out a crash.
+
+- No kind is its own ancestor. A decree is refused as a paradox only if it would make one so, or if
+  its subject and parent share a spelling.
+- A kind's parent is the last that it was given. On each topic, such as home or food, it follows its
+  own last decree, or else its nearest ancestor's.
+- A decree changes no trait outside its kind, even when it gives a new parent, and doesn't undo a
+  narrower kind's exception.
+- A creature is judged by just those traits, by all the prey that it may eat, and by whether a hunter
+  of it lives where it sleeps. Dust is neither prey nor a threat. No kind eats itself, and no one
+  decree sets two kinds to eat each other.
+- Every spokesman who is heard, or is waiting for an answer, has a need that is unmet in the world as
+  it now is. The decrees that he blames are in force, and his pleas are for his own kind. That they
+  are the right decrees is only tested.
+- Every unmet need has a case, brought by that kind or an ancestor. That each case reaches the gate,
+  unless it was refused, is only tested.
+- A line that isn't understood, a paradox, or a number that has no plea changes nothing, even during
+  a hearing. Nor does `look`, `decrees`, `myth` or `help`.
+- The world's decrees are just those in the chronicle, from which the myth is told, and only a refusal
+  in the chronicle counts as one. Taking back an event removes the last and no other. That `undo`
+  brings back exactly the earlier world is only tested.
+
+Which topic a trait is on is taken as given, and so are the tables of borders, of what grows where
+and of which food needs which body part.
 
 ## What is checked at run time
 - Each plea is tried in a copy of the world, and is offered only if it ends the hardship.
+- A decree with a denial is tried in a copy of the world, and is turned down if its subject would
+  keep a part, a build or a trait for show that the denial names.
 - A decree that gives a parent or a trait is accepted only if its echo reads back as the same kinds
   and traits. Their spelling may differ: "cactuses" doesn't give "cactus" away, nor "no mane" its "a".
 
 ## What is only tested
-- On generated worlds and games: the decrees that a petition cites are in force and are enough to
-  cause the trouble; every unmet need has a spokesman, unless he was refused; every spokesman has a
-  plea; and each animal's tale has its hearings in order and describes it as it now is.
-- On generated sentences: a denial covers its list and no more; "too heavy to ..." gives only the
-  build; a described parent is the parent; an unknown verb gives no parent; little words change
-  nothing; a gift is never told as if denied; an echo makes the same world as the line did; and a
-  line that is turned down changes nothing.
-- On examples: other ways to word a denial, the rest of the wording, and `undo`.
+- On generated worlds, some of them all hunters: the decrees that a petition cites are enough to
+  cause the trouble, none is beside the point, and every spokesman has a plea.
+- On generated games: everyone in trouble is heard unless refused; a hearing prints its need and
+  decrees, and a number grants the plea beside it; `undo` goes back through the whole game; the myth
+  has the days, sayings, callers, counts and ending that the player saw; and each animal's tale has
+  its hearings in order and describes it as it now is.
+- On generated sentences: a denial covers its list and no more; whatever words follow a denial, the
+  thing is taken away or the line is turned down; "too heavy to ..." gives only the build; a described
+  parent is the parent; an unknown verb gives no parent; little words change nothing; a gift is never
+  told as if denied; and an echo makes the same world as the line did.
+- On examples: other ways to word a denial, and the rest of the wording.
