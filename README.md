@@ -41,14 +41,15 @@ put into words. They don't rule out a crash.
   of it lives where it sleeps. Dust is neither prey nor a threat. No kind eats itself, and no one
   decree sets two kinds to eat each other.
 - Every spokesman who is heard, or is waiting for an answer, has a need that is unmet in the world as
-  it now is. The decrees that he blames are in force, and his pleas are for his own kind. That they
-  are the right decrees is only tested.
+  it now is. The decrees that he blames are in force, and his pleas are for his own kind. That he
+  blames the right decrees, and has any plea, is only tested.
 - Every unmet need has a case, brought by that kind or an ancestor. That each case reaches the gate,
   unless it was refused, is only tested.
 - A line that isn't understood, a paradox, or a number that has no plea changes nothing, even during
-  a hearing. Nor does `look`, `decrees`, `myth` or `help`.
-- The world's decrees are just those in the chronicle, from which the myth is told, and only a refusal
-  in the chronicle counts as one. Taking back an event removes the last and no other. That `undo`
+  a hearing. Nor does `look`, `decrees`, `myth` or `help`. That the game carries out a good line is
+  only tested.
+- The world's decrees are just those in the chronicle, from which the myth is told, and each refusal
+  that is remembered is there too. Taking back an event removes the last and no other. That `undo`
   brings back exactly the earlier world is only tested.
 
 Which topic a trait is on is taken as given, and so are the tables of borders, of what grows where
