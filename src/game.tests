@@ -458,3 +458,15 @@ test "a hearing prints its need and decrees, and each number grants the plea bes
     expect not life.suffers(hearing.case.petition.hardship)
   }
 }
+
+test "what is said of another kind isn't given to the subject" {
+  line = each(
+    "birds have wings, but penguins have fins",
+    "birds have wings. fish have fins",
+    "birds can fly and fish swim",
+    "cats eat birds that have wings",
+    "cats eat birds with wings",
+    "elephants have ears that are huge",
+  )
+  expect_turned_down([], line, "one kind at a time")
+}
