@@ -420,3 +420,64 @@ test "flightless and its like deny a part" {
 }
 
 expect reading("emus {each("are hoofless", "have no hoofs")}") == "All emus have no hooves"
+
+// Something to say of a kind, in either number.
+table Remark | plural: Str         | singular: Str {
+  have       | "have fins"         | "has fins"
+  lack       | "have no wings"     | "has no wings"
+  be         | "are tiny"          | "is tiny"
+  live       | "live in the trees" | "lives in the trees"
+  sleep      | "sleep in the sea"  | "sleeps in the sea"
+  eat        | "eat nuts"          | "eats nuts"
+  act        | "swim"              | "swims"
+  can        | "can climb"         | "can climb"
+  trick      | "lay eggs"          | "lays eggs"
+}
+
+test "a line that speaks of a second kind is turned down" {
+  remark = each(Remark.all)
+  for first in Remark.all {
+    for gap in [" and", ", but", ",", ".", ";", " while", " because"] {
+      for second in [
+        "voles {remark.plural}",
+        "all fish {remark.plural}",
+        "a vole {remark.singular}",
+      ] {
+        expect reading("emus {first.plural}{gap} {second}") fails _
+      }
+    }
+  }
+}
+
+test "so is one that describes something that the subject eats, fears or has" {
+  remark = each(Remark.all)
+  for subject in ["emus", "emus are birds that"] {
+    for first in ["eat voles", "are afraid of voles", "can chase voles", "have chicks"] {
+      for relative in [" that", " who", ", which"] {
+        expect reading("{subject} {first}{relative} {remark.plural}") fails _
+      }
+
+      if first == "have chicks" { continue }
+      expect reading("{subject} {first} {each("with", "without")} fins") fails _
+    }
+  }
+}
+
+test "a clause that can only be about the subject is the subject's" {
+  remark = each(Remark.all)
+  meant = decree_in(with_birds(), "emus {remark.plural}").traits
+  for opening in [
+    "a bird that",
+    "a big, pink bird, which",
+    "a bird of prey who",
+    "a bird that is shy and that",
+    "a bird with fur and stripes that",
+  ] {
+    if opening.contains("big") and remark == :be { continue }
+    decree = decree_in(with_birds(), "an emu is {opening} {remark.singular}")
+    expect meant.all(trait => decree.traits.has(trait))
+  }
+}
+
+expect reading("emus eat nuts with their beaks") == "All emus eat nuts and have beaks"
+expect reading("emus have big nests and a loud roar") == "All emus have big nests and a loud roar"
