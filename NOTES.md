@@ -69,3 +69,5 @@
 - Where traits share a "have" or a "be", what is given is told before what is denied.
 - An echo repeats its verb where it would otherwise be misread, as in "are able to sing and are shy".
 - A name with a verb after its first word, such as "pine bark beetle", needs hyphens.
+- A line is about one kind. One with a second subject is turned down, and so is a "that" or a "with"
+  that may describe something other than the subject or its parent, as in "eat birds with wings".

@@ -19,6 +19,7 @@ pub type Misreading =
   | unknown_food(Text)
   | unknown_phrase(Text)
   | unknown_verb(Text)
+  | second_subject
   | comparison
   | only_says_what_not
   | stray_denial
@@ -93,6 +94,14 @@ fn find_suffix(words: [Text], from: Size, passes: fn([Text]) -> Bool) -> Size? {
 fn subject(world: World, phrase: [Text], verb: Str) -> Noun {
   // "Penguins fail to fly" would give wings to a kind called "penguins fail to".
   if phrase is [.., "to"] { fail Misreading.no_verb }
+
+  // "Birds fly. Fish swim" would give fins to a kind called "birds fly fish".
+  if find_suffix(phrase, 1, rest => rest.size > 1 and vocabulary.implied_part(rest[0]) is not none)
+        is some(act)
+      and is_plural(phrase[..act]) {
+    fail Misreading.second_subject
+  }
+
   is_singular = phrase is ["a" | "an" | "every" | "each", ..] or verb is "is" | "has"
   name =
     without_article(if phrase is ["all" | "every" | "each", _, ..] { phrase[1..] } else { phrase })
@@ -362,14 +371,21 @@ fn parse(world: World, sentence: [Text]) -> Decree {
 
   var decree = Decree { subject: subject(world, words[..verb_at], words[verb_at]) }
   said = phrases.split(words[verb_at..])
-  var rest = said[..]
+  var rest = said[..], follows_parent = false
   while not rest.is_empty() {
+    // What describes the parent, as in "a bird that is heavy", is meant for the subject.
+    if not follows_parent and phrases.may_describe_object(said[..said.size - rest.size + 1]) {
+      fail Misreading.second_subject
+    }
+
+    had_parent = decree.parent is not none
     size = description_size(world, rest)
     add_phrase(edit decree, world, Phrase {
       ..rest[0],
       object: rest[..size].flat_map(phrase => phrase.object),
     })
 
+    follows_parent = not had_parent and decree.parent is not none
     rest = rest[size..]
   }
 

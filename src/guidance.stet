@@ -82,6 +82,9 @@ pub fn explain(misreading: Misreading) -> Text {
       "The dust finds no verb that it knows in \"{phrase}\". If that is something they do, "
         + "say \"can {phrase}\". Otherwise name any kind first, and repeat the \"is\", as in "
         + "\"a flamingo is a bird that is big and is bright pink\"."
+    :second_subject =>
+      "The dust can't tell whom that is about. Speak of one kind at a time, and join what you say "
+        + "of it with \"and\", as in \"cats eat birds and have claws\"."
     :comparison =>
       "The dust makes no comparisons. Speak of one kind at a time, as in \"whales are heavy\"."
     :only_says_what_not => "That says only what isn't so. Say what is so instead, "

@@ -1,4 +1,5 @@
 // Splits what a sentence says of its subject into phrases, each with a verb and an object.
+import ./english { Noun }
 import ./grammar { Misreading }
 import ./nature { Build }
 import ./vocabulary
@@ -13,6 +14,7 @@ pub data Phrase {
   has_verb: Bool,  // If not, `verb` is that of an earlier phrase.
   is_denied: Bool,
   object: List<Text>,
+  is_set_off: Bool = false,  // By a comma or an "and" before the lead, as in "and that has".
 }
 
 pub fn verb_of(word: Str) -> Verb? {
@@ -59,9 +61,9 @@ fn has_clause(object: [Text]) -> Bool {
   )
 }
 
-pub fn is_joiner(word: Str) -> Bool {
-  word is "and" | "but" | "or" | "nor" | "that" | "which" | "who"
-}
+fn is_relative(word: Str) -> Bool { word is "that" | "which" | "who" }
+
+pub fn is_joiner(word: Str) -> Bool { is_relative(word) or word is "and" | "but" | "or" | "nor" }
 
 pub fn is_preposition(word: Str) -> Bool { word is "in" | "on" | "at" | "among" | "under" }
 
@@ -125,14 +127,68 @@ pub fn split(predicate: [Text]) -> List<Phrase> {
     if next is some(word) and not is_joiner(word) and word is not ("with" | "without") { continue }
     words = predicate[start..end]
     if next is some("with" | "without") and excess_in(words) is not none { continue }
+    is_set_off = predicate[..start] is [.., "and" | "but"]
     start = end
     if words is [only] and is_joiner(only) and only is not ("or" | "nor") { continue }
-    found.push(phrase(words, found.last().map(before => before.verb_for(words[0]))))
+    previous = found.last().map(before => before.verb_for(words[0]))
+    found.push(Phrase { ..phrase(words, previous), is_set_off })
     if words[0] is "or" | "nor" { close_list(edit found) } else { extend_denial(edit found) }
   }
 
   if found.any(said => said.is_denied and has_clause(said.object)) { fail Misreading.stray_denial }
+  if found.any(said => has_own_subject(said.object)) { fail Misreading.second_subject }
   found
+}
+
+fn ends_in_plural(words: [Text]) -> Bool {
+  words is [.., last] and Noun.from_many(last) is not none
+}
+
+fn ends_in_singular(words: [Text]) -> Bool { words is [.., "a" | "an" | "the" | "every", _] }
+
+// Whether the words are a sentence, as "fish have fins" is after "birds have wings and".
+fn has_own_subject(words: [Text]) -> Bool {
+  for at in 1..words.size {
+    (before, word) = (words[..at], words[at])
+    if before is [.., "to"] or word is "with" | "without" { continue }
+
+    // Other verbs may be nouns, as in "big nests" or "a loud roar", so they need a subject.
+    is_only_verb = verb_of(word) is some(:be | :have) or is_auxiliary(word) and at < words.size - 1
+    has_subject = ends_in_plural(before)
+      or is_pronoun(before[at - 1])
+      or ends_in_singular(before) and word.ends_with("s")
+    if is_only_verb or has_subject and starts_predicate(words[at..]) { return true }
+  }
+
+  false
+}
+
+// Whether the last phrase may be about the object before it and not the subject, as it is in "cats
+// eat birds that have wings" or "cats eat birds with wings".
+pub fn may_describe_object(said: [Phrase]) -> Bool {
+  [before, last] = said.last_items(2) else return false
+  opening = last.lead.first() else return false
+  earlier = said[..said.size - 1]
+  if opening is "with" | "without" {
+    has_noun = ends_in_plural(before.object) or ends_in_singular(before.object)
+    takes_noun = before.verb == :eat or before.verb is :be | :act and before.object.size > 1
+    return has_noun
+      and takes_noun
+      and not last.is_set_off
+      and last.object[0] is not ("their" | "its")
+  }
+
+  if not is_relative(opening) { return false }
+
+  // "A beast that eats birds and that has fur" carries on the earlier clause.
+  if last.is_set_off and earlier.any(other => other.lead.first() == opening) { return false }
+
+  // In "a beast with stripes that eats grass", stripes don't eat, and they couldn't say "is"
+  // either.
+  follows_with = earlier.last_where(other => other.has_verb)?.lead is some(["with" | "without", ..])
+  fits_thing = last.verb is :be | :have
+    and not (ends_in_plural(before.object) and last.lead.any(word => word is "is" | "has"))
+  not follows_with or fits_thing
 }
 
 // The verb for a following phrase that has none. It's "be" in "are pink, able to sing and shy".
@@ -176,7 +232,7 @@ fn phrase(words: [Text], previous: Verb?) -> Phrase {
   }
 
   unknown = Misreading.unknown_phrase(words.join(" ").trim_prefix("and "))
-  if object.is_empty() or verb is none and words[0] is "that" | "which" | "who" { fail unknown }
+  if object.is_empty() or verb is none and is_relative(words[0]) { fail unknown }
   implied: Verb? = if is_quality { :be } else { previous }
   if verb is none
       and implied is some(other)
