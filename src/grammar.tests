@@ -481,3 +481,19 @@ test "a clause that can only be about the subject is the subject's" {
 
 expect reading("emus eat nuts with their beaks") == "All emus eat nuts and have beaks"
 expect reading("emus have big nests and a loud roar") == "All emus have big nests and a loud roar"
+
+test "a part or a build that is only mentioned is neither given nor taken" {
+  line = each(
+    "are afraid to swim",
+    "are not afraid to fly",
+    "are bothered by flies",
+    "are not drawn to the light",
+    "have no fur on their legs",
+  )
+  expect reading("emus {line}") == "All emus {line}"
+}
+
+test "what they have is the thing that is named first" {
+  expect reading("cats have fur on their legs") == "All cats have fur"
+  expect reading("cats have wings & fins") == "All cats have wings and fins"
+}
