@@ -497,3 +497,32 @@ test "what they have is the thing that is named first" {
   expect reading("cats have fur on their legs") == "All cats have fur"
   expect reading("cats have wings & fins") == "All cats have wings and fins"
 }
+
+const links: List<Text> = [
+  "to", "by", "for", "from", "like", "as", "on their", "in the", "under their", "behind their",
+  "between their", "into the",
+]
+
+test "nothing that follows a preposition is given or taken" {
+  link = each(links)
+  for asset in Asset.all {
+    for word in [asset.thing, asset.act, asset.quality.trim_prefix("able to "), "light", "heavy"] {
+      for opening in [
+        "are drawn", "are not drawn", "have a taste", "have no taste", "have no fur",
+      ] {
+        decree = decree_in(with_birds(), "emus {opening} {link} {word}") catch _ { continue }
+        expect decree.traits.all(trait => trait is :quirk(_, _))
+      }
+    }
+
+    expect decree_in(with_birds(), "emus have thick fur {link} {asset.thing}").traits
+      == [:part(:fur, true)]
+  }
+}
+
+test "leave to do something gives the part for it" (asset: Asset, is_given: Bool) {
+  for leave in ["allowed", "free", "meant"] {
+    line = "emus are {if is_given { "" } else { "not" }} {leave} to {asset.act}"
+    expect decree_in(with_birds(), line).traits == [:part(asset.part, is_given)]
+  }
+}
