@@ -71,3 +71,5 @@
 - A name with a verb after its first word, such as "pine bark beetle", needs hyphens.
 - A line is about one kind. One with a second subject is turned down, and so is a "that" or a "with"
   that may describe something other than the subject or its parent, as in "eat birds with wings".
+- What follows a preposition is only mentioned. "Fur on their legs" gives fur, and "afraid to fly" and
+  "no fur on their legs" are for show. But "allowed to fly" and its like give wings.

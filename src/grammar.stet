@@ -33,7 +33,14 @@ pub type Misreading =
 // What follows one of these is about something else, as "mice" is in "a friend to mice".
 fn is_link(word: Str) -> Bool {
   is_preposition(word)
-    or word is "to" | "for" | "from" | "by" | "like" | "near" | "about" | "around"
+    or word is "to" | "for" | "from" | "by" | "like" | "near" | "about" | "around" | "as"
+    or word is "over" | "above" | "below" | "beneath" | "behind" | "between" | "inside" | "into"
+    or word is "along" | "across" | "against"
+}
+
+// The words before any link, such as "fur" in "fur on their legs".
+fn before_link(words: [Text]) -> [Text] {
+  words[..find_suffix(words, 1, rest => is_link(rest[0])) else words.size]
 }
 
 // These would make a name that picks out some of a kind, or several kinds, or none.
@@ -141,9 +148,12 @@ fn diet(world: World, object: [Text]) -> traits.Diet {
 fn possession(world: World, object: [Text], is_given: Bool) -> Trait {
   name = without_article(object)
 
-  // "Thick fur" is fur.
-  for start in 0..name.size {
-    if vocabulary.part(name[start..].join(" ")) is some(part) { return :part(part, is_given) }
+  // "Thick fur" is fur, and so is "fur on their legs". But "no fur on their legs" isn't "no fur".
+  head = before_link(name)
+  if is_given or head.size == name.size {
+    for start in 0..head.size {
+      if vocabulary.part(head[start..].join(" ")) is some(part) { return :part(part, is_given) }
+    }
   }
 
   // "No manes" has to be on the same topic as "a mane".
@@ -156,14 +166,17 @@ fn stem(thing: Str) -> Text {
   Noun.guess(without_article(vocabulary.words(thing)).join(" ")).one
 }
 
-fn quality(object: [Text], is_given: Bool) -> Trait {
-  // The last word is the quality in "quite furry", and not in "too lazy to fly" or "afraid of
-  // flies".
-  is_about_another = object.has("too") and object.has("to")
+// The last word is the quality in "quite furry" or "allowed to fly", and not in "afraid to fly" or
+// "afraid of flies".
+fn quality_word(object: [Text]) -> Text? {
+  is_leave = object is [.., leave, "to", _] and vocabulary.is_leave(leave)
+  is_about_another = before_link(object).size < object.size and not is_leave
     or object.has("of") and object is not ["kind" | "sort", "of", _]
-  if is_about_another { return :quirk(:being(object.join(" ")), is_given) }
+  if is_about_another { none } else { object[object.size - 1] }
+}
 
-  word = object[object.size - 1]
+fn quality(object: [Text], is_given: Bool) -> Trait {
+  word = quality_word(object) else return :quirk(:being(object.join(" ")), is_given)
   if vocabulary.build(word) is some(build) {
     return :build(if is_given { build } else if build == :light { :heavy } else { :light })
   }

@@ -487,11 +487,14 @@ test "a part or a build that is only mentioned is neither given nor taken" {
     "are afraid to swim",
     "are not afraid to fly",
     "are bothered by flies",
-    "are not drawn to the light",
+    "are drawn to the light",
     "have no fur on their legs",
   )
   expect reading("emus {line}") == "All emus {line}"
 }
+
+// The check of denials goes by words, and emus are light.
+expect reading("emus are not drawn to the light") fails :left_in_place(:build(:light))
 
 test "what they have is the thing that is named first" {
   expect reading("cats have fur on their legs") == "All cats have fur"

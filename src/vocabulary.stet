@@ -2,12 +2,12 @@
 import unicode
 import ./nature { Build, Food, Part, Place }
 
-// Splits a line into lower-case words. A comma counts as "and", and other punctuation as a space.
+// Splits a line into lower-case words. A comma or "&" is "and", and other punctuation a space.
 pub fn words(line: Str) -> List<Text> {
   var spaced = ""
   for char in unicode.lower(unicode.nfc(line)).chars {
     match char {
-      ',' => spaced.add(" and ")
+      ',' | '&' => spaced.add(" and ")
       '\'' | '’' => spaced.add("'")
       '-' => spaced.add("-")
       else => spaced.push_char(if is_word_char(char) { char } else { ' ' })
@@ -91,6 +91,11 @@ pub fn is_sort(word: Str) -> Bool {
 pub fn is_degree(word: Str) -> Bool {
   word is "quite" | "rather" | "too" | "so" | "far" | "much" | "really" | "fairly" | "slightly"
     or word is "somewhat" | "mostly" | "highly" | "extremely" | "terribly" | "incredibly"
+}
+
+// To be "allowed to fly" is to be able to.
+pub fn is_leave(word: Str) -> Bool {
+  word is "allowed" | "permitted" | "free" | "meant" | "supposed" | "going" | "made" | "built"
 }
 
 pub fn part(name: Str) -> Part? {
