@@ -529,3 +529,9 @@ test "leave to do something gives the part for it" (asset: Asset, is_given: Bool
     expect decree_in(with_birds(), line).traits == [:part(asset.part, is_given)]
   }
 }
+
+test "what is only partly so is turned down" {
+  expect reading("emus {each("don't always fly", "are rarely heavy", "hardly fly")}") fails _
+}
+
+expect reading("emus are no longer unable to fly") fails :stray_denial
