@@ -535,3 +535,22 @@ test "what is only partly so is turned down" {
 }
 
 expect reading("emus are no longer unable to fly") fails :stray_denial
+
+test "a hedge is turned down, wherever it stands" (saying: Saying, position: u8) {
+  for word in ["sometimes", "often", "rarely", "seldom", "hardly", "barely", "almost", "might"] {
+    expect read_decree(with_birds(), with_word(saying, word, position)) fails _
+  }
+}
+
+test "no denial that is hedged or denied again takes a thing away" (denial: Denial, asset: Asset) {
+  thing = asset.text(denial.wording)
+  var lines: List<Text> = ["{denial.opening} not {thing}", "never {denial.opening} {thing}"]
+  if denial.opening.ends_with("n't") or denial == :cannot {
+    lines.push("{denial.opening} always {thing}")
+  }
+
+  for line in lines {
+    decree = decree_in(with_birds(), "emus {line}") catch _ { continue }
+    expect not decree.traits.has(:part(asset.part, false))
+  }
+}
