@@ -6,8 +6,6 @@
   and wings", "without legs and wings" and "too heavy to fly and swim".
 - Should "penguins are black and white birds" make them birds? Here it's turned down, since it has
   no "is a" and looks just like "cats are furry and chase mice".
-- Should "birds don't always fly" be turned down? Here "always" is passed over, so they lose their
-  wings.
 - Should "horses cannot walk" take their hooves too? Here each act stands for one part, so it takes
   only legs, as its echo says, and they still get about. "Cannot swim" leaves tentacles likewise.
 
@@ -64,7 +62,9 @@
   is a description such as "is a black and white bird", which has to end in a kind that exists.
 - "A type of bird" and "a species of bird" are a bird. No kind is named that way.
 - "Always", "usually", "only", "other" and "very" are passed over, and "not only" denies nothing.
-- A line with "than" is turned down, and so is a name with "often", "every" or the like in it.
+- A line with "than" is turned down, and so is a name with "every" or the like in it.
+- A decree with a hedge, such as "rarely", "almost" or "not always", is turned down. So is a double
+  denial, such as "not unable to fly".
 - Once there are birds, "small birds" is turned down as a subject or as prey, unless it's a kind.
 - Where traits share a "have" or a "be", what is given is told before what is denied.
 - An echo repeats its verb where it would otherwise be misread, as in "are able to sing and are shy".

@@ -21,6 +21,7 @@ pub type Misreading =
   | unknown_verb(Text)
   | second_subject
   | comparison
+  | hedge(Text)
   | only_says_what_not
   | stray_denial
   | left_in_place(Trait)
@@ -50,8 +51,8 @@ fn is_grammar(word: Str) -> Bool {
     or verb_of(word) is not none
     or word is "a" | "an" | "all" | "some" | "most" | "except" | "in" | "on" | "there"
     or word is "i" | "you" | "it" | "they" | "them" | "what" | "where" | "why" | "how"
-    or word is "every" | "each" | "any" | "often" | "sometimes" | "rarely" | "seldom" | "mostly"
-      | "too"
+    or word is "every" | "each" | "any" | "mostly" | "too"
+    or vocabulary.is_hedge(word)
 }
 
 fn is_every_creature(name: Str) -> Bool { name is "animal" | "animals" | "things" | "everything" }
@@ -375,8 +376,17 @@ fn check_denials(world: World, decree: Decree, said: [Phrase]) {
   if left_in_place(denied, kept) is some(trait) { fail Misreading.left_in_place(trait) }
 }
 
+// A decree holds for all of a kind at all times, so it can't be obeyed by halves.
+fn check_hedges(sentence: [Text]) {
+  for at, word in sentence {
+    if vocabulary.is_hedge(word) { fail Misreading.hedge(word) }
+    if sentence[at..] is ["not", "always", ..] { fail Misreading.hedge("not always") }
+  }
+}
+
 fn parse(world: World, sentence: [Text]) -> Decree {
   plain = plain_words(sentence)
+  check_hedges(sentence)
   words = plain[if plain is ["let", ..] { 1 } else { 0 }..]
   name_start = if words is ["a" | "an" | "the" | "all" | "every" | "each", ..] { 1 } else { 0 }
   verb_at = find_suffix(words, name_start + 1, starts_predicate) else fail Misreading.no_verb

@@ -87,6 +87,8 @@ pub fn explain(misreading: Misreading) -> Text {
         + "of it with \"and\", as in \"cats eat birds and have claws\"."
     :comparison =>
       "The dust makes no comparisons. Speak of one kind at a time, as in \"whales are heavy\"."
+    :hedge(word) => "The dust does nothing by halves, and can't obey \"{word}\". Say what is "
+      + "always so, and then name the exceptions, as in \"a kiwi is a bird with no wings\"."
     :only_says_what_not => "That says only what isn't so. Say what is so instead, "
       + "as in \"penguins live on the ice\" or \"a bat is a beast\"."
     :stray_denial => "The dust can't tell what you are denying. Put the denial by itself, as in "

@@ -218,7 +218,10 @@ fn phrase(words: [Text], previous: Verb?) -> Phrase {
   is_able = (verb else :be) == :be and words[at..] is ["able", "to", ..]
   if is_able { at += 2 }
   lead = words[..at]
-  if hides_denial(words[at..]) { fail Misreading.stray_denial }
+  if hides_denial(words[at..]) or lead.count(word => denies(word)) > 1 {
+    fail Misreading.stray_denial
+  }
+
   object = if is_denied or words[0] is "or" | "nor" {
     without_emphasis(words[at..])
   } else {

@@ -93,6 +93,11 @@ pub fn is_degree(word: Str) -> Bool {
     or word is "somewhat" | "mostly" | "highly" | "extremely" | "terribly" | "incredibly"
 }
 
+pub fn is_hedge(word: Str) -> Bool {
+  word is "often" | "sometimes" | "occasionally" | "rarely" | "seldom" | "hardly" | "barely"
+    or word is "scarcely" | "almost" | "nearly" | "less" | "might" | "maybe" | "perhaps"
+}
+
 // To be "allowed to fly" is to be able to.
 pub fn is_leave(word: Str) -> Bool {
   word is "allowed" | "permitted" | "free" | "meant" | "supposed" | "going" | "made" | "built"
