@@ -470,3 +470,10 @@ test "what is said of another kind isn't given to the subject" {
   )
   expect_turned_down([], line, "one kind at a time")
 }
+
+test "a build that is denied leaves any other as it is" {
+  expect answer(["whales are heavy", "whales are not small"])
+    .starts_with("[2] All whales are heavy.")
+  expect answer(["mice are tiny", "mice are not heavy"]).starts_with("[2] All mice are tiny.")
+  expect answer(["mice are tiny and not heavy"]).starts_with("[1] All mice are tiny.")
+}
