@@ -542,15 +542,12 @@ test "a hedge is turned down, wherever it stands" (saying: Saying, position: u8)
   }
 }
 
-test "no denial that is hedged or denied again takes a thing away" (denial: Denial, asset: Asset) {
+test "a denial that is hedged or denied again is turned down" (denial: Denial, asset: Asset) {
   thing = asset.text(denial.wording)
   var lines: List<Text> = ["{denial.opening} not {thing}", "never {denial.opening} {thing}"]
   if denial.opening.ends_with("n't") or denial == :cannot {
     lines.push("{denial.opening} always {thing}")
   }
 
-  for line in lines {
-    decree = decree_in(with_birds(), "emus {line}") catch _ { continue }
-    expect not decree.traits.has(:part(asset.part, false))
-  }
+  for line in lines { expect reading("emus {line}") fails _ }
 }
