@@ -1,10 +1,11 @@
 import ./grammar
+import ./nature { Build }
 import ./spoken { world_of }
 
 // What emus are left with, if birds were told one thing and then emus another.
 fn traits_after(gift: Str, denial: Str) -> List<Trait> {
   world = world_of("birds {gift}. emus are birds that {denial}")
-  rulings = world.rulings_for(world.kind(world.decrees[1].subject))
+  rulings = world.rulings_for(world.kind(Noun.guess("emus")))
   rulings.map(ruling => ruling.trait).filter(trait => not trait.is_denied())
 }
 
@@ -71,5 +72,33 @@ test "whatever follows a denial, the thing is taken away or the line is turned d
     expect not traits_after(gift.given, gift.denied).has(trait)
     left = traits_after(gift.given, "{gift.denied} {ending}") catch _ { continue }
     expect not left.has(trait)
+  }
+}
+
+test "a denial of what a kind doesn't have changes nothing that it has" {
+  gift = each(Gift.all)
+  for build in Build.all {
+    given = "{gift.given}, and have venom. birds are {build.name}"
+    had = traits_after(given, "have venom")
+    var denials = Gift.all.map(other => "{other.denied}").filter(it => it != "are not huge")
+    for other in Build.all.filter(other => other != build) {
+      denials += ["are not {other.name}", "are not too {other.name} to sing"]
+    }
+
+    for denial in denials {
+      // Leave out those that speak of the gift.
+      if Gift.all.any(other => other.denied == denial and other.given == gift.given) { continue }
+      expect Set.of(traits_after(given, denial)) == Set.of(had)
+    }
+  }
+}
+
+test "a kind ends up with no build that it was denied, in whatever order the line is" {
+  (had, first, second) = (each(Build.all), each(Build.all), each(Build.all))
+  left = traits_after("are {had.name}", "are neither {first.name} nor {second.name}")
+  expect left is [:build(build)] and build != first and build != second
+  if first == second { return }
+  for line in ["are not {first.name} but {second.name}", "are {second.name}, not {first.name}"] {
+    expect traits_after("are {had.name}", line) == [:build(second)]
   }
 }
