@@ -57,6 +57,8 @@
 - A denial is turned down if the kind would keep something that it names, even in "not afraid of
   claws". If it has no such thing, "cannot fly south" is for show, and doesn't keep off later wings.
 - "Cannot fly well", "fast", "far" or "high" denies only the manner, and is for show.
+- A kind that is denied a build is given the one that it has, as its own. If that's the one denied,
+  it becomes light, or else heavy.
 - "Too heavy to fly" gives the build, and neither gives nor takes anything else.
 - Words after "and", "but" or a comma that have no known verb never give a parent. The one exception
   is a description such as "is a black and white bird", which has to end in a kind that exists.

@@ -39,7 +39,7 @@ fn home_of(world: World, kind: Kind) -> Place? {
   if world.governing(kind, :home)?.trait is some(:home(place)) { place } else { none }
 }
 
-fn build_of(world: World, kind: Kind) -> Build {
+pub fn build_of(world: World, kind: Kind) -> Build {
   if world.governing(kind, :build)?.trait is some(:build(build)) { build } else { :light }
 }
 

@@ -1,9 +1,10 @@
 // Reads a sentence, such as "a penguin is a bird that is heavy", as a decree.
+import ./census
 import ./decrees { Decree }
 import ./denials { denials_in, left_in_place }
 import ./english { Noun }
 import ./family
-import ./nature
+import ./nature { Build }
 import ./phrases { Phrase, is_denial, is_joiner, is_preposition, starts_predicate, verb_of }
 import ./traits { Topic, Trait }
 import ./vocabulary { without_article }
@@ -178,10 +179,7 @@ fn quality_word(object: [Text]) -> Text? {
 
 fn quality(object: [Text], is_given: Bool) -> Trait {
   word = quality_word(object) else return :quirk(:being(object.join(" ")), is_given)
-  if vocabulary.build(word) is some(build) {
-    return :build(if is_given { build } else if build == :light { :heavy } else { :light })
-  }
-
+  if is_given and vocabulary.build(word) is some(build) { return :build(build) }
   if vocabulary.implied_part(word) is some(part) { return :part(part, is_given) }
   if vocabulary.lacked_part(word) is some(part) { return :part(part, not is_given) }
   :quirk(:being(object.join(" ")), is_given)
@@ -317,7 +315,8 @@ fn add_phrase(edit decree: Decree, world: World, phrase: Phrase) {
       add_phrase(edit decree, world, opening)
     }
 
-    return decree.traits.push(quality([build.name], not is_denied))
+    if not is_denied { decree.traits.push(:build(build)) }
+    return
   }
 
   // Only a phrase with an "is" or an "are" of its own gives a parent. "And chase mice" has neither.
@@ -336,11 +335,30 @@ fn add_phrase(edit decree: Decree, world: World, phrase: Phrase) {
     :sleep => [:bed(place(object))]
     :eat => [:diet(diet(world, object))]
     :have => [possession(world, object, not is_denied)]
+    :be if denied_build(phrase) is not none => []  // This is left to `settle_build`.
     :be => [quality(object, not is_denied)]
     :act => abilities(object, not is_denied)
   }
 
   decree.traits += said
+}
+
+fn denied_build(phrase: Phrase) -> Build? {
+  if phrase.verb != :be or not phrase.is_denied { return none }
+  phrase.excess()?.1 else vocabulary.build(try quality_word(phrase.object))
+}
+
+// A kind always has a build, so to deny one is to give another: the one that it has, if it can.
+fn settle_build(edit decree: Decree, world: World, denied: [Build]) {
+  if denied.is_empty() or decree.traits.any(trait => trait is :build(_)) { return }
+
+  // A paradox is reported when the decree is enacted.
+  after = (copy world).after(decree) catch _ { return }
+  had = census.build_of(after, after.kind(decree.subject))
+  choices: List<Build> = [had, :light, :heavy, :tiny]
+
+  // If every build is denied, `check_denials` turns the line down.
+  decree.traits.push(:build(choices.first_where(build => not denied.has(build)) else had))
 }
 
 // Returns the sentence without the little words that add nothing to a decree.
@@ -413,6 +431,7 @@ fn parse(world: World, sentence: [Text]) -> Decree {
   }
 
   decree.traits = one_per_topic(decree.traits)
+  settle_build(edit decree, world, said.filter_map(denied_build))
   check_denials(world, decree, said)
   decree
 }
