@@ -477,3 +477,20 @@ test "a build that is denied leaves any other as it is" {
   expect answer(["mice are tiny", "mice are not heavy"]).starts_with("[2] All mice are tiny.")
   expect answer(["mice are tiny and not heavy"]).starts_with("[1] All mice are tiny.")
 }
+
+test "a decree for penguins doesn't go to a new kind with a stray word in its name" {
+  (line, advice) = each(
+    ("penguins simply cannot fly", "Name the kind alone"),
+    ("actually penguins can't fly", "Name the kind alone"),
+    ("can penguins fly?", "Name the kind alone"),
+    ("all of the penguins have fins", "one whole kind"),
+    ("none of the penguins can fly", "one whole kind"),
+    ("penguins from the sea have fins", "one whole kind"),
+    ("nothing can fly", "one whole kind"),
+    ("penguins eat small seeds", "knows no food"),
+  )
+  expect_turned_down(["penguins have wings"], line, advice)
+}
+
+expect answer(["everyone has legs"]).starts_with("[1] All creatures have legs.")
+expect answer(["penguins are a bit heavy"]).starts_with("[1] All penguins are heavy.")
