@@ -551,3 +551,65 @@ test "a denial that is hedged or denied again is turned down" (denial: Denial, a
 
   for line in lines { expect reading("emus {line}") fails _ }
 }
+
+// The kinds that the line would add to the world.
+fn newcomers(world: World, line: Str) -> List<Text> {
+  after = world.after(decree_in(world, line)) catch _ { return [] }
+  after.tree.kinds()[world.tree.size()..].map(kind => after.name(kind).many)
+}
+
+test "no word between a kind and its verb makes a new kind" (letters: List<u8>, remark: Remark) {
+  var word = "z"
+  for letter in letters.first_items(6) { word.push('a' + letter % 26) }
+
+  world = world_of("emus are shy. sheep are shy. sea lions are shy")
+  for kind in ["emus", "all sea lions", "creatures"] {
+    expect newcomers(world, "{kind} {word} {remark.plural}") == []
+  }
+
+  // "Sheep ticks" and "emu wrens" are kinds, so here the word has to be an adverb.
+  for adverb in ["{word}ally", "still", "just", "could", "would"] {
+    expect newcomers(world, "sheep {adverb} {remark.plural}") == []
+    expect newcomers(world, "an emu {adverb} {remark.singular}") == []
+  }
+}
+
+test "nor does a word that counts it, places it or asks about it" (remark: Remark) {
+  world = world_of("emus are shy")
+  var names = links.map(link => "emus {link} hill")
+  for opening in [
+    "all of the", "none of the", "half the", "lots of", "many", "few", "both", "these",
+  ] {
+    names.push("{opening} emus")
+  }
+
+  for name in names + ["can emus", "do emus", "will the emus", "then emus", "please let emus"] {
+    expect newcomers(world, "{name} {remark.plural}") == []
+    expect newcomers(world, "emus eat {name}") == []
+  }
+
+  for food in Food.all { expect newcomers(world, "emus eat fresh {food.name}") == [] }
+}
+
+test "a real name of several words is still a name" {
+  name = each(
+    "emu wren",
+    "sheep tick",
+    "plains zebra",
+    "horse fly",
+    "moon jelly",
+    "sea lily",
+    "grizzly bear",
+    "cock of the rock",
+    "may-fly",
+  )
+  world = world_of("emus are shy. sheep are shy. horses are shy")
+  many = Noun.from_one(name).many
+  expect newcomers(world, "a {name} has fins") == [many]
+    and newcomers(world, "{many} fly") == [many]
+}
+
+test "a name doesn't turn odd when a kind is named after its first word" {
+  world = world_of("lions mane jellyfish have tentacles. lions have legs")
+  expect decree_in(world, "lions mane jellyfish are pink").subject.one == "lions mane jellyfish"
+}
