@@ -70,7 +70,10 @@
 - Once there are birds, "small birds" is turned down as a subject or as prey, unless it's a kind.
 - Where traits share a "have" or a "be", what is given is told before what is denied.
 - An echo repeats its verb where it would otherwise be misread, as in "are able to sing and are shy".
-- A name with a verb after its first word, such as "pine bark beetle", needs hyphens.
+- A name with a verb after its first word, such as "pine bark beetle", needs hyphens. So does a new
+  one that reads as a remark about a kind, such as "may fly", "birds simply" or "birds from the sea".
+- Prey whose name ends in a food, such as "sea grubs", has to be a kind already.
+- "Animals", "things", "everything" and "everyone" mean all creatures.
 - A line is about one kind. One with a second subject is turned down, and so is a "that" or a "with"
   that may describe something other than the subject or its parent, as in "eat birds with wings".
 - What follows a preposition is only mentioned. "Fur on their legs" gives fur, and "afraid to fly" and

@@ -15,6 +15,7 @@ pub type Misreading =
   | not_one_kind
   | not_a_kind(Text)
   | verb_in_name(Text)
+  | odd_name(Text)
   | unknown_kind(Text)
   | unknown_place(Text)
   | unknown_food(Text)
@@ -56,7 +57,34 @@ fn is_grammar(word: Str) -> Bool {
     or vocabulary.is_hedge(word)
 }
 
-fn is_every_creature(name: Str) -> Bool { name is "animal" | "animals" | "things" | "everything" }
+fn is_every_creature(name: Str) -> Bool {
+  name is "animal" | "animals" | "things" | "everything" | "everyone" | "everybody"
+}
+
+// Fails if the words would make a new kind out of a remark about an old one, as "all of the birds"
+// and "birds simply" would.
+fn check_new_name(world: World, name: [Text]) {
+  if name is ["of" | "the", ..] or name.any(word => is_link(word) or vocabulary.is_amount(word)) {
+    fail Misreading.not_one_kind
+  }
+
+  [first, .., last] = name else return
+  is_odd = phrases.is_auxiliary(first)
+    or name.any(word => vocabulary.is_aside(word))
+    or vocabulary.is_adverb(last)
+    or goes_past_plural(world, name)
+  if is_odd { fail Misreading.odd_name(name.join(" ")) }
+}
+
+// "Emu wrens", "sheep ticks" and "birds of prey" are names, and "emus generally" isn't.
+fn goes_past_plural(world: World, name: [Text]) -> Bool {
+  for end in 1..name.size {
+    start = Noun.from_many(name[..end].join(" ")) else continue
+    if start.one != start.many and name[end] != "of" and is_kind(world, name[..end]) { return true }
+  }
+
+  false
+}
 
 // A "big type of bird" is a big bird.
 fn without_sort(name: [Text]) -> List<Text> {
@@ -81,7 +109,9 @@ pub fn noun(world: World, phrase: [Text], is_singular: Bool = false) -> Noun {
     }
   }
 
-  if world.find(spoken) is some(kind) { world.name(kind) } else { spoken }
+  if world.find(spoken) is some(kind) { return world.name(kind) }
+  for spelling in [spoken.one, spoken.many] { check_new_name(world, vocabulary.words(spelling)) }
+  spoken
 }
 
 fn is_kind(world: World, phrase: [Text]) -> Bool {
@@ -140,7 +170,10 @@ fn diet(world: World, object: [Text]) -> traits.Diet {
   name = without_article(object)
   if vocabulary.food(name.join(" ")) is some(food) { return :food(food) }
   if name is ["meat"] { return :prey(world.name(family.root)) }
-  if not is_kind(world, name) and not is_plural(name) {
+
+  // "Small seeds" aren't a new kind of creature.
+  ends_in_food = vocabulary.food(name[name.size - 1]) is not none
+  if not is_kind(world, name) and (ends_in_food or not is_plural(name)) {
     fail Misreading.unknown_food(name.join(" "))
   }
 
@@ -369,6 +402,7 @@ pub fn plain_words(sentence: [Text]) -> List<Text> {
     match sentence[..at + 1] {
       [.., "not", "only"] => _ = kept.pop()    // This denies nothing.
       [.., "and", "only"] => kept.push("but")  // "No legs, only scales" gives scales.
+      [_, .., "a", "bit"] if sentence[at..] is not [_, "of", ..] => kept[kept.size - 1] = "slightly"
       [_, .., "each", "other"] => kept.push(word)
       [.., "always" | "usually" | "only" | "other" | "very"] => if kept is [.., "a" | "an"]
           and sentence.get(at + 1) is some(next) {

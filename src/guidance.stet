@@ -70,6 +70,8 @@ pub fn explain(misreading: Misreading) -> Text {
         + "Give the kind a name of its own, such as \"sea lions\"."
     :verb_in_name(name) =>
       "The dust hears a verb in \"{name}\". If it's a name, say \"{name.replace(" ", "-")}\"."
+    :odd_name(name) => "The dust doubts that \"{name}\" is a kind. Name the kind alone, as in "
+      + "\"penguins cannot fly\". If it's a name, say \"{name.replace(" ", "-")}\"."
     :unknown_kind(name) => "You have made no kind called \"{name}\"."
     :unknown_place(name) => "The dust knows no place called \"{name}\". It knows {places()}."
     :unknown_food(name) =>

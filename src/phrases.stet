@@ -28,7 +28,7 @@ pub fn verb_of(word: Str) -> Verb? {
   }
 }
 
-fn is_auxiliary(word: Str) -> Bool {
+pub fn is_auxiliary(word: Str) -> Bool {
   word is "shall" | "will" | "must" | "may" | "should" | "can" | "do" | "does" | "also" | "now"
 }
 
@@ -111,7 +111,7 @@ fn excess_in(words: [Text]) -> (List<Text>, Build)? {
   at = try words.find("too")
   [_, word, "to", ..] = words[at..] else return none
   build = try vocabulary.build(word)
-  if words[..at] is ["a", "bit" | "little"] { return ([], build) }
+  if words[..at] is ["a", "little"] { return ([], build) }
   (words[..at].filter(other => not vocabulary.is_degree(other)), build)
 }
 

@@ -98,6 +98,23 @@ pub fn is_hedge(word: Str) -> Bool {
     or word is "scarcely" | "almost" | "nearly" | "less" | "might" | "maybe" | "perhaps"
 }
 
+pub fn is_amount(word: Str) -> Bool {
+  word is "none" | "nothing" | "nobody" | "few" | "several" | "many" | "lots" | "plenty" | "half"
+    or word is "both" | "certain" | "this" | "these" | "those"
+}
+
+// These are said around a name, and are no part of it.
+pub fn is_aside(word: Str) -> Bool {
+  word is "actually" | "please" | "let" | "then" | "so" | "yet" | "still" | "just" | "however"
+    or word is "could" | "would" | "because" | "while" | "if"
+}
+
+const nouns_in_ly: List<Text> = ["fly", "jelly", "lily", "belly", "grizzly", "molly", "family"]
+
+pub fn is_adverb(word: Str) -> Bool {
+  word.ends_with("ly") and not word.contains("-") and not nouns_in_ly.any(it => word.ends_with(it))
+}
+
 // To be "allowed to fly" is to be able to.
 pub fn is_leave(word: Str) -> Bool {
   word is "allowed" | "permitted" | "free" | "meant" | "supposed" | "going" | "made" | "built"
