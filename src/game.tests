@@ -494,3 +494,8 @@ test "a decree for penguins doesn't go to a new kind with a stray word in its na
 
 expect answer(["everyone has legs"]).starts_with("[1] All creatures have legs.")
 expect answer(["penguins are a bit heavy"]).starts_with("[1] All penguins are heavy.")
+
+test "a kind that is called into being isn't taken for a wonder" {
+  thing = each("fish in the sea", "birds that fly", "cats and a dog", "birds everywhere")
+  expect_turned_down([], "let there be {thing}", "one kind into being")
+}
