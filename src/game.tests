@@ -499,3 +499,25 @@ test "a kind that is called into being isn't taken for a wonder" {
   thing = each("fish in the sea", "birds that fly", "cats and a dog", "birds everywhere")
   expect_turned_down([], "let there be {thing}", "one kind into being")
 }
+
+test "whether it's a wonder depends on what is called up, and not on what is said of it" {
+  ending = each(
+    "in the sky",
+    "in the heavens",
+    "among the birds",
+    "for everyone",
+    "that fly",
+    "with fur",
+    "everywhere",
+    "and light",
+    "and a moon",
+  )
+  for kind in ["birds", "fish", "an owl", "sea lions", "light and birds", "some mice"] {
+    expect_turned_down(["birds have wings"], "let there be {kind} {ending}", "The dust")
+  }
+
+  for wonder in ["light", "stars", "peace", "mountains"] {
+    expect answer(["birds have wings", "let there be {wonder} {ending}"])
+      == "And it was so: {wonder} {ending}."
+  }
+}
