@@ -78,3 +78,4 @@
   that may describe something other than the subject or its parent, as in "eat birds with wings".
 - What follows a preposition is only mentioned. "Fur on their legs" gives fur, and "afraid to fly" and
   "no fur on their legs" are for show. But "allowed to fly" and its like give wings.
+- "Let there be" takes one kind's bare name, or else a wonder. "Fish in the sea" is turned down.

@@ -2,7 +2,7 @@
 import ./decrees { Decree }
 import ./english { Noun }
 import ./family { Kind }
-import ./grammar { Misreading }
+import ./grammar { Misreading, ends_name }
 import ./vocabulary { is_place_or_food, without_article }
 import ./world { World }
 
@@ -50,16 +50,38 @@ fn kind_named(world: World, phrase: [Text]) -> Kind {
   world.find(grammar.noun(world, name)) else fail Misreading.unknown_kind(name.join(" "))
 }
 
-// "Let there be" makes a kind of "birds" or "a bird", and a wonder of "light" or "a sea".
-fn summons(world: World, phrase: [Text]) -> Command {
-  plain = grammar.plain_words(phrase)
-  name = without_article(plain)
-  text = name.join(" ")
-  is_singular = plain is ["a" | "an", ..]
-  is_countable = is_singular or Noun.from_many(text) is not none
+// Whether the words are like "birds" or "a bird", and not like "light" or "a sea".
+fn is_creature(world: World, phrase: [Text]) -> Bool {
+  text = without_article(phrase).join(" ")
+  is_countable = phrase is ["a" | "an", ..] or Noun.from_many(text) is not none
   guess = Noun.guess(text)
   is_scenery = wonders.has(guess.one) or is_place_or_food(guess.one) or is_place_or_food(guess.many)
-  is_kind = world.find(guess) is not none or is_countable and not is_scenery
-  if not is_kind { return :wonder(phrase.join(" ")) }
-  :decree(Decree { subject: grammar.noun(world, name, is_singular) })
+  world.find(guess) is not none or is_countable and not is_scenery
+}
+
+// "Fish in the sea" and "some birds everywhere" do, and "peace among the birds" doesn't.
+fn opens_with_creature(world: World, phrase: [Text]) -> Bool {
+  start = phrase.find_where(word => word is "a" | "an" or not ends_name(word)) else return false
+  for end in start + 1..=phrase.size {
+    head = phrase[start..end]
+    if end == phrase.size or ends_name(phrase[end]) { return is_creature(world, head) }
+    if Noun.from_many(head.join(" ")) is not none and is_creature(world, head) { return true }
+  }
+
+  false
+}
+
+// "Let there be" makes a kind of a creature, and a wonder of anything else.
+fn summons(world: World, phrase: [Text]) -> Command {
+  plain = grammar.plain_words(phrase)
+  if not plain.split_where(word => word == "and").any(item => opens_with_creature(world, item)) {
+    return :wonder(phrase.join(" "))
+  }
+
+  name = without_article(plain)
+  if name.any(word => ends_name(word)) or not is_creature(world, plain) {
+    fail Misreading.more_than_a_kind
+  }
+
+  :decree(Decree { subject: grammar.noun(world, name, is_singular: plain is ["a" | "an", ..]) })
 }

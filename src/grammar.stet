@@ -13,6 +13,7 @@ import ./world { World }
 pub type Misreading =
   | no_verb
   | not_one_kind
+  | more_than_a_kind
   | not_a_kind(Text)
   | verb_in_name(Text)
   | odd_name(Text)
@@ -56,6 +57,8 @@ fn is_grammar(word: Str) -> Bool {
     or word is "every" | "each" | "any" | "mostly" | "too"
     or vocabulary.is_hedge(word)
 }
+
+pub fn ends_name(word: Str) -> Bool { is_grammar(word) or is_link(word) }
 
 fn is_every_creature(name: Str) -> Bool {
   name is "animal" | "animals" | "things" | "everything" | "everyone" | "everybody"
@@ -264,7 +267,7 @@ fn add_parent(edit decree: Decree, world: World, object: [Text]) {
 // A verb that goes with "is" ends in "s", as in "is a pet and chases fish".
 fn may_be_adjective(word: Str) -> Bool {
   may_be_verb = word.ends_with("s") and not word.ends_with("ss") and not word.ends_with("ous")
-  not (may_be_verb or is_grammar(word) or is_link(word) or word is "of" | "the")
+  not (may_be_verb or ends_name(word) or word is "of" | "the")
 }
 
 // Returns how many phrases to read as one. That's 1, unless they are like "is a black" and "and

@@ -65,6 +65,8 @@ pub fn explain(misreading: Misreading) -> Text {
       + "where it lives or sleeps. Or say \"help\"."
     :not_one_kind => "A decree is for one whole kind, as in \"all birds have wings\". To single "
       + "some out, name them, as in \"a kiwi is a bird with no wings\"."
+    :more_than_a_kind => "The dust calls one kind into being at a time, by its name alone. Say "
+      + "\"let there be fish\", and then \"fish live in the sea\"."
     :not_a_kind(name) =>
       "\"{capitalized(name)}\" is the name of a place or a food, and can't be a kind of creature. "
         + "Give the kind a name of its own, such as \"sea lions\"."

@@ -106,7 +106,7 @@ pub fn is_amount(word: Str) -> Bool {
 // These are said around a name, and are no part of it.
 pub fn is_aside(word: Str) -> Bool {
   word is "actually" | "please" | "let" | "then" | "so" | "yet" | "still" | "just" | "however"
-    or word is "could" | "would" | "because" | "while" | "if"
+    or word is "could" | "would" | "because" | "while" | "if" | "everywhere" | "again"
 }
 
 const nouns_in_ly: List<Text> = ["fly", "jelly", "lily", "belly", "grizzly", "molly", "family"]
