@@ -521,3 +521,8 @@ test "whether it's a wonder depends on what is called up, and not on what is sai
       == "And it was so: {wonder} {ending}."
   }
 }
+
+test "to be light is a build, even if there is a kind of that name" {
+  lines = ["{each("let there be lights", "lights are pink")}"] + opening + ["hear penguins"]
+  expect answer(lines + ["Let penguins be light"]).contains("] Let penguins be light.")
+}
