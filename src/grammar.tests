@@ -613,3 +613,16 @@ test "a name doesn't turn odd when a kind is named after its first word" {
   world = world_of("lions mane jellyfish have tentacles. lions have legs")
   expect decree_in(world, "lions mane jellyfish are pink").subject.one == "lions mane jellyfish"
 }
+
+test "the kinds that exist don't change what a build or a part's quality means" (saying: Saying) {
+  var world = with_birds()
+  words: List<Text> = ["tiny", "light", "heavy", "small", "big", "furry", "scaly", "smelly"]
+  for word in words { world = world.after(Decree { subject: Noun.from_one(word) }) }
+
+  expect decree_in(world, saying.decree().text()) == saying.decree()
+  for word in words {
+    for line in ["emus are {word}", "emus are not {word}", "an emu is a bird that is {word}"] {
+      expect decree_in(world, line) == decree_in(with_birds(), line)
+    }
+  }
+}
