@@ -22,7 +22,7 @@ pub type Command =
 // These would otherwise be taken for kinds, by their article or their plural.
 const wonders: List<Text> = [
   "sun", "moon", "star", "cloud", "rainbow", "storm", "wind", "flower", "season", "world",
-  "exception",
+  "exception", "light",
 ]
 
 pub fn read_command(world: World, words: [Text]) -> Command {

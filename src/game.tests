@@ -526,3 +526,5 @@ test "to be light is a build, even if there is a kind of that name" {
   lines = ["{each("let there be lights", "lights are pink")}"] + opening + ["hear penguins"]
   expect answer(lines + ["Let penguins be light"]).contains("] Let penguins be light.")
 }
+
+expect answer(["let there be lights"]) == "And it was so: lights."

@@ -232,9 +232,15 @@ fn abilities(act: [Text], is_given: Bool) -> List<Trait> {
   [:quirk(:being("able to {verb} {act[1..].join(" ")}".trim_end()), is_given)]
 }
 
-// "Small birds" is a kind, and "friendly to birds" is a quality.
+// "Small birds" is a kind. "Friendly to birds" is a quality, and so is "light", whatever kinds
+// exist.
 fn names_kind(world: World, object: [Text]) -> Bool {
   if object.is_empty() { return false }
+  if object is [word]
+      and (vocabulary.build(word) is not none or vocabulary.part_for_quality(word) is not none) {
+    return false
+  }
+
   if without_article(object).size < object.size { return true }
   (is_kind(world, object) or is_plural(object)) and not object[1..].any(word => is_link(word))
 }
