@@ -528,3 +528,9 @@ test "to be light is a build, even if there is a kind of that name" {
 }
 
 expect answer(["let there be lights"]) == "And it was so: lights."
+
+test "an adjective denies the thing that it's made from" {
+  expect_turned_down(["cats have claws"], "cats are not clawed", "say \"have no claws\"")
+  expect_turned_down(["cats have stripes"], "cats are not striped", "say \"have no stripes\"")
+  expect_turned_down(["cats are spotted"], "cats have no spots", "say \"are not spotted\"")
+}
