@@ -102,3 +102,32 @@ test "a kind ends up with no build that it was denied, in whatever order the lin
     expect traits_after("are {had.name}", line) == [:build(second)]
   }
 }
+
+table Mark | thing: Str | adjective: Str {
+  claws    | "claws"    | "clawed"
+  fins     | "fins"     | "finned"
+  legs     | "legs"     | "legged"
+  hooves   | "hooves"   | "hoofed"
+  shell    | "a shell"  | "shelled"
+  hump     | "a hump"   | "humped"
+  fangs    | "fangs"    | "fanged"
+  stripes  | "stripes"  | "striped"
+  spots    | "spots"    | "spotted"
+  mane     | "a mane"   | "maned"
+}
+
+test "as a noun or an adjective, a denial never leaves its thing, and always leaves another" {
+  (had, denied) = (each(Mark.all), each(Mark.all))
+  for gift in ["have {had.thing}", "are {had.adjective}"] {
+    trait = world_of("birds {gift}").decrees[0].traits[0]
+    for denial in [
+      "don't have {denied.thing}",
+      "are not {denied.adjective}",
+      "are un{denied.adjective}",
+      "are non-{denied.adjective}",
+    ] {
+      is_settled = (not traits_after(gift, denial).has(trait)) catch _ { true }
+      expect is_settled == (had == denied)
+    }
+  }
+}
