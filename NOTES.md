@@ -52,7 +52,8 @@
 - A denial in the middle of a phrase, as in "fins not wings" or "fins instead of wings", is turned
   down. So is the denial of a home, a bed, a food or a parent.
 - A denial is made by "no", "not", "never", "neither", "nor", "without" or "unable", with or without
-  the apostrophe in "can't" or "don't", or by a word such as "flightless" or "non-toxic".
+  the apostrophe in "can't" or "don't", or by a word such as "flightless", "unstriped" or
+  "non-toxic". "Not striped" speaks of stripes, and "no spots" of being spotted.
 - A denial with a reason or a condition is turned down, and so is "not covered with fur".
 - A denial is turned down if the kind would keep something that it names, even in "not afraid of
   claws". If it has no such thing, "cannot fly south" is for show, and doesn't keep off later wings.

@@ -25,7 +25,7 @@ quality, and after "have" any words pass for a thing, as in "cats have fur and c
 A denial covers a list that ends in "or" or "nor", so say "no legs or wings" to deny both. One that
 has a reason, as in "cannot fly because they are heavy", is turned down. So is one that would leave
 something that it names, as "no stripes" would leave "black stripes". But the dust goes by words and
-not by sense: "not striped" leaves the stripes, and "earthbound" is for show and leaves the wings.
+not by sense: "earthbound" is for show and leaves the wings.
 
 ## What is proved
 The proofs begin once a line has been read as a decree or a command, and stop before the answer is

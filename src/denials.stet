@@ -8,8 +8,32 @@ import ./vocabulary { without_article }
 
 pub data Denial { verb: Verb, words: List<Text> }
 
-// What a phrase denies outright, and by words such as "stripeless" or "non-toxic".
+// To be "not striped" is also to have no stripes.
 pub fn denials_in(phrase: Phrase) -> List<Denial> {
+  var found = spoken_denials(phrase)
+  for denial in copy found {
+    [word] = denial.words else continue
+    if denial.verb != :be { continue }
+    found += things_behind(word).map(thing => Denial { verb: :have, words: [thing] })
+  }
+
+  found
+}
+
+// The nouns that an adjective such as "striped", "clawed" or "spotted" may have been made from.
+fn things_behind(adjective: Str) -> List<Text> {
+  stem = adjective.strip_suffix("ed") else return []
+  if stem.size < 3 { return [] }
+  var things: List<Text> = [stem, "{stem}e"]
+  if stem.bytes is [.., before, last] and before == last {
+    things.push(stem.first_bytes(stem.size - 1))
+  }
+
+  things
+}
+
+// What a phrase denies outright, and by words such as "stripeless", "unstriped" or "non-toxic".
+fn spoken_denials(phrase: Phrase) -> List<Denial> {
   words = phrase.excess()?.0 else phrase.object
   if phrase.is_denied {
     // One that "cannot fly well" can still fly.
@@ -26,7 +50,8 @@ fn hidden_denial(word: Str) -> Denial? {
     return Denial { verb: :have, words: [thing.trim_suffix("-")] }
   }
 
-  Denial { verb: :be, words: [(try word.strip_prefix("non")).trim_prefix("-")] }
+  quality = try (word.strip_prefix("non") else word.strip_prefix("un"))
+  Denial { verb: :be, words: [quality.trim_prefix("-")] }
 }
 
 // The words in the singular and between spaces, so that `contains` matches only whole words.
@@ -44,21 +69,24 @@ fn parts_named(words: [Text]) -> List<Part> {
   )
 }
 
-// The verb that gives a part or a quirk, and the gist of what follows it.
-fn wording(trait: Trait) -> (Verb, Text)? {
-  (verb, text): (Verb, Str) = match trait {
-    :part(part, _) => (:have, part.many)
-    :quirk(:having(thing), _) => (:have, thing)
-    :quirk(:being(quality), _) => (:be, quality.trim_prefix("able to "))
-    else => return none
+// Each verb that could give a part or a quirk, and the gist of what would follow it.
+fn wordings_of(trait: Trait) -> List<(Verb, Text)> {
+  said: List<(Verb, Text)> = match trait {
+    :part(part, _) => [(:have, part.many)]
+    :quirk(:having(thing), _) => [(:have, thing)]
+    :quirk(:being(quality), _) => [(:be, quality.trim_prefix("able to "))]
+    else => []
   }
 
-  (verb, gist(vocabulary.words(text)))
+  things = if trait is :quirk(:being(quality), _) { things_behind(quality) } else { [] }
+  (said + things.map(thing => (Verb.have, thing))).map(
+    ((verb, text)) => (verb, gist(vocabulary.words(text)))
+  )
 }
 
 // Returns the first of the traits that a kind has kept which one of the denials speaks of.
 pub fn left_in_place(denials: [Denial], kept: [Trait]) -> Trait? {
-  wordings = kept.map(wording)
+  wordings = kept.map(wordings_of)
   for denial in denials {
     denied = gist(denial.words)
     parts = parts_named(denial.words)
@@ -75,12 +103,13 @@ pub fn left_in_place(denials: [Denial], kept: [Trait]) -> Trait? {
       }
 
       // "No pink feet" doesn't deny being pink, and nor does "not pink" deny having pink feet.
-      (verb, given) = wordings[at] else continue
-      if denied.contains(given) and not is_one_part and (verb == :have or not is_thing) {
-        return trait
-      }
+      for (verb, given) in wordings[at] {
+        if denied.contains(given) and not is_one_part and (verb == :have or not is_thing) {
+          return trait
+        }
 
-      if given.contains(denied) and (verb == :have) == is_thing { return trait }
+        if given.contains(denied) and (verb == :have) == is_thing { return trait }
+      }
     }
   }
 

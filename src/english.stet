@@ -17,6 +17,7 @@ const irregular: List<(Text, Text)> = [
   ("dwarf", "dwarves"),
   ("elf", "elves"),
   ("goose", "geese"),
+  ("hoof", "hooves"),
   ("louse", "lice"),
   ("man", "men"),
   ("mouse", "mice"),
