@@ -534,3 +534,11 @@ test "an adjective denies the thing that it's made from" {
   expect_turned_down(["cats have stripes"], "cats are not striped", "say \"have no stripes\"")
   expect_turned_down(["cats are spotted"], "cats have no spots", "say \"are not spotted\"")
 }
+
+test "a kind is the same kind in the singular and the plural" {
+  (first, second) = each(
+    ("a flamingo is a bird", "flamingoes have fur"),
+    ("the stegosaurus lives on the plains", "stegosauruses have legs"),
+  )
+  expect not answer([first, second]).contains("stir in the dust")
+}
