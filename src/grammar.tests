@@ -626,3 +626,26 @@ test "the kinds that exist don't change what a build or a part's quality means" 
     }
   }
 }
+
+test "however a kind is first named, its other number finds it" (remark: Remark) {
+  (one, many) = each(
+    ("dingo", "dingoes"),
+    ("dingo", "dingos"),
+    ("mosquito", "mosquitos"),
+    ("hoopoe", "hoopoes"),
+    ("doe", "does"),
+    ("stegosaurus", "stegosauruses"),
+    ("marmoset", "marmosets"),
+    ("wrasse", "wrasses"),
+    ("pixie", "pixies"),
+  )
+  var singulars: List<Text> = ["a {one} {remark.singular}", "every {one} {remark.singular}"]
+
+  // "The stegosaurus can climb" doesn't give its number away.
+  if remark != :can { singulars.push("the {one} {remark.singular}") }
+  plural = "all {many} {remark.plural}"
+  for singular in singulars {
+    expect world_of("{singular}. {plural}").tree.size() == 2
+    expect world_of("{plural}. {singular}").tree.size() == 2
+  }
+}
