@@ -44,6 +44,8 @@ const irregular: List<(Text, Text)> = [
   ("rhinoceros", "rhinoceroses"),
 ]
 
+const ends_in_oe: List<Text> = ["does", "foes", "hoopoes", "roes", "shoes", "toes"]
+
 const hisses: List<Text> = ["s", "x", "z", "ch", "sh"]
 
 fn is_unchanging(word: Str) -> Bool { unchanging.has(word) or word.ends_with("fish") }
@@ -70,6 +72,9 @@ fn singular(word: Str) -> Text? {
   if irregular.any(pair => pair.0 == word) { return none }
   if word.size < 3 or word.ends_with("ss") or word.ends_with("ous") { return none }
   if word.size > 4 and word.strip_suffix("ies") is some(stem) { return "{stem}y" }
+
+  // "Dingoes" and "dingos" have to share a singular.
+  if word.ends_with("oes") and not ends_in_oe.has(word) { return word.trim_suffix("es") }
   if ["sses", "xes", "zzes", "ches", "shes"].any(ending => word.ends_with(ending)) {
     return word.trim_suffix("es")
   }

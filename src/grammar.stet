@@ -144,7 +144,9 @@ fn subject(world: World, phrase: [Text], verb: Str) -> Noun {
     fail Misreading.second_subject
   }
 
-  is_singular = phrase is ["a" | "an" | "every" | "each", ..] or verb is "is" | "has"
+  is_singular = phrase is ["a" | "an" | "every" | "each", ..]
+    or verb is "is" | "has"
+    or phrase is ["the", ..] and verb.ends_with("s")
   name =
     without_article(if phrase is ["all" | "every" | "each", _, ..] { phrase[1..] } else { phrase })
   whole_kind(world, name, is_singular)
