@@ -186,7 +186,7 @@ fn diet(world: World, object: [Text]) -> traits.Diet {
 }
 
 fn possession(world: World, object: [Text], is_given: Bool) -> Trait {
-  name = without_article(object)
+  name = if object is ["up", "to", _, ..] { object[2..] } else { without_article(object) }
 
   // "Thick fur" is fur, and so is "fur on their legs". But "no fur on their legs" isn't "no fur".
   head = before_link(name)

@@ -498,6 +498,7 @@ expect reading("emus are not drawn to the light") fails :left_in_place(:build(:l
 
 test "what they have is the thing that is named first" {
   expect reading("cats have fur on their legs") == "All cats have fur"
+  expect reading("spiders have up to eight legs") == "All spiders have legs"
   expect reading("cats have wings & fins") == "All cats have wings and fins"
 }
 
