@@ -8,6 +8,14 @@
   no "is a" and looks just like "cats are furry and chase mice".
 - Should "horses cannot walk" take their hooves too? Here each act stands for one part, so it takes
   only legs, as its echo says, and they still get about. "Cannot swim" leaves tentacles likewise.
+- Should "can run fast" give legs, and "earthbound" take wings? Here both are for show, so a cheetah
+  that can run fast may still petition that it cannot move.
+- Should "pink birds" or "emperor penguins" begin below birds or penguins? Here a new name begins
+  directly under "creature", since "sea lions" are no lions.
+- Should "penguins are good swimmers" be turned down? Here it moves them from birds to a new kind, as
+  any later parent does, and they lose all that they inherited.
+- Should a hunter that is too small to eat its prey keep it awake? Here it does, so cows petition
+  about fleas while the fleas petition that the cows don't notice them.
 
 ## What must always hold
 1. No kind ever becomes its own ancestor.

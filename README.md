@@ -27,6 +27,14 @@ has a reason, as in "cannot fly because they are heavy", is turned down. So is o
 something that it names, as "no stripes" would leave "black stripes". But the dust goes by words and
 not by sense: "earthbound" is for show and leaves the wings.
 
+A line is about one kind, so "birds have wings and fish have fins" and "cats eat birds that have
+wings" are turned down. But a second kind with no verb that it knows slips by: "birds have wings and
+fish fins" gives birds both. Any "of" passes for an amount, so "a fear of claws" gives claws.
+
+Most words that it doesn't know pass for part of a name. "Pink birds have legs" makes a new kind that
+is no bird, "cats are chasing mice" and "cats are a little shy" give cats a parent, and "octopi" are
+not octopuses. Each decree is echoed as it was understood, and `undo` takes it back.
+
 ## What is proved
 The proofs begin once a line has been read as a decree or a command, and stop before the answer is
 put into words. They don't rule out a crash.
@@ -42,7 +50,8 @@ put into words. They don't rule out a crash.
   decree sets two kinds to eat each other.
 - Every spokesman who is heard, or is waiting for an answer, has a need that is unmet in the world as
   it now is. The decrees that he blames are in force, and his pleas are for his own kind. That he
-  blames the right decrees, and has any plea, is only tested.
+  blames the right decrees, has any plea, and shares his need with the narrower kinds that he names
+  is only tested.
 - Every unmet need has a case, brought by that kind or an ancestor. That each case reaches the gate,
   unless it was refused, is only tested.
 - A line that isn't understood, a paradox, or a number that has no plea changes nothing, even during
@@ -52,8 +61,8 @@ put into words. They don't rule out a crash.
   that is remembered is there too. Taking back an event removes the last and no other. That `undo`
   brings back exactly the earlier world is only tested.
 
-Which topic a trait is on is taken as given, and so are the tables of borders, of what grows where
-and of which food needs which body part.
+Which kind a line speaks of and which topic a trait is on are taken as given, and so are the tables
+of borders, of what grows where and of which food needs which body part.
 
 ## What is checked at run time
 - Each plea is tried in a copy of the world, and is offered only if it ends the hardship.
@@ -73,4 +82,8 @@ and of which food needs which body part.
   thing is taken away or the line is turned down; "too heavy to ..." gives only the build; a described
   parent is the parent; an unknown verb gives no parent; little words change nothing; a gift is never
   told as if denied; and an echo makes the same world as the line did.
+- On sentences put together from lists: a second subject, a hedge or a double denial is turned down;
+  what follows a preposition is neither given nor taken; a denial changes nothing else, and works on
+  a noun or its adjective; a stray word or the other number makes no new kind; and a kind is never
+  taken for a wonder.
 - On examples: other ways to word a denial, and the rest of the wording.
