@@ -542,3 +542,61 @@ test "a kind is the same kind in the singular and the plural" {
   )
   expect not answer([first, second]).contains("stir in the dust")
 }
+
+test "a remark that calls a kind an animal leaves it in its family" {
+  var game = Game.new()
+  _ = game.play(["beasts live on the plains, have legs and eat grass", "a bat is a beast"])
+  expect game.play(["Bats are nocturnal animals"]).starts_with("[3] All bats are nocturnal.")
+  expect game.play(["look"]).ends_with("bats: on the plains, content")
+  expect game.facts().has("bats under beasts")
+}
+
+const lions: List<Text> = ["beasts have legs", "a cat is a beast that has claws", "a lion is a cat"]
+
+test "a lion that is called a beast or a cat is still a cat" {
+  (line, reply) = each(
+    ("lions are heavy beasts", "[4] All lions are heavy."),
+    ("a lion is a beast that is heavy", "[4] All lions are heavy."),
+    ("Lions are heavy cats", "[4] A lion is a cat that is heavy."),
+    ("Lions are beasts", "That is already so"),
+  )
+  var game = Game.new()
+  expect game.play(lions + [line]).starts_with(reply)
+  expect game.facts().has("lions under cats") and game.facts().has("lions have claws")
+}
+
+test "a line that only says what is so already is turned down" {
+  expect_turned_down(
+    lions,
+    "Lions are {each("beasts", "animals", "a kind of beast")}",
+    "already so",
+  )
+}
+
+test "a remark doesn't move a kind, and is told how to give a trait or make the move" {
+  line = "cats are " + each("good swimmers", "carnivores", "a little shy", "chasing mice")
+  advice = each("\"bats are tiny\"", "\"a bat is a bird\"")
+  expect_turned_down(["mice are tiny", "a cat is a beast"], line, advice)
+}
+
+test "only a kind that has a family to lose needs its new parent named plainly" {
+  bats: List<Text> = ["birds have wings", "a bat is a beast"]
+  expect_turned_down(bats, "A bat is a tiny bird", "\"a bat is a bird\"")
+  expect_turned_down(bats, "Beasts are bats", "its own ancestor")
+
+  (line, echo, fact) = each(
+    ("A bat is a bird that is tiny", "[3] A bat is a bird that is tiny.", "bats under birds"),
+    ("A wren is a tiny bird", "[3] A wren is a bird that is tiny.", "wrens under birds"),
+    ("Birds are vertebrates", "[3] A bird is a vertebrate.", "birds under vertebrates"),
+  )
+  var game = Game.new()
+  expect game.play(bats + [line]).starts_with(echo)
+  expect game.facts().has(fact)
+}
+
+test "a denial in a remark is judged in the family that the kind keeps" {
+  lines = lions + ["cats are heavy and have black stripes"]
+  expect answer(lines + ["lions are beasts that are not tiny"])
+    .starts_with("[5] All lions are heavy.")
+  expect_turned_down(lines, "lions are beasts with no stripes", "have no black stripes")
+}
