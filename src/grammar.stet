@@ -498,8 +498,21 @@ fn reads_back(world: World, decree: Decree) -> Bool {
     and Set.of(echo.traits.map(sense)) == Set.of(decree.traits.map(sense))
 }
 
+// Whether the decree would move its subject up to an ancestor, and so out of the kinds in between.
+spec fn skips_ancestors(world: World, decree: Decree) -> Bool {
+  nodes = world.tree.nodes
+  world.find(decree.subject) is some(kind)
+    and decree.parent is some(parent)
+    and world.find(parent) is some(broader)
+    and kind != family.root
+    and broader != nodes[kind].parent
+    and family.belongs(nodes, nodes[kind].parent, broader)
+}
+
 // Turns down a decree whose own words would mean something else, so that the myth never misquotes.
 pub fn read_decree(world: World, sentence: [Text]) -> Decree {
+  claim if succeeds { not skips_ancestors(world, result) }
+
   decree = parse(world, sentence)
   if not reads_back(world, decree) { fail Misreading.ambiguous(decree.text()) }
   decree

@@ -1,5 +1,6 @@
 import ./nature { Build, Food, Part, Place }
-import ./spoken { Saying, world_of }
+import ./spoken { Name, Saying, generated_world, world_of }
+import ./world { Paradox }
 
 fn decree_in(world: World, sentence: Str) -> Decree {
   read_decree(world, vocabulary.words(sentence))
@@ -648,5 +649,64 @@ test "however a kind is first named, its other number finds it" (remark: Remark)
   for singular in singulars {
     expect world_of("{singular}. {plural}").tree.size() == 2
     expect world_of("{plural}. {singular}").tree.size() == 2
+  }
+}
+
+// A way to call one kind another.
+table Calling    | line: Str                                | is_described: Bool | is_heavy: Bool {
+  bare           | "KINDS are OTHERS"                       | false              | false
+  one            | "a KIND is a OTHER"                      | false              | false
+  sort           | "a KIND is a type of OTHER"              | false              | false
+  clause         | "a KIND is a OTHER that is heavy"        | false              | true
+  excess         | "a KIND is a OTHER too heavy to fly"     | false              | true
+  second         | "KINDS are heavy and are OTHERS"         | false              | true
+  adjective      | "KINDS are heavy OTHERS"                 | true               | true
+  described_sort | "every KIND is a very big sort of OTHER" | true               | true
+  plea           | "let KINDS be huge OTHERS"               | true               | true
+}
+
+fn Calling.text(self, kind: Noun, other: Noun) -> Text {
+  @line
+    .replace("KINDS", kind.many)
+    .replace("KIND", kind.one)
+    .replace("OTHERS", other.many)
+    .replace("OTHER", other.one)
+}
+
+// The kind's parent, and so on up to the root.
+fn ancestors(world: World, name: Noun) -> List<Noun> {
+  parent = world.tree.parent(world.kind(name)) else return []
+  [world.name(parent)] + ancestors(world, world.name(parent))
+}
+
+fn check_calling(world: World, calling: Calling, kind: Noun, other: Noun) {
+  line = calling.text(kind, other)
+  had = ancestors(world, kind)
+  exists = world.find(other) is not none
+  if other == kind or kind.one == "creature" or exists and ancestors(world, other).has(kind) {
+    expect world.after(decree_in(world, line)) fails Paradox { .. }
+  } else if had.has(other) and had[0] != other and not calling.is_heavy {
+    expect decree_in(world, line) fails _
+  } else if had.size > 1 and not had.has(other) and (calling.is_described or not exists) {
+    expect decree_in(world, line) fails _
+  } else {
+    decree = decree_in(world, line)
+    after = world.after(decree)
+    expect decree.traits == if calling.is_heavy { [:build(:heavy)] } else { [] }
+    expect ancestors(after, kind)
+      == if had.has(other) { had } else { [other] + ancestors(after, other) }
+  }
+}
+
+test "in any family, a kind loses an ancestor only by a move that is plainly meant" (
+  parents: [Name; 4],
+) {
+  sayings = List.filled_by(4, at => Saying.kinship(Name.all[at + 1], parents[at]))
+  world = generated_world(:plains, sayings)
+  names = world.tree.kinds().map(kind => world.name(kind))
+  for kind in names {
+    for other in names + [Noun.from_one("vole")] {
+      for calling in Calling.all { check_calling(world, calling, kind, other) }
+    }
   }
 }
