@@ -12,8 +12,6 @@
   that can run fast may still petition that it cannot move.
 - Should "pink birds" or "emperor penguins" begin below birds or penguins? Here a new name begins
   directly under "creature", since "sea lions" are no lions.
-- Should "penguins are good swimmers" be turned down? Here it moves them from birds to a new kind, as
-  any later parent does, and they lose all that they inherited.
 - Should a hunter that is too small to eat its prey keep it awake? Here it does, so cows petition
   about fleas while the fleas petition that the cows don't notice them.
 
@@ -30,11 +28,16 @@
 7. A line that is turned down changes nothing.
 8. Nothing that I deny is given, or left in place, by that decree.
 9. Any decree that the game echoes, typed in place of my own words, gives the same kinds and traits.
+10. No decree that calls a kind what it already is takes an ancestor from it.
 
 ## Other rules
 - Naming a kind creates it, directly under "creature". Places and foods can't be kinds.
 - An exception reaches the kinds below its kind, until they have their own.
 - A kind has one parent. Calling a bat a bird, after calling it a beast, moves it and all below it.
+- A kind whose parent isn't "creature" moves only to a kind that exists, named with no describing word
+  before it. Any other move is turned down. "Really" and "a type of" describe nothing.
+- Calling a kind by an ancestor above its parent leaves it where it is, and gives only the traits
+  named. If there are none, the line is turned down as already so.
 - A kind with no home is still dust. It has no needs, and neither hunts nor is hunted.
 - A kind has one home, one bed, one food and one build. Until it's told otherwise, it sleeps at home
   and is light. A kind's later decree replaces its earlier one on the same topic.

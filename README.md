@@ -32,8 +32,9 @@ wings" are turned down. But a second kind with no verb that it knows slips by: "
 fish fins" gives birds both. Any "of" passes for an amount, so "a fear of claws" gives claws.
 
 Most words that it doesn't know pass for part of a name. "Pink birds have legs" makes a new kind that
-is no bird, "cats are chasing mice" and "cats are a little shy" give cats a parent, and "octopi" are
-not octopuses. Each decree is echoed as it was understood, and `undo` takes it back.
+is no bird, "cats are chasing mice" and "cats are a little shy" give cats a parent if they have none
+but "creature", and "octopi" are not octopuses. Each decree is echoed as it was understood, and
+`undo` takes it back.
 
 ## What is proved
 The proofs begin once a line has been read as a decree or a command, and stop before the answer is

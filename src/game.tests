@@ -120,9 +120,15 @@ test "the player can look about without sending the spokesman away" {
 
 test "undo leaves the chronicle as if the line had never been said" {
   var game = Game.new()
-  _ = game.play(opening + ["hear", "refuse"])
+  _ = game.play(opening + ["let there be fish", "hear", "refuse"])
   before = copy game.chronicle
-  line = each("1", "refuse", "let there be light", "penguins are fish that eat eels and are shy")
+  line = each(
+    "1",
+    "refuse",
+    "let there be light",
+    "penguins are fish that eat eels and are shy",
+    "birds are beasts",
+  )
   expect game.play([line, "undo"]).starts_with("You never")
   expect game.chronicle == before and game.present is none
 }

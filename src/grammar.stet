@@ -32,6 +32,8 @@ pub type Misreading =
   | ambiguous(Text)
   | no_parent(Text)
   | two_parents
+  | already_so(kind: Noun, ancestor: Noun)
+  | unclear_move(kind: Noun, parent: Noun)
   | clash(Trait, Trait)
 
 // What follows one of these is about something else, as "mice" is in "a friend to mice".
@@ -254,6 +256,26 @@ fn kind_start(world: World, name: [Text]) -> Size? {
   if name[..start].has("of") { none } else { start }
 }
 
+// A move costs a kind all that it inherited, so "are good swimmers" mustn't be taken for one.
+fn check_move(world: World, name: Noun, called: Noun, is_described: Bool) {
+  kind = world.find(name) else return
+  parent = world.tree.parent(kind) else return
+  if parent == family.root { return }
+  if world.find(called) is some(other) {
+    // An ancestor leaves it where it is, and a paradox is reported when the decree is enacted.
+    if not is_described or world.tree.is_a(kind, other) or world.tree.is_a(other, kind) { return }
+  }
+
+  fail Misreading.unclear_move(name, world.name(parent))
+}
+
+// Returns the decree's parent, if that is an ancestor above the one that its subject has.
+fn remote_ancestor(world: World, decree: Decree) -> Noun? {
+  parent = try world.tree.parent(try world.find(decree.subject))
+  called = try world.find(try decree.parent)
+  if called != parent and world.tree.is_a(parent, called) { decree.parent } else { none }
+}
+
 // Reads "a bird", "birds" or "a heavy pink bird".
 fn add_parent(edit decree: Decree, world: World, object: [Text]) {
   is_singular = without_article(object).size < object.size
@@ -262,7 +284,10 @@ fn add_parent(edit decree: Decree, world: World, object: [Text]) {
   adjectives = kind_start(world, name)
     else name.find_where(word => vocabulary.build(word) is none)
     else fail Misreading.no_parent(name.join(" "))
-  decree.parent = noun(world, name[adjectives..], is_singular)
+  parent = noun(world, name[adjectives..], is_singular)
+  is_described = name[..adjectives].any(word => not vocabulary.is_degree(word))
+  check_move(world, decree.subject, parent, is_described)
+  decree.parent = parent
 
   var start = 0
   for end in 1..=adjectives {
@@ -448,6 +473,8 @@ fn check_hedges(sentence: [Text]) {
 }
 
 fn parse(world: World, sentence: [Text]) -> Decree {
+  claim if succeeds { not skips_ancestors(world, result) }
+
   plain = plain_words(sentence)
   check_hedges(sentence)
   words = plain[if plain is ["let", ..] { 1 } else { 0 }..]
@@ -475,8 +502,16 @@ fn parse(world: World, sentence: [Text]) -> Decree {
     rest = rest[size..]
   }
 
+  // Lions that are called beasts stay cats, and any denial is judged by what cats have.
+  ancestor = remote_ancestor(world, decree)
+  if ancestor is not none { decree.parent = none }
+
   decree.traits = one_per_topic(decree.traits)
   settle_build(edit decree, world, said.filter_map(denied_build))
+  if ancestor is some(name) and decree.traits.is_empty() {
+    fail Misreading.already_so(decree.subject, name)
+  }
+
   check_denials(world, decree, said)
   decree
 }

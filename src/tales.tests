@@ -46,7 +46,10 @@ test "an amendment that was overruled is in the story, and not in the moral" {
 }
 
 test "a kind that has lost its home keeps its story" {
-  tale = tale_of("birds live in the sky. a bat is a bird. hear bats. 1. a bat is a beast", "bat")
+  tale = tale_of(
+    "birds live in the sky. a bat is a bird. hear bats. 1. let there be beasts. a bat is a beast",
+    "bat",
+  )
   expect tale.story.contains("Let bats have wings") and tale.moral.ends_with("only dust.")
 }
 
