@@ -606,3 +606,26 @@ test "a denial in a remark is judged in the family that the kind keeps" {
     .starts_with("[5] All lions are heavy.")
   expect_turned_down(lines, "lions are beasts with no stripes", "have no black stripes")
 }
+
+test "an and that a denial may or may not reach is turned down" {
+  line = each(
+    "Snakes have no arms and legs",
+    "snakes have no legs, wings and fins",
+    "penguins cannot fly and swim",
+    "penguins are not heavy and furry",
+  )
+  expect_turned_down([], line, each("\"or\" to deny both", "\"but\" to give the second"))
+  expect answer([line, "look"]) == "creatures: dust"
+}
+
+test "an item that plainly is or isn't denied may follow a denial" {
+  (line, meaning) = each(
+    ("Snakes have no legs and a long tongue", "snakes have long tongues and no legs"),
+    ("Snakes have no legs but fangs", "snakes have fangs and no legs"),
+    ("snakes have no legs and have fangs", "snakes have fangs and no legs"),
+    ("Snakes have no legs and no wings", "snakes have no legs and no wings"),
+    ("snakes don't have legs and wings", "snakes have no legs and no wings"),
+    ("Penguins are flightless and heavy", "penguins have no wings and are heavy"),
+  )
+  expect answer([line]).starts_with("[1] All {meaning}.")
+}
