@@ -710,3 +710,66 @@ test "in any family, a kind loses an ancestor only by a move that is plainly mea
     }
   }
 }
+
+test "a denied list that ends in and is denied whole, or else turned down" (
+  first: Asset,
+  rest: Assets,
+) {
+  for denial in Denial.all {
+    items = ([first] + rest).map(asset => asset.text(denial.wording))
+    for ending in [" and ", ", ", ", and "] {
+      line = "emus {denial.opening} {english.series(items).replace(" and ", ending)}"
+      if denial is :do_not_have | :have_not_any | :never_have | :without {
+        denied = ([first] + rest).map(asset => Trait.part(asset.part, false))
+        expect is_same_set(decree_in(with_birds(), line).traits, denied)
+      } else {
+        expect reading(line) fails _
+      }
+    }
+  }
+}
+
+test "nor is the next item given, however the denial is put" (asset: Asset) {
+  line = each(
+    "have no fur or fangs and THING",
+    "have no fur, no fangs and THING",
+    "have no fur and also THING",
+    "have no fur and useless THING",
+    "have no fur, THING but fangs",
+    "are birds with no fur and THING",
+    "cannot hoot and ACT",
+    "cannot dig far and also ACT",
+    "never sing and ACT in the sea",
+    "are not allowed to hoot and ACT",
+    "have no wish to sing and ACT",
+    "are no longer shy and QUALITY",
+  )
+  said =
+    line.replace("THING", asset.thing).replace("ACT", asset.act).replace("QUALITY", asset.quality)
+  expect reading("emus {said}") fails _
+}
+
+expect reading("an emu never flies and swims") fails _
+expect reading("emus are not too heavy to fly and furry") fails _
+
+test "after a denial, an item with its own verb or denial means what it would alone" {
+  (denial, item, alone) = each(
+    ("cannot fly", "can swim", "swims"),
+    ("cannot fly", "swims", "swims"),
+    ("cannot fly", "it swims", "swims"),
+    ("cannot fly", "lives on the ice", "lives on the ice"),
+    ("is unable to fly", "able to swim", "swims"),
+    ("has no legs", "slithers", "slithers"),
+    ("has no legs", "just fins", "swims"),
+    ("has no legs", "only fins", "swims"),
+    ("has no legs", "an odd nose and fur", "has an odd nose and fur"),
+    ("is not friendly to birds", "swims", "swims"),
+    ("is not shy", "flightless", "has no wings"),
+    ("is not shy", "quite non-toxic", "is quite non-toxic"),
+  )
+  expect decree_in(with_birds(), "an emu {denial}{each(" and", ",")} {item}").traits
+    == [denial, alone].flat_map(part => decree_in(with_birds(), "an emu {part}").traits)
+}
+
+expect reading("snakes have no legs and slither") == "All snakes have scales and no legs"
+expect reading("emus don't eat nuts and seeds") fails :only_says_what_not
