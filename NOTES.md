@@ -1,9 +1,8 @@
 # Notes
 
 ## Open questions
-- Does a denial reach past "and"? Here "no legs and a long tongue" gives the tongue, and so "no legs
-  and wings" gives wings, and "cannot fly and swim" fins. It does reach past it in "don't have legs
-  and wings", "without legs and wings" and "too heavy to fly and swim".
+- Should "no legs, only fins" and "no legs, just fins" be turned down, like "no legs, fins"? Here
+  "only" and "just" stand for "but", so both give fins.
 - Should "penguins are black and white birds" make them birds? Here it's turned down, since it has
   no "is a" and looks just like "cats are furry and chase mice".
 - Should "horses cannot walk" take their hooves too? Here each act stands for one part, so it takes
@@ -60,6 +59,12 @@
   that got no answer. A kind that is dust has no tale, unless it was once answered.
 - `undo` takes back one decree, wonder or answer, as if it had never been said.
 - A denial covers every item of a list that ends in "or" or "nor". Any other "or" is turned down.
+- A denial reaches past "and" in "don't have legs and wings", "without legs and wings" and "too heavy
+  to fly and swim". After any other, apart from "flightless" and its like, the line is turned down if
+  the next item follows "and" or a comma and has no verb, denial, "a" or "an" of its own.
+- An act that could share a denied act's "cannot" has no verb of its own, so "cannot fly and lay eggs"
+  is turned down, as is "not heavy and able to swim". "Cannot fly and swims", "cannot fly and eat fish"
+  and "have no legs and slither" all give the second.
 - A denial in the middle of a phrase, as in "fins not wings" or "fins instead of wings", is turned
   down. So is the denial of a home, a bed, a food or a parent.
 - A denial is made by "no", "not", "never", "neither", "nor", "without" or "unable", with or without

@@ -22,10 +22,11 @@ and gather pollen" is turned down, and so is "bees are tiny and bright yellow". 
 pollen" or "and are bright yellow". But a lone verb, as in "owls are shy and hoot", passes for a
 quality, and after "have" any words pass for a thing, as in "cats have fur and chase mice".
 
-A denial covers a list that ends in "or" or "nor", so say "no legs or wings" to deny both. One that
-has a reason, as in "cannot fly because they are heavy", is turned down. So is one that would leave
-something that it names, as "no stripes" would leave "black stripes". But the dust goes by words and
-not by sense: "earthbound" is for show and leaves the wings.
+A denial covers a list that ends in "or" or "nor", so say "no legs or wings" to deny both, or "no
+legs but wings" to give the second. "No legs and wings" is turned down. So is a denial that has a
+reason, as in "cannot fly because they are heavy", and one that would leave something that it names,
+as "no stripes" would leave "black stripes". But the dust goes by words and not by sense:
+"earthbound" is for show and leaves the wings.
 
 A line is about one kind, so "birds have wings and fish have fins" and "cats eat birds that have
 wings" are turned down. But a second kind with no verb that it knows slips by: "birds have wings and

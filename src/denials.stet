@@ -45,7 +45,7 @@ fn spoken_denials(phrase: Phrase) -> List<Denial> {
   words.filter_map(word => hidden_denial(word))
 }
 
-fn hidden_denial(word: Str) -> Denial? {
+pub fn hidden_denial(word: Str) -> Denial? {
   if word.strip_suffix("less") is some(thing) and thing != "" {
     return Denial { verb: :have, words: [thing.trim_suffix("-")] }
   }

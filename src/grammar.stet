@@ -29,6 +29,7 @@ pub type Misreading =
   | stray_denial
   | left_in_place(Trait)
   | undenied_or
+  | and_after_denial
   | ambiguous(Text)
   | no_parent(Text)
   | two_parents
@@ -486,10 +487,11 @@ fn parse(world: World, sentence: [Text]) -> Decree {
   said = phrases.split(words[verb_at..])
   var rest = said[..], follows_parent = false
   while not rest.is_empty() {
+    so_far = said[..said.size - rest.size + 1]
+    if phrases.may_share_denial(so_far) { fail Misreading.and_after_denial }
+
     // What describes the parent, as in "a bird that is heavy", is meant for the subject.
-    if not follows_parent and phrases.may_describe_object(said[..said.size - rest.size + 1]) {
-      fail Misreading.second_subject
-    }
+    if not follows_parent and phrases.may_describe_object(so_far) { fail Misreading.second_subject }
 
     had_parent = decree.parent is not none
     size = description_size(world, rest)

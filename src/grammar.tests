@@ -717,6 +717,9 @@ test "a denied list that ends in and is denied whole, or else turned down" (
 ) {
   for denial in Denial.all {
     items = ([first] + rest).map(asset => asset.text(denial.wording))
+
+    // A second "able to" is a verb of its own, like a second "can".
+    if items[..2].all(item => item.starts_with("able to ")) { continue }
     for ending in [" and ", ", ", ", and "] {
       line = "emus {denial.opening} {english.series(items).replace(" and ", ending)}"
       if denial is :do_not_have | :have_not_any | :never_have | :without {

@@ -101,6 +101,9 @@ pub fn explain(misreading: Misreading) -> Text {
       + "{predicate([trait], :bare)}. If they shouldn't, say \"{denial_of(trait)}\"."
     :undenied_or => "The dust will not choose for you. Say \"legs and wings\" to give both, or "
       + "\"no legs or wings\" to deny both."
+    :and_after_denial =>
+      "The dust can't tell how far that denial reaches. Say \"or\" to deny both, "
+        + "as in \"no arms or legs\", or \"but\" to give the second, as in \"no legs but fangs\"."
     :ambiguous(echo) =>
       "The dust heard \"{echo}\", and can't be sure of that. Say one thing at a time, "
         + "as in \"an emu is a bird\" and then \"emus are heavy\"."

@@ -1,4 +1,5 @@
 // Splits what a sentence says of its subject into phrases, each with a verb and an object.
+import ./denials { hidden_denial }
 import ./english { Noun }
 import ./grammar { Misreading }
 import ./nature { Build }
@@ -321,4 +322,43 @@ fn extend_denial(edit found: List<Phrase>) {
       and last.object is not ["just", ..] {
     found[found.size - 1] = Phrase { ..before, object: last.object }
   }
+}
+
+// Whether the last phrase may be meant as part of the denial before it, as in "no arms and legs".
+pub fn may_share_denial(said: [Phrase]) -> Bool {
+  [before, last] = said.last_items(2) else return false
+  before.is_denied
+    and last.lead is ["and", ..]
+    and last.object is not ["a" | "an" | "just", ..]
+    and not last.has_denial()
+    and not last.has_own_verb(before)
+}
+
+// "Flightless" has one, and "useless wings" hasn't.
+fn Phrase.has_denial(self) -> Bool {
+  quality = @object.filter(word => not vocabulary.is_degree(word))
+  @is_denied or @verb == :be and quality is [word] and hidden_denial(word) is not none
+}
+
+// "Swim" is a verb of its own in "have no legs and swim", and only an item in "cannot fly and
+// swim".
+fn Phrase.has_own_verb(self, before: Phrase) -> Bool {
+  if @lead.any(word => calls_for_verb(word) or verb_of(word) is not none) { return true }
+  if @lead.has("able") { return before.verb != :be }
+  if not @has_verb { return false }
+  act = before.act() else return true
+  is_singular_act(@object[0]) and not is_singular_act(act)
+}
+
+fn is_singular_act(word: Text) -> Bool { word.ends_with("s") and starts_act([word]) }
+
+// "Fly", in "cannot fly far" or "are not allowed to fly".
+fn Phrase.act(self) -> Text? {
+  if @verb == :act { return @object[0] }
+  for at in 1..@object.size {
+    [word, "to", act, ..] = @object[at - 1..] else continue
+    if vocabulary.is_leave(word) or starts_act([act]) { return act }
+  }
+
+  none
 }
