@@ -629,3 +629,18 @@ test "an item that plainly is or isn't denied may follow a denial" {
   )
   expect answer([line]).starts_with("[1] All {meaning}.")
 }
+
+test "a creature that can run fast can move" {
+  line = "Cheetahs live on the plains and can run fast"
+  expect answer([line]).starts_with("[1] All cheetahs live on the plains and have legs.")
+  expect answer([line, "look"]).ends_with("cheetahs: on the plains, unable to eat")
+}
+
+expect answer(["Eagles can fly high"]).starts_with("[1] All eagles have wings.")
+
+test "a manner that is denied is for show" {
+  var game = Game.new()
+  expect game.play(["hens have wings", "hens cannot fly far"])
+    .starts_with("[2] All hens are not able to fly far.")
+  expect game.facts().has("hens have wings")
+}
