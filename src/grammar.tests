@@ -776,3 +776,44 @@ test "after a denial, an item with its own verb or denial means what it would al
 
 expect reading("snakes have no legs and slither") == "All snakes have scales and no legs"
 expect reading("emus don't eat nuts and seeds") fails :only_says_what_not
+
+const manners: List<Text> = ["well", "fast", "far", "high"]
+
+test "wherever an act is given, a manner after it changes nothing" (asset: Asset) {
+  for line in [
+    "emus ACT",
+    "emus can ACT",
+    "emus are able to ACT",
+    "emus are built to ACT",
+    "emus ACT and eat nuts",
+    "emus have fur and ACT",
+    "emus are shy, ACT, and sing",
+    "emus are birds that ACT but cannot dig",
+    "emus cannot dig but can ACT",
+    "emus are too heavy to ACT",
+    "emus are too heavy to dig and ACT",
+    "emus are too heavy to dig or ACT",
+  ] {
+    for manner in manners + ["very well", "far and fast"] {
+      expect reading(line.replace("ACT", "{asset.act} {manner}"))
+        == reading(line.replace("ACT", asset.act))
+    }
+  }
+}
+
+test "a manner that is denied, only mentioned or followed by more is for show" (asset: Asset) {
+  world = world_of("emus can {asset.act}")
+  act = "{asset.act} {each(manners)}"
+  for denial in ["cannot", "don't", "never", "are unable to"] {
+    expect decree_in(world, "emus {denial} {act}").text() == "All emus are not able to {act}"
+  }
+
+  for line in ["All emus are afraid to {act}", "All emus are able to {act} today"] {
+    expect reading(line) == line
+  }
+
+  expect reading("emus cannot dig and {act}") fails :and_after_denial
+}
+
+expect reading("an emu runs fast") == "All emus have legs"
+expect reading("emus can jump high") == "All emus are able to jump high"
