@@ -7,8 +7,6 @@
   no "is a" and looks just like "cats are furry and chase mice".
 - Should "horses cannot walk" take their hooves too? Here each act stands for one part, so it takes
   only legs, as its echo says, and they still get about. "Cannot swim" leaves tentacles likewise.
-- Should "can run fast" give legs, and "earthbound" take wings? Here both are for show, so a cheetah
-  that can run fast may still petition that it cannot move.
 - Should "pink birds" or "emperor penguins" begin below birds or penguins? Here a new name begins
   directly under "creature", since "sea lions" are no lions.
 - Should a hunter that is too small to eat its prey keep it awake? Here it does, so cows petition
@@ -73,7 +71,8 @@
 - A denial with a reason or a condition is turned down, and so is "not covered with fur".
 - A denial is turned down if the kind would keep something that it names, even in "not afraid of
   claws". If it has no such thing, "cannot fly south" is for show, and doesn't keep off later wings.
-- "Cannot fly well", "fast", "far" or "high" denies only the manner, and is for show.
+- An act gives the same part, and nothing else, when only "well", "fast", "far" or "high" follows it,
+  or several of them. "Cannot fly far" denies only the manner, and is for show.
 - A kind that is denied a build is given the one that it has, as its own. If that's the one denied,
   it becomes light, or else heavy.
 - "Too heavy to fly" gives the build, and neither gives nor takes anything else.

@@ -37,7 +37,7 @@ fn spoken_denials(phrase: Phrase) -> List<Denial> {
   words = phrase.excess()?.0 else phrase.object
   if phrase.is_denied {
     // One that "cannot fly well" can still fly.
-    is_manner = phrase.verb == :act and words is [_, "well" | "fast" | "far" | "high"]
+    is_manner = phrase.verb == :act and words is [_, how] and vocabulary.is_manner(how)
     return if is_manner or words.is_empty() { [] } else { [Denial { verb: phrase.verb, words }] }
   }
 

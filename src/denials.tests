@@ -19,7 +19,7 @@ test "a denial is turned down if the kind would keep what it speaks of" {
     ("have black stripes", "have no stripes"),
     ("have stripes", "are stripeless"),
     ("have gripping tails", "have no tails"),
-    ("can fly fast", "cannot fly"),
+    ("can fly south", "cannot fly"),
     ("are toxic", "are non-toxic"),
     ("are huge", "are not heavy today"),
     ("are shy", "are not light today"),
@@ -47,6 +47,7 @@ test "a denial that leaves nothing of what it speaks of is accepted" {
 table Gift  | given: Str        | denied: Str {
   wings     | "have wings"      | "have no wings"
   flight    | "have wings"      | "cannot fly"
+  speed     | "can run fast"    | "cannot run"
   swimming  | "have flippers"   | "are unable to swim"
   long_neck | "have long necks" | "don't have a long neck"
   fur       | "have wool"       | "are not furry"

@@ -7,7 +7,7 @@ import ./family
 import ./nature { Build }
 import ./phrases { Phrase, is_denial, is_joiner, is_preposition, starts_predicate, verb_of }
 import ./traits { Topic, Trait }
-import ./vocabulary { without_article }
+import ./vocabulary { without_article, without_manner }
 import ./world { World }
 
 pub type Misreading =
@@ -219,17 +219,22 @@ fn quality_word(object: [Text]) -> Text? {
 }
 
 fn quality(object: [Text], is_given: Bool) -> Trait {
-  word = quality_word(object) else return :quirk(:being(object.join(" ")), is_given)
+  word = quality_word(if is_given { without_manner(object) } else { object })
+    else return :quirk(:being(object.join(" ")), is_given)
   if is_given and vocabulary.build(word) is some(build) { return :build(build) }
   if vocabulary.implied_part(word) is some(part) { return :part(part, is_given) }
   if vocabulary.lacked_part(word) is some(part) { return :part(part, not is_given) }
   :quirk(:being(object.join(" ")), is_given)
 }
 
-// "Swim in the sea" gives fins and a home. An act that stands for no body part is a quirk.
+// "Swim in the sea" gives fins and a home, and "swim well" just fins. An act that stands for no
+// body part is a quirk, and so is a manner that is denied.
 fn abilities(act: [Text], is_given: Bool) -> List<Trait> {
   if vocabulary.implied_part(act[0]) is some(part) {
-    if act.size == 1 { return [:part(part, is_given)] }
+    if act.size == 1 or is_given and without_manner(act).size == 1 {
+      return [:part(part, is_given)]
+    }
+
     if is_given and is_preposition(act[1]) { return [:part(part, true), :home(place(act[1..]))] }
   }
 

@@ -71,7 +71,8 @@ pub fn is_preposition(word: Str) -> Bool { word is "in" | "on" | "at" | "among" 
 // "Fly" is a verb in "birds fly", and not in "a fruit fly is an insect".
 fn starts_act(rest: [Text]) -> Bool {
   word = rest.first() else return false
-  is_alone = rest.size == 1 or rest[1] is "and" | "but" | "or" | "nor" or is_preposition(rest[1])
+  size = if vocabulary.ends_in_manner(rest.first_items(2)) { 2 } else { 1 }
+  is_alone = rest[size..] is [] | ["and" | "but" | "or" | "nor", ..] or is_preposition(rest[1])
   vocabulary.trick(word) is not none or vocabulary.implied_part(word) is not none and is_alone
 }
 
@@ -131,6 +132,7 @@ pub fn split(predicate: [Text]) -> List<Phrase> {
     is_set_off = predicate[..start] is [.., "and" | "but"]
     start = end
     if words is [only] and is_joiner(only) and only is not ("or" | "nor") { continue }
+    if found.last() is some(before) and adds_manner(before, predicate[..end]) { continue }
     previous = found.last().map(before => before.verb_for(words[0]))
     found.push(Phrase { ..phrase(words, previous), is_set_off })
     if words[0] is "or" | "nor" { close_list(edit found) } else { extend_denial(edit found) }
@@ -139,6 +141,16 @@ pub fn split(predicate: [Text]) -> List<Phrase> {
   if found.any(said => said.is_denied and has_clause(said.object)) { fail Misreading.stray_denial }
   if found.any(said => has_own_subject(said.object)) { fail Misreading.second_subject }
   found
+}
+
+// Whether the words end in a further manner of the act before, as "can fly high and fast" does.
+fn adds_manner(before: Phrase, words: [Text]) -> Bool {
+  has_act = before.verb == :act
+    or before.excess() is not none
+    or before.object.any(word => vocabulary.is_leave(word))
+  if before.is_denied or not has_act or words is not [.., "and", _] { return false }
+  words.find_last_where(word => word != "and" and not vocabulary.is_manner(word)) is some(act)
+    and vocabulary.ends_in_manner(words.first_items(act + 2))
 }
 
 fn ends_in_plural(words: [Text]) -> Bool {
@@ -313,7 +325,9 @@ fn extend_denial(edit found: List<Phrase>) {
 
   is_listed = last.lead is ["and"]
   if before.excess() is not none {
-    is_infinitive = last.verb == :act and last.object is [act] and not act.ends_with("s")
+    is_infinitive = last.verb == :act
+      and vocabulary.without_manner(last.object) is [act]
+      and not act.ends_with("s")
     if is_listed and is_infinitive { _ = found.pop() }
   } else if before.verb == :have
       and before.denies_verb()

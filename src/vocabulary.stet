@@ -149,6 +149,20 @@ pub fn implied_part(word: Str) -> Part? {
   }
 }
 
+pub fn is_manner(word: Str) -> Bool { word is "well" | "fast" | "far" | "high" }
+
+// Whether the words end in an act that stands for a part, and how it's done, as in "run fast".
+pub fn ends_in_manner(phrase: [Text]) -> Bool {
+  phrase is [.., act, manner]
+    and is_manner(manner)
+    and implied_part(act) is not none
+    and part_for_quality(act) is none
+}
+
+pub fn without_manner(phrase: [Text]) -> [Text] {
+  if ends_in_manner(phrase) { phrase[..phrase.size - 1] } else { phrase }
+}
+
 // The part that "not capable of flying" speaks of.
 pub fn part_for_activity(word: Str) -> Part? {
   match word {
