@@ -644,3 +644,6 @@ test "a manner that is denied is for show" {
     .starts_with("[2] All hens are not able to fly far.")
   expect game.facts().has("hens have wings")
 }
+
+expect answer(["Birds can swim too"]).starts_with("[1] All birds have fins.")
+expect answer(["Birds have legs too"]).starts_with("[1] All birds have legs.")
