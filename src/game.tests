@@ -647,3 +647,23 @@ test "a manner that is denied is for show" {
 
 expect answer(["Birds can swim too"]).starts_with("[1] All birds have fins.")
 expect answer(["Birds have legs too"]).starts_with("[1] All birds have legs.")
+
+test "a too at the end changes no line, at any point in a game" (
+  start: Place,
+  turns: List<Turn>,
+  picks: [u8; 3],
+) {
+  var game = played(start, [])
+  sentence = "{pick(subjects, picks[0])} {pick(openings, picks[1])} {pick(objects, picks[2])}"
+  for turn in turns {
+    line = turn.prepare(edit game)
+    for said in [line, sentence].filter(it => it != "") {
+      for ending in [" too", ", too!"] {
+        var plain = copy game, tagged = copy game
+        expect tagged.play([said + ending]) == plain.play([said]) and tagged == plain
+      }
+    }
+
+    _ = game.play([line])
+  }
+}
