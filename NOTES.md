@@ -80,6 +80,7 @@
   is a description such as "is a black and white bird", which has to end in a kind that exists.
 - "A type of bird" and "a species of bird" are a bird. No kind is named that way.
 - "Always", "usually", "only", "other" and "very" are passed over, and "not only" denies nothing.
+  A "too" that ends a line is passed over, with any comma before it.
 - A line with "than" is turned down, and so is a name with "every" or the like in it.
 - A decree with a hedge, such as "rarely", "almost" or "not always", is turned down. So is a double
   denial, such as "not unable to fly".

@@ -32,7 +32,7 @@ pub fn Game.respond(edit self, edit page: Page, line: Str) {
   claim if commands.read_command failed _ or Game.obey failed _ { identical(self, old self) }
 
   if line.is_blank() { return }
-  words = vocabulary.words(line)
+  words = vocabulary.sentence(line)
   @obey(edit page, commands.read_command(@chronicle.world, words)) catch problem {
     page.say(match problem {
       Misreading(misreading) => guidance.explain(misreading)

@@ -276,7 +276,7 @@ const objects: List<Text> = [
   "wings", "fly", "heavy", "furry", "pink", "bright pink", "rather shy", "lay eggs", "hoot",
   "nests", "bark", "a mane", "manes", "bird", "birds", "pink bird", "bird bird", "plains bird",
   "type of bird", "afraid of birds", "too heavy to fly", "very other", "caribou", "hill", "thing",
-  "pine bark beetles", "will power",
+  "pine bark beetles", "will power", "pink too",
 ]
 
 type Joiner = comma | but | that | nor

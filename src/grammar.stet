@@ -529,7 +529,7 @@ fn is_same_kind(first: Noun, second: Noun) -> Bool {
 }
 
 fn reads_back(world: World, decree: Decree) -> Bool {
-  echo = parse(world, vocabulary.words(decree.text())) catch _ { return false }
+  echo = parse(world, vocabulary.sentence(decree.text())) catch _ { return false }
   has_same_parent = match (echo.parent, decree.parent) {
     (some(first), some(second)) => is_same_kind(first, second)
     (first, second) => first == second

@@ -17,6 +17,16 @@ pub fn words(line: Str) -> List<Text> {
   spaced.words().map(word => word.trim_chars("'")).filter(word => word != "").flat_map(spelled_out)
 }
 
+// The words of a whole line, without any "too" or ", too" that ends it.
+pub fn sentence(line: Str) -> List<Text> {
+  said = words(line)
+  match said {
+    [_, .., "and", "too"] => said[..said.size - 2]
+    [_, .., "too"] => said[..said.size - 1]
+    else => said
+  }
+}
+
 fn is_word_char(char: Char) -> Bool {
   is_visible = unicode.is_printable(char) and not char.is_space() and not char.is_unsafe_to_print()
   is_visible and not unicode.is_punctuation_or_symbol(char)
