@@ -667,3 +667,10 @@ test "a too at the end changes no line, at any point in a game" (
     _ = game.play([line])
   }
 }
+
+test "a parent that is described in the plural is first shown the singular" {
+  line = "penguins are {each("black and white", "big, heavy")} birds"
+  example = "\"a penguin is a black and white bird\""
+  expect_turned_down(["birds have wings"], line, example)
+  expect not answer(["birds have wings", line]).cut_text(example).0.contains("can")
+}
