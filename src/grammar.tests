@@ -1,3 +1,4 @@
+import ./guidance
 import ./nature { Build, Food, Part, Place }
 import ./spoken { Name, Saying, generated_world, world_of }
 import ./world { Paradox }
@@ -817,3 +818,44 @@ test "a manner that is denied, only mentioned or followed by more is for show" (
 
 expect reading("an emu runs fast") == "All emus have legs"
 expect reading("emus can jump high") == "All emus are able to jump high"
+
+// The first thing that the player is told to say, after the words that weren't understood.
+fn first_advice(world: World, line: Str) -> Text? {
+  _ = decree_in(world, line) catch misreading {
+    return guidance.explain(misreading).split('"').map(part => "{part}")[3]
+  }
+
+  none
+}
+
+test "however a plural parent is described, the first advice is a form that works" (
+  first: Adjective,
+  rest: Description,
+) {
+  joined = rest.filter(pair => pair.0 != :space)
+  if joined.is_empty() { return }
+  world = world_of("birds are shy. fish are shy. sea lions are shy. birds of prey are shy")
+  description =
+    first.text() + joined.map(((gap, adjective)) => gap.text + adjective.text()).join("")
+  for name in ["bird", "fish", "sea lion", "bird of prey", "animal", "type of bird"] {
+    parents = "{description} {Noun.from_one(name).many}"
+    for line in [
+      "emus are {parents}",
+      "emus have legs and are {parents} that swim",
+      "let emus be {parents} too heavy to fly",
+    ] {
+      expect first_advice(world, line) == "a penguin is a black and white bird"
+    }
+
+    expect decree_in(world, "an emu is a {description} {name}").parent is not none
+  }
+}
+
+test "an unknown verb is first told to take a can, unless it follows are and ends in a kind" {
+  (line, advice) = each(
+    ("cats are furry and chase voles", "can chase voles"),
+    ("cats are furry and will chase birds", "can chase birds"),
+    ("a cat is furry, shy and chases birds", "can chases birds"),
+  )
+  expect first_advice(with_birds(), line) == advice
+}
