@@ -3,8 +3,6 @@
 ## Open questions
 - Should "no legs, only fins" and "no legs, just fins" be turned down, like "no legs, fins"? Here
   "only" and "just" stand for "but", so both give fins.
-- Should "penguins are black and white birds" make them birds? Here it's turned down, since it has
-  no "is a" and looks just like "cats are furry and chase mice".
 - Should "horses cannot walk" take their hooves too? Here each act stands for one part, so it takes
   only legs, as its echo says, and they still get about. "Cannot swim" leaves tentacles likewise.
 - Should "pink birds" or "emperor penguins" begin below birds or penguins? Here a new name begins
@@ -78,6 +76,8 @@
 - "Too heavy to fly" gives the build, and neither gives nor takes anything else.
 - Words after "and", "but" or a comma that have no known verb never give a parent. The one exception
   is a description such as "is a black and white bird", which has to end in a kind that exists.
+- Where such words follow "are" or "be" and end in a kind that exists, the line is turned down, and
+  the advice first shows "a penguin is a black and white bird".
 - "A type of bird" and "a species of bird" are a bird. No kind is named that way.
 - "Always", "usually", "only", "other" and "very" are passed over, and "not only" denies nothing.
   A "too" that ends a line is passed over, with any comma before it.

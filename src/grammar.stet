@@ -22,6 +22,7 @@ pub type Misreading =
   | unknown_food(Text)
   | unknown_phrase(Text)
   | unknown_verb(Text)
+  | verb_or_description(Text)
   | second_subject
   | comparison
   | hedge(Text)
@@ -478,6 +479,18 @@ fn check_hedges(sentence: [Text]) {
   }
 }
 
+// After "are black and", "white birds" may describe a parent, though it looks just like "chase
+// mice".
+fn without_verb(world: World, said: [Phrase], text: Str) -> Misreading {
+  verb = said.flat_map(phrase => phrase.lead).last_where(word => verb_of(word) is not none)
+  ends_in_kind = find_suffix(vocabulary.words(text), 0, rest => is_kind(world, rest)) is not none
+  if verb is some("are" | "be") and ends_in_kind {
+    :verb_or_description(text)
+  } else {
+    :unknown_verb(text)
+  }
+}
+
 fn parse(world: World, sentence: [Text]) -> Decree {
   claim if succeeds { not skips_ancestors(world, result) }
 
@@ -503,7 +516,9 @@ fn parse(world: World, sentence: [Text]) -> Decree {
     add_phrase(edit decree, world, Phrase {
       ..rest[0],
       object: rest[..size].flat_map(phrase => phrase.object),
-    })
+    }) catch :unknown_verb(text) {
+      fail without_verb(world, so_far, text)
+    }
 
     follows_parent = not had_parent and decree.parent is not none
     rest = rest[size..]

@@ -107,7 +107,7 @@ expect reading("cats are furry and can chase birds")
   == "All cats have fur and are able to chase birds"
 
 expect reading("cats have fur and don't hoot") fails :unknown_verb("hoot")
-expect reading("emus are shy and birds") fails :unknown_verb("birds")
+expect reading("emus are shy and birds") fails :verb_or_description("birds")
 
 test "a description has to end in one of a kind that is known" {
   line = each(

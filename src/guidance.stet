@@ -59,6 +59,11 @@ fn denial_of(trait: Trait) -> Text {
   }
 }
 
+fn verb_advice(phrase: Str) -> Text {
+  "If that is something they do, say \"can {phrase}\". Otherwise name any kind first, and repeat "
+    + "the \"is\", as in \"a flamingo is a bird that is big and is bright pink\"."
+}
+
 pub fn explain(misreading: Misreading) -> Text {
   match misreading {
     :no_verb => "The dust stirs, and settles again. Say what a kind is, has, eats or can do, or "
@@ -83,9 +88,10 @@ pub fn explain(misreading: Misreading) -> Text {
       "The dust can make nothing of \"{phrase}\". Say \"help\" to see what it knows. "
         + "Any other verb needs a \"can\", as in \"owls can hoot\"."
     :unknown_verb(phrase) =>
-      "The dust finds no verb that it knows in \"{phrase}\". If that is something they do, "
-        + "say \"can {phrase}\". Otherwise name any kind first, and repeat the \"is\", as in "
-        + "\"a flamingo is a bird that is big and is bright pink\"."
+      "The dust finds no verb that it knows in \"{phrase}\". {verb_advice(phrase)}"
+    :verb_or_description(phrase) =>
+      "The dust finds no verb that it knows in \"{phrase}\". If that is what they are, speak of "
+        + "one, as in \"a penguin is a black and white bird\". {verb_advice(phrase)}"
     :second_subject =>
       "The dust can't tell whom that is about. Speak of one kind at a time, and join what you say "
         + "of it with \"and\", as in \"cats eat birds and have claws\"."
