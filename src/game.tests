@@ -674,3 +674,32 @@ test "a parent that is described in the plural is first shown the singular" {
   expect_turned_down(["birds have wings"], line, example)
   expect not answer(["birds have wings", line]).cut_text(example).0.contains("can")
 }
+
+test "a spokesman leaves out a narrower kind that has only other needs" {
+  lines: List<Text> = [
+    "birds live in the sky",
+    "an owl is a bird that has wings",
+    "an emu is a bird",
+  ]
+  expect answer(lines + [each("hear birds", "hear")]).contains(". Birds and emus cannot move.")
+}
+
+// The proofs stop at the Hearing, so this goes by the names that are printed.
+test "every kind that a spokesman names is seen to have his need" (
+  start: Place,
+  turns: List<Turn>,
+) {
+  var game = played(start, turns)
+  world = copy game.chronicle.world
+  for summons in world.tree.kinds().map(kind => "hear {world.name(kind).many}")
+      + ["hear", "refuse"] {
+    (before, some(after)) = game.play([summons]).cut_text(" cannot ") else continue
+    need = after.cut('.').0
+    names = before.cut_last('.').1 else panic("an entrance comes first")
+    for name in vocabulary.words(names).split_where(word => word == "and") {
+      if name is [_, "more"] { continue }
+      state = game.play(["look {name.join(" ")}"])
+      expect state.cut('.').0.cut_text(" cannot ").1 is some(needs) and needs.contains(need)
+    }
+  }
+}

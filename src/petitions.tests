@@ -302,3 +302,21 @@ test "so are they when each kind is told everything in one decree" (
   check_citations(world)
   check_relevance(world)
 }
+
+test "a kind that is sent for names those below it who have its trouble, and no others" (
+  start: Place,
+  sayings: List<Saying>,
+) {
+  world = generated_world(start, sayings)
+  census = Census.new(world)
+  for kind in world.tree.kinds() {
+    for case in cases_of(census, kind) {
+      for other in world.tree.kinds() {
+        life = census.life(other) else panic("all creatures were given a home")
+        trouble = Petition.of(other, life, case.petition.hardship.need)?.trouble(census)
+        expect case.followers.has(world.name(other))
+          == (other != kind and world.tree.is_a(other, kind) and trouble == case.trouble)
+      }
+    }
+  }
+}
