@@ -24,6 +24,7 @@
 8. Nothing that I deny is given, or left in place, by that decree.
 9. Any decree that the game echoes, typed in place of my own words, gives the same kinds and traits.
 10. No decree that calls a kind what it already is takes an ancestor from it.
+11. Every kind that a spokesman names has the unmet need that he came about.
 
 ## Other rules
 - Naming a kind creates it, directly under "creature". Places and foods can't be kinds.

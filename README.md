@@ -51,9 +51,9 @@ put into words. They don't rule out a crash.
   of it lives where it sleeps. Dust is neither prey nor a threat. No kind eats itself, and no one
   decree sets two kinds to eat each other.
 - Every spokesman who is heard, or is waiting for an answer, has a need that is unmet in the world as
-  it now is. The decrees that he blames are in force, and his pleas are for his own kind. That he
-  blames the right decrees, has any plea, and shares his need with the narrower kinds that he names
-  is only tested.
+  it now is, and every kind that he speaks for has that same need unmet. The decrees that he blames
+  are in force, and his pleas are for his own kind. That he blames the right decrees, has any plea,
+  and speaks for just the narrower kinds that have his trouble is only tested.
 - Every unmet need has a case, brought by that kind or an ancestor. That each case reaches the gate,
   unless it was refused, is only tested.
 - A line that isn't understood, a paradox, or a number that has no plea changes nothing, even during

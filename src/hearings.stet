@@ -13,9 +13,10 @@ import ./world { World }
 // The case as it stood when it was heard.
 pub data Hearing { case: Case, causes: List<Size>, pleas: List<Decree> }
 
-// The need is really unmet, the decrees blamed are in force, and each plea is for the kind itself.
+// The need is really unmet for all who are named, the decrees blamed are in force, and each plea is
+// for the kind itself.
 pub spec fn Hearing.is_truthful(self, world: World) -> Bool {
-  @case.petition.is_real(world)
+  @case.is_real(world)
     and (every position in @causes { world.is_in_force(position) })
     and every plea in @pleas {
       plea.parent is none and world.named(plea.subject) == @case.petition.kind
@@ -23,7 +24,7 @@ pub spec fn Hearing.is_truthful(self, world: World) -> Bool {
 }
 
 pub fn Hearing.of(census: Census, case: Case) -> Hearing {
-  claim if case.petition.is_real(census.world) { result.is_truthful(census.world) }
+  claim if case.is_real(census.world) { result.is_truthful(census.world) }
 
   Hearing { case, causes: case.petition.causes(census), pleas: pleas(census, case.petition) }
 }

@@ -30,9 +30,14 @@ pub fn Petition.of(kind: Kind, life: Life, need: Need) -> Petition? {
 // The life that the petition describes, and so its unmet need, is the kind's own in this world.
 pub spec fn Petition.is_real(self, world: World) -> Bool { is_life_of(world, @kind, @life) }
 
+spec fn is_in_need(world: World, kind: Kind, need: Need) -> Bool {
+  any life: Life { is_life_of(world, kind, life) and not is_met(life, need) }
+}
+
 // One petition for each unmet need, whoever may end up speaking for it.
 pub fn grievances(census: Census, kind: Kind) -> List<Petition> {
   claim every petition in result { petition.kind == kind and petition.is_real(census.world) }
+  claim every petition in result { is_in_need(census.world, kind, petition.hardship.need) }
   claim if census.life(kind) returns some(life) {
     every need: Need {
       is_met(life, need) or any petition in result { petition.hardship.need == need }
@@ -152,6 +157,8 @@ pub fn Petition.causes(self, census: Census) -> List<Size> {
 }
 
 pub fn Petition.trouble(self, census: Census) -> Trouble {
+  claim result.hardship == @hardship
+
   Trouble { hardship: @hardship, decrees: in_order(@grounds(census).decrees) }
 }
 
@@ -159,6 +166,13 @@ fn in_order(positions: [Size]) -> List<Size> { Set.of(positions).keys().sorted()
 
 // A petition, and the narrower kinds that have the same trouble and leave it to this spokesman.
 pub data Case { petition: Petition, trouble: Trouble, followers: List<Noun> = [] }
+
+// The need is unmet in this world, for the spokesman and for every kind that he names.
+pub spec fn Case.is_real(self, world: World) -> Bool {
+  @petition.is_real(world) and every name in @followers {
+    world.find(name) is some(kind) and is_in_need(world, kind, @petition.hardship.need)
+  }
+}
 
 // Whether the case is about this hardship, and is brought by the kind or one of its ancestors.
 spec fn Case.speaks_for(self, world: World, kind: Kind, hardship: Hardship) -> Bool {
@@ -180,7 +194,7 @@ spec fn is_index(case_of: Map<(Kind, Trouble), Size>, cases: [Case], world: Worl
 
 // Broad kinds come first, since what they are granted may spare the narrow ones a journey.
 pub fn docket(census: Census) -> List<Case> {
-  claim every case in result { case.petition.is_real(census.world) }
+  claim every case in result { case.is_real(census.world) }
   claim every kind in 0..census.world.tree.nodes.size {
     if grievances(census, kind) returns unmet {
       every petition in unmet { has_spokesman(result, census.world, petition) }
@@ -193,6 +207,7 @@ pub fn docket(census: Census) -> List<Case> {
   var cases = List<Case>(), case_of = Map<(Kind, Trouble), Size>()
   for turn, kind in kinds {
     invariant is_index(case_of, cases, census.world)
+    invariant every case in cases { case.is_real(census.world) }
     invariant every done in kinds[..turn] {
       if grievances(census, done) returns listed {
         every petition in listed { has_spokesman(cases, census.world, petition) }
@@ -202,6 +217,7 @@ pub fn docket(census: Census) -> List<Case> {
     unmet = grievances(census, kind)
     for at, petition in unmet {
       invariant is_index(case_of, cases, census.world)
+      invariant every case in cases { case.is_real(census.world) }
       invariant every done in unmet[..at] { has_spokesman(cases, census.world, done) }
       invariant every done in kinds[..turn] {
         if grievances(census, done) returns listed {
@@ -211,6 +227,8 @@ pub fn docket(census: Census) -> List<Case> {
 
       trouble = petition.trouble(census)
       if tree.parent(kind) is some(parent) and case_of.get((parent, trouble)) is some(position) {
+        prove census.world.find(census.world.name(kind)) == kind
+        prove is_in_need(census.world, kind, cases[position].petition.hardship.need)
         case_of[(kind, trouble)] = position
         cases[position].followers.push(census.world.name(kind))
       } else {
@@ -225,7 +243,7 @@ pub fn docket(census: Census) -> List<Case> {
 
 // The kind's own cases, including those that it would have left to a broader kind.
 pub fn cases_of(census: Census, kind: Kind) -> List<Case> {
-  claim every case in result { case.petition.is_real(census.world) }
+  claim every case in result { case.is_real(census.world) }
 
   world = census.world
   kin = world.tree.kinds().filter(other => other != kind and world.tree.is_a(other, kind))
