@@ -3,12 +3,8 @@
 ## Open questions
 - Should "no legs, only fins" and "no legs, just fins" be turned down, like "no legs, fins"? Here
   "only" and "just" stand for "but", so both give fins.
-- Should "horses cannot walk" take their hooves too? Here each act stands for one part, so it takes
-  only legs, as its echo says, and they still get about. "Cannot swim" leaves tentacles likewise.
-- Should "pink birds" or "emperor penguins" begin below birds or penguins? Here a new name begins
-  directly under "creature", since "sea lions" are no lions.
-- Should a hunter that is too small to eat its prey keep it awake? Here it does, so cows petition
-  about fleas while the fleas petition that the cows don't notice them.
+- Should "hens can fly far" lift an earlier "hens cannot fly far"? Here it gives wings and nothing
+  else, so the myth still says that they are not able to fly far.
 
 ## What must always hold
 1. No kind ever becomes its own ancestor.
@@ -42,6 +38,7 @@
 - Nobody eats its own kind: those that one decree tells to eat a kind, and that belong to it, leave
   each other alone. If fish are told to eat sprats, other fish do, and every sort of sprat goes hungry.
 - Prey can't rest where its hunter lives, unless it has a defense.
+- A hunter that is too small to eat its prey still keeps it awake, as fleas do.
 - Traits that the game doesn't know, such as stripes or laying eggs, meet no need. They and the
   wonders, as in "let there be light", are there for the myth.
 - A petition is about one need. A kind speaks for the narrower kinds that have the same trouble by

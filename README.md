@@ -28,23 +28,32 @@ reason, as in "cannot fly because they are heavy", and one that would leave some
 as "no stripes" would leave "black stripes". But the dust goes by words and not by sense:
 "earthbound" is for show and leaves the wings.
 
+Each act stands for one part, so "cannot walk" takes legs and leaves hooves. "Can run fast" gives
+legs, but "can run for miles" is for show.
+
 A line is about one kind, so "birds have wings and fish have fins" and "cats eat birds that have
 wings" are turned down. But a second kind with no verb that it knows slips by: "birds have wings and
 fish fins" gives birds both. Any "of" passes for an amount, so "a fear of claws" gives claws.
 
-Most words that it doesn't know pass for part of a name. "Pink birds have legs" makes a new kind that
-is no bird, "cats are chasing mice" and "cats are a little shy" give cats a parent if they have none
-but "creature", and "octopi" are not octopuses. Each decree is echoed as it was understood, and
+Most words that it doesn't know pass for part of a name, and a new name begins directly under
+"creature". So "emperor penguins" are no penguins until you say so, nor "pink birds" birds, and
+"octopi" are not octopuses. "Cats are chasing mice" and "cats are a little shy" give cats a parent if
+they have none but "creature". Otherwise such lines are turned down: to move a kind, name one that
+exists, with no describing word before it, as in "a bat is a bird that is tiny".
+
+It would take a dictionary to read all these better. Each decree is echoed as it was understood, and
 `undo` takes it back.
 
 ## What is proved
-The proofs begin once a line has been read as a decree or a command, and stop before the answer is
-put into words. They don't rule out a crash.
+Nearly all the proofs begin once a line has been read as a decree or a command, and they stop before
+the answer is put into words. They don't rule out a crash.
 
 - No kind is its own ancestor. A decree is refused as a paradox only if it would make one so, or if
   its subject and parent share a spelling.
 - A kind's parent is the last that it was given. On each topic, such as home or food, it follows its
   own last decree, or else its nearest ancestor's.
+- No line is read as a decree that would move a kind up to an ancestor above its parent. That its
+  traits are still given, and which other moves are turned down, is only tested.
 - A decree changes no trait outside its kind, even when it gives a new parent, and doesn't undo a
   narrower kind's exception.
 - A creature is judged by just those traits, by all the prey that it may eat, and by whether a hunter
@@ -79,11 +88,13 @@ of borders, of what grows where and of which food needs which body part.
 - On generated games: everyone in trouble is heard unless refused; a hearing prints its need and
   decrees, and a number grants the plea beside it; `undo` goes back through the whole game; the myth
   has the days, sayings, callers, counts and ending that the player saw; and each animal's tale has
-  its hearings in order and describes it as it now is.
+  its hearings in order and describes it as it now is. Every name that a spokesman prints is of a
+  kind that `look` shows to have his need.
 - On generated sentences: a denial covers its list and no more; whatever words follow a denial, the
   thing is taken away or the line is turned down; "too heavy to ..." gives only the build; a described
   parent is the parent; an unknown verb gives no parent; little words change nothing; a gift is never
-  told as if denied; and an echo makes the same world as the line did.
+  told as if denied; an echo makes the same world as the line did; a denied list that ends in "and"
+  is denied whole or turned down; and a manner after an act that is given changes nothing.
 - On sentences put together from lists: a second subject, a hedge or a double denial is turned down;
   what follows a preposition is neither given nor taken; a denial changes nothing else, and works on
   a noun or its adjective; a stray word or the other number makes no new kind; and a kind is never

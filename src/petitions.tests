@@ -320,3 +320,10 @@ test "a kind that is sent for names those below it who have its trouble, and no 
     }
   }
 }
+
+test "a hunter that is too small to eat its prey still keeps it awake" {
+  expect summary(
+    "cows live on the plains, have legs and eat grass. "
+      + "fleas live on the plains, have legs, are tiny and eat cows"
+  ) == ["cow hunted [0, 1]", "flea prey_is_too_big [0, 1]"]
+}
