@@ -41,8 +41,8 @@ Most words that it doesn't know pass for part of a name, and a new name begins d
 they have none but "creature". Otherwise such lines are turned down: to move a kind, name one that
 exists, with no describing word before it, as in "a bat is a bird that is tiny".
 
-It would take a dictionary to read all these better. Each decree is echoed as it was understood, and
-`undo` takes it back.
+Lines that would need a dictionary, such as "owls are shy and hoot", are left to be misread. Each
+decree is echoed as it was understood, and `undo` takes it back.
 
 ## What is proved
 Nearly all the proofs begin once a line has been read as a decree or a command, and they stop before

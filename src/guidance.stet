@@ -121,10 +121,11 @@ pub fn explain(misreading: Misreading) -> Text {
     :already_so(kind, ancestor) =>
       "That is already so, for every {kind.one} is {ancestor.with_article()}. Say what sets them "
         + "apart, as in \"{kind.many} are heavy\"."
-    :unclear_move(kind, parent) => "The dust doubts that you mean {kind.many} to stop being {parent.many}. To give a trait, name "
-      + "no other kind, as in \"bats are tiny\" or \"bats can swim\". To move them, name a kind that "
-      + "exists, with no describing word before it, as in \"let there be birds\" and then "
-      + "\"a bat is a bird\"."
+    :unclear_move(kind, parent) =>
+      "The dust doubts that you mean {kind.many} to stop being {parent.many}. To give a trait, "
+        + "name no other kind, as in \"bats are tiny\" or \"bats can swim\". To move them, name a "
+        + "kind that exists, with no describing word before it, as in \"let there be birds\" and "
+        + "then \"a bat is a bird\"."
     :clash(first, second) =>
       "A kind can't both {predicate([first], :bare)} and {predicate([second], :bare)}. "
         + "Choose one, as in \"{predicate([first], :bare)}\"."
