@@ -647,6 +647,7 @@ test "a manner that is denied is for show" {
 
 expect answer(["Birds can swim too"]).starts_with("[1] All birds have fins.")
 expect answer(["Birds have legs too"]).starts_with("[1] All birds have legs.")
+expect answer(["emus are pink too too"]).starts_with("[1] All emus are pink.")
 
 test "a too at the end changes no line, at any point in a game" (
   start: Place,

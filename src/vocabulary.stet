@@ -19,12 +19,13 @@ pub fn words(line: Str) -> List<Text> {
 
 // The words of a whole line, without any "too" or ", too" that ends it.
 pub fn sentence(line: Str) -> List<Text> {
-  said = words(line)
-  match said {
-    [_, .., "and", "too"] => said[..said.size - 2]
-    [_, .., "too"] => said[..said.size - 1]
-    else => said
+  var said = words(line)
+  while said is [_, .., "too"] {
+    _ = said.pop()
+    if said is [_, .., "and"] { _ = said.pop() }
   }
+
+  said
 }
 
 fn is_word_char(char: Char) -> Bool {
