@@ -1,15 +1,15 @@
 # Notes
 
 ## Open questions
-- Should "no legs, only fins" and "no legs, just fins" be turned down, like "no legs, fins"? Here
-  "only" and "just" stand for "but", so both give fins.
-- Should "hens can fly far" lift an earlier "hens cannot fly far"? Here it gives wings and nothing
-  else, so the myth still says that they are not able to fly far.
+- Should "owls eat tiny mice" be turned down while there are no mice? Here it makes a kind called
+  "tiny mice", as it always has, and that name then stays a kind.
+- Should "cats that are big" describe a new kind, since it can't be a name? Here "big" describes only
+  a kind that exists, in either form, so the line is turned down and told to say "heavy".
 
 ## What must always hold
 1. No kind ever becomes its own ancestor.
-2. An exception beats the general decree, whichever was spoken first, and changes the traits of no
-   creature outside its kind.
+2. An exception beats the general decree, whichever was spoken first. A plain decree gives its own
+   kind all that it says, whatever was described before, and changes no traits outside that kind.
 3. Nobody petitions about a need that is met, and nobody in trouble goes without a spokesman, unless
    I have refused him.
 4. A petition cites decrees that are in force. They are enough to cause the trouble, and none is
@@ -21,6 +21,8 @@
 9. Any decree that the game echoes, typed in place of my own words, gives the same kinds and traits.
 10. No decree that calls a kind what it already is takes an ancestor from it.
 11. Every kind that a spokesman names has the unmet need that he came about.
+12. No kind ever has a trait from a decree that doesn't reach it, and each has the trait of the decree
+    that wins.
 
 ## Other rules
 - Naming a kind creates it, directly under "creature". Places and foods can't be kinds.
@@ -32,11 +34,30 @@
   named. If there are none, the line is turned down as already so.
 - A kind with no home is still dust. It has no needs, and neither hunts nor is hunted.
 - A kind has one home, one bed, one food and one build. Until it's told otherwise, it sleeps at home
-  and is light. A kind's later decree replaces its earlier one on the same topic.
+  and is light.
+- A subject may have one description: a build, as in "heavy birds" or "birds that are heavy", or a
+  home, as in "birds in the sea" or "birds that live in the sea". The echo uses "that". Any other
+  description, or two at once, is turned down.
+- "Tiny", "light" and "heavy" describe even a new kind, and "big" and its like only one that exists. A
+  name that is already a kind stays one.
+- A described decree stands for good. It reaches the named kind and each kind below it just while that
+  kind's own build or home fits. It can't give a parent or a build, nor a home if a home describes it.
+- "Except penguins" or "except for penguins and emus" may follow the subject or end the line, but not
+  both. That one decree passes over those kinds and all below them.
+- A sparing decree is turned down if it gives a parent, if a spared kind isn't already below its
+  subject, or if a spared kind has one of its traits by another decree.
+- A decree that neither describes nor spares is plain. Of the decrees on a topic that reach a kind,
+  those that name the narrowest kind win. Among them, one with a description that the named kind
+  doesn't itself fit is preferred, and then the latest.
+- A decree that isn't plain says which kinds now have a trait from it, dust included, and never that
+  its subject is waiting for a home. `look KIND` and "to this day" give a description as the reason,
+  and a tale quotes each such decree that gives its animal a trait.
+- `look KIND` calls a trait an exception only to a broader decree that reaches that kind.
 - All ten places, and what grows in them, are there from the start. Naming one only describes it.
 - Wings are no use to the heavy. Working wings or a hump let a creature eat in a neighboring place.
-- Nobody eats its own kind: those that one decree tells to eat a kind, and that belong to it, leave
-  each other alone. If fish are told to eat sprats, other fish do, and every sort of sprat goes hungry.
+- Nobody eats its own kind: those that a decree tells to eat a kind, and that belong to it, leave alone
+  all that it reaches. If fish are told to eat sprats, other fish do, and every sort of sprat goes
+  hungry. If heavy fish are told to eat fish, they eat those that aren't heavy.
 - Prey can't rest where its hunter lives, unless it has a defense.
 - A hunter that is too small to eat its prey still keeps it awake, as fleas do.
 - Traits that the game doesn't know, such as stripes or laying eggs, meet no need. They and the
@@ -45,6 +66,11 @@
   the same decrees, broad kinds go first, and `hear KIND` lets a narrower one speak for itself.
 - A petition always cites the decree that gave its kind a home, since dust has no needs. One that is
   too heavy for wings that would have helped cites the decree that gave them.
+- A petition that blames a described decree cites those that made the kind fit, a hunter or prey
+  included. It cites a sparing decree that would otherwise have given a part that ends the hardship.
+- If those decrees alone would reach other kinds than they do, and so not cause the trouble, it also
+  cites the builds, homes and parents that it takes.
+- A plea is a plain decree for the spokesman's kind, and never returns that kind to dust.
 - A decree spoken during a hearing is the answer if it ends the hardship. Otherwise it stands as an
   ordinary decree, and the spokesman withdraws.
 - A refused spokesman stays away until the hardship or the decrees that gave the traits behind it
@@ -59,6 +85,7 @@
 - An act that could share a denied act's "cannot" has no verb of its own, so "cannot fly and lay eggs"
   is turned down, as is "not heavy and able to swim". "Cannot fly and swims", "cannot fly and eat fish"
   and "have no legs and slither" all give the second.
+- "Only" and "just" stand for "but" after a denial, so "no legs, only fins" gives fins.
 - A denial in the middle of a phrase, as in "fins not wings" or "fins instead of wings", is turned
   down. So is the denial of a home, a bed, a food or a parent.
 - A denial is made by "no", "not", "never", "neither", "nor", "without" or "unable", with or without
@@ -67,8 +94,11 @@
 - A denial with a reason or a condition is turned down, and so is "not covered with fur".
 - A denial is turned down if the kind would keep something that it names, even in "not afraid of
   claws". If it has no such thing, "cannot fly south" is for show, and doesn't keep off later wings.
-- An act gives the same part, and nothing else, when only "well", "fast", "far" or "high" follows it,
-  or several of them. "Cannot fly far" denies only the manner, and is for show.
+  A described subject is judged as if it fitted its description.
+- An act gives the same part when only "well", "fast", "far" or "high" follows it, or several of them.
+  "Cannot fly far" denies only the manner, and is for show.
+- "Can fly far" also lifts a "cannot fly far" that those whom it reaches are under. The echo then says
+  so, and `look` and "to this day" say nothing more of it.
 - A kind that is denied a build is given the one that it has, as its own. If that's the one denied,
   it becomes light, or else heavy.
 - "Too heavy to fly" gives the build, and neither gives nor takes anything else.
@@ -82,7 +112,7 @@
 - A line with "than" is turned down, and so is a name with "every" or the like in it.
 - A decree with a hedge, such as "rarely", "almost" or "not always", is turned down. So is a double
   denial, such as "not unable to fly".
-- Once there are birds, "small birds" is turned down as a subject or as prey, unless it's a kind.
+- Once there are birds, "small birds" is turned down as prey, unless it's a kind.
 - Where traits share a "have" or a "be", what is given is told before what is denied.
 - An echo repeats its verb where it would otherwise be misread, as in "are able to sing and are shy".
 - A name with a verb after its first word, such as "pine bark beetle", needs hyphens. So does a new
