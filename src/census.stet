@@ -29,18 +29,10 @@ pub fn Census.new(world: World) -> Census {
   kinds = world.tree.kinds()
   Census {
     world,
-    homes: kinds.map(kind => home_of(world, kind)),
-    builds: kinds.map(kind => build_of(world, kind)),
+    homes: kinds.map(kind => world.home(kind)),
+    builds: kinds.map(kind => world.build(kind)),
     hunts: kinds.filter_map(kind => hunt_of(world, kind)),
   }
-}
-
-fn home_of(world: World, kind: Kind) -> Place? {
-  if world.governing(kind, :home)?.trait is some(:home(place)) { place } else { none }
-}
-
-pub fn build_of(world: World, kind: Kind) -> Build {
-  if world.governing(kind, :build)?.trait is some(:build(build)) { build } else { :light }
 }
 
 fn parts_of(world: World, kind: Kind) -> List<Part> {

@@ -1,15 +1,20 @@
 // A decree, and the words that it's written down in.
 import ./english { Noun, capitalized, series }
 import ./phrases { can_share_verb }
-import ./traits { Quirk, Trait }
+import ./traits { Description, Quirk, Trait }
 
 // With no parent and no traits, a decree just calls its subject into being.
 pub data Decree {
   subject: Noun,
+  description: Description? = none,
+  spared: List<Noun> = [],
   parent: Noun? = none,
   traits: List<Trait> = [],
   is_amendment: Bool = false,  // It answers a petition.
 }
+
+// Whether it neither describes its subject nor spares any of it.
+pub fn Decree.is_plain(self) -> Bool { @description is none and @spared.is_empty() }
 
 // The form that a verb takes: "it has", "they have" or "let them have".
 pub type Form = singular | plural | bare
@@ -71,6 +76,13 @@ pub fn predicate(traits: [Trait], form: Form) -> Text {
   series(clauses)
 }
 
+// Words a kind as in "birds that are heavy" or "a bird that is heavy".
+pub fn described(name: Noun, description: Description?, form: Form) -> Text {
+  kind = if form == :singular { name.with_article() } else { name.many }
+  trait = description?.trait() else return kind
+  "{kind} that {predicate([trait], form)}"
+}
+
 // The decree as a sentence, without its full stop.
 pub fn Decree.text(self) -> Text {
   if @parent is some(parent) {
@@ -88,6 +100,8 @@ pub fn Decree.text(self) -> Text {
     return "Let there be {if is_plain { @subject.many } else { @subject.with_article() }}"
   }
 
-  if @is_amendment { return "Let {@subject.many} {predicate(@traits, :bare)}" }
-  "All {@subject.many} {predicate(@traits, :plural)}"
+  var whom = described(@subject, @description, :plural)
+  if not @spared.is_empty() { whom += " except {series(@spared.map(name => name.many))}" }
+  if @is_amendment { return "Let {whom} {predicate(@traits, :bare)}" }
+  "All {whom} {predicate(@traits, :plural)}"
 }

@@ -8,6 +8,13 @@ expect Decree { subject: emu, parent: bird }.text() == "An emu is a bird"
 expect Decree { subject: emu, traits: [:build(:light)], is_amendment: true }.text()
   == "Let emus be light"
 
+test "a description and the kinds that are spared follow the subject" {
+  decree = Decree { subject: bird, description: :home(:sea), spared: [emu], traits: [:bed(:ice)] }
+  expect decree.text() == "All birds that live in the sea except emus sleep on the ice"
+  expect Decree { ..decree, description: :build(:heavy), spared: [], is_amendment: true }.text()
+    == "Let birds that are heavy sleep on the ice"
+}
+
 test "traits that share a verb are listed after it" {
   traits: List<Trait> = [:build(:heavy), :part(:long_neck, true), :part(:beak, false)]
   expect Decree { subject: emu, parent: bird, traits }.text()

@@ -1,5 +1,4 @@
 // Reads a sentence, such as "a penguin is a bird that is heavy", as a decree.
-import ./census
 import ./decrees { Decree }
 import ./denials { denials_in, left_in_place }
 import ./english { Noun }
@@ -430,7 +429,7 @@ fn settle_build(edit decree: Decree, world: World, denied: [Build]) {
 
   // A paradox is reported when the decree is enacted.
   after = (copy world).after(decree) catch _ { return }
-  had = census.build_of(after, after.kind(decree.subject))
+  had = after.build(after.kind(decree.subject))
   choices: List<Build> = [had, :light, :heavy, :tiny]
 
   // If every build is denied, `check_denials` turns the line down.

@@ -1,59 +1,188 @@
-// Which decree governs a kind: its own if it has one, or else that of its nearest ancestor.
+// Which decree governs a kind: of those that reach it, the one that names the narrowest kind.
 import ./family { Family, Kind, Node, belongs, is_tree, root }
-import ./traits { Topic, Trait }
+import ./nature { Build, Place }
+import ./traits { Description, Topic, Trait, can_give, stage }
+
+// How much of its kind a decree is for. A plain one is for all of it.
+pub data Scope { description: Description? = none, spared: List<Kind> = [] }
+
+// Whether a decree with this scope leaves nobody under an earlier one for the same kind.
+pub fn Scope.replaces(self, earlier: Scope) -> Bool {
+  @description == earlier.description and @spared.all(kind => earlier.spared.has(kind))
+}
 
 // A trait, the kind that it was given to, and the position of the decree that gave it.
-pub data Ruling { trait: Trait, kind: Kind, decree: Size }
+pub data Ruling { trait: Trait, kind: Kind, decree: Size, scope: Scope = Scope {} }
+  where can_give(scope.description, trait)
 
-pub type Rulings { pub readonly own: Map<(Kind, Topic), Ruling> = Map() }
+pub type Rulings { pub readonly own: Map<(Kind, Topic), List<Ruling>> = Map() }
   claim every kind: Kind, topic: Topic {
-    if @own.get((kind, topic)) is some(ruling) {
+    every ruling in told(@own, kind, topic) {
       ruling.kind == kind and ruling.trait.topic() == topic
     }
   }
 
 pub fn Rulings.new() -> Rulings { Rulings {} }
 
-pub spec fn inherited(rulings: Rulings, nodes: [Node], kind: Kind, topic: Topic) -> Ruling? {
-  require is_tree(nodes), kind < nodes.size
-  claim if result is some(ruling) {
-    belongs(nodes, kind, ruling.kind) and rulings.own.get((ruling.kind, topic)) == ruling
-  }
-
-  decreases nodes[kind].depth
-
-  if rulings.own.has((kind, topic)) { return rulings.own.get((kind, topic)) }
-  if kind == root { none } else { inherited(rulings, nodes, nodes[kind].parent, topic) }
-}
-
 pub fn Rulings.governing(self, tree: Family, kind: Kind, topic: Topic) -> Ruling? {
   require kind < tree.nodes.size
-  claim result == inherited(self, tree.nodes, kind, topic)
+  claim result == inherited(self, tree.nodes, kind, kind, topic)
   claim terminates
+  decreases (stage(topic), 4)
 
-  var at = kind
+  @governing_from(tree, kind, kind, topic)
+}
+
+// Leaves out what was told to kinds narrower than `from`, which is the kind or an ancestor of it.
+pub fn Rulings.governing_from(self, tree: Family, kind: Kind, from: Kind, topic: Topic) -> Ruling? {
+  require kind < tree.nodes.size, from < tree.nodes.size
+  claim result == inherited(self, tree.nodes, kind, from, topic)
+  claim terminates
+  decreases (stage(topic), 3)
+
+  var at = from
   loop {
-    // No kind that has been passed had a ruling of its own, so the answer is the same from here.
-    invariant inherited(self, tree.nodes, at, topic) == inherited(self, tree.nodes, kind, topic)
+    // No kind that has been passed had a ruling that reaches, so the answer is the same from here.
+    invariant inherited(self, tree.nodes, kind, at, topic)
+      == inherited(self, tree.nodes, kind, from, topic)
     decreases tree.nodes[at].depth
 
-    if @own.get((at, topic)) is some(ruling) { return ruling }
+    if @own.get((at, topic)) is some(rivals) {
+      var winner: Ruling? = none
+      for ruling in rivals {
+        if not @takes_in(tree, ruling, kind) { continue }
+        if winner is some(other) and not @outranks(tree, ruling, other) { continue }
+        winner = ruling
+      }
+
+      if winner is not none { return winner }
+    }
+
     at = try tree.parent(at)
   }
 }
 
-// Replaces whatever the same kind was told on the same topic.
-pub fn Rulings.enact(edit self, ruling: Ruling) {
-  claim adds(old self, self, ruling)
+pub fn Rulings.build(self, tree: Family, kind: Kind) -> Build {
+  if @governing(tree, kind, :build)?.trait is some(:build(build)) { build } else { :light }
+}
 
-  @own[(ruling.kind, ruling.trait.topic())] = ruling
+pub fn Rulings.home(self, tree: Family, kind: Kind) -> Place? {
+  if @governing(tree, kind, :home)?.trait is some(:home(place)) { place } else { none }
+}
+
+fn Rulings.fits(self, tree: Family, kind: Kind, description: Description?) -> Bool {
+  match description {
+    none => true
+    some(:build(build)) => @build(tree, kind) == build
+    some(:home(place)) => @home(tree, kind) == place
+  }
+}
+
+// Whether the ruling reaches a kind that belongs to the one that it names.
+fn Rulings.takes_in(self, tree: Family, ruling: Ruling, kind: Kind) -> Bool {
+  not ruling.scope.spared.any(spared => tree.is_a(kind, spared))
+    and @fits(tree, kind, ruling.scope.description)
+}
+
+// Of two rulings for one kind, a description that it doesn't fit is preferred, and then the later.
+fn Rulings.outranks(self, tree: Family, ruling: Ruling, other: Ruling) -> Bool {
+  (not @fits(tree, ruling.kind, ruling.scope.description), ruling.decree)
+    > (not @fits(tree, other.kind, other.scope.description), other.decree)
+}
+
+// Drops whatever the same kind was told on the same topic that can never win again.
+pub fn Rulings.enact(edit self, ruling: Ruling) {
+  edit rivals = @own.get_or_insert((ruling.kind, ruling.trait.topic()), [])
+  rivals.retain(earlier => not ruling.scope.replaces(earlier.scope))
+  rivals.push(ruling)
 }
 
 // Enacts all that one decree says of a kind. Of two traits on one topic, the later holds.
-pub fn Rulings.enact_all(edit self, said: [Trait], kind: Kind, decree: Size) {
-  claim adds_all(old self, self, said, kind, decree)
+pub fn Rulings.enact_all(edit self, said: [Trait], kind: Kind, decree: Size, scope: Scope) {
+  claim adds_all(old self, self, said, kind, decree, scope)
 
-  for trait in said { @enact(Ruling { trait, kind, decree }) }
+  for trait in said { @enact(Ruling { trait, kind, decree, scope: copy scope }) }
+}
+
+// The rest of this file says the same for claims, and proves what follows from it.
+pub spec fn told(own: Map<(Kind, Topic), List<Ruling>>, kind: Kind, topic: Topic) -> [Ruling] {
+  if own.get((kind, topic)) is some(rivals) { rivals } else { [] }
+}
+
+// A kind's build and home, as far as they are settled.
+pub data Condition { build: Build = :light, home: Place? = none }
+
+pub spec fn Condition.fits(self, scope: Scope) -> Bool {
+  match scope.description {
+    none => true
+    some(:build(build)) => @build == build
+    some(:home(place)) => @home == place
+  }
+}
+
+// The kind's condition when the stage begins. From stage 2 on, that's all of it.
+pub spec fn condition(rulings: Rulings, nodes: [Node], kind: Kind, before: Size) -> Condition {
+  require is_tree(nodes), kind < nodes.size
+  decreases (before, 0)
+
+  var found = Condition {}
+  if before > 0 and inherited(rulings, nodes, kind, kind, :build)?.trait is some(:build(build)) {
+    found.build = build
+  }
+
+  if before > 1 and inherited(rulings, nodes, kind, kind, :home)?.trait is some(:home(place)) {
+    found.home = place
+  }
+
+  found
+}
+
+pub spec fn is_spared(nodes: [Node], kind: Kind, scope: Scope) -> Bool {
+  require is_tree(nodes), kind < nodes.size
+
+  any spared in scope.spared { belongs(nodes, kind, spared) }
+}
+
+// Of two rulings for a kind in that condition, whether the first wins.
+pub spec fn is_preferred(named: Condition, ruling: Ruling, other: Ruling) -> Bool {
+  if named.fits(ruling.scope) == named.fits(other.scope) {
+    ruling.decree > other.decree
+  } else {
+    named.fits(other.scope)
+  }
+}
+
+// The winner for `kind`, which is in condition `own`, among the rulings for one of its ancestors.
+spec fn best(
+  rivals: [Ruling],
+  nodes: [Node],
+  kind: Kind,
+  own: Condition,
+  named: Condition,
+) -> Ruling? {
+  require is_tree(nodes), kind < nodes.size
+
+  last = rivals.last() else return none
+  earlier = best(rivals[..rivals.size - 1], nodes, kind, own, named)
+  if is_spared(nodes, kind, last.scope) or not own.fits(last.scope) { return earlier }
+  if earlier is some(other) and not is_preferred(named, last, other) { earlier } else { last }
+}
+
+// What governs `kind`, of all that was told to `from` and its ancestors.
+pub spec fn inherited(
+  rulings: Rulings,
+  nodes: [Node],
+  kind: Kind,
+  from: Kind,
+  topic: Topic,
+) -> Ruling? {
+  require is_tree(nodes), kind < nodes.size, from < nodes.size
+  decreases (stage(topic), nodes[from].depth + 1)
+
+  own = condition(rulings, nodes, kind, stage(topic))
+  named = condition(rulings, nodes, from, stage(topic))
+  if best(told(rulings.own, from, topic), nodes, kind, own, named) is some(ruling) { return ruling }
+  if from == root { none } else { inherited(rulings, nodes, kind, nodes[from].parent, topic) }
 }
 
 // The last of the traits that is on the topic.
@@ -73,137 +202,16 @@ pub spec fn adds_all(
   said: [Trait],
   kind: Kind,
   decree: Size,
+  scope: Scope,
 ) -> Bool {
   every other: Kind, topic: Topic {
+    (had, has) = (told(before.own, other, topic), told(after.own, other, topic))
     if other == kind and last_on(said, topic) is some(trait) {
-      after.own.get((other, topic)) == Ruling { trait, kind, decree }
+      has
+        == had.filter(earlier => not scope.replaces(earlier.scope))
+          + [Ruling { trait, kind, decree, scope }]
     } else {
-      after.own.get((other, topic)) == before.own.get((other, topic))
+      has == had
     }
-  }
-}
-
-spec fn adds(before: Rulings, after: Rulings, ruling: Ruling) -> Bool {
-  every kind: Kind, topic: Topic {
-    is_replaced = kind == ruling.kind and topic == ruling.trait.topic()
-    after.own.get((kind, topic)) == if is_replaced { ruling } else { before.own.get((kind, topic)) }
-  }
-}
-
-// A new ruling governs its own kind, whatever broader kinds were told.
-pub proof fn exception_overrides(before: Rulings, after: Rulings, ruling: Ruling, tree: Family) {
-  require adds(before, after, ruling), ruling.kind < tree.nodes.size
-  claim after.governing(tree, ruling.kind, ruling.trait.topic()) == ruling
-}
-
-// A new ruling changes nothing outside its kind, and nothing on any other topic.
-pub proof fn exception_is_for_its_kind_alone(
-  before: Rulings,
-  after: Rulings,
-  ruling: Ruling,
-  nodes: [Node],
-  kind: Kind,
-  topic: Topic,
-) {
-  require adds(before, after, ruling), is_tree(nodes), kind < nodes.size
-  require not belongs(nodes, kind, ruling.kind) or topic != ruling.trait.topic()
-  claim inherited(after, nodes, kind, topic) == inherited(before, nodes, kind, topic)
-  decreases nodes[kind].depth
-
-  if kind != root {
-    exception_is_for_its_kind_alone(before, after, ruling, nodes, nodes[kind].parent, topic)
-  }
-}
-
-// An exception survives a later ruling for any broader kind, and so does all that inherits it.
-pub proof fn exception_outlasts_later_decrees(
-  before: Rulings,
-  after: Rulings,
-  ruling: Ruling,
-  nodes: [Node],
-  excepted: Kind,
-  kind: Kind,
-  topic: Topic,
-) {
-  require adds(before, after, ruling), is_tree(nodes), kind < nodes.size, excepted < nodes.size
-  require before.own.has((excepted, topic)), belongs(nodes, kind, excepted)
-  require excepted != ruling.kind and belongs(nodes, excepted, ruling.kind)
-  claim inherited(after, nodes, kind, topic) == inherited(before, nodes, kind, topic)
-  decreases nodes[kind].depth
-
-  family.broader_is_no_deeper(nodes, kind, excepted)
-  if kind != excepted {
-    parent = nodes[kind].parent
-    exception_outlasts_later_decrees(before, after, ruling, nodes, excepted, parent, topic)
-  }
-}
-
-// Whether the same kinds have the same parents and rulings of their own, but for `subject`.
-pub spec fn differs_only_in(
-  subject: Kind,
-  before: Rulings,
-  after: Rulings,
-  old_nodes: [Node],
-  new_nodes: [Node],
-) -> Bool {
-  old_nodes.size <= new_nodes.size
-    and (every kind in 0..old_nodes.size {
-      kind == subject or new_nodes[kind].parent == old_nodes[kind].parent
-    })
-    and every kind: Kind, topic: Topic {
-      kind == subject or after.own.get((kind, topic)) == before.own.get((kind, topic))
-    }
-}
-
-// Whether what `subject` is told on the topic comes down to `kind`, with no exception on the way.
-pub spec fn follows(
-  rulings: Rulings,
-  nodes: [Node],
-  kind: Kind,
-  subject: Kind,
-  topic: Topic,
-) -> Bool {
-  require is_tree(nodes), kind < nodes.size
-  claim if result { belongs(nodes, kind, subject) }
-  decreases nodes[kind].depth
-
-  kind == subject
-    or kind != root
-      and not rulings.own.has((kind, topic))
-      and follows(rulings, nodes, nodes[kind].parent, subject, topic)
-}
-
-// When one kind gets new rulings or a new parent, those that follow it change with it, and no
-// others change at all.
-pub proof fn only_followers_change(
-  subject: Kind,
-  before: Rulings,
-  after: Rulings,
-  old_nodes: [Node],
-  new_nodes: [Node],
-  kind: Kind,
-  topic: Topic,
-) {
-  require is_tree(old_nodes), is_tree(new_nodes), kind < old_nodes.size, subject < new_nodes.size
-  require differs_only_in(subject, before, after, old_nodes, new_nodes)
-  claim inherited(after, new_nodes, kind, topic)
-    == if follows(before, old_nodes, kind, subject, topic) {
-      inherited(after, new_nodes, subject, topic)
-    } else {
-      inherited(before, old_nodes, kind, topic)
-    }
-
-  decreases old_nodes[kind].depth
-
-  if kind != root {
-    only_followers_change(
-      subject,
-      before,
-      after,
-      old_nodes,
-      new_nodes,
-      old_nodes[kind].parent,
-      topic,
-    )
   }
 }

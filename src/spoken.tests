@@ -7,7 +7,7 @@ import ./game { Game }
 import ./grammar
 import ./nature { Build, Food, Part, Place }
 import ./page { Page }
-import ./traits { Trait }
+import ./traits { Description, Trait, can_give }
 import ./vocabulary
 import ./world { World }
 
@@ -88,10 +88,7 @@ pub fn hunting_world(prey: Name, all_habits: [Habits; 5]) -> World {
   for at, habits in all_habits {
     name = Name.all[at]
     sayings.push(:kinship(name, habits.parent))
-    if habits.home is some(haunt) and Place.from_name(haunt.name) is some(place) {
-      sayings.push(:home(name, place))
-    }
-
+    if habits.home is some(haunt) { sayings.push(:home(name, haunt.place())) }
     if habits.build is some(build) { sayings.push(:build(name, build)) }
     if habits.prey is some(other) { sayings.push(:prey(name, other)) }
     if habits.has_wings is some(is_given) { sayings.push(:part(name, :wings, is_given)) }
@@ -99,6 +96,74 @@ pub fn hunting_world(prey: Name, all_habits: [Habits; 5]) -> World {
   }
 
   generated_world(:plains, sayings)
+}
+
+// Few places and parts, so that descriptions often fit and decrees often collide.
+pub type Gift = build(Build) | home(Haunt) | prey(Name) | wings(Bool) | claws(Bool) | hump | seeds
+
+pub type Epithet = build(Build) | home(Haunt)
+pub type Spared = List<Name> where it.size <= 2
+pub type Gifts = List<Gift> where 1 <= it.size <= 3
+
+// A decree that may describe its subject, spare some kinds, or both.
+pub data Sweep { name: Name, epithet: Epithet?, spared: Spared, gifts: Gifts }
+
+fn Haunt.place(self) -> Place { Place.from_name(@name) else panic("a haunt is a place") }
+
+fn Gift.trait(self) -> Trait {
+  match self {
+    :build(build) => :build(build)
+    :home(haunt) => :home(haunt.place())
+    :prey(name) => :diet(:prey(name.noun()))
+    :wings(is_given) => :part(:wings, is_given)
+    :claws(is_given) => :part(:claws, is_given)
+    :hump => :part(:hump, true)
+    :seeds => :diet(:food(:seeds))
+  }
+}
+
+// Gifts that the description rules out are left out.
+pub fn Sweep.decree(self) -> Decree {
+  description: Description? = match @epithet {
+    none => none
+    some(:build(build)) => :build(build)
+    some(:home(haunt)) => :home(haunt.place())
+  }
+
+  traits = @gifts.map(gift => gift.trait()).filter(trait => can_give(description, trait))
+  Decree {
+    subject: @name.noun(),
+    description,
+    spared: Set.of(@spared).keys().map(name => name.noun()),
+    traits: Map.of(traits, trait => (trait.topic(), trait)).values(),
+  }
+}
+
+pub type Step = kinship(Name, Name) | plain(Name, Gifts) | sweep(Sweep)
+
+pub fn Step.decree(self) -> Decree {
+  match self {
+    :kinship(name, parent) => Saying.kinship(name, parent).decree()
+    :plain(name, gifts) => Sweep { name, epithet: none, spared: [], gifts }.decree()
+    :sweep(sweep) => sweep.decree()
+  }
+}
+
+// A family, some decrees that there always are, and any number more. Some kinds may be dust.
+pub data Saga { parents: [Name; 4], first: [Step; 6], rest: List<Step> }
+
+pub fn Saga.steps(self) -> List<Step> {
+  List.filled_by(4, at => Step.kinship(Name.all[at + 1], @parents[at])) + @first[..] + @rest
+}
+
+// Any kind may be spared here, since later moves can take it anywhere. Paradoxes are skipped.
+pub fn Saga.world(self) -> World {
+  var world = World.new()
+  for step in @steps() {
+    world = world.after(step.decree()) catch _ { continue }
+  }
+
+  world
 }
 
 pub type Turn =

@@ -30,3 +30,27 @@ pub fn Trait.topic(self) -> Topic {
 }
 
 pub fn Trait.is_denied(self) -> Bool { self is :part(_, false) | :quirk(_, false) }
+
+// What a decree may pick kinds out by, as in "heavy birds" or "birds in the sea".
+pub type Description = build(Build) | home(Place)
+
+// The trait that makes a kind fit.
+pub fn Description.trait(self) -> Trait {
+  match self {
+    :build(build) => :build(build)
+    :home(place) => :home(place)
+  }
+}
+
+// Build is settled first, then home, then the rest.
+pub table stage(topic: Topic) -> Size {
+  :build => 0
+  :home  => 1
+  else   => 2
+}
+
+// A decree gives only what is settled after its description, or it could undo its own reason.
+pub fn can_give(description: Description?, trait: Trait) -> Bool {
+  settled = description else return true
+  stage(settled.trait().topic()) < stage(trait.topic())
+}

@@ -2,10 +2,8 @@
 import ./decrees { Decree }
 import ./english { Noun }
 import ./family { Family, Kind, belongs }
-import ./heredity {
-  Ruling, Rulings, differs_only_in, follows, inherited, last_on, only_followers_change,
-}
-import ./nature { Part, Place }
+import ./heredity { Ruling, Rulings, Scope, inherited, last_on, told }
+import ./nature { Build, Part, Place }
 import ./traits { Quirk, Topic }
 
 pub type World {
@@ -25,19 +23,22 @@ pub type World {
   claim every kind, name in @names { @by_spelling.get(name.one) == kind }
   // Every kind that a decree names exists.
   claim every decree in @decrees { knows_names(@by_spelling, decree) }
-  // A kind's own ruling on a topic is the last word that the decrees gave it on that topic.
+  // A kind's own rulings are what the decrees told it, apart from those that were replaced.
   claim every kind: Kind, topic: Topic {
-    if @rulings.own.get((kind, topic)) is some(ruling) {
+    every ruling in told(@rulings.own, kind, topic) {
       @decrees.get(ruling.decree) is some(decree)
         and @by_spelling.get(decree.subject.one) == kind
         and last_on(decree.traits, topic) == ruling.trait
+        and is_scope_of(@by_spelling, decree, ruling.scope)
     }
   }
   claim every position, decree in @decrees {
     every topic: Topic {
       if last_on(decree.traits, topic) is not none
           and @by_spelling.get(decree.subject.one) is some(kind) {
-        @rulings.own.get((kind, topic)) is some(ruling) and ruling.decree >= position
+        any ruling in told(@rulings.own, kind, topic) {
+          ruling.decree >= position and covers(@by_spelling, ruling.scope, decree)
+        }
       }
     }
   }
@@ -80,13 +81,14 @@ pub spec fn World.named(self, noun: Noun) -> Kind { @find(noun) else family.root
 pub spec fn World.ruling(self, kind: Kind, topic: Topic) -> Ruling? {
   claim if result is some(ruling) { ruling.trait.topic() == topic }
 
-  if kind < @tree.nodes.size { inherited(@rulings, @tree.nodes, kind, topic) } else { none }
+  if kind < @tree.nodes.size { inherited(@rulings, @tree.nodes, kind, kind, topic) } else { none }
 }
 
 // Whether the decree is still the last word on some kind's parent, or on one of its traits.
 pub spec fn World.is_in_force(self, position: Size) -> Bool {
-  (any kind: Kind { @kinship.get(kind) == position })
-    or any kind: Kind, topic: Topic { @rulings.own.get((kind, topic))?.decree == position }
+  (any kind: Kind { @kinship.get(kind) == position }) or any kind: Kind, topic: Topic {
+    any ruling in told(@rulings.own, kind, topic) { ruling.decree == position }
+  }
 }
 
 pub fn World.governing(self, kind: Kind, topic: Topic) -> Ruling? {
@@ -95,6 +97,10 @@ pub fn World.governing(self, kind: Kind, topic: Topic) -> Ruling? {
 
   @rulings.governing(@tree, kind, topic)
 }
+
+pub fn World.build(self, kind: Kind) -> Build { @rulings.build(@tree, kind) }
+
+pub fn World.home(self, kind: Kind) -> Place? { @rulings.home(@tree, kind) }
 
 // All that governs the kind, a ruling for each topic.
 pub fn World.rulings_for(self, kind: Kind) -> List<Ruling> {
@@ -167,7 +173,7 @@ fn World.find_or_create(edit self, noun: Noun) -> Kind {
   kind
 }
 
-// Creates whichever of the decree's parent, subject and prey are new.
+// Creates whichever of the kinds that the decree names are new.
 fn World.create_kinds(edit self, decree: Decree) {
   claim only_adds_kinds(old self, self)
   claim knows_names(@by_spelling, decree)
@@ -189,6 +195,8 @@ fn World.create_kinds(edit self, decree: Decree) {
 
     if trait is :diet(:prey(prey)) { _ = @find_or_create(prey) }
   }
+
+  for name in decree.spared { _ = @find_or_create(name) }
 }
 
 spec fn is_same_or_new(before: World, after: World, noun: Noun) -> Bool {
@@ -202,9 +210,23 @@ spec fn is_same_or_new(before: World, after: World, noun: Noun) -> Bool {
 spec fn knows_names(by_spelling: Map<Text, Kind>, decree: Decree) -> Bool {
   by_spelling.has(decree.subject.one)
     and (if decree.parent is some(parent) { by_spelling.has(parent.one) })
+    and (every name in decree.spared { by_spelling.has(name.one) })
     and every trait in decree.traits {
       if trait is :diet(:prey(prey)) { by_spelling.has(prey.one) }
     }
+}
+
+// Whether the scope has the decree's description, and spares none but kinds that the decree does.
+spec fn covers(by_spelling: Map<Text, Kind>, scope: Scope, decree: Decree) -> Bool {
+  scope.description == decree.description and every kind in scope.spared {
+    any name in decree.spared { by_spelling.get(name.one) == kind }
+  }
+}
+
+spec fn is_scope_of(by_spelling: Map<Text, Kind>, decree: Decree, scope: Scope) -> Bool {
+  covers(by_spelling, scope, decree) and every name in decree.spared {
+    by_spelling.get(name.one) is some(kind) and scope.spared.has(kind)
+  }
 }
 
 spec fn share_spelling(first: Noun, second: Noun) -> Bool {
@@ -229,8 +251,8 @@ pub fn World.after(take self, decree: Decree) -> World {
       fails == (@find(decree.subject) is some(kind) and belongs(@tree.nodes, @named(parent), kind))
   }
 
-  // The subject gets each trait that the decree gives it, whatever broader kinds were told.
-  claim if succeeds {
+  // A plain decree gives its subject each of its traits, whatever was told or described before.
+  claim if succeeds and decree.is_plain() {
     kind = result.named(decree.subject)
     every topic: Topic {
       if last_on(decree.traits, topic) is some(trait) {
@@ -239,17 +261,11 @@ pub fn World.after(take self, decree: Decree) -> World {
     }
   }
 
-  // Narrower kinds follow the subject unless they have an exception, and no other kind changes.
+  // No kind outside the subject changes.
   claim if succeeds {
-    subject = result.named(decree.subject)
     every kind in 0..@names.size {
-      every topic: Topic {
-        result.ruling(kind, topic)
-          == if follows(@rulings, @tree.nodes, kind, subject, topic) {
-            result.ruling(subject, topic)
-          } else {
-            @ruling(kind, topic)
-          }
+      if not belongs(@tree.nodes, kind, result.named(decree.subject)) {
+        every topic: Topic { result.ruling(kind, topic) == @ruling(kind, topic) }
       }
     }
   }
@@ -278,24 +294,13 @@ pub fn World.after(take self, decree: Decree) -> World {
     if trait is :quirk(quirk, _) { _ = next.quirks.push_unique(quirk) }
   }
 
-  next.rulings.enact_all(decree.traits, kind, position)
-  next.decrees.push(decree)
-  prove differs_only_in(kind, before.rulings, next.rulings, before.tree.nodes, next.tree.nodes)
-  prove every other in 0..before.names.size {
-    every topic: Topic {
-      next.ruling(other, topic)
-        == if follows(before.rulings, before.tree.nodes, other, kind, topic) {
-          next.ruling(kind, topic)
-        } else {
-          before.ruling(other, topic)
-        }
-    }
-  } by {
-    only_followers_change(
-      kind, before.rulings, next.rulings, before.tree.nodes, next.tree.nodes, other, topic,
-    )
+  scope = Scope {
+    description: decree.description,
+    spared: decree.spared.map(name => next.kind(name)),
   }
 
+  next.rulings.enact_all(decree.traits, kind, position, scope)
+  next.decrees.push(decree)
   next
 }
 

@@ -1,4 +1,5 @@
-import ./spoken { Saying, generated_world }
+import ./model as rules
+import ./spoken { Saga, Saying, generated_world }
 import ./traits { Trait }
 
 fn kinship(kind: Str, parent: Str) -> Decree {
@@ -56,4 +57,28 @@ test "a later kind can't take the place of one that a decree named" {
     .after(Decree { subject: cookie, traits: [:diet(:prey(prey))] })
     .after(Decree { subject: Noun.guess("cookys") })
   expect world.kind(prey) == world.kind(cookie)
+}
+
+test "every kind has the trait of the decree that wins, of those that reach it" (saga: Saga) {
+  world = saga.world()
+  for kind in world.tree.kinds() {
+    for topic in Set.of(world.decrees.flat_map(it => it.traits.map(trait => trait.topic()))) {
+      ruling = world.governing(kind, topic)
+      expect ruling?.decree == rules.winner(world.decrees, world.name(kind), topic)
+      expect ruling?.trait == rules.trait_of(world.decrees, world.name(kind), topic)
+    }
+  }
+}
+
+test "a plain decree gives its kind all that it says, and changes no other" (saga: Saga) {
+  world = saga.world()
+  for step in saga.steps() {
+    plain = Decree { ..step.decree(), description: none, spared: [] }
+    after = world.after(plain) catch _ { continue }
+    subject = after.kind(plain.subject)
+    expect plain.traits.all(trait => after.governing(subject, trait.topic())?.trait == trait)
+    for kind in world.tree.kinds().filter(kind => not after.tree.is_a(kind, subject)) {
+      expect after.rulings_for(kind) == world.rulings_for(kind)
+    }
+  }
 }
