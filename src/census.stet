@@ -5,8 +5,8 @@ import ./nature { Build, Part, Place }
 import ./needs { Life, Menu, Quarry }
 import ./world { World }
 
-// `hunter` eats `prey`, by a decree that was spoken to `told`.
-pub data Hunt { hunter: Kind, prey: Kind, told: Kind }
+// `hunter` eats `prey`, as `ruling` tells it to.
+pub data Hunt { hunter: Kind, prey: Kind, ruling: Ruling }
 
 pub type Census {
   pub readonly world: read World,
@@ -47,17 +47,18 @@ pub fn hunt_of(world: World, hunter: Kind) -> Hunt? {
 
   ruling = try world.governing(hunter, :diet)
   :diet(:prey(prey)) = ruling.trait else return none
-  Hunt { hunter, prey: world.kind(prey), told: ruling.kind }
+  Hunt { hunter, prey: world.kind(prey), ruling }
 }
 
 // Nobody eats its own kind. Lions that are told to eat beasts spare every sort of lion, and if fish
-// are told to eat sprats, no sort of sprat eats another.
+// are told to eat sprats, no sort of sprat eats another. Heavy fish that are told to eat fish leave
+// just the heavy ones alone.
 fn Census.is_fair_game(self, hunt: Hunt, victim: Kind) -> Bool {
   claim result == is_prey(@world, hunt, victim)
 
   tree = @world.tree
   tree.is_a(victim, hunt.prey)
-    and not (tree.is_a(hunt.hunter, hunt.prey) and tree.is_a(victim, hunt.told))
+    and not (tree.is_a(hunt.hunter, hunt.prey) and @world.reaches(hunt.ruling, victim))
 }
 
 // The kinds that the hunter may eat, with their homes. Those that are still dust are left out.
@@ -159,15 +160,15 @@ spec fn is_given(world: World, kind: Kind, part: Part) -> Bool {
 }
 
 spec fn decreed_hunt(world: World, hunter: Kind) -> Hunt? {
-  some(Ruling { trait: :diet(:prey(name)), kind: told, .. }) =
-    world.ruling(hunter, :diet) else return none
-  Hunt { hunter, prey: world.named(name), told }
+  ruling = try world.ruling(hunter, :diet)
+  :diet(:prey(name)) = ruling.trait else return none
+  Hunt { hunter, prey: world.named(name), ruling }
 }
 
 spec fn is_prey(world: World, hunt: Hunt, victim: Kind) -> Bool {
   nodes = world.tree.nodes
   if victim >= nodes.size or hunt.hunter >= nodes.size { return false }
-  is_own_kind = belongs(nodes, hunt.hunter, hunt.prey) and belongs(nodes, victim, hunt.told)
+  is_own_kind = belongs(nodes, hunt.hunter, hunt.prey) and world.is_under(victim, hunt.ruling)
   belongs(nodes, victim, hunt.prey) and not is_own_kind
 }
 

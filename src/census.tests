@@ -1,7 +1,7 @@
 import ./decrees { Decree }
 import ./english { Noun }
-import ./spoken { Habits, Name, hunting_world, kind_named, world_of }
-import ./traits { Topic, Trait }
+import ./model
+import ./spoken { Habits, Name, Saga, hunting_world, kind_named, world_of }
 
 fn life_of(world: World, name: Str) -> Life? { Census.new(world).life(kind_named(world, name)) }
 
@@ -39,26 +39,9 @@ test "nor does that kind eat the sorts below it, or they it" {
 
 // The model below reads the decrees by name, and uses neither the tree nor the rulings.
 
-// The kind and its ancestors, from the narrowest.
-fn lineage(decrees: [Decree], name: Noun) -> List<Noun> {
-  if name == world.creature { return [name] }
-  parents = decrees.filter(decree => decree.subject == name).filter_map(decree => decree.parent)
-  [name] + lineage(decrees, parents.last() else world.creature)
-}
-
-// The kind's trait on the topic, and who was told of it.
-fn last_word(decrees: [Decree], name: Noun, topic: Topic) -> (Trait, Noun)? {
-  for told in lineage(decrees, name) {
-    said = decrees.filter(decree => decree.subject == told).flat_map(decree => decree.traits)
-    if said.last_where(trait => trait.topic() == topic) is some(trait) { return (trait, told) }
-  }
-
-  none
-}
-
 fn as_quarry(decrees: [Decree], name: Noun) -> Quarry? {
-  some((:home(home), _)) = last_word(decrees, name, :home) else return none
-  build: Build = if last_word(decrees, name, :build) is some((:build(given), _)) {
+  some(:home(home)) = model.trait_of(decrees, name, :home) else return none
+  build: Build = if model.trait_of(decrees, name, :build) is some(:build(given)) {
     given
   } else {
     :light
@@ -67,21 +50,26 @@ fn as_quarry(decrees: [Decree], name: Noun) -> Quarry? {
   Quarry { home, build }
 }
 
-// Those that are told to eat a kind, and belong to it, leave each other alone.
+// Those that a decree tells to eat a kind, and that belong to it, leave alone all that it reaches.
 fn is_dinner(decrees: [Decree], hunter: Noun, victim: Noun) -> Bool {
-  some((:diet(:prey(prey)), told)) = last_word(decrees, hunter, :diet) else return false
-  shared = lineage(decrees, hunter).filter(name => lineage(decrees, victim).has(name))
-  lineage(decrees, victim).has(prey) and not (shared.has(prey) and shared.has(told))
+  told = model.winner(decrees, hunter, :diet) else return false
+  some(:diet(:prey(prey))) = model.trait_of(decrees, hunter, :diet) else return false
+  model.lineage(decrees, victim).has(prey)
+    and not (model.lineage(decrees, hunter).has(prey)
+      and model.reaches(decrees, decrees[told], victim))
 }
 
-test "who hunts whom follows from the decrees" (prey: Name, habits: [Habits; 5]) {
-  drawn = hunting_world(prey, habits)
+fn check_hunts(drawn: World) {
   said = drawn.decrees
   names = drawn.tree.kinds().map(kind => drawn.name(kind))
   for kind, name in names {
-    life = Census.new(drawn).life(kind) else panic("all creatures were given a home")
-    :prey(_, quarries) = life.menu else panic("all creatures were given prey")
+    found = Census.new(drawn).life(kind)
+    expect found.map(life => Quarry { home: life.home, build: life.build }) == as_quarry(said, name)
+    life = found else continue
+    quarries = if life.menu is :prey(_, listed) { listed } else { [] }
     victims = names.filter(other => is_dinner(said, name, other))
+    expect (life.menu is :prey(_, _))
+      == (model.trait_of(said, name, :diet) is some(:diet(:prey(_))))
     expect Set.of(quarries) == Set.of(victims.filter_map(victim => as_quarry(said, victim)))
 
     hunters = names.filter(
@@ -89,4 +77,13 @@ test "who hunts whom follows from the decrees" (prey: Name, habits: [Habits; 5])
     )
     expect life.hunter == hunters.first()
   }
+}
+
+test "who hunts whom follows from the decrees" (prey: Name, habits: [Habits; 5]) {
+  check_hunts(hunting_world(prey, habits))
+}
+
+test "so it does when they describe or spare" (saga: Saga) {
+  check_hunts(saga.world())
+  check_hunts(saga.hunt())
 }

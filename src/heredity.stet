@@ -78,6 +78,13 @@ fn Rulings.fits(self, tree: Family, kind: Kind, description: Description?) -> Bo
   }
 }
 
+pub fn Rulings.reaches(self, tree: Family, ruling: Ruling, kind: Kind) -> Bool {
+  require kind < tree.nodes.size
+  claim result == is_reached(self, tree.nodes, ruling, kind)
+
+  tree.is_a(kind, ruling.kind) and @takes_in(tree, ruling, kind)
+}
+
 // Whether the ruling reaches a kind that belongs to the one that it names.
 fn Rulings.takes_in(self, tree: Family, ruling: Ruling, kind: Kind) -> Bool {
   not ruling.scope.spared.any(spared => tree.is_a(kind, spared))
@@ -141,6 +148,14 @@ pub spec fn is_spared(nodes: [Node], kind: Kind, scope: Scope) -> Bool {
   require is_tree(nodes), kind < nodes.size
 
   any spared in scope.spared { belongs(nodes, kind, spared) }
+}
+
+pub spec fn is_reached(rulings: Rulings, nodes: [Node], ruling: Ruling, kind: Kind) -> Bool {
+  require is_tree(nodes), kind < nodes.size
+
+  belongs(nodes, kind, ruling.kind)
+    and not is_spared(nodes, kind, ruling.scope)
+    and condition(rulings, nodes, kind, 2).fits(ruling.scope)
 }
 
 // Of two rulings for a kind in that condition, whether the first wins.

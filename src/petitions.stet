@@ -123,8 +123,7 @@ fn Petition.grounds(self, census: Census) -> Grounds {
   is_about_prey = @hardship is :food_is_absent | :food_is_far | :prey_is_too_big
   if is_about_prey and hunt_of(census.world, @kind) is some(hunt) {
     // A sprat that is told to eat sprats goes hungry because it is one.
-    tree = census.world.tree
-    if tree.is_a(@kind, hunt.prey) and tree.is_a(hunt.prey, hunt.told) {
+    if census.world.tree.is_a(@kind, hunt.prey) and census.world.reaches(hunt.ruling, hunt.prey) {
       grounds.kinships.push((@kind, hunt.prey))
     }
 

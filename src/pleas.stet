@@ -79,7 +79,8 @@ fn trial(world: World, petition: Petition, trait: Trait) -> Idea? {
     panic("only a change of parent can be a paradox")
   }
 
-  life = Census.new(amended).life(petition.kind) else panic("no decree takes a home away")
+  // A kind that has its home for being heavy would be dust again if it were light.
+  life = try Census.new(amended).life(petition.kind)
 
   // Hardships are in order, and trading one for an earlier one would be a step back.
   if life.hardship(petition.hardship.need) is some(next) and Int(next) <= Int(petition.hardship) {

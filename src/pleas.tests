@@ -1,5 +1,5 @@
 import ./petitions { docket, grievances }
-import ./spoken { Habits, Name, Saying, generated_world, hunting_world, kind_named, world_of }
+import ./spoken { Habits, Name, Saga, Saying, generated_world, hunting_world, kind_named, world_of }
 
 fn first_pleas(sentences: Str, name: Str) -> List<Text> {
   world = world_of(sentences)
@@ -26,7 +26,7 @@ fn check_pleas(world: World) {
       asked = pleas(census, petition)
       expect not asked.is_empty()
       for plea in asked {
-        expect plea.subject == world.name(kind)
+        expect plea.subject == world.name(kind) and plea.is_plain()
         amended = world.after(plea)
         expect Census.new(amended).life(kind) is some(life) and not life.suffers(petition.hardship)
       }
@@ -45,8 +45,13 @@ test "so it is among hunters" (prey: Name, habits: [Habits; 5]) {
   check_pleas(hunting_world(prey, habits))
 }
 
-test "granting every first plea brings peace" (start: Place, sayings: List<Saying>) {
-  var world = generated_world(start, sayings)
+test "and where decrees describe or spare, and no plea returns a kind to dust" (saga: Saga) {
+  check_pleas(saga.world())
+  check_pleas(saga.hunt())
+}
+
+fn check_peace(take start: World) {
+  var world = start
 
   // Each kind may need each hardship mended before and after a move.
   for _ in 0..2 * world.tree.size() * needs.Hardship.all.size {
@@ -59,3 +64,9 @@ test "granting every first plea brings peace" (start: Place, sayings: List<Sayin
 
   expect docket(Census.new(world)).is_empty()
 }
+
+test "granting every first plea brings peace" (start: Place, sayings: List<Saying>) {
+  check_peace(generated_world(start, sayings))
+}
+
+test "so it does where decrees describe or spare" (saga: Saga) { check_peace(saga.world()) }

@@ -150,20 +150,28 @@ pub fn Step.decree(self) -> Decree {
 }
 
 // A family, some decrees that there always are, and any number more. Some kinds may be dust.
-pub data Saga { parents: [Name; 4], first: [Step; 6], rest: List<Step> }
+pub data Saga { parents: [Name; 4], first: [Step; 6], rest: List<Step>, hunters: Sweep, prey: Name }
 
 pub fn Saga.steps(self) -> List<Step> {
   List.filled_by(4, at => Step.kinship(Name.all[at + 1], @parents[at])) + @first[..] + @rest
 }
 
 // Any kind may be spared here, since later moves can take it anywhere. Paradoxes are skipped.
-pub fn Saga.world(self) -> World {
+fn world_after(steps: [Step]) -> World {
   var world = World.new()
-  for step in @steps() {
+  for step in steps {
     world = world.after(step.decree()) catch _ { continue }
   }
 
   world
+}
+
+pub fn Saga.world(self) -> World { world_after(@steps()) }
+
+// Here everyone is alive, and the last decree tells some to hunt.
+pub fn Saga.hunt(self) -> World {
+  last = Sweep { ..@hunters, gifts: @hunters.gifts.first_items(2) + [:prey(@prey)] }
+  world_after([Step.plain(:creature, [:home(:plains)])] + @steps() + [:sweep(last)])
 }
 
 pub type Turn =

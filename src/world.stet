@@ -2,7 +2,7 @@
 import ./decrees { Decree }
 import ./english { Noun }
 import ./family { Family, Kind, belongs }
-import ./heredity { Ruling, Rulings, Scope, inherited, last_on, told }
+import ./heredity { Ruling, Rulings, Scope, inherited, is_reached, last_on, told }
 import ./nature { Build, Part, Place }
 import ./traits { Quirk, Topic }
 
@@ -96,6 +96,18 @@ pub fn World.governing(self, kind: Kind, topic: Topic) -> Ruling? {
   claim if result is some(ruling) { @is_in_force(ruling.decree) }
 
   @rulings.governing(@tree, kind, topic)
+}
+
+// `reaches`, for claims.
+pub spec fn World.is_under(self, kind: Kind, ruling: Ruling) -> Bool {
+  kind < @tree.nodes.size and is_reached(@rulings, @tree.nodes, ruling, kind)
+}
+
+// Whether the ruling's decree is for this kind, even if another wins.
+pub fn World.reaches(self, ruling: Ruling, kind: Kind) -> Bool {
+  claim result == @is_under(kind, ruling)
+
+  @rulings.reaches(@tree, ruling, kind)
 }
 
 pub fn World.build(self, kind: Kind) -> Build { @rulings.build(@tree, kind) }
