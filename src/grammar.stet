@@ -1,17 +1,25 @@
 // Reads a sentence, such as "a penguin is a bird that is heavy", as a decree.
+part subjects
+
 import ./decrees { Decree }
 import ./denials { denials_in, left_in_place }
 import ./english { Noun }
-import ./family
+import ./family { Kind }
 import ./nature { Build }
-import ./phrases { Phrase, is_denial, is_joiner, is_preposition, starts_predicate, verb_of }
-import ./traits { Topic, Trait }
+import ./phrases {
+  Phrase, is_denial, is_joiner, is_preposition, is_relative, starts_predicate, verb_of,
+}
+import ./traits { Description, Topic, Trait, can_give }
 import ./vocabulary { without_article, without_manner }
 import ./world { World }
 
 pub type Misreading =
   | no_verb
   | not_one_kind
+  | odd_description
+  | vague_build(word: Text, build: Build)
+  | described_parent
+  | described_trait(Topic)
   | more_than_a_kind
   | not_a_kind(Text)
   | verb_in_name(Text)
@@ -136,37 +144,6 @@ fn find_suffix(words: [Text], from: Size, passes: fn([Text]) -> Bool) -> Size? {
   none
 }
 
-fn subject(world: World, phrase: [Text], verb: Str) -> Noun {
-  // "Penguins fail to fly" would give wings to a kind called "penguins fail to".
-  if phrase is [.., "to"] { fail Misreading.no_verb }
-
-  // "Birds fly. Fish swim" would give fins to a kind called "birds fly fish".
-  if find_suffix(phrase, 1, rest => rest.size > 1 and vocabulary.implied_part(rest[0]) is not none)
-        is some(act)
-      and is_plural(phrase[..act]) {
-    fail Misreading.second_subject
-  }
-
-  is_singular = phrase is ["a" | "an" | "every" | "each", ..]
-    or verb is "is" | "has"
-    or phrase is ["the", ..] and verb.ends_with("s")
-  name =
-    without_article(if phrase is ["all" | "every" | "each", _, ..] { phrase[1..] } else { phrase })
-  whole_kind(world, name, is_singular)
-}
-
-// "Heavy birds" would otherwise become a new kind, which no bird belongs to.
-fn whole_kind(world: World, name: [Text], is_singular: Bool = false) -> Noun {
-  if name is [first, _, ..]
-      and vocabulary.build(first) is not none
-      and is_kind(world, name[1..])
-      and not is_kind(world, name) {
-    fail Misreading.not_one_kind
-  }
-
-  noun(world, name, is_singular)
-}
-
 fn place(object: [Text]) -> nature.Place {
   if object is ["under", "the", "ground"] { return :caves }
   has_preposition = object.size > 1 and is_preposition(object[0])
@@ -185,7 +162,15 @@ fn diet(world: World, object: [Text]) -> traits.Diet {
     fail Misreading.unknown_food(name.join(" "))
   }
 
-  :prey(whole_kind(world, name))
+  // "Heavy birds" would otherwise become a new kind, which no bird belongs to.
+  if name is [first, _, ..]
+      and vocabulary.build(first) is not none
+      and is_kind(world, name[1..])
+      and not is_kind(world, name) {
+    fail Misreading.not_one_kind
+  }
+
+  :prey(noun(world, name))
 }
 
 fn possession(world: World, object: [Text], is_given: Bool) -> Trait {
@@ -292,7 +277,7 @@ fn add_parent(edit decree: Decree, world: World, object: [Text]) {
     else fail Misreading.no_parent(name.join(" "))
   parent = noun(world, name[adjectives..], is_singular)
   is_described = name[..adjectives].any(word => not vocabulary.is_degree(word))
-  check_move(world, decree.subject, parent, is_described)
+  if decree.is_plain() { check_move(world, decree.subject, parent, is_described) }
   decree.parent = parent
 
   var start = 0
@@ -427,9 +412,8 @@ fn denied_build(phrase: Phrase) -> Build? {
 fn settle_build(edit decree: Decree, world: World, denied: [Build]) {
   if denied.is_empty() or decree.traits.any(trait => trait is :build(_)) { return }
 
-  // A paradox is reported when the decree is enacted.
-  after = (copy world).after(decree) catch _ { return }
-  had = after.build(after.kind(decree.subject))
+  (after, kind) = trial(world, decree) else return
+  had = after.build(kind)
   choices: List<Build> = [had, :light, :heavy, :tiny]
 
   // If every build is denied, `check_denials` turns the line down.
@@ -457,14 +441,37 @@ pub fn plain_words(sentence: [Text]) -> List<Text> {
   kept
 }
 
+// No player can name this kind.
+const stand_in = Noun { one: "?", many: "?" }
+
+// Enacts the decree in a copy of the world, and returns that with a kind that it's sure to reach.
+// A paradox gives none, and is reported when the decree is enacted.
+fn trial(world: World, decree: Decree) -> (World, Kind)? {
+  var decrees: List<Decree> = [decree]
+  if decree.description is some(description) {
+    decrees.push(Decree {
+      subject: stand_in,
+      parent: decree.subject,
+      traits: [description.trait()],
+    })
+  }
+
+  var after = copy world
+  for next in decrees {
+    after = after.after(next) catch _ { return none }
+  }
+
+  kind = after.kind(decrees[decrees.size - 1].subject)
+  (after, kind)
+}
+
 // Tries the decree in a copy of the world, and fails if its subject keeps something that it denies.
 fn check_denials(world: World, decree: Decree, said: [Phrase]) {
   denied = said.flat_map(phrase => denials_in(phrase))
   if denied.is_empty() { return }
 
-  // A paradox is reported when the decree is enacted.
-  after = (copy world).after(decree) catch _ { return }
-  rulings = after.rulings_for(after.kind(decree.subject))
+  (after, kind) = trial(world, decree) else return
+  rulings = after.rulings_for(kind)
   var kept = rulings.map(ruling => ruling.trait).filter(trait => not trait.is_denied())
   if not kept.any(trait => trait is :build(_)) { kept.push(:build(:light)) }
   if left_in_place(denied, kept) is some(trait) { fail Misreading.left_in_place(trait) }
@@ -495,13 +502,9 @@ fn parse(world: World, sentence: [Text]) -> Decree {
 
   plain = plain_words(sentence)
   check_hedges(sentence)
-  words = plain[if plain is ["let", ..] { 1 } else { 0 }..]
-  name_start = if words is ["a" | "an" | "the" | "all" | "every" | "each", ..] { 1 } else { 0 }
-  verb_at = find_suffix(words, name_start + 1, starts_predicate) else fail Misreading.no_verb
-  if words[verb_at] is "with" | "without" { fail Misreading.not_one_kind }
-
-  var decree = Decree { subject: subject(world, words[..verb_at], words[verb_at]) }
-  said = phrases.split(words[verb_at..])
+  (heading, predicate) = split_subject(world, plain[if plain is ["let", ..] { 1 } else { 0 }..])
+  var decree = heading
+  said = phrases.split(predicate)
   var rest = said[..], follows_parent = false
   while not rest.is_empty() {
     so_far = said[..said.size - rest.size + 1]
@@ -528,7 +531,9 @@ fn parse(world: World, sentence: [Text]) -> Decree {
   if ancestor is not none { decree.parent = none }
 
   decree.traits = one_per_topic(decree.traits)
-  settle_build(edit decree, world, said.filter_map(denied_build))
+  denied_builds = said.filter_map(denied_build)
+  check_description(world, decree, denied_builds)
+  settle_build(edit decree, world, denied_builds)
   if ancestor is some(name) and decree.traits.is_empty() {
     fail Misreading.already_so(decree.subject, name)
   }
@@ -551,6 +556,7 @@ fn reads_back(world: World, decree: Decree) -> Bool {
 
   has_same_parent
     and is_same_kind(echo.subject, decree.subject)
+    and echo.description == decree.description
     and Set.of(echo.traits.map(sense)) == Set.of(decree.traits.map(sense))
 }
 

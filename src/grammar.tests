@@ -47,9 +47,7 @@ test "sentences are read as they were meant" {
 
 test "a sentence that can't be obeyed exactly is turned down" {
   expect reading(each("", "birds", "let", "all birds moult")) fails :no_verb
-  expect reading(
-    each("some birds are heavy", "all heavy birds swim", "cats and dogs have fur")
-  ) fails :not_one_kind
+  expect reading(each("some birds are heavy", "cats and dogs have fur")) fails :not_one_kind
   expect reading(
     each("all birds except emus fly", "birds with wings fly", "what is a bird")
   ) fails :not_one_kind
@@ -322,11 +320,11 @@ table Gap   | text: Str {
   but       | " but "
 }
 
-type Description = List<(Gap, Adjective)> where it.size <= 5
+type Adjectives = List<(Gap, Adjective)> where it.size <= 5
 
 test "however a parent is described, it's the parent and the rest are qualities" (
   first: Adjective,
-  rest: Description,
+  rest: Adjectives,
 ) {
   world = world_of("birds are shy. fish are shy. sea lions are shy. birds of prey are shy")
   description = first.text() + rest.map(((gap, adjective)) => gap.text + adjective.text()).join("")
@@ -830,7 +828,7 @@ fn first_advice(world: World, line: Str) -> Text? {
 
 test "however a plural parent is described, the first advice is a form that works" (
   first: Adjective,
-  rest: Description,
+  rest: Adjectives,
 ) {
   joined = rest.filter(pair => pair.0 != :space)
   if joined.is_empty() { return }
@@ -858,4 +856,70 @@ test "an unknown verb is first told to take a can, unless it follows are and end
     ("a cat is furry, shy and chases birds", "can chases birds"),
   )
   expect first_advice(with_birds(), line) == advice
+}
+
+test "each way to describe a subject gives the same decree" (build: Build, home: Place) {
+  for name in ["bird", "vole", "fish", "sea lion", "bird of prey", "emu wren", "fly", "animal"] {
+    Noun { one, many } = Noun.from_one(name)
+    subject = if name == "animal" { world.creature } else { Noun.from_one(name) }
+    meant = Decree { subject, description: :build(build), traits: [:part(:fins, true)] }
+    for line in [
+      "{build.name} {many} swim",
+      "all very {build.name} {many} can swim",
+      "every {build.name} {one} has fins",
+      "let the {build.name} {many} have fins",
+      "{many} that are {build.name} swim",
+      "a {one} which is {build.name} swims well",
+    ] {
+      expect decree_in(with_birds(), line) == meant
+    }
+
+    for line in [
+      "{many} {home.at} swim",
+      "all {many} that live {home.at} have fins",
+      "each {one} {home.at} has fins",
+      "the {one} who dwells {home.at} swims",
+    ] {
+      expect decree_in(with_birds(), line) == Decree { ..meant, description: :home(home) }
+    }
+  }
+}
+
+expect reading("birds in the deep sea glow") == "All birds that live in the deep have lanterns"
+expect reading("birds under the ground dig") == "All birds that live in the caves have claws"
+
+expect decree_in(world_of("horse flies sing"), "horse flies in the trees have wings").text()
+  == "All horse flies that live in the trees have wings"
+
+test "two descriptions at once, or any other, are turned down" {
+  subject = each(
+    "heavy tiny KIND",
+    "big heavy KIND",
+    "heavy, tiny KIND",
+    "heavy KIND in the sea",
+    "heavy KIND that live in the sea",
+    "tiny KIND that are heavy",
+    "KIND in the sea that are heavy",
+    "KIND that are heavy in the sea",
+    "KIND that are heavy and live in the sea",
+    "KIND that live in the sea and are heavy",
+    "KIND in the sea and on the ice",
+    "KIND in the sea or the river",
+    "KIND in the sea with wings",
+    "KIND not in the sea",
+    "KIND that are not heavy",
+    "KIND that don't live in the sea",
+    "KIND that are pink",
+    "KIND that are too heavy to fly",
+    "KIND that fly",
+    "KIND that sleep in the sea",
+    "KIND living in the sea",
+    "KIND found in the sea",
+    "KIND, which are heavy,",
+  )
+  for kind in ["birds", "voles", "fish", "everything"] {
+    for remark in Remark.all {
+      expect reading("{subject.replace("KIND", kind)} {remark.plural}") fails _
+    }
+  }
 }

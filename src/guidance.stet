@@ -23,6 +23,8 @@ const decree_samples: List<Text> = [
   "all beasts live on the plains and have legs and fur",
   "a lion is a beast that eats beasts",
   "a zebra is a nervous beast with stripes",
+  "all heavy birds live on the ice",
+  "everything in the sea has gills",
   "let kiwis have no wings and sleep in the caves",
 ]
 
@@ -70,6 +72,18 @@ pub fn explain(misreading: Misreading) -> Text {
       + "where it lives or sleeps. Or say \"help\"."
     :not_one_kind => "A decree is for one whole kind, as in \"all birds have wings\". To single "
       + "some out, name them, as in \"a kiwi is a bird with no wings\"."
+    :odd_description => "A decree is for one whole kind, or for those of one build or one home, as "
+      + "in \"heavy birds\" or \"birds in the sea\". To single others out, name them, as in \"a kiwi "
+      + "is a bird with no wings\"."
+    :vague_build(word, build) =>
+      "\"{capitalized(word)}\" describes only a kind that exists. Say \"{build.name}\" instead."
+    :described_parent => "A decree that describes its subject can't give a parent, for a kind keeps its family whatever "
+      + "its build or home. Name the kind alone, as in \"a penguin is a bird that is heavy\"."
+    :described_trait(:build) => "A decree that describes its subject can't give a build, for builds are settled before anyone "
+      + "is described. Name the kind alone, as in \"penguins are heavy\"."
+    :described_trait(_) =>
+      "A decree that describes its subject by a home can't give a home, for that would change whom "
+        + "it describes. Name the kind alone, or by its build, as in \"heavy birds live on the ice\"."
     :more_than_a_kind => "The dust calls one kind into being at a time, by its name alone. Say "
       + "\"let there be fish\", and then \"fish live in the sea\"."
     :not_a_kind(name) =>

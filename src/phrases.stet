@@ -62,7 +62,7 @@ fn has_clause(object: [Text]) -> Bool {
   )
 }
 
-fn is_relative(word: Str) -> Bool { word is "that" | "which" | "who" }
+pub fn is_relative(word: Str) -> Bool { word is "that" | "which" | "who" }
 
 pub fn is_joiner(word: Str) -> Bool { is_relative(word) or word is "and" | "but" | "or" | "nor" }
 

@@ -1,6 +1,6 @@
 // What is seen when a decree is spoken.
 import ./decrees
-import ./english { capitalized, series }
+import ./english { capitalized, series, short_series }
 import ./nature { Place }
 import ./page { Page }
 import ./survey
@@ -30,6 +30,13 @@ pub fn announce(edit page: Page, before: World, after: World) {
   position = before.decrees.size
   decree = after.decrees[position]
   survey.show_decree(edit page, after, position)
+  if not decree.is_plain() {
+    names = after.governed_by(position).map(kind => after.name(kind).many)
+    page.item(
+      "    ",
+      "It falls on {if names.is_empty() { "nobody yet" } else { short_series(names) }}.",
+    )
+  }
 
   newborn = after.tree.kinds()[before.tree.size()..].map(kind => after.name(kind).many)
   is_homeless = after.governing(after.kind(decree.subject), :home) is none
@@ -37,7 +44,7 @@ pub fn announce(edit page: Page, before: World, after: World) {
     page.item("    ", "{capitalized(series(newborn))} stir in the dust.")
   }
 
-  if is_homeless {
+  if is_homeless and decree.is_plain() {
     page.item("    ", "{capitalized(decree.subject.many)} are waiting to be told where to live.")
   }
 

@@ -122,6 +122,12 @@ pub fn World.rulings_for(self, kind: Kind) -> List<Ruling> {
   topics.filter_map(topic => @governing(kind, topic))
 }
 
+// The kinds that have a trait from the decree, each followed by those below it.
+pub fn World.governed_by(self, position: Size) -> List<Kind> {
+  topics = @decrees[position].traits.map(trait => trait.topic())
+  @tree.outline().filter(kind => topics.any(topic => @governing(kind, topic)?.decree == position))
+}
+
 // The broader ruling that this one is an exception to.
 pub fn World.overridden(self, ruling: Ruling) -> Ruling? {
   general = try @governing(try @tree.parent(ruling.kind), ruling.trait.topic())
