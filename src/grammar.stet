@@ -5,6 +5,7 @@ import ./decrees { Decree }
 import ./denials { denials_in, left_in_place }
 import ./english { Noun }
 import ./family { Kind }
+import ./heredity { Ruling }
 import ./nature { Build }
 import ./phrases {
   Phrase, is_denial, is_joiner, is_preposition, is_relative, starts_predicate, verb_of,
@@ -20,6 +21,10 @@ pub type Misreading =
   | vague_build(word: Text, build: Build)
   | described_parent
   | described_trait(Topic)
+  | sparing_parent(kind: Noun, parent: Noun)
+  | spares_all(Noun)
+  | not_below(spared: Noun, kind: Noun)
+  | has_anyway(spared: Noun, Ruling)
   | more_than_a_kind
   | not_a_kind(Text)
   | verb_in_name(Text)
@@ -538,6 +543,7 @@ fn parse(world: World, sentence: [Text]) -> Decree {
     fail Misreading.already_so(decree.subject, name)
   }
 
+  check_sparing(world, decree)
   check_denials(world, decree, said)
   decree
 }
@@ -557,6 +563,7 @@ fn reads_back(world: World, decree: Decree) -> Bool {
   has_same_parent
     and is_same_kind(echo.subject, decree.subject)
     and echo.description == decree.description
+    and echo.spared == decree.spared
     and Set.of(echo.traits.map(sense)) == Set.of(decree.traits.map(sense))
 }
 

@@ -48,9 +48,8 @@ test "sentences are read as they were meant" {
 test "a sentence that can't be obeyed exactly is turned down" {
   expect reading(each("", "birds", "let", "all birds moult")) fails :no_verb
   expect reading(each("some birds are heavy", "cats and dogs have fur")) fails :not_one_kind
-  expect reading(
-    each("all birds except emus fly", "birds with wings fly", "what is a bird")
-  ) fails :not_one_kind
+  expect reading(each("birds with wings fly", "what is a bird")) fails :not_one_kind
+  expect reading("all birds except emus fly") fails :not_below(_, _)
   expect reading("the sea is a bird") fails :not_a_kind("sea")
   expect reading("birds live on the moon") fails :unknown_place("moon")
   expect reading("birds eat cake") fails :unknown_food("cake")
@@ -922,4 +921,54 @@ test "two descriptions at once, or any other, are turned down" {
       expect reading("{subject.replace("KIND", kind)} {remark.plural}") fails _
     }
   }
+}
+
+const flock: List<Text> = ["emu", "fruit fly", "fly", "sheep", "bird of prey", "big owl"]
+
+type Few = List<u8> where 1 <= it.size <= 4
+
+test "the spared are read alike after any subject, and at the end" (picks: Few, remark: Remark) {
+  world = world_of(flock.map(name => "a {name} is a bird").join("."))
+  names = picks.map(pick => Noun.from_one(flock[Int(pick) % flock.size]))
+  list = english.series(names.map(name => name.many))
+  for subject in ["birds", "let all things", "heavy birds", "birds that live in the sea"] {
+    if subject.contains(" birds") and remark == :be
+        or subject.contains("sea") and remark is :be | :live {
+      continue
+    }
+
+    meant = Decree { ..decree_in(world, "{subject} {remark.plural}"), spared: Set.of(names).keys() }
+    for clause in ["except {list}", "except for the {list.replace(" and ", ", and ")}"] {
+      for line in [
+        "{subject} {clause} {remark.plural}",
+        "{subject}, {clause}, {remark.plural}",
+        "{subject} {remark.plural} {clause}",
+        "{subject} {remark.plural}, {clause}",
+      ] {
+        expect decree_in(world, line) == meant
+      }
+    }
+  }
+}
+
+test "an except that isn't followed by just a list of kinds is turned down" {
+  line = each(
+    "birds fly except",
+    "except emus birds fly",
+    "birds except emus",
+    "birds except for fly",
+    "birds except emus or owls fly",
+    "birds except heavy emus fly",
+    "birds except emus in the sea fly",
+    "birds except emus that are heavy fly",
+    "birds except emus with legs fly",
+    "birds except emus fly except owls",
+    "birds except emus have wings except owls",
+    "birds fly except emus and swim",
+    "birds have wings except emus, which swim",
+    "birds have wings except emus and owls have legs",
+    "birds have wings except at night",
+    "birds have everything except wings",
+  )
+  expect decree_in(world_of("an emu is a bird. an owl is a bird"), line) fails _
 }

@@ -25,6 +25,7 @@ const decree_samples: List<Text> = [
   "a zebra is a nervous beast with stripes",
   "all heavy birds live on the ice",
   "everything in the sea has gills",
+  "all birds except penguins can fly",
   "let kiwis have no wings and sleep in the caves",
 ]
 
@@ -61,6 +62,18 @@ fn denial_of(trait: Trait) -> Text {
   }
 }
 
+// A trait that would take this one's place.
+fn alternative(trait: Trait) -> Trait {
+  match trait {
+    :home(place) => :home(if place == :plains { :mountains } else { :plains })
+    :bed(place) => :bed(if place == :plains { :mountains } else { :plains })
+    :diet(diet) => :diet(:food(if diet == :food(:grass) { :seeds } else { :grass }))
+    :build(build) => :build(if build == :light { :heavy } else { :light })
+    :part(part, is_given) => :part(part, not is_given)
+    :quirk(quirk, is_given) => :quirk(quirk, not is_given)
+  }
+}
+
 fn verb_advice(phrase: Str) -> Text {
   "If that is something they do, say \"can {phrase}\". Otherwise name any kind first, and repeat "
     + "the \"is\", as in \"a flamingo is a bird that is big and is bright pink\"."
@@ -84,6 +97,17 @@ pub fn explain(misreading: Misreading) -> Text {
     :described_trait(_) =>
       "A decree that describes its subject by a home can't give a home, for that would change whom "
         + "it describes. Name the kind alone, or by its build, as in \"heavy birds live on the ice\"."
+    :sparing_parent(kind, parent) => "A decree that spares some of a kind can't give a parent, for a kind moves with all below it. "
+      + "First say \"{kind.with_article()} is {parent.with_article()}\", and then give the others "
+      + "a parent of their own."
+    :spares_all(spared) =>
+      "To spare {spared.many} would leave nobody. Spare a narrower kind, as in "
+        + "\"all birds except penguins can fly\"."
+    :not_below(spared, kind) => "Only a kind that is already below {kind.many} can be spared. If you mean it to be, first say "
+      + "\"{spared.with_article()} is {kind.with_article()}\"."
+    :has_anyway(spared, ruling) => "{capitalized(spared.many)} {predicate([ruling.trait], :plural)} by [{ruling.decree + 1}], and "
+      + "sparing them won't change that. First decree otherwise, as in "
+      + "\"{spared.many} {predicate([alternative(ruling.trait)], :plural)}\"."
     :more_than_a_kind => "The dust calls one kind into being at a time, by its name alone. Say "
       + "\"let there be fish\", and then \"fish live in the sea\"."
     :not_a_kind(name) =>

@@ -1,10 +1,55 @@
-// Reads whom a sentence is about, as in "all heavy birds" or "everything in the sea".
+// Reads whom a sentence is about, as in "all heavy birds" or "everything in the sea except eels".
 part of grammar
 
 // Returns a decree that says nothing yet, and the words that are said of its subject.
 fn split_subject(world: World, words: [Text]) -> (Decree, [Text]) {
+  at = words.find("except") else return split_at_verb(world, words)
+  (spared, rest) = spared_kinds(world, words[at + 1..])
+  front = words[..if words[..at] is [.., "and"] { at - 1 } else { at }]
+  if not rest.is_empty() {
+    return (Decree { ..subject(world, front, rest[0]), spared }, rest)
+  }
+
+  (decree, predicate) = split_at_verb(world, front)
+  (Decree { ..decree, spared }, predicate)
+}
+
+fn split_at_verb(world: World, words: [Text]) -> (Decree, [Text]) {
   verb_at = main_verb(world, words) else fail Misreading.no_verb
   (subject(world, words[..verb_at], words[verb_at]), words[verb_at..])
+}
+
+// Reads the list that follows "except", and returns it with any predicate that comes after it.
+fn spared_kinds(world: World, words: [Text]) -> (List<Noun>, [Text]) {
+  var spared = List<Noun>(), rest = if words is ["for", ..] { words[1..] } else { words }
+  loop {
+    item = without_article(rest)
+    size = known_name_size(world, item) else find_suffix(item, 1, ends_item) else item.size
+
+    // "Have everything except wings" is a denial.
+    is_part = vocabulary.part(item[..size].join(" ")) is not none
+    if is_part and not is_kind(world, item[..size]) { fail Misreading.stray_denial }
+
+    _ = spared.push_unique(noun(world, item[..size]))
+    rest = item[size..]
+    if rest is not ["and", ..] { break }
+    while rest is ["and", ..] { rest = rest[1..] }
+    if rest.is_empty() or starts_predicate(rest) and known_name_size(world, rest) is none { break }
+  }
+
+  (spared, rest)
+}
+
+fn ends_item(rest: [Text]) -> Bool { rest is [] | ["and", ..] or starts_predicate(rest) }
+
+// The size of the longest first item that is a kind. "Fruit flies" has a verb in it before "and".
+fn known_name_size(world: World, words: [Text]) -> Size? {
+  longest = words.find_where(word => is_grammar(word)) else words.size
+  for size in reverse 1..longest + 1 {
+    if ends_item(words[size..]) and is_kind(world, words[..size]) { return size }
+  }
+
+  none
 }
 
 // Passes over the verb of a description, as in "birds that are heavy live on the ice".
@@ -106,6 +151,29 @@ fn check_description(world: World, decree: Decree, denied: [Build]) {
     if trait is :diet(:prey(prey))
         and leading_build(world, vocabulary.words(prey.many)) is not none {
       fail Misreading.not_one_kind
+    }
+  }
+}
+
+// Sparing takes nothing away, so it would be empty words for a kind that has the trait anyway.
+fn check_sparing(world: World, decree: Decree) {
+  if decree.spared.is_empty() { return }
+  if decree.parent is some(parent) { fail Misreading.sparing_parent(decree.subject, parent) }
+
+  named = world.find(decree.subject)
+  for name in decree.spared {
+    not_below = Misreading.not_below(name, decree.subject)
+    if is_same_kind(name, decree.subject) or name == world.name(family.root) {
+      fail Misreading.spares_all(name)
+    }
+
+    (some(spared), some(kind)) = (world.find(name), named) else fail not_below
+    if world.tree.is_a(kind, spared) { fail Misreading.spares_all(name) }
+    if not world.tree.is_a(spared, kind) { fail not_below }
+    for trait in decree.traits {
+      if world.governing(spared, trait.topic()) is some(ruling) and ruling.trait == trait {
+        fail Misreading.has_anyway(name, ruling)
+      }
     }
   }
 }

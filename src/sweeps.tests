@@ -1,6 +1,8 @@
 // Games with decrees that describe their subject or spare some of it.
+import ./english
 import ./game { Game }
-import ./spoken { reply }
+import ./model
+import ./spoken { Saga, reply }
 
 // The lines are separated by full stops.
 fn game_of(lines: Str) -> Game {
@@ -135,4 +137,109 @@ test "a described decree can answer a petition, and be undone" {
   expect game.chronicle.events.last() is some(:granted(_, _))
   expect reply(edit game, "undo").starts_with("You never said, \"Let birds that are heavy live")
   expect game.chronicle == before
+}
+
+const owls = "birds live in the sky. a penguin is a bird. an emperor is a penguin. an owl is a bird"
+
+test "a decree passes over the spared and all below them" {
+  var game = game_of(owls)
+  expect reply(
+    edit game,
+    each("All birds except penguins can fly", "birds have wings, except penguins"),
+  ).starts_with("[5] All birds except penguins have wings. It falls on birds and owls.")
+  expect reply(edit game, "hear penguins").contains("Penguins and emperors cannot move.")
+  expect reply(edit game, "Birds have wings").starts_with("[6] Let birds have wings.")
+  for kind in ["birds", "penguins", "emperors", "owls"] {
+    expect reply(edit game, "look {kind}").contains("They have wings [6]")
+  }
+}
+
+test "the decree that it replaces still holds for the spared" {
+  var game = game_of(owls)
+  expect reply(edit game, "All birds except for penguins and owls live in the trees")
+    .starts_with("[5] All birds except penguins and owls live in the trees. It falls on birds.")
+  expect reply(edit game, "look emperors").contains("They live in the sky [1], being birds.")
+}
+
+test "a sparing that can't be obeyed is turned down, with what to decree first" {
+  (line, advice) = each(
+    ("all birds except bats have legs", "first say \"a bat is a bird\""),
+    ("all birds except emus have legs", "first say \"an emu is a bird\""),
+    ("all fish except penguins have legs", "first say \"a penguin is a fish\""),
+    ("all birds except penguins can fly", "\"penguins have no wings\""),
+    ("all birds except penguins are beasts", "First say \"a bird is a beast\""),
+    ("all birds except birds have legs", "would leave nobody"),
+    ("all fish except fish have legs", "would leave nobody"),
+    ("all penguins except birds have legs", "would leave nobody"),
+  )
+  expect_turned_down(bats, line, advice)
+}
+
+test "once the advice is followed, the kind can be spared" {
+  gift = each(
+    "live on the plains",
+    "sleep on the ice",
+    "eat grass",
+    "eat voles",
+    "are light",
+    "are tiny",
+    "fly",
+    "cannot swim",
+    "have a crest",
+    "are not shy",
+  )
+  var game = game_of("birds {gift}. an emu is a bird")
+  line = "birds except emus {gift}"
+  _ = reply(edit game, reply(edit game, line).split('"').list()[1])
+  expect reply(edit game, line).starts_with("[4] All birds except emus ")
+}
+
+test "a sparing decree can answer a petition, and be undone" {
+  var game = game_of("{owls}. hear")
+  before = copy game.chronicle
+  expect reply(edit game, "birds fly except owls")
+    .starts_with("[5] Let birds except owls have wings.")
+  expect reply(edit game, "undo").starts_with("You never said, \"Let birds except owls have wings.")
+  expect game.chronicle == before
+}
+
+test "help shows both forms" {
+  expect answer("", "help").contains(each("all heavy birds ", " in the sea has ", "birds except "))
+}
+
+test "in any game, a decree is echoed as it was said, or is turned down for whom it spares" (
+  saga: Saga,
+) {
+  var game = Game.new()
+  for step in saga.steps() {
+    decree = step.decree()
+    if decree.traits.is_empty() {
+      _ = reply(edit game, decree.text())
+      continue
+    }
+
+    said = copy game.chronicle.world.decrees
+    is_pointless = decree.spared.any(
+      name => not model.lineage(said, name)[1..].has(decree.subject)
+        or game.chronicle.world.find(name) is none
+        or decree.traits.any(trait => model.trait_of(said, name, trait.topic()) == trait)
+    )
+
+    echo = reply(edit game, decree.text())
+    decrees = game.chronicle.world.decrees
+    expect decrees.size == said.size + if is_pointless { 0 } else { 1 }
+    if is_pointless { continue }
+    expect echo.starts_with("[{decrees.size}] {decree.text()}.")
+    expect echo.contains("It falls on") == not decree.is_plain()
+    if decree.is_plain() { continue }
+
+    world = game.chronicle.world
+    names = world.tree.outline()
+      .map(kind => world.name(kind))
+      .filter(
+        name => decree.traits.any(trait => model.winner(decrees, name, trait.topic()) == said.size)
+      )
+    fallen = english.short_series(names.map(name => name.many))
+    expect echo.contains(" It falls on {if names.is_empty() { "nobody yet" } else { fallen }}.")
+  }
 }
