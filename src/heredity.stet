@@ -62,6 +62,28 @@ pub fn Rulings.governing_from(self, tree: Family, kind: Kind, from: Kind, topic:
   }
 }
 
+// The rulings that would govern the kind, if only they didn't spare it.
+pub fn Rulings.withheld(self, tree: Family, kind: Kind, topic: Topic) -> List<Ruling> {
+  claim every ruling in result { told(@own, ruling.kind, topic).has(ruling) }
+
+  winner = @governing(tree, kind, topic)
+  var found = List<Ruling>(), at = kind
+  loop {
+    // No broader ruling could beat the winner.
+    rival = if winner?.kind == at { winner } else { none }
+    if @own.get((at, topic)) is some(rulings) {
+      found += rulings.filter(
+        ruling => ruling.spares(tree, kind)
+          and @fits(tree, kind, ruling.scope.description)
+          and (if rival is some(other) { @outranks(tree, ruling, other) } else { true })
+      )
+    }
+
+    if rival is not none { return found }
+    at = tree.parent(at) else return found
+  }
+}
+
 pub fn Rulings.build(self, tree: Family, kind: Kind) -> Build {
   if @governing(tree, kind, :build)?.trait is some(:build(build)) { build } else { :light }
 }
@@ -87,8 +109,11 @@ pub fn Rulings.reaches(self, tree: Family, ruling: Ruling, kind: Kind) -> Bool {
 
 // Whether the ruling reaches a kind that belongs to the one that it names.
 fn Rulings.takes_in(self, tree: Family, ruling: Ruling, kind: Kind) -> Bool {
-  not ruling.scope.spared.any(spared => tree.is_a(kind, spared))
-    and @fits(tree, kind, ruling.scope.description)
+  not ruling.spares(tree, kind) and @fits(tree, kind, ruling.scope.description)
+}
+
+fn Ruling.spares(self, tree: Family, kind: Kind) -> Bool {
+  @scope.spared.any(spared => tree.is_a(kind, spared))
 }
 
 // Of two rulings for one kind, a description that it doesn't fit is preferred, and then the later.

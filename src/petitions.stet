@@ -2,6 +2,7 @@
 import ./census { Census, hunt_of, is_life_of }
 import ./english { Noun }
 import ./family { Kind, belongs }
+import ./heredity { Ruling }
 import ./nature { Part, Place }
 import ./needs { Hardship, Life, Need, is_met }
 import ./traits { Topic }
@@ -102,17 +103,50 @@ fn Petition.worn(self, parts: [Part]) -> List<Topic> {
 // that bring them to bear.
 type Grounds { decrees: List<Size> = [], kinships: List<(Kind, Kind)> = [] }
 
+spec fn Grounds.are_in_force(self, world: World) -> Bool {
+  every position in @decrees { world.is_in_force(position) }
+}
+
 fn Grounds.add(edit self, census: Census, kind: Kind, topic: Topic) {
-  ruling = census.world.governing(kind, topic) else return
+  claim if (old self).are_in_force(census.world) { @are_in_force(census.world) }
+
+  if census.world.governing(kind, topic) is some(ruling) { @add_ruling(census, kind, ruling) }
+}
+
+// With a described decree go those that made the kind fit.
+fn Grounds.add_ruling(edit self, census: Census, kind: Kind, ruling: Ruling) {
+  claim if (old self).are_in_force(census.world) and census.world.is_in_force(ruling.decree) {
+    @are_in_force(census.world)
+  }
+
   @decrees.push(ruling.decree)
   @kinships.push((kind, ruling.kind))
+  if ruling.scope.description is some(description) {
+    @add(census, kind, description.trait().topic())
+  }
+}
+
+// The rulings that spare the kind, and would otherwise have given it a part that ends the hardship.
+fn Petition.withheld(self, world: World, topic: Topic) -> List<Ruling> {
+  claim every ruling in result { world.is_in_force(ruling.decree) }
+
+  :part(part) = topic else return []
+  gifts = world.withheld(@kind, topic).filter(ruling => not ruling.trait.is_denied())
+  if gifts.is_empty() or (Life { ..@life, parts: @life.parts + [part] }).suffers(@hardship) {
+    return []
+  }
+
+  gifts
 }
 
 fn Petition.grounds(self, census: Census) -> Grounds {
   claim every position in result.decrees { census.world.is_in_force(position) }
 
   var grounds = Grounds {}
-  for topic in @topics() { grounds.add(census, @kind, topic) }
+  for topic in @topics() {
+    grounds.add(census, @kind, topic)
+    for ruling in @withheld(census.world, topic) { grounds.add_ruling(census, @kind, ruling) }
+  }
 
   if @hardship == :hunted {
     hunt = census.threat(@kind, @life.bed) else panic("the hunted have a hunter")

@@ -243,3 +243,58 @@ test "in any game, a decree is echoed as it was said, or is turned down for whom
     expect echo.contains(" It falls on {if names.is_empty() { "nobody yet" } else { fallen }}.")
   }
 }
+
+// The numbers of the decrees that the kind's spokesman is heard to blame.
+fn blamed(lines: Str, name: Str) -> List<Int> {
+  speech = answer(lines, "hear {name}")
+  speech.split('[').list()[1..].filter_map(rest => rest.cut(']').0.to_int())
+}
+
+test "a petition cites the decrees that made the kind fit" {
+  lines =
+    "Everything in the sea has gills. Heavy birds live in the sea. a penguin is a bird that has "
+      + "fins, eats seaweed and sleeps on the ice. penguins are heavy. birds have beaks"
+  speech = answer(lines, "hear")
+  expect speech.contains("Penguins cannot rest.") and speech.contains("You gave us gills")
+  expect blamed(lines, "") == [1, 2, 3, 4]
+}
+
+const sharks = "fish live in the sea, have fins and gills, and eat seaweed. a shark is a fish. "
+  + "sharks are heavy. an orca is a fish that is heavy. a sprat is a fish that is tiny"
+
+test "hunters leave alone only those that their decree reaches, and are cited for fitting" {
+  expect answer(sharks, "Heavy fish eat fish").contains("It falls on sharks and orcas.")
+  expect answer("{sharks}. Heavy fish eat fish", "look")
+    == "creatures: dust fish: in the sea, unable to rest sharks: in the sea, content "
+      + "orcas: in the sea, content sprats: in the sea, unable to rest"
+  expect blamed("{sharks}. Heavy fish eat fish", "sprats") == [1, 2, 3, 5, 6]
+  expect blamed("{sharks}. fish except sprats and sharks eat fish", "sharks") == [1, 2, 6]
+}
+
+test "so is prey that lives far away for fitting" {
+  lines =
+    "cats live in the caves, have claws and whiskers, and eat yaks. heavy things live on the ice. "
+      + "yaks are heavy. yaks have fur"
+  expect blamed(lines, "cats") == [1, 2, 3]
+}
+
+test "a petition cites a sparing decree only if it would have given a part that is needed" {
+  (lines, cited): (Text, List<Int>) = each(
+    ("All birds except penguins can fly", [1, 2, 5]),
+    ("birds have no wings. birds except penguins fly", [1, 2, 5, 6]),
+    ("birds except penguins fly. birds except penguins fly", [1, 2, 6]),
+    ("penguins are tiny. tiny birds except penguins fly", [1, 2, 5, 6]),
+    ("tiny birds except penguins fly", [1, 2]),
+    ("birds except penguins swim", [1, 2]),
+    ("birds except penguins cannot fly", [1, 2]),
+    ("birds except penguins fly. birds cannot fly", [1, 2, 6]),
+    ("penguins cannot fly. birds except penguins fly", [1, 2, 5]),
+    ("penguins are heavy and live in the caves. birds except penguins fly", [5]),
+  )
+  expect blamed("{owls}. {lines}", "penguins") == cited
+}
+
+test "a refused spokesman returns when he is spared a part that he needs" {
+  expect answer("{owls}. hear. refuse", "birds except penguins fly")
+    .contains("At the gate: birds and penguins.")
+}

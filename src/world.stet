@@ -110,6 +110,13 @@ pub fn World.reaches(self, ruling: Ruling, kind: Kind) -> Bool {
   @rulings.reaches(@tree, ruling, kind)
 }
 
+// The rulings that would govern the kind, if only they didn't spare it.
+pub fn World.withheld(self, kind: Kind, topic: Topic) -> List<Ruling> {
+  claim every ruling in result { @is_in_force(ruling.decree) }
+
+  @rulings.withheld(@tree, kind, topic)
+}
+
 pub fn World.build(self, kind: Kind) -> Build { @rulings.build(@tree, kind) }
 
 pub fn World.home(self, kind: Kind) -> Place? { @rulings.home(@tree, kind) }
