@@ -186,7 +186,38 @@ pub fn Petition.causes(self, census: Census) -> List<Size> {
   grounds = @grounds(census)
   kinships =
     grounds.kinships.flat_map(((kind, broader)) => census.world.kinship_decrees(kind, broader))
-  in_order(grounds.decrees + kinships)
+  cited = in_order(grounds.decrees + kinships)
+  if @follows_from(census.world, cited) { return cited }
+  in_order(cited + @missing_causes(census.world, cited))
+}
+
+// Whether these decrees alone would give the kind the same hardship in the same home.
+fn Petition.follows_from(self, world: World, positions: [Size]) -> Bool {
+  alone = world.excerpt(@kind, in_order(positions))
+  Census.new(alone).life(alone.kind(world.name(@kind))) is some(life)
+    and life.home == @life.home
+    and life.suffers(@hardship)
+}
+
+// On its own, a decree that describes or spares may reach other kinds than it really does. This
+// begins with all that settles whom it reaches, and drops ever shorter runs while the hardship
+// stays.
+fn Petition.missing_causes(self, world: World, cited: [Size]) -> List<Size> {
+  claim every position in result { world.is_in_force(position) }
+
+  var needed = in_order(world.settling_decrees()).filter(position => not cited.has(position))
+  var run = needed.size
+  loop {
+    run = max(run / 2, 1)
+    had = needed.size
+    var at = 0
+    while at < needed.size {
+      fewer = needed[..at] + needed[min(at + run, needed.size)..]
+      if @follows_from(world, cited + fewer) { needed = fewer } else { at += run }
+    }
+
+    if run == 1 and needed.size == had { return needed }
+  }
 }
 
 pub fn Petition.trouble(self, census: Census) -> Trouble {

@@ -1,7 +1,8 @@
 import ./decrees { Decree }
+import ./model
 import ./nature { Build, Food, Place }
 import ./needs { Quarry }
-import ./spoken { Habits, Name, Saying, generated_world, hunting_world, world_of }
+import ./spoken { Habits, Name, Saga, Saying, generated_world, hunting_world, world_of }
 import ./world { World }
 
 // Lists each case as the kind, its hardship, the decrees that it cites and its followers.
@@ -53,11 +54,20 @@ test "a hunter that must spare all its prey cites the decree that made it one of
 
 // Reads the decrees afresh, and calls nothing that the game uses to find a ruling.
 fn is_in_force(decrees: [Decree], position: Size) -> Bool {
-  decree = decrees[position]
-  later = decrees[position + 1..].filter(other => other.subject == decree.subject)
-  later_topics = later.flat_map(other => other.traits.map(trait => trait.topic()))
-  decree.traits.any(trait => not later_topics.has(trait.topic()))
+  decrees[position].traits.any(trait => not is_replaced(decrees, position, trait.topic()))
     or standing(decrees, position).parent is not none
+}
+
+// Whether a later decree on the topic is for the same subject, and spares none that this one
+// doesn't.
+fn is_replaced(decrees: [Decree], position: Size, topic: Topic) -> Bool {
+  decree = decrees[position]
+  decrees[position + 1..].any(
+    other => other.subject == decree.subject
+      and other.description == decree.description
+      and Set.of(decree.spared).has_all(Set.of(other.spared))
+      and other.traits.any(trait => trait.topic() == topic)
+  )
 }
 
 // The decree, without a parent that its subject has since left. Said again, that could be a
@@ -70,18 +80,22 @@ fn standing(decrees: [Decree], position: Size) -> Decree {
   if has_moved { Decree { ..decree, parent: none } } else { decree }
 }
 
+fn is_enough(world: World, petition: Petition, positions: [Size]) -> Bool {
+  name = world.name(petition.kind)
+  var alone = World.new().after(Decree { subject: name })
+  for position in positions { alone = alone.after(standing(world.decrees, position)) }
+  Census.new(alone).life(alone.kind(name)) is some(life)
+    and life.home == petition.life.home
+    and life.suffers(petition.hardship)
+}
+
 fn check_citations(world: World) {
   census = Census.new(world)
   for kind in world.tree.kinds() {
     for petition in grievances(census, kind) {
-      var alone = World.new().after(Decree { subject: world.name(kind) })
-      for position in petition.causes(census) {
-        expect is_in_force(world.decrees, position)
-        alone = alone.after(standing(world.decrees, position))
-      }
-
-      expect Census.new(alone).life(alone.kind(world.name(kind))) is some(life)
-        and life.suffers(petition.hardship)
+      cited = petition.causes(census)
+      expect cited.all(position => is_in_force(world.decrees, position))
+      expect is_enough(world, petition, cited)
     }
   }
 }
@@ -191,9 +205,44 @@ fn descent(world: World, kind: Kind, broader: Kind) -> List<Size> {
   [position] + descent(world, world.tree.nodes[kind].parent, broader)
 }
 
+// The decree, and those that bring it to bear on the kind.
+fn bearing(world: World, kind: Kind, position: Size) -> List<Size> {
+  decree = world.decrees[position]
+  [position] + descent(world, kind, world.kind(decree.subject)) + match decree.description {
+    none => []
+    some(:build(_)) => behind(world, kind, :build)
+    some(:home(_)) => behind(world, kind, :home)
+  }
+}
+
 fn behind(world: World, kind: Kind, topic: Topic) -> List<Size> {
   ruling = world.governing(kind, topic) else return []
-  [ruling.decree] + descent(world, kind, ruling.kind)
+  bearing(world, kind, ruling.decree)
+}
+
+// Takes each decree's "except" away, in turn, and sees whether its part would end the hardship.
+fn behind_sparing(world: World, petition: Petition) -> List<Size> {
+  name = world.name(petition.kind)
+  var found = List<Size>()
+  for position, decree in world.decrees {
+    if decree.spared.is_empty() { continue }
+    for trait in decree.traits {
+      :part(part, true) = trait else continue
+      if petition.life.has(part) or not can_end(petition.life, petition.hardship, :part(part)) {
+        continue
+      }
+
+      var unsparing = copy world.decrees
+      unsparing[position].traits.retain(other => other != trait)
+      unsparing.insert(position, Decree { ..decree, spared: [], traits: [trait] })
+      if not is_replaced(world.decrees, position, :part(part))
+          and model.winner(unsparing, name, :part(part)) == position {
+        found += bearing(world, petition.kind, position)
+      }
+    }
+  }
+
+  found
 }
 
 fn to_the_point(census: Census, petition: Petition) -> Set<Size> {
@@ -202,7 +251,7 @@ fn to_the_point(census: Census, petition: Petition) -> Set<Size> {
   lives = petition.like_lives()
 
   // With no home it would be dust, and have no hardship.
-  var found = behind(world, kind, :home)
+  var found = behind(world, kind, :home) + behind_sparing(world, petition)
   for topic in world.rulings_for(kind).map(ruling => ruling.trait.topic()) {
     if lives.any(like => can_end(like, hardship, topic)) { found += behind(world, kind, topic) }
   }
@@ -246,8 +295,16 @@ fn check_relevance(world: World) {
   census = Census.new(world)
   for kind in world.tree.kinds() {
     for petition in grievances(census, kind) {
-      cited = Set.of(petition.causes(census))
-      expect cited.difference(to_the_point(census, petition)).is_empty()
+      causes = petition.causes(census)
+      cited = Set.of(causes)
+
+      // Where a decree describes or spares, another may be needed to keep it to the right kinds.
+      for position in cited.difference(to_the_point(census, petition)) {
+        expect causes.any(other => not world.decrees[other].is_plain())
+        expect not is_enough(world, petition, causes.filter(other => other != position))
+      }
+
+      expect cited.has_all(Set.of(behind_sparing(world, petition)))
 
       // Nor is a decree left out, if a change to it alone would end the hardship.
       for topic in world.rulings_for(kind).map(ruling => ruling.trait.topic()) {
@@ -326,4 +383,14 @@ test "a hunter that is too small to eat its prey still keeps it awake" {
     "cows live on the plains, have legs and eat grass. "
       + "fleas live on the plains, have legs, are tiny and eat cows"
   ) == ["cow hunted [0, 1]", "flea prey_is_too_big [0, 1]"]
+}
+
+test "where decrees describe or spare, those cited are enough" (saga: Saga) {
+  check_citations(saga.world())
+  check_citations(saga.hunt())
+}
+
+test "and they are to the point" (saga: Saga) {
+  check_relevance(saga.world())
+  check_relevance(saga.hunt())
 }

@@ -298,3 +298,19 @@ test "a refused spokesman returns when he is spared a part that he needs" {
   expect answer("{owls}. hear. refuse", "birds except penguins fly")
     .contains("At the gate: birds and penguins.")
 }
+
+test "a petition cites what keeps a decree that it blames from reaching too far" {
+  // But for [3], sprats would be heavy, and left alone.
+  expect blamed(
+    "fish are heavy, live in the sea, have fins and gills and eat seaweed. a sprat is a fish. "
+      + "sprats are tiny. heavy fish eat fish. sprats are shy",
+    "sprats",
+  ) == [1, 2, 3, 4]
+
+  // But for [2], birds would be light too, and [3] would beat [1].
+  expect blamed(
+    "light birds live in the sea. birds are heavy. birds live on the ice and have no fins. "
+      + "a wren is a light bird. cows are heavy",
+    "wrens",
+  ) == [1, 2, 3, 4]
+}

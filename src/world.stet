@@ -156,6 +156,38 @@ pub fn World.kinship_decrees(self, kind: Kind, broader: Kind) -> List<Size> {
   found
 }
 
+// The decrees that settle whom any decree reaches: those that give a kind its parent, build or
+// home.
+pub fn World.settling_decrees(self) -> List<Size> {
+  claim every position in result { @is_in_force(position) }
+
+  var found = List<Size>()
+  for kind in @tree.kinds() {
+    if @kinship.get(kind) is some(position) { found.push(position) }
+    for topic in [Topic.build, :home] {
+      if @governing(kind, topic) is some(ruling) { found.push(ruling.decree) }
+    }
+  }
+
+  found
+}
+
+// A world that has the kind and just these decrees, less any parent that a subject has since left.
+pub fn World.excerpt(self, kind: Kind, positions: [Size]) -> World {
+  var alone = World.new(), said: List<Decree> = [Decree { subject: @names[kind] }]
+  for position in positions {
+    var decree = @decrees[position]
+    if @kinship.get(@kind(decree.subject)) != position { decree.parent = none }
+    said.push(decree)
+  }
+
+  for decree in said {
+    alone = alone.after(decree) catch _ { panic("part of a tree has no cycle") }
+  }
+
+  alone
+}
+
 // Every word that named a kind still names it.
 spec fn keeps_names(before: World, after: World) -> Bool {
   before.names.is_prefix_of(after.names)
