@@ -1,6 +1,6 @@
 // Shows the world as it stands.
 import ./census { Census }
-import ./decrees { predicate }
+import ./decrees { described, predicate }
 import ./english { capitalized, series }
 import ./family { Kind, root }
 import ./heredity { Ruling }
@@ -29,7 +29,10 @@ pub fn show_tree(edit page: Page, census: Census) {
 // Says which decree gave the kind a trait, and whom it was spoken to or what it overrides.
 fn source(world: World, kind: Kind, ruling: Ruling) -> Text {
   number = "[{ruling.decree + 1}]"
-  if ruling.kind != kind { return "{number}, being {world.name(ruling.kind).many}" }
+  if ruling.kind != kind or ruling.scope.description is not none {
+    return "{number}, being {described(world.name(ruling.kind), ruling.scope.description, :plural)}"
+  }
+
   general = world.overridden(ruling) else return number
   "{number}, an exception to [{general.decree + 1}]"
 }

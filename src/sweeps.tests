@@ -314,3 +314,29 @@ test "a petition cites what keeps a decree that it blames from reaching too far"
     "wrens",
   ) == [1, 2, 3, 4]
 }
+
+test "look gives the description as the reason, even to the kind that is named" {
+  expect answer(emus, "look emus").contains("They live on the ice [3], being birds that are heavy.")
+  expect answer(
+    "everything in the sea has gills. heavy birds live in the sea. a penguin is a heavy bird",
+    "look penguins",
+  ).contains("They have gills [1], being creatures that live in the sea.")
+  expect answer("fish live in the sea. fish in the sea have gills", "look fish")
+    .ends_with("They have gills [2], being fish that live in the sea.")
+}
+
+test "a trait is an exception only to a decree that reaches the kind" {
+  expect answer("{emus}. emus live on the plains", "look emus")
+    .contains("They live on the plains [6], an exception to [3].")
+  expect answer("{owls}. birds except penguins fly. penguins cannot fly", "look penguins")
+    .ends_with("They have no wings [6].")
+}
+
+test "a tale quotes a described decree, and gives the description as the reason" {
+  expect answer(emus, "myth").ends_with(
+    "The Maker said, \"All birds that are heavy live on the ice. An emu is a bird that is heavy.\" "
+      + "And so to this day the emu is heavy. Being a bird, it has wings. Being a bird that is heavy, "
+      + "it lives on the ice. Its wings are only for show. It cannot move, eat or rest, and would "
+      + "like that known."
+  )
+}

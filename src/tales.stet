@@ -3,7 +3,7 @@ import unicode
 import ./census { Census }
 import ./chronicle { Chronicle }
 import ./complaints { dinner, hunters }
-import ./decrees { predicate }
+import ./decrees { described, predicate }
 import ./english { series }
 import ./family { Kind }
 import ./hearings { Hearing }
@@ -95,6 +95,10 @@ fn stories(chronicle: Chronicle) -> List<Story> {
     if event is :granted(hearing, _) { found[hearing.kind()].add_hearing(world, hearing, position) }
     if event is :spoken(decree) | :granted(_, decree) {
       found[world.kind(decree.subject)].mention(position)
+      if not decree.is_plain() {
+        for kind in world.governed_by(position) { found[kind].mention(position) }
+      }
+
       position += 1
     }
   }
@@ -111,6 +115,18 @@ fn stories(chronicle: Chronicle) -> List<Story> {
 
 fn describe(rulings: [Ruling]) -> Text { predicate(rulings.map(ruling => ruling.trait), :singular) }
 
+// Narrow kinds come first, and each is followed by its description by a build and then by a home.
+fn reason_order(world: World, ruling: Ruling) -> (Int, Int) {
+  (
+    -world.tree.depth(ruling.kind),
+    match ruling.scope.description {
+      none => 0
+      some(:build(_)) => 1
+      some(:home(_)) => 2
+    },
+  )
+}
+
 // This is read from the world as it stands, since an amendment may have been overruled since.
 fn moral(census: Census, kind: Kind) -> Text {
   world = census.world
@@ -118,10 +134,11 @@ fn moral(census: Census, kind: Kind) -> Text {
   life = census.life(kind) else return "To this day the {name} has no home, and is only dust."
 
   var sentences = List<Text>()
-  rulings = world.rulings_for(kind).sorted_by(ruling => -world.tree.depth(ruling.kind))
-  for group in rulings.chunks_by(ruling => ruling.kind) {
-    source = world.name(group[0].kind).with_article()
-    subject = if group[0].kind == kind {
+  rulings = world.rulings_for(kind).sorted_by(ruling => reason_order(world, ruling))
+  for group in rulings.chunks_by(ruling => reason_order(world, ruling)) {
+    description = group[0].scope.description
+    source = described(world.name(group[0].kind), description, :singular)
+    subject = if group[0].kind == kind and description is none {
       "And so to this day the {name}"
     } else if sentences.is_empty() {
       "To this day, being {source}, it"

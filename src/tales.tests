@@ -1,6 +1,7 @@
+import ./model
 import ./nature { Place }
 import ./needs
-import ./spoken { Turn, chronicle_of, kind_named, played, world_of }
+import ./spoken { Saga, Turn, chronicle_of, kind_named, played, world_of }
 
 fn tale_of(lines: Str, name: Str) -> Tale {
   chronicle = chronicle_of(lines)
@@ -93,5 +94,36 @@ test "a story has each of its kind's hearings and answers, in order" (
     }
 
     expect tale.story.count("would not hear") == refusals
+  }
+}
+
+test "a tale quotes each sweeping decree that gives its animal a trait, and gives its reason" (
+  saga: Saga,
+) {
+  var chronicle = Chronicle.new()
+  for decree in saga.hunt().decrees { chronicle.record(:spoken(decree)) }
+  said = chronicle.world.decrees
+  for tale in tales(Census.new(chronicle.world), chronicle) {
+    name = chronicle.world.name(tale.kind)
+    var quoted = List<Text>()
+    for position, decree in said {
+      given = decree.traits.filter(trait => model.winner(said, name, trait.topic()) == position)
+      if decree.subject == name or not decree.is_plain() and not given.is_empty() {
+        quoted.push(decree.text())
+      }
+
+      reason = if decree.subject == name and decree.description is none {
+        "to this day the {name.one} "
+      } else {
+        "eing {described(decree.subject, decree.description, :singular)}, it "
+      }
+
+      for trait in given {
+        rest = tale.moral.cut_text(reason).1 else panic("a reason is missing")
+        expect rest.cut('.').0.contains(predicate([trait], :singular).cut(' ').1 else "?")
+      }
+    }
+
+    expect quoted.is_empty() or tale.story == "The Maker said, \"{quoted.join(". ")}.\""
   }
 }

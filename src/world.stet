@@ -135,9 +135,10 @@ pub fn World.governed_by(self, position: Size) -> List<Kind> {
   @tree.outline().filter(kind => topics.any(topic => @governing(kind, topic)?.decree == position))
 }
 
-// The broader ruling that this one is an exception to.
+// The broader ruling that this one is an exception to, for the kind that it names.
 pub fn World.overridden(self, ruling: Ruling) -> Ruling? {
-  general = try @governing(try @tree.parent(ruling.kind), ruling.trait.topic())
+  parent = try @tree.parent(ruling.kind)
+  general = try @rulings.governing_from(@tree, ruling.kind, parent, ruling.trait.topic())
   if general.trait == ruling.trait { none } else { general }
 }
 
