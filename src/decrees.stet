@@ -50,6 +50,7 @@ fn verb_and_object(trait: Trait, form: Form) -> (Verb, Text) {
     }
     :quirk(:having(thing), is_given) => (:have, if is_given { thing } else { lacking(thing) })
     :quirk(:being(quality), is_given) => (:be, if is_given { quality } else { "not {quality}" })
+    :lifted(quirk) => verb_and_object(:quirk(quirk, true), form)
   }
 }
 

@@ -645,6 +645,70 @@ test "a manner that is denied is for show" {
   expect game.facts().has("hens have wings")
 }
 
+test "a manner that is given lifts its denial, and leaves just the part" {
+  var game = Game.new()
+  expect game.play(["hens cannot fly far", "hens can fly far"])
+    .starts_with("[2] All hens have wings and are able to fly far.")
+  expect game.play(["look hens"]).ends_with("where to live. They have wings [2].")
+  expect game.play(["hens live in the sky", "myth"])
+    .contains("to this day the hen lives in the sky and has wings. ")
+  expect game.play(["hens cannot fly"]).starts_with("[4] All hens have no wings.")
+  expect game.play(["hens cannot fly far", "look hens"]).contains("not able to fly far [5]")
+}
+
+fn is_kept_near(lines: Str, name: Str) -> Bool {
+  answer(lines.split('.').map(line => "{line}") + ["look {name}"]).contains("not able to fl")
+}
+
+test "it lifts one that they are under in any way, however it's put" {
+  start = each(
+    "hens cannot fly far",
+    "a hen never flies far",
+    "birds cannot fly far. a hen is a bird",
+    "light things cannot fly far. let there be hens",
+  )
+  gift = each(
+    "hens fly very far",
+    "a hen flies far",
+    "hens can fly high and far",
+    "hens are allowed to fly far",
+    "light hens can fly far",
+    "hens can sing and fly far, but are not shy",
+    "hens have no legs but can fly far",
+  )
+  expect is_kept_near(start, "hens") and not is_kept_near("{start}. {gift}", "hens")
+}
+
+test "it lifts one that comes with a new parent, or that only narrower kinds fit" {
+  expect not is_kept_near("birds cannot fly far. a hen is a bird that can fly far", "hens")
+  expect not is_kept_near(
+    "heavy things cannot fly far. a hen is a heavy bird. birds fly far",
+    "hens",
+  )
+  expect not is_kept_near(
+    "birds cannot fly far. heavy birds fly far. a hen is a heavy bird",
+    "hens",
+  )
+}
+
+test "it lifts no other denial, and none for another kind" {
+  start = "birds cannot fly far. a hen is a bird"
+  gift = each(
+    "hens can fly",
+    "hens can fly high",
+    "hens can swim far",
+    "hens are afraid to fly far",
+    "hens are too heavy to fly far",
+    "hens can fly far and cannot fly far",
+    "heavy hens can fly far",
+    "birds except hens can fly far",
+    "creatures can fly far",
+  )
+  expect is_kept_near("{start}. {gift}", "hens")
+  expect is_kept_near("{start}. hens can fly far", "birds")
+  expect answer(["hens cannot fly far", "owls can fly far"]).starts_with("[2] All owls have wings.")
+}
+
 expect answer(["Birds can swim too"]).starts_with("[1] All birds have fins.")
 expect answer(["Birds have legs too"]).starts_with("[1] All birds have legs.")
 expect answer(["emus are pink too too"]).starts_with("[1] All emus are pink.")

@@ -482,6 +482,26 @@ fn check_denials(world: World, decree: Decree, said: [Phrase]) {
   if left_in_place(denied, kept) is some(trait) { fail Misreading.left_in_place(trait) }
 }
 
+// Has "can fly far" lift a "cannot fly far", if that would free any kind from it.
+fn lift_denials(edit decree: Decree, world: World, said: [Phrase]) {
+  for quirk in world.quirks {
+    :being(quality) = quirk else continue
+    ability = quality.strip_prefix("able to ") else continue
+    (act, some(manner)) = ability.cut(' ') else continue
+    denial = Trait.quirk(quirk, false)
+    if not said.any(phrase => phrase.allows(act, manner)) or decree.traits.has(denial) { continue }
+
+    (bound, _) = trial(world, decree) else return
+    decree.traits.push(:lifted(quirk))
+    (freed, _) = trial(world, decree) else panic("only a change of parent can be a paradox")
+    is_lifted = bound.tree.kinds().any(
+      kind => bound.governing(kind, denial.topic())?.trait == denial
+        and freed.governing(kind, denial.topic())?.trait != denial
+    )
+    if not is_lifted { _ = decree.traits.pop() }
+  }
+}
+
 // A decree holds for all of a kind at all times, so it can't be obeyed by halves.
 fn check_hedges(sentence: [Text]) {
   for at, word in sentence {
@@ -521,7 +541,7 @@ fn parse(world: World, sentence: [Text]) -> Decree {
     had_parent = decree.parent is not none
     size = description_size(world, rest)
     add_phrase(edit decree, world, Phrase {
-      ..rest[0],
+      ..copy rest[0],
       object: rest[..size].flat_map(phrase => phrase.object),
     }) catch :unknown_verb(text) {
       fail without_verb(world, so_far, text)
@@ -545,6 +565,7 @@ fn parse(world: World, sentence: [Text]) -> Decree {
 
   check_sparing(world, decree)
   check_denials(world, decree, said)
+  lift_denials(edit decree, world, said)
   decree
 }
 

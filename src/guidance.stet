@@ -56,7 +56,7 @@ pub fn help(edit page: Page) {
 fn denial_of(trait: Trait) -> Text {
   match trait {
     :part(part, _) => predicate([:part(part, false)], :plural)
-    :quirk(quirk, _) => predicate([:quirk(quirk, false)], :plural)
+    :quirk(quirk, _) | :lifted(quirk) => predicate([:quirk(quirk, false)], :plural)
     :build(build) => "are not {build.name}"
     :home(_) | :bed(_) | :diet(_) => panic("no denial is held against a home, a bed or a food")
   }
@@ -71,6 +71,7 @@ fn alternative(trait: Trait) -> Trait {
     :build(build) => :build(if build == :light { :heavy } else { :light })
     :part(part, is_given) => :part(part, not is_given)
     :quirk(quirk, is_given) => :quirk(quirk, not is_given)
+    :lifted(quirk) => :quirk(quirk, false)
   }
 }
 

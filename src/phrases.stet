@@ -15,7 +15,8 @@ pub data Phrase {
   has_verb: Bool,  // If not, `verb` is that of an earlier phrase.
   is_denied: Bool,
   object: List<Text>,
-  is_set_off: Bool = false,  // By a comma or an "and" before the lead, as in "and that has".
+  is_set_off: Bool = false,       // By a comma or an "and" before the lead, as in "and that has".
+  more_manners: List<Text> = [],  // "Fast", in "can fly high and fast".
 }
 
 pub fn verb_of(word: Str) -> Verb? {
@@ -132,7 +133,11 @@ pub fn split(predicate: [Text]) -> List<Phrase> {
     is_set_off = predicate[..start] is [.., "and" | "but"]
     start = end
     if words is [only] and is_joiner(only) and only is not ("or" | "nor") { continue }
-    if found.last() is some(before) and adds_manner(before, predicate[..end]) { continue }
+    if found.last() is some(before) and adds_manner(before, predicate[..end]) {
+      found[found.size - 1].more_manners.push(predicate[end - 1])
+      continue
+    }
+
     previous = found.last().map(before => before.verb_for(words[0]))
     found.push(Phrase { ..phrase(words, previous), is_set_off })
     if words[0] is "or" | "nor" { close_list(edit found) } else { extend_denial(edit found) }
@@ -151,6 +156,17 @@ fn adds_manner(before: Phrase, words: [Text]) -> Bool {
   if before.is_denied or not has_act or words is not [.., "and", _] { return false }
   words.find_last_where(word => word != "and" and not vocabulary.is_manner(word)) is some(act)
     and vocabulary.ends_in_manner(words.first_items(act + 2))
+}
+
+// Whether the phrase gives leave to do the act in that manner, as "flies high and far" does.
+pub fn Phrase.allows(self, act: Str, manner: Str) -> Bool {
+  [.., given, how] = @object else return false
+  is_leave = @verb == :be and @object is [.., leave, "to", _, _] and vocabulary.is_leave(leave)
+  not @is_denied
+    and (@verb == :act and @object.size == 2 or is_leave)
+    and vocabulary.ends_in_manner(@object)
+    and Noun.guess(given).one == Noun.guess(act).one
+    and (how == manner or @more_manners.has(manner))
 }
 
 fn ends_in_plural(words: [Text]) -> Bool {

@@ -14,6 +14,7 @@ pub type Trait =
   | build(Build)
   | part(Part, is_given: Bool)
   | quirk(Quirk, is_given: Bool)
+  | lifted(Quirk)  // Ends a denial such as "cannot fly far", and leaves nothing in its place.
 
 // A question that a trait answers. Two traits on the same topic can't both hold.
 pub type Topic = home | bed | diet | build | part(Part) | quirk(Quirk)
@@ -25,7 +26,7 @@ pub fn Trait.topic(self) -> Topic {
     :diet(_) => :diet
     :build(_) => :build
     :part(part, _) => :part(part)
-    :quirk(quirk, _) => :quirk(quirk)
+    :quirk(quirk, _) | :lifted(quirk) => :quirk(quirk)
   }
 }
 

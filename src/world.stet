@@ -121,12 +121,12 @@ pub fn World.build(self, kind: Kind) -> Build { @rulings.build(@tree, kind) }
 
 pub fn World.home(self, kind: Kind) -> Place? { @rulings.home(@tree, kind) }
 
-// All that governs the kind, a ruling for each topic.
+// All that governs the kind, a ruling for each topic on which there is something to tell.
 pub fn World.rulings_for(self, kind: Kind) -> List<Ruling> {
   var topics: List<Topic> = [:home, :bed, :diet, :build]
   topics += Part.all.map(part => Topic.part(part))
   topics += @quirks.map(quirk => Topic.quirk(quirk))
-  topics.filter_map(topic => @governing(kind, topic))
+  topics.filter_map(topic => @governing(kind, topic)).filter(it => it.trait is not :lifted(_))
 }
 
 // The kinds that have a trait from the decree, each followed by those below it.
