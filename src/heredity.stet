@@ -15,7 +15,10 @@ pub fn Scope.replaces(self, earlier: Scope) -> Bool {
 pub data Ruling { trait: Trait, kind: Kind, decree: Size, scope: Scope = Scope {} }
   where can_give(scope.description, trait)
 
-pub type Rulings { pub readonly own: Map<(Kind, Topic), List<Ruling>> = Map() }
+pub type Rulings {
+  pub readonly own: Map<(Kind, Topic), List<Ruling>> = Map(),
+  has_spared: Bool = false,  // Until then, petitions needn't search for what was withheld.
+}
   claim every kind: Kind, topic: Topic {
     every ruling in told(@own, kind, topic) {
       ruling.kind == kind and ruling.trait.topic() == topic
@@ -66,6 +69,7 @@ pub fn Rulings.governing_from(self, tree: Family, kind: Kind, from: Kind, topic:
 pub fn Rulings.withheld(self, tree: Family, kind: Kind, topic: Topic) -> List<Ruling> {
   claim every ruling in result { told(@own, ruling.kind, topic).has(ruling) }
 
+  if not @has_spared { return [] }
   winner = @governing(tree, kind, topic)
   var found = List<Ruling>(), at = kind
   loop {
@@ -124,6 +128,7 @@ fn Rulings.outranks(self, tree: Family, ruling: Ruling, other: Ruling) -> Bool {
 
 // Drops whatever the same kind was told on the same topic that can never win again.
 pub fn Rulings.enact(edit self, ruling: Ruling) {
+  if not ruling.scope.spared.is_empty() { @has_spared = true }
   edit rivals = @own.get_or_insert((ruling.kind, ruling.trait.topic()), [])
   rivals.retain(earlier => not ruling.scope.replaces(earlier.scope))
   rivals.push(ruling)
