@@ -3,7 +3,7 @@ import ./family { Kind, belongs }
 import ./heredity { Ruling }
 import ./nature { Build, Part, Place }
 import ./needs { Life, Menu, Quarry }
-import ./world { World }
+import ./world { World, winner_reaches }
 
 // `hunter` eats `prey`, as `ruling` tells it to.
 pub data Hunt { hunter: Kind, prey: Kind, ruling: Ruling }
@@ -202,4 +202,7 @@ spec fn is_quarry_of(world: World, hunter: Kind, quarry: Quarry) -> Bool {
 pub proof fn nobody_eats_its_own_kind(world: World, first: Kind, second: Kind) {
   require world.ruling(first, :diet) == world.ruling(second, :diet)
   claim not (eats(world, first, second) and eats(world, second, first))
+
+  if first < world.tree.nodes.size { winner_reaches(world, first, :diet) }
+  if second < world.tree.nodes.size { winner_reaches(world, second, :diet) }
 }

@@ -524,6 +524,7 @@ fn without_verb(world: World, said: [Phrase], text: Str) -> Misreading {
 
 fn parse(world: World, sentence: [Text]) -> Decree {
   claim if succeeds { not skips_ancestors(world, result) }
+  claim if succeeds { result.is_plain() or result.parent is none }
 
   plain = plain_words(sentence)
   check_hedges(sentence)
@@ -602,6 +603,7 @@ spec fn skips_ancestors(world: World, decree: Decree) -> Bool {
 // Turns down a decree whose own words would mean something else, so that the myth never misquotes.
 pub fn read_decree(world: World, sentence: [Text]) -> Decree {
   claim if succeeds { not skips_ancestors(world, result) }
+  claim if succeeds { result.is_plain() or result.parent is none }
 
   decree = parse(world, sentence)
   if not reads_back(world, decree) { fail Misreading.ambiguous(decree.text()) }

@@ -14,12 +14,12 @@ import ./world { World }
 pub data Hearing { case: Case, causes: List<Size>, pleas: List<Decree> }
 
 // The need is really unmet for all who are named, the decrees blamed are in force, and each plea is
-// for the kind itself.
+// a plain decree for the kind itself.
 pub spec fn Hearing.is_truthful(self, world: World) -> Bool {
   @case.is_real(world)
     and (every position in @causes { world.is_in_force(position) })
     and every plea in @pleas {
-      plea.parent is none and world.named(plea.subject) == @case.petition.kind
+      plea.is_plain() and plea.parent is none and world.named(plea.subject) == @case.petition.kind
     }
 }
 

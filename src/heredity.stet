@@ -1,4 +1,6 @@
 // Which decree governs a kind: of those that reach it, the one that names the narrowest kind.
+part precedence
+
 import ./family { Family, Kind, Node, belongs, is_tree, root }
 import ./nature { Build, Place }
 import ./traits { Description, Topic, Trait, can_give, stage }
@@ -52,7 +54,11 @@ pub fn Rulings.governing_from(self, tree: Family, kind: Kind, from: Kind, topic:
 
     if @own.get((at, topic)) is some(rivals) {
       var winner: Ruling? = none
-      for ruling in rivals {
+      spec own = condition(self, tree.nodes, kind, stage(topic))
+      spec named = condition(self, tree.nodes, at, stage(topic))
+      for done, ruling in rivals {
+        invariant winner == best(rivals[..done], tree.nodes, kind, own, named)
+
         if not @takes_in(tree, ruling, kind) { continue }
         if winner is some(other) and not @outranks(tree, ruling, other) { continue }
         winner = ruling
@@ -89,14 +95,29 @@ pub fn Rulings.withheld(self, tree: Family, kind: Kind, topic: Topic) -> List<Ru
 }
 
 pub fn Rulings.build(self, tree: Family, kind: Kind) -> Build {
+  require kind < tree.nodes.size
+  claim result == condition(self, tree.nodes, kind, 2).build
+  claim terminates
+  decreases (1, 0)
+
   if @governing(tree, kind, :build)?.trait is some(:build(build)) { build } else { :light }
 }
 
 pub fn Rulings.home(self, tree: Family, kind: Kind) -> Place? {
+  require kind < tree.nodes.size
+  claim result == condition(self, tree.nodes, kind, 2).home
+  claim terminates
+  decreases (2, 0)
+
   if @governing(tree, kind, :home)?.trait is some(:home(place)) { place } else { none }
 }
 
 fn Rulings.fits(self, tree: Family, kind: Kind, description: Description?) -> Bool {
+  require kind < tree.nodes.size
+  claim result == condition(self, tree.nodes, kind, 2).fits(description)
+  claim terminates
+  decreases (known_from(description), 1)
+
   match description {
     none => true
     some(:build(build)) => @build(tree, kind) == build
@@ -113,21 +134,37 @@ pub fn Rulings.reaches(self, tree: Family, ruling: Ruling, kind: Kind) -> Bool {
 
 // Whether the ruling reaches a kind that belongs to the one that it names.
 fn Rulings.takes_in(self, tree: Family, ruling: Ruling, kind: Kind) -> Bool {
+  require kind < tree.nodes.size
+  claim result == is_taken_in(tree.nodes, kind, condition(self, tree.nodes, kind, 2), ruling)
+  claim terminates
+  decreases (stage(ruling.trait.topic()), 2)
+
   not ruling.spares(tree, kind) and @fits(tree, kind, ruling.scope.description)
 }
 
 fn Ruling.spares(self, tree: Family, kind: Kind) -> Bool {
+  require kind < tree.nodes.size
+  claim result == is_spared(tree.nodes, kind, @scope)
+  claim terminates
+
   @scope.spared.any(spared => tree.is_a(kind, spared))
 }
 
 // Of two rulings for one kind, a description that it doesn't fit is preferred, and then the later.
 fn Rulings.outranks(self, tree: Family, ruling: Ruling, other: Ruling) -> Bool {
+  require ruling.kind < tree.nodes.size, ruling.kind == other.kind
+  claim result == is_preferred(condition(self, tree.nodes, ruling.kind, 2), ruling, other)
+  claim terminates
+  decreases (max(stage(ruling.trait.topic()), stage(other.trait.topic())), 2)
+
   (not @fits(tree, ruling.kind, ruling.scope.description), ruling.decree)
     > (not @fits(tree, other.kind, other.scope.description), other.decree)
 }
 
 // Drops whatever the same kind was told on the same topic that can never win again.
 pub fn Rulings.enact(edit self, ruling: Ruling) {
+  claim adds(old self, self, ruling)
+
   if not ruling.scope.spared.is_empty() { @has_spared = true }
   edit rivals = @own.get_or_insert((ruling.kind, ruling.trait.topic()), [])
   rivals.retain(earlier => not ruling.scope.replaces(earlier.scope))
@@ -139,124 +176,4 @@ pub fn Rulings.enact_all(edit self, said: [Trait], kind: Kind, decree: Size, sco
   claim adds_all(old self, self, said, kind, decree, scope)
 
   for trait in said { @enact(Ruling { trait, kind, decree, scope: copy scope }) }
-}
-
-// The rest of this file says the same for claims, and proves what follows from it.
-pub spec fn told(own: Map<(Kind, Topic), List<Ruling>>, kind: Kind, topic: Topic) -> [Ruling] {
-  if own.get((kind, topic)) is some(rivals) { rivals } else { [] }
-}
-
-// A kind's build and home, as far as they are settled.
-pub data Condition { build: Build = :light, home: Place? = none }
-
-pub spec fn Condition.fits(self, scope: Scope) -> Bool {
-  match scope.description {
-    none => true
-    some(:build(build)) => @build == build
-    some(:home(place)) => @home == place
-  }
-}
-
-// The kind's condition when the stage begins. From stage 2 on, that's all of it.
-pub spec fn condition(rulings: Rulings, nodes: [Node], kind: Kind, before: Size) -> Condition {
-  require is_tree(nodes), kind < nodes.size
-  decreases (before, 0)
-
-  var found = Condition {}
-  if before > 0 and inherited(rulings, nodes, kind, kind, :build)?.trait is some(:build(build)) {
-    found.build = build
-  }
-
-  if before > 1 and inherited(rulings, nodes, kind, kind, :home)?.trait is some(:home(place)) {
-    found.home = place
-  }
-
-  found
-}
-
-pub spec fn is_spared(nodes: [Node], kind: Kind, scope: Scope) -> Bool {
-  require is_tree(nodes), kind < nodes.size
-
-  any spared in scope.spared { belongs(nodes, kind, spared) }
-}
-
-pub spec fn is_reached(rulings: Rulings, nodes: [Node], ruling: Ruling, kind: Kind) -> Bool {
-  require is_tree(nodes), kind < nodes.size
-
-  belongs(nodes, kind, ruling.kind)
-    and not is_spared(nodes, kind, ruling.scope)
-    and condition(rulings, nodes, kind, 2).fits(ruling.scope)
-}
-
-// Of two rulings for a kind in that condition, whether the first wins.
-pub spec fn is_preferred(named: Condition, ruling: Ruling, other: Ruling) -> Bool {
-  if named.fits(ruling.scope) == named.fits(other.scope) {
-    ruling.decree > other.decree
-  } else {
-    named.fits(other.scope)
-  }
-}
-
-// The winner for `kind`, which is in condition `own`, among the rulings for one of its ancestors.
-spec fn best(
-  rivals: [Ruling],
-  nodes: [Node],
-  kind: Kind,
-  own: Condition,
-  named: Condition,
-) -> Ruling? {
-  require is_tree(nodes), kind < nodes.size
-
-  last = rivals.last() else return none
-  earlier = best(rivals[..rivals.size - 1], nodes, kind, own, named)
-  if is_spared(nodes, kind, last.scope) or not own.fits(last.scope) { return earlier }
-  if earlier is some(other) and not is_preferred(named, last, other) { earlier } else { last }
-}
-
-// What governs `kind`, of all that was told to `from` and its ancestors.
-pub spec fn inherited(
-  rulings: Rulings,
-  nodes: [Node],
-  kind: Kind,
-  from: Kind,
-  topic: Topic,
-) -> Ruling? {
-  require is_tree(nodes), kind < nodes.size, from < nodes.size
-  decreases (stage(topic), nodes[from].depth + 1)
-
-  own = condition(rulings, nodes, kind, stage(topic))
-  named = condition(rulings, nodes, from, stage(topic))
-  if best(told(rulings.own, from, topic), nodes, kind, own, named) is some(ruling) { return ruling }
-  if from == root { none } else { inherited(rulings, nodes, kind, nodes[from].parent, topic) }
-}
-
-// The last of the traits that is on the topic.
-pub spec fn last_on(said: [Trait], topic: Topic) -> Trait? {
-  claim if result is some(trait) { trait.topic() == topic and said.has(trait) }
-  claim if result is none {
-    every trait in said { trait.topic() != topic }
-  }
-
-  last = said.last() else return none
-  if last.topic() == topic { last } else { last_on(said[..said.size - 1], topic) }
-}
-
-pub spec fn adds_all(
-  before: Rulings,
-  after: Rulings,
-  said: [Trait],
-  kind: Kind,
-  decree: Size,
-  scope: Scope,
-) -> Bool {
-  every other: Kind, topic: Topic {
-    (had, has) = (told(before.own, other, topic), told(after.own, other, topic))
-    if other == kind and last_on(said, topic) is some(trait) {
-      has
-        == had.filter(earlier => not scope.replaces(earlier.scope))
-          + [Ruling { trait, kind, decree, scope }]
-    } else {
-      has == had
-    }
-  }
 }

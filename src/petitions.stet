@@ -226,7 +226,11 @@ pub fn Petition.trouble(self, census: Census) -> Trouble {
   Trouble { hardship: @hardship, decrees: in_order(@grounds(census).decrees) }
 }
 
-fn in_order(positions: [Size]) -> List<Size> { Set.of(positions).keys().sorted() }
+fn in_order(positions: [Size]) -> List<Size> {
+  claim every position in result { positions.has(position) }
+
+  Set.of(positions).keys().sorted()
+}
 
 // A petition, and the narrower kinds that have the same trouble and leave it to this spokesman.
 pub data Case { petition: Petition, trouble: Trouble, followers: List<Noun> = [] }

@@ -15,7 +15,7 @@ data Idea { trait: Trait, needs_left: Int }
 // Returns amendments for the petitioner's own kind, each of which ends its hardship.
 pub fn pleas(census: Census, petition: Petition) -> List<Decree> {
   claim every plea in result {
-    plea.parent is none and census.world.named(plea.subject) == petition.kind
+    plea.is_plain() and plea.parent is none and census.world.named(plea.subject) == petition.kind
   }
 
   lists = ideas(census, petition)

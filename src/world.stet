@@ -2,9 +2,12 @@
 import ./decrees { Decree }
 import ./english { Noun }
 import ./family { Family, Kind, belongs }
-import ./heredity { Ruling, Rulings, Scope, inherited, is_reached, last_on, told }
+import ./heredity {
+  Ruling, Rulings, Scope, adds_all, differs_only_in, follows, inherited, is_plain_on, is_reached,
+  joins, last_on, told,
+}
 import ./nature { Build, Part, Place }
-import ./traits { Quirk, Topic }
+import ./traits { Description, Quirk, Topic }
 
 pub type World {
   pub readonly decrees: List<Decree> = [],
@@ -24,24 +27,8 @@ pub type World {
   // Every kind that a decree names exists.
   claim every decree in @decrees { knows_names(@by_spelling, decree) }
   // A kind's own rulings are what the decrees told it, apart from those that were replaced.
-  claim every kind: Kind, topic: Topic {
-    every ruling in told(@rulings.own, kind, topic) {
-      @decrees.get(ruling.decree) is some(decree)
-        and @by_spelling.get(decree.subject.one) == kind
-        and last_on(decree.traits, topic) == ruling.trait
-        and is_scope_of(@by_spelling, decree, ruling.scope)
-    }
-  }
-  claim every position, decree in @decrees {
-    every topic: Topic {
-      if last_on(decree.traits, topic) is not none
-          and @by_spelling.get(decree.subject.one) is some(kind) {
-        any ruling in told(@rulings.own, kind, topic) {
-          ruling.decree >= position and covers(@by_spelling, ruling.scope, decree)
-        }
-      }
-    }
-  }
+  claim were_decreed(@rulings, @decrees, @by_spelling)
+  claim stand_or_were_replaced(@rulings, @decrees, @by_spelling)
   // A kind's parent is the last that a decree gave it, or else the root.
   claim every kind, node in @tree.nodes { @kinship.has(kind) or node.parent == family.root }
   claim every kind, position in @kinship {
@@ -84,7 +71,8 @@ pub spec fn World.ruling(self, kind: Kind, topic: Topic) -> Ruling? {
   if kind < @tree.nodes.size { inherited(@rulings, @tree.nodes, kind, kind, topic) } else { none }
 }
 
-// Whether the decree is still the last word on some kind's parent, or on one of its traits.
+// Whether the decree is still the last word on some kind's parent, or has a trait that no later one
+// has replaced.
 pub spec fn World.is_in_force(self, position: Size) -> Bool {
   (any kind: Kind { @kinship.get(kind) == position }) or any kind: Kind, topic: Topic {
     any ruling in told(@rulings.own, kind, topic) { ruling.decree == position }
@@ -254,7 +242,13 @@ fn World.create_kinds(edit self, decree: Decree) {
     if trait is :diet(:prey(prey)) { _ = @find_or_create(prey) }
   }
 
-  for name in decree.spared { _ = @find_or_create(name) }
+  spec fed = self
+  for at, name in decree.spared {
+    invariant only_adds_kinds(fed, self)
+    invariant every done in decree.spared[..at] { @by_spelling.has(done.one) }
+
+    _ = @find_or_create(name)
+  }
 }
 
 spec fn is_same_or_new(before: World, after: World, noun: Noun) -> Bool {
@@ -287,11 +281,129 @@ spec fn is_scope_of(by_spelling: Map<Text, Kind>, decree: Decree, scope: Scope) 
   }
 }
 
+spec fn were_decreed(rulings: Rulings, decrees: [Decree], by_spelling: Map<Text, Kind>) -> Bool {
+  every kind: Kind, topic: Topic {
+    every ruling in told(rulings.own, kind, topic) {
+      decrees.get(ruling.decree) is some(decree)
+        and by_spelling.get(decree.subject.one) == kind
+        and last_on(decree.traits, topic) == ruling.trait
+        and is_scope_of(by_spelling, decree, ruling.scope)
+    }
+  }
+}
+
+// Whether the decree, or a later one that reaches all that it does, is among the rivals.
+spec fn has_successor(
+  rivals: [Ruling],
+  by_spelling: Map<Text, Kind>,
+  decree: Decree,
+  position: Int,
+) -> Bool {
+  any ruling in rivals {
+    ruling.decree >= position and covers(by_spelling, ruling.scope, decree)
+  }
+}
+
+spec fn stand_or_were_replaced(
+  rulings: Rulings,
+  decrees: [Decree],
+  by_spelling: Map<Text, Kind>,
+) -> Bool {
+  every position, decree in decrees {
+    every topic: Topic {
+      if last_on(decree.traits, topic) is not none
+          and by_spelling.get(decree.subject.one) is some(kind) {
+        has_successor(told(rulings.own, kind, topic), by_spelling, decree, position)
+      }
+    }
+  }
+}
+
+proof fn replacing_leaves_a_successor(
+  had: [Ruling],
+  has: [Ruling],
+  ruling: Ruling,
+  by_spelling: Map<Text, Kind>,
+  decree: Decree,
+  position: Int,
+) {
+  require joins(had, has, ruling), ruling.decree >= position
+  require has_successor(had, by_spelling, decree, position)
+  claim has_successor(has, by_spelling, decree, position)
+
+  prove has.has(ruling)
+
+  if had.first_where(it => it.decree >= position and covers(by_spelling, it.scope, decree))
+      is some(earlier) {
+    if ruling.scope.replaces(earlier.scope) {
+      prove covers(by_spelling, ruling.scope, decree)
+    } else {
+      prove has.has(earlier)
+    }
+  }
+}
+
+proof fn enacting_keeps_the_record(
+  before: Rulings,
+  after: Rulings,
+  decrees: [Decree],
+  by_spelling: Map<Text, Kind>,
+  decree: Decree,
+  kind: Kind,
+  position: Size,
+  scope: Scope,
+) {
+  require were_decreed(before, decrees, by_spelling),
+    stand_or_were_replaced(before, decrees, by_spelling)
+  require position == decrees.size, by_spelling.get(decree.subject.one) == kind
+  require is_scope_of(by_spelling, decree, scope)
+  require adds_all(before, after, decree.traits, kind, position, scope)
+  claim were_decreed(after, decrees + [decree], by_spelling)
+  claim stand_or_were_replaced(after, decrees + [decree], by_spelling)
+
+  prove every at, earlier in decrees {
+    every topic: Topic {
+      if last_on(earlier.traits, topic) is not none
+          and by_spelling.get(earlier.subject.one) is some(other) {
+        has_successor(told(after.own, other, topic), by_spelling, earlier, at)
+      }
+    }
+  } by {
+    if last_on(earlier.traits, topic) is not none
+        and by_spelling.get(earlier.subject.one) == kind
+        and last_on(decree.traits, topic) is some(trait) {
+      (had, has) = (told(before.own, kind, topic), told(after.own, kind, topic))
+      replacing_leaves_a_successor(
+        had,
+        has,
+        Ruling { trait, kind, decree: position, scope },
+        by_spelling,
+        earlier,
+        at,
+      )
+    }
+  }
+
+  prove every topic: Topic {
+    if last_on(decree.traits, topic) is some(trait) {
+      told(after.own, kind, topic).has(Ruling { trait, kind, decree: position, scope })
+        and has_successor(told(after.own, kind, topic), by_spelling, decree, position)
+    }
+  }
+}
+
 spec fn share_spelling(first: Noun, second: Noun) -> Bool {
   first.one == second.one
     or first.one == second.many
     or first.many == second.one
     or first.many == second.many
+}
+
+fn World.scope_of(self, decree: Decree) -> Scope {
+  claim if knows_names(@by_spelling, decree) { is_scope_of(@by_spelling, decree, result) }
+  claim if decree.is_plain() { result == Scope {} }
+
+  Scope { description: decree.description, spared: decree.spared.map(name => @kind(name)) }
 }
 
 // Returns a new world, so that a decree that fails halfway leaves no trace.
@@ -328,11 +440,30 @@ pub fn World.after(take self, decree: Decree) -> World {
     }
   }
 
+  // Where no decree on a topic describes or spares, narrower kinds follow the subject unless they
+  // have an exception.
+  claim if succeeds {
+    subject = result.named(decree.subject)
+    every kind in 0..@names.size {
+      every topic: Topic {
+        if is_plain_on(@rulings, topic) and is_plain_on(result.rulings, topic) {
+          result.ruling(kind, topic)
+            == if follows(@rulings, @tree.nodes, kind, subject, topic) {
+              result.ruling(subject, topic)
+            } else {
+              @ruling(kind, topic)
+            }
+        }
+      }
+    }
+  }
+
   spec before = self
   var next = self
   next.create_kinds(decree)
   position = next.decrees.size
   kind = next.kind(decree.subject)
+  scope = next.scope_of(decree)
   if decree.parent is some(parent) {
     broader = next.kind(parent)
     proof family.new_kinds_change_no_descent(
@@ -352,16 +483,159 @@ pub fn World.after(take self, decree: Decree) -> World {
     if trait is :quirk(quirk, _) { _ = next.quirks.push_unique(quirk) }
   }
 
-  scope = Scope {
-    description: decree.description,
-    spared: decree.spared.map(name => next.kind(name)),
+  next.rulings.enact_all(decree.traits, kind, position, scope)
+  proof enacting_keeps_the_record(
+    before.rulings, next.rulings, next.decrees, next.by_spelling, decree, kind, position, scope,
+  )
+  next.decrees.push(decree)
+  prove differs_only_in(kind, before.rulings, next.rulings, before.tree.nodes, next.tree.nodes)
+  prove every other in 0..before.names.size {
+    every topic: Topic {
+      if not belongs(before.tree.nodes, other, kind) {
+        next.ruling(other, topic) == before.ruling(other, topic)
+      }
+    }
+  } by {
+    heredity.exception_is_for_its_kind_alone(
+      kind, before.rulings, next.rulings, before.tree.nodes, next.tree.nodes, other, other, topic,
+    )
   }
 
-  next.rulings.enact_all(decree.traits, kind, position, scope)
-  next.decrees.push(decree)
+  prove every other in 0..before.names.size {
+    every topic: Topic {
+      if is_plain_on(before.rulings, topic) and is_plain_on(next.rulings, topic) {
+        next.ruling(other, topic)
+          == if follows(before.rulings, before.tree.nodes, other, kind, topic) {
+            next.ruling(kind, topic)
+          } else {
+            before.ruling(other, topic)
+          }
+      }
+    }
+  } by {
+    heredity.only_followers_change(
+      kind, before.rulings, next.rulings, before.tree.nodes, next.tree.nodes, other, topic,
+    )
+  }
+
+  prove every topic: Topic {
+    if decree.is_plain() and last_on(decree.traits, topic) is some(trait) {
+      next.ruling(kind, topic) == Ruling { trait, kind, decree: position }
+    }
+  } by {
+    if last_on(decree.traits, topic) is some(trait) {
+      heredity.exception_overrides(
+        next.rulings,
+        next.tree.nodes,
+        Ruling { trait, kind, decree: position },
+        topic,
+      )
+    }
+  }
+
   next
 }
 
 pub fn World.has_named(self, place: Place) -> Bool {
   @decrees.any(decree => decree.traits.has(:home(place)) or decree.traits.has(:bed(place)))
+}
+
+// The rest of this file says who has which trait, by the decrees as they were spoken.
+spec fn World.fits(self, kind: Kind, description: Description?) -> Bool {
+  match description {
+    none => true
+    some(:build(build)) => (@ruling(kind, :build)?.trait else :build(:light)) == :build(build)
+    some(:home(place)) => @ruling(kind, :home)?.trait == :home(place)
+  }
+}
+
+spec fn World.is_reached_by(self, kind: Kind, decree: Decree) -> Bool {
+  kind < @tree.nodes.size
+    and belongs(@tree.nodes, kind, @named(decree.subject))
+    and (every name in decree.spared { not belongs(@tree.nodes, kind, @named(name)) })
+    and @fits(kind, decree.description)
+}
+
+// The narrower subject wins, then a description that it doesn't fit, and then the later decree.
+spec fn World.beats(self, first: Size, second: Size) -> Bool {
+  (some(one), some(other)) = (@decrees.get(first), @decrees.get(second)) else return false
+  kind = @named(one.subject)
+  if kind != @named(other.subject) { return belongs(@tree.nodes, kind, @named(other.subject)) }
+  fits_other = @fits(kind, other.description)
+  if @fits(kind, one.description) == fits_other { first > second } else { fits_other }
+}
+
+proof fn fits_by_condition(world: World, kind: Kind, description: Description?) {
+  require kind < world.tree.nodes.size
+  claim world.fits(kind, description)
+    == heredity.condition(world.rulings, world.tree.nodes, kind, 2).fits(description)
+}
+
+pub proof fn winner_reaches(world: World, kind: Kind, topic: Topic) {
+  require kind < world.tree.nodes.size
+  claim if world.ruling(kind, topic) is some(ruling) { world.is_under(kind, ruling) }
+
+  heredity.winner_takes_in(world.rulings, world.tree.nodes, kind, kind, topic)
+}
+
+// No kind has a trait from a decree that doesn't reach it.
+pub proof fn traits_come_from_decrees_that_reach(world: World, kind: Kind, topic: Topic) {
+  require kind < world.tree.nodes.size
+  claim if world.ruling(kind, topic) is some(ruling) {
+    world.decrees.get(ruling.decree) is some(decree)
+      and last_on(decree.traits, topic) == ruling.trait
+      and world.is_reached_by(kind, decree)
+  }
+
+  winner_reaches(world, kind, topic)
+  if world.ruling(kind, topic) is some(ruling) {
+    fits_by_condition(world, kind, ruling.scope.description)
+  }
+}
+
+// If a decree on the topic reaches a kind, the kind has its trait, or that of one that beats it.
+pub proof fn the_decree_that_wins_gives_the_trait(
+  world: World,
+  kind: Kind,
+  topic: Topic,
+  position: Size,
+) {
+  require position < world.decrees.size, world.is_reached_by(kind, world.decrees[position])
+  require last_on(world.decrees[position].traits, topic) is not none
+  claim world.ruling(kind, topic) is some(ruling)
+    and (ruling.decree == position or world.beats(ruling.decree, position))
+
+  decree = world.decrees[position]
+  named = world.named(decree.subject)
+  fits_by_condition(world, kind, decree.description)
+  fits_by_condition(world, named, decree.description)
+
+  // If the decree was replaced, the one that took its place reaches the kind too.
+  rival = told(world.rulings.own, named, topic).first_where(
+    ruling => ruling.decree >= position and covers(world.by_spelling, ruling.scope, decree)
+  )
+  prove rival is not none
+  if rival is some(standing) {
+    heredity.no_rival_is_better(world.rulings, world.tree.nodes, kind, kind, topic, standing)
+  }
+
+  if world.ruling(kind, topic) is some(ruling) {
+    fits_by_condition(world, named, ruling.scope.description)
+  }
+}
+
+// An exception that reaches a kind keeps off the decree for any broader kind, whichever came first.
+pub proof fn exception_outlasts_later_decrees(
+  world: World,
+  kind: Kind,
+  topic: Topic,
+  exception: Size,
+) {
+  require exception < world.decrees.size, world.is_reached_by(kind, world.decrees[exception])
+  require last_on(world.decrees[exception].traits, topic) is not none
+  claim world.ruling(kind, topic) is some(ruling)
+    and ruling.kind < world.tree.nodes.size
+    and belongs(world.tree.nodes, ruling.kind, world.named(world.decrees[exception].subject))
+
+  the_decree_that_wins_gives_the_trait(world, kind, topic, exception)
 }
