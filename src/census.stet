@@ -75,6 +75,10 @@ pub fn Census.victims(self, hunt: Hunt) -> List<(Kind, Place)> {
 
   var found = List<(Kind, Place)>()
   for kind, home in @homes {
+    invariant every done in 0..kind {
+      if is_prey(@world, hunt, done) and @homes[done] is some(place) { found.has((done, place)) }
+    }
+
     if home is some(place) and @is_fair_game(hunt, kind) { found.push((kind, place)) }
   }
 
