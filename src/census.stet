@@ -208,5 +208,4 @@ pub proof fn nobody_eats_its_own_kind(world: World, first: Kind, second: Kind) {
   claim not (eats(world, first, second) and eats(world, second, first))
 
   if first < world.tree.nodes.size { winner_reaches(world, first, :diet) }
-  if second < world.tree.nodes.size { winner_reaches(world, second, :diet) }
 }

@@ -306,8 +306,6 @@ pub proof fn exception_is_for_its_kind_alone(
 
   own = condition(before, old_nodes, kind, stage(topic))
   named = condition(before, old_nodes, from, stage(topic))
-  prove condition(after, new_nodes, kind, stage(topic)) == own
-  prove condition(after, new_nodes, from, stage(topic)) == named
   outsiders_keep_their_descent(subject, old_nodes, new_nodes, kind)
   same_descent_same_best(told(before.own, from, topic), old_nodes, new_nodes, kind, own, named)
   if from != root {
@@ -422,7 +420,6 @@ pub proof fn only_followers_change(
   decreases old_nodes[kind].depth
 
   plain_rulings_are_inherited(before, old_nodes, kind, kind, topic)
-  plain_rulings_are_inherited(after, new_nodes, kind, kind, topic)
   if kind != root {
     only_followers_change(
       subject,

@@ -330,17 +330,6 @@ proof fn replacing_leaves_a_successor(
   require joins(had, has, ruling), ruling.decree >= position
   require has_successor(had, by_spelling, decree, position)
   claim has_successor(has, by_spelling, decree, position)
-
-  prove has.has(ruling)
-
-  if had.first_where(it => it.decree >= position and covers(by_spelling, it.scope, decree))
-      is some(earlier) {
-    if ruling.scope.replaces(earlier.scope) {
-      prove covers(by_spelling, ruling.scope, decree)
-    } else {
-      prove has.has(earlier)
-    }
-  }
 }
 
 proof fn enacting_keeps_the_record(
