@@ -157,7 +157,10 @@ fn Petition.grounds(self, census: Census) -> Grounds {
   is_about_prey = @hardship is :food_is_absent | :food_is_far | :prey_is_too_big
   if is_about_prey and hunt_of(census.world, @kind) is some(hunt) {
     // A sprat that is told to eat sprats goes hungry because it is one.
-    if census.world.tree.is_a(@kind, hunt.prey) and census.world.reaches(hunt.ruling, hunt.prey) {
+    victims = census.victims(hunt)
+    if victims.is_empty()
+        and census.world.tree.is_a(@kind, hunt.prey)
+        and census.world.reaches(hunt.ruling, hunt.prey) {
       grounds.kinships.push((@kind, hunt.prey))
     }
 
@@ -165,7 +168,7 @@ fn Petition.grounds(self, census: Census) -> Grounds {
 
     // One victim stands for all that are governed by the same rulings.
     var seen = Set<List<Size?>>()
-    for (victim, home) in census.victims(hunt) {
+    for (victim, home) in victims {
       if not seen.add(topics.map(topic => census.world.governing(victim, topic)?.decree)) {
         continue
       }

@@ -340,3 +340,15 @@ test "a tale quotes a described decree, and gives the description as the reason"
       + "like that known."
   )
 }
+
+test "a hunter with prey among the spared blames being of their kind only if that starves it" {
+  far = "fish live in the trees. a pike is a fish. eels live on the ice and have claws. "
+    + "an eel is a fish. creatures except pikes eat fish"
+  expect answer(far, "hear eels").contains("Eels cannot eat.")
+  expect blamed(far, "eels") == [1, 2, 3, 5]
+
+  // But for [3], eels could eat the fish on the ice.
+  near = "creatures live on the ice and have claws. a pike is a fish that lives in the trees. "
+    + "an eel is a fish. creatures except pikes eat fish"
+  expect blamed(near, "eels") == [1, 2, 3, 4]
+}
