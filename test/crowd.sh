@@ -27,3 +27,25 @@ awk 'BEGIN {
 }' | "$PROGRAM" > out
 
 test "$(grep -c '^    They have no ' out)" -eq 5000
+
+# As many kinds again, under descriptions and sparings at every level. The first petition has to find,
+# among all their decrees, the one that keeps sprats from being heavy.
+awk 'BEGIN {
+  split("sky sea trees ice plains river desert mountains caves deep", places)
+  print "creatures live on the plains"
+  for (i = 1; i <= 300; i++) {
+    parent = i < 3 ? "creature" : "k" int(i / 3) "b"
+    print "a k" i "b is a " parent (i % 7 == 0 ? " that is heavy" : "")
+    if (i % 3 == 0) print "heavy " parent "s live in the " places[i % 10 + 1]
+    if (i % 3 == 1) print parent "s in the " places[i % 10 + 1] " have wings and eat k" i "bs"
+    if (i % 3 == 2) print parent "s except k" i "bs have t" i "s"
+  }
+  print "fish are heavy, live in the sea, have fins and gills and eat seaweed"
+  print "a sprat is a fish\nsprats are tiny\nheavy fish eat fish\nhear sprats"
+  for (i = 1; i <= 150; i++) print 1
+  print "undo\nlook\nlook k300b\nmyth"
+}' | "$PROGRAM" > out
+
+test "$(grep -c '^    It falls on ' out)" -eq 301
+grep -q '^The gate is empty' out
+grep -q '^    \[604\] All sprats are tiny\.' out
