@@ -118,7 +118,8 @@
 - A name with a verb after its first word, such as "pine bark beetle", needs hyphens. So does a new
   one that reads as a remark about a kind, such as "may fly", "birds simply" or "birds from the sea".
 - Prey whose name ends in a food, such as "sea grubs", has to be a kind already.
-- "Animals", "things", "everything" and "everyone" mean all creatures.
+- "Animals", "things", "everything" and "everyone" mean all creatures, and so does "anything" before
+  a description.
 - A line is about one kind. One with a second subject is turned down, and so is a "that" or a "with"
   that may describe something other than the subject or its parent, as in "eat birds with wings".
 - What follows a preposition is only mentioned. "Fur on their legs" gives fur, and "afraid to fly" and

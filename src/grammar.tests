@@ -884,6 +884,7 @@ test "each way to describe a subject gives the same decree" (build: Build, home:
   }
 }
 
+expect reading("anything that is heavy has legs") == "All creatures that are heavy have legs"
 expect reading("birds in the deep sea glow") == "All birds that live in the deep have lanterns"
 expect reading("birds under the ground dig") == "All birds that live in the caves have claws"
 

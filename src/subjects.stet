@@ -82,7 +82,11 @@ fn subject(world: World, phrase: [Text], verb: Str) -> Decree {
   words =
     without_article(if phrase is ["all" | "every" | "each", _, ..] { phrase[1..] } else { phrase })
   (name, description) = split_description(world, words)
-  Decree { subject: noun(world, name, is_singular), description }
+  is_anything = description is not none and name is ["anything" | "anyone" | "anybody"]
+  Decree {
+    subject: if is_anything { world.name(family.root) } else { noun(world, name, is_singular) },
+    description,
+  }
 }
 
 fn split_description(world: World, words: [Text]) -> ([Text], Description?) {
