@@ -15,6 +15,16 @@ Build it with `stet build`, run `tmp/main`, and type a line at a time:
 your own. `help` lists the places, foods, body parts and other commands. The myth is told when you
 quit, and nothing is saved. [test/penguin.txt](test/penguin.txt) is a whole game.
 
+A decree may describe its subject by one build or one home, spare some narrower kinds, or both:
+
+    all heavy birds live on the ice
+    everything in the sea has gills
+    all birds except penguins can fly
+
+A description stands for good, and reaches each kind just while it fits. Of the decrees that reach a
+kind, those that name the narrowest kind win. Among them, one with a description that the named kind
+doesn't itself fit is preferred, and then the latest.
+
 ## What the dust can't tell
 It knows few verbs, and words without one take the verb before them. After "is" or "are" they have
 to be a single word, not counting "quite" and its like or an "of ..." at the end. So "bees are tiny
@@ -41,6 +51,10 @@ Most words that it doesn't know pass for part of a name, and a new name begins d
 they have none but "creature". Otherwise such lines are turned down: to move a kind, name one that
 exists, with no describing word before it, as in "a bat is a bird that is tiny".
 
+An "except" spares kinds of the subject, even at the end of the line, so "fish eat fish except sprats"
+doesn't save the sprats. Prey can't be described: "owls eat tiny mice" is turned down once there are
+mice, and until then makes a kind called "tiny mice".
+
 Lines that would need a dictionary, such as "owls are shy and hoot", are left to be misread. Each
 decree is echoed as it was understood, and `undo` takes it back.
 
@@ -50,19 +64,23 @@ the answer is put into words. They don't rule out a crash.
 
 - No kind is its own ancestor. A decree is refused as a paradox only if it would make one so, or if
   its subject and parent share a spelling.
-- A kind's parent is the last that it was given. On each topic, such as home or food, it follows its
-  own last decree, or else its nearest ancestor's.
+- A kind's parent is the last that it was given.
+- No kind has a trait from a decree that doesn't reach it. On each topic, such as home or food, it has
+  the trait of the decree that wins, if any reaches it.
 - No line is read as a decree that would move a kind up to an ancestor above its parent. That its
   traits are still given, and which other moves are turned down, is only tested.
-- A decree changes no trait outside its kind, even when it gives a new parent, and doesn't undo a
-  narrower kind's exception.
+- No line is read as a decree that describes or spares and also gives a parent. What else such a
+  decree is turned down for is only tested.
+- A plain decree gives its own kind all that it says, whatever was described before. No decree changes
+  a trait outside its kind, even when it gives a new parent, or governs a kind that a narrower decree
+  on the topic reaches.
 - A creature is judged by just those traits, by all the prey that it may eat, and by whether a hunter
   of it lives where it sleeps. Dust is neither prey nor a threat. No kind eats itself, and no one
   decree sets two kinds to eat each other.
 - Every spokesman who is heard, or is waiting for an answer, has a need that is unmet in the world as
   it now is, and every kind that he speaks for has that same need unmet. The decrees that he blames
-  are in force, and his pleas are for his own kind. That he blames the right decrees, has any plea,
-  and speaks for just the narrower kinds that have his trouble is only tested.
+  haven't been replaced, and his pleas are plain decrees for his own kind. That he blames the right
+  decrees, has any plea, and speaks for just the narrower kinds that have his trouble is only tested.
 - Every unmet need has a case, brought by that kind or an ancestor. That each case reaches the gate,
   unless it was refused, is only tested.
 - A line that isn't understood, a paradox, or a number that has no plea changes nothing, even during
@@ -76,15 +94,21 @@ Which kind a line speaks of and which topic a trait is on are taken as given, an
 of borders, of what grows where and of which food needs which body part.
 
 ## What is checked at run time
-- Each plea is tried in a copy of the world, and is offered only if it ends the hardship.
+- Each plea is tried in a copy of the world, and is offered only if it ends the hardship and leaves
+  the kind a home.
+- A petition's decrees are tried in a world of their own, and more are cited if they don't cause the
+  hardship there. That there are always enough to add is only tested.
 - A decree with a denial is tried in a copy of the world, and is turned down if its subject would
-  keep a part, a build or a trait for show that the denial names.
+  keep a part, a build or a trait for show that the denial names. A described subject is tried as if
+  it fitted.
 - A decree that gives a parent or a trait is accepted only if its echo reads back as the same kinds
   and traits. Their spelling may differ: "cactuses" doesn't give "cactus" away, nor "no mane" its "a".
 
 ## What is only tested
-- On generated worlds, some of them all hunters: the decrees that a petition cites are enough to
-  cause the trouble, none is beside the point, and every spokesman has a plea.
+- On generated worlds, some of them all hunters and some with decrees that describe or spare: the
+  decrees that a petition cites are enough to cause the trouble, none is beside the point, and every
+  spokesman has a plea. "It falls on" names the right kinds, and a tale quotes each such decree that
+  gives its animal a trait, and gives the description as the reason.
 - On generated games: everyone in trouble is heard unless refused; a hearing prints its need and
   decrees, and a number grants the plea beside it; `undo` goes back through the whole game; the myth
   has the days, sayings, callers, counts and ending that the player saw; and each animal's tale has
@@ -98,5 +122,6 @@ of borders, of what grows where and of which food needs which body part.
 - On sentences put together from lists: a second subject, a hedge or a double denial is turned down;
   what follows a preposition is neither given nor taken; a denial changes nothing else, and works on
   a noun or its adjective; a stray word or the other number makes no new kind; and a kind is never
-  taken for a wonder.
-- On examples: other ways to word a denial, and the rest of the wording.
+  taken for a wonder. Each way to describe or spare gives the same decree, and two descriptions at
+  once are turned down.
+- On examples: other ways to word a denial, lifting a "cannot fly far", and the rest of the wording.
