@@ -29,6 +29,7 @@ pub type World {
   // A kind's own rulings are what the decrees told it, apart from those that were replaced.
   claim were_decreed(@rulings, @decrees, @by_spelling)
   claim stand_or_were_replaced(@rulings, @decrees, @by_spelling)
+  claim keeps_none_replaced(@rulings)
   // A kind's parent is the last that a decree gave it, or else the root.
   claim every kind, node in @tree.nodes { @kinship.has(kind) or node.parent == family.root }
   claim every kind, position in @kinship {
@@ -319,6 +320,17 @@ spec fn stand_or_were_replaced(
   }
 }
 
+spec fn keeps_none_replaced(rulings: Rulings) -> Bool {
+  every kind: Kind, topic: Topic {
+    rivals = told(rulings.own, kind, topic)
+    every earlier in rivals {
+      every later in rivals {
+        later.decree <= earlier.decree or not later.scope.replaces(earlier.scope)
+      }
+    }
+  }
+}
+
 proof fn replacing_leaves_a_successor(
   had: [Ruling],
   has: [Ruling],
@@ -349,6 +361,7 @@ proof fn enacting_keeps_the_record(
   require adds_all(before, after, decree.traits, kind, position, scope)
   claim were_decreed(after, decrees + [decree], by_spelling)
   claim stand_or_were_replaced(after, decrees + [decree], by_spelling)
+  claim if keeps_none_replaced(before) { keeps_none_replaced(after) }
 
   prove every at, earlier in decrees {
     every topic: Topic {
