@@ -1,10 +1,11 @@
 # Notes
 
 ## Open questions
-- Should "owls eat tiny mice" be turned down while there are no mice? Here it makes a kind called
-  "tiny mice", as it always has, and that name then stays a kind.
-- Should "cats that are big" describe a new kind, since it can't be a name? Here "big" describes only
-  a kind that exists, in either form, so the line is turned down and told to say "heavy".
+- Should a repeal go through if the older parent that it brings back is by now below the kind? After
+  "a bat is a bird", "a bat is a beast" and "a bird is a bat", `repeal 2` would break rule 1, or else
+  rule 13. Here it's turned down, and told to repeal [1] first.
+- Should a spokesman who was refused, and then sent for by name, wait at the gate after a repeal that
+  leaves his trouble as it was? Here the refusal stands, as it does after a decree that doesn't help.
 
 ## What must always hold
 1. No kind ever becomes its own ancestor.
@@ -22,7 +23,9 @@
 10. No decree that calls a kind what it already is takes an ancestor from it.
 11. Every kind that a spokesman names has the unmet need that he came about.
 12. No kind ever has a trait from a decree that doesn't reach it, and each has the trait of the decree
-    that wins.
+    that wins, of those that aren't repealed.
+13. No kind has a trait or a parent from a decree that is repealed, and no other decree is lost with it.
+14. `undo` after a repeal brings back the world as it was.
 
 ## Other rules
 - Naming a kind creates it, directly under "creature". Places and foods can't be kinds.
@@ -39,7 +42,7 @@
   home, as in "birds in the sea" or "birds that live in the sea". The echo uses "that". Any other
   description, or two at once, is turned down.
 - "Tiny", "light" and "heavy" describe even a new kind, and "big" and its like only one that exists. A
-  name that is already a kind stays one.
+  name that is already a kind stays one. "Cats that are big" is turned down while there are no cats.
 - A described decree stands for good. It reaches the named kind and each kind below it just while that
   kind's own build or home fits. It can't give a parent or a build, nor a home if a home describes it.
 - "Except penguins" or "except for penguins and emus" may follow the subject or end the line, but not
@@ -75,9 +78,19 @@
   ordinary decree, and the spokesman withdraws.
 - A refused spokesman stays away until the hardship or the decrees that gave the traits behind it
   change, or until he's sent for by name.
-- The myth begins a new day at the first decree or wonder after an answer. It leaves out a hearing
-  that got no answer. A kind that is dust has no tale, unless it was once answered.
-- `undo` takes back one decree, wonder or answer, as if it had never been said.
+- The myth begins a new day at the first decree, wonder or repeal after an answer. It leaves out a
+  hearing that got no answer. A kind that is dust has no tale, unless it was once answered.
+- `undo` takes back one decree, wonder, answer or repeal, as if it had never been said.
+- After a repeal the other decrees hold as they were echoed, and aren't read or judged again. So an
+  older one that it replaced holds again, and a kind with no parent left is directly under "creature".
+- The kinds that a repealed decree made stay, and a place that it named isn't described a second time.
+- Decrees keep their numbers, and a repeal takes none. `decrees` marks one as "(repealed)", and no
+  petition or `look` cites it.
+- A repeal is no answer. The spokesman who is present goes back to the gate, if he's still in trouble.
+- A line that begins with "repeal" is never a decree. It's turned down unless just one number follows,
+  of a decree that isn't repealed yet, or if it would make a kind its own ancestor.
+- The myth keeps a repealed decree, and tells the repeal as a decree spoken at that moment: "I take
+  this back: ...". So does each tale that quotes the decree, and no other.
 - A denial covers every item of a list that ends in "or" or "nor". Any other "or" is turned down.
 - A denial reaches past "and" in "don't have legs and wings", "without legs and wings" and "too heavy
   to fly and swim". After any other, apart from "flightless" and its like, the line is turned down if
@@ -112,7 +125,8 @@
 - A line with "than" is turned down, and so is a name with "every" or the like in it.
 - A decree with a hedge, such as "rarely", "almost" or "not always", is turned down. So is a double
   denial, such as "not unable to fly".
-- Once there are birds, "small birds" is turned down as prey, unless it's a kind.
+- Once there are birds, "small birds" is turned down as prey, unless it's a kind. Until then it
+  makes a kind of that name.
 - Where traits share a "have" or a "be", what is given is told before what is denied.
 - An echo repeats its verb where it would otherwise be misread, as in "are able to sing and are shy".
 - A name with a verb after its first word, such as "pine bark beetle", needs hyphens. So does a new
