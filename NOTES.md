@@ -2,8 +2,8 @@
 
 ## Open questions
 - Should a repeal go through if the older parent that it brings back is by now below the kind? After
-  "a bat is a bird", "a bat is a beast" and "a bird is a bat", `repeal 2` would break rule 1, or else
-  rule 13. Here it's turned down, and told to repeal [1] first.
+  "a bat is a bird", "let there be beasts", "a bat is a beast" and "a bird is a bat", `repeal 3` would
+  break rule 1, or else rule 13. Here it's turned down, and told to repeal [1] first.
 - Should a spokesman who was refused, and then sent for by name, wait at the gate after a repeal that
   leaves his trouble as it was? Here the refusal stands, as it does after a decree that doesn't help.
 

@@ -5,11 +5,25 @@ import ./english { Noun }
 import ./traits { Description, Topic, Trait }
 import ./world { creature }
 
+// The decrees in their old positions, where those that are repealed say nothing.
+pub fn struck(decrees: [Decree], repealed: Set<Size>) -> List<Decree> {
+  var left = copy decrees
+  for position in repealed {
+    left[position] = Decree { subject: decrees[position].subject }
+  }
+
+  left
+}
+
+pub fn parent_of(decrees: [Decree], name: Noun) -> Noun {
+  parents = decrees.filter(decree => decree.subject == name).filter_map(decree => decree.parent)
+  parents.last() else creature
+}
+
 // The kind and its ancestors, from the narrowest.
 pub fn lineage(decrees: [Decree], name: Noun) -> List<Noun> {
   if name == creature { return [name] }
-  parents = decrees.filter(decree => decree.subject == name).filter_map(decree => decree.parent)
-  [name] + lineage(decrees, parents.last() else creature)
+  [name] + lineage(decrees, parent_of(decrees, name))
 }
 
 pub fn fits(decrees: [Decree], name: Noun, description: Description?) -> Bool {

@@ -11,6 +11,8 @@ import ./traits { Description, Quirk, Topic }
 
 pub type World {
   pub readonly decrees: List<Decree> = [],
+  // The positions of the decrees that are struck out. They stay in the list, and give nothing.
+  pub readonly repealed: Set<Size> = Set(),
   pub readonly tree: Family = Family.new(),
   pub readonly quirks: List<Quirk> = [],
   rulings: Rulings = Rulings.new(),
@@ -48,6 +50,9 @@ pub type World {
 pub const creature = Noun { one: "creature", many: "creatures" }
 
 pub data Paradox { kind: Noun, parent: Noun }
+
+// A repeal would bring back the decree at this position, whose parent is by now below its subject.
+pub data RevivedParadox { position: Size }
 
 pub fn World.new() -> World { World {} }
 
@@ -536,6 +541,51 @@ pub fn World.after(take self, decree: Decree) -> World {
   }
 
   next
+}
+
+// Strikes out a decree. The others aren't spoken again, since some may have been paradoxes for a
+// while without it, and what matters is only where each kind ends up.
+pub fn World.without(take self, position: Size) -> World {
+  require position < @decrees.size
+
+  var next = self
+  _ = next.repealed.add(position)
+  kind = next.kind(next.decrees[position].subject)
+  if next.kinship.get(kind) == position {
+    if next.last_parent(kind) is some((earlier, parent)) {
+      next.tree.adopt(kind, parent) catch _ { fail RevivedParadox { position: earlier } }
+      next.kinship[kind] = earlier
+    } else {
+      next.tree.adopt(kind, family.root) catch _ { panic("no decree gives the root a parent") }
+      _ = next.kinship.swap_remove(kind)
+    }
+  }
+
+  next.rulings = next.standing_rulings()
+  next
+}
+
+// The last decree that gives the kind a parent and isn't repealed, with that parent.
+fn World.last_parent(self, kind: Kind) -> (Size, Kind)? {
+  for position, decree in reverse @decrees {
+    parent = decree.parent else continue
+    if not @repealed.has(position) and @kind(decree.subject) == kind {
+      return (position, @kind(parent))
+    }
+  }
+
+  none
+}
+
+// Enacts afresh the decrees that aren't repealed, which brings back what the others had replaced.
+fn World.standing_rulings(self) -> Rulings {
+  var rulings = Rulings.new()
+  for position, decree in @decrees {
+    if @repealed.has(position) { continue }
+    rulings.enact_all(decree.traits, @kind(decree.subject), position, @scope_of(decree))
+  }
+
+  rulings
 }
 
 pub fn World.has_named(self, place: Place) -> Bool {

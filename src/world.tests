@@ -1,5 +1,5 @@
 import ./model as rules
-import ./spoken { Saga, Saying, generated_world }
+import ./spoken { Saga, Saying, generated_world, kind_named, world_of }
 import ./traits { Trait }
 
 fn kinship(kind: Str, parent: Str) -> Decree {
@@ -80,5 +80,63 @@ test "a plain decree gives its kind all that it says, and changes no other" (sag
     for kind in world.tree.kinds().filter(kind => not after.tree.is_a(kind, subject)) {
       expect after.rulings_for(kind) == world.rulings_for(kind)
     }
+  }
+}
+
+const bats = "a bat is a bird. beasts have legs. a bat is a beast. a bird is a bat"
+
+test "a repeal that would make a kind its own ancestor fails" {
+  world = world_of(bats)
+  expect world.without(2) fails RevivedParadox { position: 0 }
+  expect world.without(0).without(2).tree.depth(kind_named(world, "bird")) == 2
+}
+
+test "it doesn't if the kind has moved on since, and the later decrees all hold" {
+  world = world_of("{bats}. fish have fins. a bat is a fish").without(2)
+  expect world.kinship_decrees(kind_named(world, "bird"), kind_named(world, "fish")) == [3, 5]
+}
+
+// Five kinds can't take more steps than this to reach the root, unless they go round.
+fn is_cyclic(decrees: [Decree], name: Noun) -> Bool {
+  var at = name
+  for _ in 0..5 { at = rules.parent_of(decrees, at) }
+  at != creature
+}
+
+fn expect_follows_from(world: World, left: [Decree]) {
+  topics = Set.of(world.decrees.flat_map(it => it.traits.map(trait => trait.topic())))
+  for kind in world.tree.kinds() {
+    name = world.name(kind)
+    expect world.name(world.tree.nodes[kind].parent) == rules.parent_of(left, name)
+    expect world.kinship.get(kind)
+      == left.find_last_where(decree => decree.subject == name and decree.parent is not none)
+    for topic in topics {
+      expect world.governing(kind, topic)?.decree == rules.winner(left, name, topic)
+      expect world.governing(kind, topic)?.trait == rules.trait_of(left, name, topic)
+    }
+  }
+}
+
+test "after repeals, each kind has the parent and the traits that the other decrees give" (
+  saga: Saga,
+  picks: [u8; 3],
+) {
+  var world = saga.world(), repealed = Set<Size>()
+  for at, pick in picks {
+    position = Int(pick) % world.decrees.size
+    left = rules.struck(world.decrees, repealed.union(Set.of([Size(position)])))
+    if is_cyclic(left, left[position].subject) {
+      expect world.without(position) fails RevivedParadox { .. }
+      continue
+    }
+
+    after = world.without(position)
+    expect after.decrees == world.decrees and after.names == world.names
+    expect_follows_from(after, left)
+
+    // A later decree mustn't bring it back.
+    _ = repealed.add(position)
+    world = (copy after).after(saga.first[at].decree()) catch _ { after }
+    expect_follows_from(world, rules.struck(world.decrees, repealed))
   }
 }
