@@ -5,7 +5,12 @@ import ./hearings { Hearing }
 import ./petitions { Case, Trouble }
 import ./world { World }
 
-pub type Event = spoken(Decree) | wonder(Text) | granted(Hearing, Decree) | refused(Hearing)
+pub type Event =
+  | spoken(Decree)
+  | wonder(Text)
+  | granted(Hearing, Decree)
+  | refused(Hearing)
+  | repealed(position: Size)
 
 pub type Chronicle {
   pub readonly events: List<Event> = [],
@@ -31,13 +36,14 @@ spec fn decrees_in(events: [Event]) -> [Decree] {
 
 pub fn Chronicle.new() -> Chronicle { Chronicle {} }
 
-// If the event's decree is a paradox, this fails and records nothing.
+// If the event would make a kind its own ancestor, this fails and records nothing.
 pub fn Chronicle.record(edit self, event: Event) {
   claim if fails { identical(self, old self) } else { @events == old @events + [event] }
   claim if event is :wonder(_) | :refused(_) { succeeds and identical(@world, old @world) }
 
   match event {
     :spoken(decree) | :granted(_, decree) => @world = (copy @world).after(decree)
+    :repealed(position) => @world = (copy @world).without(position)
     :refused(hearing) => _ = @refusals.add((hearing.kind(), hearing.case.trouble))
     :wonder(_) => {}
   }

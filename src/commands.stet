@@ -15,6 +15,7 @@ pub type Command =
   | look(Kind?)
   | decrees
   | myth
+  | repeal(position: Size)
   | undo
   | help
   | quit
@@ -39,6 +40,7 @@ pub fn read_command(world: World, words: [Text]) -> Command {
     ["look", ..] => :look(kind_named(world, words[1..]))
     ["decrees"] => :decrees
     ["myth"] => :myth
+    ["repeal", ..] => :repeal(decree_to_repeal(world, words[1..]))
     ["undo"] => :undo
     ["let", "there", "be", _, ..] => summons(world, words[3..])
     else => :decree(grammar.read_decree(world, words))
@@ -48,6 +50,14 @@ pub fn read_command(world: World, words: [Text]) -> Command {
 fn kind_named(world: World, phrase: [Text]) -> Kind {
   name = without_article(phrase)
   world.find(grammar.noun(world, name)) else fail Misreading.unknown_kind(name.join(" "))
+}
+
+fn decree_to_repeal(world: World, phrase: [Text]) -> Size {
+  [word] = phrase else fail Misreading.no_number
+  number = word.to_int() else fail Misreading.no_number
+  if not (1 <= number <= world.decrees.size) { fail Misreading.unknown_decree(number) }
+  if world.repealed.has(number - 1) { fail Misreading.already_repealed(number) }
+  number - 1
 }
 
 // Whether the words are like "birds" or "a bird", and not like "light" or "a sea".

@@ -84,6 +84,9 @@ pub fn described(name: Noun, description: Description?, form: Form) -> Text {
   "{kind} that {predicate([trait], form)}"
 }
 
+// What is said to repeal the decree, without a full stop.
+pub fn Decree.retraction(self) -> Text { "I take this back: {@text()}" }
+
 // The decree as a sentence, without its full stop.
 pub fn Decree.text(self) -> Text {
   if @parent is some(parent) {

@@ -14,7 +14,7 @@ import ./petitions { Case, cases_of, docket, grievances }
 import ./scenery
 import ./survey
 import ./vocabulary
-import ./world { Paradox }
+import ./world { Paradox, RevivedParadox }
 
 pub type Game {
   pub readonly chronicle: Chronicle = Chronicle.new(),
@@ -38,12 +38,15 @@ pub fn Game.respond(edit self, edit page: Page, line: Str) {
       Misreading(misreading) => guidance.explain(misreading)
       Paradox(paradox) => "The dust will not have it. Every {paradox.parent.one} is already "
         + "{paradox.kind.with_article()}, and no kind can be its own ancestor."
+      RevivedParadox(revived) => "The dust will not have it. That would bring back "
+        + "{survey.citation(@chronicle.world, revived.position)} A kind would then be its own "
+        + "ancestor. First say \"repeal {revived.position + 1}\"."
     })
   }
 }
 
 fn Game.obey(edit self, edit page: Page, command: Command) {
-  // A decree that is turned down changes nothing, and doesn't send the spokesman away.
+  // A decree or repeal that is turned down changes nothing, and doesn't send the spokesman away.
   claim if fails { identical(self, old self) }
   claim if command is :look(_) | :decrees | :myth | :help { identical(self, old self) }
 
@@ -60,6 +63,7 @@ fn Game.obey(edit self, edit page: Page, command: Command) {
     :look(some(kind)) => survey.show_kind(edit page, Census.new(@chronicle.world), kind)
     :decrees => survey.show_decrees(edit page, @chronicle.world)
     :myth => myth.tell(edit page, @chronicle)
+    :repeal(position) => @repeal(edit page, position)
     :undo => @undo(edit page)
     :help => guidance.help(edit page)
     :quit => @is_over = true
@@ -163,6 +167,14 @@ fn Game.admit_next(edit self, edit page: Page, answered: Kind) {
   }
 }
 
+// This is no answer, even if it ends the hardship of the spokesman who is present.
+fn Game.repeal(edit self, edit page: Page, position: Size) {
+  @chronicle.record(:repealed(position))
+  @present = none
+  page.say("You repeal {survey.citation(@chronicle.world, position)}")
+  show_gate(edit page, @chronicle.world, @waiting(Census.new(@chronicle.world)))
+}
+
 fn Game.undo(edit self, edit page: Page) {
   event = @chronicle.undo() else return page.say("There is nothing to take back.")
   @present = none
@@ -170,6 +182,7 @@ fn Game.undo(edit self, edit page: Page) {
     :spoken(decree) | :granted(_, decree) => "You never said, \"{decree.text()}.\""
     :wonder(thing) => "You never said, \"Let there be {thing}.\""
     :refused(hearing) => "You never refused the {@chronicle.world.name(hearing.kind()).one}."
+    :repealed(position) => "You never repealed {survey.citation(@chronicle.world, position)}"
   })
 
   show_gate(edit page, @chronicle.world, @waiting(Census.new(@chronicle.world)))

@@ -49,6 +49,9 @@ pub type Misreading =
   | already_so(kind: Noun, ancestor: Noun)
   | unclear_move(kind: Noun, parent: Noun)
   | clash(Trait, Trait)
+  | no_number
+  | unknown_decree(number: Int)
+  | already_repealed(number: Int)
 
 // What follows one of these is about something else, as "mice" is in "a friend to mice".
 fn is_link(word: Str) -> Bool {

@@ -36,7 +36,8 @@ const command_help: List<(Text, Text)> = [
   ("look [KIND]", "see how all creatures fare, or why one is as it is"),
   ("decrees", "list all that you have decreed"),
   ("myth", "read the story so far"),
-  ("undo", "take back your last decree or answer"),
+  ("repeal NUMBER", "strike out that one decree, and keep all the others"),
+  ("undo", "take back your last decree, answer or repeal"),
   ("quit", "end the game, and read the whole myth"),
 ]
 
@@ -168,5 +169,9 @@ pub fn explain(misreading: Misreading) -> Text {
     :clash(first, second) =>
       "A kind can't both {predicate([first], :bare)} and {predicate([second], :bare)}. "
         + "Choose one, as in \"{predicate([first], :bare)}\"."
+    :no_number => "A repeal needs the number of one decree, as in \"repeal 3\". Say \"decrees\" to "
+      + "see the numbers."
+    :unknown_decree(number) => "There is no decree [{number}]. Say \"decrees\" to see the numbers."
+    :already_repealed(number) => "You have already repealed [{number}]."
   }
 }

@@ -19,6 +19,7 @@ fn Day.add(edit self, world: World, event: Event) {
   match event {
     :spoken(decree) => @sayings.push(decree.text())
     :wonder(thing) => @sayings.push("Let there be {thing}")
+    :repealed(position) => @sayings.push(world.decrees[position].retraction())
     :granted(_, _) => @granted += 1
     :refused(_) => @refused += 1
   }
@@ -32,7 +33,10 @@ fn days(chronicle: Chronicle) -> List<Day> {
   var found = List<Day>()
   for event in chronicle.events {
     is_evening = found.last() is some(day) and day.callers.size > 0
-    if found.is_empty() or is_evening and event is :spoken(_) | :wonder(_) { found.push(Day {}) }
+    if found.is_empty() or is_evening and event is :spoken(_) | :wonder(_) | :repealed(_) {
+      found.push(Day {})
+    }
+
     found[found.size - 1].add(chronicle.world, event)
   }
 

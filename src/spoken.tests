@@ -212,6 +212,25 @@ pub fn reply(edit game: Game, line: Str) -> Text {
   page.lines.join(" ").words().list().join(" ")
 }
 
+// The lines are separated by full stops.
+pub fn game_of(lines: Str) -> Game {
+  var game = Game.new()
+  for line in lines.split('.') { _ = reply(edit game, line) }
+  game
+}
+
+pub fn answer(lines: Str, last: Str) -> Text {
+  var game = game_of(lines)
+  reply(edit game, last)
+}
+
+pub fn expect_turned_down(lines: Str, line: Str, reason: Str) {
+  var game = game_of(lines)
+  before = copy game
+  expect reply(edit game, line).contains(reason)
+  expect game == before
+}
+
 pub fn played(start: Place, turns: [Turn]) -> Game {
   var game = Game.new()
   _ = reply(edit game, "creatures live {start.at}")

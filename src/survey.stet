@@ -65,8 +65,14 @@ pub fn show_kind(edit page: Page, census: Census, kind: Kind) {
   }
 }
 
+// The decree with its number, as in "[2] All birds have wings."
+pub fn citation(world: World, position: Size) -> Text {
+  "[{position + 1}] {world.decrees[position].text()}."
+}
+
 pub fn show_decree(edit page: Page, world: World, position: Size, margin: Str = "") {
-  page.item("{margin}[{position + 1}] ", "{world.decrees[position].text()}.")
+  mark = if world.repealed.has(position) { " (repealed)" } else { "" }
+  page.item("{margin}[{position + 1}] ", "{world.decrees[position].text()}.{mark}")
 }
 
 pub fn show_decrees(edit page: Page, world: World) {

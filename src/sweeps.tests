@@ -2,26 +2,7 @@
 import ./english
 import ./game { Game }
 import ./model
-import ./spoken { Saga, reply }
-
-// The lines are separated by full stops.
-fn game_of(lines: Str) -> Game {
-  var game = Game.new()
-  for line in lines.split('.') { _ = reply(edit game, line) }
-  game
-}
-
-fn answer(lines: Str, last: Str) -> Text {
-  var game = game_of(lines)
-  reply(edit game, last)
-}
-
-fn expect_turned_down(lines: Str, line: Str, reason: Str) {
-  var game = game_of(lines)
-  before = copy game
-  expect reply(edit game, line).contains(reason)
-  expect game == before
-}
+import ./spoken { Saga, answer, expect_turned_down, game_of, reply }
 
 const penguins = "birds live in the sky and have wings. a penguin is a bird that is heavy"
 
