@@ -36,21 +36,27 @@ fn plight(petition: Petition) -> Text {
   }
 }
 
-// One kind's story so far. Decrees wait in `unquoted`, to be told together before the next hearing.
+// The words of a decree or a repeal, and how many decrees came before them.
+type Saying { text: Text, decrees_before: Size }
+
+// One kind's story so far. Sayings wait in `unquoted`, to be told together before the next hearing.
 type Story {
   sentences: List<Text> = [],
   hearings: Size = 0,
   mentioned: Set<Size> = Set(),
-  unquoted: List<Size> = [],
+  unquoted: List<Saying> = [],
 }
 
-fn Story.mention(edit self, position: Size) {
-  if @mentioned.add(position) { @unquoted.push(position) }
+fn Story.mention(edit self, world: World, position: Size) {
+  if not @mentioned.add(position) { return }
+  @unquoted.push(Saying { text: world.decrees[position].text(), decrees_before: position })
 }
 
-fn Story.quote(edit self, world: World, opening: Str) {
+fn Story.quote(edit self, opening: Str) {
   if @unquoted.is_empty() { return }
-  sayings = @unquoted.sorted().map(position => world.decrees[position].text())
+
+  // The sort is stable, so a repeal stays before the decree that followed it.
+  sayings = @unquoted.sorted_by(saying => saying.decrees_before).map(saying => saying.text)
   @sentences.push(
     "{if @sentences.is_empty() { "The Maker said" } else { opening }}, \"{sayings.join(". ")}.\""
   )
@@ -67,8 +73,8 @@ const assents: List<Text> = [
 
 // The answer is the position of the amendment, or none for a refusal.
 fn Story.add_hearing(edit self, world: World, hearing: Hearing, answer: Size?) {
-  for position in hearing.causes { @mention(position) }
-  @quote(world, "Now the Maker had also said")
+  for position in hearing.causes { @mention(world, position) }
+  @quote("Now the Maker had also said")
   opening = if @hearings == 0 {
     "But the {world.name(hearing.kind()).one}"
   } else {
@@ -94,17 +100,25 @@ fn stories(chronicle: Chronicle) -> List<Story> {
     if event is :refused(hearing) { found[hearing.kind()].add_hearing(world, hearing, none) }
     if event is :granted(hearing, _) { found[hearing.kind()].add_hearing(world, hearing, position) }
     if event is :spoken(decree) | :granted(_, decree) {
-      found[world.kind(decree.subject)].mention(position)
+      found[world.kind(decree.subject)].mention(world, position)
       if not decree.is_plain() {
-        for kind in world.governed_by(position) { found[kind].mention(position) }
+        for kind in world.governed_by(position) { found[kind].mention(world, position) }
       }
 
       position += 1
     }
+
+    // No hearing cites a decree after its repeal, so each story that quotes it has it by now.
+    if event is :repealed(struck) {
+      saying = Saying { text: world.decrees[struck].retraction(), decrees_before: position }
+      for edit story in found {
+        if story.mentioned.has(struck) { story.unquoted.push(saying) }
+      }
+    }
   }
 
   for edit story in found {
-    story.quote(world, "Later the Maker said")
+    story.quote("Later the Maker said")
     if story.sentences.is_empty() {
       story.sentences.push("The Maker mentioned it only in passing.")
     }

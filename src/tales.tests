@@ -54,6 +54,40 @@ test "a kind that has lost its home keeps its story" {
   expect tale.story.contains("Let bats have wings") and tale.moral.ends_with("only dust.")
 }
 
+test "a tale tells a repeal where it was made" {
+  lines = "birds live in the sky. birds have wings. birds are pink. repeal 3. repeal 2. birds sing"
+  expect tale_of(lines, "bird").story
+    == "The Maker said, \"All birds live in the sky. All birds have wings. All birds are pink. "
+      + "I take this back: All birds are pink. I take this back: All birds have wings. "
+      + "All birds are able to sing.\""
+}
+
+test "a tale that quotes an amendment quotes its repeal, before the next hearing" {
+  expect tale_of("birds live in the sky. hear. 1. repeal 2. hear. refuse", "bird").story.ends_with(
+    "So the Maker said, \"Let birds have wings.\" "
+      + "Now the Maker had also said, \"I take this back: Let birds have wings.\" "
+      + "Back it came, for it could not get about in the sky. "
+      + "The Maker would not hear of an exception."
+  )
+}
+
+test "a decree for another kind is taken back in just the tales that quote it" {
+  lines = "{penguins}. an owl is a bird that lives in the trees. repeal 1"
+  expect tale_of(lines, "penguin").story.ends_with(
+    "Later the Maker said, \"I take this back: All birds live in the sky and have wings.\""
+  )
+  expect not tale_of(lines, "owl").story.contains("sky")
+}
+
+test "a decree that a later hearing cites keeps its place among the repeals" {
+  lines = "an owl is a bird. owls are pink. birds live in the sky. repeal 2. birds have no wings. "
+    + "hear owls. refuse"
+  expect tale_of(lines, "owl").story.starts_with(
+    "The Maker said, \"An owl is a bird. All owls are pink. All birds live in the sky. "
+      + "I take this back: All owls are pink. All birds have no wings.\""
+  )
+}
+
 test "a creature made from the words of the moral alone is the same creature" (
   start: Place,
   turns: List<Turn>,
