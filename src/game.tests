@@ -376,7 +376,7 @@ test "a denial that would leave something in place says how to take it away" {
 }
 
 // Undo lives through the events again, so it's compared with copies that were put aside.
-test "undo goes back through any game, a decree, wonder or answer at a time" (
+test "undo goes back through any game, a decree, wonder, answer or repeal at a time" (
   start: Place,
   turns: List<Turn>,
 ) {
@@ -391,6 +391,7 @@ test "undo goes back through any game, a decree, wonder or answer at a time" (
       expect game.chronicle == restored and game.present is none
     } else if reply.starts_with("[")
         or reply.starts_with("And it was so")
+        or reply.starts_with("You repeal")
         or reply.contains("bows stiffly") {
       earlier.push(before)
     } else {
@@ -408,6 +409,9 @@ test "at any point in a game, a line that is turned down or only looks changes n
     "0",
     "4",
     "hear yetis",
+    "repeal",
+    "repeal 0",
+    "repeal {game.chronicle.world.decrees.size + 1}",
     "yetis have fur and eat cake",
     "yetis have legs or wings",
     "a yeti is a yeti",
@@ -430,6 +434,8 @@ test "at any point in a game, a line that is turned down or only looks changes n
       )
     }
   }
+
+  for position in world.repealed { lines.push("repeal {position + 1}") }
 
   for opener in ["", "hear"] {
     _ = game.play([opener])

@@ -40,6 +40,11 @@ fn diary_of(edit game: Game, turns: [Turn]) -> List<Seen> {
     calls_next = answer.contains("It blames") or answer.contains("The gate is empty")
     if answer.starts_with("You never") { _ = diary.pop() }
     if answer.starts_with("And it was so") { diary.push(:saying(english.capitalized(line))) }
+    if answer.starts_with("You repeal") {
+      echo = answer.cut(']').1 else panic("a repeal gives the number")
+      diary.push(:saying("I take this back:{echo.cut('.').0}"))
+    }
+
     if answer.contains("bows stiffly") { diary.push(:refusal(caller)) }
     if is_decree {
       diary.push(if calls_next { :exception(caller) } else { :saying(line) })

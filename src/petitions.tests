@@ -2,7 +2,9 @@ import ./decrees { Decree }
 import ./model
 import ./nature { Build, Food, Place }
 import ./needs { Quarry }
-import ./spoken { Habits, Name, Saga, Saying, generated_world, hunting_world, world_of }
+import ./spoken {
+  Habits, Name, Saga, Saying, after_repeals, generated_world, hunting_world, world_of,
+}
 import ./world { World }
 
 // Lists each case as the kind, its hardship, the decrees that it cites and its followers.
@@ -52,6 +54,8 @@ test "a hunter that must spare all its prey cites the decree that made it one of
   expect petition.hardship == :food_is_absent and petition.causes(census) == [0, 1]
 }
 
+fn unrepealed(world: World) -> List<Decree> { model.struck(world.decrees, world.repealed) }
+
 // Reads the decrees afresh, and calls nothing that the game uses to find a ruling.
 fn is_in_force(decrees: [Decree], position: Size) -> Bool {
   decrees[position].traits.any(trait => not is_replaced(decrees, position, trait.topic()))
@@ -83,18 +87,20 @@ fn standing(decrees: [Decree], position: Size) -> Decree {
 fn is_enough(world: World, petition: Petition, positions: [Size]) -> Bool {
   name = world.name(petition.kind)
   var alone = World.new().after(Decree { subject: name })
-  for position in positions { alone = alone.after(standing(world.decrees, position)) }
+  said = unrepealed(world)
+  for position in positions { alone = alone.after(standing(said, position)) }
   Census.new(alone).life(alone.kind(name)) is some(life)
     and life.home == petition.life.home
     and life.suffers(petition.hardship)
 }
 
 fn check_citations(world: World) {
+  said = unrepealed(world)
   census = Census.new(world)
   for kind in world.tree.kinds() {
     for petition in grievances(census, kind) {
       cited = petition.causes(census)
-      expect cited.all(position => is_in_force(world.decrees, position))
+      expect cited.all(position => is_in_force(said, position))
       expect is_enough(world, petition, cited)
     }
   }
@@ -199,9 +205,9 @@ fn with_quarry(life: Life, quarry: Quarry) -> Life {
 // The latest decree to give a parent to each kind from `kind` up to `broader`.
 fn descent(world: World, kind: Kind, broader: Kind) -> List<Size> {
   if kind == broader or broader == 0 { return [] }
-  position = world.decrees.find_last_where(
-    decree => decree.subject == world.name(kind) and decree.parent is not none
-  ) else panic("a decree gave it a parent")
+  position = unrepealed(world)
+      .find_last_where(decree => decree.subject == world.name(kind) and decree.parent is not none)
+    else panic("a decree gave it a parent")
   [position] + descent(world, world.tree.nodes[kind].parent, broader)
 }
 
@@ -224,7 +230,8 @@ fn behind(world: World, kind: Kind, topic: Topic) -> List<Size> {
 fn behind_sparing(world: World, petition: Petition) -> List<Size> {
   name = world.name(petition.kind)
   var found = List<Size>()
-  for position, decree in world.decrees {
+  said = unrepealed(world)
+  for position, decree in said {
     if decree.spared.is_empty() { continue }
     for trait in decree.traits {
       :part(part, true) = trait else continue
@@ -232,10 +239,10 @@ fn behind_sparing(world: World, petition: Petition) -> List<Size> {
         continue
       }
 
-      var unsparing = copy world.decrees
+      var unsparing = copy said
       unsparing[position].traits.retain(other => other != trait)
       unsparing.insert(position, Decree { ..decree, spared: [], traits: [trait] })
-      if not is_replaced(world.decrees, position, :part(part))
+      if not is_replaced(said, position, :part(part))
           and model.winner(unsparing, name, :part(part)) == position {
         found += bearing(world, petition.kind, position)
       }
@@ -393,4 +400,13 @@ test "where decrees describe or spare, those cited are enough" (saga: Saga) {
 test "and they are to the point" (saga: Saga) {
   check_relevance(saga.world())
   check_relevance(saga.hunt())
+}
+
+test "after repeals, those cited are still in force, enough and to the point" (
+  saga: Saga,
+  picks: [u8; 3],
+) {
+  world = after_repeals(saga.hunt(), picks)
+  check_citations(world)
+  check_relevance(world)
 }

@@ -174,6 +174,16 @@ pub fn Saga.hunt(self) -> World {
   world_after([Step.plain(:creature, [:home(:plains)])] + @steps() + [:sweep(last)])
 }
 
+// Repeals the decrees that are picked, apart from any that would leave a paradox.
+pub fn after_repeals(take world: World, picks: [u8]) -> World {
+  var left = world
+  for pick in picks {
+    left = (copy left).without(Int(pick) % left.decrees.size) catch _ { continue }
+  }
+
+  left
+}
+
 pub type Turn =
   | say(Saying)
   | hear
@@ -183,6 +193,7 @@ pub type Turn =
   | decree_plea  // Grants a plea by saying it, and not by its number.
   | refuse
   | wonder
+  | repeal(u8)  // Picks any decree, or the number after the last.
   | undo
 
 // The line that takes the turn. An answer is given to whoever is present, or else to the next at
@@ -201,6 +212,7 @@ pub fn Turn.prepare(self, edit game: Game) -> Text {
     :decree_plea => if game.present?.pleas is some([.., plea]) { plea.text() } else { "" }
     :refuse => "refuse"
     :wonder => "let there be light"
+    :repeal(pick) => "repeal {1 + Int(pick) % (game.chronicle.world.decrees.size + 1)}"
     :undo => "undo"
   }
 }
@@ -231,13 +243,14 @@ pub fn expect_turned_down(lines: Str, line: Str, reason: Str) {
   expect game == before
 }
 
+// The first decree is never undone or repealed, so that every kind has a home.
 pub fn played(start: Place, turns: [Turn]) -> Game {
   var game = Game.new()
   _ = reply(edit game, "creatures live {start.at}")
   for turn in turns {
     if turn is :undo and game.chronicle.events.size == 1 { continue }
     line = turn.prepare(edit game)
-    _ = reply(edit game, line)
+    if line != "repeal 1" { _ = reply(edit game, line) }
   }
 
   game

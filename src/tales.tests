@@ -131,6 +131,25 @@ test "a story has each of its kind's hearings and answers, in order" (
   }
 }
 
+test "a tale takes back each repealed decree that it quotes, and no other" (
+  start: Place,
+  turns: List<Turn>,
+  picks: [u8; 3],
+) {
+  chronicle = played(start, turns + picks.map(pick => Turn.repeal(pick))).chronicle
+  world = chronicle.world
+  for tale in tales(Census.new(world), chronicle) {
+    for position, decree in world.decrees {
+      // Decrees with the same words can't be told apart here.
+      if world.decrees.count(other => other.text() == decree.text()) > 1 { continue }
+      words = "{decree.text()}."
+      (before, after) = tale.story.cut_text("I take this back: {words}")
+      expect (after is not none) == (before.contains(words) and world.repealed.has(position))
+      expect not (after else "").contains(words)
+    }
+  }
+}
+
 test "a tale quotes each sweeping decree that gives its animal a trait, and gives its reason" (
   saga: Saga,
 ) {
