@@ -1,5 +1,5 @@
 import ./model as rules
-import ./spoken { Saga, Saying, generated_world, kind_named, world_of }
+import ./spoken { Name, Saga, Saying, generated_world, kind_named, world_of }
 import ./traits { Trait }
 
 fn kinship(kind: Str, parent: Str) -> Decree {
@@ -117,26 +117,42 @@ fn expect_follows_from(world: World, left: [Decree]) {
   }
 }
 
+// Returns the world after the repeal, which has to fail just if the other decrees form a cycle.
+fn checked_repeal(world: World, position: Size) -> World {
+  left = rules.struck(world.decrees, world.repealed.union(Set.of([position])))
+  if is_cyclic(left, left[position].subject) {
+    expect world.without(position) fails RevivedParadox { .. }
+    return world
+  }
+
+  after = world.without(position)
+  expect after.decrees == world.decrees and after.names == world.names
+  expect_follows_from(after, left)
+  after
+}
+
 test "after repeals, each kind has the parent and the traits that the other decrees give" (
   saga: Saga,
   picks: [u8; 3],
 ) {
-  var world = saga.world(), repealed = Set<Size>()
+  var world = saga.world()
   for at, pick in picks {
-    position = Int(pick) % world.decrees.size
-    left = rules.struck(world.decrees, repealed.union(Set.of([Size(position)])))
-    if is_cyclic(left, left[position].subject) {
-      expect world.without(position) fails RevivedParadox { .. }
-      continue
-    }
-
-    after = world.without(position)
-    expect after.decrees == world.decrees and after.names == world.names
-    expect_follows_from(after, left)
+    after = checked_repeal(world, Int(pick) % world.decrees.size)
 
     // A later decree mustn't bring it back.
-    _ = repealed.add(position)
     world = (copy after).after(saga.first[at].decree()) catch _ { after }
-    expect_follows_from(world, rules.struck(world.decrees, repealed))
+    expect_follows_from(world, rules.struck(world.decrees, after.repealed))
   }
+}
+
+// Sagas seldom move a kind often enough for an old parent to end up below it.
+test "so it has after any repeal among kinds that keep moving" (moves: [(Name, Name); 16]) {
+  world = generated_world(:plains, moves.map(((kind, parent)) => Saying.kinship(kind, parent)))
+  var left = copy world
+  for position in reverse 0..world.decrees.size {
+    _ = checked_repeal(world, position)
+    left = checked_repeal(left, position)
+  }
+
+  expect left.repealed.size == world.decrees.size
 }
