@@ -19,6 +19,10 @@ pub type Chronicle {
 }
   // The world is made of the decrees that the myth will tell of, and no others.
   claim @world.decrees == decrees_in(@events)
+  // The decrees that are struck out are just those that the myth will take back.
+  claim every position: Size {
+    @world.repealed.has(position) == @events.has(:repealed(position))
+  }
   // Nobody is kept from the gate who wasn't refused.
   claim every (kind, trouble) in @refusals {
     any event in @events {

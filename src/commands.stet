@@ -53,6 +53,18 @@ fn kind_named(world: World, phrase: [Text]) -> Kind {
 }
 
 fn decree_to_repeal(world: World, phrase: [Text]) -> Size {
+  // Only a decree that exists can be repealed, and only once.
+  claim if succeeds {
+    result < world.decrees.size and not world.repealed.has(result)
+  }
+
+  claim if phrase is [word]
+      and word.to_int() is some(number)
+      and 1 <= number <= world.decrees.size
+      and not world.repealed.has(number - 1) {
+    succeeds and result == number - 1
+  }
+
   [word] = phrase else fail Misreading.no_number
   number = word.to_int() else fail Misreading.no_number
   if not (1 <= number <= world.decrees.size) { fail Misreading.unknown_decree(number) }

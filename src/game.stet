@@ -169,6 +169,12 @@ fn Game.admit_next(edit self, edit page: Page, answered: Kind) {
 
 // This is no answer, even if it ends the hardship of the spokesman who is present.
 fn Game.repeal(edit self, edit page: Page, position: Size) {
+  claim if fails {
+    identical(self, old self)
+  } else {
+    @present is none and @chronicle.events == old @chronicle.events + [:repealed(position)]
+  }
+
   @chronicle.record(:repealed(position))
   @present = none
   page.say("You repeal {survey.citation(@chronicle.world, position)}")

@@ -28,20 +28,26 @@ pub type World {
   claim every kind, name in @names { @by_spelling.get(name.one) == kind }
   // Every kind that a decree names exists.
   claim every decree in @decrees { knows_names(@by_spelling, decree) }
-  // A kind's own rulings are what the decrees told it, apart from those that were replaced.
-  claim were_decreed(@rulings, @decrees, @by_spelling)
-  claim stand_or_were_replaced(@rulings, @decrees, @by_spelling)
+  claim every position in @repealed { position < @decrees.size }
+  // A kind's own rulings are what the decrees told it, apart from those replaced or repealed.
+  claim were_decreed(@rulings, @decrees, @repealed, @by_spelling)
+  claim stand_or_were_replaced(@rulings, @decrees, @repealed, @by_spelling)
   claim keeps_none_replaced(@rulings)
-  // A kind's parent is the last that a decree gave it, or else the root.
+  // A kind's parent is the last that it was given by a decree that isn't repealed, or else the
+  // root.
   claim every kind, node in @tree.nodes { @kinship.has(kind) or node.parent == family.root }
+  claim not @kinship.has(family.root)
   claim every kind, position in @kinship {
     @decrees.get(position) is some(decree)
+      and not @repealed.has(position)
       and @by_spelling.get(decree.subject.one) == kind
       and decree.parent is some(parent)
       and @by_spelling.get(parent.one) == @tree.nodes.get(kind)?.parent
   }
   claim every position, decree in @decrees {
-    if decree.parent is not none and @by_spelling.get(decree.subject.one) is some(kind) {
+    if decree.parent is not none
+        and not @repealed.has(position)
+        and @by_spelling.get(decree.subject.one) is some(kind) {
       @kinship.get(kind) is some(latest) and latest >= position
     }
   }
@@ -197,6 +203,7 @@ spec fn only_adds_kinds(before: World, after: World) -> Bool {
       after.tree.nodes[kind].parent == family.root
     })
     and after.decrees == before.decrees
+    and identical(after.repealed, before.repealed)
     and identical(after.rulings, before.rulings)
     and identical(after.kinship, before.kinship)
 }
@@ -287,10 +294,16 @@ spec fn is_scope_of(by_spelling: Map<Text, Kind>, decree: Decree, scope: Scope) 
   }
 }
 
-spec fn were_decreed(rulings: Rulings, decrees: [Decree], by_spelling: Map<Text, Kind>) -> Bool {
+spec fn were_decreed(
+  rulings: Rulings,
+  decrees: [Decree],
+  repealed: Set<Size>,
+  by_spelling: Map<Text, Kind>,
+) -> Bool {
   every kind: Kind, topic: Topic {
     every ruling in told(rulings.own, kind, topic) {
       decrees.get(ruling.decree) is some(decree)
+        and not repealed.has(ruling.decree)
         and by_spelling.get(decree.subject.one) == kind
         and last_on(decree.traits, topic) == ruling.trait
         and is_scope_of(by_spelling, decree, ruling.scope)
@@ -313,11 +326,13 @@ spec fn has_successor(
 spec fn stand_or_were_replaced(
   rulings: Rulings,
   decrees: [Decree],
+  repealed: Set<Size>,
   by_spelling: Map<Text, Kind>,
 ) -> Bool {
   every position, decree in decrees {
     every topic: Topic {
       if last_on(decree.traits, topic) is not none
+          and not repealed.has(position)
           and by_spelling.get(decree.subject.one) is some(kind) {
         has_successor(told(rulings.own, kind, topic), by_spelling, decree, position)
       }
@@ -353,30 +368,34 @@ proof fn enacting_keeps_the_record(
   before: Rulings,
   after: Rulings,
   decrees: [Decree],
+  repealed: Set<Size>,
   by_spelling: Map<Text, Kind>,
   decree: Decree,
   kind: Kind,
   position: Size,
   scope: Scope,
 ) {
-  require were_decreed(before, decrees, by_spelling),
-    stand_or_were_replaced(before, decrees, by_spelling)
-  require position == decrees.size, by_spelling.get(decree.subject.one) == kind
+  require were_decreed(before, decrees, repealed, by_spelling),
+    stand_or_were_replaced(before, decrees, repealed, by_spelling)
+  require position == decrees.size, not repealed.has(position)
+  require by_spelling.get(decree.subject.one) == kind
   require is_scope_of(by_spelling, decree, scope)
   require adds_all(before, after, decree.traits, kind, position, scope)
-  claim were_decreed(after, decrees + [decree], by_spelling)
-  claim stand_or_were_replaced(after, decrees + [decree], by_spelling)
+  claim were_decreed(after, decrees + [decree], repealed, by_spelling)
+  claim stand_or_were_replaced(after, decrees + [decree], repealed, by_spelling)
   claim if keeps_none_replaced(before) { keeps_none_replaced(after) }
 
   prove every at, earlier in decrees {
     every topic: Topic {
       if last_on(earlier.traits, topic) is not none
+          and not repealed.has(at)
           and by_spelling.get(earlier.subject.one) is some(other) {
         has_successor(told(after.own, other, topic), by_spelling, earlier, at)
       }
     }
   } by {
     if last_on(earlier.traits, topic) is not none
+        and not repealed.has(at)
         and by_spelling.get(earlier.subject.one) == kind
         and last_on(decree.traits, topic) is some(trait) {
       (had, has) = (told(before.own, kind, topic), told(after.own, kind, topic))
@@ -416,7 +435,9 @@ fn World.scope_of(self, decree: Decree) -> Scope {
 // Returns a new world, so that a decree that fails halfway leaves no trace.
 pub fn World.after(take self, decree: Decree) -> World {
   claim if succeeds {
-    result.decrees == @decrees + [decree] and keeps_names(self, result)
+    result.decrees == @decrees + [decree]
+      and identical(result.repealed, @repealed)
+      and keeps_names(self, result)
   }
 
   // A decree is refused only if its parent is its subject, or is below it.
@@ -492,7 +513,8 @@ pub fn World.after(take self, decree: Decree) -> World {
 
   next.rulings.enact_all(decree.traits, kind, position, scope)
   proof enacting_keeps_the_record(
-    before.rulings, next.rulings, next.decrees, next.by_spelling, decree, kind, position, scope,
+    before.rulings, next.rulings, next.decrees, next.repealed, next.by_spelling, decree, kind,
+    position, scope,
   )
   next.decrees.push(decree)
   prove differs_only_in(kind, before.rulings, next.rulings, before.tree.nodes, next.tree.nodes)
@@ -543,16 +565,66 @@ pub fn World.after(take self, decree: Decree) -> World {
   next
 }
 
+spec fn World.gives_parent(self, position: Size, kind: Kind) -> Bool {
+  @decrees.get(position) is some(decree)
+    and decree.parent is not none
+    and @named(decree.subject) == kind
+}
+
+// Whether, but for the decree at `position`, the `earlier` one would be the last to give its
+// subject a parent, and that parent is one of the subject.
+spec fn World.revives_paradox(self, position: Size, earlier: Size) -> Bool {
+  decree = @decrees.get(earlier) else return false
+  parent = decree.parent else return false
+  kind = @named(decree.subject)
+  earlier != position
+    and not @repealed.has(earlier)
+    and (every later in earlier + 1..@decrees.size {
+      later == position or @repealed.has(later) or not @gives_parent(later, kind)
+    })
+    and belongs(@tree.nodes, @named(parent), kind)
+}
+
 // Strikes out a decree. The others aren't spoken again, since some may have been paradoxes for a
 // while without it, and what matters is only where each kind ends up.
 pub fn World.without(take self, position: Size) -> World {
   require position < @decrees.size
 
+  // Just that decree is struck out, and every kind stays.
+  claim if succeeds {
+    result.decrees == @decrees
+      and result.names == @names
+      and keeps_names(self, result)
+      and every other: Size {
+        result.repealed.has(other) == (other == position or @repealed.has(other))
+      }
+  }
+
+  // A repeal is refused only if its subject would go back to a parent that is now below it.
+  claim fails == any earlier: Size { @revives_paradox(position, earlier) }
+
+  var repealed = copy @repealed
+  _ = repealed.add(position)
+  kind = @kind(@decrees[position].subject)
+  former = @last_parent(kind, repealed)
+  rulings = @standing_rulings(repealed)
+
+  // A kind that keeps its present parent is in no danger.
+  prove every other in 0..@names.size {
+    if other != family.root { not belongs(@tree.nodes, @tree.nodes[other].parent, other) }
+  } by {
+    family.no_kind_is_its_own_ancestor(@tree, other)
+  }
+
+  prove every earlier: Size {
+    if @revives_paradox(position, earlier) {
+      @kinship.get(kind) == position and former is some((last, _)) and last == earlier
+    }
+  }
+
   var next = self
-  _ = next.repealed.add(position)
-  kind = next.kind(next.decrees[position].subject)
   if next.kinship.get(kind) == position {
-    if next.last_parent(kind) is some((earlier, parent)) {
+    if former is some((earlier, parent)) {
       next.tree.adopt(kind, parent) catch _ { fail RevivedParadox { position: earlier } }
       next.kinship[kind] = earlier
     } else {
@@ -561,15 +633,33 @@ pub fn World.without(take self, position: Size) -> World {
     }
   }
 
-  next.rulings = next.standing_rulings()
+  next.repealed = repealed
+  next.rulings = rulings
   next
 }
 
 // The last decree that gives the kind a parent and isn't repealed, with that parent.
-fn World.last_parent(self, kind: Kind) -> (Size, Kind)? {
+fn World.last_parent(self, kind: Kind, repealed: Set<Size>) -> (Size, Kind)? {
+  claim if result is some((position, parent)) {
+    @gives_parent(position, kind)
+      and not repealed.has(position)
+      and @decrees[position].parent is some(name)
+      and @by_spelling.get(name.one) == parent
+  }
+
+  claim every position in 0..@decrees.size {
+    if @gives_parent(position, kind) and not repealed.has(position) {
+      result is some((last, _)) and last >= position
+    }
+  }
+
   for position, decree in reverse @decrees {
+    invariant every later in position..@decrees.size {
+      repealed.has(later) or not @gives_parent(later, kind)
+    }
+
     parent = decree.parent else continue
-    if not @repealed.has(position) and @kind(decree.subject) == kind {
+    if not repealed.has(position) and @kind(decree.subject) == kind {
       return (position, @kind(parent))
     }
   }
@@ -578,11 +668,33 @@ fn World.last_parent(self, kind: Kind) -> (Size, Kind)? {
 }
 
 // Enacts afresh the decrees that aren't repealed, which brings back what the others had replaced.
-fn World.standing_rulings(self) -> Rulings {
+fn World.standing_rulings(self, repealed: Set<Size>) -> Rulings {
+  claim were_decreed(result, @decrees, repealed, @by_spelling)
+  claim stand_or_were_replaced(result, @decrees, repealed, @by_spelling)
+  claim keeps_none_replaced(result)
+
   var rulings = Rulings.new()
   for position, decree in @decrees {
-    if @repealed.has(position) { continue }
-    rulings.enact_all(decree.traits, @kind(decree.subject), position, @scope_of(decree))
+    invariant were_decreed(rulings, @decrees[..position], repealed, @by_spelling)
+    invariant stand_or_were_replaced(rulings, @decrees[..position], repealed, @by_spelling)
+    invariant keeps_none_replaced(rulings)
+
+    if repealed.has(position) { continue }
+    spec before = rulings
+    (kind, scope) = (@kind(decree.subject), @scope_of(decree))
+    rulings.enact_all(decree.traits, kind, position, scope)
+    proof enacting_keeps_the_record(
+      before,
+      rulings,
+      @decrees[..position],
+      repealed,
+      @by_spelling,
+      decree,
+      kind,
+      position,
+      scope,
+    )
+    prove @decrees[..position] + [decree] == @decrees[..position + 1]
   }
 
   rulings
@@ -630,11 +742,17 @@ pub proof fn winner_reaches(world: World, kind: Kind, topic: Topic) {
   heredity.winner_takes_in(world.rulings, world.tree.nodes, kind, kind, topic)
 }
 
-// No kind has a trait from a decree that doesn't reach it.
+// No petition blames a decree that is repealed, since it blames only those in force.
+pub proof fn repealed_decrees_are_not_in_force(world: World, position: Size) {
+  claim if world.repealed.has(position) { not world.is_in_force(position) }
+}
+
+// No kind has a trait from a decree that is repealed, or that doesn't reach it.
 pub proof fn traits_come_from_decrees_that_reach(world: World, kind: Kind, topic: Topic) {
   require kind < world.tree.nodes.size
   claim if world.ruling(kind, topic) is some(ruling) {
     world.decrees.get(ruling.decree) is some(decree)
+      and not world.repealed.has(ruling.decree)
       and last_on(decree.traits, topic) == ruling.trait
       and world.is_reached_by(kind, decree)
   }
@@ -645,7 +763,8 @@ pub proof fn traits_come_from_decrees_that_reach(world: World, kind: Kind, topic
   }
 }
 
-// If a decree on the topic reaches a kind, the kind has its trait, or that of one that beats it.
+// If a decree on the topic reaches a kind and isn't repealed, the kind has its trait, or that of
+// one that beats it.
 pub proof fn the_decree_that_wins_gives_the_trait(
   world: World,
   kind: Kind,
@@ -653,7 +772,8 @@ pub proof fn the_decree_that_wins_gives_the_trait(
   position: Size,
 ) {
   require position < world.decrees.size, world.is_reached_by(kind, world.decrees[position])
-  require last_on(world.decrees[position].traits, topic) is not none
+  require last_on(world.decrees[position].traits, topic) is not none,
+    not world.repealed.has(position)
   claim world.ruling(kind, topic) is some(ruling)
     and (ruling.decree == position or world.beats(ruling.decree, position))
 
@@ -684,7 +804,8 @@ pub proof fn exception_outlasts_later_decrees(
   exception: Size,
 ) {
   require exception < world.decrees.size, world.is_reached_by(kind, world.decrees[exception])
-  require last_on(world.decrees[exception].traits, topic) is not none
+  require last_on(world.decrees[exception].traits, topic) is not none,
+    not world.repealed.has(exception)
   claim world.ruling(kind, topic) is some(ruling)
     and ruling.kind < world.tree.nodes.size
     and belongs(world.tree.nodes, ruling.kind, world.named(world.decrees[exception].subject))
