@@ -89,7 +89,6 @@ pub fn Family.adopt(edit self, kind: Kind, parent: Kind) {
     if other != kind { @nodes[other].parent == (old @nodes)[other].parent }
   }
 
-  proof all_belong_to_the_root(@nodes, parent)
   if @is_a(parent, kind) { fail OwnAncestor {} }
 
   shift = @nodes[parent].depth + 1 - @nodes[kind].depth
@@ -108,14 +107,6 @@ pub fn Family.adopt(edit self, kind: Kind, parent: Kind) {
   }
 
   @nodes = moved
-}
-
-proof fn all_belong_to_the_root(nodes: [Node], kind: Kind) {
-  require is_tree(nodes), kind < nodes.size
-  claim belongs(nodes, kind, root)
-  decreases nodes[kind].depth
-
-  if kind != root { all_belong_to_the_root(nodes, nodes[kind].parent) }
 }
 
 pub proof fn broader_is_no_deeper(nodes: [Node], kind: Kind, broader: Kind) {

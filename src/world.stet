@@ -675,6 +675,7 @@ fn World.standing_rulings(self, repealed: Set<Size>) -> Rulings {
 
   var rulings = Rulings.new()
   for position, decree in @decrees {
+    // All that the world claims of its rulings holds for the decrees so far.
     invariant were_decreed(rulings, @decrees[..position], repealed, @by_spelling)
     invariant stand_or_were_replaced(rulings, @decrees[..position], repealed, @by_spelling)
     invariant keeps_none_replaced(rulings)
