@@ -49,3 +49,20 @@ awk 'BEGIN {
 test "$(grep -c '^    It falls on ' out)" -eq 301
 grep -q '^The gate is empty' out
 grep -q '^    \[604\] All sprats are tiny\.' out
+
+# Every decree of a crowd is repealed, the oldest first, and then the last repeal is taken back.
+awk 'BEGIN {
+  split("sky sea trees ice plains river desert mountains caves deep", places)
+  print "creatures live on the plains"
+  for (i = 1; i <= 300; i++) {
+    parent = i < 3 ? "creature" : "k" int(i / 3) "b"
+    print "a k" i "b is a " parent " that lives in the " places[i % 10 + 1]
+  }
+  for (i = 1; i <= 301; i++) print "repeal " i
+  print "look\nundo\ndecrees\nlook k300b"
+}' | "$PROGRAM" > out
+
+test "$(grep -c '^You repeal ' out)" -eq 301
+test "$(grep -c '^  k[0-9]*bs: dust$' out)" -eq 300
+test "$(grep -c '(repealed)$' out)" -eq 300
+grep -q '^    They are k100bs \[301\]\.' out
