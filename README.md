@@ -25,6 +25,15 @@ A description stands for good, and reaches each kind just while it fits. Of the 
 kind, those that name the narrowest kind win. Among them, one with a description that the named kind
 doesn't itself fit is preferred, and then the latest.
 
+`undo` takes back the last thing that you said. To strike out an older decree and keep the rest, give
+its number, as `decrees` lists it:
+
+    repeal 3
+
+Each kind then has the parent and the traits that the other decrees give it, so one that [3] replaced
+holds again. If that would make a kind its own ancestor, the repeal is turned down. The myth tells
+both the decree and its repeal, and `undo` takes a repeal back.
+
 ## What the dust can't tell
 It knows few verbs, and words without one take the verb before them. After "is" or "are" they have
 to be a single word, not counting "quite" and its like or an "of ..." at the end. So "bees are tiny
@@ -63,10 +72,13 @@ Nearly all the proofs begin once a line has been read as a decree or a command, 
 the answer is put into words. They don't rule out a crash.
 
 - No kind is its own ancestor. A decree is refused as a paradox only if it would make one so, or if
-  its subject and parent share a spelling.
-- A kind's parent is the last that it was given.
-- No kind has a trait from a decree that doesn't reach it. On each topic, such as home or food, it has
-  the trait of the decree that wins, if any reaches it.
+  its subject and parent share a spelling. A repeal is refused as one just if the parent that it would
+  bring back is below the kind.
+- A kind's parent is the last that it was given by a decree that isn't repealed, or else "creature".
+- No kind has a trait from a decree that is repealed or doesn't reach it. On each topic, such as home
+  or food, it has the trait of the decree that wins among the others, if any reaches it.
+- A repeal strikes out one decree and no other, and leaves every kind and every decree's number. The
+  spokesman who was present is sent away, with no answer recorded.
 - No line is read as a decree that would move a kind up to an ancestor above its parent. That its
   traits are still given, and which other moves are turned down, is only tested.
 - No line is read as a decree that describes or spares and also gives a parent. What else such a
@@ -79,16 +91,17 @@ the answer is put into words. They don't rule out a crash.
   decree sets two kinds to eat each other.
 - Every spokesman who is heard, or is waiting for an answer, has a need that is unmet in the world as
   it now is, and every kind that he speaks for has that same need unmet. The decrees that he blames
-  haven't been replaced, and his pleas are plain decrees for his own kind. That he blames the right
-  decrees, has any plea, and speaks for just the narrower kinds that have his trouble is only tested.
+  haven't been replaced or repealed, and his pleas are plain decrees for his own kind. That he blames
+  the right decrees, has any plea, and speaks for just the narrower kinds that have his trouble is
+  only tested.
 - Every unmet need has a case, brought by that kind or an ancestor. That each case reaches the gate,
   unless it was refused, is only tested.
-- A line that isn't understood, a paradox, or a number that has no plea changes nothing, even during
-  a hearing. Nor does `look`, `decrees`, `myth` or `help`. That the game carries out a good line is
-  only tested.
-- The world's decrees are just those in the chronicle, from which the myth is told, and each refusal
-  that is remembered is there too. Taking back an event removes the last and no other. That `undo`
-  brings back exactly the earlier world is only tested.
+- A line that isn't understood, a paradox, a repeal that is turned down, or a number that has no plea
+  changes nothing, even during a hearing. Nor does `look`, `decrees`, `myth` or `help`. That the game
+  carries out a good line is only tested.
+- The world's decrees and repeals are just those in the chronicle, from which the myth is told, and
+  each refusal that is remembered is there too. Taking back an event removes the last and no other.
+  That `undo` brings back exactly the earlier world, after a repeal or anything else, is only tested.
 
 Which kind a line speaks of and which topic a trait is on are taken as given, and so are the tables
 of borders, of what grows where and of which food needs which body part.
@@ -109,11 +122,12 @@ of borders, of what grows where and of which food needs which body part.
   decrees that a petition cites are enough to cause the trouble, none is beside the point, and every
   spokesman has a plea. "It falls on" names the right kinds, and a tale quotes each such decree that
   gives its animal a trait, and gives the description as the reason.
-- On generated games: everyone in trouble is heard unless refused; a hearing prints its need and
-  decrees, and a number grants the plea beside it; `undo` goes back through the whole game; the myth
-  has the days, sayings, callers, counts and ending that the player saw; and each animal's tale has
-  its hearings in order and describes it as it now is. Every name that a spokesman prints is of a
-  kind that `look` shows to have his need.
+- On generated games, with repeals among their turns: everyone in trouble is heard unless refused; a
+  hearing prints its need and decrees, and a number grants the plea beside it; `undo` goes back
+  through the whole game; the myth has the days, sayings, callers, counts and ending that the player
+  saw; and each animal's tale has its hearings in order, takes back just the repealed decrees that it
+  quotes, and describes it as it now is. Every name that a spokesman prints is of a kind that `look`
+  shows to have his need.
 - On generated sentences: a denial covers its list and no more; whatever words follow a denial, the
   thing is taken away or the line is turned down; "too heavy to ..." gives only the build; a described
   parent is the parent; an unknown verb gives no parent; little words change nothing; a gift is never
@@ -124,4 +138,5 @@ of borders, of what grows where and of which food needs which body part.
   a noun or its adjective; a stray word or the other number makes no new kind; and a kind is never
   taken for a wonder. Each way to describe or spare gives the same decree, and two descriptions at
   once are turned down.
-- On examples: other ways to word a denial, lifting a "cannot fly far", and the rest of the wording.
+- On examples: other ways to word a denial, lifting a "cannot fly far", what `look` and `decrees` show
+  after a repeal, and the rest of the wording.
