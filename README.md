@@ -68,43 +68,49 @@ Lines that would need a dictionary, such as "owls are shy and hoot", are left to
 decree is echoed as it was understood, and `undo` takes it back.
 
 ## What is proved
-Nearly all the proofs begin once a line has been read as a decree or a command, and they stop before
-the answer is put into words. They don't rule out a crash.
+The proofs are about decrees as the game understood them, which may not be what you meant. They don't
+cover the wording of what it prints, and they don't rule out a crash. That the game carries out each
+good line is only tested.
 
-- No kind is its own ancestor. A decree is refused as a paradox only if it would make one so, or if
-  its subject and parent share a spelling. A repeal is refused as one just if the parent that it would
-  bring back is below the kind.
-- A kind's parent is the last that it was given by a decree that isn't repealed, or else "creature".
-- No kind has a trait from a decree that is repealed or doesn't reach it. On each topic, such as home
-  or food, it has the trait of the decree that wins among the others, if any reaches it.
-- A repeal strikes out one decree and no other, and leaves every kind and every decree's number. The
-  spokesman who was present is sent away, with no answer recorded.
-- No line is read as a decree that would move a kind up to an ancestor above its parent. That its
-  traits are still given, and which other moves are turned down, is only tested.
-- No line is read as a decree that describes or spares and also gives a parent. What else such a
-  decree is turned down for is only tested.
-- A plain decree gives its own kind all that it says, whatever was described before. No decree changes
-  a trait outside its kind, even when it gives a new parent, or governs a kind that a narrower decree
-  on the topic reaches.
-- A creature is judged by just those traits, by all the prey that it may eat, and by whether a hunter
-  of it lives where it sleeps. Dust is neither prey nor a threat. No kind eats itself, and no one
-  decree sets two kinds to eat each other.
-- Every spokesman who is heard, or is waiting for an answer, has a need that is unmet in the world as
-  it now is, and every kind that he speaks for has that same need unmet. The decrees that he blames
-  haven't been replaced or repealed, and his pleas are plain decrees for his own kind. That he blames
-  the right decrees, has any plea, and speaks for just the narrower kinds that have his trouble is
-  only tested.
-- Every unmet need has a case, brought by that kind or an ancestor. That each case reaches the gate,
-  unless it was refused, is only tested.
+Kinds and traits:
+- No kind is its own ancestor. A decree is turned down as a paradox only if it would make one so, or if
+  its subject and parent share a spelling. A repeal is turned down as a paradox exactly when the parent
+  that it would bring back is now below the kind.
+- A kind's parent comes from the last unrepealed decree that gave it one, or else is "creature".
+- On each topic, such as home or food, a kind has the trait of the decree that wins, among those that
+  reach it and aren't repealed. It has no trait from any other decree.
+- A decree that neither describes nor spares gives its own kind all that it says.
+- A decree changes no trait outside its kind and those below it, even when it gives a new parent. It
+  never overrides a decree for a narrower kind, where that one reaches.
+- No decree moves a kind up to an ancestor above its parent, so calling a lion a beast leaves it a cat.
+  That such a line still gives its traits, and which other moves are turned down, is only tested.
+- A decree that describes or spares never gives a parent. The other limits on it are only tested.
+
+Needs and petitions:
+- Whether a creature can move, eat and rest is judged by its traits, by all the prey that it may eat,
+  and by whether a hunter of it lives where it sleeps. Dust is neither prey nor a threat.
+- No kind eats itself, and no one decree sets two kinds to eat each other.
+- A spokesman's need is really unmet, for as long as he is before you, and so is that of every kind
+  that he speaks for. That he speaks for just those that share his trouble is only tested.
+- He never blames a repealed decree. That he blames the right decrees, and none that a later one has
+  replaced, is only tested.
+- His pleas are for his own kind, and neither describe, spare nor move it. That he has any plea is only
+  tested.
+- Every unmet need has a spokesman, of that kind or an ancestor. That he comes to the gate, unless you
+  refused him, is only tested.
+
+Commands:
 - A line that isn't understood, a paradox, a repeal that is turned down, or a number that has no plea
-  changes nothing, even during a hearing. Nor does `look`, `decrees`, `myth` or `help`. That the game
-  carries out a good line is only tested.
-- The world's decrees and repeals are just those in the chronicle, from which the myth is told, and
-  each refusal that is remembered is there too. Taking back an event removes the last and no other.
-  That `undo` brings back exactly the earlier world, after a repeal or anything else, is only tested.
+  changes nothing, even during a hearing. Nor does `look`, `decrees`, `myth` or `help`.
+- A repeal strikes out one decree and no other. Every kind stays, and every decree keeps its number. A
+  spokesman who is present is sent away unanswered.
+- The record from which the myth is told has exactly the world's decrees and repeals, and every refusal
+  that keeps a spokesman away. That the myth tells it truly is only tested.
+- `undo` removes the last entry from that record, and no other. That it brings back exactly the earlier
+  world, after a repeal or anything else, is only tested.
 
-Which kind a line speaks of and which topic a trait is on are taken as given, and so are the tables
-of borders, of what grows where and of which food needs which body part.
+The proofs take as given which topic a trait is on, and the tables of borders, of what grows where and
+of which food needs which body part.
 
 ## What is checked at run time
 - Each plea is tried in a copy of the world, and is offered only if it ends the hardship and leaves
