@@ -333,3 +333,34 @@ test "a hunter with prey among the spared blames being of their kind only if tha
     + "an eel is a fish. creatures except pikes eat fish"
   expect blamed(near, "eels") == [1, 2, 3, 4]
 }
+
+const two_birds = "a penguin is a bird. an emu is a bird"
+
+test "an exception in everyday words spares its kind" {
+  var game = game_of(two_birds)
+  line = each(
+    "birds can fly, but not penguins",
+    "all birds but penguins can fly",
+    "birds have wings apart from penguins",
+    "all birds excluding penguins can fly",
+    "birds can fly, with the exception of penguins",
+  )
+  expect reply(edit game, line).starts_with("[3] All birds except penguins have wings.")
+  expect reply(edit game, "look emus").contains("They have wings [3]")
+  expect not reply(edit game, "look penguins").contains("wings")
+}
+
+expect answer(two_birds, "Birds can fly, but not penguins or emus")
+  .starts_with("[3] All birds except penguins and emus have wings.")
+
+expect answer(two_birds, "Birds can fly but not swim")
+  .starts_with("[3] All birds have wings and no fins.")
+
+test "one that can't be obeyed is turned down" {
+  (line, reason) = each(
+    ("Birds have wings apart from bats", "first say \"a bat is a bird\""),
+    ("birds eat gnats, but not penguins", "only what isn't so"),
+    ("birds have wings but penguins cannot fly", "what you are denying"),
+  )
+  expect_turned_down(two_birds, line, reason)
+}
