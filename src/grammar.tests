@@ -926,10 +926,12 @@ test "two descriptions at once, or any other, are turned down" {
 
 const flock: List<Text> = ["emu", "fruit fly", "fly", "sheep", "bird of prey", "big owl"]
 
+fn flock_world() -> World { world_of(flock.map(name => "a {name} is a bird").join(".")) }
+
 type Few = List<u8> where 1 <= it.size <= 4
 
 test "the spared are read alike after any subject, and at the end" (picks: Few, remark: Remark) {
-  world = world_of(flock.map(name => "a {name} is a bird").join("."))
+  world = flock_world()
   names = picks.map(pick => Noun.from_one(flock[Int(pick) % flock.size]))
   list = english.series(names.map(name => name.many))
   for subject in ["birds", "let all things", "heavy birds", "birds that live in the sea"] {
@@ -972,4 +974,121 @@ test "an except that isn't followed by just a list of kinds is turned down" {
     "birds have everything except wings",
   )
   expect decree_in(world_of("an emu is a bird. an owl is a bird"), line) fails _
+}
+
+const ways_to_spare: List<Text> = [
+  "apart from",
+  "excluding",
+  "with the exception of",
+  "but",
+  "but not",
+]
+
+test "each way to spare gives the decree that except does" (picks: Few, remark: Remark) {
+  world = flock_world()
+  list = english.series(picks.map(pick => Noun.from_one(flock[Int(pick) % flock.size]).many))
+  var clauses = ways_to_spare.flat_map(way => ["{way} {list}", "{way} the {list}"])
+  for joiner in [" or ", ", or ", ", and "] {
+    clauses += ["but", "but not"].map(way => "{way} {list.replace(" and ", joiner)}")
+  }
+
+  for subject in ["birds", "let all things", "birds that are heavy"] {
+    if subject.contains("heavy") and remark == :be { continue }
+    meant = decree_in(world, "{subject} except {list} {remark.plural}")
+    for clause in clauses {
+      for gap in [" ", ", "] {
+        expect decree_in(world, "{subject}{gap}{clause}{gap}{remark.plural}") == meant
+        line = "{subject} {remark.plural}{gap}{clause}"
+        if remark == :eat and clause.starts_with("but not") {
+          expect decree_in(world, line) fails _
+        } else {
+          expect decree_in(world, line) == meant
+        }
+      }
+    }
+  }
+}
+
+test "however a kind is left out, it's spared or the line is turned down" {
+  clause = each(
+    "not emus",
+    "and not emus",
+    "but never emus",
+    "but not an emu",
+    "but not the emu",
+    "but not for emus",
+    "but for emus",
+    "but not heavy emus",
+    "but not heavy birds",
+    "but not the heavy ones",
+    "but not emus in the sea",
+    "but not emus or voles",
+    "but not voles or emus",
+    "but emus and voles",
+    "but not emus and not sheep",
+    "but not emus but not sheep",
+    "but not emus except sheep",
+    "but neither emus nor sheep",
+    "but not emus, and have fur",
+    "though not emus",
+    "not including emus",
+    "not counting emus",
+    "aside from emus",
+    "save for emus",
+    "excepting emus",
+    "barring emus",
+    "besides emus",
+    "unlike emus",
+    "emus excepted",
+    "with the exceptions of emus and sheep",
+  )
+  world = flock_world()
+  for remark in Remark.all {
+    for gap in [" ", ", "] {
+      decree = decree_in(world, "birds {remark.plural}{gap}{clause}") catch _ { continue }
+      expect decree.spared.has(Noun.from_one("emu"))
+    }
+  }
+}
+
+test "a but that singles a kind out, or can't spare it, is turned down" {
+  line = each(
+    "birds can swim, but only emus",
+    "birds can swim, only emus",
+    "birds can swim, but emus only",
+    "birds can swim, but not only emus",
+    "birds can swim, but not just emus",
+    "not only birds but emus can swim",
+    "not just birds but emus can swim",
+    "birds can swim, but not voles",
+    "all birds but voles can swim",
+    "all birds but an emu can swim",
+    "birds can swim, but not sheep and an emu",
+    "all birds but emus can swim, but not sheep",
+    "birds except emus have fins but sheep",
+    "birds eat birds but not emus",
+    "birds eat nuts with their beaks but not emus",
+    "birds are able to eat nuts but not emus",
+    "all birds but emus fly or swim",
+  )
+  expect decree_in(flock_world(), line) fails _
+}
+
+test "any other but is read as if there were no narrower kinds" {
+  line = each(
+    "birds can walk but not fly",
+    "birds can sing but not crow",
+    "birds can fly but not chase crows",
+    "birds have fur but not fleas",
+    "creatures have fur but no fleas",
+    "birds are shy but not afraid of crows",
+    "birds can save crows",
+  )
+  world = world_of("a fly is a bird. a crow is a bird. fleas are tiny")
+  expect decree_in(world, line) == decree_in(with_birds(), line)
+}
+
+test "a but that spares may share its line with one that doesn't" {
+  line = each("all birds but emus can fly but not swim", "birds fly but don't swim, but not emus")
+  expect decree_in(flock_world(), line).text() == "All birds except emus have wings and no fins"
 }
