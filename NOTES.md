@@ -47,6 +47,11 @@
   kind's own build or home fits. It can't give a parent or a build, nor a home if a home describes it.
 - "Except penguins" or "except for penguins and emus" may follow the subject or end the line, but not
   both. That one decree passes over those kinds and all below them.
+- "Apart from", "excluding" and "with the exception of" mean "except". So do "but" and "but not", if
+  they introduce just the plurals of kinds already below the subject, with any "the", "and" or "or".
+  "But not" after a food is turned down, and "but only emus" and "not only birds but emus" spare nobody.
+- Other ways to leave some of the subject out, such as "aside from emus", "and not emus", "but not an
+  emu" or "but not the heavy ones", are turned down. So is "can fly but not bats", if bats aren't below.
 - A sparing decree is turned down if it gives a parent, if a spared kind isn't already below its
   subject, or if a spared kind has one of its traits by another decree.
 - A decree that neither describes nor spares is plain. Of the decrees on a topic that reach a kind,

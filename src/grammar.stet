@@ -1,5 +1,5 @@
 // Reads a sentence, such as "a penguin is a bird that is heavy", as a decree.
-part subjects
+part exceptions, subjects
 
 import ./decrees { Decree }
 import ./denials { denials_in, left_in_place }
@@ -25,6 +25,7 @@ pub type Misreading =
   | spares_all(Noun)
   | not_below(spared: Noun, kind: Noun)
   | has_anyway(spared: Noun, Ruling)
+  | unclear_exception
   | more_than_a_kind
   | not_a_kind(Text)
   | verb_in_name(Text)
@@ -142,6 +143,13 @@ fn is_kind(world: World, phrase: [Text]) -> Bool {
 }
 
 fn is_plural(phrase: [Text]) -> Bool { Noun.from_many(phrase.join(" ")) is not none }
+
+// "Cactus" only looks like a plural, and "caribous" doesn't look like one.
+fn is_plural_kind(world: World, phrase: [Text]) -> Bool {
+  spoken = phrase.join(" ")
+  name = world.name(world.find(Noun.guess(spoken)) else return false)
+  spoken == name.many or spoken != name.one and is_plural(phrase)
+}
 
 // Returns the first position, at `from` or later, at which the rest of the words pass the test.
 fn find_suffix(words: [Text], from: Size, passes: fn([Text]) -> Bool) -> Size? {
@@ -428,7 +436,8 @@ fn settle_build(edit decree: Decree, world: World, denied: [Build]) {
   decree.traits.push(:build(choices.first_where(build => not denied.has(build)) else had))
 }
 
-// Returns the sentence without the little words that add nothing to a decree.
+// Returns the sentence without the little words that add nothing to a decree, and with "except" for
+// those that mean it.
 pub fn plain_words(sentence: [Text]) -> List<Text> {
   if sentence.has("than") { fail Misreading.comparison }
   var kept = List<Text>()
@@ -437,6 +446,12 @@ pub fn plain_words(sentence: [Text]) -> List<Text> {
       [.., "not", "only"] => _ = kept.pop()    // This denies nothing.
       [.., "and", "only"] => kept.push("but")  // "No legs, only scales" gives scales.
       [_, .., "a", "bit"] if sentence[at..] is not [_, "of", ..] => kept[kept.size - 1] = "slightly"
+      [.., "excluding"] => kept.push("except")
+      [.., "apart", "from"] => kept[kept.size - 1] = "except"
+      [.., "with", "the", "exception", "of"] => {
+        kept.truncate(kept.size - 3)
+        kept.push("except")
+      }
       [_, .., "each", "other"] => kept.push(word)
       [.., "always" | "usually" | "only" | "other" | "very"] => if kept is [.., "a" | "an"]
           and sentence.get(at + 1) is some(next) {
@@ -529,9 +544,9 @@ fn parse(world: World, sentence: [Text]) -> Decree {
   claim if succeeds { not skips_ancestors(world, result) }
   claim if succeeds { result.is_plain() or result.parent is none }
 
-  plain = plain_words(sentence)
+  plain = plain_words(with_except(world, sentence))
   check_hedges(sentence)
-  (heading, predicate) = split_subject(world, plain[if plain is ["let", ..] { 1 } else { 0 }..])
+  (heading, predicate) = split_subject(world, plain)
   var decree = heading
   said = phrases.split(predicate)
   var rest = said[..], follows_parent = false
@@ -554,6 +569,8 @@ fn parse(world: World, sentence: [Text]) -> Decree {
     follows_parent = not had_parent and decree.parent is not none
     rest = rest[size..]
   }
+
+  check_lost_exceptions(world, decree.subject, said)
 
   // Lions that are called beasts stay cats, and any denial is judged by what cats have.
   ancestor = remote_ancestor(world, decree)

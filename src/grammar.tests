@@ -1009,7 +1009,7 @@ test "each way to spare gives the decree that except does" (picks: Few, remark: 
   }
 }
 
-test "however a kind is left out, it's spared or the line is turned down" {
+test "any other way to leave a kind out is turned down" {
   clause = each(
     "not emus",
     "and not emus",
@@ -1045,8 +1045,7 @@ test "however a kind is left out, it's spared or the line is turned down" {
   world = flock_world()
   for remark in Remark.all {
     for gap in [" ", ", "] {
-      decree = decree_in(world, "birds {remark.plural}{gap}{clause}") catch _ { continue }
-      expect decree.spared.has(Noun.from_one("emu"))
+      expect decree_in(world, "birds {remark.plural}{gap}{clause}") fails _
     }
   }
 }

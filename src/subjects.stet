@@ -2,7 +2,8 @@
 part of grammar
 
 // Returns a decree that says nothing yet, and the words that are said of its subject.
-fn split_subject(world: World, words: [Text]) -> (Decree, [Text]) {
+fn split_subject(world: World, sentence: [Text]) -> (Decree, [Text]) {
+  words = if sentence is ["let", ..] { sentence[1..] } else { sentence }
   at = words.find("except") else return split_at_verb(world, words)
   (spared, rest) = spared_kinds(world, words[at + 1..])
   front = words[..if words[..at] is [.., "and"] { at - 1 } else { at }]
@@ -44,9 +45,14 @@ fn ends_item(rest: [Text]) -> Bool { rest is [] | ["and", ..] or starts_predicat
 
 // The size of the longest first item that is a kind. "Fruit flies" has a verb in it before "and".
 fn known_name_size(world: World, words: [Text]) -> Size? {
+  longest_name(words, size => ends_item(words[size..]) and is_kind(world, words[..size]))
+}
+
+// The largest size that passes the test, of those that a name at the start of the words could have.
+fn longest_name(words: [Text], passes: fn(Size) -> Bool) -> Size? {
   longest = words.find_where(word => is_grammar(word)) else words.size
   for size in reverse 1..longest + 1 {
-    if ends_item(words[size..]) and is_kind(world, words[..size]) { return size }
+    if passes(size) { return size }
   }
 
   none

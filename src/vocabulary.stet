@@ -120,6 +120,18 @@ pub fn is_aside(word: Str) -> Bool {
     or word is "could" | "would" | "because" | "while" | "if" | "everywhere" | "again"
 }
 
+// These may make an exception, as in "aside from emus", but not one that the game can read.
+pub fn leaves_out(word: Str) -> Bool {
+  word is "aside" | "save" | "bar" | "barring" | "besides" | "minus" | "unlike" | "excluded"
+    or word is "excepting" | "excepted" | "exception" | "exceptions"
+}
+
+// These may stand before the name in "but not for the heavy birds".
+pub fn picks_out(word: Str) -> Bool {
+  word is "a" | "an" | "the" | "all" | "some" | "just" | "for" | "including" | "counting"
+    or build(word) is not none
+}
+
 const nouns_in_ly: List<Text> = ["fly", "jelly", "lily", "belly", "grizzly", "molly", "family"]
 
 pub fn is_adverb(word: Str) -> Bool {
