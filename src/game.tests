@@ -774,3 +774,19 @@ test "every kind that a spokesman names is seen to have his need" (
     }
   }
 }
+
+test "a manner that is given first keeps off a later denial for a broader kind" {
+  var game = Game.new()
+  _ = game.play([
+    "beasts live on the plains and have legs",
+    "a cheetah is a beast that can run fast",
+    "a pig is a beast",
+    "beasts cannot run fast",
+  ])
+  expect game.play(["look pigs"]).contains("They are not able to run fast [4], being beasts.")
+  expect game.play(["look cheetahs"]).ends_with("They have legs [2].")
+  expect game.play(["myth"])
+    .contains("to this day the cheetah has legs. Being a beast, it lives on the plains. It cannot")
+  expect game.play(["cheetahs cannot run fast", "look cheetahs"])
+    .contains("They are not able to run fast [5]")
+}
