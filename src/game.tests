@@ -790,3 +790,59 @@ test "a manner that is given first keeps off a later denial for a broader kind" 
   expect game.play(["cheetahs cannot run fast", "look cheetahs"])
     .contains("They are not able to run fast [5]")
 }
+
+table Gait | one: Str {
+  fly      | "flies"
+  swim     | "swims"
+  walk     | "walks"
+  run      | "runs"
+  climb    | "climbs"
+  dig      | "digs"
+  glow     | "glows"
+  slither  | "slithers"
+}
+
+type Manner = well | fast | far | high
+
+const manner_gifts: List<Text> = [
+  "KINDs can ACT HOW",
+  "a KIND ACTS very HOW",
+  "KINDs are able to ACT well and HOW",
+  "KINDs are allowed to ACT HOW",
+  "KINDs are shy and ACT HOW",
+  "light KINDs ACT HOW",
+]
+
+const manner_denials: List<Text> = [
+  "KINDs cannot ACT HOW",
+  "a KIND never ACTS HOW",
+  "KINDs are unable to ACT very HOW",
+  "KINDs are not allowed to ACT HOW",
+  "KINDs don't sing or ACT HOW",
+  "light KINDs cannot ACT HOW",
+]
+
+test "on any manner, each kind keeps what it was told, whichever was spoken first" (
+  gait: Gait,
+  manner: Manner,
+  picks: [u8; 2],
+) {
+  for (free, bound) in [("hen", "bird"), ("bird", "hen")] {
+    lines = [
+      pick(manner_gifts, picks[0]).replace("KIND", free),
+      pick(manner_denials, picks[1]).replace("KIND", bound),
+    ].map(it => it.replace("ACTS", gait.one).replace("ACT", gait.name).replace("HOW", manner.name))
+    for order in [lines, lines.reversed()] {
+      // Hens may become birds at any point.
+      for at in 0..=2 {
+        var game = Game.new()
+        _ = game.play(order[..at] + ["a hen is a bird"] + order[at..] + ["a bantam is a hen"])
+        expect game.chronicle.world.decrees.size == 4
+        for (name, told) in [("bird", "bird"), ("hen", "hen"), ("bantam", "hen")] {
+          expect game.play(["look {name}"]).contains("not able to {gait.name} {manner.name}")
+            == (told == bound)
+        }
+      }
+    }
+  }
+}
