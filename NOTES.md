@@ -115,8 +115,8 @@
   A described subject is judged as if it fitted its description.
 - An act gives the same part when only "well", "fast", "far" or "high" follows it, or several of them.
   "Cannot fly far" denies only the manner, and is for show.
-- "Can fly far" also lifts a "cannot fly far" that those whom it reaches are under. The echo then says
-  so, and `look` and "to this day" say nothing more of it.
+- "Can fly far" and "cannot fly far" are on one topic, as are "allowed to fly far" and its denial, so
+  the decree that wins holds. The echo names a manner that is given. `look` and "to this day" don't.
 - A kind that is denied a build is given the one that it has, as its own. If that's the one denied,
   it becomes light, or else heavy.
 - "Too heavy to fly" gives the build, and neither gives nor takes anything else.

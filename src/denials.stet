@@ -38,6 +38,7 @@ fn spoken_denials(phrase: Phrase) -> List<Denial> {
   if phrase.is_denied {
     // One that "cannot fly well" can still fly.
     is_manner = phrase.verb == :act and words is [_, how] and vocabulary.is_manner(how)
+      or not phrase.manners().is_empty()
     return if is_manner or words.is_empty() { [] } else { [Denial { verb: phrase.verb, words }] }
   }
 

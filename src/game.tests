@@ -638,11 +638,13 @@ test "an item that plainly is or isn't denied may follow a denial" {
 
 test "a creature that can run fast can move" {
   line = "Cheetahs live on the plains and can run fast"
-  expect answer([line]).starts_with("[1] All cheetahs live on the plains and have legs.")
+  expect answer([line])
+    .starts_with("[1] All cheetahs live on the plains, have legs and are able to run fast.")
   expect answer([line, "look"]).ends_with("cheetahs: on the plains, unable to eat")
 }
 
-expect answer(["Eagles can fly high"]).starts_with("[1] All eagles have wings.")
+expect answer(["Eagles can fly high"])
+  .starts_with("[1] All eagles have wings and are able to fly high.")
 
 test "a manner that is denied is for show" {
   var game = Game.new()
@@ -712,7 +714,9 @@ test "it lifts no other denial, and none for another kind" {
   )
   expect is_kept_near("{start}. {gift}", "hens")
   expect is_kept_near("{start}. hens can fly far", "birds")
-  expect answer(["hens cannot fly far", "owls can fly far"]).starts_with("[2] All owls have wings.")
+  expect answer(["hens cannot fly far", "owls can fly far"])
+    .starts_with("[2] All owls have wings and are able to fly far.")
+  expect is_kept_near("hens cannot fly far. owls can fly far", "hens")
 }
 
 expect answer(["Birds can swim too"]).starts_with("[1] All birds have fins.")
@@ -819,6 +823,7 @@ const manner_denials: List<Text> = [
   "KINDs are unable to ACT very HOW",
   "KINDs are not allowed to ACT HOW",
   "KINDs don't sing or ACT HOW",
+  "KINDs cannot ACT well or HOW",
   "light KINDs cannot ACT HOW",
 ]
 

@@ -229,7 +229,7 @@ fn quality(object: [Text], is_given: Bool) -> Trait {
 }
 
 // "Swim in the sea" gives fins and a home, and "swim well" just fins. An act that stands for no
-// body part is a quirk, and so is a manner that is denied.
+// body part is a quirk.
 fn abilities(act: [Text], is_given: Bool) -> List<Trait> {
   if vocabulary.implied_part(act[0]) is some(part) {
     if act.size == 1 or is_given and without_manner(act).size == 1 {
@@ -411,6 +411,7 @@ fn add_phrase(edit decree: Decree, world: World, phrase: Phrase) {
     :sleep => [:bed(place(object))]
     :eat => [:diet(diet(world, object))]
     :have => [possession(world, object, not is_denied)]
+    _ if is_denied and phrase.manners() is [quirk] => [:quirk(quirk, false)]
     :be if denied_build(phrase) is not none => []  // This is left to `settle_build`.
     :be => [quality(object, not is_denied)]
     :act => abilities(object, not is_denied)
@@ -500,23 +501,10 @@ fn check_denials(world: World, decree: Decree, said: [Phrase]) {
   if left_in_place(denied, kept) is some(trait) { fail Misreading.left_in_place(trait) }
 }
 
-// Has "can fly far" lift a "cannot fly far", if that would free any kind from it.
-fn lift_denials(edit decree: Decree, world: World, said: [Phrase]) {
-  for quirk in world.quirks {
-    :being(quality) = quirk else continue
-    ability = quality.strip_prefix("able to ") else continue
-    (act, some(manner)) = ability.cut(' ') else continue
-    denial = Trait.quirk(quirk, false)
-    if not said.any(phrase => phrase.allows(act, manner)) or decree.traits.has(denial) { continue }
-
-    (bound, _) = trial(world, decree) else return
-    decree.traits.push(:lifted(quirk))
-    (freed, _) = trial(world, decree) else panic("only a change of parent can be a paradox")
-    is_lifted = bound.tree.kinds().any(
-      kind => bound.governing(kind, denial.topic())?.trait == denial
-        and freed.governing(kind, denial.topic())?.trait != denial
-    )
-    if not is_lifted { _ = decree.traits.pop() }
+// Has "can fly far" lift any "cannot fly far", even one that is yet to be spoken.
+fn lift_denials(edit decree: Decree, said: [Phrase]) {
+  for quirk in said.flat_map(phrase => phrase.manners()) {
+    if not decree.traits.has(:quirk(quirk, false)) { _ = decree.traits.push_unique(:lifted(quirk)) }
   }
 }
 
@@ -586,7 +574,7 @@ fn parse(world: World, sentence: [Text]) -> Decree {
 
   check_sparing(world, decree)
   check_denials(world, decree, said)
-  lift_denials(edit decree, world, said)
+  lift_denials(edit decree, said)
   decree
 }
 

@@ -777,7 +777,7 @@ expect reading("emus don't eat nuts and seeds") fails :only_says_what_not
 
 const manners: List<Text> = ["well", "fast", "far", "high"]
 
-test "wherever an act is given, a manner after it changes nothing" (asset: Asset) {
+test "wherever an act is given, a manner after it only keeps off its own denial" (asset: Asset) {
   for line in [
     "emus ACT",
     "emus can ACT",
@@ -793,8 +793,13 @@ test "wherever an act is given, a manner after it changes nothing" (asset: Asset
     "emus are too heavy to dig or ACT",
   ] {
     for manner in manners + ["very well", "far and fast"] {
-      expect reading(line.replace("ACT", "{asset.act} {manner}"))
-        == reading(line.replace("ACT", asset.act))
+      var meant = decree_in(with_birds(), line.replace("ACT", asset.act))
+      if not line.contains("too heavy") {
+        hows = vocabulary.words(manner).filter(word => manners.has(word))
+        meant.traits += hows.map(how => Trait.lifted(:being("able to {asset.act} {how}")))
+      }
+
+      expect decree_in(with_birds(), line.replace("ACT", "{asset.act} {manner}")) == meant
     }
   }
 }
@@ -813,7 +818,7 @@ test "a manner that is denied, only mentioned or followed by more is for show" (
   expect reading("emus cannot dig and {act}") fails :and_after_denial
 }
 
-expect reading("an emu runs fast") == "All emus have legs"
+expect reading("an emu runs fast") == "All emus have legs and are able to run fast"
 expect reading("emus can jump high") == "All emus are able to jump high"
 
 // The first thing that the player is told to say, after the words that weren't understood.
@@ -870,7 +875,13 @@ test "each way to describe a subject gives the same decree" (build: Build, home:
       "{many} that are {build.name} swim",
       "a {one} which is {build.name} swims well",
     ] {
-      expect decree_in(with_birds(), line) == meant
+      lifted: List<Trait> = if line.ends_with("well") {
+        [:lifted(:being("able to swim well"))]
+      } else {
+        []
+      }
+
+      expect decree_in(with_birds(), line) == Decree { ..meant, traits: meant.traits + lifted }
     }
 
     for line in [

@@ -3,6 +3,7 @@ import ./denials { hidden_denial }
 import ./english { Noun }
 import ./grammar { Misreading }
 import ./nature { Build }
+import ./traits { Quirk }
 import ./vocabulary
 
 // An `act` is something that a creature can do, such as "fly" or "lay eggs".
@@ -140,6 +141,7 @@ pub fn split(predicate: [Text]) -> List<Phrase> {
 
     previous = found.last().map(before => before.verb_for(words[0]))
     found.push(Phrase { ..phrase(words, previous), is_set_off })
+    share_act(edit found)
     if words[0] is "or" | "nor" { close_list(edit found) } else { extend_denial(edit found) }
   }
 
@@ -158,15 +160,26 @@ fn adds_manner(before: Phrase, words: [Text]) -> Bool {
     and vocabulary.ends_in_manner(words.first_items(act + 2))
 }
 
-// Whether the phrase gives leave to do the act in that manner, as "flies high and far" does.
-pub fn Phrase.allows(self, act: Str, manner: Str) -> Bool {
-  [.., given, how] = @object else return false
-  is_leave = @verb == :be and @object is [.., leave, "to", _, _] and vocabulary.is_leave(leave)
-  not @is_denied
-    and (@verb == :act and @object.size == 2 or is_leave)
-    and vocabulary.ends_in_manner(@object)
-    and Noun.guess(given).one == Noun.guess(act).one
-    and (how == manner or @more_manners.has(manner))
+// The last phrase stands for "run far" in "cannot run fast or far".
+fn share_act(edit found: List<Phrase>) {
+  [before, last] = found.last_items(2) else return
+  if last.has_verb or before.manners().is_empty() { return }
+  if last.object is [how] and vocabulary.is_manner(how) {
+    found[found.size - 1].object = vocabulary.without_manner(before.object) + last.object
+  }
+}
+
+// The manners of an act that the phrase gives or denies, each on one topic however it's worded.
+// "Flies high and far" has "able to fly high" and "able to fly far".
+pub fn Phrase.manners(self) -> List<Quirk> {
+  [.., act, how] = @object else return []
+  is_leave = @verb == :be
+    and @excess() is none
+    and @object is [.., leave, "to", _, _]
+    and vocabulary.is_leave(leave)
+  is_act = @verb == :act and @object.size == 2 or is_leave
+  if not (is_act and vocabulary.ends_in_manner(@object)) { return [] }
+  ([how] + @more_manners).map(manner => Quirk.being("able to {Noun.guess(act).one} {manner}"))
 }
 
 fn ends_in_plural(words: [Text]) -> Bool {

@@ -14,7 +14,7 @@ pub type Trait =
   | build(Build)
   | part(Part, is_given: Bool)
   | quirk(Quirk, is_given: Bool)
-  | lifted(Quirk)  // Ends a denial such as "cannot fly far", and leaves nothing in its place.
+  | lifted(Quirk)  // Keeps off a denial such as "cannot fly far", and puts nothing in its place.
 
 // A question that a trait answers. Two traits on the same topic can't both hold.
 pub type Topic = home | bed | diet | build | part(Part) | quirk(Quirk)

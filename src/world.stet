@@ -131,7 +131,11 @@ pub fn World.rulings_for(self, kind: Kind) -> List<Ruling> {
 
 // The kinds that have a trait from the decree, each followed by those below it.
 pub fn World.governed_by(self, position: Size) -> List<Kind> {
-  topics = @decrees[position].traits.map(trait => trait.topic())
+  // To be free of a denial counts for nothing until there is one.
+  given = @decrees[position].traits.filter(
+    trait => not (trait is :lifted(quirk) and not @quirks.has(quirk))
+  )
+  topics = given.map(trait => trait.topic())
   @tree.outline().filter(kind => topics.any(topic => @governing(kind, topic)?.decree == position))
 }
 
