@@ -851,3 +851,22 @@ test "on any manner, each kind keeps what it was told, whichever was spoken firs
     }
   }
 }
+
+expect answer([
+  "birds live in the sky and have wings",
+  "a duck is a bird",
+  "ducks have not just wings but webbed feet",
+]).starts_with("[3] All ducks have wings and webbed feet.")
+
+const pigs: List<Text> = ["beasts live on the plains and have legs and lungs", "a pig is a beast"]
+
+test "a part that is described, or is only a condition, isn't taken" {
+  line =
+    each("Pigs don't have long legs", "pigs have no long legs", "pigs cannot breathe without lungs")
+  expect_turned_down(pigs, line, "what you are denying")
+}
+
+expect answer(pigs + ["Pigs don't have any legs"]).starts_with("[3] All pigs have no legs.")
+
+expect answer(pigs + ["pigs don't have webbed feet"])
+  .starts_with("[3] All pigs have no webbed feet.")
