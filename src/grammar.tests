@@ -1102,3 +1102,79 @@ test "a but that spares may share its line with one that doesn't" {
   line = each("all birds but emus can fly but not swim", "birds fly but don't swim, but not emus")
   expect decree_in(flock_world(), line).text() == "All birds except emus have wings and no fins"
 }
+
+test "no denial takes a part that is described" (denial: Denial, letters: List<u8>) {
+  var drawn = "z"
+  for letter in letters.first_items(6) { drawn.push('a' + letter % 10) }
+
+  names: List<Text> = match denial.wording {
+    :thing => Part.all.map(part => part.many)
+    :quality => ["winged", "scaly", "furry", "venomous", "spiny", "smelly"]
+    :act => return
+  }
+
+  for name in names {
+    for word in [drawn, "two", "both", "all", "too", "highly", "fear of"] {
+      for line in ["{denial.opening} {word} {name}", "{denial.opening} pink or {word} {name}"] {
+        expect reading("emus {line}") fails _
+      }
+    }
+  }
+}
+
+test "nor one that follows just, only or without, or that a with describes" (
+  denial: Denial,
+  asset: Asset,
+) {
+  thing = asset.text(denial.wording)
+  for line in [
+    "{denial.opening} just {thing}",
+    "{denial.opening} just {thing} but are shy",
+    "{denial.opening} pink without {asset.thing}",
+    "{denial.opening} pink or gray without their {asset.thing}",
+    "{denial.opening} {thing} with spots",
+    "are helpless without {asset.thing}",
+    "don't have only {asset.thing} but fur",
+    "no longer have only {asset.thing}",
+    "never only {asset.act}",
+    "are unable to only {asset.act}",
+    "are not very scaly",
+  ] {
+    decree = decree_in(with_birds(), "emus {line}") catch _ { continue }
+    expect not decree.traits.any(trait => trait is :part(_, false))
+  }
+}
+
+test "not just is read as not only is" (asset: Asset) {
+  word = each("only", "just")
+  for line in [
+    "have not only {asset.thing} but fur",
+    "don't only have {asset.thing}, but also fur",
+    "not only {asset.act} but have fur",
+    "can not only {asset.act} but are furry",
+    "aren't only {asset.quality}, they have fur",
+  ] {
+    expect decree_in(with_birds(), "emus {line.replace("only", word)}").traits
+      == [:part(asset.part, true), :part(:fur, true)]
+  }
+}
+
+test "a word that doesn't describe the part leaves its denial whole" {
+  line = each(
+    "haven't got fur",
+    "don't have their fur",
+    "have no more fur",
+    "don't have any kind of fur",
+    "don't have a single hair",
+    "have no trace of fur",
+    "are not at all furry",
+    "are not a bit furry",
+    "are not really furry",
+  )
+  expect reading("emus {line}") == "All emus have no fur"
+}
+
+test "a without that is no condition still denies" {
+  line = each("a black and white bird", "a bird with no fur and", "shy,", "a bird that slithers")
+  expect decree_in(with_birds(), "an emu is {line} without legs").traits.has(:part(:legs, false))
+}
