@@ -109,7 +109,10 @@
 - A denial is made by "no", "not", "never", "neither", "nor", "without" or "unable", with or without
   the apostrophe in "can't" or "don't", or by a word such as "flightless", "unstriped" or
   "non-toxic". "Not striped" speaks of stripes, and "no spots" of being spotted.
-- A denial with a reason or a condition is turned down, and so is "not covered with fur".
+- A denial with a reason or a condition is turned down, and so are "not covered with fur", "cannot
+  breathe without gills" and "are helpless without gills".
+- The denial of a described or counted part is turned down, as in "no long legs", "don't have two
+  legs", "no legs with spots" or "not very furry". "Webbed feet" and its like are a part's own name.
 - A denial is turned down if the kind would keep something that it names, even in "not afraid of
   claws". If it has no such thing, "cannot fly south" is for show, and doesn't keep off later wings.
   A described subject is judged as if it fitted its description.
@@ -125,8 +128,9 @@
 - Where such words follow "are" or "be" and end in a kind that exists, the line is turned down, and
   the advice first shows "a penguin is a black and white bird".
 - "A type of bird" and "a species of bird" are a bird. No kind is named that way.
-- "Always", "usually", "only", "other" and "very" are passed over, and "not only" denies nothing.
-  A "too" that ends a line is passed over, with any comma before it.
+- "Always", "usually", "only", "other" and "very" are passed over. So is a "too" that ends a line,
+  with any comma before it.
+- "Not only" and "not just" deny nothing, and "don't have only wings" is turned down.
 - A line with "than" is turned down, and so is a name with "every" or the like in it.
 - A decree with a hedge, such as "rarely", "almost" or "not always", is turned down. So is a double
   denial, such as "not unable to fly".

@@ -14,7 +14,6 @@ test "a denial is turned down if the kind would keep what it speaks of" {
     ("fly", "cannot fly south"),
     ("fly", "are not capable of flying"),
     ("fly", "have wingless bodies"),
-    ("fly", "have no wings only fins"),
     ("have fur", "have no fur on their legs"),
     ("have black stripes", "have no stripes"),
     ("have stripes", "are stripeless"),
@@ -27,6 +26,11 @@ test "a denial is turned down if the kind would keep what it speaks of" {
   )
   expect traits_after(gift, denial) fails grammar.Misreading.left_in_place(_)
 }
+
+expect traits_after(
+  each("fly", "swim"),
+  "have no wings only fins",
+) fails grammar.Misreading.stray_denial
 
 test "a denial that leaves nothing of what it speaks of is accepted" {
   (gift, denial) = each(

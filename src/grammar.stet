@@ -189,6 +189,14 @@ fn diet(world: World, object: [Text]) -> traits.Diet {
   :prey(noun(world, name))
 }
 
+// To deny "long legs" isn't to deny legs, and the dust has no other sort to leave.
+fn check_denied_whole(before_part: [Text]) {
+  is_emphasis = before_part is ["at", "all"] | ["slightly" | "remotely" | "actually"]
+  if not (is_emphasis or before_part.all(word => vocabulary.leaves_whole(word))) {
+    fail Misreading.stray_denial
+  }
+}
+
 fn possession(world: World, object: [Text], is_given: Bool) -> Trait {
   name = if object is ["up", "to", _, ..] { object[2..] } else { without_article(object) }
 
@@ -196,7 +204,9 @@ fn possession(world: World, object: [Text], is_given: Bool) -> Trait {
   head = before_link(name)
   if is_given or head.size == name.size {
     for start in 0..head.size {
-      if vocabulary.part(head[start..].join(" ")) is some(part) { return :part(part, is_given) }
+      part = vocabulary.part(head[start..].join(" ")) else continue
+      if not is_given { check_denied_whole(head[..start]) }
+      return :part(part, is_given)
     }
   }
 
@@ -223,6 +233,10 @@ fn quality(object: [Text], is_given: Bool) -> Trait {
   word = quality_word(if is_given { without_manner(object) } else { object })
     else return :quirk(:being(object.join(" ")), is_given)
   if is_given and vocabulary.build(word) is some(build) { return :build(build) }
+  if not is_given and vocabulary.part_for_quality(word) is not none {
+    check_denied_whole(object[..object.size - 1])
+  }
+
   if vocabulary.implied_part(word) is some(part) { return :part(part, is_given) }
   if vocabulary.lacked_part(word) is some(part) { return :part(part, not is_given) }
   :quirk(:being(object.join(" ")), is_given)
@@ -444,8 +458,8 @@ pub fn plain_words(sentence: [Text]) -> List<Text> {
   var kept = List<Text>()
   for at, word in sentence {
     match sentence[..at + 1] {
-      [.., "not", "only"] => _ = kept.pop()    // This denies nothing.
-      [.., "and", "only"] => kept.push("but")  // "No legs, only scales" gives scales.
+      [.., "not", "only" | "just"] => _ = kept.pop()  // This denies nothing.
+      [.., "and", "only"] => kept.push("but")         // "No legs, only scales" gives scales.
       [_, .., "a", "bit"] if sentence[at..] is not [_, "of", ..] => kept[kept.size - 1] = "slightly"
       [.., "excluding"] => kept.push("except")
       [.., "apart", "from"] => kept[kept.size - 1] = "except"
@@ -516,6 +530,26 @@ fn check_hedges(sentence: [Text]) {
   }
 }
 
+// Without their little words, "don't have only wings" and "aren't very furry" would take the part.
+fn check_partial_denials(sentence: [Text]) {
+  for clause in sentence.split_where(word => word is "and" | "but") {
+    denial = find_suffix(
+      clause,
+      0,
+      rest => rest is ["not" | "never" | "neither", ..] | ["no", "longer", ..],
+    ) else continue
+    for at in denial + 1..clause.size {
+      is_partial = match clause[at - 1..] {
+        [before, "only", ..] => before != "not"
+        [_, "very", quality, ..] => vocabulary.part_for_quality(quality) is not none
+        else => false
+      }
+
+      if is_partial { fail Misreading.stray_denial }
+    }
+  }
+}
+
 // After "are black and", "white birds" may describe a parent, though it looks just like "chase
 // mice".
 fn without_verb(world: World, said: [Phrase], text: Str) -> Misreading {
@@ -544,6 +578,7 @@ fn parse(world: World, sentence: [Text]) -> Decree {
 
     // What describes the parent, as in "a bird that is heavy", is meant for the subject.
     if not follows_parent and phrases.may_describe_object(so_far) { fail Misreading.second_subject }
+    if not follows_parent and phrases.may_be_condition(so_far) { fail Misreading.stray_denial }
 
     had_parent = decree.parent is not none
     size = description_size(world, rest)
@@ -558,6 +593,7 @@ fn parse(world: World, sentence: [Text]) -> Decree {
     rest = rest[size..]
   }
 
+  check_partial_denials(sentence)
   check_lost_exceptions(world, decree.subject, said)
 
   // Lions that are called beasts stay cats, and any denial is judged by what cats have.

@@ -188,7 +188,7 @@ fn is_same_set(found: [Trait], meant: [Trait]) -> Bool { Set.of(found) == Set.of
 table Asset | part: Part | thing: Str | act: Str  | quality: Str {
   wings     | :wings     | "wings"    | "fly"     | "winged"
   fins      | :fins      | "flippers" | "swim"    | "able to swim"
-  legs      | :legs      | "two legs" | "walk"    | "able to run"
+  legs      | :legs      | "legs"     | "walk"    | "able to run"
   scales    | :scales    | "scales"   | "slither" | "scaly"
   lantern   | :lantern   | "lanterns" | "glow"    | "able to glow"
 }
@@ -1114,13 +1114,16 @@ test "no denial takes a part that is described" (denial: Denial, letters: List<u
   }
 
   for name in names {
-    for word in [drawn, "two", "both", "all", "too", "highly", "fear of"] {
+    for word in [drawn, "two", "both", "all", "too", "highly"] {
       for line in ["{denial.opening} {word} {name}", "{denial.opening} pink or {word} {name}"] {
         expect reading("emus {line}") fails _
       }
     }
   }
 }
+
+expect reading("emus have no fear of claws") fails :stray_denial
+expect reading("emus have two legs") == "All emus have legs"
 
 test "nor one that follows just, only or without, or that a with describes" (
   denial: Denial,
@@ -1132,6 +1135,7 @@ test "nor one that follows just, only or without, or that a with describes" (
     "{denial.opening} just {thing} but are shy",
     "{denial.opening} pink without {asset.thing}",
     "{denial.opening} pink or gray without their {asset.thing}",
+    "{denial.opening} pink with no {asset.thing}",
     "{denial.opening} {thing} with spots",
     "are helpless without {asset.thing}",
     "don't have only {asset.thing} but fur",

@@ -233,6 +233,12 @@ pub fn may_describe_object(said: [Phrase]) -> Bool {
   not follows_with or fits_thing
 }
 
+// Whether the last phrase may say when a quality holds, as it does in "are helpless without gills".
+pub fn may_be_condition(said: [Phrase]) -> Bool {
+  [before, last] = said.last_items(2) else return false
+  before.verb == :be and last.lead is ["without", ..] and not last.is_set_off
+}
+
 // The verb for a following phrase that has none. It's "be" in "are pink, able to sing and shy".
 fn Phrase.verb_for(self, joiner: Str) -> Verb {
   shares_be = @lead.has("able") and @lead.all(word => verb_of(word) is none)
@@ -347,9 +353,12 @@ fn Phrase.can_be_listed(self, is_list_of_verbs: Bool) -> Bool {
 fn extend_denial(edit found: List<Phrase>) {
   [before, last] = found.last_items(2) else return
 
-  // In "not covered with fur", the "with" may belong to the denial, and so may ", because".
+  // The last phrase may belong to the denial in "not covered with fur", "cannot breathe without
+  // gills", "no legs with spots" or "cannot fly, because they are heavy".
   begins_clause = has_clause(last.object[..1]) or last.object is [_, "they", ..]
-  may_continue = begins_clause or before.verb != :have and last.lead is ["with"]
+  may_continue = begins_clause
+    or last.lead is ["with" | "without"] and not (before.verb == :have and last.is_set_off)
+    or last.lead is ["with", "no"] and not last.is_set_off
   if before.is_denied and may_continue { fail Misreading.stray_denial }
 
   is_listed = last.lead is ["and"]

@@ -132,6 +132,12 @@ pub fn picks_out(word: Str) -> Bool {
     or build(word) is not none
 }
 
+// These don't describe the part in "haven't got their fur" or "no trace of fur".
+pub fn leaves_whole(word: Str) -> Bool {
+  word is "got" | "their" | "its" | "a" | "an" | "the" | "single" | "more" | "trace" | "of"
+    or is_sort(word)
+}
+
 const nouns_in_ly: List<Text> = ["fly", "jelly", "lily", "belly", "grizzly", "molly", "family"]
 
 pub fn is_adverb(word: Str) -> Bool {
