@@ -870,3 +870,19 @@ expect answer(pigs + ["Pigs don't have any legs"]).starts_with("[3] All pigs hav
 
 expect answer(pigs + ["pigs don't have webbed feet"])
   .starts_with("[3] All pigs have no webbed feet.")
+
+test "a part that is denied in a roundabout way isn't given or left" {
+  lines: List<Text> = [
+    "a boa is a snake",
+    "snakes are venomous",
+    "birds have wings",
+    "a penguin is a bird",
+  ]
+  line = each(
+    "boas are non venomous",
+    "snakes have all lost their legs",
+    "penguins can do anything but fly",
+    "penguins have flippers in place of wings",
+  )
+  expect_turned_down(lines, line, "what you are denying")
+}
