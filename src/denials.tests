@@ -136,3 +136,87 @@ test "as a noun or an adjective, a denial never leaves its thing, and always lea
     }
   }
 }
+
+const losses: List<Text> = [
+  "have ADVERB lost their THING",
+  "have ADVERB lost THING",
+  "have ADVERB shed their THING",
+  "have ADVERB given up their THING",
+  "have ADVERB got rid of their THING",
+  "have ADVERB traded their THING for horns",
+  "have ADVERB replaced their THING with horns",
+  "are ADVERB missing THING",
+  "are ADVERB free of THING",
+  "are ADVERB bereft of THING",
+  "have THING ADVERB missing",
+  "have ADVERB nonexistent THING",
+  "have ADVERB non existent THING",
+  "have an absence of THING",
+  "have 0 THING",
+  "have horns ADVERB in place of THING",
+  "have horns, in the place of their THING",
+  "have horns in lieu of THING",
+  "have horns minus THING",
+  "have ADVERB everything but THING",
+  "have anything at all, but THING",
+  "have all but THING",
+  "have every part but horns and THING",
+]
+
+const adverbs: List<Text> = ["", "all", "both", "long since", "sadly", "completely", "by now"]
+
+test "however a thing is said to be gone, it's taken away or the line is turned down" (
+  part: Part,
+  pick: u8,
+) {
+  for thing in [part.many, "stripes"] {
+    trait = world_of("birds have {thing}").decrees[0].traits[0]
+    for loss in losses {
+      denial = loss.replace("ADVERB", adverbs[Int(pick) % adverbs.size]).replace("THING", thing)
+      for gift in ["have {thing}", "are shy"] {
+        expect (not traits_after(gift, denial).has(trait)) catch _ { true }
+      }
+    }
+  }
+}
+
+test "an act or a quality that is left out of everything is turned down" {
+  opening = each(
+    "can do anything",
+    "can do everything else,",
+    "can do any trick",
+    "can do all",
+    "are able to do most things",
+    "are allowed to do anything",
+    "are anything",
+  )
+  for word in ["fly", "swim", "run fast", "to dig", "sing", "furry", "venomous", "heavy", "shy"] {
+    expect traits_after("are pink", "{opening} but {word}") fails _
+  }
+}
+
+test "non is read alike with or without its hyphen" {
+  word = each("venomous", "furry", "winged", "flying", "striped", "toxic", "heavy")
+  for gift in ["are shy", "fly, have venom, fur and stripes, and are toxic and heavy"] {
+    meant = some(traits_after(gift, "are non-{word}")) catch _ { none }
+    for gap in [" ", "- ", " - ", "–"] {
+      expect (some(traits_after(gift, "are non{gap}{word}")) catch _ { none }) == meant
+    }
+  }
+}
+
+test "the same words are accepted where they deny nothing" {
+  line = each(
+    "are lost",
+    "have a lost look",
+    "can shed their scales",
+    "are free to fly",
+    "are free of care",
+    "can do nothing but fly",
+    "cannot do anything but fly",
+    "can do anything but cannot swim",
+    "eat everything but swim",
+    "have fur all over but scales",
+  )
+  expect traits_after("are shy", line) succeeds
+}
