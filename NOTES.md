@@ -104,11 +104,13 @@
   is turned down, as is "not heavy and able to swim". "Cannot fly and swims", "cannot fly and eat fish"
   and "have no legs and slither" all give the second.
 - "Only" and "just" stand for "but" after a denial, so "no legs, only fins" gives fins.
-- A denial in the middle of a phrase, as in "fins not wings" or "fins instead of wings", is turned
-  down. So is the denial of a home, a bed, a food or a parent.
+- A denial in the middle of a phrase, as in "fins not wings", "fins instead of wings" or "fins in place
+  of wings", is turned down. So is the denial of a home, a bed, a food or a parent.
+- "Have all lost their legs", "have shed their legs" and their like are turned down, and so are "can do
+  anything but fly" and "have everything but wings".
 - A denial is made by "no", "not", "never", "neither", "nor", "without" or "unable", with or without
-  the apostrophe in "can't" or "don't", or by a word such as "flightless", "unstriped" or
-  "non-toxic". "Not striped" speaks of stripes, and "no spots" of being spotted.
+  the apostrophe in "can't" or "don't", or by a word such as "flightless", "unstriped", "non-toxic",
+  "non toxic" or "free of". "Not striped" speaks of stripes, and "no spots" of being spotted.
 - A denial with a reason or a condition is turned down, and so are "not covered with fur", "cannot
   breathe without gills" and "are helpless without gills".
 - The denial of a described or counted part is turned down, as in "no long legs", "don't have two

@@ -32,7 +32,7 @@ fn things_behind(adjective: Str) -> List<Text> {
   things
 }
 
-// What a phrase denies outright, and by words such as "stripeless", "unstriped" or "non-toxic".
+// What a phrase denies outright, and by words such as "stripeless", "non-toxic" or "free of".
 fn spoken_denials(phrase: Phrase) -> List<Denial> {
   words = phrase.excess()?.0 else phrase.object
   if phrase.is_denied {
@@ -43,11 +43,28 @@ fn spoken_denials(phrase: Phrase) -> List<Denial> {
   }
 
   if phrase.verb is not (:be | :have) { return [] }
-  words.filter_map(word => hidden_denial(word))
+  var found = words.filter_map(word => hidden_denial(word))
+  if phrase.verb == :be and thing_lost(words) is some(thing) {
+    found.push(Denial { verb: :have, words: thing })
+  }
+
+  found
+}
+
+// "Legs", in "all missing legs", "free of legs" or "leg free".
+fn thing_lost(words: [Text]) -> [Text]? {
+  if words is [_, .., "free"] { return words[..words.size - 1] }
+  for at in 1..words.size {
+    if vocabulary.is_loss(words[at - 1]) or words[..at] is [.., "free" | "far", "of" | "from"] {
+      return words[at..]
+    }
+  }
+
+  none
 }
 
 pub fn hidden_denial(word: Str) -> Denial? {
-  if word.strip_suffix("less") is some(thing) and thing != "" {
+  if (word.strip_suffix("less") else word.strip_suffix("-free")) is some(thing) and thing != "" {
     return Denial { verb: :have, words: [thing.trim_suffix("-")] }
   }
 
@@ -60,7 +77,7 @@ fn gist(words: [Text]) -> Text {
   " {without_article(words).map(word => Noun.guess(word).one).join(" ")} "
 }
 
-fn parts_named(words: [Text]) -> List<Part> {
+pub fn parts_named(words: [Text]) -> List<Part> {
   var names = words + words.map(word => Noun.from_one(word).many)
   for end in 2..=words.size { names.push(words[end - 2..end].join(" ")) }
   names.filter_map(

@@ -17,6 +17,7 @@ test "a denial is turned down if the kind would keep what it speaks of" {
     ("have fur", "have no fur on their legs"),
     ("have black stripes", "have no stripes"),
     ("have stripes", "are stripeless"),
+    ("have venom", "are venom-free"),
     ("have gripping tails", "have no tails"),
     ("can fly south", "cannot fly"),
     ("are toxic", "are non-toxic"),
@@ -156,7 +157,11 @@ const losses: List<Text> = [
   "have horns ADVERB in place of THING",
   "have horns, in the place of their THING",
   "have horns in lieu of THING",
+  "have horns as opposed to THING",
+  "have horns replacing THING",
   "have horns minus THING",
+  "have everything besides THING",
+  "are ADVERB THING free",
   "have ADVERB everything but THING",
   "have anything at all, but THING",
   "have all but THING",
@@ -190,7 +195,10 @@ test "an act or a quality that is left out of everything is turned down" {
     "are allowed to do anything",
     "are anything",
   )
-  for word in ["fly", "swim", "run fast", "to dig", "sing", "furry", "venomous", "heavy", "shy"] {
+  for word in [
+    "fly", "swim", "run fast", "to dig", "sing", "able to glow", "be furry", "venomous", "heavy",
+    "shy",
+  ] {
     expect traits_after("are pink", "{opening} but {word}") fails _
   }
 }
@@ -217,6 +225,7 @@ test "the same words are accepted where they deny nothing" {
     "can do anything but cannot swim",
     "eat everything but swim",
     "have fur all over but scales",
+    "are all black but shy",
   )
   expect traits_after("are shy", line) succeeds
 }

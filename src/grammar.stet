@@ -472,6 +472,7 @@ pub fn plain_words(sentence: [Text]) -> List<Text> {
           and sentence.get(at + 1) is some(next) {
         kept[kept.size - 1] = english.article(next)
       }
+      _ if kept is [.., "non" | "non-"] => kept[kept.size - 1] = "non-{word.trim_prefix("-")}"
       else => kept.push(word)
     }
   }

@@ -1,5 +1,5 @@
 // Splits what a sentence says of its subject into phrases, each with a verb and an object.
-import ./denials { hidden_denial }
+import ./denials { hidden_denial, parts_named }
 import ./english { Noun }
 import ./grammar { Misreading }
 import ./nature { Build }
@@ -51,8 +51,34 @@ fn hides_denial(object: [Text]) -> Bool {
     or object.any(
       word => is_denial(word)
         or word is "instead" | "except" | "lack" | "lacks" | "lacking" | "zero" | "forbidden"
-        or word is "incapable" | "devoid" | "none"
+        or word is "incapable" | "devoid" | "none" | "lieu"
     )
+    or object.find_where(word => vocabulary.leaves_out(word)) is some(at)
+      and is_sweeping(object[..at])
+    or ["in place of", "in the place of", "as opposed to"].any(
+      words => " {object.join(" ")} ".contains(" {words} ")
+    )
+}
+
+// "Have all lost their legs" does, and "have a lost look" doesn't.
+fn Phrase.tells_of_loss(self) -> Bool {
+  is_for_show =
+    @object is ["a" | "an", ..] and not @object.has("of") and parts_named(@object).is_empty()
+  @verb == :have and @object.any(word => vocabulary.is_loss(word)) and not is_for_show
+}
+
+// Whether the words are like "anything" or "every trick", from which something may be left out.
+fn is_sweeping(words: [Text]) -> Bool {
+  words.any(word => word is "anything" | "everything")
+    or words is [.., "all" | "else" | "things" | "parts"] | [.., "every" | "any", _]
+}
+
+// Whether "but" denies the last phrase, as it does in "can do anything but fly".
+fn is_left_out(before: Phrase, last: Phrase) -> Bool {
+  last.lead is ["but"] | ["but", "be"] | ["but", "able", "to"]
+    and is_sweeping(before.object)
+    and not before.is_denied
+    and before.verb != :eat
 }
 
 // A denial with a reason or a condition, as in "cannot fly because they are heavy", would be taken
@@ -145,7 +171,10 @@ pub fn split(predicate: [Text]) -> List<Phrase> {
     if words[0] is "or" | "nor" { close_list(edit found) } else { extend_denial(edit found) }
   }
 
-  if found.any(said => said.is_denied and has_clause(said.object)) { fail Misreading.stray_denial }
+  if found.any(said => said.is_denied and has_clause(said.object) or said.tells_of_loss()) {
+    fail Misreading.stray_denial
+  }
+
   if found.any(said => has_own_subject(said.object)) { fail Misreading.second_subject }
   found
 }
@@ -359,7 +388,7 @@ fn extend_denial(edit found: List<Phrase>) {
   may_continue = begins_clause
     or last.lead is ["with" | "without"] and not (before.verb == :have and last.is_set_off)
     or last.lead is ["with", "no"] and not last.is_set_off
-  if before.is_denied and may_continue { fail Misreading.stray_denial }
+  if before.is_denied and may_continue or is_left_out(before, last) { fail Misreading.stray_denial }
 
   is_listed = last.lead is ["and"]
   if before.excess() is not none {

@@ -138,6 +138,14 @@ pub fn leaves_whole(word: Str) -> Bool {
     or is_sort(word)
 }
 
+// These say that a thing isn't there, and would otherwise pass for describing it.
+pub fn is_loss(word: Str) -> Bool {
+  word is "lost" | "missing" | "gone" | "absent" | "absence" | "nonexistent" | "non-existent" | "0"
+    or word is "shed" | "dropped" | "outgrown" | "given" | "traded" | "swapped" | "exchanged"
+    or word is "replaced" | "rid" | "bereft" | "deprived" | "stripped" | "minus" | "sans"
+    or word is "replacing" | "discarded" | "abandoned" | "removed"
+}
+
 const nouns_in_ly: List<Text> = ["fly", "jelly", "lily", "belly", "grizzly", "molly", "family"]
 
 pub fn is_adverb(word: Str) -> Bool {
