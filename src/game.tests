@@ -886,3 +886,20 @@ test "a part that is denied in a roundabout way isn't given or left" {
   )
   expect_turned_down(lines, line, "what you are denying")
 }
+
+test "tigers that are orange stay cats, even if there are oranges" {
+  var game = Game.new()
+  _ = game.play([
+    "cats live in the trees and have claws",
+    "a tiger is a cat",
+    "monkeys eat oranges",
+  ])
+  expect game.play([each("Tigers are orange", "a tiger is orange")])
+    .starts_with("[4] All tigers are orange.")
+  for fact in ["under cats", "live in the trees", "have claws"] {
+    expect game.facts().has("tigers {fact}")
+  }
+}
+
+expect answer(["let there be fish", "a whale is a beast", "whales are fish"])
+  .starts_with("[3] A whale is a fish.")
