@@ -1182,3 +1182,36 @@ test "a without that is no condition still denies" {
   line = each("a black and white bird", "a bird with no fur and", "shy,", "a bird that slithers")
   expect decree_in(with_birds(), "an emu is {line} without legs").traits.has(:part(:legs, false))
 }
+
+test "a remark means the same, whether or not a kind is named like it" (letters: List<u8>) {
+  var drawn = "z"
+  for letter in letters.first_items(6) { drawn.push('a' + letter % 10) }
+
+  for quality in [drawn, "sea {drawn}", "{drawn}ous", "{drawn}y", "giant"] {
+    for world in [with_birds(), flock_world()] {
+      named = world.after(Decree { subject: Noun.from_one(quality) })
+      for line in [
+        "emus are {quality}",
+        "an emu is {quality}",
+        "let emus be very {quality}",
+        "emus are not {quality}",
+        "emus are not {quality} today",
+        "emus have legs and are {quality}",
+        "emus are {quality} and shy",
+        "an emu is a bird that is {quality}",
+        "heavy birds are {quality}",
+      ] {
+        decree = decree_in(named, line)
+        expect decree == decree_in(world, line) and decree.parent?.one != quality
+      }
+    }
+  }
+}
+
+test "a bare word gives a parent just when it's the kind's plural" {
+  name = Noun.from_one(each("cat", "fish", "sheep", "mouse", "sea lion", "cactus", "caribou"))
+  world = flock_world().after(Decree { subject: name })
+  expect decree_in(world, "emus are {name.many}").parent == name
+  expect decree_in(world, "emus are {name.one}").parent
+    == if name.one == name.many { name } else { none }
+}
