@@ -26,6 +26,7 @@
     that wins, of those that aren't repealed.
 13. No kind has a trait or a parent from a decree that is repealed, and no other decree is lost with it.
 14. `undo` after a repeal brings back the world as it was.
+15. No remark about what a kind is like changes its parent because some kind has that name.
 
 ## Other rules
 - Naming a kind creates it, directly under "creature". Places and foods can't be kinds.
@@ -33,6 +34,8 @@
 - A kind has one parent. Calling a bat a bird, after calling it a beast, moves it and all below it.
 - A kind whose parent isn't "creature" moves only to a kind that exists, named with no describing word
   before it. Any other move is turned down. "Really" and "a type of" describe nothing.
+- With no "a", "an" or "the", a name after "is" or "are" gives a parent only if it's a plural, as "cats"
+  and "fish" are. "Tigers are orange" is for show, even if there are oranges.
 - Calling a kind by an ancestor above its parent leaves it where it is, and gives only the traits
   named. If there are none, the line is turned down as already so.
 - A kind with no home is still dust. It has no needs, and neither hunts nor is hunted.

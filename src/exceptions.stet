@@ -31,7 +31,10 @@ fn plurals(world: World, words: [Text]) -> (List<Noun>, [Text]) {
   var names = List<Noun>(), next = words, rest = words
   loop {
     item = if next is ["the", ..] { next[1..] } else { next }
-    size = longest_name(item, size => is_plural_kind(world, item[..size])) else break
+    size = longest_name(
+      item,
+      size => is_kind(world, item[..size]) and is_plural_in(world, item[..size]),
+    ) else break
     names.push(world.name(world.kind(Noun.guess(item[..size].join(" ")))))
     rest = item[size..]
     if rest is not ["and" | "or", ..] { break }

@@ -144,10 +144,11 @@ fn is_kind(world: World, phrase: [Text]) -> Bool {
 
 fn is_plural(phrase: [Text]) -> Bool { Noun.from_many(phrase.join(" ")) is not none }
 
-// "Cactus" only looks like a plural, and "caribous" doesn't look like one.
-fn is_plural_kind(world: World, phrase: [Text]) -> Bool {
+// Goes by the kind's own name if there is one, for "cactus" looks like a plural and "caribous"
+// doesn't.
+fn is_plural_in(world: World, phrase: [Text]) -> Bool {
   spoken = phrase.join(" ")
-  name = world.name(world.find(Noun.guess(spoken)) else return false)
+  name = world.name(world.find(Noun.guess(spoken)) else return is_plural(phrase))
   spoken == name.many or spoken != name.one and is_plural(phrase)
 }
 
@@ -257,8 +258,8 @@ fn abilities(act: [Text], is_given: Bool) -> List<Trait> {
   [:quirk(:being("able to {verb} {act[1..].join(" ")}".trim_end()), is_given)]
 }
 
-// "Small birds" is a kind. "Friendly to birds" is a quality, and so is "light", whatever kinds
-// exist.
+// "Small birds" is a kind. "Friendly to birds" is a quality, and so are "light" and "orange",
+// whatever kinds exist.
 fn names_kind(world: World, object: [Text]) -> Bool {
   if object.is_empty() { return false }
   if object is [word]
@@ -267,7 +268,7 @@ fn names_kind(world: World, object: [Text]) -> Bool {
   }
 
   if without_article(object).size < object.size { return true }
-  (is_kind(world, object) or is_plural(object)) and not object[1..].any(word => is_link(word))
+  is_plural_in(world, object) and not object[1..].any(word => is_link(word))
 }
 
 // Returns where the name of a known kind begins, after any adjectives. A bird of prey isn't a sort
@@ -372,7 +373,7 @@ fn can_be_denied(world: World, phrase: Phrase) -> Bool {
     :have => true
     _ if find_suffix(object, 0, is_about_living) is not none => false
     :be => object is not ["a" | "an", ..]
-      and not (object.size > 1 and is_kind(world, object[..1]))
+      and not (object.size > 1 and is_kind(world, object[..1]) and is_plural_in(world, object[..1]))
       and not is_somewhere(object)
       and not (names_kind(world, object) and kind_start(world, without_sort(object)) is not none)
     :act => object.size == 1 or verb_of(object[0]) is none and not is_moving_home(object)
