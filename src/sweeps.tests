@@ -371,3 +371,10 @@ test "a manner falls on a kind without the part only once there is a denial to k
   expect answer(lines, line).contains("It falls on birds.")
   expect answer("{lines}. birds cannot fly far", line).contains("It falls on birds and penguins.")
 }
+
+expect answer("cows are heavy", "Everything heavy lives on the plains")
+  .starts_with("[2] All creatures that are heavy live on the plains. It falls on cows.")
+
+test "everything else is turned down, and makes no kind" {
+  expect_turned_down("cows are heavy", "Everything else lives on the plains", "one whole kind")
+}
