@@ -903,3 +903,38 @@ test "tigers that are orange stay cats, even if there are oranges" {
 
 expect answer(["let there be fish", "a whale is a beast", "whales are fish"])
   .starts_with("[3] A whale is a fish.")
+
+const sweeping_words: List<Text> = [
+  "everything", "anything", "everyone", "anyone", "everybody", "anybody",
+]
+
+test "no line makes a kind whose name begins with everything or its like" (picks: [u8; 2]) {
+  word = pick(sweeping_words, picks[0])
+  for name in [word, "{word} else", "{word}-else", "{word}'s", "{word} {pick(objects, picks[1])}"] {
+    for line in [
+      "NAME lives on the plains",
+      "all NAMEs have legs",
+      "heavy NAME has legs",
+      "NAME in the sea has fins",
+      "let there be NAMEs",
+      "let there be a NAME",
+      "an emu is a NAME",
+      "emus are NAMEs",
+      "emus eat NAMEs",
+    ] {
+      var game = Game.new()
+      _ = game.play([line.replace("NAME", name)])
+      world = game.chronicle.world
+      expect not world.tree.kinds().any(kind => world.name(kind).one.starts_with(word))
+    }
+  }
+}
+
+test "a build after everything or its like describes all creatures" {
+  (word, build) = (each(sweeping_words), each("tiny", "light", "heavy", "very heavy", "big"))
+  for rest in ["lives on the plains", "flies", "except cows has fur", "but cows can swim"] {
+    reply = answer(["cows are heavy", "{word} {build} {rest}"])
+    expect reply.starts_with("[2] ")
+    expect reply == answer(["cows are heavy", "everything that is {build} {rest}"])
+  }
+}
