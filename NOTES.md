@@ -147,7 +147,9 @@
   one that reads as a remark about a kind, such as "may fly", "birds simply" or "birds from the sea".
 - Prey whose name ends in a food, such as "sea grubs", has to be a kind already.
 - "Animals", "things", "everything" and "everyone" mean all creatures, and so does "anything" before
-  a description.
+  a description. "Everything heavy" is "everything that is heavy".
+- No kind's name begins with "everything", "anything", "everyone" or their like, so "everything else"
+  is turned down.
 - A line is about one kind. One with a second subject is turned down, and so is a "that" or a "with"
   that may describe something other than the subject or its parent, as in "eat birds with wings".
 - What follows a preposition is only mentioned. "Fur on their legs" gives fur, and "afraid to fly" and

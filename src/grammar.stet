@@ -84,10 +84,17 @@ fn is_every_creature(name: Str) -> Bool {
   name is "animal" | "animals" | "things" | "everything" | "everyone" | "everybody"
 }
 
+// Before a description, each of these means all creatures. No kind's name begins with one.
+const everyone: List<Text> = [
+  "everything", "everyone", "everybody", "anything", "anyone", "anybody",
+]
+
 // Fails if the words would make a new kind out of a remark about an old one, as "all of the birds"
 // and "birds simply" would.
 fn check_new_name(world: World, name: [Text]) {
-  if name is ["of" | "the", ..] or name.any(word => is_link(word) or vocabulary.is_amount(word)) {
+  if name is ["of" | "the", ..]
+      or everyone.any(word => name.join(" ").starts_with(word))
+      or name.any(word => is_link(word) or vocabulary.is_amount(word)) {
     fail Misreading.not_one_kind
   }
 

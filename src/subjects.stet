@@ -88,7 +88,7 @@ fn subject(world: World, phrase: [Text], verb: Str) -> Decree {
   words =
     without_article(if phrase is ["all" | "every" | "each", _, ..] { phrase[1..] } else { phrase })
   (name, description) = split_description(world, words)
-  is_anything = description is not none and name is ["anything" | "anyone" | "anybody"]
+  is_anything = description is not none and name is [word] and everyone.has(word)
   Decree {
     subject: if is_anything { world.name(family.root) } else { noun(world, name, is_singular) },
     description,
@@ -96,6 +96,12 @@ fn subject(world: World, phrase: [Text], verb: Str) -> Decree {
 }
 
 fn split_description(world: World, words: [Text]) -> ([Text], Description?) {
+  // As in "everything heavy".
+  if words is [first, next, ..] and everyone.has(first) and vocabulary.build(next) is some(build) {
+    if words.size > 2 { fail Misreading.odd_description }
+    return (words[..1], :build(build))
+  }
+
   if find_suffix(words, 1, rest => is_relative(rest[0]) or is_preposition(rest[0])) is some(at) {
     name = words[..at]
     if leading_build(world, name) is not none { fail Misreading.odd_description }
