@@ -265,15 +265,22 @@ fn abilities(act: [Text], is_given: Bool) -> List<Trait> {
   [:quirk(:being("able to {verb} {act[1..].join(" ")}".trim_end()), is_given)]
 }
 
+fn is_known_quality(object: [Text]) -> Bool {
+  object is [word]
+    and (vocabulary.build(word) is not none or vocabulary.part_for_quality(word) is not none)
+}
+
+// After "is a mammal", "and bird" may share its "a".
+fn may_share_article(world: World, phrase: Phrase) -> Bool {
+  not (phrase.has_verb or phrase.is_denied or is_known_quality(phrase.object))
+    and is_kind(world, phrase.object)
+    and not names_kind(world, phrase.object)
+}
+
 // "Small birds" is a kind. "Friendly to birds" is a quality, and so are "light" and "orange",
 // whatever kinds exist.
 fn names_kind(world: World, object: [Text]) -> Bool {
-  if object.is_empty() { return false }
-  if object is [word]
-      and (vocabulary.build(word) is not none or vocabulary.part_for_quality(word) is not none) {
-    return false
-  }
-
+  if object.is_empty() or is_known_quality(object) { return false }
   if without_article(object).size < object.size { return true }
   is_plural_in(world, object) and not object[1..].any(word => is_link(word))
 }
@@ -588,6 +595,8 @@ fn parse(world: World, sentence: [Text]) -> Decree {
     // What describes the parent, as in "a bird that is heavy", is meant for the subject.
     if not follows_parent and phrases.may_describe_object(so_far) { fail Misreading.second_subject }
     if not follows_parent and phrases.may_be_condition(so_far) { fail Misreading.stray_denial }
+
+    if follows_parent and may_share_article(world, rest[0]) { fail Misreading.two_parents }
 
     had_parent = decree.parent is not none
     size = description_size(world, rest)
