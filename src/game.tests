@@ -938,3 +938,5 @@ test "a build after everything or its like describes all creatures" {
     expect reply == answer(["cows are heavy", "everything that is {build} {rest}"])
   }
 }
+
+expect answer(["cats have claws", "lions are all cats"]).starts_with("[2] A lion is a cat. ")
