@@ -1215,3 +1215,17 @@ test "a bare word gives a parent just when it's the kind's plural" {
   expect decree_in(world, "emus are {name.one}").parent
     == if name.one == name.many { name } else { none }
 }
+
+test "a stray word before a plural parent changes nothing" (first: Adjective?) {
+  stray = each("all", "both", "each", "just", "actually", "simply", "still", "really all")
+  for world in [with_birds(), world_of("birds are shy. an emu is a beast"), flock_world()] {
+    for name in ["birds", "kinds of bird", "birds that swim"] {
+      parents = "{first.map(it => it.text()) else ""} {name}"
+      meant = some(decree_in(world, "emus are {parents}")) catch _ { none }
+      expect (some(decree_in(world, "emus are {stray} {parents}")) catch _ { none }) == meant
+    }
+  }
+}
+
+expect reading("an owl is a just bird") == "An owl is a bird that is just"
+expect reading("owls are all eyes") fails :not_one_kind
