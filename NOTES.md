@@ -33,7 +33,8 @@
 - An exception reaches the kinds below its kind, until they have their own.
 - A kind has one parent. Calling a bat a bird, after calling it a beast, moves it and all below it.
 - A kind whose parent isn't "creature" moves only to a kind that exists, named with no describing word
-  before it. Any other move is turned down. "Really" and "a type of" describe nothing.
+  before it. Any other move is turned down. "A type of" describes nothing. Nor do "really", "all",
+  "just" and their like before the plural of a kind that exists.
 - With no "a", "an" or "the", a name after "is" or "are" gives a parent only if it's a plural, as "cats"
   and "fish" are. "Tigers are orange" is for show, even if there are oranges.
 - Calling a kind by an ancestor above its parent leaves it where it is, and gives only the traits

@@ -321,14 +321,15 @@ fn add_parent(edit decree: Decree, world: World, object: [Text]) {
     else name.find_where(word => vocabulary.build(word) is none)
     else fail Misreading.no_parent(name.join(" "))
   parent = noun(world, name[adjectives..], is_singular)
-  is_described = name[..adjectives].any(word => not vocabulary.is_degree(word))
+  words = name[..adjectives].filter(word => is_singular or not vocabulary.is_stray(word))
+  is_described = words.any(word => not vocabulary.is_degree(word))
   if decree.is_plain() { check_move(world, decree.subject, parent, is_described) }
   decree.parent = parent
 
   var start = 0
-  for end in 1..=adjectives {
-    if vocabulary.is_degree(name[end - 1]) { continue }
-    decree.traits.push(quality(name[start..end], true))
+  for end in 1..=words.size {
+    if vocabulary.is_degree(words[end - 1]) { continue }
+    decree.traits.push(quality(words[start..end], true))
     start = end
   }
 }

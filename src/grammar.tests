@@ -1217,12 +1217,13 @@ test "a bare word gives a parent just when it's the kind's plural" {
 }
 
 test "a stray word before a plural parent changes nothing" (first: Adjective?) {
-  stray = each("all", "both", "each", "just", "actually", "simply", "still", "really all")
+  stray = each("all", "both", "each", "just", "actually", "simply", "still")
+  opening = each("emus are", "emus are really")
   for world in [with_birds(), world_of("birds are shy. an emu is a beast"), flock_world()] {
     for name in ["birds", "kinds of bird", "birds that swim"] {
       parents = "{first.map(it => it.text()) else ""} {name}"
-      meant = some(decree_in(world, "emus are {parents}")) catch _ { none }
-      expect (some(decree_in(world, "emus are {stray} {parents}")) catch _ { none }) == meant
+      meant = some(decree_in(world, "{opening} {parents}")) catch _ { none }
+      expect (some(decree_in(world, "{opening} {stray} {parents}")) catch _ { none }) == meant
     }
   }
 }

@@ -120,6 +120,11 @@ pub fn is_aside(word: Str) -> Bool {
     or word is "could" | "would" | "because" | "while" | "if" | "everywhere" | "again"
 }
 
+// These describe nothing before a plural, as in "lions are all cats".
+pub fn is_stray(word: Str) -> Bool {
+  word is "all" | "both" | "each" | "just" | "actually" | "simply" | "still"
+}
+
 // These may make an exception, as in "aside from emus", but not one that the game can read.
 pub fn leaves_out(word: Str) -> Bool {
   word is "aside" | "save" | "bar" | "barring" | "besides" | "minus" | "unlike" | "excluded"
