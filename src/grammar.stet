@@ -583,7 +583,8 @@ fn parse(world: World, sentence: [Text]) -> Decree {
   claim if succeeds { not skips_ancestors(world, result) }
   claim if succeeds { result.is_plain() or result.parent is none }
 
-  plain = plain_words(with_except(world, sentence))
+  reworded = with_except(world, sentence)
+  plain = plain_words(reworded)
   check_hedges(sentence)
   (heading, predicate) = split_subject(world, plain)
   var decree = heading
@@ -612,7 +613,7 @@ fn parse(world: World, sentence: [Text]) -> Decree {
     rest = rest[size..]
   }
 
-  check_partial_denials(sentence)
+  check_partial_denials(reworded)
   check_lost_exceptions(world, decree.subject, said)
 
   // Lions that are called beasts stay cats, and any denial is judged by what cats have.

@@ -1103,6 +1103,12 @@ test "a but that spares may share its line with one that doesn't" {
   expect decree_in(flock_world(), line).text() == "All birds except emus have wings and no fins"
 }
 
+test "the not of an exception denies nothing that follows" {
+  rest = each("are very furry", "eat only grass")
+  expect decree_in(flock_world(), "birds but not emus {rest}")
+    == decree_in(flock_world(), "birds except emus {rest}")
+}
+
 test "no denial takes a part that is described" (denial: Denial, letters: List<u8>) {
   var drawn = "z"
   for letter in letters.first_items(6) { drawn.push('a' + letter % 10) }
