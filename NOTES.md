@@ -1,13 +1,12 @@
 # Notes
 
 ## Open questions
-- Should a repeal go through if the older parent that it brings back is by now below the kind? After
-  "a bat is a bird", "let there be beasts", "a bat is a beast" and "a bird is a bat", `repeal 3` would
-  break rule 1, or else rule 13. Here it's turned down, and told to repeal [1] first.
-- Should a spokesman who was refused, and then sent for by name, wait at the gate after a repeal that
-  leaves his trouble as it was? Here the refusal stands, as it does after a decree that doesn't help.
+- Should a plain "but" after a food spare? The owner turns down only "but not" there. So "fish eat
+  everything but sprats" is read as it is with "except": sprats aren't told to eat, and are still eaten.
 
 ## What must always hold
+README.md gives the known limits of rules 2, 3, 6, 8, 9 and 15.
+
 1. No kind ever becomes its own ancestor.
 2. An exception beats the general decree, whichever was spoken first. A plain decree gives its own
    kind all that it says, whatever was described before, and changes no traits outside that kind.
@@ -18,7 +17,8 @@
 5. A spokesman always has something to ask for, and granting it ends the trouble that he came about.
 6. The myth tells what really happened, and what it says of an animal "to this day" is true.
 7. A line that is turned down changes nothing.
-8. Nothing that I deny is given, or left in place, by that decree.
+8. Nothing that I deny is given, or left in place, by that decree, and it takes no part that I didn't
+   deny. Where the dust can't tell, it turns the line down, or README.md gives the limit.
 9. Any decree that the game echoes, typed in place of my own words, gives the same kinds and traits.
 10. No decree that calls a kind what it already is takes an ancestor from it.
 11. Every kind that a spokesman names has the unmet need that he came about.
@@ -86,7 +86,8 @@
 - A decree spoken during a hearing is the answer if it ends the hardship. Otherwise it stands as an
   ordinary decree, and the spokesman withdraws.
 - A refused spokesman stays away until the hardship or the decrees that gave the traits behind it
-  change, or until he's sent for by name.
+  change, or until he's sent for by name. The refusal holds again if that trouble comes back, even
+  after a grant, and it covers kinds that are made below his later.
 - The myth begins a new day at the first decree, wonder or repeal after an answer. It leaves out a
   hearing that got no answer. A kind that is dust has no tale, unless it was once answered.
 - `undo` takes back one decree, wonder, answer or repeal, as if it had never been said.
@@ -95,9 +96,11 @@
 - The kinds that a repealed decree made stay, and a place that it named isn't described a second time.
 - Decrees keep their numbers, and a repeal takes none. `decrees` marks one as "(repealed)", and no
   petition or `look` cites it.
-- A repeal is no answer. The spokesman who is present goes back to the gate, if he's still in trouble.
+- A repeal is no answer. The spokesman who is present goes back to the gate, if he's still in trouble
+  and that trouble was never refused.
 - A line that begins with "repeal" is never a decree. It's turned down unless just one number follows,
-  of a decree that isn't repealed yet, or if it would make a kind its own ancestor.
+  of a decree that isn't repealed yet, or if it would make a kind its own ancestor. Then I'm told which
+  older decree to repeal first.
 - The myth keeps a repealed decree, and tells the repeal as a decree spoken at that moment: "I take
   this back: ...". So does each tale that quotes the decree, and no other.
 - A denial covers every item of a list that ends in "or" or "nor". Any other "or" is turned down.
@@ -109,7 +112,8 @@
   and "have no legs and slither" all give the second.
 - "Only" and "just" stand for "but" after a denial, so "no legs, only fins" gives fins.
 - A denial in the middle of a phrase, as in "fins not wings", "fins instead of wings" or "fins in place
-  of wings", is turned down. So is the denial of a home, a bed, a food or a parent.
+  of wings", is turned down. So is the denial of a home, a bed, a food or a parent. But "flies" after
+  "and" or "but not" is a verb even in a list of food, and gives or takes wings.
 - "Have all lost their legs", "have shed their legs" and their like are turned down, and so are "can do
   anything but fly" and "have everything but wings".
 - A denial is made by "no", "not", "never", "neither", "nor", "without" or "unable", with or without
@@ -154,5 +158,7 @@
 - A line is about one kind. One with a second subject is turned down, and so is a "that" or a "with"
   that may describe something other than the subject or its parent, as in "eat birds with wings".
 - What follows a preposition is only mentioned. "Fur on their legs" gives fur, and "afraid to fly" and
-  "no fur on their legs" are for show. But "allowed to fly" and its like give wings.
-- "Let there be" takes one kind's bare name, or else a wonder. "Fish in the sea" is turned down.
+  "no fur on their legs" are for show. But "allowed to fly" and its like give wings, and a place
+  after an act that gives a part is a home, so "can walk on land" moves a kind to the plains.
+- "Let there be" takes one kind's bare name, or else a wonder. "Fish in the sea" is turned down. A
+  second "let there be" after a wonder is part of that wonder.

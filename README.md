@@ -21,6 +21,10 @@ A decree may describe its subject by one build or one home, spare some narrower 
     everything in the sea has gills
     all birds except penguins can fly
 
+"Apart from", "excluding" and "with the exception of" mean "except". So do "but" and "but not" before
+just the plurals of kinds that are already below the subject, as in "birds can fly, but not penguins or
+emus". After a food, "but not" is turned down.
+
 A description stands for good, and reaches each kind just while it fits. Of the decrees that reach a
 kind, those that name the narrowest kind win. Among them, one with a description that the named kind
 doesn't itself fit is preferred, and then the latest.
@@ -44,11 +48,18 @@ quality, and after "have" any words pass for a thing, as in "cats have fur and c
 A denial covers a list that ends in "or" or "nor", so say "no legs or wings" to deny both, or "no
 legs but wings" to give the second. "No legs and wings" is turned down. So is a denial that has a
 reason, as in "cannot fly because they are heavy", and one that would leave something that it names,
-as "no stripes" would leave "black stripes". But the dust goes by words and not by sense:
-"earthbound" is for show and leaves the wings.
+as "no stripes" would leave "black stripes". So are "no long legs", "cannot breathe without gills",
+"have lost their legs", "anything but fly" and "flippers in place of wings".
+
+But the dust goes by words and not by sense. "Earthbound", "have stopped flying" and "flippers for
+wings" leave the wings. A word that it doesn't know passes for a description, so "fake wings" and
+"formerly venomous" give the part. "Mostly hairless", "tails without fur", "can drown without gills" and
+"are helpless with no gills" take the whole part. A denial that is for show, such as "not clawed" or
+"non-venomous", doesn't keep off claws or venom that are given later.
 
 Each act stands for one part, so "cannot walk" takes legs and leaves hooves. "Can run fast" gives
-legs, but "can run for miles" is for show.
+legs, and keeps off a broader kind's "cannot run fast", but "can run for miles" is for show. A place
+after such an act is a home, so "can walk on land" moves a kind to the plains.
 
 A line is about one kind, so "birds have wings and fish have fins" and "cats eat birds that have
 wings" are turned down. But a second kind with no verb that it knows slips by: "birds have wings and
@@ -58,14 +69,31 @@ Most words that it doesn't know pass for part of a name, and a new name begins d
 "creature". So "emperor penguins" are no penguins until you say so, nor "pink birds" birds, and
 "octopi" are not octopuses. "Cats are chasing mice" and "cats are a little shy" give cats a parent if
 they have none but "creature". Otherwise such lines are turned down: to move a kind, name one that
-exists, with no describing word before it, as in "a bat is a bird that is tiny".
+exists, with no describing word before it, as in "a bat is a bird that is tiny". "Tigers are orange"
+is only a remark, but "are a sort of orange" and "are salmon" name a parent if there is such a kind.
 
 An "except" spares kinds of the subject, even at the end of the line, so "fish eat fish except sprats"
 doesn't save the sprats. Prey can't be described: "owls eat tiny mice" is turned down once there are
-mice, and until then makes a kind called "tiny mice".
+mice, and until then makes a kind called "tiny mice". Until penguins are birds, "birds have wings but
+not penguins" says that birds have no penguins. And "can fly but not baby penguins" spares nobody,
+since it looks just like "but not chase penguins".
 
 Lines that would need a dictionary, such as "owls are shy and hoot", are left to be misread. Each
 decree is echoed as it was understood, and `undo` takes it back.
+
+## Other known limits
+- "Flies" at the end of a list of food is a verb. "Eat gnats and flies" gives wings, and "eat gnats but
+  not flies" takes them.
+- "Legs; claws; fur" gives only fur, and "gills as well as lungs" only gills.
+- "A whale is really a beast" gives no parent, and "an eel is really a fish" adds the trait "really a".
+  "Whales are really beasts" works.
+- "Are able to eat gnats" is for show, so the myth may say that a bird is able to eat and cannot.
+- A thing for show keeps its first wording. After "goats have horns", "has a horn" is told as "horns".
+- "Let there be light, and let there be birds" is all one wonder, and is quoted with "and and".
+- A plea such as "let birds eat deer flies" is turned down if you type it. Its number works.
+- If nothing is left alive, the myth says that there have been no complaints, even if there were.
+- A refusal also silences kinds that are made later with the same trouble, and `hear KIND` brings back
+  only the first of a kind's refused petitions.
 
 ## What is proved
 The proofs are about decrees as the game understood them, which may not be what you meant. They don't
@@ -120,8 +148,9 @@ of which food needs which body part.
 - A decree with a denial is tried in a copy of the world, and is turned down if its subject would
   keep a part, a build or a trait for show that the denial names. A described subject is tried as if
   it fitted.
-- A decree that gives a parent or a trait is accepted only if its echo reads back as the same kinds
-  and traits. Their spelling may differ: "cactuses" doesn't give "cactus" away, nor "no mane" its "a".
+- A typed decree that gives a parent or a trait is accepted only if its echo reads back as the same
+  kinds and traits. Their spelling may differ: "cactuses" doesn't give "cactus" away, nor "no mane"
+  its "a".
 
 ## What is only tested
 - On generated worlds, some of them all hunters and some with decrees that describe or spare: the
@@ -138,11 +167,14 @@ of which food needs which body part.
   thing is taken away or the line is turned down; "too heavy to ..." gives only the build; a described
   parent is the parent; an unknown verb gives no parent; little words change nothing; a gift is never
   told as if denied; an echo makes the same world as the line did; a denied list that ends in "and"
-  is denied whole or turned down; and a manner after an act that is given changes nothing.
-- On sentences put together from lists: a second subject, a hedge or a double denial is turned down;
-  what follows a preposition is neither given nor taken; a denial changes nothing else, and works on
-  a noun or its adjective; a stray word or the other number makes no new kind; and a kind is never
-  taken for a wonder. Each way to describe or spare gives the same decree, and two descriptions at
-  once are turned down.
-- On examples: other ways to word a denial, lifting a "cannot fly far", what `look` and `decrees` show
-  after a repeal, and the rest of the wording.
+  is denied whole or turned down; a manner that is given only keeps off its own denial, whichever is
+  spoken first; the denial of a described part is turned down; and a bare quality means the same whether
+  or not a kind has that name.
+- On sentences put together from lists: a second subject, a hedge or a double denial is turned down; a
+  part or a build that follows a preposition is neither given nor taken; a denial changes nothing else,
+  and works on a noun or its adjective; a part that is lost, replaced or left out isn't kept; a stray
+  word or the other number makes no new kind; no name begins with "everything"; and a kind that one "let
+  there be" calls up isn't taken for a wonder. Each way to describe or spare gives the same decree. Two
+  descriptions at once are turned down, and so are other ways to spare, such as "aside from".
+- On examples: other ways to word a denial, what `look` and `decrees` show after a repeal, and the rest
+  of the wording.
