@@ -83,7 +83,7 @@ decree is echoed as it was understood, and `undo` takes it back.
 
 ## Other known limits
 - "Flies" at the end of a list of food is a verb. "Eat gnats and flies" gives wings, and "eat gnats but
-  not flies" takes them.
+  not flies" takes them, unless flies are below the subject.
 - "Legs; claws; fur" gives only fur, and "gills as well as lungs" only gills.
 - "A whale is really a beast" gives no parent, and "an eel is really a fish" adds the trait "really a".
   "Whales are really beasts" works.

@@ -14,16 +14,19 @@ fn except_at(world: World, sentence: [Text], at: Size) -> List<Text>? {
   has_not = sentence[at..] is [_, "not", ..]
   (names, rest) = plurals(world, sentence[if has_not { at + 2 } else { at + 1 }..])
 
-  // Nobody is spared in "eat fish but not eels", "not only birds but emus" or "but emus only".
-  has_other_sense = if has_not { ends_in_food(front) } else { has_not_only(front) }
-  if names.is_empty() or has_other_sense or rest is ["only"] { return none }
+  // Nobody is spared in "not only birds but emus" or "but emus only".
+  if names.is_empty() or not has_not and has_not_only(front) or rest is ["only"] { return none }
 
   clause = vocabulary.words("except {english.series(names.map(name => name.many))}")
   reworded = front + clause + rest
   decree = (split_subject(world, plain_words(reworded)).0) catch _ { return none }
   is_exception =
     decree.spared.all(name => names.has(name) and is_below(world, name, decree.subject))
-  if is_exception { reworded } else { none }
+  if not is_exception { return none }
+
+  // "Fish eat fish but not eels" may as well say what isn't eaten.
+  if has_not and ends_in_food(front) { fail Misreading.only_says_what_not }
+  reworded
 }
 
 // Reads as many plurals of kinds as "and" or "or" joins, and returns them with the words after.

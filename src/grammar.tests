@@ -1077,6 +1077,7 @@ test "a but that singles a kind out, or can't spare it, is turned down" {
     "all birds but emus can swim, but not sheep",
     "birds except emus have fins but sheep",
     "birds eat birds but not emus",
+    "birds eat nectar but not flies",
     "birds eat nuts with their beaks but not emus",
     "birds are able to eat nuts but not emus",
     "all birds but emus fly or swim",
