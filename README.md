@@ -76,7 +76,8 @@ An "except" spares kinds of the subject, even at the end of the line, so "fish e
 doesn't save the sprats. Prey can't be described: "owls eat tiny mice" is turned down once there are
 mice, and until then makes a kind called "tiny mice". Until penguins are birds, "birds have wings but
 not penguins" says that birds have no penguins. And "can fly but not baby penguins" spares nobody,
-since it looks just like "but not chase penguins".
+since it looks just like "but not chase penguins". "Aside from penguins" is turned down, but rarer
+wordings, such as "leaving out penguins", pass for a trait.
 
 Lines that would need a dictionary, such as "owls are shy and hoot", are left to be misread. Each
 decree is echoed as it was understood, and `undo` takes it back.
