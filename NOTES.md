@@ -1,9 +1,5 @@
 # Notes
 
-## Open questions
-- Should a plain "but" after a food spare? The owner turns down only "but not" there. So "fish eat
-  everything but sprats" is read as it is with "except": sprats aren't told to eat, and are still eaten.
-
 ## What must always hold
 README.md gives the known limits of rules 2, 3, 6, 8, 9 and 15.
 
@@ -54,6 +50,7 @@ README.md gives the known limits of rules 2, 3, 6, 8, 9 and 15.
 - "Apart from", "excluding" and "with the exception of" mean "except". So do "but" and "but not", if
   they introduce just the plurals of kinds already below the subject, with any "the", "and" or "or".
   "But not" after a food is turned down, and "but only emus" and "not only birds but emus" spare nobody.
+  A plain "but" after a food spares, as in "fish eat everything but sprats".
 - Other ways to leave some of the subject out, such as "aside from emus", "and not emus", "but not an
   emu" or "but not the heavy ones", are turned down. So is "can fly but not bats", if bats aren't below.
 - A sparing decree is turned down if it gives a parent, if a spared kind isn't already below its
