@@ -940,3 +940,31 @@ test "a build after everything or its like describes all creatures" {
 }
 
 expect answer(["cats have claws", "lions are all cats"]).starts_with("[2] A lion is a cat. ")
+
+test "a place after an act that gives a part is a home" {
+  expect answer(["penguins live on the ice", "penguins can walk on land"])
+    .starts_with("[2] All penguins have legs and live on the plains.")
+}
+
+test "a wonder is no decree, but can be undone" {
+  expect answer(["let there be light", "decrees"]) == "You have decreed nothing yet."
+  expect answer(["let there be light", "undo"]) == "You never said, \"Let there be light.\""
+}
+
+test "an ability is one trait, even when a word of emphasis comes before its able" {
+  expect answer(["owls can hoot", "owls are not even able to hoot", "look owls"])
+    .ends_with("where to live. They are not able to hoot [2].")
+}
+
+test "a denial is turned down if an ability that would be left speaks of its thing" {
+  expect_turned_down(
+    ["cats can get striped"],
+    "cats have no stripes",
+    "still be able to get striped",
+  )
+}
+
+test "an echo repeats have after a thing that is worded like an ability" {
+  expect answer(["owls have able to hoot and fur"])
+    .starts_with("[1] All owls have able to hoot and have fur.")
+}

@@ -30,7 +30,7 @@ test "the program takes no arguments but --help" with scenarios {
 }
 
 test "the myth is told once, when the player quits or the input ends" with scenarios {
-  ending = each("", "quit\nlet there be bats\n")
+  ending = each([""] + ["quit", "amen", "exit"].map(word => "{word}\nlet there be bats\n"))
   with_tool(() => {
     result = run_command("", input: "let there be owls\n{ending}")
     expect result.stdout.count("In the beginning") == 1 and not result.stdout.contains("bats")

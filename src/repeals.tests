@@ -85,6 +85,18 @@ test "a denial that was lifted holds again" {
   expect answer("{hens}. repeal 1", "look hens").ends_with("where to live. They have wings [2].")
 }
 
+test "a broader kind's denial holds once the manner that kept it off is repealed" {
+  var game =
+    game_of("a cheetah is a beast. cheetahs can run fast. beasts cannot run fast. repeal 2")
+  repealed = reply(edit game, "look cheetahs")
+  expect repealed.contains("They are not able to run fast [3], being beasts.")
+  expect not repealed.contains("legs")
+
+  _ = reply(edit game, "undo")
+  restored = reply(edit game, "look cheetahs")
+  expect restored.contains("They have legs [2].") and not restored.contains("run fast")
+}
+
 test "a granted plea can be repealed, and that is no answer to the spokesman" {
   var game = game_of("birds live in the sky. hear")
   granted = reply(edit game, "1")
@@ -108,6 +120,16 @@ test "a refusal stands through a repeal, unless other decrees are then to blame"
     + "hear. refuse"
   expect not answer(lines + each("", ". hear cows"), "repeal 2").contains("At the gate")
   expect answer(lines, "repeal 3").contains("At the gate: cows.")
+}
+
+test "a refusal holds again when the plea that was granted after it is repealed" {
+  var game = game_of("birds live in the sky and eat gnats and have sleepless eyes. hear")
+  expect reply(edit game, "no").starts_with("The bird bows stiffly.")
+  _ = reply(edit game, "hear birds")
+  expect reply(edit game, "1").starts_with("[2] ")
+  _ = reply(edit game, "repeal 2")
+  expect reply(edit game, "look birds").starts_with("Birds cannot move.")
+  expect reply(edit game, "hear") == "Nobody is at the gate."
 }
 
 const wingless = "birds live in the sky. birds have wings. repeal 2"

@@ -378,3 +378,16 @@ expect answer("cows are heavy", "Everything heavy lives on the plains")
 test "everything else is turned down, and makes no kind" {
   expect_turned_down("cows are heavy", "Everything else lives on the plains", "one whole kind")
 }
+
+test "a plain but after a food spares" {
+  expect answer("a sprat is a fish", "fish eat everything but sprats")
+    .starts_with("[2] All fish except sprats eat creatures. It falls on fish.")
+}
+
+test "but not spares at the end of a line only if the food doesn't come last" {
+  lines = "a penguin is a bird"
+  food_last = "Birds live in the sky and eat gnats, but not penguins"
+  expect_turned_down(lines, food_last, "only what isn't so")
+  expect answer("{lines}. {food_last}", "Birds eat gnats and live in the sky, but not penguins")
+    .starts_with("[2] All birds except penguins eat gnats and live in the sky.")
+}

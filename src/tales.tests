@@ -1,7 +1,7 @@
 import ./model
 import ./nature { Place }
 import ./needs
-import ./spoken { Saga, Turn, chronicle_of, kind_named, played, world_of }
+import ./spoken { Saga, Turn, answer, chronicle_of, kind_named, played, world_of }
 
 fn tale_of(lines: Str, name: Str) -> Tale {
   chronicle = chronicle_of(lines)
@@ -31,6 +31,14 @@ test "a tale is named for what the animal had to ask for" {
   lines =
     "beasts live on the plains and have legs and eat grass. a giraffe is a beast that eats leaves"
   expect tale_of(lines + ". hear. 1", "giraffe").title == "WHY THE GIRAFFE HAS A LONG NECK"
+}
+
+test "a kind that was only named as prey has a tale of what it inherits" {
+  lines = "creatures live on the plains and have legs and shells and eat grass. owls eat voles"
+  expect answer(lines, "myth").ends_with(
+    "OF THE VOLE The Maker mentioned it only in passing. To this day, being a creature, "
+      + "it lives on the plains, eats grass, and has legs and a shell."
+  )
 }
 
 test "a refusal is remembered" {
