@@ -38,7 +38,7 @@ fn plurals(world: World, words: [Text]) -> (List<Noun>, [Text]) {
       item,
       size => is_kind(world, item[..size]) and is_plural_in(world, item[..size]),
     ) else break
-    names.push(world.name(world.kind(Noun.guess(item[..size].join(" ")))))
+    names.push(world.name(find_kind(world, item[..size]) else panic("it was found just now")))
     rest = item[size..]
     if rest is not ["and" | "or", ..] { break }
     next = rest

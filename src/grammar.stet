@@ -144,10 +144,12 @@ pub fn noun(world: World, phrase: [Text], is_singular: Bool = false) -> Noun {
   spoken
 }
 
-fn is_kind(world: World, phrase: [Text]) -> Bool {
+fn find_kind(world: World, phrase: [Text]) -> Kind? {
   name = phrase.join(" ")
-  is_every_creature(name) or world.find(Noun.guess(name)) is not none
+  if is_every_creature(name) { family.root } else { world.find(Noun.guess(name)) }
 }
+
+fn is_kind(world: World, phrase: [Text]) -> Bool { find_kind(world, phrase) is not none }
 
 fn is_plural(phrase: [Text]) -> Bool { Noun.from_many(phrase.join(" ")) is not none }
 

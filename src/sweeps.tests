@@ -391,3 +391,9 @@ test "but not spares at the end of a line only if the food doesn't come last" {
   expect answer("{lines}. {food_last}", "Birds eat gnats and live in the sky, but not penguins")
     .starts_with("[2] All birds except penguins eat gnats and live in the sky.")
 }
+
+test "animals and things are read as creatures after a but" {
+  line = each("cows eat everything but", "birds can fly but not", "birds fly but not emus or")
+  expect answer(two_birds, "{line} {each("animals", "things")}")
+    == answer(two_birds, "{line} creatures")
+}
