@@ -2,7 +2,8 @@
 import ./decrees { Decree }
 import ./english { Noun }
 import ./family { Kind }
-import ./grammar { Misreading, ends_name }
+import ./grammar { ends_name }
+import ./misreadings { Misreading }
 import ./vocabulary { is_place_or_food, without_article }
 import ./world { World }
 
@@ -19,6 +20,9 @@ pub type Command =
   | undo
   | help
   | quit
+
+// Why a line that begins with "repeal" names no decree that could be struck out.
+pub type BadRepeal = no_number | unknown_decree(number: Int) | already_repealed(number: Int)
 
 // These would otherwise be taken for kinds, by their article or their plural.
 const wonders: List<Text> = [
@@ -65,10 +69,10 @@ fn decree_to_repeal(world: World, phrase: [Text]) -> Size {
     succeeds and result == number - 1
   }
 
-  [word] = phrase else fail Misreading.no_number
-  number = word.to_int() else fail Misreading.no_number
-  if not (1 <= number <= world.decrees.size) { fail Misreading.unknown_decree(number) }
-  if world.repealed.has(number - 1) { fail Misreading.already_repealed(number) }
+  [word] = phrase else fail BadRepeal.no_number
+  number = word.to_int() else fail BadRepeal.no_number
+  if not (1 <= number <= world.decrees.size) { fail BadRepeal.unknown_decree(number) }
+  if world.repealed.has(number - 1) { fail BadRepeal.already_repealed(number) }
   number - 1
 }
 

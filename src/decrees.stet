@@ -1,7 +1,7 @@
 // A decree, and the words that it's written down in.
 import ./english { Noun, capitalized, series }
 import ./phrases { can_share_verb }
-import ./traits { Description, Quirk, Trait }
+import ./traits { Description, Trait }
 
 // With no parent and no traits, a decree just calls its subject into being.
 pub data Decree {

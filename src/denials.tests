@@ -1,4 +1,4 @@
-import ./grammar
+import ./misreadings { Misreading }
 import ./nature { Build }
 import ./spoken { world_of }
 
@@ -25,13 +25,10 @@ test "a denial is turned down if the kind would keep what it speaks of" {
     ("are shy", "are not light today"),
     ("are shy", "have black stripes and no stripes"),
   )
-  expect traits_after(gift, denial) fails grammar.Misreading.left_in_place(_)
+  expect traits_after(gift, denial) fails Misreading.left_in_place(_)
 }
 
-expect traits_after(
-  each("fly", "swim"),
-  "have no wings only fins",
-) fails grammar.Misreading.stray_denial
+expect traits_after(each("fly", "swim"), "have no wings only fins") fails Misreading.stray_denial
 
 test "a denial that leaves nothing of what it speaks of is accepted" {
   (gift, denial) = each(

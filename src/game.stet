@@ -1,13 +1,13 @@
 // One sitting of the game: a line goes in, and lines come out.
 import ./census { Census }
 import ./chronicle { Chronicle, Event }
-import ./commands { Command }
+import ./commands { BadRepeal, Command }
 import ./decrees { Decree }
 import ./english { capitalized }
 import ./family { Kind }
-import ./grammar { Misreading }
 import ./guidance
 import ./hearings { Hearing, show_gate }
+import ./misreadings { Misreading }
 import ./myth
 import ./page { Page }
 import ./petitions { Case, cases_of, docket, grievances }
@@ -36,6 +36,7 @@ pub fn Game.respond(edit self, edit page: Page, line: Str) {
   @obey(edit page, commands.read_command(@chronicle.world, words)) catch problem {
     page.say(match problem {
       Misreading(misreading) => guidance.explain(misreading)
+      BadRepeal(repeal) => guidance.explain_repeal(repeal)
       Paradox(paradox) => "The dust will not have it. Every {paradox.parent.one} is already "
         + "{paradox.kind.with_article()}, and no kind can be its own ancestor."
       RevivedParadox(revived) => "The dust will not have it. That would bring back "

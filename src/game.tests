@@ -1,3 +1,4 @@
+import ./grammar
 import ./nature { Place }
 import ./spoken { Turn, played }
 

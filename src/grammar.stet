@@ -5,7 +5,7 @@ import ./decrees { Decree }
 import ./denials { denials_in, left_in_place }
 import ./english { Noun }
 import ./family { Kind }
-import ./heredity { Ruling }
+import ./misreadings { Misreading }
 import ./nature { Build }
 import ./phrases {
   Phrase, is_denial, is_joiner, is_preposition, is_relative, starts_predicate, verb_of,
@@ -13,46 +13,6 @@ import ./phrases {
 import ./traits { Description, Topic, Trait, can_give }
 import ./vocabulary { without_article, without_manner }
 import ./world { World }
-
-pub type Misreading =
-  | no_verb
-  | not_one_kind
-  | odd_description
-  | vague_build(word: Text, build: Build)
-  | described_parent
-  | described_trait(Topic)
-  | sparing_parent(kind: Noun, parent: Noun)
-  | spares_all(Noun)
-  | not_below(spared: Noun, kind: Noun)
-  | has_anyway(spared: Noun, Ruling)
-  | unclear_exception
-  | more_than_a_kind
-  | not_a_kind(Text)
-  | verb_in_name(Text)
-  | odd_name(Text)
-  | unknown_kind(Text)
-  | unknown_place(Text)
-  | unknown_food(Text)
-  | unknown_phrase(Text)
-  | unknown_verb(Text)
-  | verb_or_description(Text)
-  | second_subject
-  | comparison
-  | hedge(Text)
-  | only_says_what_not
-  | stray_denial
-  | left_in_place(Trait)
-  | undenied_or
-  | and_after_denial
-  | ambiguous(Text)
-  | no_parent(Text)
-  | two_parents
-  | already_so(kind: Noun, ancestor: Noun)
-  | unclear_move(kind: Noun, parent: Noun)
-  | clash(Trait, Trait)
-  | no_number
-  | unknown_decree(number: Int)
-  | already_repealed(number: Int)
 
 // What follows one of these is about something else, as "mice" is in "a friend to mice".
 fn is_link(word: Str) -> Bool {

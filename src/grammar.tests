@@ -1,5 +1,5 @@
 import ./guidance
-import ./nature { Build, Food, Part, Place }
+import ./nature { Food, Part, Place }
 import ./spoken { Name, Saying, generated_world, world_of }
 import ./world { Paradox }
 

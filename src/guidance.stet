@@ -1,7 +1,8 @@
 // What the game says to a player who is new, or who wasn't understood.
+import ./commands { BadRepeal }
 import ./decrees { predicate }
 import ./english { capitalized, series }
-import ./grammar { Misreading }
+import ./misreadings { Misreading }
 import ./nature { Food, Part, Place }
 import ./page { Page }
 import ./traits { Trait }
@@ -171,6 +172,11 @@ pub fn explain(misreading: Misreading) -> Text {
     :clash(first, second) =>
       "A kind can't both {predicate([first], :bare)} and {predicate([second], :bare)}. "
         + "Choose one, as in \"{predicate([first], :bare)}\"."
+  }
+}
+
+pub fn explain_repeal(repeal: BadRepeal) -> Text {
+  match repeal {
     :no_number => "A repeal needs the number of one decree, as in \"repeal 3\". Say \"decrees\" to "
       + "see the numbers."
     :unknown_decree(number) => "There is no decree [{number}]. Say \"decrees\" to see the numbers."

@@ -1,7 +1,7 @@
 // Splits what a sentence says of its subject into phrases, each with a verb and an object.
 import ./denials { hidden_denial, parts_named }
 import ./english { Noun }
-import ./grammar { Misreading }
+import ./misreadings { Misreading }
 import ./nature { Build }
 import ./traits { Quirk }
 import ./vocabulary

@@ -8,7 +8,7 @@ import ./grammar
 import ./nature { Build, Food, Part, Place }
 import ./page { Page }
 import ./traits { Description, Trait, can_give }
-import ./vocabulary
+import ./vocabulary { build }
 import ./world { World }
 
 // The sentences are separated by full stops.
