@@ -2,9 +2,10 @@
 import ./decrees { Decree }
 import ./english { Noun }
 import ./family { Kind }
-import ./grammar { ends_name }
+import ./grammar
+import ./lexicon { ends_name, without_article }
 import ./misreadings { Misreading }
-import ./vocabulary { is_place_or_food, without_article }
+import ./vocabulary { is_place_or_food }
 import ./world { World }
 
 pub type Command =

@@ -1,10 +1,11 @@
 // Finds a trait that a denial speaks of and fails to take away, as "no stripes" does "black
 // stripes". It goes by the words alone, so it also catches a denial that the grammar has misread.
 import ./english { Noun }
+import ./lexicon { Verb, without_article }
 import ./nature { Part }
-import ./phrases { Phrase, Verb }
+import ./phrases { Phrase }
 import ./traits { Trait }
-import ./vocabulary { without_article }
+import ./vocabulary
 
 pub data Denial { verb: Verb, words: List<Text> }
 
@@ -37,7 +38,7 @@ fn spoken_denials(phrase: Phrase) -> List<Denial> {
   words = phrase.excess()?.0 else phrase.object
   if phrase.is_denied {
     // One that "cannot fly well" can still fly.
-    is_manner = phrase.verb == :act and words is [_, how] and vocabulary.is_manner(how)
+    is_manner = phrase.verb == :act and words is [_, how] and lexicon.is_manner(how)
       or not phrase.manners().is_empty()
     return if is_manner or words.is_empty() { [] } else { [Denial { verb: phrase.verb, words }] }
   }
@@ -55,7 +56,7 @@ fn spoken_denials(phrase: Phrase) -> List<Denial> {
 fn thing_lost(words: [Text]) -> [Text]? {
   if words is [_, .., "free"] { return words[..words.size - 1] }
   for at in 1..words.size {
-    if vocabulary.is_loss(words[at - 1]) or words[..at] is [.., "free" | "far", "of" | "from"] {
+    if lexicon.is_loss(words[at - 1]) or words[..at] is [.., "free" | "far", "of" | "from"] {
       return words[at..]
     }
   }

@@ -5,63 +5,30 @@ import ./decrees { Decree }
 import ./denials { denials_in, left_in_place }
 import ./english { Noun }
 import ./family { Kind }
+import ./lexicon {
+  before_link, ends_name, everyone, is_every_creature, is_grammar, is_joiner, is_link,
+  is_preposition, is_relative, verb_of, without_article,
+}
 import ./misreadings { Misreading }
 import ./nature { Build }
-import ./phrases {
-  Phrase, is_denial, is_joiner, is_preposition, is_relative, starts_predicate, verb_of,
-}
+import ./phrases { Phrase, starts_predicate }
 import ./traits { Description, Topic, Trait, can_give }
-import ./vocabulary { without_article, without_manner }
+import ./vocabulary { without_manner }
 import ./world { World }
-
-// What follows one of these is about something else, as "mice" is in "a friend to mice".
-fn is_link(word: Str) -> Bool {
-  is_preposition(word)
-    or word is "to" | "for" | "from" | "by" | "like" | "near" | "about" | "around" | "as"
-    or word is "over" | "above" | "below" | "beneath" | "behind" | "between" | "inside" | "into"
-    or word is "along" | "across" | "against"
-}
-
-// The words before any link, such as "fur" in "fur on their legs".
-fn before_link(words: [Text]) -> [Text] {
-  words[..find_suffix(words, 1, rest => is_link(rest[0])) else words.size]
-}
-
-// These would make a name that picks out some of a kind, or several kinds, or none.
-fn is_grammar(word: Str) -> Bool {
-  is_joiner(word)
-    or is_denial(word)
-    or verb_of(word) is not none
-    or word is "a" | "an" | "all" | "some" | "most" | "except" | "in" | "on" | "there"
-    or word is "i" | "you" | "it" | "they" | "them" | "what" | "where" | "why" | "how"
-    or word is "every" | "each" | "any" | "mostly" | "too"
-    or vocabulary.is_hedge(word)
-}
-
-pub fn ends_name(word: Str) -> Bool { is_grammar(word) or is_link(word) }
-
-fn is_every_creature(name: Str) -> Bool {
-  name is "animal" | "animals" | "things" | "everything" | "everyone" | "everybody"
-}
-
-// Before a description, each of these means all creatures. No kind's name begins with one.
-const everyone: List<Text> = [
-  "everything", "everyone", "everybody", "anything", "anyone", "anybody",
-]
 
 // Fails if the words would make a new kind out of a remark about an old one, as "all of the birds"
 // and "birds simply" would.
 fn check_new_name(world: World, name: [Text]) {
   if name is ["of" | "the", ..]
       or everyone.any(word => name.join(" ").starts_with(word))
-      or name.any(word => is_link(word) or vocabulary.is_amount(word)) {
+      or name.any(word => is_link(word) or lexicon.is_amount(word)) {
     fail Misreading.not_one_kind
   }
 
   [first, .., last] = name else return
-  is_odd = phrases.is_auxiliary(first)
-    or name.any(word => vocabulary.is_aside(word))
-    or vocabulary.is_adverb(last)
+  is_odd = lexicon.is_auxiliary(first)
+    or name.any(word => lexicon.is_aside(word))
+    or lexicon.is_adverb(last)
     or goes_past_plural(world, name)
   if is_odd { fail Misreading.odd_name(name.join(" ")) }
 }
@@ -79,7 +46,7 @@ fn goes_past_plural(world: World, name: [Text]) -> Bool {
 // A "big type of bird" is a big bird.
 fn without_sort(name: [Text]) -> List<Text> {
   at = name.find("of") else return name
-  is_sort = 0 < at < name.size - 1 and vocabulary.is_sort(name[at - 1])
+  is_sort = 0 < at < name.size - 1 and lexicon.is_sort(name[at - 1])
   if is_sort { name[..at - 1] + name[at + 1..] } else { name }
 }
 
@@ -122,7 +89,7 @@ fn is_plural_in(world: World, phrase: [Text]) -> Bool {
 }
 
 // Returns the first position, at `from` or later, at which the rest of the words pass the test.
-fn find_suffix(words: [Text], from: Size, passes: fn([Text]) -> Bool) -> Size? {
+pub fn find_suffix(words: [Text], from: Size, passes: fn([Text]) -> Bool) -> Size? {
   for at in from..words.size {
     if passes(words[at..]) { return at }
   }
@@ -162,7 +129,7 @@ fn diet(world: World, object: [Text]) -> traits.Diet {
 // To deny "long legs" isn't to deny legs, and the dust has no other sort to leave.
 fn check_denied_whole(before_part: [Text]) {
   is_emphasis = before_part is ["at", "all"] | ["slightly" | "remotely" | "actually"]
-  if not (is_emphasis or before_part.all(word => vocabulary.leaves_whole(word))) {
+  if not (is_emphasis or before_part.all(word => lexicon.leaves_whole(word))) {
     fail Misreading.stray_denial
   }
 }
@@ -193,7 +160,7 @@ fn stem(thing: Str) -> Text {
 // The last word is the quality in "quite furry" or "allowed to fly", and not in "afraid to fly" or
 // "afraid of flies".
 fn quality_word(object: [Text]) -> Text? {
-  is_leave = object is [.., leave, "to", _] and vocabulary.is_leave(leave)
+  is_leave = object is [.., leave, "to", _] and lexicon.is_leave(leave)
   is_about_another = before_link(object).size < object.size and not is_leave
     or object.has("of") and object is not ["kind" | "sort", "of", _]
   if is_about_another { none } else { object[object.size - 1] }
@@ -283,14 +250,14 @@ fn add_parent(edit decree: Decree, world: World, object: [Text]) {
     else name.find_where(word => vocabulary.build(word) is none)
     else fail Misreading.no_parent(name.join(" "))
   parent = noun(world, name[adjectives..], is_singular)
-  words = name[..adjectives].filter(word => is_singular or not vocabulary.is_stray(word))
-  is_described = words.any(word => not vocabulary.is_degree(word))
+  words = name[..adjectives].filter(word => is_singular or not lexicon.is_stray(word))
+  is_described = words.any(word => not lexicon.is_degree(word))
   if decree.is_plain() { check_move(world, decree.subject, parent, is_described) }
   decree.parent = parent
 
   var start = 0
   for end in 1..=words.size {
-    if vocabulary.is_degree(words[end - 1]) { continue }
+    if lexicon.is_degree(words[end - 1]) { continue }
     decree.traits.push(quality(words[start..end], true))
     start = end
   }
@@ -446,7 +413,7 @@ pub fn plain_words(sentence: [Text]) -> List<Text> {
         kept.push("except")
       }
       [_, .., "each", "other"] => kept.push(word)
-      [.., "always" | "usually" | "only" | "other" | "very"] => if kept is [.., "a" | "an"]
+      _ if lexicon.is_passed_over(word) => if kept is [.., "a" | "an"]
           and sentence.get(at + 1) is some(next) {
         kept[kept.size - 1] = english.article(next)
       }
@@ -504,7 +471,7 @@ fn lift_denials(edit decree: Decree, said: [Phrase]) {
 // A decree holds for all of a kind at all times, so it can't be obeyed by halves.
 fn check_hedges(sentence: [Text]) {
   for at, word in sentence {
-    if vocabulary.is_hedge(word) { fail Misreading.hedge(word) }
+    if lexicon.is_hedge(word) { fail Misreading.hedge(word) }
     if sentence[at..] is ["not", "always", ..] { fail Misreading.hedge("not always") }
   }
 }

@@ -1,13 +1,14 @@
 // Splits what a sentence says of its subject into phrases, each with a verb and an object.
 import ./denials { hidden_denial, parts_named }
 import ./english { Noun }
+import ./lexicon {
+  Verb, calls_for_verb, denies, is_auxiliary, is_denial, is_joiner, is_preposition, is_pronoun,
+  is_relative, verb_of,
+}
 import ./misreadings { Misreading }
 import ./nature { Build }
 import ./traits { Quirk }
 import ./vocabulary
-
-// An `act` is something that a creature can do, such as "fly" or "lay eggs".
-pub type Verb = be | have | live | sleep | eat | act
 
 // What one part of a sentence says, as in "and has no" and "wings".
 pub data Phrase {
@@ -20,41 +21,11 @@ pub data Phrase {
   more_manners: List<Text> = [],  // "Fast", in "can fly high and fast".
 }
 
-pub fn verb_of(word: Str) -> Verb? {
-  match word {
-    "is" | "are" | "be" => :be
-    "has" | "have" | "with" | "without" => :have
-    "live" | "lives" | "dwell" | "dwells" => :live
-    "sleep" | "sleeps" | "rest" | "rests" | "roost" | "roosts" | "nest" | "nests" => :sleep
-    "eat" | "eats" | "hunt" | "hunts" => :eat
-    else => none
-  }
-}
-
-pub fn is_auxiliary(word: Str) -> Bool {
-  word is "shall" | "will" | "must" | "may" | "should" | "can" | "do" | "does" | "also" | "now"
-}
-
-fn is_pronoun(word: Str) -> Bool { word is "it" | "they" }
-
-fn calls_for_verb(word: Str) -> Bool {
-  is_pronoun(word) or is_auxiliary(word) and word is not ("also" | "now")
-}
-
-pub fn is_denial(word: Str) -> Bool { word is "not" | "never" | "no" | "neither" }
-
-fn denies(word: Str) -> Bool { is_denial(word) or word == "without" }
-
 // In "fins not wings" or "fins instead of wings", the denial is where no phrase can have one.
 fn hides_denial(object: [Text]) -> Bool {
   object is ["lost" | "missing", _, ..]
-    or object.any(
-      word => is_denial(word)
-        or word is "instead" | "except" | "lack" | "lacks" | "lacking" | "zero" | "forbidden"
-        or word is "incapable" | "devoid" | "none" | "lieu"
-    )
-    or object.find_where(word => vocabulary.leaves_out(word)) is some(at)
-      and is_sweeping(object[..at])
+    or object.any(word => is_denial(word) or lexicon.is_roundabout_denial(word))
+    or object.find_where(word => lexicon.leaves_out(word)) is some(at) and is_sweeping(object[..at])
     or ["in place of", "in the place of", "as opposed to"].any(
       words => " {object.join(" ")} ".contains(" {words} ")
     )
@@ -64,7 +35,7 @@ fn hides_denial(object: [Text]) -> Bool {
 fn Phrase.tells_of_loss(self) -> Bool {
   is_for_show =
     @object is ["a" | "an", ..] and not @object.has("of") and parts_named(@object).is_empty()
-  @verb == :have and @object.any(word => vocabulary.is_loss(word)) and not is_for_show
+  @verb == :have and @object.any(word => lexicon.is_loss(word)) and not is_for_show
 }
 
 // Whether the words are like "anything" or "every trick", from which something may be left out.
@@ -83,18 +54,7 @@ fn is_left_out(before: Phrase, last: Phrase) -> Bool {
 
 // A denial with a reason or a condition, as in "cannot fly because they are heavy", would be taken
 // whole for a trait of its own, or for the last thing that it names.
-fn has_clause(object: [Text]) -> Bool {
-  object.any(
-    word => word is "because" | "since" | "although" | "though" | "if" | "unless" | "until" | "when"
-      | "while" | "they"
-  )
-}
-
-pub fn is_relative(word: Str) -> Bool { word is "that" | "which" | "who" }
-
-pub fn is_joiner(word: Str) -> Bool { is_relative(word) or word is "and" | "but" | "or" | "nor" }
-
-pub fn is_preposition(word: Str) -> Bool { word is "in" | "on" | "at" | "among" | "under" }
+fn has_clause(object: [Text]) -> Bool { object.any(word => lexicon.begins_clause(word)) }
 
 // "Fly" is a verb in "birds fly", and not in "a fruit fly is an insect".
 fn starts_act(rest: [Text]) -> Bool {
@@ -112,7 +72,7 @@ pub fn starts_predicate(rest: [Text]) -> Bool {
 // Whether the words can't be a verb and its object. "Bright yellow" looks just like "gather
 // pollen".
 fn is_plain_quality(object: [Text]) -> Bool {
-  object.filter(word => not vocabulary.is_degree(word)) is [] | [_] | [_, "of", ..]
+  object.filter(word => not lexicon.is_degree(word)) is [] | [_] | [_, "of", ..]
 }
 
 // No verb follows a bare "not", so "and not bright yellow" is a quality.
@@ -142,7 +102,7 @@ fn excess_in(words: [Text]) -> (List<Text>, Build)? {
   [_, word, "to", ..] = words[at..] else return none
   build = try vocabulary.build(word)
   if words[..at] is ["a", "little"] { return ([], build) }
-  (words[..at].filter(other => not vocabulary.is_degree(other)), build)
+  (words[..at].filter(other => not lexicon.is_degree(other)), build)
 }
 
 pub fn Phrase.excess(self) -> (List<Text>, Build)? {
@@ -183,9 +143,9 @@ pub fn split(predicate: [Text]) -> List<Phrase> {
 fn adds_manner(before: Phrase, words: [Text]) -> Bool {
   has_act = before.verb == :act
     or before.excess() is not none
-    or before.object.any(word => vocabulary.is_leave(word))
+    or before.object.any(word => lexicon.is_leave(word))
   if before.is_denied or not has_act or words is not [.., "and", _] { return false }
-  words.find_last_where(word => word != "and" and not vocabulary.is_manner(word)) is some(act)
+  words.find_last_where(word => word != "and" and not lexicon.is_manner(word)) is some(act)
     and vocabulary.ends_in_manner(words.first_items(act + 2))
 }
 
@@ -193,7 +153,7 @@ fn adds_manner(before: Phrase, words: [Text]) -> Bool {
 fn share_act(edit found: List<Phrase>) {
   [before, last] = found.last_items(2) else return
   if last.has_verb or before.manners().is_empty() { return }
-  if last.object is [how] and vocabulary.is_manner(how) {
+  if last.object is [how] and lexicon.is_manner(how) {
     found[found.size - 1].object = vocabulary.without_manner(before.object) + last.object
   }
 }
@@ -205,7 +165,7 @@ pub fn Phrase.manners(self) -> List<Quirk> {
   is_leave = @verb == :be
     and @excess() is none
     and @object is [.., leave, "to", _, _]
-    and vocabulary.is_leave(leave)
+    and lexicon.is_leave(leave)
   is_act = @verb == :act and @object.size == 2 or is_leave
   if not (is_act and vocabulary.ends_in_manner(@object)) { return [] }
   ([how] + @more_manners).map(manner => Quirk.being("able to {Noun.guess(act).one} {manner}"))
@@ -334,7 +294,7 @@ fn phrase(words: [Text], previous: Verb?) -> Phrase {
 fn without_emphasis(object: [Text]) -> List<Text> {
   has_tag = object.last_items(2) is ["at", "all"] | ["any", "more" | "longer"]
   object[..if has_tag { object.size - 2 } else { object.size }].filter(
-    word => word is not ("any" | "anymore" | "either" | "even" | "ever" | "really" | "whatsoever")
+    word => not lexicon.stresses_denial(word)
   )
 }
 
@@ -417,7 +377,7 @@ pub fn may_share_denial(said: [Phrase]) -> Bool {
 
 // "Flightless" has one, and "useless wings" hasn't.
 fn Phrase.has_denial(self) -> Bool {
-  quality = @object.filter(word => not vocabulary.is_degree(word))
+  quality = @object.filter(word => not lexicon.is_degree(word))
   @is_denied or @verb == :be and quality is [word] and hidden_denial(word) is not none
 }
 
@@ -438,7 +398,7 @@ fn Phrase.act(self) -> Text? {
   if @verb == :act { return @object[0] }
   for at in 1..@object.size {
     [word, "to", act, ..] = @object[at - 1..] else continue
-    if vocabulary.is_leave(word) or starts_act([act]) { return act }
+    if lexicon.is_leave(word) or starts_act([act]) { return act }
   }
 
   none

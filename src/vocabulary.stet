@@ -1,5 +1,6 @@
 // The words that a player may use for the things in nature.stet.
 import unicode
+import ./lexicon { is_manner }
 import ./nature { Build, Food, Part, Place }
 
 // Splits a line into lower-case words. A comma or "&" is "and", and other punctuation a space.
@@ -48,10 +49,6 @@ fn spelled_out(word: Str) -> List<Text> {
   }
 }
 
-pub fn without_article(phrase: [Text]) -> [Text] {
-  if phrase is ["a" | "an" | "the", _, ..] { phrase[1..] } else { phrase }
-}
-
 pub fn place(name: Str) -> Place? {
   match name {
     "skies" | "air" | "heavens" => :sky
@@ -94,74 +91,6 @@ pub fn build(name: Str) -> Build? {
   }
 }
 
-pub fn is_sort(word: Str) -> Bool {
-  word.trim_suffix("s") is "kind" | "sort" | "type" | "breed"
-    or word is "species" | "variety" | "varieties"
-}
-
-pub fn is_degree(word: Str) -> Bool {
-  word is "quite" | "rather" | "too" | "so" | "far" | "much" | "really" | "fairly" | "slightly"
-    or word is "somewhat" | "mostly" | "highly" | "extremely" | "terribly" | "incredibly"
-}
-
-pub fn is_hedge(word: Str) -> Bool {
-  word is "often" | "sometimes" | "occasionally" | "rarely" | "seldom" | "hardly" | "barely"
-    or word is "scarcely" | "almost" | "nearly" | "less" | "might" | "maybe" | "perhaps"
-}
-
-pub fn is_amount(word: Str) -> Bool {
-  word is "none" | "nothing" | "nobody" | "few" | "several" | "many" | "lots" | "plenty" | "half"
-    or word is "both" | "certain" | "this" | "these" | "those"
-}
-
-// These are said around a name, and are no part of it.
-pub fn is_aside(word: Str) -> Bool {
-  word is "actually" | "please" | "let" | "then" | "so" | "yet" | "still" | "just" | "however"
-    or word is "could" | "would" | "because" | "while" | "if" | "everywhere" | "again"
-}
-
-// These describe nothing before a plural, as in "lions are all cats".
-pub fn is_stray(word: Str) -> Bool {
-  word is "all" | "both" | "each" | "just" | "actually" | "simply" | "still"
-}
-
-// These may make an exception, as in "aside from emus", but not one that the game can read.
-pub fn leaves_out(word: Str) -> Bool {
-  word is "aside" | "save" | "bar" | "barring" | "besides" | "minus" | "unlike" | "excluded"
-    or word is "excepting" | "excepted" | "exception" | "exceptions"
-}
-
-// These may stand before the name in "but not for the heavy birds".
-pub fn picks_out(word: Str) -> Bool {
-  word is "a" | "an" | "the" | "all" | "some" | "just" | "for" | "including" | "counting"
-    or build(word) is not none
-}
-
-// These don't describe the part in "haven't got their fur" or "no trace of fur".
-pub fn leaves_whole(word: Str) -> Bool {
-  word is "got" | "their" | "its" | "a" | "an" | "the" | "single" | "more" | "trace" | "of"
-    or is_sort(word)
-}
-
-// These say that a thing isn't there, and would otherwise pass for describing it.
-pub fn is_loss(word: Str) -> Bool {
-  word is "lost" | "missing" | "gone" | "absent" | "absence" | "nonexistent" | "non-existent" | "0"
-    or word is "shed" | "dropped" | "outgrown" | "given" | "traded" | "swapped" | "exchanged"
-    or word is "replaced" | "rid" | "bereft" | "deprived" | "stripped" | "minus" | "sans"
-    or word is "replacing" | "discarded" | "abandoned" | "removed"
-}
-
-const nouns_in_ly: List<Text> = ["fly", "jelly", "lily", "belly", "grizzly", "molly", "family"]
-
-pub fn is_adverb(word: Str) -> Bool {
-  word.ends_with("ly") and not word.contains("-") and not nouns_in_ly.any(it => word.ends_with(it))
-}
-
-// To be "allowed to fly" is to be able to.
-pub fn is_leave(word: Str) -> Bool {
-  word is "allowed" | "permitted" | "free" | "meant" | "supposed" | "going" | "made" | "built"
-}
-
 pub fn part(name: Str) -> Part? {
   match name {
     "flippers" => :fins
@@ -190,8 +119,6 @@ pub fn implied_part(word: Str) -> Part? {
     else => part_for_quality(word)
   }
 }
-
-pub fn is_manner(word: Str) -> Bool { word is "well" | "fast" | "far" | "high" }
 
 // Whether the words end in an act that stands for a part, and how it's done, as in "run fast".
 pub fn ends_in_manner(phrase: [Text]) -> Bool {
