@@ -77,7 +77,8 @@ fn begins_with_kind_of(world: World, subject: Noun, words: [Text]) -> Bool {
 
 // Whether the words are like "an emu", "heavy birds" or "the heavy ones".
 fn picks_some_of(world: World, subject: Noun, phrase: Phrase) -> Bool {
-  start = phrase.object.find_where(word => not lexicon.picks_out(word)) else return false
+  start =
+    phrase.object.find_where(word => not lexicon.may_precede_spared_kind(word)) else return false
   name = phrase.object[start..]
 
   // A bare singular is no kind in "can sing but not crow", and a plural such as "voles" is no act.
@@ -103,8 +104,9 @@ fn check_lost_exceptions(world: World, subject: Noun, said: [Phrase]) {
     if has_verb { is_contrast = false }
 
     // "Save" is a verb in "can save emus".
-    is_set_aside = object[if has_verb { 1 } else { 0 }..].any(word => lexicon.leaves_out(word))
-      and find_suffix(object, 0, rest => begins_with_kind_of(world, subject, rest)) is not none
+    is_set_aside = object[if has_verb { 1 } else { 0 }..].any(
+      word => lexicon.hints_at_sparing(word)
+    ) and find_suffix(object, 0, rest => begins_with_kind_of(world, subject, rest)) is not none
     if is_set_aside or is_contrast and picks_some_of(world, subject, phrase) {
       fail Misreading.unclear_exception
     }

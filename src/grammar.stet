@@ -6,8 +6,9 @@ import ./denials { denials_in, left_in_place }
 import ./english { Noun }
 import ./family { Kind }
 import ./lexicon {
-  before_link, ends_name, everyone, is_every_creature, is_grammar, is_joiner, is_link,
-  is_preposition, is_relative, verb_of, without_article,
+  before_preposition, ends_name, is_any_preposition, is_joiner, is_never_in_name,
+  is_place_preposition, is_relative, names_all_creatures, sweeping_pronouns, verb_of,
+  without_article,
 }
 import ./misreadings { Misreading }
 import ./nature { Build }
@@ -20,14 +21,14 @@ import ./world { World }
 // and "birds simply" would.
 fn check_new_name(world: World, name: [Text]) {
   if name is ["of" | "the", ..]
-      or everyone.any(word => name.join(" ").starts_with(word))
-      or name.any(word => is_link(word) or lexicon.is_amount(word)) {
+      or sweeping_pronouns.any(word => name.join(" ").starts_with(word))
+      or name.any(word => is_any_preposition(word) or lexicon.is_amount(word)) {
     fail Misreading.not_one_kind
   }
 
   [first, .., last] = name else return
   is_odd = lexicon.is_auxiliary(first)
-    or name.any(word => lexicon.is_aside(word))
+    or name.any(word => lexicon.is_remark_on_name(word))
     or lexicon.is_adverb(last)
     or goes_past_plural(world, name)
   if is_odd { fail Misreading.odd_name(name.join(" ")) }
@@ -52,14 +53,17 @@ fn without_sort(name: [Text]) -> List<Text> {
 
 // Returns the world's own spelling of the name, if it has such a kind.
 pub fn noun(world: World, phrase: [Text], is_singular: Bool = false) -> Noun {
-  if phrase.is_empty() or phrase.any(word => is_grammar(word)) { fail Misreading.not_one_kind }
+  if phrase.is_empty() or phrase.any(word => is_never_in_name(word)) {
+    fail Misreading.not_one_kind
+  }
+
   if without_sort(phrase).size < phrase.size { fail Misreading.not_one_kind }
   name = phrase.join(" ")
   spoken = if is_singular { Noun.from_one(name) } else { Noun.guess(name) }
 
   // The name will be echoed in either number, and as the subject of a decree.
   for spelling in [spoken.one, spoken.many] {
-    if is_every_creature(spelling) { return world.name(family.root) }
+    if names_all_creatures(spelling) { return world.name(family.root) }
     if vocabulary.is_place_or_food(spelling) { fail Misreading.not_a_kind(name) }
     if find_suffix(vocabulary.words("{spelling} be"), 1, starts_predicate) != phrase.size {
       fail Misreading.verb_in_name(name)
@@ -73,7 +77,7 @@ pub fn noun(world: World, phrase: [Text], is_singular: Bool = false) -> Noun {
 
 fn find_kind(world: World, phrase: [Text]) -> Kind? {
   name = phrase.join(" ")
-  if is_every_creature(name) { family.root } else { world.find(Noun.guess(name)) }
+  if names_all_creatures(name) { family.root } else { world.find(Noun.guess(name)) }
 }
 
 fn is_kind(world: World, phrase: [Text]) -> Bool { find_kind(world, phrase) is not none }
@@ -99,7 +103,7 @@ pub fn find_suffix(words: [Text], from: Size, passes: fn([Text]) -> Bool) -> Siz
 
 fn place(object: [Text]) -> nature.Place {
   if object is ["under", "the", "ground"] { return :caves }
-  has_preposition = object.size > 1 and is_preposition(object[0])
+  has_preposition = object.size > 1 and is_place_preposition(object[0])
   name = without_article(if has_preposition { object[1..] } else { object }).join(" ")
   vocabulary.place(name) else fail Misreading.unknown_place(name)
 }
@@ -129,7 +133,7 @@ fn diet(world: World, object: [Text]) -> traits.Diet {
 // To deny "long legs" isn't to deny legs, and the dust has no other sort to leave.
 fn check_denied_whole(before_part: [Text]) {
   is_emphasis = before_part is ["at", "all"] | ["slightly" | "remotely" | "actually"]
-  if not (is_emphasis or before_part.all(word => lexicon.leaves_whole(word))) {
+  if not (is_emphasis or before_part.all(word => lexicon.is_filler_before_denied_part(word))) {
     fail Misreading.stray_denial
   }
 }
@@ -138,7 +142,7 @@ fn possession(world: World, object: [Text], is_given: Bool) -> Trait {
   name = if object is ["up", "to", _, ..] { object[2..] } else { without_article(object) }
 
   // "Thick fur" is fur, and so is "fur on their legs". But "no fur on their legs" isn't "no fur".
-  head = before_link(name)
+  head = before_preposition(name)
   if is_given or head.size == name.size {
     for start in 0..head.size {
       part = vocabulary.part(head[start..].join(" ")) else continue
@@ -160,8 +164,8 @@ fn stem(thing: Str) -> Text {
 // The last word is the quality in "quite furry" or "allowed to fly", and not in "afraid to fly" or
 // "afraid of flies".
 fn quality_word(object: [Text]) -> Text? {
-  is_leave = object is [.., leave, "to", _] and lexicon.is_leave(leave)
-  is_about_another = before_link(object).size < object.size and not is_leave
+  is_allowed = object is [.., leave, "to", _] and lexicon.means_able(leave)
+  is_about_another = before_preposition(object).size < object.size and not is_allowed
     or object.has("of") and object is not ["kind" | "sort", "of", _]
   if is_about_another { none } else { object[object.size - 1] }
 }
@@ -187,7 +191,9 @@ fn abilities(act: [Text], is_given: Bool) -> List<Trait> {
       return [:part(part, is_given)]
     }
 
-    if is_given and is_preposition(act[1]) { return [:part(part, true), :home(place(act[1..]))] }
+    if is_given and is_place_preposition(act[1]) {
+      return [:part(part, true), :home(place(act[1..]))]
+    }
   }
 
   verb = vocabulary.trick(act[0]) else act[0]
@@ -211,7 +217,7 @@ fn may_share_article(world: World, phrase: Phrase) -> Bool {
 fn names_kind(world: World, object: [Text]) -> Bool {
   if object.is_empty() or is_known_quality(object) { return false }
   if without_article(object).size < object.size { return true }
-  is_plural_in(world, object) and not object[1..].any(word => is_link(word))
+  is_plural_in(world, object) and not object[1..].any(word => is_any_preposition(word))
 }
 
 // Returns where the name of a known kind begins, after any adjectives. A bird of prey isn't a sort
@@ -245,12 +251,13 @@ fn remote_ancestor(world: World, decree: Decree) -> Noun? {
 fn add_parent(edit decree: Decree, world: World, object: [Text]) {
   is_singular = without_article(object).size < object.size
   name = without_sort(without_article(object))
-  if name.any(word => is_link(word)) { fail Misreading.not_one_kind }
+  if name.any(word => is_any_preposition(word)) { fail Misreading.not_one_kind }
   adjectives = kind_start(world, name)
     else name.find_where(word => vocabulary.build(word) is none)
     else fail Misreading.no_parent(name.join(" "))
   parent = noun(world, name[adjectives..], is_singular)
-  words = name[..adjectives].filter(word => is_singular or not lexicon.is_stray(word))
+  words =
+    name[..adjectives].filter(word => is_singular or not lexicon.is_filler_before_parent(word))
   is_described = words.any(word => not lexicon.is_degree(word))
   if decree.is_plain() { check_move(world, decree.subject, parent, is_described) }
   decree.parent = parent
@@ -332,7 +339,7 @@ fn is_about_living(words: [Text]) -> Bool {
 // As in "in the sea".
 fn is_somewhere(words: [Text]) -> Bool {
   words is [preposition, _, ..]
-    and is_preposition(preposition)
+    and is_place_preposition(preposition)
     and vocabulary.place(without_article(words[1..]).join(" ")) is not none
 }
 

@@ -30,7 +30,7 @@ pub fn calls_for_verb(word: Str) -> Bool {
 }
 
 // To be "allowed to fly" is to be able to.
-pub fn is_leave(word: Str) -> Bool {
+pub fn means_able(word: Str) -> Bool {
   word is "allowed" | "permitted" | "free" | "meant" | "supposed" | "going" | "made" | "built"
 }
 
@@ -42,19 +42,21 @@ pub fn is_relative(word: Str) -> Bool { word is "that" | "which" | "who" }
 
 pub fn is_joiner(word: Str) -> Bool { is_relative(word) or word is "and" | "but" | "or" | "nor" }
 
-pub fn is_preposition(word: Str) -> Bool { word is "in" | "on" | "at" | "among" | "under" }
+// These may introduce a home or a bed, as in "in the sea".
+pub fn is_place_preposition(word: Str) -> Bool { word is "in" | "on" | "at" | "among" | "under" }
 
-// What follows one of these is about something else, as "mice" is in "a friend to mice".
-pub fn is_link(word: Str) -> Bool {
-  is_preposition(word)
+// What follows one of these is about something else, as "mice" is in "a friend to mice". "Of" and
+// "with" aren't here, since "lots of legs" and "with legs" both give legs.
+pub fn is_any_preposition(word: Str) -> Bool {
+  is_place_preposition(word)
     or word is "to" | "for" | "from" | "by" | "like" | "near" | "about" | "around" | "as"
     or word is "over" | "above" | "below" | "beneath" | "behind" | "between" | "inside" | "into"
     or word is "along" | "across" | "against"
 }
 
-// The words before any link, such as "fur" in "fur on their legs".
-pub fn before_link(words: [Text]) -> [Text] {
-  words[..find_suffix(words, 1, rest => is_link(rest[0])) else words.size]
+// The words before any preposition, such as "fur" in "fur on their legs".
+pub fn before_preposition(words: [Text]) -> [Text] {
+  words[..find_suffix(words, 1, rest => is_any_preposition(rest[0])) else words.size]
 }
 
 // Words that qualify another.
@@ -68,29 +70,32 @@ pub fn is_sort(word: Str) -> Bool {
     or word is "species" | "variety" | "varieties"
 }
 
+// These stay with the quality that follows them, as in "rather shy".
 pub fn is_degree(word: Str) -> Bool {
   word is "quite" | "rather" | "too" | "so" | "far" | "much" | "really" | "fairly" | "slightly"
     or word is "somewhat" | "mostly" | "highly" | "extremely" | "terribly" | "incredibly"
 }
 
+// These make a decree true only in part, so a line that has one is turned down.
 pub fn is_hedge(word: Str) -> Bool {
   word is "often" | "sometimes" | "occasionally" | "rarely" | "seldom" | "hardly" | "barely"
     or word is "scarcely" | "almost" | "nearly" | "less" | "might" | "maybe" | "perhaps"
 }
 
+// These are dropped from a line before it's read.
 pub fn is_passed_over(word: Str) -> Bool {
   word is "always" | "usually" | "only" | "other" | "very"
 }
 
 // These describe nothing before a plural, as in "lions are all cats".
-pub fn is_stray(word: Str) -> Bool {
+pub fn is_filler_before_parent(word: Str) -> Bool {
   word is "all" | "both" | "each" | "just" | "actually" | "simply" | "still"
 }
 
 // Names.
 
-// These would make a name that picks out some of a kind, or several kinds, or none.
-pub fn is_grammar(word: Str) -> Bool {
+// With one of these, a name would pick out some of a kind, or several kinds, or none.
+pub fn is_never_in_name(word: Str) -> Bool {
   is_joiner(word)
     or is_denial(word)
     or verb_of(word) is not none
@@ -100,15 +105,16 @@ pub fn is_grammar(word: Str) -> Bool {
     or is_hedge(word)
 }
 
-pub fn ends_name(word: Str) -> Bool { is_grammar(word) or is_link(word) }
+pub fn ends_name(word: Str) -> Bool { is_never_in_name(word) or is_any_preposition(word) }
 
+// These would make a new kind of some of an old one, as in "many birds".
 pub fn is_amount(word: Str) -> Bool {
   word is "none" | "nothing" | "nobody" | "few" | "several" | "many" | "lots" | "plenty" | "half"
     or word is "both" | "certain" | "this" | "these" | "those"
 }
 
-// These are said around a name, and are no part of it.
-pub fn is_aside(word: Str) -> Bool {
+// These are said around a name, as in "actually penguins", and are no part of a new one.
+pub fn is_remark_on_name(word: Str) -> Bool {
   word is "actually" | "please" | "let" | "then" | "so" | "yet" | "still" | "just" | "however"
     or word is "could" | "would" | "because" | "while" | "if" | "everywhere" | "again"
 }
@@ -119,12 +125,15 @@ pub fn is_adverb(word: Str) -> Bool {
   word.ends_with("ly") and not word.contains("-") and not nouns_in_ly.any(it => word.ends_with(it))
 }
 
-pub fn is_every_creature(name: Str) -> Bool {
+// By itself, each of these means all creatures.
+pub fn names_all_creatures(name: Str) -> Bool {
   name is "animal" | "animals" | "things" | "everything" | "everyone" | "everybody"
 }
 
-// Before a description, each of these means all creatures. No kind's name begins with one.
-pub const everyone: List<Text> = [
+// Before a description, each of these means all creatures, and no kind's name begins with one. This
+// differs from `names_all_creatures` because a bare "anything" is turned down, and because a name
+// may begin with "animal".
+pub const sweeping_pronouns: List<Text> = [
   "everything", "everyone", "everybody", "anything", "anyone", "anybody",
 ]
 
@@ -132,14 +141,18 @@ pub const everyone: List<Text> = [
 
 pub fn is_denial(word: Str) -> Bool { word is "not" | "never" | "no" | "neither" }
 
+// "Without" denies too, but it's also a verb, and so isn't in `is_denial`.
 pub fn denies(word: Str) -> Bool { is_denial(word) or word == "without" }
 
+// These deny something wherever they stand, in a way that the game can't read.
 pub fn is_roundabout_denial(word: Str) -> Bool {
   word is "instead" | "except" | "lack" | "lacks" | "lacking" | "zero" | "forbidden"
     or word is "incapable" | "devoid" | "none" | "lieu"
 }
 
-// These say that a thing isn't there, and would otherwise pass for describing it.
+// These say that a thing isn't there, and would otherwise pass for describing it. Unlike those of
+// `is_roundabout_denial`, they may deny nothing, as in "can shed their scales" or "have a lost
+// look".
 pub fn is_loss(word: Str) -> Bool {
   word is "lost" | "missing" | "gone" | "absent" | "absence" | "nonexistent" | "non-existent" | "0"
     or word is "shed" | "dropped" | "outgrown" | "given" | "traded" | "swapped" | "exchanged"
@@ -160,21 +173,21 @@ pub fn stresses_denial(word: Str) -> Bool {
 }
 
 // These don't describe the part in "haven't got their fur" or "no trace of fur".
-pub fn leaves_whole(word: Str) -> Bool {
+pub fn is_filler_before_denied_part(word: Str) -> Bool {
   word is "got" | "their" | "its" | "a" | "an" | "the" | "single" | "more" | "trace" | "of"
     or is_sort(word)
 }
 
 // Sparings.
 
-// These may make an exception, as in "aside from emus", but not one that the game can read.
-pub fn leaves_out(word: Str) -> Bool {
+// These may spare a kind, as in "aside from emus", but not in a way that the game can read.
+pub fn hints_at_sparing(word: Str) -> Bool {
   word is "aside" | "save" | "bar" | "barring" | "besides" | "minus" | "unlike" | "excluded"
     or word is "excepting" | "excepted" | "exception" | "exceptions"
 }
 
 // These may stand before the name in "but not for the heavy birds".
-pub fn picks_out(word: Str) -> Bool {
+pub fn may_precede_spared_kind(word: Str) -> Bool {
   word is "a" | "an" | "the" | "all" | "some" | "just" | "for" | "including" | "counting"
     or vocabulary.build(word) is not none
 }

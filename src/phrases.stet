@@ -2,8 +2,8 @@
 import ./denials { hidden_denial, parts_named }
 import ./english { Noun }
 import ./lexicon {
-  Verb, calls_for_verb, denies, is_auxiliary, is_denial, is_joiner, is_preposition, is_pronoun,
-  is_relative, verb_of,
+  Verb, calls_for_verb, denies, is_auxiliary, is_denial, is_joiner, is_place_preposition,
+  is_pronoun, is_relative, verb_of,
 }
 import ./misreadings { Misreading }
 import ./nature { Build }
@@ -25,7 +25,8 @@ pub data Phrase {
 fn hides_denial(object: [Text]) -> Bool {
   object is ["lost" | "missing", _, ..]
     or object.any(word => is_denial(word) or lexicon.is_roundabout_denial(word))
-    or object.find_where(word => lexicon.leaves_out(word)) is some(at) and is_sweeping(object[..at])
+    or object.find_where(word => lexicon.hints_at_sparing(word)) is some(at)
+      and is_sweeping(object[..at])
     or ["in place of", "in the place of", "as opposed to"].any(
       words => " {object.join(" ")} ".contains(" {words} ")
     )
@@ -60,7 +61,8 @@ fn has_clause(object: [Text]) -> Bool { object.any(word => lexicon.begins_clause
 fn starts_act(rest: [Text]) -> Bool {
   word = rest.first() else return false
   size = if vocabulary.ends_in_manner(rest.first_items(2)) { 2 } else { 1 }
-  is_alone = rest[size..] is [] | ["and" | "but" | "or" | "nor", ..] or is_preposition(rest[1])
+  is_alone =
+    rest[size..] is [] | ["and" | "but" | "or" | "nor", ..] or is_place_preposition(rest[1])
   vocabulary.trick(word) is not none or vocabulary.implied_part(word) is not none and is_alone
 }
 
@@ -143,7 +145,7 @@ pub fn split(predicate: [Text]) -> List<Phrase> {
 fn adds_manner(before: Phrase, words: [Text]) -> Bool {
   has_act = before.verb == :act
     or before.excess() is not none
-    or before.object.any(word => lexicon.is_leave(word))
+    or before.object.any(word => lexicon.means_able(word))
   if before.is_denied or not has_act or words is not [.., "and", _] { return false }
   words.find_last_where(word => word != "and" and not lexicon.is_manner(word)) is some(act)
     and vocabulary.ends_in_manner(words.first_items(act + 2))
@@ -162,11 +164,11 @@ fn share_act(edit found: List<Phrase>) {
 // "Flies high and far" has "able to fly high" and "able to fly far".
 pub fn Phrase.manners(self) -> List<Quirk> {
   [.., act, how] = @object else return []
-  is_leave = @verb == :be
+  is_allowed = @verb == :be
     and @excess() is none
     and @object is [.., leave, "to", _, _]
-    and lexicon.is_leave(leave)
-  is_act = @verb == :act and @object.size == 2 or is_leave
+    and lexicon.means_able(leave)
+  is_act = @verb == :act and @object.size == 2 or is_allowed
   if not (is_act and vocabulary.ends_in_manner(@object)) { return [] }
   ([how] + @more_manners).map(manner => Quirk.being("able to {Noun.guess(act).one} {manner}"))
 }
@@ -398,7 +400,7 @@ fn Phrase.act(self) -> Text? {
   if @verb == :act { return @object[0] }
   for at in 1..@object.size {
     [word, "to", act, ..] = @object[at - 1..] else continue
-    if lexicon.is_leave(word) or starts_act([act]) { return act }
+    if lexicon.means_able(word) or starts_act([act]) { return act }
   }
 
   none

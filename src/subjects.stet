@@ -50,7 +50,7 @@ fn known_name_size(world: World, words: [Text]) -> Size? {
 
 // The largest size that passes the test, of those that a name at the start of the words could have.
 fn longest_name(words: [Text], passes: fn(Size) -> Bool) -> Size? {
-  longest = words.find_where(word => is_grammar(word)) else words.size
+  longest = words.find_where(word => is_never_in_name(word)) else words.size
   for size in reverse 1..longest + 1 {
     if passes(size) { return size }
   }
@@ -88,7 +88,7 @@ fn subject(world: World, phrase: [Text], verb: Str) -> Decree {
   words =
     without_article(if phrase is ["all" | "every" | "each", _, ..] { phrase[1..] } else { phrase })
   (name, description) = split_description(world, words)
-  is_anything = description is not none and name is [word] and everyone.has(word)
+  is_anything = description is not none and name is [word] and sweeping_pronouns.has(word)
   Decree {
     subject: if is_anything { world.name(family.root) } else { noun(world, name, is_singular) },
     description,
@@ -97,12 +97,15 @@ fn subject(world: World, phrase: [Text], verb: Str) -> Decree {
 
 fn split_description(world: World, words: [Text]) -> ([Text], Description?) {
   // As in "everything heavy".
-  if words is [first, next, ..] and everyone.has(first) and vocabulary.build(next) is some(build) {
+  if words is [first, next, ..]
+      and sweeping_pronouns.has(first)
+      and vocabulary.build(next) is some(build) {
     if words.size > 2 { fail Misreading.odd_description }
     return (words[..1], :build(build))
   }
 
-  if find_suffix(words, 1, rest => is_relative(rest[0]) or is_preposition(rest[0])) is some(at) {
+  if find_suffix(words, 1, rest => is_relative(rest[0]) or is_place_preposition(rest[0]))
+      is some(at) {
     name = words[..at]
     if leading_build(world, name) is not none { fail Misreading.odd_description }
     if has_remark(world, name) { fail Misreading.odd_name(name.join(" ")) }
@@ -141,7 +144,7 @@ fn has_remark(world: World, name: [Text]) -> Bool {
 
 // Reads "that are heavy", "that live in the sea" or "in the sea".
 fn clause(world: World, name: [Text], words: [Text]) -> Description {
-  if is_preposition(words[0]) { return dwelling(words) }
+  if is_place_preposition(words[0]) { return dwelling(words) }
   [_, verb, word, ..] = words else fail Misreading.odd_description
   if verb_of(verb) == :live { return dwelling(words[2..]) }
   if verb_of(verb) != :be or words.size > 3 { fail Misreading.odd_description }
