@@ -5,7 +5,9 @@ import ./family { Kind }
 import ./grammar
 import ./lexicon { ends_name, without_article }
 import ./misreadings { Misreading }
+import ./names
 import ./vocabulary { is_place_or_food }
+import ./wording
 import ./world { World }
 
 pub type Command =
@@ -54,7 +56,7 @@ pub fn read_command(world: World, words: [Text]) -> Command {
 
 fn kind_named(world: World, phrase: [Text]) -> Kind {
   name = without_article(phrase)
-  world.find(grammar.noun(world, name)) else fail Misreading.unknown_kind(name.join(" "))
+  world.find(names.noun(world, name)) else fail Misreading.unknown_kind(name.join(" "))
 }
 
 fn decree_to_repeal(world: World, phrase: [Text]) -> Size {
@@ -100,7 +102,7 @@ fn opens_with_creature(world: World, phrase: [Text]) -> Bool {
 
 // "Let there be" makes a kind of a creature, and a wonder of anything else.
 fn summons(world: World, phrase: [Text]) -> Command {
-  plain = grammar.plain_words(phrase)
+  plain = wording.plain_words(phrase)
   if not plain.split_where(word => word == "and").any(item => opens_with_creature(world, item)) {
     return :wonder(phrase.join(" "))
   }
@@ -110,5 +112,5 @@ fn summons(world: World, phrase: [Text]) -> Command {
     fail Misreading.more_than_a_kind
   }
 
-  :decree(Decree { subject: grammar.noun(world, name, is_singular: plain is ["a" | "an", ..]) })
+  :decree(Decree { subject: names.noun(world, name, is_singular: plain is ["a" | "an", ..]) })
 }

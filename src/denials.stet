@@ -6,6 +6,7 @@ import ./nature { Part }
 import ./phrases { Phrase }
 import ./traits { Trait }
 import ./vocabulary
+import ./wording
 
 pub data Denial { verb: Verb, words: List<Text> }
 
@@ -99,7 +100,7 @@ fn wordings_of(trait: Trait) -> List<(Verb, Text)> {
 
   things = if trait is :quirk(:being(quality), _) { things_behind(quality) } else { [] }
   (said + things.map(thing => (Verb.have, thing))).map(
-    ((verb, text)) => (verb, gist(vocabulary.words(text)))
+    ((verb, text)) => (verb, gist(wording.words(text)))
   )
 }
 

@@ -17,7 +17,7 @@ fn except_at(world: World, sentence: [Text], at: Size) -> List<Text>? {
   // Nobody is spared in "not only birds but emus" or "but emus only".
   if names.is_empty() or not has_not and has_not_only(front) or rest is ["only"] { return none }
 
-  clause = vocabulary.words("except {english.series(names.map(name => name.many))}")
+  clause = wording.words("except {english.series(names.map(name => name.many))}")
   reworded = front + clause + rest
   decree = (split_subject(world, plain_words(reworded)).0) catch _ { return none }
   is_exception =

@@ -13,7 +13,7 @@ import ./page { Page }
 import ./petitions { Case, cases_of, docket, grievances }
 import ./scenery
 import ./survey
-import ./vocabulary
+import ./wording
 import ./world { Paradox, RevivedParadox }
 
 pub type Game {
@@ -32,7 +32,7 @@ pub fn Game.respond(edit self, edit page: Page, line: Str) {
   claim if commands.read_command failed _ or Game.obey failed _ { identical(self, old self) }
 
   if line.is_blank() { return }
-  words = vocabulary.sentence(line)
+  words = wording.sentence(line)
   @obey(edit page, commands.read_command(@chronicle.world, words)) catch problem {
     page.say(match problem {
       Misreading(misreading) => guidance.explain(misreading)

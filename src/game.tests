@@ -321,7 +321,7 @@ fn expect_faithful_echo(line: Str) {
   world = game.chronicle.world
   for kind in world.tree.kinds() {
     plea = Decree { subject: world.name(kind), traits: [:build(:tiny)], is_amendment: true }
-    expect grammar.read_decree(world, vocabulary.words(plea.text())).subject == plea.subject
+    expect grammar.read_decree(world, wording.words(plea.text())).subject == plea.subject
   }
 }
 
@@ -772,7 +772,7 @@ test "every kind that a spokesman names is seen to have his need" (
     (before, some(after)) = game.play([summons]).cut_text(" cannot ") else continue
     need = after.cut('.').0
     names = before.cut_last('.').1 else panic("an entrance comes first")
-    for name in vocabulary.words(names).split_where(word => word == "and") {
+    for name in wording.words(names).split_where(word => word == "and") {
       if name is [_, "more"] { continue }
       state = game.play(["look {name.join(" ")}"])
       expect state.cut('.').0.cut_text(" cannot ").1 is some(needs) and needs.contains(need)

@@ -6,100 +6,19 @@ import ./denials { denials_in, left_in_place }
 import ./english { Noun }
 import ./family { Kind }
 import ./lexicon {
-  before_preposition, ends_name, is_any_preposition, is_joiner, is_never_in_name,
-  is_place_preposition, is_relative, names_all_creatures, sweeping_pronouns, verb_of,
-  without_article,
+  before_preposition, ends_name, is_any_preposition, is_joiner, is_place_preposition, is_relative,
+  sweeping_pronouns, verb_of, without_article,
 }
 import ./misreadings { Misreading }
+import ./names {
+  find_kind, is_kind, is_plural, is_plural_in, is_same_kind, longest_name, noun, without_sort,
+}
 import ./nature { Build }
 import ./phrases { Phrase, starts_predicate }
 import ./traits { Description, Topic, Trait, can_give }
 import ./vocabulary { without_manner }
+import ./wording { check_hedges, find_suffix, plain_words }
 import ./world { World }
-
-// Fails if the words would make a new kind out of a remark about an old one, as "all of the birds"
-// and "birds simply" would.
-fn check_new_name(world: World, name: [Text]) {
-  if name is ["of" | "the", ..]
-      or sweeping_pronouns.any(word => name.join(" ").starts_with(word))
-      or name.any(word => is_any_preposition(word) or lexicon.is_amount(word)) {
-    fail Misreading.not_one_kind
-  }
-
-  [first, .., last] = name else return
-  is_odd = lexicon.is_auxiliary(first)
-    or name.any(word => lexicon.is_remark_on_name(word))
-    or lexicon.is_adverb(last)
-    or goes_past_plural(world, name)
-  if is_odd { fail Misreading.odd_name(name.join(" ")) }
-}
-
-// "Emu wrens", "sheep ticks" and "birds of prey" are names, and "emus generally" isn't.
-fn goes_past_plural(world: World, name: [Text]) -> Bool {
-  for end in 1..name.size {
-    start = Noun.from_many(name[..end].join(" ")) else continue
-    if start.one != start.many and name[end] != "of" and is_kind(world, name[..end]) { return true }
-  }
-
-  false
-}
-
-// A "big type of bird" is a big bird.
-fn without_sort(name: [Text]) -> List<Text> {
-  at = name.find("of") else return name
-  is_sort = 0 < at < name.size - 1 and lexicon.is_sort(name[at - 1])
-  if is_sort { name[..at - 1] + name[at + 1..] } else { name }
-}
-
-// Returns the world's own spelling of the name, if it has such a kind.
-pub fn noun(world: World, phrase: [Text], is_singular: Bool = false) -> Noun {
-  if phrase.is_empty() or phrase.any(word => is_never_in_name(word)) {
-    fail Misreading.not_one_kind
-  }
-
-  if without_sort(phrase).size < phrase.size { fail Misreading.not_one_kind }
-  name = phrase.join(" ")
-  spoken = if is_singular { Noun.from_one(name) } else { Noun.guess(name) }
-
-  // The name will be echoed in either number, and as the subject of a decree.
-  for spelling in [spoken.one, spoken.many] {
-    if names_all_creatures(spelling) { return world.name(family.root) }
-    if vocabulary.is_place_or_food(spelling) { fail Misreading.not_a_kind(name) }
-    if find_suffix(vocabulary.words("{spelling} be"), 1, starts_predicate) != phrase.size {
-      fail Misreading.verb_in_name(name)
-    }
-  }
-
-  if world.find(spoken) is some(kind) { return world.name(kind) }
-  for spelling in [spoken.one, spoken.many] { check_new_name(world, vocabulary.words(spelling)) }
-  spoken
-}
-
-fn find_kind(world: World, phrase: [Text]) -> Kind? {
-  name = phrase.join(" ")
-  if names_all_creatures(name) { family.root } else { world.find(Noun.guess(name)) }
-}
-
-fn is_kind(world: World, phrase: [Text]) -> Bool { find_kind(world, phrase) is not none }
-
-fn is_plural(phrase: [Text]) -> Bool { Noun.from_many(phrase.join(" ")) is not none }
-
-// Goes by the kind's own name if there is one, for "cactus" looks like a plural and "caribous"
-// doesn't.
-fn is_plural_in(world: World, phrase: [Text]) -> Bool {
-  spoken = phrase.join(" ")
-  name = world.name(world.find(Noun.guess(spoken)) else return is_plural(phrase))
-  spoken == name.many or spoken != name.one and is_plural(phrase)
-}
-
-// Returns the first position, at `from` or later, at which the rest of the words pass the test.
-pub fn find_suffix(words: [Text], from: Size, passes: fn([Text]) -> Bool) -> Size? {
-  for at in from..words.size {
-    if passes(words[at..]) { return at }
-  }
-
-  none
-}
 
 fn place(object: [Text]) -> nature.Place {
   if object is ["under", "the", "ground"] { return :caves }
@@ -158,7 +77,7 @@ fn possession(world: World, object: [Text], is_given: Bool) -> Trait {
 }
 
 fn stem(thing: Str) -> Text {
-  Noun.guess(without_article(vocabulary.words(thing)).join(" ")).one
+  Noun.guess(without_article(wording.words(thing)).join(" ")).one
 }
 
 // The last word is the quality in "quite furry" or "allowed to fly", and not in "afraid to fly" or
@@ -403,35 +322,6 @@ fn settle_build(edit decree: Decree, world: World, denied: [Build]) {
   decree.traits.push(:build(choices.first_where(build => not denied.has(build)) else had))
 }
 
-// Returns the sentence without the little words that add nothing to a decree, and with "except" for
-// those that mean it.
-pub fn plain_words(sentence: [Text]) -> List<Text> {
-  if sentence.has("than") { fail Misreading.comparison }
-  var kept = List<Text>()
-  for at, word in sentence {
-    match sentence[..at + 1] {
-      [.., "not", "only" | "just"] => _ = kept.pop()  // This denies nothing.
-      [.., "and", "only"] => kept.push("but")         // "No legs, only scales" gives scales.
-      [_, .., "a", "bit"] if sentence[at..] is not [_, "of", ..] => kept[kept.size - 1] = "slightly"
-      [.., "excluding"] => kept.push("except")
-      [.., "apart", "from"] => kept[kept.size - 1] = "except"
-      [.., "with", "the", "exception", "of"] => {
-        kept.truncate(kept.size - 3)
-        kept.push("except")
-      }
-      [_, .., "each", "other"] => kept.push(word)
-      _ if lexicon.is_passed_over(word) => if kept is [.., "a" | "an"]
-          and sentence.get(at + 1) is some(next) {
-        kept[kept.size - 1] = english.article(next)
-      }
-      _ if kept is [.., "non" | "non-"] => kept[kept.size - 1] = "non-{word.trim_prefix("-")}"
-      else => kept.push(word)
-    }
-  }
-
-  kept
-}
-
 // No player can name this kind.
 const stand_in = Noun { one: "?", many: "?" }
 
@@ -475,14 +365,6 @@ fn lift_denials(edit decree: Decree, said: [Phrase]) {
   }
 }
 
-// A decree holds for all of a kind at all times, so it can't be obeyed by halves.
-fn check_hedges(sentence: [Text]) {
-  for at, word in sentence {
-    if lexicon.is_hedge(word) { fail Misreading.hedge(word) }
-    if sentence[at..] is ["not", "always", ..] { fail Misreading.hedge("not always") }
-  }
-}
-
 // Without their little words, "don't have only wings" and "aren't very furry" would take the part.
 fn check_partial_denials(sentence: [Text]) {
   for clause in sentence.split_where(word => word is "and" | "but") {
@@ -507,7 +389,7 @@ fn check_partial_denials(sentence: [Text]) {
 // mice".
 fn without_verb(world: World, said: [Phrase], text: Str) -> Misreading {
   verb = said.flat_map(phrase => phrase.lead).last_where(word => verb_of(word) is not none)
-  ends_in_kind = find_suffix(vocabulary.words(text), 0, rest => is_kind(world, rest)) is not none
+  ends_in_kind = find_suffix(wording.words(text), 0, rest => is_kind(world, rest)) is not none
   if verb is some("are" | "be") and ends_in_kind {
     :verb_or_description(text)
   } else {
@@ -570,13 +452,8 @@ fn parse(world: World, sentence: [Text]) -> Decree {
   decree
 }
 
-// A plural such as "cactuses" doesn't give its singular away, but it finds the same kind.
-fn is_same_kind(first: Noun, second: Noun) -> Bool {
-  first.one == second.one or first.many == second.many
-}
-
 fn reads_back(world: World, decree: Decree) -> Bool {
-  echo = parse(world, vocabulary.sentence(decree.text())) catch _ { return false }
+  echo = parse(world, wording.sentence(decree.text())) catch _ { return false }
   has_same_parent = match (echo.parent, decree.parent) {
     (some(first), some(second)) => is_same_kind(first, second)
     (first, second) => first == second

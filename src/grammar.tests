@@ -3,9 +3,7 @@ import ./nature { Food, Part, Place }
 import ./spoken { Name, Saying, generated_world, world_of }
 import ./world { Paradox }
 
-fn decree_in(world: World, sentence: Str) -> Decree {
-  read_decree(world, vocabulary.words(sentence))
-}
+fn decree_in(world: World, sentence: Str) -> Decree { read_decree(world, wording.words(sentence)) }
 
 fn with_birds() -> World {
   world = World.new()
@@ -341,7 +339,7 @@ test "however a parent is described, it's the parent and the rest are qualities"
 
 // The words of the saying's decree, with another put in at any position.
 fn with_word(saying: Saying, word: Str, position: u8) -> List<Text> {
-  var words = vocabulary.words(saying.decree().text())
+  var words = wording.words(saying.decree().text())
   words.insert(Int(position) % (words.size + 1), word)
   words
 }
@@ -795,7 +793,7 @@ test "wherever an act is given, a manner after it only keeps off its own denial"
     for manner in manners + ["very well", "far and fast"] {
       var meant = decree_in(with_birds(), line.replace("ACT", asset.act))
       if not line.contains("too heavy") {
-        hows = vocabulary.words(manner).filter(word => manners.has(word))
+        hows = wording.words(manner).filter(word => manners.has(word))
         meant.traits += hows.map(how => Trait.lifted(:being("able to {asset.act} {how}")))
       }
 

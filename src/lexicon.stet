@@ -1,7 +1,7 @@
 // The lists of words that shape a sentence, grouped by the job that they do. Those that name
 // places, foods, builds, parts and acts are in vocabulary.stet.
-import ./grammar { find_suffix }
 import ./vocabulary
+import ./wording { find_suffix }
 
 // Verbs.
 

@@ -9,6 +9,7 @@ import ./misreadings { Misreading }
 import ./nature { Build }
 import ./traits { Quirk }
 import ./vocabulary
+import ./wording
 
 // What one part of a sentence says, as in "and has no" and "wings".
 pub data Phrase {
@@ -87,7 +88,7 @@ pub fn Phrase.may_hide_verb(self) -> Bool {
 
 // Whether "and OBJECT" is understood after an earlier object of "be" or "have", with no verb.
 pub fn can_share_verb(verb: Str, earlier: Str, object: Str) -> Bool {
-  words = vocabulary.words("and {object}")
+  words = wording.words("and {object}")
   previous = if earlier.trim_prefix("not ").starts_with("able to ") {
     some(Verb.act)
   } else {

@@ -8,14 +8,14 @@ import ./grammar
 import ./nature { Build, Food, Part, Place }
 import ./page { Page }
 import ./traits { Description, Trait, can_give }
-import ./vocabulary { build }
+import ./wording
 import ./world { World }
 
 // The sentences are separated by full stops.
 pub fn world_of(sentences: Str) -> World {
   var world = World.new()
   for sentence in sentences.split('.') {
-    decree = grammar.read_decree(world, vocabulary.words(sentence))
+    decree = grammar.read_decree(world, wording.words(sentence))
     world = world.after(decree)
   }
 

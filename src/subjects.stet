@@ -48,16 +48,6 @@ fn known_name_size(world: World, words: [Text]) -> Size? {
   longest_name(words, size => ends_item(words[size..]) and is_kind(world, words[..size]))
 }
 
-// The largest size that passes the test, of those that a name at the start of the words could have.
-fn longest_name(words: [Text], passes: fn(Size) -> Bool) -> Size? {
-  longest = words.find_where(word => is_never_in_name(word)) else words.size
-  for size in reverse 1..longest + 1 {
-    if passes(size) { return size }
-  }
-
-  none
-}
-
 // Passes over the verb of a description, as in "birds that are heavy live on the ice".
 fn main_verb(world: World, words: [Text]) -> Size? {
   start = if words is ["a" | "an" | "the" | "all" | "every" | "each", ..] { 1 } else { 0 }
@@ -167,8 +157,7 @@ fn check_description(world: World, decree: Decree, denied: [Build]) {
     if not can_give(description, trait) { fail Misreading.described_trait(trait.topic()) }
 
     // "Heavy birds eat heavy birds" would make birds, and also a kind called "heavy birds".
-    if trait is :diet(:prey(prey))
-        and leading_build(world, vocabulary.words(prey.many)) is not none {
+    if trait is :diet(:prey(prey)) and leading_build(world, wording.words(prey.many)) is not none {
       fail Misreading.not_one_kind
     }
   }

@@ -1,53 +1,7 @@
-// The words that a player may use for the things in nature.stet.
-import unicode
+// What a player may call each place, food, build and part, and the acts and qualities that the game
+// knows, with any part that each stands for. The words that shape a sentence are in lexicon.stet.
 import ./lexicon { is_manner }
 import ./nature { Build, Food, Part, Place }
-
-// Splits a line into lower-case words. A comma or "&" is "and", and other punctuation a space.
-pub fn words(line: Str) -> List<Text> {
-  var spaced = ""
-  for char in unicode.lower(unicode.nfc(line)).chars {
-    match char {
-      ',' | '&' => spaced.add(" and ")
-      '\'' | '’' => spaced.add("'")
-      '-' => spaced.add("-")
-      else => spaced.push_char(if is_word_char(char) { char } else { ' ' })
-    }
-  }
-
-  spaced.words().map(word => word.trim_chars("'")).filter(word => word != "").flat_map(spelled_out)
-}
-
-// The words of a whole line, without any "too" or ", too" that ends it.
-pub fn sentence(line: Str) -> List<Text> {
-  var said = words(line)
-  while said is [_, .., "too"] {
-    _ = said.pop()
-    if said is [_, .., "and"] { _ = said.pop() }
-  }
-
-  said
-}
-
-fn is_word_char(char: Char) -> Bool {
-  is_visible = unicode.is_printable(char) and not char.is_space() and not char.is_unsafe_to_print()
-  is_visible and not unicode.is_punctuation_or_symbol(char)
-}
-
-fn spelled_out(word: Str) -> List<Text> {
-  match word {
-    "cannot" | "can't" | "cant" | "couldn't" => ["can", "not"]
-    "isn't" | "isnt" | "aren't" | "arent" | "wasn't" | "weren't" | "ain't" => ["be", "not"]
-    "hasn't" | "hasnt" | "haven't" | "havent" => ["do", "not", "have"]
-    "dont" | "doesnt" => ["do", "not"]
-    "won't" | "wont" => ["will", "not"]
-    "shan't" => ["shall", "not"]
-    "mustn't" | "shouldn't" => [word.trim_suffix("n't"), "not"]
-    "unable" => ["not", "able"]
-    _ if word.ends_with("n't") => ["do", "not"]
-    else => [word]
-  }
-}
 
 pub fn place(name: Str) -> Place? {
   match name {

@@ -1,3 +1,5 @@
+import ./wording { words }
+
 expect words("  \"All BIRDS can't fly, alas!\"")
   == ["all", "birds", "can", "not", "fly", "and", "alas"]
 
