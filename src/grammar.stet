@@ -1,26 +1,23 @@
 // Reads a sentence, such as "a penguin is a bird that is heavy", as a decree.
-part exceptions, subjects
-
 import ./decrees { Decree }
 import ./denials { denials_in, left_in_place }
 import ./english { Noun }
 import ./family { Kind }
 import ./lexicon {
-  before_preposition, ends_name, is_any_preposition, is_joiner, is_place_preposition, is_relative,
-  sweeping_pronouns, verb_of, without_article,
+  before_preposition, ends_name, is_any_preposition, is_place_preposition, verb_of, without_article,
 }
 import ./misreadings { Misreading }
-import ./names {
-  find_kind, is_kind, is_plural, is_plural_in, is_same_kind, longest_name, noun, without_sort,
-}
+import ./names { is_kind, is_plural, is_plural_in, is_same_kind, noun, without_sort }
 import ./nature { Build }
-import ./phrases { Phrase, starts_predicate }
-import ./traits { Description, Topic, Trait, can_give }
+import ./phrases { Phrase }
+import ./sparings { check_lost_sparings, check_sparing, with_except }
+import ./subjects { check_description, split_subject }
+import ./traits { Topic, Trait }
 import ./vocabulary { without_manner }
 import ./wording { check_hedges, find_suffix, plain_words }
 import ./world { World }
 
-fn place(object: [Text]) -> nature.Place {
+pub fn read_place(object: [Text]) -> nature.Place {
   if object is ["under", "the", "ground"] { return :caves }
   has_preposition = object.size > 1 and is_place_preposition(object[0])
   name = without_article(if has_preposition { object[1..] } else { object }).join(" ")
@@ -111,7 +108,7 @@ fn abilities(act: [Text], is_given: Bool) -> List<Trait> {
     }
 
     if is_given and is_place_preposition(act[1]) {
-      return [:part(part, true), :home(place(act[1..]))]
+      return [:part(part, true), :home(read_place(act[1..]))]
     }
   }
 
@@ -256,7 +253,7 @@ fn is_about_living(words: [Text]) -> Bool {
 }
 
 // As in "in the sea".
-fn is_somewhere(words: [Text]) -> Bool {
+pub fn is_somewhere(words: [Text]) -> Bool {
   words is [preposition, _, ..]
     and is_place_preposition(preposition)
     and vocabulary.place(without_article(words[1..]).join(" ")) is not none
@@ -292,8 +289,8 @@ fn add_phrase(edit decree: Decree, world: World, phrase: Phrase) {
 
   if phrase.may_hide_verb() { fail Misreading.unknown_verb(object.join(" ")) }
   said: List<Trait> = match verb {
-    :live => [:home(place(object))]
-    :sleep => [:bed(place(object))]
+    :live => [:home(read_place(object))]
+    :sleep => [:bed(read_place(object))]
     :eat => [:diet(diet(world, object))]
     :have => [possession(world, object, not is_denied)]
     _ if is_denied and phrase.manners() is [quirk] => [:quirk(quirk, false)]
@@ -432,7 +429,7 @@ fn parse(world: World, sentence: [Text]) -> Decree {
   }
 
   check_partial_denials(reworded)
-  check_lost_exceptions(world, decree.subject, said)
+  check_lost_sparings(world, decree.subject, said)
 
   // Lions that are called beasts stay cats, and any denial is judged by what cats have.
   ancestor = remote_ancestor(world, decree)

@@ -111,7 +111,7 @@ pub fn explain(misreading: Misreading) -> Text {
     :has_anyway(spared, ruling) => "{capitalized(spared.many)} {predicate([ruling.trait], :plural)} by [{ruling.decree + 1}], and "
       + "sparing them won't change that. First decree otherwise, as in "
       + "\"{spared.many} {predicate([alternative(ruling.trait)], :plural)}\"."
-    :unclear_exception => "The dust can't tell whom you would spare. Name kinds that are already below the subject, as in "
+    :unclear_sparing => "The dust can't tell whom you would spare. Name kinds that are already below the subject, as in "
       + "\"a penguin is a bird\" and then \"all birds except penguins can fly\"."
     :more_than_a_kind => "The dust calls one kind into being at a time, by its name alone. Say "
       + "\"let there be fish\", and then \"fish live in the sea\"."

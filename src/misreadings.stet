@@ -29,7 +29,7 @@ pub type Misreading =
   | spares_all(Noun)
   | not_below(spared: Noun, kind: Noun)
   | has_anyway(spared: Noun, Ruling)
-  | unclear_exception
+  | unclear_sparing
   // Traits.
   | unknown_place(Text)
   | unknown_food(Text)

@@ -1,12 +1,24 @@
 // Reads whom a sentence is about, as in "all heavy birds" or "everything in the sea except eels".
-part of grammar
+import ./decrees { Decree }
+import ./family
+import ./grammar { is_somewhere, read_place }
+import ./lexicon {
+  is_joiner, is_place_preposition, is_relative, sweeping_pronouns, verb_of, without_article,
+}
+import ./misreadings { Misreading }
+import ./names { is_kind, is_plural, noun }
+import ./nature { Build }
+import ./phrases { starts_predicate }
+import ./sparings { split_at_except }
+import ./traits { Description, Trait, can_give }
+import ./vocabulary
+import ./wording { find_suffix }
+import ./world { World }
 
 // Returns a decree that says nothing yet, and the words that are said of its subject.
-fn split_subject(world: World, sentence: [Text]) -> (Decree, [Text]) {
+pub fn split_subject(world: World, sentence: [Text]) -> (Decree, [Text]) {
   words = if sentence is ["let", ..] { sentence[1..] } else { sentence }
-  at = words.find("except") else return split_at_verb(world, words)
-  (spared, rest) = spared_kinds(world, words[at + 1..])
-  front = words[..if words[..at] is [.., "and"] { at - 1 } else { at }]
+  (front, spared, rest) = split_at_except(world, words) else return split_at_verb(world, words)
   if not rest.is_empty() {
     return (Decree { ..subject(world, front, rest[0]), spared }, rest)
   }
@@ -18,34 +30,6 @@ fn split_subject(world: World, sentence: [Text]) -> (Decree, [Text]) {
 fn split_at_verb(world: World, words: [Text]) -> (Decree, [Text]) {
   verb_at = main_verb(world, words) else fail Misreading.no_verb
   (subject(world, words[..verb_at], words[verb_at]), words[verb_at..])
-}
-
-// Reads the list that follows "except", and returns it with any predicate that comes after it.
-fn spared_kinds(world: World, words: [Text]) -> (List<Noun>, [Text]) {
-  var spared = List<Noun>(), rest = if words is ["for", ..] { words[1..] } else { words }
-  loop {
-    item = without_article(rest)
-    size = known_name_size(world, item) else find_suffix(item, 1, ends_item) else item.size
-
-    // "Have everything except wings" is a denial.
-    is_part = vocabulary.part(item[..size].join(" ")) is not none
-    if is_part and not is_kind(world, item[..size]) { fail Misreading.stray_denial }
-
-    _ = spared.push_unique(noun(world, item[..size]))
-    rest = item[size..]
-    if rest is not ["and", ..] { break }
-    while rest is ["and", ..] { rest = rest[1..] }
-    if rest.is_empty() or starts_predicate(rest) and known_name_size(world, rest) is none { break }
-  }
-
-  (spared, rest)
-}
-
-fn ends_item(rest: [Text]) -> Bool { rest is [] | ["and", ..] or starts_predicate(rest) }
-
-// The size of the longest first item that is a kind. "Fruit flies" has a verb in it before "and".
-fn known_name_size(world: World, words: [Text]) -> Size? {
-  longest_name(words, size => ends_item(words[size..]) and is_kind(world, words[..size]))
 }
 
 // Passes over the verb of a description, as in "birds that are heavy live on the ice".
@@ -145,12 +129,12 @@ fn clause(world: World, name: [Text], words: [Text]) -> Description {
 
 fn dwelling(words: [Text]) -> Description {
   if words[1..].any(word => is_joiner(word)) { fail Misreading.odd_description }
-  :home(place(words))
+  :home(read_place(words))
 }
 
 // Fails if the decree would give what has to be settled before it's known whom it reaches. To deny
 // a build is to give another.
-fn check_description(world: World, decree: Decree, denied: [Build]) {
+pub fn check_description(world: World, decree: Decree, denied: [Build]) {
   description = decree.description else return
   if decree.parent is not none { fail Misreading.described_parent }
   for trait in decree.traits + denied.map(build => Trait.build(build)) {
@@ -159,29 +143,6 @@ fn check_description(world: World, decree: Decree, denied: [Build]) {
     // "Heavy birds eat heavy birds" would make birds, and also a kind called "heavy birds".
     if trait is :diet(:prey(prey)) and leading_build(world, wording.words(prey.many)) is not none {
       fail Misreading.not_one_kind
-    }
-  }
-}
-
-// Sparing takes nothing away, so it would be empty words for a kind that has the trait anyway.
-fn check_sparing(world: World, decree: Decree) {
-  if decree.spared.is_empty() { return }
-  if decree.parent is some(parent) { fail Misreading.sparing_parent(decree.subject, parent) }
-
-  named = world.find(decree.subject)
-  for name in decree.spared {
-    not_below = Misreading.not_below(name, decree.subject)
-    if is_same_kind(name, decree.subject) or name == world.name(family.root) {
-      fail Misreading.spares_all(name)
-    }
-
-    (some(spared), some(kind)) = (world.find(name), named) else fail not_below
-    if world.tree.is_a(kind, spared) { fail Misreading.spares_all(name) }
-    if not world.tree.is_a(spared, kind) { fail not_below }
-    for trait in decree.traits {
-      if world.governing(spared, trait.topic()) is some(ruling) and ruling.trait == trait {
-        fail Misreading.has_anyway(name, ruling)
-      }
     }
   }
 }

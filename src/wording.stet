@@ -3,6 +3,7 @@ import unicode
 import ./english
 import ./lexicon
 import ./misreadings { Misreading }
+import ./sparings
 
 // Splits a line into lower-case words. A comma or "&" is "and", and other punctuation a space.
 pub fn words(line: Str) -> List<Text> {
@@ -60,10 +61,8 @@ pub fn plain_words(sentence: [Text]) -> List<Text> {
       [.., "not", "only" | "just"] => _ = kept.pop()  // This denies nothing.
       [.., "and", "only"] => kept.push("but")         // "No legs, only scales" gives scales.
       [_, .., "a", "bit"] if sentence[at..] is not [_, "of", ..] => kept[kept.size - 1] = "slightly"
-      [.., "excluding"] => kept.push("except")
-      [.., "apart", "from"] => kept[kept.size - 1] = "except"
-      [.., "with", "the", "exception", "of"] => {
-        kept.truncate(kept.size - 3)
+      _ if sparings.except_synonym_size(sentence[..at + 1]) is some(size) => {
+        kept.truncate(kept.size - (size - 1))
         kept.push("except")
       }
       [_, .., "each", "other"] => kept.push(word)
