@@ -3,233 +3,28 @@ import ./decrees { Decree }
 import ./denials { denials_in, left_in_place }
 import ./english { Noun }
 import ./family { Kind }
-import ./lexicon {
-  before_preposition, ends_name, is_any_preposition, is_place_preposition, verb_of, without_article,
-}
+import ./lexicon { verb_of }
 import ./misreadings { Misreading }
-import ./names { is_kind, is_plural, is_plural_in, is_same_kind, noun, without_sort }
+import ./names { is_kind, is_plural_in, is_same_kind, without_sort }
 import ./nature { Build }
+import ./parents {
+  add_parent, description_size, kind_start, may_share_article, names_kind, remote_ancestor,
+  skips_ancestors,
+}
 import ./phrases { Phrase }
+import ./predicates { denied_build, is_somewhere, one_per_topic, sense }
 import ./sparings { check_lost_sparings, check_sparing, with_except }
 import ./subjects { check_description, split_subject }
-import ./traits { Topic, Trait }
-import ./vocabulary { without_manner }
+import ./vocabulary
 import ./wording { check_hedges, find_suffix, plain_words }
 import ./world { World }
 
-pub fn read_place(object: [Text]) -> nature.Place {
-  if object is ["under", "the", "ground"] { return :caves }
-  has_preposition = object.size > 1 and is_place_preposition(object[0])
-  name = without_article(if has_preposition { object[1..] } else { object }).join(" ")
-  vocabulary.place(name) else fail Misreading.unknown_place(name)
-}
-
-fn diet(world: World, object: [Text]) -> traits.Diet {
-  name = without_article(object)
-  if vocabulary.food(name.join(" ")) is some(food) { return :food(food) }
-  if name is ["meat"] { return :prey(world.name(family.root)) }
-
-  // "Small seeds" aren't a new kind of creature.
-  ends_in_food = vocabulary.food(name[name.size - 1]) is not none
-  if not is_kind(world, name) and (ends_in_food or not is_plural(name)) {
-    fail Misreading.unknown_food(name.join(" "))
-  }
-
-  // "Heavy birds" would otherwise become a new kind, which no bird belongs to.
-  if name is [first, _, ..]
-      and vocabulary.build(first) is not none
-      and is_kind(world, name[1..])
-      and not is_kind(world, name) {
-    fail Misreading.not_one_kind
-  }
-
-  :prey(noun(world, name))
-}
-
 // To deny "long legs" isn't to deny legs, and the dust has no other sort to leave.
-fn check_denied_whole(before_part: [Text]) {
+pub fn check_denied_whole(before_part: [Text]) {
   is_emphasis = before_part is ["at", "all"] | ["slightly" | "remotely" | "actually"]
   if not (is_emphasis or before_part.all(word => lexicon.is_filler_before_denied_part(word))) {
     fail Misreading.stray_denial
   }
-}
-
-fn possession(world: World, object: [Text], is_given: Bool) -> Trait {
-  name = if object is ["up", "to", _, ..] { object[2..] } else { without_article(object) }
-
-  // "Thick fur" is fur, and so is "fur on their legs". But "no fur on their legs" isn't "no fur".
-  head = before_preposition(name)
-  if is_given or head.size == name.size {
-    for start in 0..head.size {
-      part = vocabulary.part(head[start..].join(" ")) else continue
-      if not is_given { check_denied_whole(head[..start]) }
-      return :part(part, is_given)
-    }
-  }
-
-  // "No manes" has to be on the same topic as "a mane".
-  wanted = stem(object.join(" "))
-  known = world.quirks.first_where(quirk => quirk is :having(thing) and stem(thing) == wanted)
-  :quirk(if known is some(quirk) { quirk } else { :having(object.join(" ")) }, is_given)
-}
-
-fn stem(thing: Str) -> Text {
-  Noun.guess(without_article(wording.words(thing)).join(" ")).one
-}
-
-// The last word is the quality in "quite furry" or "allowed to fly", and not in "afraid to fly" or
-// "afraid of flies".
-fn quality_word(object: [Text]) -> Text? {
-  is_allowed = object is [.., leave, "to", _] and lexicon.means_able(leave)
-  is_about_another = before_preposition(object).size < object.size and not is_allowed
-    or object.has("of") and object is not ["kind" | "sort", "of", _]
-  if is_about_another { none } else { object[object.size - 1] }
-}
-
-fn quality(object: [Text], is_given: Bool) -> Trait {
-  word = quality_word(if is_given { without_manner(object) } else { object })
-    else return :quirk(:being(object.join(" ")), is_given)
-  if is_given and vocabulary.build(word) is some(build) { return :build(build) }
-  if not is_given and vocabulary.part_for_quality(word) is not none {
-    check_denied_whole(object[..object.size - 1])
-  }
-
-  if vocabulary.implied_part(word) is some(part) { return :part(part, is_given) }
-  if vocabulary.lacked_part(word) is some(part) { return :part(part, not is_given) }
-  :quirk(:being(object.join(" ")), is_given)
-}
-
-// "Swim in the sea" gives fins and a home, and "swim well" just fins. An act that stands for no
-// body part is a quirk.
-fn abilities(act: [Text], is_given: Bool) -> List<Trait> {
-  if vocabulary.implied_part(act[0]) is some(part) {
-    if act.size == 1 or is_given and without_manner(act).size == 1 {
-      return [:part(part, is_given)]
-    }
-
-    if is_given and is_place_preposition(act[1]) {
-      return [:part(part, true), :home(read_place(act[1..]))]
-    }
-  }
-
-  verb = vocabulary.trick(act[0]) else act[0]
-  [:quirk(:being("able to {verb} {act[1..].join(" ")}".trim_end()), is_given)]
-}
-
-fn is_known_quality(object: [Text]) -> Bool {
-  object is [word]
-    and (vocabulary.build(word) is not none or vocabulary.part_for_quality(word) is not none)
-}
-
-// After "is a mammal", "and bird" may share its "a".
-fn may_share_article(world: World, phrase: Phrase) -> Bool {
-  not (phrase.has_verb or phrase.is_denied or is_known_quality(phrase.object))
-    and is_kind(world, phrase.object)
-    and not names_kind(world, phrase.object)
-}
-
-// "Small birds" is a kind. "Friendly to birds" is a quality, and so are "light" and "orange",
-// whatever kinds exist.
-fn names_kind(world: World, object: [Text]) -> Bool {
-  if object.is_empty() or is_known_quality(object) { return false }
-  if without_article(object).size < object.size { return true }
-  is_plural_in(world, object) and not object[1..].any(word => is_any_preposition(word))
-}
-
-// Returns where the name of a known kind begins, after any adjectives. A bird of prey isn't a sort
-// of prey, so only the words before "of" can be adjectives.
-fn kind_start(world: World, name: [Text]) -> Size? {
-  start = try find_suffix(name, 0, rest => is_kind(world, rest))
-  if name[..start].has("of") { none } else { start }
-}
-
-// A move costs a kind all that it inherited, so "are good swimmers" mustn't be taken for one.
-fn check_move(world: World, name: Noun, called: Noun, is_described: Bool) {
-  kind = world.find(name) else return
-  parent = world.tree.parent(kind) else return
-  if parent == family.root { return }
-  if world.find(called) is some(other) {
-    // An ancestor leaves it where it is, and a paradox is reported when the decree is enacted.
-    if not is_described or world.tree.is_a(kind, other) or world.tree.is_a(other, kind) { return }
-  }
-
-  fail Misreading.unclear_move(name, world.name(parent))
-}
-
-// Returns the decree's parent, if that is an ancestor above the one that its subject has.
-fn remote_ancestor(world: World, decree: Decree) -> Noun? {
-  parent = try world.tree.parent(try world.find(decree.subject))
-  called = try world.find(try decree.parent)
-  if called != parent and world.tree.is_a(parent, called) { decree.parent } else { none }
-}
-
-// Reads "a bird", "birds" or "a heavy pink bird".
-fn add_parent(edit decree: Decree, world: World, object: [Text]) {
-  is_singular = without_article(object).size < object.size
-  name = without_sort(without_article(object))
-  if name.any(word => is_any_preposition(word)) { fail Misreading.not_one_kind }
-  adjectives = kind_start(world, name)
-    else name.find_where(word => vocabulary.build(word) is none)
-    else fail Misreading.no_parent(name.join(" "))
-  parent = noun(world, name[adjectives..], is_singular)
-  words =
-    name[..adjectives].filter(word => is_singular or not lexicon.is_filler_before_parent(word))
-  is_described = words.any(word => not lexicon.is_degree(word))
-  if decree.is_plain() { check_move(world, decree.subject, parent, is_described) }
-  decree.parent = parent
-
-  var start = 0
-  for end in 1..=words.size {
-    if lexicon.is_degree(words[end - 1]) { continue }
-    decree.traits.push(quality(words[start..end], true))
-    start = end
-  }
-}
-
-// A verb that goes with "is" ends in "s", as in "is a pet and chases fish".
-fn may_be_adjective(word: Str) -> Bool {
-  may_be_verb = word.ends_with("s") and not word.ends_with("ss") and not word.ends_with("ous")
-  not (may_be_verb or ends_name(word) or word is "of" | "the")
-}
-
-// Returns how many phrases to read as one. That's 1, unless they are like "is a black" and "and
-// white bird", which end in a kind that is known.
-fn description_size(world: World, rest: [Phrase]) -> Size {
-  if not rest[0].lead.has("is") or rest[0].object is not ["a" | "an" | "the", _, ..] { return 1 }
-  for at, phrase in rest {
-    if at > 0 and (phrase.has_verb or phrase.lead is not ["and" | "but"]) { break }
-    name = without_sort(without_article(phrase.excess()?.0 else phrase.object))
-    start = kind_start(world, name)
-    if at > 0 and not may_be_adjective(phrase.object[0]) { break }
-    if not name[..start else name.size].all(word => may_be_adjective(word)) { break }
-    if start is some(adjectives) {
-      kind = name[adjectives..]
-      is_one = not is_plural(kind) or noun(world, kind).one == kind.join(" ")
-      return if adjectives > 0 and is_one { at + 1 } else { 1 }
-    }
-  }
-
-  1
-}
-
-// "A mane" and "manes" are one trait.
-fn sense(trait: Trait) -> Trait {
-  if trait is :quirk(:having(thing), is_given) {
-    :quirk(:having(stem(thing)), is_given)
-  } else {
-    trait
-  }
-}
-
-// Leaves out what is said twice, and fails if two traits can't both hold.
-fn one_per_topic(said: [Trait]) -> List<Trait> {
-  var by_topic = Map<Topic, Trait>()
-  for trait in said {
-    first = by_topic.get_or_insert(sense(trait).topic(), trait)
-    if sense(first) != sense(trait) { fail Misreading.clash(first, trait) }
-  }
-
-  by_topic.values()
 }
 
 // A kind always has one home, bed, food and parent, so a denial would leave the old one in place.
@@ -250,13 +45,6 @@ fn can_be_denied(world: World, phrase: Phrase) -> Bool {
 // As in the end of "allowed to eat nuts".
 fn is_about_living(words: [Text]) -> Bool {
   words is ["to", verb, _, ..] and verb_of(verb) is some(:live | :sleep | :eat)
-}
-
-// As in "in the sea".
-pub fn is_somewhere(words: [Text]) -> Bool {
-  words is [preposition, _, ..]
-    and is_place_preposition(preposition)
-    and vocabulary.place(without_article(words[1..]).join(" ")) is not none
 }
 
 // As in "swim in the sea".
@@ -288,23 +76,7 @@ fn add_phrase(edit decree: Decree, world: World, phrase: Phrase) {
   }
 
   if phrase.may_hide_verb() { fail Misreading.unknown_verb(object.join(" ")) }
-  said: List<Trait> = match verb {
-    :live => [:home(read_place(object))]
-    :sleep => [:bed(read_place(object))]
-    :eat => [:diet(diet(world, object))]
-    :have => [possession(world, object, not is_denied)]
-    _ if is_denied and phrase.manners() is [quirk] => [:quirk(quirk, false)]
-    :be if denied_build(phrase) is not none => []  // This is left to `settle_build`.
-    :be => [quality(object, not is_denied)]
-    :act => abilities(object, not is_denied)
-  }
-
-  decree.traits += said
-}
-
-fn denied_build(phrase: Phrase) -> Build? {
-  if phrase.verb != :be or not phrase.is_denied { return none }
-  phrase.excess()?.1 else vocabulary.build(try quality_word(phrase.object))
+  decree.traits += predicates.traits_in(world, phrase)
 }
 
 // A kind always has a build, so to deny one is to give another: the one that it has, if it can.
@@ -461,17 +233,6 @@ fn reads_back(world: World, decree: Decree) -> Bool {
     and echo.description == decree.description
     and echo.spared == decree.spared
     and Set.of(echo.traits.map(sense)) == Set.of(decree.traits.map(sense))
-}
-
-// Whether the decree would move its subject up to an ancestor, and so out of the kinds in between.
-spec fn skips_ancestors(world: World, decree: Decree) -> Bool {
-  nodes = world.tree.nodes
-  world.find(decree.subject) is some(kind)
-    and decree.parent is some(parent)
-    and world.find(parent) is some(broader)
-    and kind != family.root
-    and broader != nodes[kind].parent
-    and family.belongs(nodes, nodes[kind].parent, broader)
 }
 
 // Turns down a decree whose own words would mean something else, so that the myth never misquotes.

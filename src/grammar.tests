@@ -1,6 +1,7 @@
 import ./guidance
 import ./nature { Food, Part, Place }
 import ./spoken { Name, Saying, generated_world, world_of }
+import ./traits { Trait }
 import ./world { Paradox }
 
 fn decree_in(world: World, sentence: Str) -> Decree { read_decree(world, wording.words(sentence)) }

@@ -1,7 +1,6 @@
 // Reads whom a sentence is about, as in "all heavy birds" or "everything in the sea except eels".
 import ./decrees { Decree }
 import ./family
-import ./grammar { is_somewhere, read_place }
 import ./lexicon {
   is_joiner, is_place_preposition, is_relative, sweeping_pronouns, verb_of, without_article,
 }
@@ -9,6 +8,7 @@ import ./misreadings { Misreading }
 import ./names { is_kind, is_plural, noun }
 import ./nature { Build }
 import ./phrases { starts_predicate }
+import ./predicates { is_somewhere, read_place }
 import ./sparings { split_at_except }
 import ./traits { Description, Trait, can_give }
 import ./vocabulary
