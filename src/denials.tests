@@ -1,6 +1,6 @@
-import ./misreadings { Misreading }
-import ./nature { Build }
+import ./nature { Part }
 import ./spoken { world_of }
+import ./traits { Trait }
 
 // What emus are left with, if birds were told one thing and then emus another.
 fn traits_after(gift: Str, denial: Str) -> List<Trait> {

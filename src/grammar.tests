@@ -1,5 +1,6 @@
+import ./english { Noun }
 import ./guidance
-import ./nature { Food, Part, Place }
+import ./nature { Build, Food, Part, Place }
 import ./spoken { Name, Saying, generated_world, world_of }
 import ./traits { Trait }
 import ./world { Paradox }

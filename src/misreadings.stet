@@ -1,7 +1,7 @@
 // Why a line can't be read as a decree or a name. guidance.stet words each reason for the player.
-import ./denials { left_in_place }
 import ./english { Noun }
 import ./heredity { Ruling }
+import ./leftovers { left_in_place }
 import ./nature { Build }
 import ./traits { Topic, Trait }
 

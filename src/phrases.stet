@@ -1,5 +1,5 @@
 // Splits what a sentence says of its subject into phrases, each with a verb and an object.
-import ./denials { hidden_denial, parts_named }
+import ./denials
 import ./english { Noun }
 import ./lexicon {
   Verb, calls_for_verb, denies, is_auxiliary, is_denial, is_joiner, is_place_preposition,
@@ -22,44 +22,8 @@ pub data Phrase {
   more_manners: List<Text> = [],  // "Fast", in "can fly high and fast".
 }
 
-// In "fins not wings" or "fins instead of wings", the denial is where no phrase can have one.
-fn hides_denial(object: [Text]) -> Bool {
-  object is ["lost" | "missing", _, ..]
-    or object.any(word => is_denial(word) or lexicon.is_roundabout_denial(word))
-    or object.find_where(word => lexicon.hints_at_sparing(word)) is some(at)
-      and is_sweeping(object[..at])
-    or ["in place of", "in the place of", "as opposed to"].any(
-      words => " {object.join(" ")} ".contains(" {words} ")
-    )
-}
-
-// "Have all lost their legs" does, and "have a lost look" doesn't.
-fn Phrase.tells_of_loss(self) -> Bool {
-  is_for_show =
-    @object is ["a" | "an", ..] and not @object.has("of") and parts_named(@object).is_empty()
-  @verb == :have and @object.any(word => lexicon.is_loss(word)) and not is_for_show
-}
-
-// Whether the words are like "anything" or "every trick", from which something may be left out.
-fn is_sweeping(words: [Text]) -> Bool {
-  words.any(word => word is "anything" | "everything")
-    or words is [.., "all" | "else" | "things" | "parts"] | [.., "every" | "any", _]
-}
-
-// Whether "but" denies the last phrase, as it does in "can do anything but fly".
-fn is_left_out(before: Phrase, last: Phrase) -> Bool {
-  last.lead is ["but"] | ["but", "be"] | ["but", "able", "to"]
-    and is_sweeping(before.object)
-    and not before.is_denied
-    and before.verb != :eat
-}
-
-// A denial with a reason or a condition, as in "cannot fly because they are heavy", would be taken
-// whole for a trait of its own, or for the last thing that it names.
-fn has_clause(object: [Text]) -> Bool { object.any(word => lexicon.begins_clause(word)) }
-
 // "Fly" is a verb in "birds fly", and not in "a fruit fly is an insect".
-fn starts_act(rest: [Text]) -> Bool {
+pub fn starts_act(rest: [Text]) -> Bool {
   word = rest.first() else return false
   size = if vocabulary.ends_in_manner(rest.first_items(2)) { 2 } else { 1 }
   is_alone =
@@ -131,13 +95,10 @@ pub fn split(predicate: [Text]) -> List<Phrase> {
     previous = found.last().map(before => before.verb_for(words[0]))
     found.push(Phrase { ..phrase(words, previous), is_set_off })
     share_act(edit found)
-    if words[0] is "or" | "nor" { close_list(edit found) } else { extend_denial(edit found) }
+    denials.carry_over(edit found, words[0])
   }
 
-  if found.any(said => said.is_denied and has_clause(said.object) or said.tells_of_loss()) {
-    fail Misreading.stray_denial
-  }
-
+  denials.check_reasons_and_losses(found)
   if found.any(said => has_own_subject(said.object)) { fail Misreading.second_subject }
   found
 }
@@ -225,12 +186,6 @@ pub fn may_describe_object(said: [Phrase]) -> Bool {
   not follows_with or fits_thing
 }
 
-// Whether the last phrase may say when a quality holds, as it does in "are helpless without gills".
-pub fn may_be_condition(said: [Phrase]) -> Bool {
-  [before, last] = said.last_items(2) else return false
-  before.verb == :be and last.lead is ["without", ..] and not last.is_set_off
-}
-
 // The verb for a following phrase that has none. It's "be" in "are pink, able to sing and shy".
 fn Phrase.verb_for(self, joiner: Str) -> Verb {
   shares_be = @lead.has("able") and @lead.all(word => verb_of(word) is none)
@@ -258,9 +213,7 @@ fn phrase(words: [Text], previous: Verb?) -> Phrase {
   is_able = (verb else :be) == :be and words[at..] is ["able", "to", ..]
   if is_able { at += 2 }
   lead = words[..at]
-  if hides_denial(words[at..]) or lead.count(word => denies(word)) > 1 {
-    fail Misreading.stray_denial
-  }
+  denials.check_position(lead, words[at..])
 
   object = if is_denied or words[0] is "or" | "nor" {
     without_emphasis(words[at..])
@@ -299,110 +252,4 @@ fn without_emphasis(object: [Text]) -> List<Text> {
   object[..if has_tag { object.size - 2 } else { object.size }].filter(
     word => not lexicon.stresses_denial(word)
   )
-}
-
-// Whether this is like "do not have legs", which another verb may follow, and not "have no legs".
-fn Phrase.denies_verb(self) -> Bool {
-  denial = @lead.find_where(word => denies(word)) else return false
-  @verb == :act or @lead[denial..].any(word => verb_of(word) is not none)
-}
-
-// The last phrase begins with "or" or "nor", and so ends a list that runs back to the last denial.
-// The rest of a list such as "too heavy to fly or swim" says nothing, and is dropped.
-fn close_list(edit found: List<Phrase>) {
-  last = found.size - 1
-  head = found[..last].find_last_where(
-    other => other.lead.any(word => denies(word)) or other.excess() is not none
-  ) else fail Misreading.undenied_or
-
-  is_excess = found[head].excess() is not none
-  is_list_of_verbs =
-    (is_excess or found[head].denies_verb()) and (found[last].has_verb or found[last].verb == :act)
-  for edit item in found[head + 1..] {
-    if not item.can_be_listed(is_list_of_verbs) { fail Misreading.undenied_or }
-
-    // "Too heavy to fly, nor can they swim" denies something, so it mustn't be dropped.
-    has_own_denial = item.lead is ["nor", _, ..] or item.lead.any(word => denies(word))
-    if is_excess and has_own_denial { fail Misreading.stray_denial }
-    item.is_denied = true
-  }
-
-  if is_excess { found.truncate(head + 1) }
-}
-
-// "But", "with" and "and can" start afresh, so that no earlier denial reaches past them.
-fn Phrase.can_be_listed(self, is_list_of_verbs: Bool) -> Bool {
-  match @lead {
-    ["nor", ..] | ["and" | "or", "able", "to"] => true
-    ["and" | "or", ..] =>
-      not @lead.any(word => calls_for_verb(word)) and (is_list_of_verbs or not @has_verb)
-    else => false
-  }
-}
-
-// An "and" usually ends a denial. It doesn't in "do not have legs and wings", "without legs and
-// wings" or "too heavy to fly and swim".
-fn extend_denial(edit found: List<Phrase>) {
-  [before, last] = found.last_items(2) else return
-
-  // The last phrase may belong to the denial in "not covered with fur", "cannot breathe without
-  // gills", "no legs with spots" or "cannot fly, because they are heavy".
-  begins_clause = has_clause(last.object[..1]) or last.object is [_, "they", ..]
-  may_continue = begins_clause
-    or last.lead is ["with" | "without"] and not (before.verb == :have and last.is_set_off)
-    or last.lead is ["with", "no"] and not last.is_set_off
-  if before.is_denied and may_continue or is_left_out(before, last) { fail Misreading.stray_denial }
-
-  is_listed = last.lead is ["and"]
-  if before.excess() is not none {
-    is_infinitive = last.verb == :act
-      and vocabulary.without_manner(last.object) is [act]
-      and not act.ends_with("s")
-    if is_listed and is_infinitive { _ = found.pop() }
-  } else if before.verb == :have
-      and before.denies_verb()
-      and is_listed
-      and not last.has_verb
-      and last.object is not ["just", ..] {
-    found[found.size - 1] = Phrase { ..before, object: last.object }
-  }
-}
-
-// Whether the last phrase may be meant as part of the denial before it, as in "no arms and legs".
-pub fn may_share_denial(said: [Phrase]) -> Bool {
-  [before, last] = said.last_items(2) else return false
-  before.is_denied
-    and last.lead is ["and", ..]
-    and last.object is not ["a" | "an" | "just", ..]
-    and not last.has_denial()
-    and not last.has_own_verb(before)
-}
-
-// "Flightless" has one, and "useless wings" hasn't.
-fn Phrase.has_denial(self) -> Bool {
-  quality = @object.filter(word => not lexicon.is_degree(word))
-  @is_denied or @verb == :be and quality is [word] and hidden_denial(word) is not none
-}
-
-// "Swim" is a verb of its own in "have no legs and swim", and only an item in "cannot fly and
-// swim".
-fn Phrase.has_own_verb(self, before: Phrase) -> Bool {
-  if @lead.any(word => calls_for_verb(word) or verb_of(word) is not none) { return true }
-  if @lead.has("able") { return before.verb != :be }
-  if not @has_verb { return false }
-  act = before.act() else return true
-  is_singular_act(@object[0]) and not is_singular_act(act)
-}
-
-fn is_singular_act(word: Text) -> Bool { word.ends_with("s") and starts_act([word]) }
-
-// "Fly", in "cannot fly far" or "are not allowed to fly".
-fn Phrase.act(self) -> Text? {
-  if @verb == :act { return @object[0] }
-  for at in 1..@object.size {
-    [word, "to", act, ..] = @object[at - 1..] else continue
-    if lexicon.means_able(word) or starts_act([act]) { return act }
-  }
-
-  none
 }

@@ -1,7 +1,7 @@
 // Reads the traits that one phrase gives or denies, as in "live in the sea" or "have no wings".
+import ./denials
 import ./english { Noun }
 import ./family
-import ./grammar { check_denied_whole }
 import ./lexicon { before_preposition, is_place_preposition, without_article }
 import ./misreadings { Misreading }
 import ./names { is_kind, is_plural, noun }
@@ -20,7 +20,7 @@ pub fn traits_in(world: World, phrase: Phrase) -> List<Trait> {
     :eat => [:diet(diet(world, object))]
     :have => [possession(world, object, not is_denied)]
     _ if is_denied and phrase.manners() is [quirk] => [:quirk(quirk, false)]
-    :be if denied_build(phrase) is not none => []  // This is left to `settle_build`.
+    :be if denied_build(phrase) is not none => []  // This is left to `denials.settle_build`.
     :be => [quality(object, not is_denied)]
     :act => abilities(object, not is_denied)
   }
@@ -70,7 +70,7 @@ fn possession(world: World, object: [Text], is_given: Bool) -> Trait {
   if is_given or head.size == name.size {
     for start in 0..head.size {
       part = vocabulary.part(head[start..].join(" ")) else continue
-      if not is_given { check_denied_whole(head[..start]) }
+      if not is_given { denials.check_whole_part(head[..start]) }
       return :part(part, is_given)
     }
   }
@@ -99,7 +99,7 @@ pub fn quality(object: [Text], is_given: Bool) -> Trait {
     else return :quirk(:being(object.join(" ")), is_given)
   if is_given and vocabulary.build(word) is some(build) { return :build(build) }
   if not is_given and vocabulary.part_for_quality(word) is not none {
-    check_denied_whole(object[..object.size - 1])
+    denials.check_whole_part(object[..object.size - 1])
   }
 
   if vocabulary.implied_part(word) is some(part) { return :part(part, is_given) }
