@@ -49,23 +49,31 @@ fn verb_and_object(trait: Trait, form: Form) -> (Verb, Text) {
       (:have, if is_given { thing } else { lacking(thing) })
     }
     :quirk(:having(thing), is_given) => (:have, if is_given { thing } else { lacking(thing) })
-    :quirk(:being(quality), is_given) => (:be, if is_given { quality } else { "not {quality}" })
+    :quirk(quirk, is_given) => (:be, if is_given { quirk.object() } else { "not {quirk.object()}" })
     :lifted(quirk) => verb_and_object(:quirk(quirk, true), form)
   }
+}
+
+// Whether words that follow the trait's, with no verb of their own, could be taken for an act. A
+// player may say "have able to sing", which is a thing but reads the same way.
+fn reads_as_ability(trait: Trait) -> Bool {
+  trait is :quirk(:ability(_), _) | :lifted(:ability(_))
+    or trait is :quirk(:having(thing), true) and thing.starts_with("able to ")
 }
 
 // Words traits as in "is heavy and has wings and a beak". Neighbors share their verb if they can.
 // What they give goes before what they deny, since "no wings and fins" reads as neither.
 pub fn predicate(traits: [Trait], form: Form) -> Text {
-  var groups = List<(Verb, List<Text>)>()
+  var groups = List<(Verb, List<Text>)>(), follows_ability = false
   for neighbors in traits.chunks_by(trait => verb_and_object(trait, form).0) {
     for trait in neighbors.sorted_by(other => other.is_denied()) {
       (verb, object) = verb_and_object(trait, form)
-      shares_verb = groups.last() is some((shared, [.., earlier]))
+      shares_verb = groups.last() is some((shared, _))
         and shared == verb
-        and can_share_verb(verb.bare, earlier, object)
+        and can_share_verb(verb.bare, follows_ability, object)
       if not shares_verb { groups.push((verb, [])) }
       groups[groups.size - 1].1.push(object)
+      follows_ability = reads_as_ability(trait)
     }
   }
 

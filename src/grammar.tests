@@ -796,7 +796,7 @@ test "wherever an act is given, a manner after it only keeps off its own denial"
       var meant = decree_in(with_birds(), line.replace("ACT", asset.act))
       if not line.contains("too heavy") {
         hows = wording.words(manner).filter(word => manners.has(word))
-        meant.traits += hows.map(how => Trait.lifted(:being("able to {asset.act} {how}")))
+        meant.traits += hows.map(how => Trait.lifted(:ability("{asset.act} {how}")))
       }
 
       expect decree_in(with_birds(), line.replace("ACT", "{asset.act} {manner}")) == meant
@@ -876,7 +876,7 @@ test "each way to describe a subject gives the same decree" (build: Build, home:
       "a {one} which is {build.name} swims well",
     ] {
       lifted: List<Trait> = if line.ends_with("well") {
-        [:lifted(:being("able to swim well"))]
+        [:lifted(:ability("swim well"))]
       } else {
         []
       }

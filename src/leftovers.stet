@@ -95,11 +95,16 @@ fn wordings_of(trait: Trait) -> List<(Verb, Text)> {
   said: List<(Verb, Text)> = match trait {
     :part(part, _) => [(:have, part.many)]
     :quirk(:having(thing), _) => [(:have, thing)]
-    :quirk(:being(quality), _) => [(:be, quality.trim_prefix("able to "))]
+    :quirk(:being(words) | :ability(words), _) => [(:be, words)]
     else => []
   }
 
-  things = if trait is :quirk(:being(quality), _) { things_behind(quality) } else { [] }
+  things = if trait is :quirk(quirk, _) and quirk is not :having(_) {
+    things_behind(quirk.object())
+  } else {
+    []
+  }
+
   (said + things.map(thing => (Verb.have, thing))).map(
     ((verb, text)) => (verb, gist(wording.words(text)))
   )

@@ -51,14 +51,9 @@ pub fn Phrase.may_hide_verb(self) -> Bool {
 }
 
 // Whether "and OBJECT" is understood after an earlier object of "be" or "have", with no verb.
-pub fn can_share_verb(verb: Str, earlier: Str, object: Str) -> Bool {
+pub fn can_share_verb(verb: Str, follows_ability: Bool, object: Str) -> Bool {
   words = wording.words("and {object}")
-  previous = if earlier.trim_prefix("not ").starts_with("able to ") {
-    some(Verb.act)
-  } else {
-    verb_of(verb)
-  }
-
+  previous = if follows_ability { some(Verb.act) } else { verb_of(verb) }
   alone = phrase(words, previous) catch _ { return false }
   alone.lead.has("able") or alone.verb == verb_of(verb) and not alone.may_hide_verb()
 }
@@ -132,7 +127,7 @@ pub fn Phrase.manners(self) -> List<Quirk> {
     and lexicon.means_able(leave)
   is_act = @verb == :act and @object.size == 2 or is_allowed
   if not (is_act and vocabulary.ends_in_manner(@object)) { return [] }
-  ([how] + @more_manners).map(manner => Quirk.being("able to {Noun.guess(act).one} {manner}"))
+  ([how] + @more_manners).map(manner => Quirk.ability("{Noun.guess(act).one} {manner}"))
 }
 
 fn ends_in_plural(words: [Text]) -> Bool {

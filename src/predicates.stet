@@ -7,7 +7,7 @@ import ./misreadings { Misreading }
 import ./names { is_kind, is_plural, noun }
 import ./nature { Build, Place }
 import ./phrases { Phrase }
-import ./traits { Diet, Topic, Trait }
+import ./traits { Diet, Quirk, Topic, Trait }
 import ./vocabulary { without_manner }
 import ./wording
 import ./world { World }
@@ -96,7 +96,7 @@ fn quality_word(object: [Text]) -> Text? {
 
 pub fn quality(object: [Text], is_given: Bool) -> Trait {
   word = quality_word(if is_given { without_manner(object) } else { object })
-    else return :quirk(:being(object.join(" ")), is_given)
+    else return :quirk(made_up_quality(object), is_given)
   if is_given and vocabulary.build(word) is some(build) { return :build(build) }
   if not is_given and vocabulary.part_for_quality(word) is not none {
     denials.check_whole_part(object[..object.size - 1])
@@ -104,7 +104,14 @@ pub fn quality(object: [Text], is_given: Bool) -> Trait {
 
   if vocabulary.implied_part(word) is some(part) { return :part(part, is_given) }
   if vocabulary.lacked_part(word) is some(part) { return :part(part, not is_given) }
-  :quirk(:being(object.join(" ")), is_given)
+  :quirk(made_up_quality(object), is_given)
+}
+
+// "Able to" is still in the object if another word came before it, as in "are not even able to
+// sing".
+fn made_up_quality(object: [Text]) -> Quirk {
+  if object is ["able", "to", _, ..] { return :ability(object[2..].join(" ")) }
+  :being(object.join(" "))
 }
 
 pub fn denied_build(phrase: Phrase) -> Build? {
@@ -126,7 +133,7 @@ fn abilities(act: [Text], is_given: Bool) -> List<Trait> {
   }
 
   verb = vocabulary.trick(act[0]) else act[0]
-  [:quirk(:being("able to {verb} {act[1..].join(" ")}".trim_end()), is_given)]
+  [:quirk(:ability("{verb} {act[1..].join(" ")}".trim_end()), is_given)]
 }
 
 // "A mane" and "manes" are one trait.

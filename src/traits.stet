@@ -1,11 +1,21 @@
 // The things that a decree can say about a kind.
 import ./english { Noun }
 import ./nature { Build, Food, Part, Place }
+import ./vocabulary { build, food }
 
 pub type Diet = food(Food) | prey(Noun)
 
-// Something that the player made up, such as "are pink" or "have stripes". It meets no need.
-pub type Quirk = being(Text) | having(Text)
+// Something that the player made up, such as "are pink", "have stripes" or "can sing". It meets no
+// need.
+pub type Quirk = being(quality: Text) | having(thing: Text) | ability(act: Text)
+
+// What follows "are" or "have" when the quirk is given.
+pub fn Quirk.object(self) -> Text {
+  match self {
+    :being(words) | :having(words) => words
+    :ability(act) => "able to {act}"
+  }
+}
 
 pub type Trait =
   | home(Place)
