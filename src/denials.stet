@@ -6,6 +6,7 @@ import ./english { Noun }
 import ./family { Kind }
 import ./leftovers { denial_by_affix, denials_in, left_in_place, parts_named }
 import ./lexicon { calls_for_verb, denies, is_denial, verb_of }
+import ./manners
 import ./misreadings { Misreading }
 import ./names { is_kind, is_plural_in, without_sort }
 import ./nature { Build }
@@ -113,9 +114,8 @@ fn extend_denial(edit found: List<Phrase>) {
   [before, last] = found.last_items(2) else return
   is_listed = last.lead is ["and"]
   if before.excess() is not none {
-    is_infinitive = last.verb == :act
-      and vocabulary.without_manner(last.object) is [act]
-      and not act.ends_with("s")
+    is_infinitive =
+      last.verb == :act and manners.without_manner(last.object) is [act] and not act.ends_with("s")
     if is_listed and is_infinitive { _ = found.pop() }
   } else if before.verb == :have
       and denies_verb(before)

@@ -2,6 +2,7 @@
 import ./decrees { Decree }
 import ./denials
 import ./lexicon { verb_of }
+import ./manners
 import ./misreadings { Misreading }
 import ./names { is_kind, is_same_kind }
 import ./parents {
@@ -39,13 +40,6 @@ fn add_phrase(edit decree: Decree, world: World, phrase: Phrase) {
 
   if phrase.may_hide_verb() { fail Misreading.unknown_verb(object.join(" ")) }
   decree.traits += predicates.traits_in(world, phrase)
-}
-
-// Has "can fly far" lift any "cannot fly far", even one that is yet to be spoken.
-fn lift_denials(edit decree: Decree, said: [Phrase]) {
-  for quirk in said.flat_map(phrase => phrase.manners()) {
-    if not decree.traits.has(:quirk(quirk, false)) { _ = decree.traits.push_unique(:lifted(quirk)) }
-  }
 }
 
 // After "are black and", "white birds" may describe a parent, though it looks just like "chase
@@ -111,7 +105,7 @@ fn parse(world: World, sentence: [Text]) -> Decree {
 
   check_sparing(world, decree)
   denials.check_leftovers(world, decree, said)
-  lift_denials(edit decree, said)
+  manners.lift_denials(edit decree, said)
   decree
 }
 

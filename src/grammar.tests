@@ -775,7 +775,7 @@ test "after a denial, an item with its own verb or denial means what it would al
 expect reading("snakes have no legs and slither") == "All snakes have scales and no legs"
 expect reading("emus don't eat nuts and seeds") fails :only_says_what_not
 
-const manners: List<Text> = ["well", "fast", "far", "high"]
+const manner_words: List<Text> = ["well", "fast", "far", "high"]
 
 test "wherever an act is given, a manner after it only keeps off its own denial" (asset: Asset) {
   for line in [
@@ -792,10 +792,10 @@ test "wherever an act is given, a manner after it only keeps off its own denial"
     "emus are too heavy to dig and ACT",
     "emus are too heavy to dig or ACT",
   ] {
-    for manner in manners + ["very well", "far and fast"] {
+    for manner in manner_words + ["very well", "far and fast"] {
       var meant = decree_in(with_birds(), line.replace("ACT", asset.act))
       if not line.contains("too heavy") {
-        hows = wording.words(manner).filter(word => manners.has(word))
+        hows = wording.words(manner).filter(word => manner_words.has(word))
         meant.traits += hows.map(how => Trait.lifted(:ability("{asset.act} {how}")))
       }
 
@@ -806,7 +806,7 @@ test "wherever an act is given, a manner after it only keeps off its own denial"
 
 test "a manner that is denied, only mentioned or followed by more is for show" (asset: Asset) {
   world = world_of("emus can {asset.act}")
-  act = "{asset.act} {each(manners)}"
+  act = "{asset.act} {each(manner_words)}"
   for denial in ["cannot", "don't", "never", "are unable to"] {
     expect decree_in(world, "emus {denial} {act}").text() == "All emus are not able to {act}"
   }

@@ -2,6 +2,7 @@
 // stripes". It goes by the words alone, so it also catches a denial that the grammar has misread.
 import ./english { Noun }
 import ./lexicon { Verb, without_article }
+import ./manners
 import ./nature { Part }
 import ./phrases { Phrase }
 import ./traits { Trait }
@@ -38,10 +39,8 @@ fn things_behind(adjective: Str) -> List<Text> {
 fn spoken_denials(phrase: Phrase) -> List<Denial> {
   words = phrase.excess()?.0 else phrase.object
   if phrase.is_denied {
-    // One that "cannot fly well" can still fly.
-    is_manner = phrase.verb == :act and words is [_, how] and lexicon.is_manner(how)
-      or not phrase.manners().is_empty()
-    return if is_manner or words.is_empty() { [] } else { [Denial { verb: phrase.verb, words }] }
+    if words.is_empty() or manners.denies_only_manner(phrase) { return [] }
+    return [Denial { verb: phrase.verb, words }]
   }
 
   if phrase.verb is not (:be | :have) { return [] }

@@ -5,9 +5,9 @@ import ./lexicon {
   Verb, calls_for_verb, denies, is_auxiliary, is_denial, is_joiner, is_place_preposition,
   is_pronoun, is_relative, verb_of,
 }
+import ./manners
 import ./misreadings { Misreading }
 import ./nature { Build }
-import ./traits { Quirk }
 import ./vocabulary
 import ./wording
 
@@ -25,7 +25,7 @@ pub data Phrase {
 // "Fly" is a verb in "birds fly", and not in "a fruit fly is an insect".
 pub fn starts_act(rest: [Text]) -> Bool {
   word = rest.first() else return false
-  size = if vocabulary.ends_in_manner(rest.first_items(2)) { 2 } else { 1 }
+  size = if manners.ends_in_manner(rest.first_items(2)) { 2 } else { 1 }
   is_alone =
     rest[size..] is [] | ["and" | "but" | "or" | "nor", ..] or is_place_preposition(rest[1])
   vocabulary.trick(word) is not none or vocabulary.implied_part(word) is not none and is_alone
@@ -82,52 +82,20 @@ pub fn split(predicate: [Text]) -> List<Phrase> {
     is_set_off = predicate[..start] is [.., "and" | "but"]
     start = end
     if words is [only] and is_joiner(only) and only is not ("or" | "nor") { continue }
-    if found.last() is some(before) and adds_manner(before, predicate[..end]) {
+    if found.last() is some(before) and manners.adds_manner(before, predicate[..end]) {
       found[found.size - 1].more_manners.push(predicate[end - 1])
       continue
     }
 
     previous = found.last().map(before => before.verb_for(words[0]))
     found.push(Phrase { ..phrase(words, previous), is_set_off })
-    share_act(edit found)
+    manners.share_act(edit found)
     denials.carry_over(edit found, words[0])
   }
 
   denials.check_reasons_and_losses(found)
   if found.any(said => has_own_subject(said.object)) { fail Misreading.second_subject }
   found
-}
-
-// Whether the words end in a further manner of the act before, as "can fly high and fast" does.
-fn adds_manner(before: Phrase, words: [Text]) -> Bool {
-  has_act = before.verb == :act
-    or before.excess() is not none
-    or before.object.any(word => lexicon.means_able(word))
-  if before.is_denied or not has_act or words is not [.., "and", _] { return false }
-  words.find_last_where(word => word != "and" and not lexicon.is_manner(word)) is some(act)
-    and vocabulary.ends_in_manner(words.first_items(act + 2))
-}
-
-// The last phrase stands for "run far" in "cannot run fast or far".
-fn share_act(edit found: List<Phrase>) {
-  [before, last] = found.last_items(2) else return
-  if last.has_verb or before.manners().is_empty() { return }
-  if last.object is [how] and lexicon.is_manner(how) {
-    found[found.size - 1].object = vocabulary.without_manner(before.object) + last.object
-  }
-}
-
-// The manners of an act that the phrase gives or denies, each on one topic however it's worded.
-// "Flies high and far" has "able to fly high" and "able to fly far".
-pub fn Phrase.manners(self) -> List<Quirk> {
-  [.., act, how] = @object else return []
-  is_allowed = @verb == :be
-    and @excess() is none
-    and @object is [.., leave, "to", _, _]
-    and lexicon.means_able(leave)
-  is_act = @verb == :act and @object.size == 2 or is_allowed
-  if not (is_act and vocabulary.ends_in_manner(@object)) { return [] }
-  ([how] + @more_manners).map(manner => Quirk.ability("{Noun.guess(act).one} {manner}"))
 }
 
 fn ends_in_plural(words: [Text]) -> Bool {

@@ -3,23 +3,24 @@ import ./denials
 import ./english { Noun }
 import ./family
 import ./lexicon { before_preposition, is_place_preposition, without_article }
+import ./manners
 import ./misreadings { Misreading }
 import ./names { is_kind, is_plural, noun }
 import ./nature { Build, Place }
 import ./phrases { Phrase }
 import ./traits { Diet, Quirk, Topic, Trait }
-import ./vocabulary { without_manner }
+import ./vocabulary
 import ./wording
 import ./world { World }
 
 pub fn traits_in(world: World, phrase: Phrase) -> List<Trait> {
+  if manners.trait_in(phrase) is some(trait) { return [trait] }
   Phrase { verb, is_denied, object, .. } = phrase
   match verb {
     :live => [:home(read_place(object))]
     :sleep => [:bed(read_place(object))]
     :eat => [:diet(diet(world, object))]
     :have => [possession(world, object, not is_denied)]
-    _ if is_denied and phrase.manners() is [quirk] => [:quirk(quirk, false)]
     :be if denied_build(phrase) is not none => []  // This is left to `denials.settle_build`.
     :be => [quality(object, not is_denied)]
     :act => abilities(object, not is_denied)
@@ -87,7 +88,7 @@ fn stem(thing: Str) -> Text {
 
 // The last word is the quality in "quite furry" or "allowed to fly", and not in "afraid to fly" or
 // "afraid of flies".
-fn quality_word(object: [Text]) -> Text? {
+pub fn quality_word(object: [Text]) -> Text? {
   is_allowed = object is [.., leave, "to", _] and lexicon.means_able(leave)
   is_about_another = before_preposition(object).size < object.size and not is_allowed
     or object.has("of") and object is not ["kind" | "sort", "of", _]
@@ -95,8 +96,7 @@ fn quality_word(object: [Text]) -> Text? {
 }
 
 pub fn quality(object: [Text], is_given: Bool) -> Trait {
-  word = quality_word(if is_given { without_manner(object) } else { object })
-    else return :quirk(made_up_quality(object), is_given)
+  word = quality_word(object) else return :quirk(made_up_quality(object), is_given)
   if is_given and vocabulary.build(word) is some(build) { return :build(build) }
   if not is_given and vocabulary.part_for_quality(word) is not none {
     denials.check_whole_part(object[..object.size - 1])
@@ -119,14 +119,10 @@ pub fn denied_build(phrase: Phrase) -> Build? {
   phrase.excess()?.1 else vocabulary.build(try quality_word(phrase.object))
 }
 
-// "Swim in the sea" gives fins and a home, and "swim well" just fins. An act that stands for no
-// body part is a quirk.
+// "Swim in the sea" gives fins and a home. An act that stands for no body part is a quirk.
 fn abilities(act: [Text], is_given: Bool) -> List<Trait> {
   if vocabulary.implied_part(act[0]) is some(part) {
-    if act.size == 1 or is_given and without_manner(act).size == 1 {
-      return [:part(part, is_given)]
-    }
-
+    if act.size == 1 { return [:part(part, is_given)] }
     if is_given and is_place_preposition(act[1]) {
       return [:part(part, true), :home(read_place(act[1..]))]
     }

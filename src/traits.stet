@@ -1,7 +1,6 @@
 // The things that a decree can say about a kind.
 import ./english { Noun }
 import ./nature { Build, Food, Part, Place }
-import ./vocabulary { build, food }
 
 pub type Diet = food(Food) | prey(Noun)
 

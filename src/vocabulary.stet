@@ -1,6 +1,5 @@
 // What a player may call each place, food, build and part, and the acts and qualities that the game
 // knows, with any part that each stands for. The words that shape a sentence are in lexicon.stet.
-import ./lexicon { is_manner }
 import ./nature { Build, Food, Part, Place }
 
 pub fn place(name: Str) -> Place? {
@@ -72,18 +71,6 @@ pub fn implied_part(word: Str) -> Part? {
     "slither" | "slithers" => :scales
     else => part_for_quality(word)
   }
-}
-
-// Whether the words end in an act that stands for a part, and how it's done, as in "run fast".
-pub fn ends_in_manner(phrase: [Text]) -> Bool {
-  phrase is [.., act, manner]
-    and is_manner(manner)
-    and implied_part(act) is not none
-    and part_for_quality(act) is none
-}
-
-pub fn without_manner(phrase: [Text]) -> [Text] {
-  if ends_in_manner(phrase) { phrase[..phrase.size - 1] } else { phrase }
 }
 
 // The part that "not capable of flying" speaks of.

@@ -7,7 +7,7 @@ import ./heredity {
   joins, last_on, told,
 }
 import ./nature { Build, Part, Place }
-import ./traits { Description, Quirk, Topic }
+import ./traits { Description, Quirk, Topic, Trait }
 
 pub type World {
   pub readonly decrees: List<Decree> = [],
@@ -121,20 +121,27 @@ pub fn World.build(self, kind: Kind) -> Build { @rulings.build(@tree, kind) }
 
 pub fn World.home(self, kind: Kind) -> Place? { @rulings.home(@tree, kind) }
 
+// How a trait comes out in play. A `silent` one does its work, but `look` and the myth don't tell
+// it.
+type Effect = told | silent | idle
+
+// A lifted denial leaves nothing to tell, and does nothing until some decree makes that denial.
+fn World.effect(self, trait: Trait) -> Effect {
+  :lifted(quirk) = trait else return :told
+  if @quirks.has(quirk) { :silent } else { :idle }
+}
+
 // All that governs the kind, a ruling for each topic on which there is something to tell.
 pub fn World.rulings_for(self, kind: Kind) -> List<Ruling> {
   var topics: List<Topic> = [:home, :bed, :diet, :build]
   topics += Part.all.map(part => Topic.part(part))
   topics += @quirks.map(quirk => Topic.quirk(quirk))
-  topics.filter_map(topic => @governing(kind, topic)).filter(it => it.trait is not :lifted(_))
+  topics.filter_map(topic => @governing(kind, topic)).filter(it => @effect(it.trait) == :told)
 }
 
 // The kinds that have a trait from the decree, each followed by those below it.
 pub fn World.governed_by(self, position: Size) -> List<Kind> {
-  // To be free of a denial counts for nothing until there is one.
-  given = @decrees[position].traits.filter(
-    trait => not (trait is :lifted(quirk) and not @quirks.has(quirk))
-  )
+  given = @decrees[position].traits.filter(trait => @effect(trait) != :idle)
   topics = given.map(trait => trait.topic())
   @tree.outline().filter(kind => topics.any(topic => @governing(kind, topic)?.decree == position))
 }

@@ -1,6 +1,5 @@
 import ./model as rules
 import ./spoken { Name, Saga, Saying, generated_world, kind_named, world_of }
-import ./traits { Trait }
 
 fn kinship(kind: Str, parent: Str) -> Decree {
   Decree { subject: Noun.guess(kind), parent: Noun.guess(parent) }
