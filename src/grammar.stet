@@ -1,26 +1,94 @@
-// Reads a sentence, such as "a penguin is a bird that is heavy", as a decree.
+// Reads a sentence, such as "a penguin is a bird that is heavy", as a decree. This module has the
+// stages and their order, and each job has a module of its own.
 import ./decrees { Decree }
 import ./denials
+import ./echoes
 import ./lexicon { verb_of }
 import ./manners
 import ./misreadings { Misreading }
-import ./names { is_kind, is_same_kind }
-import ./parents {
-  add_parent, description_size, may_share_article, names_kind, remote_ancestor, skips_ancestors,
-}
+import ./names { is_kind }
+import ./parents { skips_ancestors }
 import ./phrases { Phrase }
-import ./predicates { denied_build, one_per_topic, sense }
-import ./sparings { check_lost_sparings, check_sparing, with_except }
-import ./subjects { check_description, split_subject }
-import ./wording { check_hedges, find_suffix, plain_words }
+import ./predicates
+import ./sparings
+import ./subjects
+import ./wording { find_suffix }
 import ./world { World }
+
+// Turns down a decree whose own words would mean something else.
+pub fn read_decree(world: World, sentence: [Text]) -> Decree {
+  claim if succeeds { not skips_ancestors(world, result) }
+  claim if succeeds { result.is_plain() or result.parent is none }
+
+  decree = parse(world, sentence)
+  if not echoes.reads_back(world, decree) { fail Misreading.ambiguous(decree.text()) }
+  decree
+}
+
+// The player is told only the first fault that is found, so the order of the checks, here and in
+// the stages below, decides the answer to a line that has several.
+pub fn parse(world: World, sentence: [Text]) -> Decree {
+  claim if succeeds { not skips_ancestors(world, result) }
+  claim if succeeds { result.is_plain() or result.parent is none }
+
+  // Reword the line. `full` keeps the little words, such as "only" and "always", for the two checks
+  // that look for them. All else reads `plain`.
+  full = sparings.with_except(world, sentence)
+  plain = wording.plain_words(full)
+  wording.check_hedges(full)
+
+  // Split it into a subject and phrases, and read what each phrase says.
+  (heading, predicate) = subjects.split_subject(world, plain)
+  said = phrases.split(predicate)
+  draft = read_phrases(world, heading, said)
+
+  // Turn the line down if that reading has lost some of its sense.
+  denials.check_little_words(full)
+  sparings.check_lost_sparings(world, draft.subject, said)
+
+  settle(world, draft, said)
+}
+
+// Adds what the phrases say to a decree that has only its subject.
+fn read_phrases(world: World, take heading: Decree, said: [Phrase]) -> Decree {
+  var decree = heading, rest = said, follows_parent = false
+  while not rest.is_empty() {
+    so_far = said[..said.size - rest.size + 1]
+    check_attachment(world, so_far, follows_parent)
+
+    had_parent = decree.parent is not none
+    size = parents.description_size(world, rest)
+    phrase = Phrase { ..copy rest[0], object: rest[..size].flat_map(it => it.object) }
+    add_phrase(edit decree, world, phrase) catch :unknown_verb(text) {
+      fail without_verb(world, so_far, text)
+    }
+
+    follows_parent = not had_parent and decree.parent is not none
+    rest = rest[size..]
+  }
+
+  decree
+}
+
+// Fails if the last phrase may belong to the one before it, and not to the subject.
+fn check_attachment(world: World, said: [Phrase], follows_parent: Bool) {
+  denials.check_reach(said)
+
+  // What describes the parent, as in "a bird that is heavy", is meant for the subject.
+  if follows_parent {
+    if parents.may_share_article(world, said[said.size - 1]) { fail Misreading.two_parents }
+  } else {
+    if phrases.may_describe_object(said) { fail Misreading.second_subject }
+    denials.check_condition(said)
+  }
+}
 
 fn add_phrase(edit decree: Decree, world: World, phrase: Phrase) {
   Phrase { verb, is_denied, object, .. } = phrase
   denials.check_deniable(world, phrase)
   if phrase.excess() is some((name, build)) {
     opening = Phrase { ..phrase, object: name }
-    if not is_denied and names_kind(world, name) or opening.may_hide_verb() {
+    if not is_denied and parents.names_kind(world, name) or opening.may_hide_verb() {
       add_phrase(edit decree, world, opening)
     }
 
@@ -29,13 +97,13 @@ fn add_phrase(edit decree: Decree, world: World, phrase: Phrase) {
   }
 
   // Only a phrase with an "is" or an "are" of its own gives a parent. "And chase mice" has neither.
-  if verb == :be and not is_denied and names_kind(world, object) {
+  if verb == :be and not is_denied and parents.names_kind(world, object) {
     if decree.parent is not none and (phrase.has_verb or object is ["a" | "an", ..]) {
       fail Misreading.two_parents
     }
 
     if not phrase.has_verb { fail Misreading.unknown_verb(object.join(" ")) }
-    return add_parent(edit decree, world, object)
+    return parents.add_parent(edit decree, world, object)
   }
 
   if phrase.may_hide_verb() { fail Misreading.unknown_verb(object.join(" ")) }
@@ -54,81 +122,32 @@ fn without_verb(world: World, said: [Phrase], text: Str) -> Misreading {
   }
 }
 
-fn parse(world: World, sentence: [Text]) -> Decree {
+// Fits what was said to the world as it is, and fails if it can't be obeyed there.
+fn settle(world: World, take draft: Decree, said: [Phrase]) -> Decree {
   claim if succeeds { not skips_ancestors(world, result) }
   claim if succeeds { result.is_plain() or result.parent is none }
 
-  reworded = with_except(world, sentence)
-  plain = plain_words(reworded)
-  check_hedges(sentence)
-  (heading, predicate) = split_subject(world, plain)
-  var decree = heading
-  said = phrases.split(predicate)
-  var rest = said[..], follows_parent = false
-  while not rest.is_empty() {
-    so_far = said[..said.size - rest.size + 1]
-    denials.check_reach(so_far)
-
-    // What describes the parent, as in "a bird that is heavy", is meant for the subject.
-    if not follows_parent and phrases.may_describe_object(so_far) { fail Misreading.second_subject }
-    if not follows_parent { denials.check_condition(so_far) }
-
-    if follows_parent and may_share_article(world, rest[0]) { fail Misreading.two_parents }
-
-    had_parent = decree.parent is not none
-    size = description_size(world, rest)
-    add_phrase(edit decree, world, Phrase {
-      ..copy rest[0],
-      object: rest[..size].flat_map(phrase => phrase.object),
-    }) catch :unknown_verb(text) {
-      fail without_verb(world, so_far, text)
-    }
-
-    follows_parent = not had_parent and decree.parent is not none
-    rest = rest[size..]
-  }
-
-  denials.check_little_words(reworded)
-  check_lost_sparings(world, decree.subject, said)
-
-  // Lions that are called beasts stay cats, and any denial is judged by what cats have.
-  ancestor = remote_ancestor(world, decree)
+  // Lions that are called beasts stay cats. This is first, so that the rest goes by what cats have.
+  var decree = draft
+  ancestor = parents.remote_ancestor(world, decree)
   if ancestor is not none { decree.parent = none }
 
-  decree.traits = one_per_topic(decree.traits)
-  denied_builds = said.filter_map(denied_build)
-  check_description(world, decree, denied_builds)
+  // A description is checked before any step that tries the decree, which would panic on a trait
+  // that it can't give.
+  decree.traits = predicates.one_per_topic(decree.traits)
+  denied_builds = said.filter_map(predicates.denied_build)
+  subjects.check_description(world, decree, denied_builds)
+
+  // This may add a build, which the three checks after it have to see.
   denials.settle_build(edit decree, world, denied_builds)
   if ancestor is some(name) and decree.traits.is_empty() {
     fail Misreading.already_so(decree.subject, name)
   }
 
-  check_sparing(world, decree)
+  sparings.check_sparing(world, decree)
   denials.check_leftovers(world, decree, said)
+
+  // This is last, so that a lifted denial neither clashes nor counts as a trait of the spared.
   manners.lift_denials(edit decree, said)
-  decree
-}
-
-fn reads_back(world: World, decree: Decree) -> Bool {
-  echo = parse(world, wording.sentence(decree.text())) catch _ { return false }
-  has_same_parent = match (echo.parent, decree.parent) {
-    (some(first), some(second)) => is_same_kind(first, second)
-    (first, second) => first == second
-  }
-
-  has_same_parent
-    and is_same_kind(echo.subject, decree.subject)
-    and echo.description == decree.description
-    and echo.spared == decree.spared
-    and Set.of(echo.traits.map(sense)) == Set.of(decree.traits.map(sense))
-}
-
-// Turns down a decree whose own words would mean something else, so that the myth never misquotes.
-pub fn read_decree(world: World, sentence: [Text]) -> Decree {
-  claim if succeeds { not skips_ancestors(world, result) }
-  claim if succeeds { result.is_plain() or result.parent is none }
-
-  decree = parse(world, sentence)
-  if not reads_back(world, decree) { fail Misreading.ambiguous(decree.text()) }
   decree
 }
