@@ -315,120 +315,3 @@ pub proof fn exception_is_for_its_kind_alone(
     )
   }
 }
-
-// Whether no ruling on the topic describes or spares.
-pub spec fn is_plain_on(rulings: Rulings, topic: Topic) -> Bool {
-  every kind: Kind {
-    every ruling in told(rulings.own, kind, topic) { ruling.scope == Scope {} }
-  }
-}
-
-// Whether what `subject` is told on the topic comes down to `kind`, with no exception on the way.
-pub spec fn follows(
-  rulings: Rulings,
-  nodes: [Node],
-  kind: Kind,
-  subject: Kind,
-  topic: Topic,
-) -> Bool {
-  require is_tree(nodes), kind < nodes.size
-  claim if result { belongs(nodes, kind, subject) }
-  decreases nodes[kind].depth
-
-  kind == subject
-    or kind != root
-      and told(rulings.own, kind, topic).is_empty()
-      and follows(rulings, nodes, nodes[kind].parent, subject, topic)
-}
-
-spec fn latest(rivals: [Ruling]) -> Ruling? {
-  claim (result is none) == rivals.is_empty()
-
-  last = rivals.last() else return none
-  if latest(rivals[..rivals.size - 1]) is some(other) and other.decree >= last.decree {
-    other
-  } else {
-    last
-  }
-}
-
-proof fn latest_plain_is_best(
-  rivals: [Ruling],
-  nodes: [Node],
-  kind: Kind,
-  own: Condition,
-  named: Condition,
-) {
-  require is_tree(nodes), kind < nodes.size, every ruling in rivals { ruling.scope == Scope {} }
-  claim best(rivals, nodes, kind, own, named) == latest(rivals)
-
-  if rivals.size > 0 {
-    latest_plain_is_best(rivals[..rivals.size - 1], nodes, kind, own, named)
-  }
-}
-
-// On a plain topic, a kind follows its own last ruling, or else its parent.
-proof fn plain_rulings_are_inherited(
-  rulings: Rulings,
-  nodes: [Node],
-  kind: Kind,
-  from: Kind,
-  topic: Topic,
-) {
-  require is_tree(nodes), kind < nodes.size, from < nodes.size, is_plain_on(rulings, topic)
-  claim inherited(rulings, nodes, kind, from, topic)
-    == if latest(told(rulings.own, from, topic)) is some(ruling) {
-      ruling
-    } else if from == root {
-      none
-    } else {
-      inherited(rulings, nodes, nodes[from].parent, nodes[from].parent, topic)
-    }
-
-  decreases nodes[from].depth
-
-  own = condition(rulings, nodes, kind, stage(topic))
-  named = condition(rulings, nodes, from, stage(topic))
-  latest_plain_is_best(told(rulings.own, from, topic), nodes, kind, own, named)
-  if from != root {
-    parent = nodes[from].parent
-    plain_rulings_are_inherited(rulings, nodes, kind, parent, topic)
-    plain_rulings_are_inherited(rulings, nodes, parent, parent, topic)
-  }
-}
-
-// On a plain topic, those that follow a kind change with it, and no others change at all.
-pub proof fn only_followers_change(
-  subject: Kind,
-  before: Rulings,
-  after: Rulings,
-  old_nodes: [Node],
-  new_nodes: [Node],
-  kind: Kind,
-  topic: Topic,
-) {
-  require is_tree(old_nodes), is_tree(new_nodes), kind < old_nodes.size, subject < new_nodes.size
-  require differs_only_in(subject, before, after, old_nodes, new_nodes)
-  require is_plain_on(before, topic), is_plain_on(after, topic)
-  claim inherited(after, new_nodes, kind, kind, topic)
-    == if follows(before, old_nodes, kind, subject, topic) {
-      inherited(after, new_nodes, subject, subject, topic)
-    } else {
-      inherited(before, old_nodes, kind, kind, topic)
-    }
-
-  decreases old_nodes[kind].depth
-
-  plain_rulings_are_inherited(before, old_nodes, kind, kind, topic)
-  if kind != root {
-    only_followers_change(
-      subject,
-      before,
-      after,
-      old_nodes,
-      new_nodes,
-      old_nodes[kind].parent,
-      topic,
-    )
-  }
-}

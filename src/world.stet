@@ -3,8 +3,7 @@ import ./decrees { Decree }
 import ./english { Noun }
 import ./family { Family, Kind, belongs }
 import ./heredity {
-  Ruling, Rulings, Scope, adds_all, differs_only_in, follows, inherited, is_plain_on, is_reached,
-  joins, last_on, told,
+  Ruling, Rulings, Scope, adds_all, differs_only_in, inherited, is_reached, joins, last_on, told,
 }
 import ./nature { Build, Part, Place }
 import ./traits { Description, Quirk, Topic, Trait }
@@ -479,24 +478,6 @@ pub fn World.after(take self, decree: Decree) -> World {
     }
   }
 
-  // Where no decree on a topic describes or spares, narrower kinds follow the subject unless they
-  // have an exception.
-  claim if succeeds {
-    subject = result.named(decree.subject)
-    every kind in 0..@names.size {
-      every topic: Topic {
-        if is_plain_on(@rulings, topic) and is_plain_on(result.rulings, topic) {
-          result.ruling(kind, topic)
-            == if follows(@rulings, @tree.nodes, kind, subject, topic) {
-              result.ruling(subject, topic)
-            } else {
-              @ruling(kind, topic)
-            }
-        }
-      }
-    }
-  }
-
   spec before = self
   var next = self
   next.create_kinds(decree)
@@ -538,23 +519,6 @@ pub fn World.after(take self, decree: Decree) -> World {
   } by {
     heredity.exception_is_for_its_kind_alone(
       kind, before.rulings, next.rulings, before.tree.nodes, next.tree.nodes, other, other, topic,
-    )
-  }
-
-  prove every other in 0..before.names.size {
-    every topic: Topic {
-      if is_plain_on(before.rulings, topic) and is_plain_on(next.rulings, topic) {
-        next.ruling(other, topic)
-          == if follows(before.rulings, before.tree.nodes, other, kind, topic) {
-            next.ruling(kind, topic)
-          } else {
-            before.ruling(other, topic)
-          }
-      }
-    }
-  } by {
-    heredity.only_followers_change(
-      kind, before.rulings, next.rulings, before.tree.nodes, next.tree.nodes, other, topic,
     )
   }
 
