@@ -1,4 +1,6 @@
 // The decrees so far, and the kinds and traits that follow from them.
+part world_proofs, world_specs
+
 import ./decrees { Decree }
 import ./english { Noun }
 import ./family { Family, Kind, belongs }
@@ -72,34 +74,11 @@ pub fn World.kind(self, noun: Noun) -> Kind {
   @find(noun) else panic("a decree creates every kind that it names")
 }
 
-// `kind`, for claims. A kind that doesn't exist yet counts as the root, below which it would begin.
-pub spec fn World.named(self, noun: Noun) -> Kind { @find(noun) else family.root }
-
-// `governing`, for claims.
-pub spec fn World.ruling(self, kind: Kind, topic: Topic) -> Ruling? {
-  claim if result is some(ruling) { ruling.trait.topic() == topic }
-
-  if kind < @tree.nodes.size { inherited(@rulings, @tree.nodes, kind, kind, topic) } else { none }
-}
-
-// Whether the decree is still the last word on some kind's parent, or has a trait that no later one
-// has replaced.
-pub spec fn World.is_in_force(self, position: Size) -> Bool {
-  (any kind: Kind { @kinship.get(kind) == position }) or any kind: Kind, topic: Topic {
-    any ruling in told(@rulings.own, kind, topic) { ruling.decree == position }
-  }
-}
-
 pub fn World.governing(self, kind: Kind, topic: Topic) -> Ruling? {
   claim result == @ruling(kind, topic)
   claim if result is some(ruling) { @is_in_force(ruling.decree) }
 
   @rulings.governing(@tree, kind, topic)
-}
-
-// `reaches`, for claims.
-pub spec fn World.is_under(self, kind: Kind, ruling: Ruling) -> Bool {
-  kind < @tree.nodes.size and is_reached(@rulings, @tree.nodes, ruling, kind)
 }
 
 // Whether the ruling's decree is for this kind, even if another wins.
@@ -199,25 +178,6 @@ pub fn World.excerpt(self, kind: Kind, positions: [Size]) -> World {
   alone
 }
 
-// Every word that named a kind still names it.
-spec fn keeps_names(before: World, after: World) -> Bool {
-  before.names.is_prefix_of(after.names)
-    and every spelling, kind in before.by_spelling { after.by_spelling.get(spelling) == kind }
-}
-
-// Nothing has changed, except that there may be new kinds directly below the root.
-spec fn only_adds_kinds(before: World, after: World) -> Bool {
-  keeps_names(before, after)
-    and before.tree.nodes.is_prefix_of(after.tree.nodes)
-    and (every kind in before.names.size..after.names.size {
-      after.tree.nodes[kind].parent == family.root
-    })
-    and after.decrees == before.decrees
-    and identical(after.repealed, before.repealed)
-    and identical(after.rulings, before.rulings)
-    and identical(after.kinship, before.kinship)
-}
-
 fn World.find_or_create(edit self, noun: Noun) -> Kind {
   claim @by_spelling.get(noun.one) == result
   claim every other: Text {
@@ -272,167 +232,6 @@ fn World.create_kinds(edit self, decree: Decree) {
 
     _ = @find_or_create(name)
   }
-}
-
-spec fn is_same_or_new(before: World, after: World, noun: Noun) -> Bool {
-  if before.find(noun) is some(kind) {
-    after.named(noun) == kind
-  } else {
-    after.named(noun) >= before.names.size
-  }
-}
-
-spec fn knows_names(by_spelling: Map<Text, Kind>, decree: Decree) -> Bool {
-  by_spelling.has(decree.subject.one)
-    and (if decree.parent is some(parent) { by_spelling.has(parent.one) })
-    and (every name in decree.spared { by_spelling.has(name.one) })
-    and every trait in decree.traits {
-      if trait is :diet(:prey(prey)) { by_spelling.has(prey.one) }
-    }
-}
-
-// Whether the scope has the decree's description, and spares none but kinds that the decree does.
-spec fn covers(by_spelling: Map<Text, Kind>, scope: Scope, decree: Decree) -> Bool {
-  scope.description == decree.description and every kind in scope.spared {
-    any name in decree.spared { by_spelling.get(name.one) == kind }
-  }
-}
-
-spec fn is_scope_of(by_spelling: Map<Text, Kind>, decree: Decree, scope: Scope) -> Bool {
-  covers(by_spelling, scope, decree) and every name in decree.spared {
-    by_spelling.get(name.one) is some(kind) and scope.spared.has(kind)
-  }
-}
-
-spec fn were_decreed(
-  rulings: Rulings,
-  decrees: [Decree],
-  repealed: Set<Size>,
-  by_spelling: Map<Text, Kind>,
-) -> Bool {
-  every kind: Kind, topic: Topic {
-    every ruling in told(rulings.own, kind, topic) {
-      decrees.get(ruling.decree) is some(decree)
-        and not repealed.has(ruling.decree)
-        and by_spelling.get(decree.subject.one) == kind
-        and last_on(decree.traits, topic) == ruling.trait
-        and is_scope_of(by_spelling, decree, ruling.scope)
-    }
-  }
-}
-
-// Whether the decree, or a later one that reaches all that it does, is among the rivals.
-spec fn has_successor(
-  rivals: [Ruling],
-  by_spelling: Map<Text, Kind>,
-  decree: Decree,
-  position: Int,
-) -> Bool {
-  any ruling in rivals {
-    ruling.decree >= position and covers(by_spelling, ruling.scope, decree)
-  }
-}
-
-spec fn stand_or_were_replaced(
-  rulings: Rulings,
-  decrees: [Decree],
-  repealed: Set<Size>,
-  by_spelling: Map<Text, Kind>,
-) -> Bool {
-  every position, decree in decrees {
-    every topic: Topic {
-      if last_on(decree.traits, topic) is not none
-          and not repealed.has(position)
-          and by_spelling.get(decree.subject.one) is some(kind) {
-        has_successor(told(rulings.own, kind, topic), by_spelling, decree, position)
-      }
-    }
-  }
-}
-
-spec fn keeps_none_replaced(rulings: Rulings) -> Bool {
-  every kind: Kind, topic: Topic {
-    rivals = told(rulings.own, kind, topic)
-    every earlier in rivals {
-      every later in rivals {
-        later.decree <= earlier.decree or not later.scope.replaces(earlier.scope)
-      }
-    }
-  }
-}
-
-proof fn replacing_leaves_a_successor(
-  had: [Ruling],
-  has: [Ruling],
-  ruling: Ruling,
-  by_spelling: Map<Text, Kind>,
-  decree: Decree,
-  position: Int,
-) {
-  require joins(had, has, ruling), ruling.decree >= position
-  require has_successor(had, by_spelling, decree, position)
-  claim has_successor(has, by_spelling, decree, position)
-}
-
-proof fn enacting_keeps_the_record(
-  before: Rulings,
-  after: Rulings,
-  decrees: [Decree],
-  repealed: Set<Size>,
-  by_spelling: Map<Text, Kind>,
-  decree: Decree,
-  kind: Kind,
-  position: Size,
-  scope: Scope,
-) {
-  require were_decreed(before, decrees, repealed, by_spelling),
-    stand_or_were_replaced(before, decrees, repealed, by_spelling)
-  require position == decrees.size, not repealed.has(position)
-  require by_spelling.get(decree.subject.one) == kind
-  require is_scope_of(by_spelling, decree, scope)
-  require adds_all(before, after, decree.traits, kind, position, scope)
-  claim were_decreed(after, decrees + [decree], repealed, by_spelling)
-  claim stand_or_were_replaced(after, decrees + [decree], repealed, by_spelling)
-  claim if keeps_none_replaced(before) { keeps_none_replaced(after) }
-
-  prove every at, earlier in decrees {
-    every topic: Topic {
-      if last_on(earlier.traits, topic) is not none
-          and not repealed.has(at)
-          and by_spelling.get(earlier.subject.one) is some(other) {
-        has_successor(told(after.own, other, topic), by_spelling, earlier, at)
-      }
-    }
-  } by {
-    if last_on(earlier.traits, topic) is not none
-        and not repealed.has(at)
-        and by_spelling.get(earlier.subject.one) == kind
-        and last_on(decree.traits, topic) is some(trait) {
-      (had, has) = (told(before.own, kind, topic), told(after.own, kind, topic))
-      replacing_leaves_a_successor(
-        had,
-        has,
-        Ruling { trait, kind, decree: position, scope },
-        by_spelling,
-        earlier,
-        at,
-      )
-    }
-  }
-
-  prove every topic: Topic {
-    if last_on(decree.traits, topic) is some(trait) {
-      told(after.own, kind, topic).has(Ruling { trait, kind, decree: position, scope })
-        and has_successor(told(after.own, kind, topic), by_spelling, decree, position)
-    }
-  }
-}
-
-spec fn share_spelling(first: Noun, second: Noun) -> Bool {
-  first.one == second.one
-    or first.one == second.many
-    or first.many == second.one
-    or first.many == second.many
 }
 
 fn World.scope_of(self, decree: Decree) -> Scope {
@@ -509,55 +308,9 @@ pub fn World.after(take self, decree: Decree) -> World {
     position, scope,
   )
   next.decrees.push(decree)
-  prove differs_only_in(kind, before.rulings, next.rulings, before.tree.nodes, next.tree.nodes)
-  prove every other in 0..before.names.size {
-    every topic: Topic {
-      if not belongs(before.tree.nodes, other, kind) {
-        next.ruling(other, topic) == before.ruling(other, topic)
-      }
-    }
-  } by {
-    heredity.exception_is_for_its_kind_alone(
-      kind, before.rulings, next.rulings, before.tree.nodes, next.tree.nodes, other, other, topic,
-    )
-  }
-
-  prove every topic: Topic {
-    if decree.is_plain() and last_on(decree.traits, topic) is some(trait) {
-      next.ruling(kind, topic) == Ruling { trait, kind, decree: position }
-    }
-  } by {
-    if last_on(decree.traits, topic) is some(trait) {
-      heredity.exception_overrides(
-        next.rulings,
-        next.tree.nodes,
-        Ruling { trait, kind, decree: position },
-        topic,
-      )
-    }
-  }
-
+  proof outsiders_keep_their_traits(before, next, kind)
+  proof plain_decree_governs_its_subject(before, next, decree, kind, scope)
   next
-}
-
-spec fn World.gives_parent(self, position: Size, kind: Kind) -> Bool {
-  @decrees.get(position) is some(decree)
-    and decree.parent is not none
-    and @named(decree.subject) == kind
-}
-
-// Whether, but for the decree at `position`, the `earlier` one would be the last to give its
-// subject a parent, and that parent is one of the subject.
-spec fn World.revives_paradox(self, position: Size, earlier: Size) -> Bool {
-  decree = @decrees.get(earlier) else return false
-  parent = decree.parent else return false
-  kind = @named(decree.subject)
-  earlier != position
-    and not @repealed.has(earlier)
-    and (every later in earlier + 1..@decrees.size {
-      later == position or @repealed.has(later) or not @gives_parent(later, kind)
-    })
-    and belongs(@tree.nodes, @named(parent), kind)
 }
 
 // Strikes out a decree. The others aren't spoken again, since some may have been paradoxes for a
@@ -678,113 +431,4 @@ fn World.standing_rulings(self, repealed: Set<Size>) -> Rulings {
 
 pub fn World.has_named(self, place: Place) -> Bool {
   @decrees.any(decree => decree.traits.has(:home(place)) or decree.traits.has(:bed(place)))
-}
-
-// The rest of this file says who has which trait, by the decrees as they were spoken.
-spec fn World.fits(self, kind: Kind, description: Description?) -> Bool {
-  match description {
-    none => true
-    some(:build(build)) => (@ruling(kind, :build)?.trait else :build(:light)) == :build(build)
-    some(:home(place)) => @ruling(kind, :home)?.trait == :home(place)
-  }
-}
-
-spec fn World.is_reached_by(self, kind: Kind, decree: Decree) -> Bool {
-  kind < @tree.nodes.size
-    and belongs(@tree.nodes, kind, @named(decree.subject))
-    and (every name in decree.spared { not belongs(@tree.nodes, kind, @named(name)) })
-    and @fits(kind, decree.description)
-}
-
-// The narrower subject wins, then a description that it doesn't fit, and then the later decree.
-spec fn World.beats(self, first: Size, second: Size) -> Bool {
-  (some(one), some(other)) = (@decrees.get(first), @decrees.get(second)) else return false
-  kind = @named(one.subject)
-  if kind != @named(other.subject) { return belongs(@tree.nodes, kind, @named(other.subject)) }
-  fits_other = @fits(kind, other.description)
-  if @fits(kind, one.description) == fits_other { first > second } else { fits_other }
-}
-
-proof fn fits_by_condition(world: World, kind: Kind, description: Description?) {
-  require kind < world.tree.nodes.size
-  claim world.fits(kind, description)
-    == heredity.condition(world.rulings, world.tree.nodes, kind, 2).fits(description)
-}
-
-pub proof fn winner_reaches(world: World, kind: Kind, topic: Topic) {
-  require kind < world.tree.nodes.size
-  claim if world.ruling(kind, topic) is some(ruling) { world.is_under(kind, ruling) }
-
-  heredity.winner_takes_in(world.rulings, world.tree.nodes, kind, kind, topic)
-}
-
-// No petition blames a decree that is repealed, since it blames only those in force.
-pub proof fn repealed_decrees_are_not_in_force(world: World, position: Size) {
-  claim if world.repealed.has(position) { not world.is_in_force(position) }
-}
-
-// No kind has a trait from a decree that is repealed, or that doesn't reach it.
-pub proof fn traits_come_from_decrees_that_reach(world: World, kind: Kind, topic: Topic) {
-  require kind < world.tree.nodes.size
-  claim if world.ruling(kind, topic) is some(ruling) {
-    world.decrees.get(ruling.decree) is some(decree)
-      and not world.repealed.has(ruling.decree)
-      and last_on(decree.traits, topic) == ruling.trait
-      and world.is_reached_by(kind, decree)
-  }
-
-  winner_reaches(world, kind, topic)
-  if world.ruling(kind, topic) is some(ruling) {
-    fits_by_condition(world, kind, ruling.scope.description)
-  }
-}
-
-// If a decree on the topic reaches a kind and isn't repealed, the kind has its trait, or that of
-// one that beats it.
-pub proof fn the_decree_that_wins_gives_the_trait(
-  world: World,
-  kind: Kind,
-  topic: Topic,
-  position: Size,
-) {
-  require position < world.decrees.size, world.is_reached_by(kind, world.decrees[position])
-  require last_on(world.decrees[position].traits, topic) is not none,
-    not world.repealed.has(position)
-  claim world.ruling(kind, topic) is some(ruling)
-    and (ruling.decree == position or world.beats(ruling.decree, position))
-
-  decree = world.decrees[position]
-  named = world.named(decree.subject)
-  fits_by_condition(world, kind, decree.description)
-  fits_by_condition(world, named, decree.description)
-
-  // If the decree was replaced, the one that took its place reaches the kind too.
-  rival = told(world.rulings.own, named, topic).first_where(
-    ruling => ruling.decree >= position and covers(world.by_spelling, ruling.scope, decree)
-  )
-  prove rival is not none
-  if rival is some(standing) {
-    heredity.no_rival_is_better(world.rulings, world.tree.nodes, kind, kind, topic, standing)
-  }
-
-  if world.ruling(kind, topic) is some(ruling) {
-    fits_by_condition(world, named, ruling.scope.description)
-  }
-}
-
-// An exception that reaches a kind keeps off the decree for any broader kind, whichever came first.
-pub proof fn exception_outlasts_later_decrees(
-  world: World,
-  kind: Kind,
-  topic: Topic,
-  exception: Size,
-) {
-  require exception < world.decrees.size, world.is_reached_by(kind, world.decrees[exception])
-  require last_on(world.decrees[exception].traits, topic) is not none,
-    not world.repealed.has(exception)
-  claim world.ruling(kind, topic) is some(ruling)
-    and ruling.kind < world.tree.nodes.size
-    and belongs(world.tree.nodes, ruling.kind, world.named(world.decrees[exception].subject))
-
-  the_decree_that_wins_gives_the_trait(world, kind, topic, exception)
 }
