@@ -1,59 +1,43 @@
 import ./grammar
 import ./nature { Place }
-import ./spoken { Turn, played }
-
-// Says each line, and returns the answer to the last, unwrapped.
-fn Game.play(edit self, lines: [Text]) -> Text {
-  var page = Page.new()
-  for line in lines {
-    page = Page.new()
-    @respond(edit page, line)
-  }
-
-  page.lines.join(" ").words().list().join(" ")
-}
-
-fn answer(lines: [Text]) -> Text {
-  var game = Game.new()
-  game.play(lines)
-}
+import ./spoken { Turn, answer, expect_turned_down, game_of, played, reply }
 
 test "a decree is repeated as it was understood, with what it brought into being" {
-  expect answer(["Owls are birds!"])
+  expect answer("", "Owls are birds!")
     .starts_with("[1] An owl is a bird. Birds and owls stir in the dust.")
-  expect answer(["birds live in the air"]).contains("The sky lifts")
-  expect not answer(["birds live in the air", "bats live in the sky"]).contains("The sky lifts")
-  expect answer(["zebras have stripes"]).contains("To have stripes is of no use")
+  expect answer("", "birds live in the air").contains("The sky lifts")
+  expect not answer("birds live in the air", "bats live in the sky").contains("The sky lifts")
+  expect answer("", "zebras have stripes").contains("To have stripes is of no use")
 }
 
 test "let there be makes kinds of animals, and wonders of the rest" {
-  expect answer([each("let there be owls", "let there be an owl")])
+  expect answer("", each("let there be owls", "let there be an owl"))
     .starts_with("[1] Let there be owls.")
-  expect answer(["let there be {each("light", "stars", "a sea", "exceptions")}"])
+  expect answer("", "let there be {each("light", "stars", "a sea", "exceptions")}")
     .starts_with("And it was so")
 }
 
 test "a kind can't become its own ancestor, and trying changes nothing" {
-  var game = Game.new()
-  _ = game.play(["a penguin is a bird", "an emperor is a penguin"])
+  var game = game_of("a penguin is a bird. an emperor is a penguin")
   before = copy game
-  expect game.play(["birds are emperors that eat voles"])
+  expect reply(edit game, "birds are emperors that eat voles")
     == "The dust will not have it. Every emperor is already a bird, and no kind can be its own ancestor."
   expect game == before
 }
 
-const opening: List<Text> = ["all birds live in the sky", "a penguin is a bird that is heavy"]
+const opening = "all birds live in the sky. a penguin is a bird that is heavy"
 
 test "those in trouble gather at the gate" {
-  expect answer(opening).ends_with("At the gate: birds and penguins. Say \"hear\".")
-  expect not answer(["let there be owls"]).contains("gate")
-  expect answer(["let there be owls", "hear"]) == "Nobody is at the gate."
-  expect answer(["let there be owls", "hear the owl"]) == "Owls have no complaint."
-  expect answer(["hear owls"]) == "You have made no kind called \"owls\"."
+  expect answer("all birds live in the sky", "a penguin is a bird that is heavy")
+    .ends_with("At the gate: birds and penguins. Say \"hear\".")
+  expect not answer("", "let there be owls").contains("gate")
+  expect answer("let there be owls", "hear") == "Nobody is at the gate."
+  expect answer("let there be owls", "hear the owl") == "Owls have no complaint."
+  expect answer("", "hear owls") == "You have made no kind called \"owls\"."
 }
 
 test "a spokesman names the need, the decrees behind it and what he asks for" {
-  expect answer(opening + ["hear penguins"])
+  expect answer(opening, "hear penguins")
     == "A penguin arrives from above, at some speed. Penguins cannot move. "
       + "\"We are heavy, and the sky will not hold us up. I was passing anyway.\" "
       + "It blames these decrees: [1] All birds live in the sky. "
@@ -64,64 +48,61 @@ test "a spokesman names the need, the decrees behind it and what he asks for" {
 }
 
 test "a broad kind speaks for narrower ones, unless they are called" {
-  lines: List<Text> = ["birds live in the sky", "owls are birds", "barn owls are owls"]
-  expect answer(lines + ["hear"]).contains("Birds, owls and barn owls cannot move.")
-  expect answer(lines + ["hear owls"]).contains("in. Owls and barn owls cannot move.")
+  lines = "birds live in the sky. owls are birds. barn owls are owls"
+  expect answer(lines, "hear").contains("Birds, owls and barn owls cannot move.")
+  expect answer(lines, "hear owls").contains("in. Owls and barn owls cannot move.")
 }
 
 test "a granted plea is an exception for that kind alone" {
-  var game = Game.new()
-  reply = game.play(opening + ["hear penguins", each("1", "grant 1", "yes")])
-  expect reply.starts_with("[3] Let penguins live in the sea.")
-  expect reply.contains("Penguins cannot move. \"We have nothing to swim with.")
-  expect game.play(["hear birds"]).contains("We hang in the sky")
+  var game = game_of("{opening}. hear penguins")
+  response = reply(edit game, each("1", "grant 1", "yes"))
+  expect response.starts_with("[3] Let penguins live in the sea.")
+  expect response.contains("Penguins cannot move. \"We have nothing to swim with.")
+  expect reply(edit game, "hear birds").contains("We hang in the sky")
 }
 
 test "answering every petition empties the gate" {
-  expect answer(["cows live on the plains", "hear", "1", "1"]).ends_with(
+  expect answer("cows live on the plains. hear. 1", "1").ends_with(
     "Cows can now move, eat and rest. The gate is empty, and you see that it is good enough. "
       + "Decree more, or say \"myth\"."
   )
 }
 
 test "the player's own decree is an answer if it helps" {
-  heard = opening + ["hear penguins"]
-  expect answer(heard + ["penguins live on the ice"])
-    .starts_with("[3] Let penguins live on the ice.")
-  expect answer(heard + ["penguins have wings"])
+  heard = "{opening}. hear penguins"
+  expect answer(heard, "penguins live on the ice").starts_with("[3] Let penguins live on the ice.")
+  expect answer(heard, "penguins have wings")
     .starts_with("[3] All penguins have wings. The penguin is none the better")
-  expect answer(heard + ["penguins have wings", "1"]) == nobody_present
+  expect answer("{heard}. penguins have wings", "1") == nobody_present
 }
 
 test "the refused stay away until they are sent for, or other decrees are to blame" {
-  refused: List<Text> = ["cows live on the plains and eat grass", "hear", "refuse"]
-  expect answer(refused + ["a calf is a cow", "hear"]) == "Nobody is at the gate."
-  expect answer(refused + ["hear cows"]).contains("Cows cannot move.")
-  expect answer(refused + ["cows live in the mountains"]).contains("At the gate: cows.")
+  refused = "cows live on the plains and eat grass. hear. refuse"
+  expect answer("{refused}. a calf is a cow", "hear") == "Nobody is at the gate."
+  expect answer(refused, "hear cows").contains("Cows cannot move.")
+  expect answer(refused, "cows live in the mountains").contains("At the gate: cows.")
 }
 
 test "a line that is turned down changes nothing, even during a hearing" {
-  var game = Game.new()
-  _ = game.play(opening + ["hear"])
+  var game = game_of("{opening}. hear")
   before = copy game
-  _ = game.play([
+  _ = reply(
+    edit game,
     each("0", "4", "-1", "hear yetis", "birds are penguins with wings", "yetis eat cake"),
-  ])
+  )
   expect game == before
 }
 
 test "the player can look about without sending the spokesman away" {
-  heard = opening + ["hear"]
-  expect answer(heard + ["look"]).contains("penguins: in the sky, unable to move, eat or rest")
-  expect answer(heard + [each("look birds", "look at a bird")])
-    .ends_with("They live in the sky [1].")
-  expect answer(heard + ["decrees"]).ends_with("[2] A penguin is a bird that is heavy.")
-  expect answer(heard + ["look", "decrees", "help", "1"]).starts_with("[3] Let birds have wings.")
+  heard = "{opening}. hear"
+  expect answer(heard, "look").contains("penguins: in the sky, unable to move, eat or rest")
+  expect answer(heard, each("look birds", "look at a bird")).ends_with("They live in the sky [1].")
+  expect answer(heard, "decrees").ends_with("[2] A penguin is a bird that is heavy.")
+  expect answer("{heard}. look. decrees. help", "1").starts_with("[3] Let birds have wings.")
 }
 
 test "undo leaves the chronicle as if the line had never been said" {
-  var game = Game.new()
-  _ = game.play(opening + ["let there be fish", "hear", "refuse"])
+  var game = game_of("{opening}. let there be fish. hear. refuse")
   before = copy game.chronicle
   line = each(
     "1",
@@ -130,16 +111,18 @@ test "undo leaves the chronicle as if the line had never been said" {
     "penguins are fish that eat eels and are shy",
     "birds are beasts",
   )
-  expect game.play([line, "undo"]).starts_with("You never")
+  _ = reply(edit game, line)
+  expect reply(edit game, "undo").starts_with("You never")
   expect game.chronicle == before and game.present is none
 }
 
-expect answer(["let there be owls", "undo", "undo"]) == "There is nothing to take back."
+expect answer("let there be owls. undo", "undo") == "There is nothing to take back."
 
 test "a kind with no home says what it's waiting for" {
-  expect answer(["snakes are reptiles"]).ends_with("Snakes are waiting to be told where to live.")
-  expect not answer(opening).contains("waiting")
-  expect answer(["look at animals"]).starts_with("Creatures are still dust")
+  expect answer("", "snakes are reptiles").ends_with("Snakes are waiting to be told where to live.")
+  expect not answer("all birds live in the sky", "a penguin is a bird that is heavy")
+    .contains("waiting")
+  expect answer("", "look at animals").starts_with("Creatures are still dust")
 }
 
 test "the spokesman who is present speaks of the world as it is now" (
@@ -155,7 +138,7 @@ test "the spokesman who is present speaks of the world as it is now" (
 
 test "when the gate is empty, every unmet need has been refused" (start: Place, turns: List<Turn>) {
   var game = played(start, turns)
-  while game.play(["hear"]) != "Nobody is at the gate." { _ = game.play(["refuse"]) }
+  while reply(edit game, "hear") != "Nobody is at the gate." { _ = reply(edit game, "refuse") }
 
   world = game.chronicle.world
   for kind in world.tree.kinds() {
@@ -169,54 +152,44 @@ test "when the gate is empty, every unmet need has been refused" (start: Place, 
   }
 }
 
-// Expects that the line changes nothing, and that the answer has the advice in it.
-fn expect_turned_down(lines: [Text], line: Str, advice: Str) {
-  var game = Game.new()
-  _ = game.play(lines)
-  before = copy game
-  expect game.play([line]).contains(advice)
-  expect game == before
-}
-
 test "a denial takes away all of a list that ends in or" {
-  var game = Game.new()
-  reply = game.play([
-    "beasts live on the plains, have legs and wings, and eat grass",
-    "a snake is a beast",
+  var game =
+    game_of("beasts live on the plains, have legs and wings, and eat grass. a snake is a beast")
+  response = reply(
+    edit game,
     "snakes {each("have no legs or", "have neither legs nor", "don't have legs or")} wings",
-  ])
-  expect reply.starts_with("[3] All snakes have no legs and no wings.")
-  expect game.play(["look"])
+  )
+  expect response.starts_with("[3] All snakes have no legs and no wings.")
+  expect reply(edit game, "look")
     .ends_with("beasts: on the plains, content snakes: on the plains, unable to move")
 }
 
-expect answer(["Snakes have no legs, wings or fins"])
+expect answer("", "Snakes have no legs, wings or fins")
   .starts_with("[1] All snakes have no legs, no wings and no fins.")
 
-expect answer(["Penguins cannot fly or swim"])
+expect answer("", "Penguins cannot fly or swim")
   .starts_with("[1] All penguins have no wings and no fins.")
 
 test "an or with no denial is turned down" {
-  expect_turned_down([], "Snakes have legs or wings", "no legs or wings")
-  expect answer(["Snakes have legs or wings", "look"]) == "creatures: dust"
+  expect_turned_down("", "Snakes have legs or wings", "no legs or wings")
+  expect answer("Snakes have legs or wings", "look") == "creatures: dust"
 }
 
 test "a heavy penguin is a heavy bird, however that is put" {
-  var game = Game.new()
   line =
     "a penguin is a " + each("bird that is too heavy to fly", "big, heavy bird", "very heavy bird")
-  expect game.play(["birds live in the sky and have wings", line])
-    .starts_with("[2] A penguin is a bird that is heavy.")
-  petition = game.play(["hear penguins"])
+  var game = game_of("birds live in the sky and have wings")
+  expect reply(edit game, line).starts_with("[2] A penguin is a bird that is heavy.")
+  petition = reply(edit game, "hear penguins")
   expect petition.contains("Penguins cannot move.")
   expect petition.contains("decrees: [1] All birds live in the sky and have wings. [2] A penguin")
 }
 
-const cats: List<Text> = ["mice are tiny", "birds are tiny", "a cat is a beast"]
+const cats = "mice are tiny. birds are tiny. a cat is a beast"
 
 test "a verb that the dust doesn't know is turned down" {
   expect_turned_down(cats, "cats are furry and chase mice", "\"can chase mice\"")
-  expect_turned_down([], "bees are tiny and gather pollen", "\"can gather pollen\"")
+  expect_turned_down("", "bees are tiny and gather pollen", "\"can gather pollen\"")
 }
 
 test "a parent that is described is still the parent" {
@@ -225,30 +198,30 @@ test "a parent that is described is still the parent" {
     ("type of bird", "bird"),
     ("species of bird", "bird"),
   )
-  var game = Game.new()
-  expect game.play(["birds live in the sky", "a penguin is a {description}"])
+  var game = game_of("birds live in the sky")
+  expect reply(edit game, "a penguin is a {description}")
     .starts_with("[2] A penguin is a {meaning}.")
   world = game.chronicle.world
   expect world.tree.kinds().map(kind => world.name(kind).many) == ["creatures", "birds", "penguins"]
 }
 
 test "a name or a thing may be of several words" {
-  expect answer(["a sea lion is a beast"]).contains("Beasts and sea lions stir")
-  expect answer(["a hawk is a bird of prey"]).contains("Birds of prey and hawks stir")
-  reply = answer(["zebras have hooves and black stripes"])
-  expect reply.starts_with("[1] All zebras have hooves and black stripes.")
-  expect reply.contains("To have black stripes is of no use")
+  expect answer("", "a sea lion is a beast").contains("Beasts and sea lions stir")
+  expect answer("", "a hawk is a bird of prey").contains("Birds of prey and hawks stir")
+  response = answer("", "zebras have hooves and black stripes")
+  expect response.starts_with("[1] All zebras have hooves and black stripes.")
+  expect response.contains("To have black stripes is of no use")
 }
 
 test "little words are passed over" {
-  (line, reply) = each(
+  (line, response) = each(
     ("Birds always live in the sky", "[1] All birds live in the sky. Birds stir"),
     ("Cows only eat grass", "[1] All cows eat grass. Cows stir"),
     ("Pandas eat only leaves", "[1] All pandas eat leaves. Pandas stir"),
     ("Sharks eat other fish", "[1] All sharks eat fish. Sharks and fish stir"),
     ("Let there be other birds", "[1] Let there be birds. Birds stir"),
   )
-  expect answer([line]).starts_with(reply)
+  expect answer("", line).starts_with(response)
 }
 
 test "a comparison, or a part of a kind, is turned down" {
@@ -258,9 +231,9 @@ test "a comparison, or a part of a kind, is turned down" {
 }
 
 test "a gift is told before a denial" {
-  lines: List<Text> = ["penguins live in the sea", "Penguins can't fly but can swim"]
-  expect answer(lines).starts_with("[2] All penguins have fins and no wings.")
-  expect answer(lines + ["myth"])
+  (home, line) = ("penguins live in the sea", "Penguins can't fly but can swim")
+  expect answer(home, line).starts_with("[2] All penguins have fins and no wings.")
+  expect answer("{home}. {line}", "myth")
     .contains("to this day the penguin lives in the sea, and has fins and no wings")
 }
 
@@ -305,15 +278,14 @@ fn Game.facts(self) -> Set<Text> {
 }
 
 fn expect_faithful_echo(line: Str) {
-  var game = Game.new()
-  _ = game.play(["birds have wings"])
+  var game = game_of("birds have wings")
   before = copy game
-  reply = game.play([line])
-  expect reply.starts_with("[2] ") or reply.starts_with("And it was so") or game == before
+  response = reply(edit game, line)
+  expect response.starts_with("[2] ") or response.starts_with("And it was so") or game == before
   [_, decree] = game.chronicle.world.decrees else return
   for is_amendment in [false, true] {
-    var replay = Game.new()
-    _ = replay.play(["birds have wings", Decree { ..decree, is_amendment }.text()])
+    var replay = game_of("birds have wings")
+    _ = reply(edit replay, Decree { ..decree, is_amendment }.text())
     expect replay.chronicle.world.decrees.size == 2 and replay.facts() == game.facts()
   }
 
@@ -356,11 +328,12 @@ test "a line that is turned down says how to put it instead" {
   expect_turned_down(cats, line, "\"{advice}\"")
 }
 
-expect answer(["let there be light that won't fade"]) == "And it was so: light that will not fade."
+expect answer("", "let there be light that won't fade")
+  == "And it was so: light that will not fade."
 
 test "a denial with a reason isn't taken for a trait for show" {
   expect_turned_down(
-    ["birds have wings", "a penguin is a bird"],
+    "birds have wings. a penguin is a bird",
     "Penguins cannot fly because they are heavy",
     "\"penguins are heavy and cannot fly\"",
   )
@@ -372,8 +345,8 @@ test "a denial that would leave something in place says how to take it away" {
     ("fly", "cannot fly south", "have no wings"),
     ("are heavy", "are not heavy today", "are not heavy"),
   )
-  expect_turned_down(["emus {gift}"], "emus {denial}", "say \"{advice}\"")
-  expect answer(["emus {gift}", "emus {advice}", "emus {denial}"]).starts_with("[3] ")
+  expect_turned_down("emus {gift}", "emus {denial}", "say \"{advice}\"")
+  expect answer("emus {gift}. emus {advice}", "emus {denial}").starts_with("[3] ")
 }
 
 // Undo lives through the events again, so it's compared with copies that were put aside.
@@ -385,15 +358,15 @@ test "undo goes back through any game, a decree, wonder, answer or repeal at a t
   for turn in turns + List.filled(turns.size + 2, Turn.undo) {
     line = turn.prepare(edit game)
     before = copy game.chronicle
-    reply = game.play([line])
+    response = reply(edit game, line)
     if turn is :undo {
-      expect reply.starts_with("You never") == not earlier.is_empty()
+      expect response.starts_with("You never") == not earlier.is_empty()
       restored = earlier.pop() else Chronicle.new()
       expect game.chronicle == restored and game.present is none
-    } else if reply.starts_with("[")
-        or reply.starts_with("And it was so")
-        or reply.starts_with("You repeal")
-        or reply.contains("bows stiffly") {
+    } else if response.starts_with("[")
+        or response.starts_with("And it was so")
+        or response.starts_with("You repeal")
+        or response.contains("bows stiffly") {
       earlier.push(before)
     } else {
       expect game.chronicle == before
@@ -439,10 +412,10 @@ test "at any point in a game, a line that is turned down or only looks changes n
   for position in world.repealed { lines.push("repeal {position + 1}") }
 
   for opener in ["", "hear"] {
-    _ = game.play([opener])
+    _ = reply(edit game, opener)
     before = copy game
     for line in lines {
-      _ = game.play([line])
+      _ = reply(edit game, line)
       expect game == before
     }
   }
@@ -454,7 +427,7 @@ test "a hearing prints its need and decrees, and each number grants the plea bes
   turns: List<Turn>,
 ) {
   var game = played(start, turns)
-  speech = game.play(["hear"])
+  speech = reply(edit game, "hear")
   if speech == "Nobody is at the gate." { return }
   hearing = game.present else panic("somebody spoke")
   expect speech.contains("cannot {hearing.case.petition.hardship.need.name}. \"")
@@ -465,7 +438,7 @@ test "a hearing prints its need and decrees, and each number grants the plea bes
   for number in 1..=hearing.pleas.size {
     plea = speech.cut_text(" {number}. ").1 else panic("a plea wasn't printed")
     var granted = copy game
-    expect granted.play(["{number}"])
+    expect reply(edit granted, "{number}")
       .starts_with("[{game.chronicle.world.decrees.size + 1}] {plea.cut('.').0}.")
     life = Census.new(granted.chronicle.world).life(hearing.kind()) else panic("it had a home")
     expect not life.suffers(hearing.case.petition.hardship)
@@ -481,14 +454,13 @@ test "what is said of another kind isn't given to the subject" {
     "cats eat birds with wings",
     "elephants have ears that are huge",
   )
-  expect_turned_down([], line, "one kind at a time")
+  expect_turned_down("", line, "one kind at a time")
 }
 
 test "a build that is denied leaves any other as it is" {
-  expect answer(["whales are heavy", "whales are not small"])
-    .starts_with("[2] All whales are heavy.")
-  expect answer(["mice are tiny", "mice are not heavy"]).starts_with("[2] All mice are tiny.")
-  expect answer(["mice are tiny and not heavy"]).starts_with("[1] All mice are tiny.")
+  expect answer("whales are heavy", "whales are not small").starts_with("[2] All whales are heavy.")
+  expect answer("mice are tiny", "mice are not heavy").starts_with("[2] All mice are tiny.")
+  expect answer("", "mice are tiny and not heavy").starts_with("[1] All mice are tiny.")
 }
 
 test "a decree for penguins doesn't go to a new kind with a stray word in its name" {
@@ -502,15 +474,15 @@ test "a decree for penguins doesn't go to a new kind with a stray word in its na
     ("nothing can fly", "one whole kind"),
     ("penguins eat small seeds", "knows no food"),
   )
-  expect_turned_down(["penguins have wings"], line, advice)
+  expect_turned_down("penguins have wings", line, advice)
 }
 
-expect answer(["everyone has legs"]).starts_with("[1] All creatures have legs.")
-expect answer(["penguins are a bit heavy"]).starts_with("[1] All penguins are heavy.")
+expect answer("", "everyone has legs").starts_with("[1] All creatures have legs.")
+expect answer("", "penguins are a bit heavy").starts_with("[1] All penguins are heavy.")
 
 test "a kind that is called into being isn't taken for a wonder" {
   thing = each("fish in the sea", "birds that fly", "cats and a dog", "birds everywhere")
-  expect_turned_down([], "let there be {thing}", "one kind into being")
+  expect_turned_down("", "let there be {thing}", "one kind into being")
 }
 
 test "whether it's a wonder depends on what is called up, and not on what is said of it" {
@@ -526,26 +498,26 @@ test "whether it's a wonder depends on what is called up, and not on what is sai
     "and a moon",
   )
   for kind in ["birds", "fish", "an owl", "sea lions", "light and birds", "some mice"] {
-    expect_turned_down(["birds have wings"], "let there be {kind} {ending}", "The dust")
+    expect_turned_down("birds have wings", "let there be {kind} {ending}", "The dust")
   }
 
   for wonder in ["light", "stars", "peace", "mountains"] {
-    expect answer(["birds have wings", "let there be {wonder} {ending}"])
+    expect answer("birds have wings", "let there be {wonder} {ending}")
       == "And it was so: {wonder} {ending}."
   }
 }
 
 test "to be light is a build, even if there is a kind of that name" {
-  lines = ["{each("let there be lights", "lights are pink")}"] + opening + ["hear penguins"]
-  expect answer(lines + ["Let penguins be light"]).contains("] Let penguins be light.")
+  lines = "{each("let there be lights", "lights are pink")}. {opening}. hear penguins"
+  expect answer(lines, "Let penguins be light").contains("] Let penguins be light.")
 }
 
-expect answer(["let there be lights"]) == "And it was so: lights."
+expect answer("", "let there be lights") == "And it was so: lights."
 
 test "an adjective denies the thing that it's made from" {
-  expect_turned_down(["cats have claws"], "cats are not clawed", "say \"have no claws\"")
-  expect_turned_down(["cats have stripes"], "cats are not striped", "say \"have no stripes\"")
-  expect_turned_down(["cats are spotted"], "cats have no spots", "say \"are not spotted\"")
+  expect_turned_down("cats have claws", "cats are not clawed", "say \"have no claws\"")
+  expect_turned_down("cats have stripes", "cats are not striped", "say \"have no stripes\"")
+  expect_turned_down("cats are spotted", "cats have no spots", "say \"are not spotted\"")
 }
 
 test "a kind is the same kind in the singular and the plural" {
@@ -553,28 +525,27 @@ test "a kind is the same kind in the singular and the plural" {
     ("a flamingo is a bird", "flamingoes have fur"),
     ("the stegosaurus lives on the plains", "stegosauruses have legs"),
   )
-  expect not answer([first, second]).contains("stir in the dust")
+  expect not answer(first, second).contains("stir in the dust")
 }
 
 test "a remark that calls a kind an animal leaves it in its family" {
-  var game = Game.new()
-  _ = game.play(["beasts live on the plains, have legs and eat grass", "a bat is a beast"])
-  expect game.play(["Bats are nocturnal animals"]).starts_with("[3] All bats are nocturnal.")
-  expect game.play(["look"]).ends_with("bats: on the plains, content")
+  var game = game_of("beasts live on the plains, have legs and eat grass. a bat is a beast")
+  expect reply(edit game, "Bats are nocturnal animals").starts_with("[3] All bats are nocturnal.")
+  expect reply(edit game, "look").ends_with("bats: on the plains, content")
   expect game.facts().has("bats under beasts")
 }
 
-const lions: List<Text> = ["beasts have legs", "a cat is a beast that has claws", "a lion is a cat"]
+const lions = "beasts have legs. a cat is a beast that has claws. a lion is a cat"
 
 test "a lion that is called a beast or a cat is still a cat" {
-  (line, reply) = each(
+  (line, response) = each(
     ("lions are heavy beasts", "[4] All lions are heavy."),
     ("a lion is a beast that is heavy", "[4] All lions are heavy."),
     ("Lions are heavy cats", "[4] A lion is a cat that is heavy."),
     ("Lions are beasts", "That is already so"),
   )
-  var game = Game.new()
-  expect game.play(lions + [line]).starts_with(reply)
+  var game = game_of(lions)
+  expect reply(edit game, line).starts_with(response)
   expect game.facts().has("lions under cats") and game.facts().has("lions have claws")
 }
 
@@ -589,11 +560,11 @@ test "a line that only says what is so already is turned down" {
 test "a remark doesn't move a kind, and is told how to give a trait or make the move" {
   line = "cats are " + each("good swimmers", "carnivores", "a little shy", "chasing mice")
   advice = each("\"bats are tiny\"", "\"a bat is a bird\"")
-  expect_turned_down(["mice are tiny", "a cat is a beast"], line, advice)
+  expect_turned_down("mice are tiny. a cat is a beast", line, advice)
 }
 
 test "only a kind that has a family to lose needs its new parent named plainly" {
-  bats: List<Text> = ["birds have wings", "a bat is a beast"]
+  bats = "birds have wings. a bat is a beast"
   expect_turned_down(bats, "A bat is a tiny bird", "\"a bat is a bird\"")
   expect_turned_down(bats, "Beasts are bats", "its own ancestor")
 
@@ -602,15 +573,14 @@ test "only a kind that has a family to lose needs its new parent named plainly" 
     ("A wren is a tiny bird", "[3] A wren is a bird that is tiny.", "wrens under birds"),
     ("Birds are vertebrates", "[3] A bird is a vertebrate.", "birds under vertebrates"),
   )
-  var game = Game.new()
-  expect game.play(bats + [line]).starts_with(echo)
+  var game = game_of(bats)
+  expect reply(edit game, line).starts_with(echo)
   expect game.facts().has(fact)
 }
 
 test "a denial in a remark is judged in the family that the kind keeps" {
-  lines = lions + ["cats are heavy and have black stripes"]
-  expect answer(lines + ["lions are beasts that are not tiny"])
-    .starts_with("[5] All lions are heavy.")
+  lines = "{lions}. cats are heavy and have black stripes"
+  expect answer(lines, "lions are beasts that are not tiny").starts_with("[5] All lions are heavy.")
   expect_turned_down(lines, "lions are beasts with no stripes", "have no black stripes")
 }
 
@@ -621,8 +591,8 @@ test "an and that a denial may or may not reach is turned down" {
     "penguins cannot fly and swim",
     "penguins are not heavy and furry",
   )
-  expect_turned_down([], line, each("\"or\" to deny both", "\"but\" to give the second"))
-  expect answer([line, "look"]) == "creatures: dust"
+  expect_turned_down("", line, each("\"or\" to deny both", "\"but\" to give the second"))
+  expect answer(line, "look") == "creatures: dust"
 }
 
 test "an item that plainly is or isn't denied may follow a denial" {
@@ -634,39 +604,40 @@ test "an item that plainly is or isn't denied may follow a denial" {
     ("snakes don't have legs and wings", "snakes have no legs and no wings"),
     ("Penguins are flightless and heavy", "penguins have no wings and are heavy"),
   )
-  expect answer([line]).starts_with("[1] All {meaning}.")
+  expect answer("", line).starts_with("[1] All {meaning}.")
 }
 
 test "a creature that can run fast can move" {
   line = "Cheetahs live on the plains and can run fast"
-  expect answer([line])
+  expect answer("", line)
     .starts_with("[1] All cheetahs live on the plains, have legs and are able to run fast.")
-  expect answer([line, "look"]).ends_with("cheetahs: on the plains, unable to eat")
+  expect answer(line, "look").ends_with("cheetahs: on the plains, unable to eat")
 }
 
-expect answer(["Eagles can fly high"])
+expect answer("", "Eagles can fly high")
   .starts_with("[1] All eagles have wings and are able to fly high.")
 
 test "a manner that is denied is for show" {
-  var game = Game.new()
-  expect game.play(["hens have wings", "hens cannot fly far"])
+  var game = game_of("hens have wings")
+  expect reply(edit game, "hens cannot fly far")
     .starts_with("[2] All hens are not able to fly far.")
   expect game.facts().has("hens have wings")
 }
 
 test "a manner that is given lifts its denial, and leaves just the part" {
-  var game = Game.new()
-  expect game.play(["hens cannot fly far", "hens can fly far"])
+  var game = game_of("hens cannot fly far")
+  expect reply(edit game, "hens can fly far")
     .starts_with("[2] All hens have wings and are able to fly far.")
-  expect game.play(["look hens"]).ends_with("where to live. They have wings [2].")
-  expect game.play(["hens live in the sky", "myth"])
-    .contains("to this day the hen lives in the sky and has wings. ")
-  expect game.play(["hens cannot fly"]).starts_with("[4] All hens have no wings.")
-  expect game.play(["hens cannot fly far", "look hens"]).contains("not able to fly far [5]")
+  expect reply(edit game, "look hens").ends_with("where to live. They have wings [2].")
+  _ = reply(edit game, "hens live in the sky")
+  expect reply(edit game, "myth").contains("to this day the hen lives in the sky and has wings. ")
+  expect reply(edit game, "hens cannot fly").starts_with("[4] All hens have no wings.")
+  _ = reply(edit game, "hens cannot fly far")
+  expect reply(edit game, "look hens").contains("not able to fly far [5]")
 }
 
 fn is_kept_near(lines: Str, name: Str) -> Bool {
-  answer(lines.split('.').map(line => "{line}") + ["look {name}"]).contains("not able to fl")
+  answer(lines, "look {name}").contains("not able to fl")
 }
 
 test "it lifts one that they are under in any way, however it's put" {
@@ -715,14 +686,14 @@ test "it lifts no other denial, and none for another kind" {
   )
   expect is_kept_near("{start}. {gift}", "hens")
   expect is_kept_near("{start}. hens can fly far", "birds")
-  expect answer(["hens cannot fly far", "owls can fly far"])
+  expect answer("hens cannot fly far", "owls can fly far")
     .starts_with("[2] All owls have wings and are able to fly far.")
   expect is_kept_near("hens cannot fly far. owls can fly far", "hens")
 }
 
-expect answer(["Birds can swim too"]).starts_with("[1] All birds have fins.")
-expect answer(["Birds have legs too"]).starts_with("[1] All birds have legs.")
-expect answer(["emus are pink too too"]).starts_with("[1] All emus are pink.")
+expect answer("", "Birds can swim too").starts_with("[1] All birds have fins.")
+expect answer("", "Birds have legs too").starts_with("[1] All birds have legs.")
+expect answer("", "emus are pink too too").starts_with("[1] All emus are pink.")
 
 test "a too at the end changes no line, at any point in a game" (
   start: Place,
@@ -736,28 +707,24 @@ test "a too at the end changes no line, at any point in a game" (
     for said in [line, sentence].filter(it => it != "") {
       for ending in [" too", ", too!"] {
         var plain = copy game, tagged = copy game
-        expect tagged.play([said + ending]) == plain.play([said]) and tagged == plain
+        expect reply(edit tagged, said + ending) == reply(edit plain, said) and tagged == plain
       }
     }
 
-    _ = game.play([line])
+    _ = reply(edit game, line)
   }
 }
 
 test "a parent that is described in the plural is first shown the singular" {
   line = "penguins are {each("black and white", "big, heavy")} birds"
   example = "\"a penguin is a black and white bird\""
-  expect_turned_down(["birds have wings"], line, example)
-  expect not answer(["birds have wings", line]).cut_text(example).0.contains("can")
+  expect_turned_down("birds have wings", line, example)
+  expect not answer("birds have wings", line).cut_text(example).0.contains("can")
 }
 
 test "a spokesman leaves out a narrower kind that has only other needs" {
-  lines: List<Text> = [
-    "birds live in the sky",
-    "an owl is a bird that has wings",
-    "an emu is a bird",
-  ]
-  expect answer(lines + [each("hear birds", "hear")]).contains(". Birds and emus cannot move.")
+  lines = "birds live in the sky. an owl is a bird that has wings. an emu is a bird"
+  expect answer(lines, each("hear birds", "hear")).contains(". Birds and emus cannot move.")
 }
 
 // The proofs stop at the Hearing, so this goes by the names that are printed.
@@ -769,31 +736,27 @@ test "every kind that a spokesman names is seen to have his need" (
   world = copy game.chronicle.world
   for summons in world.tree.kinds().map(kind => "hear {world.name(kind).many}")
       + ["hear", "refuse"] {
-    (before, some(after)) = game.play([summons]).cut_text(" cannot ") else continue
+    (before, some(after)) = reply(edit game, summons).cut_text(" cannot ") else continue
     need = after.cut('.').0
     names = before.cut_last('.').1 else panic("an entrance comes first")
     for name in wording.words(names).split_where(word => word == "and") {
       if name is [_, "more"] { continue }
-      state = game.play(["look {name.join(" ")}"])
+      state = reply(edit game, "look {name.join(" ")}")
       expect state.cut('.').0.cut_text(" cannot ").1 is some(needs) and needs.contains(need)
     }
   }
 }
 
 test "a manner that is given first keeps off a later denial for a broader kind" {
-  var game = Game.new()
-  _ = game.play([
-    "beasts live on the plains and have legs",
-    "a cheetah is a beast that can run fast",
-    "a pig is a beast",
-    "beasts cannot run fast",
-  ])
-  expect game.play(["look pigs"]).contains("They are not able to run fast [4], being beasts.")
-  expect game.play(["look cheetahs"]).ends_with("They have legs [2].")
-  expect game.play(["myth"])
+  var game = game_of(
+    "beasts live on the plains and have legs. a cheetah is a beast that can run fast. a pig is a beast. beasts cannot run fast"
+  )
+  expect reply(edit game, "look pigs").contains("They are not able to run fast [4], being beasts.")
+  expect reply(edit game, "look cheetahs").ends_with("They have legs [2].")
+  expect reply(edit game, "myth")
     .contains("to this day the cheetah has legs. Being a beast, it lives on the plains. It cannot")
-  expect game.play(["cheetahs cannot run fast", "look cheetahs"])
-    .contains("They are not able to run fast [5]")
+  _ = reply(edit game, "cheetahs cannot run fast")
+  expect reply(edit game, "look cheetahs").contains("They are not able to run fast [5]")
 }
 
 table Gait | one: Str {
@@ -841,11 +804,11 @@ test "on any manner, each kind keeps what it was told, whichever was spoken firs
     for order in [lines, lines.reversed()] {
       // Hens may become birds at any point.
       for at in 0..=2 {
-        var game = Game.new()
-        _ = game.play(order[..at] + ["a hen is a bird"] + order[at..] + ["a bantam is a hen"])
+        said = order[..at] + ["a hen is a bird"] + order[at..] + ["a bantam is a hen"]
+        var game = game_of(said.join(". "))
         expect game.chronicle.world.decrees.size == 4
         for (name, told) in [("bird", "bird"), ("hen", "hen"), ("bantam", "hen")] {
-          expect game.play(["look {name}"]).contains("not able to {gait.name} {manner.name}")
+          expect reply(edit game, "look {name}").contains("not able to {gait.name} {manner.name}")
             == (told == bound)
         }
       }
@@ -853,13 +816,12 @@ test "on any manner, each kind keeps what it was told, whichever was spoken firs
   }
 }
 
-expect answer([
-  "birds live in the sky and have wings",
-  "a duck is a bird",
+expect answer(
+  "birds live in the sky and have wings. a duck is a bird",
   "ducks have not just wings but webbed feet",
-]).starts_with("[3] All ducks have wings and webbed feet.")
+).starts_with("[3] All ducks have wings and webbed feet.")
 
-const pigs: List<Text> = ["beasts live on the plains and have legs and lungs", "a pig is a beast"]
+const pigs = "beasts live on the plains and have legs and lungs. a pig is a beast"
 
 test "a part that is described, or is only a condition, isn't taken" {
   line =
@@ -867,18 +829,12 @@ test "a part that is described, or is only a condition, isn't taken" {
   expect_turned_down(pigs, line, "what you are denying")
 }
 
-expect answer(pigs + ["Pigs don't have any legs"]).starts_with("[3] All pigs have no legs.")
+expect answer(pigs, "Pigs don't have any legs").starts_with("[3] All pigs have no legs.")
 
-expect answer(pigs + ["pigs don't have webbed feet"])
-  .starts_with("[3] All pigs have no webbed feet.")
+expect answer(pigs, "pigs don't have webbed feet").starts_with("[3] All pigs have no webbed feet.")
 
 test "a part that is denied in a roundabout way isn't given or left" {
-  lines: List<Text> = [
-    "a boa is a snake",
-    "snakes are venomous",
-    "birds have wings",
-    "a penguin is a bird",
-  ]
+  lines = "a boa is a snake. snakes are venomous. birds have wings. a penguin is a bird"
   line = each(
     "boas are non venomous",
     "snakes have all lost their legs",
@@ -889,20 +845,15 @@ test "a part that is denied in a roundabout way isn't given or left" {
 }
 
 test "tigers that are orange stay cats, even if there are oranges" {
-  var game = Game.new()
-  _ = game.play([
-    "cats live in the trees and have claws",
-    "a tiger is a cat",
-    "monkeys eat oranges",
-  ])
-  expect game.play([each("Tigers are orange", "a tiger is orange")])
+  var game = game_of("cats live in the trees and have claws. a tiger is a cat. monkeys eat oranges")
+  expect reply(edit game, each("Tigers are orange", "a tiger is orange"))
     .starts_with("[4] All tigers are orange.")
   for fact in ["under cats", "live in the trees", "have claws"] {
     expect game.facts().has("tigers {fact}")
   }
 }
 
-expect answer(["let there be fish", "a whale is a beast", "whales are fish"])
+expect answer("let there be fish. a whale is a beast", "whales are fish")
   .starts_with("[3] A whale is a fish.")
 
 const sweeping_words: List<Text> = [
@@ -923,8 +874,7 @@ test "no line makes a kind whose name begins with everything or its like" (picks
       "emus are NAMEs",
       "emus eat NAMEs",
     ] {
-      var game = Game.new()
-      _ = game.play([line.replace("NAME", name)])
+      var game = game_of(line.replace("NAME", name))
       world = game.chronicle.world
       expect not world.tree.kinds().any(kind => world.name(kind).one.starts_with(word))
     }
@@ -934,38 +884,34 @@ test "no line makes a kind whose name begins with everything or its like" (picks
 test "a build after everything or its like describes all creatures" {
   (word, build) = (each(sweeping_words), each("tiny", "light", "heavy", "very heavy", "big"))
   for rest in ["lives on the plains", "flies", "except cows has fur", "but cows can swim"] {
-    reply = answer(["cows are heavy", "{word} {build} {rest}"])
-    expect reply.starts_with("[2] ")
-    expect reply == answer(["cows are heavy", "everything that is {build} {rest}"])
+    response = answer("cows are heavy", "{word} {build} {rest}")
+    expect response.starts_with("[2] ")
+    expect response == answer("cows are heavy", "everything that is {build} {rest}")
   }
 }
 
-expect answer(["cats have claws", "lions are all cats"]).starts_with("[2] A lion is a cat. ")
+expect answer("cats have claws", "lions are all cats").starts_with("[2] A lion is a cat. ")
 
 test "a place after an act that gives a part is a home" {
-  expect answer(["penguins live on the ice", "penguins can walk on land"])
+  expect answer("penguins live on the ice", "penguins can walk on land")
     .starts_with("[2] All penguins have legs and live on the plains.")
 }
 
 test "a wonder is no decree, but can be undone" {
-  expect answer(["let there be light", "decrees"]) == "You have decreed nothing yet."
-  expect answer(["let there be light", "undo"]) == "You never said, \"Let there be light.\""
+  expect answer("let there be light", "decrees") == "You have decreed nothing yet."
+  expect answer("let there be light", "undo") == "You never said, \"Let there be light.\""
 }
 
 test "an ability is one trait, even when a word of emphasis comes before its able" {
-  expect answer(["owls can hoot", "owls are not even able to hoot", "look owls"])
+  expect answer("owls can hoot. owls are not even able to hoot", "look owls")
     .ends_with("where to live. They are not able to hoot [2].")
 }
 
 test "a denial is turned down if an ability that would be left speaks of its thing" {
-  expect_turned_down(
-    ["cats can get striped"],
-    "cats have no stripes",
-    "still be able to get striped",
-  )
+  expect_turned_down("cats can get striped", "cats have no stripes", "still be able to get striped")
 }
 
 test "an echo repeats have after a thing that is worded like an ability" {
-  expect answer(["owls have able to hoot and fur"])
+  expect answer("", "owls have able to hoot and fur")
     .starts_with("[1] All owls have able to hoot and have fur.")
 }

@@ -283,10 +283,15 @@ test "too heavy to do something gives the build alone" (build: Build, assets: As
   }
 }
 
-test "a verb that isn't known never gives a parent" (letters: List<u8>) {
-  var verb = "z"  // No word that the game knows is a "z" and then "a" to "j".
-  for letter in letters.first_items(6) { verb.push('a' + letter % 10) }
+// No word that the game knows is a "z" and then "a" to "j". A larger alphabet may spell "zero".
+fn nonsense_word(letters: [u8], alphabet_size: u8 = 10) -> Text {
+  var word = "z"
+  for letter in letters.first_items(6) { word.push('a' + letter % alphabet_size) }
+  word
+}
 
+test "a verb that isn't known never gives a parent" (letters: List<u8>) {
+  verb = nonsense_word(letters)
   world = with_birds().after(Decree { subject: Noun.guess("fish") })
   for opening in ["cats are furry", "cats are a menace", "a cat is a pet", "a cat is big, shy"] {
     for joiner in [" and", " but", ",", ", and also", " and will"] {
@@ -559,9 +564,7 @@ fn newcomers(world: World, line: Str) -> List<Text> {
 }
 
 test "no word between a kind and its verb makes a new kind" (letters: List<u8>, remark: Remark) {
-  var word = "z"
-  for letter in letters.first_items(6) { word.push('a' + letter % 26) }
-
+  word = nonsense_word(letters, alphabet_size: 26)
   world = world_of("emus are shy. sheep are shy. sea lions are shy")
   for kind in ["emus", "all sea lions", "creatures"] {
     expect newcomers(world, "{kind} {word} {remark.plural}") == []
@@ -1111,9 +1114,7 @@ test "the not of an exception denies nothing that follows" {
 }
 
 test "no denial takes a part that is described" (denial: Denial, letters: List<u8>) {
-  var drawn = "z"
-  for letter in letters.first_items(6) { drawn.push('a' + letter % 10) }
-
+  drawn = nonsense_word(letters)
   names: List<Text> = match denial.wording {
     :thing => Part.all.map(part => part.many)
     :quality => ["winged", "scaly", "furry", "venomous", "spiny", "smelly"]
@@ -1191,9 +1192,7 @@ test "a without that is no condition still denies" {
 }
 
 test "a remark means the same, whether or not a kind is named like it" (letters: List<u8>) {
-  var drawn = "z"
-  for letter in letters.first_items(6) { drawn.push('a' + letter % 10) }
-
+  drawn = nonsense_word(letters)
   for quality in [drawn, "sea {drawn}", "{drawn}ous", "{drawn}y", "giant"] {
     for world in [with_birds(), flock_world()] {
       named = world.after(Decree { subject: Noun.from_one(quality) })

@@ -23,11 +23,7 @@ pub fn world_of(sentences: Str) -> World {
 }
 
 // Plays the lines, which are separated by full stops.
-pub fn chronicle_of(lines: Str) -> Chronicle {
-  var game = Game.new(), page = Page.new()
-  for line in lines.split('.') { game.respond(edit page, line) }
-  game.chronicle
-}
+pub fn chronicle_of(lines: Str) -> Chronicle { game_of(lines).chronicle }
 
 pub fn kind_named(world: World, name: Str) -> Kind { world.kind(Noun.guess(name)) }
 
