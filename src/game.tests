@@ -1,6 +1,7 @@
 import ./grammar
 import ./nature { Place }
-import ./spoken { Turn, answer, expect_turned_down, game_of, played, reply }
+import ./samples { objects, openings, pick, subjects }
+import ./spoken { Turn, answer, expect_turned_down, facts, game_of, played, reply }
 
 test "a decree is repeated as it was understood, with what it brought into being" {
   expect answer("", "Owls are birds!")
@@ -237,45 +238,8 @@ test "a gift is told before a denial" {
     .contains("to this day the penguin lives in the sea, and has fins and no wings")
 }
 
-const subjects: List<Text> = [
-  "emus", "an emu", "a thing", "a berry", "a fruit fly", "birds", "let there be", "let there be a",
-]
-
-const openings: List<Text> = [
-  "", "is", "is a", "are", "are not", "have", "have no", "can", "cannot", "eat", "are able to",
-  "not", "with",
-]
-
-const objects: List<Text> = [
-  "wings", "fly", "heavy", "furry", "pink", "bright pink", "rather shy", "lay eggs", "hoot",
-  "nests", "bark", "a mane", "manes", "bird", "birds", "pink bird", "bird bird", "plains bird",
-  "type of bird", "afraid of birds", "too heavy to fly", "very other", "caribou", "hill", "thing",
-  "pine bark beetles", "will power", "pink too",
-]
-
 type Joiner = comma | but | that | nor
 type Clauses = List<(u8, u8, Joiner)> where 1 <= it.size <= 4
-
-fn pick(choices: [Text], choice: u8) -> Text { choices[Int(choice) % choices.size] }
-
-// Each kind's name and parent, and all that it has been given or denied.
-fn Game.facts(self) -> Set<Text> {
-  world = @chronicle.world
-  var found = Set<Text>()
-  for kind in world.tree.kinds() {
-    name = world.name(kind).many
-    if world.tree.parent(kind) is some(parent) {
-      _ = found.add("{name} under {world.name(parent).many}")
-    }
-
-    for ruling in world.rulings_for(kind) {
-      wording = decrees.predicate([ruling.trait], :plural)
-      _ = found.add("{name} {wording}{if ruling.trait is :quirk(_, _) { " for show" } else { "" }}")
-    }
-  }
-
-  found
-}
 
 fn expect_faithful_echo(line: Str) {
   var game = game_of("birds have wings")
@@ -286,7 +250,7 @@ fn expect_faithful_echo(line: Str) {
   for is_amendment in [false, true] {
     var replay = game_of("birds have wings")
     _ = reply(edit replay, Decree { ..decree, is_amendment }.text())
-    expect replay.chronicle.world.decrees.size == 2 and replay.facts() == game.facts()
+    expect replay.chronicle.world.decrees.size == 2 and facts(replay) == facts(game)
   }
 
   // A plea may be for any kind that the line made.
@@ -532,7 +496,7 @@ test "a remark that calls a kind an animal leaves it in its family" {
   var game = game_of("beasts live on the plains, have legs and eat grass. a bat is a beast")
   expect reply(edit game, "Bats are nocturnal animals").starts_with("[3] All bats are nocturnal.")
   expect reply(edit game, "look").ends_with("bats: on the plains, content")
-  expect game.facts().has("bats under beasts")
+  expect facts(game).has("bats under beasts")
 }
 
 const lions = "beasts have legs. a cat is a beast that has claws. a lion is a cat"
@@ -546,7 +510,7 @@ test "a lion that is called a beast or a cat is still a cat" {
   )
   var game = game_of(lions)
   expect reply(edit game, line).starts_with(response)
-  expect game.facts().has("lions under cats") and game.facts().has("lions have claws")
+  expect facts(game).has("lions under cats") and facts(game).has("lions have claws")
 }
 
 test "a line that only says what is so already is turned down" {
@@ -575,7 +539,7 @@ test "only a kind that has a family to lose needs its new parent named plainly" 
   )
   var game = game_of(bats)
   expect reply(edit game, line).starts_with(echo)
-  expect game.facts().has(fact)
+  expect facts(game).has(fact)
 }
 
 test "a denial in a remark is judged in the family that the kind keeps" {
@@ -621,7 +585,7 @@ test "a manner that is denied is for show" {
   var game = game_of("hens have wings")
   expect reply(edit game, "hens cannot fly far")
     .starts_with("[2] All hens are not able to fly far.")
-  expect game.facts().has("hens have wings")
+  expect facts(game).has("hens have wings")
 }
 
 test "a manner that is given lifts its denial, and leaves just the part" {
@@ -849,7 +813,7 @@ test "tigers that are orange stay cats, even if there are oranges" {
   expect reply(edit game, each("Tigers are orange", "a tiger is orange"))
     .starts_with("[4] All tigers are orange.")
   for fact in ["under cats", "live in the trees", "have claws"] {
-    expect game.facts().has("tigers {fact}")
+    expect facts(game).has("tigers {fact}")
   }
 }
 

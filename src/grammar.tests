@@ -1,18 +1,12 @@
 import ./english { Noun }
-import ./guidance
 import ./nature { Build, Food, Part, Place }
-import ./spoken { Name, Saying, generated_world, world_of }
+import ./samples { Asset, Assets, Negation, Remark, flock, flock_world, links, nonsense_word }
+import ./spoken {
+  Name, Saying, decree_in, first_advice, generated_world, is_same_set, reading, with_birds,
+  world_of,
+}
 import ./traits { Trait }
 import ./world { Paradox }
-
-fn decree_in(world: World, sentence: Str) -> Decree { read_decree(world, wording.words(sentence)) }
-
-fn with_birds() -> World {
-  world = World.new()
-  world.after(decree_in(world, "all birds have a crest"))
-}
-
-fn reading(sentence: Str) -> Text { decree_in(with_birds(), sentence).text() }
 
 test "sentences are read as they were meant" {
   (sentence, meaning) = each(
@@ -181,47 +175,7 @@ test "any jumble of words is turned down or says something" (picks: List<u8>) {
   expect decree.parent is not none or not decree.traits.is_empty()
 }
 
-// Whether the two have the same traits, in any order.
-fn is_same_set(found: [Trait], meant: [Trait]) -> Bool { Set.of(found) == Set.of(meant) }
-
-// Three ways to speak of one body part.
-table Asset | part: Part | thing: Str | act: Str  | quality: Str {
-  wings     | :wings     | "wings"    | "fly"     | "winged"
-  fins      | :fins      | "flippers" | "swim"    | "able to swim"
-  legs      | :legs      | "legs"     | "walk"    | "able to run"
-  scales    | :scales    | "scales"   | "slither" | "scaly"
-  lantern   | :lantern   | "lanterns" | "glow"    | "able to glow"
-}
-
-type Wording = thing | act | quality
-
-fn Asset.text(self, wording: Wording) -> Text {
-  match wording {
-    :thing => @thing
-    :act => @act
-    :quality => @quality
-  }
-}
-
-table Denial   | opening: Str        | wording: Wording {
-  have_no      | "have no"           | :thing
-  have_neither | "have neither"      | :thing
-  do_not_have  | "don't have"        | :thing
-  have_not_any | "haven't any"       | :thing
-  never_have   | "never have"        | :thing
-  without      | "are birds without" | :thing
-  cannot       | "cannot"            | :act
-  can_neither  | "can neither"       | :act
-  neither      | "neither"           | :act
-  will_not     | "won't"             | :act
-  unable       | "are unable to"     | :act
-  are_not      | "aren't"            | :quality
-  are_neither  | "are neither"       | :quality
-}
-
-type Assets = List<Asset> where 1 <= it.size <= 5
-
-test "a denial covers its whole list, and nothing beside it" (denial: Denial, assets: Assets) {
+test "a denial covers its whole list, and nothing beside it" (denial: Negation, assets: Assets) {
   list = english.series(assets.map(asset => asset.text(denial.wording)), "or")
   denied = assets.map(asset => Trait.part(asset.part, false))
   for ending in [" or ", ", or ", " nor ", ", nor "] {
@@ -281,13 +235,6 @@ test "too heavy to do something gives the build alone" (build: Build, assets: As
       expect decree.parent == if opening.contains("bird") { Noun.guess("bird") } else { none }
     }
   }
-}
-
-// No word that the game knows is a "z" and then "a" to "j". A larger alphabet may spell "zero".
-fn nonsense_word(letters: [u8], alphabet_size: u8 = 10) -> Text {
-  var word = "z"
-  for letter in letters.first_items(6) { word.push('a' + letter % alphabet_size) }
-  word
 }
 
 test "a verb that isn't known never gives a parent" (letters: List<u8>) {
@@ -383,7 +330,7 @@ expect reading("bees are shy and gather pollen too heavy to lift") fails :unknow
   "gather pollen"
 )
 
-test "a denial with a reason or a condition is turned down" (denial: Denial, assets: Assets) {
+test "a denial with a reason or a condition is turned down" (denial: Negation, assets: Assets) {
   list = english.series(assets.map(asset => asset.text(denial.wording)), "or")
   for clause in ["because they are heavy", "as they have fur", "if wet", "until spring"] {
     for gap in [" ", ", "] {
@@ -424,19 +371,6 @@ test "flightless and its like deny a part" {
 }
 
 expect reading("emus {each("are hoofless", "have no hoofs")}") == "All emus have no hooves"
-
-// Something to say of a kind, in either number.
-table Remark | plural: Str         | singular: Str {
-  have       | "have fins"         | "has fins"
-  lack       | "have no wings"     | "has no wings"
-  be         | "are tiny"          | "is tiny"
-  live       | "live in the trees" | "lives in the trees"
-  sleep      | "sleep in the sea"  | "sleeps in the sea"
-  eat        | "eat nuts"          | "eats nuts"
-  act        | "swim"              | "swims"
-  can        | "can climb"         | "can climb"
-  trick      | "lay eggs"          | "lays eggs"
-}
 
 test "a line that speaks of a second kind is turned down" {
   remark = each(Remark.all)
@@ -506,11 +440,6 @@ test "what they have is the thing that is named first" {
   expect reading("cats have wings & fins") == "All cats have wings and fins"
 }
 
-const links: List<Text> = [
-  "to", "by", "for", "from", "like", "as", "on their", "in the", "under their", "behind their",
-  "between their", "into the",
-]
-
 test "nothing that follows a preposition is given or taken" {
   link = each(links)
   for asset in Asset.all {
@@ -547,7 +476,7 @@ test "a hedge is turned down, wherever it stands" (saying: Saying, position: u8)
   }
 }
 
-test "a denial that is hedged or denied again is turned down" (denial: Denial, asset: Asset) {
+test "a denial that is hedged or denied again is turned down" (denial: Negation, asset: Asset) {
   thing = asset.text(denial.wording)
   var lines: List<Text> = ["{denial.opening} not {thing}", "never {denial.opening} {thing}"]
   if denial.opening.ends_with("n't") or denial == :cannot {
@@ -716,7 +645,7 @@ test "a denied list that ends in and is denied whole, or else turned down" (
   first: Asset,
   rest: Assets,
 ) {
-  for denial in Denial.all {
+  for denial in Negation.all {
     items = ([first] + rest).map(asset => asset.text(denial.wording))
 
     // A second "able to" is a verb of its own, like a second "can".
@@ -824,15 +753,6 @@ test "a manner that is denied, only mentioned or followed by more is for show" (
 expect reading("an emu runs fast") == "All emus have legs and are able to run fast"
 expect reading("emus can jump high") == "All emus are able to jump high"
 
-// The first thing that the player is told to say, after the words that weren't understood.
-fn first_advice(world: World, line: Str) -> Text? {
-  _ = decree_in(world, line) catch misreading {
-    return guidance.explain(misreading).split('"').map(part => "{part}")[3]
-  }
-
-  none
-}
-
 test "however a plural parent is described, the first advice is a form that works" (
   first: Adjective,
   rest: Adjectives,
@@ -937,10 +857,6 @@ test "two descriptions at once, or any other, are turned down" {
     }
   }
 }
-
-const flock: List<Text> = ["emu", "fruit fly", "fly", "sheep", "bird of prey", "big owl"]
-
-fn flock_world() -> World { world_of(flock.map(name => "a {name} is a bird").join(".")) }
 
 type Few = List<u8> where 1 <= it.size <= 4
 
@@ -1113,7 +1029,7 @@ test "the not of an exception denies nothing that follows" {
     == decree_in(flock_world(), "birds except emus {rest}")
 }
 
-test "no denial takes a part that is described" (denial: Denial, letters: List<u8>) {
+test "no denial takes a part that is described" (denial: Negation, letters: List<u8>) {
   drawn = nonsense_word(letters)
   names: List<Text> = match denial.wording {
     :thing => Part.all.map(part => part.many)
@@ -1134,7 +1050,7 @@ expect reading("emus have no fear of claws") fails :stray_denial
 expect reading("emus have two legs") == "All emus have legs"
 
 test "nor one that follows just, only or without, or that a with describes" (
-  denial: Denial,
+  denial: Negation,
   asset: Asset,
 ) {
   thing = asset.text(denial.wording)

@@ -4,7 +4,8 @@ import ./decrees { Decree }
 import ./english { Noun }
 import ./family { Kind }
 import ./game { Game }
-import ./grammar
+import ./grammar { read_decree }
+import ./guidance
 import ./nature { Build, Food, Part, Place }
 import ./page { Page }
 import ./traits { Description, Trait, can_give }
@@ -250,4 +251,46 @@ pub fn played(start: Place, turns: [Turn]) -> Game {
   }
 
   game
+}
+
+pub fn decree_in(world: World, sentence: Str) -> Decree {
+  read_decree(world, wording.words(sentence))
+}
+
+pub fn with_birds() -> World {
+  world = World.new()
+  world.after(decree_in(world, "all birds have a crest"))
+}
+
+pub fn reading(sentence: Str) -> Text { decree_in(with_birds(), sentence).text() }
+
+// Whether the two have the same traits, in any order.
+pub fn is_same_set(found: [Trait], meant: [Trait]) -> Bool { Set.of(found) == Set.of(meant) }
+
+// The first thing that the player is told to say, after the words that weren't understood.
+pub fn first_advice(world: World, line: Str) -> Text? {
+  _ = decree_in(world, line) catch misreading {
+    return guidance.explain(misreading).split('"').map(part => "{part}")[3]
+  }
+
+  none
+}
+
+// Each kind's name and parent, and all that it has been given or denied.
+pub fn facts(game: Game) -> Set<Text> {
+  world = game.chronicle.world
+  var found = Set<Text>()
+  for kind in world.tree.kinds() {
+    name = world.name(kind).many
+    if world.tree.parent(kind) is some(parent) {
+      _ = found.add("{name} under {world.name(parent).many}")
+    }
+
+    for ruling in world.rulings_for(kind) {
+      wording = decrees.predicate([ruling.trait], :plural)
+      _ = found.add("{name} {wording}{if ruling.trait is :quirk(_, _) { " for show" } else { "" }}")
+    }
+  }
+
+  found
 }
