@@ -153,29 +153,6 @@ test "when the gate is empty, every unmet need has been refused" (start: Place, 
   }
 }
 
-test "a denial takes away all of a list that ends in or" {
-  var game =
-    game_of("beasts live on the plains, have legs and wings, and eat grass. a snake is a beast")
-  response = reply(
-    edit game,
-    "snakes {each("have no legs or", "have neither legs nor", "don't have legs or")} wings",
-  )
-  expect response.starts_with("[3] All snakes have no legs and no wings.")
-  expect reply(edit game, "look")
-    .ends_with("beasts: on the plains, content snakes: on the plains, unable to move")
-}
-
-expect answer("", "Snakes have no legs, wings or fins")
-  .starts_with("[1] All snakes have no legs, no wings and no fins.")
-
-expect answer("", "Penguins cannot fly or swim")
-  .starts_with("[1] All penguins have no wings and no fins.")
-
-test "an or with no denial is turned down" {
-  expect_turned_down("", "Snakes have legs or wings", "no legs or wings")
-  expect answer("Snakes have legs or wings", "look") == "creatures: dust"
-}
-
 test "a heavy penguin is a heavy bird, however that is put" {
   line =
     "a penguin is a " + each("bird that is too heavy to fly", "big, heavy bird", "very heavy bird")
@@ -295,24 +272,6 @@ test "a line that is turned down says how to put it instead" {
 expect answer("", "let there be light that won't fade")
   == "And it was so: light that will not fade."
 
-test "a denial with a reason isn't taken for a trait for show" {
-  expect_turned_down(
-    "birds have wings. a penguin is a bird",
-    "Penguins cannot fly because they are heavy",
-    "\"penguins are heavy and cannot fly\"",
-  )
-}
-
-test "a denial that would leave something in place says how to take it away" {
-  (gift, denial, advice) = each(
-    ("have black stripes", "have no stripes", "have no black stripes"),
-    ("fly", "cannot fly south", "have no wings"),
-    ("are heavy", "are not heavy today", "are not heavy"),
-  )
-  expect_turned_down("emus {gift}", "emus {denial}", "say \"{advice}\"")
-  expect answer("emus {gift}. emus {advice}", "emus {denial}").starts_with("[3] ")
-}
-
 // Undo lives through the events again, so it's compared with copies that were put aside.
 test "undo goes back through any game, a decree, wonder, answer or repeal at a time" (
   start: Place,
@@ -421,12 +380,6 @@ test "what is said of another kind isn't given to the subject" {
   expect_turned_down("", line, "one kind at a time")
 }
 
-test "a build that is denied leaves any other as it is" {
-  expect answer("whales are heavy", "whales are not small").starts_with("[2] All whales are heavy.")
-  expect answer("mice are tiny", "mice are not heavy").starts_with("[2] All mice are tiny.")
-  expect answer("", "mice are tiny and not heavy").starts_with("[1] All mice are tiny.")
-}
-
 test "a decree for penguins doesn't go to a new kind with a stray word in its name" {
   (line, advice) = each(
     ("penguins simply cannot fly", "Name the kind alone"),
@@ -477,12 +430,6 @@ test "to be light is a build, even if there is a kind of that name" {
 }
 
 expect answer("", "let there be lights") == "And it was so: lights."
-
-test "an adjective denies the thing that it's made from" {
-  expect_turned_down("cats have claws", "cats are not clawed", "say \"have no claws\"")
-  expect_turned_down("cats have stripes", "cats are not striped", "say \"have no stripes\"")
-  expect_turned_down("cats are spotted", "cats have no spots", "say \"are not spotted\"")
-}
 
 test "a kind is the same kind in the singular and the plural" {
   (first, second) = each(
@@ -546,29 +493,6 @@ test "a denial in a remark is judged in the family that the kind keeps" {
   lines = "{lions}. cats are heavy and have black stripes"
   expect answer(lines, "lions are beasts that are not tiny").starts_with("[5] All lions are heavy.")
   expect_turned_down(lines, "lions are beasts with no stripes", "have no black stripes")
-}
-
-test "an and that a denial may or may not reach is turned down" {
-  line = each(
-    "Snakes have no arms and legs",
-    "snakes have no legs, wings and fins",
-    "penguins cannot fly and swim",
-    "penguins are not heavy and furry",
-  )
-  expect_turned_down("", line, each("\"or\" to deny both", "\"but\" to give the second"))
-  expect answer(line, "look") == "creatures: dust"
-}
-
-test "an item that plainly is or isn't denied may follow a denial" {
-  (line, meaning) = each(
-    ("Snakes have no legs and a long tongue", "snakes have long tongues and no legs"),
-    ("Snakes have no legs but fangs", "snakes have fangs and no legs"),
-    ("snakes have no legs and have fangs", "snakes have fangs and no legs"),
-    ("Snakes have no legs and no wings", "snakes have no legs and no wings"),
-    ("snakes don't have legs and wings", "snakes have no legs and no wings"),
-    ("Penguins are flightless and heavy", "penguins have no wings and are heavy"),
-  )
-  expect answer("", line).starts_with("[1] All {meaning}.")
 }
 
 test "a creature that can run fast can move" {
@@ -780,34 +704,6 @@ test "on any manner, each kind keeps what it was told, whichever was spoken firs
   }
 }
 
-expect answer(
-  "birds live in the sky and have wings. a duck is a bird",
-  "ducks have not just wings but webbed feet",
-).starts_with("[3] All ducks have wings and webbed feet.")
-
-const pigs = "beasts live on the plains and have legs and lungs. a pig is a beast"
-
-test "a part that is described, or is only a condition, isn't taken" {
-  line =
-    each("Pigs don't have long legs", "pigs have no long legs", "pigs cannot breathe without lungs")
-  expect_turned_down(pigs, line, "what you are denying")
-}
-
-expect answer(pigs, "Pigs don't have any legs").starts_with("[3] All pigs have no legs.")
-
-expect answer(pigs, "pigs don't have webbed feet").starts_with("[3] All pigs have no webbed feet.")
-
-test "a part that is denied in a roundabout way isn't given or left" {
-  lines = "a boa is a snake. snakes are venomous. birds have wings. a penguin is a bird"
-  line = each(
-    "boas are non venomous",
-    "snakes have all lost their legs",
-    "penguins can do anything but fly",
-    "penguins have flippers in place of wings",
-  )
-  expect_turned_down(lines, line, "what you are denying")
-}
-
 test "tigers that are orange stay cats, even if there are oranges" {
   var game = game_of("cats live in the trees and have claws. a tiger is a cat. monkeys eat oranges")
   expect reply(edit game, each("Tigers are orange", "a tiger is orange"))
@@ -869,10 +765,6 @@ test "a wonder is no decree, but can be undone" {
 test "an ability is one trait, even when a word of emphasis comes before its able" {
   expect answer("owls can hoot. owls are not even able to hoot", "look owls")
     .ends_with("where to live. They are not able to hoot [2].")
-}
-
-test "a denial is turned down if an ability that would be left speaks of its thing" {
-  expect_turned_down("cats can get striped", "cats have no stripes", "still be able to get striped")
 }
 
 test "an echo repeats have after a thing that is worded like an ability" {

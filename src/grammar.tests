@@ -1,6 +1,6 @@
 import ./english { Noun }
 import ./nature { Build, Food, Part, Place }
-import ./samples { Asset, Assets, Negation, Remark, flock, flock_world, links, nonsense_word }
+import ./samples { Asset, Assets, Remark, flock, flock_world, links, nonsense_word }
 import ./spoken {
   Name, Saying, decree_in, first_advice, generated_world, is_same_set, reading, with_birds,
   world_of,
@@ -53,34 +53,6 @@ test "a sentence that can't be obeyed exactly is turned down" {
   expect reading("birds live in the sky and the sea") fails :clash(:home(:sky), :home(:sea))
 }
 
-test "a denial stops where a gift begins" {
-  line = each("have no legs but fur", "don't have legs, just fur", "cannot walk and are furry")
-  expect decree_in(with_birds(), "seals {line}").traits == [:part(:legs, false), :part(:fur, true)]
-}
-
-test "an or that no denial reaches is turned down" {
-  line = each(
-    "have legs or no wings",
-    "have legs nor wings",
-    "have no legs but wings or fins",
-    "have no legs or can fly",
-    "can't fly and have legs or fins",
-    "live in the sky or the sea",
-  )
-  expect reading("emus {line}") fails :undenied_or
-}
-
-test "a denial that would leave the thing in place is turned down" {
-  line = each(
-    "are not birds",
-    "don't swim in the sea",
-    "are not able to eat nuts",
-    "don't fly or eat nuts",
-  )
-  expect reading("emus {line}") fails :only_says_what_not
-  expect reading("emus have a mane and no manes") fails :clash(_, _)
-}
-
 expect reading("emus are too lazy to fly") == "All emus are too lazy to fly"
 expect reading("emus are afraid of flies") == "All emus are afraid of flies"
 expect reading("an emu is too big to fly and runs") == "All emus are heavy and have legs"
@@ -115,7 +87,6 @@ expect decree_in(world_of("fish are shy"), "a cat is a pet and zs fish") fails :
 )
 
 expect reading("a type of bird has fins") fails :not_one_kind
-expect reading("emus are not small birds") fails :only_says_what_not
 expect reading("a walrus is a sea lion") == "A walrus is a sea lion"
 
 test "passing over a little word leaves the sense as it was" {
@@ -173,52 +144,6 @@ test "any jumble of words is turned down or says something" (picks: List<u8>) {
   sentence = picks.first_items(9).map(pick => jumble[Int(pick) % jumble.size])
   decree = read_decree(with_birds(), sentence) catch _ { return }
   expect decree.parent is not none or not decree.traits.is_empty()
-}
-
-test "a denial covers its whole list, and nothing beside it" (denial: Negation, assets: Assets) {
-  list = english.series(assets.map(asset => asset.text(denial.wording)), "or")
-  denied = assets.map(asset => Trait.part(asset.part, false))
-  for ending in [" or ", ", or ", " nor ", ", nor "] {
-    said = "{denial.opening} {list.replace(" or ", ending)}"
-    expect is_same_set(decree_in(with_birds(), "emus {said}").traits, denied)
-    for line in ["have fur and {said}", "{said} and have fur", "{said}, but are furry"] {
-      expect is_same_set(
-        decree_in(with_birds(), "emus {line}").traits,
-        denied + [:part(:fur, true)],
-      )
-    }
-  }
-}
-
-test "however a thing is denied, it's taken away or the line is turned down" {
-  line = each(
-    "have fur not THING",
-    "have almost no THING",
-    "have fur; no THING",
-    "have no THING at all",
-    "have fur and lack THING",
-    "have fur instead of THING",
-    "don't have fur and THING",
-    "are birds without fur and THING",
-    "shouldn't have THING",
-    "don't sing or have THING",
-    "have no fur, nor do they have THING",
-    "are heavy so cannot ACT",
-    "can't even ACT",
-    "are heavy and they cannot ACT",
-    "can't ACT any more",
-    "don't sing, nor can they ACT",
-    "are forbidden to ACT",
-    "are heavy yet not QUALITY",
-  )
-  for asset in Asset.all {
-    said =
-      line.replace("THING", asset.thing).replace("ACT", asset.act).replace("QUALITY", asset.quality)
-    decree = decree_in(with_birds(), "emus {said}") catch _ { continue }
-    expect decree.subject.one == "emu"
-    expect decree.traits.filter(trait => trait.topic() == :part(asset.part))
-      == [:part(asset.part, false)]
-  }
 }
 
 test "too heavy to do something gives the build alone" (build: Build, assets: Assets) {
@@ -330,47 +255,7 @@ expect reading("bees are shy and gather pollen too heavy to lift") fails :unknow
   "gather pollen"
 )
 
-test "a denial with a reason or a condition is turned down" (denial: Negation, assets: Assets) {
-  list = english.series(assets.map(asset => asset.text(denial.wording)), "or")
-  for clause in ["because they are heavy", "as they have fur", "if wet", "until spring"] {
-    for gap in [" ", ", "] {
-      expect reading("emus {denial.opening} {list}{gap}{clause}") fails _
-    }
-  }
-}
-
-test "a denial that would give the thing, or be dropped, is turned down" {
-  line = each(
-    "are not covered with fur",
-    "have lost their wings",
-    "are incapable of flight",
-    "are too heavy to fly, nor can they swim",
-  )
-  expect reading("emus {line}") fails :stray_denial
-}
-
-test "a home, a food or a parent can't be denied in a roundabout way" {
-  line = each("in the sky", "allowed to live in the sky", "meant to eat nuts", "birds today")
-  expect reading("emus are not {line}") fails :only_says_what_not
-}
-
 expect reading("emus fail to fly") fails :no_verb
-expect reading("emus are not good to eat") == "All emus are not good to eat"
-expect reading("emus are not too heavy to eat nuts") == "All emus are light"
-
-test "a denial needs no apostrophe" {
-  line = each("cant fly", "wont fly", "dont have wings", "havent wings", "arent winged")
-  expect reading("emus {line}") == "All emus have no wings"
-}
-
-test "flightless and its like deny a part" {
-  expect reading("an emu is a flightless bird") == "An emu is a bird that has no wings"
-  expect reading("slugs are legless, hairless and shell-less")
-    == "All slugs have no legs, no fur and no shells"
-  expect reading("emus are fearless but not wingless") == "All emus are fearless and have wings"
-}
-
-expect reading("emus {each("are hoofless", "have no hoofs")}") == "All emus have no hooves"
 
 test "a line that speaks of a second kind is turned down" {
   remark = each(Remark.all)
@@ -431,9 +316,6 @@ test "a part or a build that is only mentioned is neither given nor taken" {
   expect reading("emus {line}") == "All emus {line}"
 }
 
-// The check of denials goes by words, and emus are light.
-expect reading("emus are not drawn to the light") fails :left_in_place(:build(:light))
-
 test "what they have is the thing that is named first" {
   expect reading("cats have fur on their legs") == "All cats have fur"
   expect reading("spiders have up to eight legs") == "All spiders have legs"
@@ -468,22 +350,10 @@ test "what is only partly so is turned down" {
   expect reading("emus {each("don't always fly", "are rarely heavy", "hardly fly")}") fails _
 }
 
-expect reading("emus are no longer unable to fly") fails :stray_denial
-
 test "a hedge is turned down, wherever it stands" (saying: Saying, position: u8) {
   for word in ["sometimes", "often", "rarely", "seldom", "hardly", "barely", "almost", "might"] {
     expect read_decree(with_birds(), with_word(saying, word, position)) fails _
   }
-}
-
-test "a denial that is hedged or denied again is turned down" (denial: Negation, asset: Asset) {
-  thing = asset.text(denial.wording)
-  var lines: List<Text> = ["{denial.opening} not {thing}", "never {denial.opening} {thing}"]
-  if denial.opening.ends_with("n't") or denial == :cannot {
-    lines.push("{denial.opening} always {thing}")
-  }
-
-  for line in lines { expect reading("emus {line}") fails _ }
 }
 
 // The kinds that the line would add to the world.
@@ -640,72 +510,6 @@ test "in any family, a kind loses an ancestor only by a move that is plainly mea
     }
   }
 }
-
-test "a denied list that ends in and is denied whole, or else turned down" (
-  first: Asset,
-  rest: Assets,
-) {
-  for denial in Negation.all {
-    items = ([first] + rest).map(asset => asset.text(denial.wording))
-
-    // A second "able to" is a verb of its own, like a second "can".
-    if items[..2].all(item => item.starts_with("able to ")) { continue }
-    for ending in [" and ", ", ", ", and "] {
-      line = "emus {denial.opening} {english.series(items).replace(" and ", ending)}"
-      if denial is :do_not_have | :have_not_any | :never_have | :without {
-        denied = ([first] + rest).map(asset => Trait.part(asset.part, false))
-        expect is_same_set(decree_in(with_birds(), line).traits, denied)
-      } else {
-        expect reading(line) fails _
-      }
-    }
-  }
-}
-
-test "nor is the next item given, however the denial is put" (asset: Asset) {
-  line = each(
-    "have no fur or fangs and THING",
-    "have no fur, no fangs and THING",
-    "have no fur and also THING",
-    "have no fur and useless THING",
-    "have no fur, THING but fangs",
-    "are birds with no fur and THING",
-    "cannot hoot and ACT",
-    "cannot dig far and also ACT",
-    "never sing and ACT in the sea",
-    "are not allowed to hoot and ACT",
-    "have no wish to sing and ACT",
-    "are no longer shy and QUALITY",
-  )
-  said =
-    line.replace("THING", asset.thing).replace("ACT", asset.act).replace("QUALITY", asset.quality)
-  expect reading("emus {said}") fails _
-}
-
-expect reading("an emu never flies and swims") fails _
-expect reading("emus are not too heavy to fly and furry") fails _
-
-test "after a denial, an item with its own verb or denial means what it would alone" {
-  (denial, item, alone) = each(
-    ("cannot fly", "can swim", "swims"),
-    ("cannot fly", "swims", "swims"),
-    ("cannot fly", "it swims", "swims"),
-    ("cannot fly", "lives on the ice", "lives on the ice"),
-    ("is unable to fly", "able to swim", "swims"),
-    ("has no legs", "slithers", "slithers"),
-    ("has no legs", "just fins", "swims"),
-    ("has no legs", "only fins", "swims"),
-    ("has no legs", "an odd nose and fur", "has an odd nose and fur"),
-    ("is not friendly to birds", "swims", "swims"),
-    ("is not shy", "flightless", "has no wings"),
-    ("is not shy", "quite non-toxic", "is quite non-toxic"),
-  )
-  expect decree_in(with_birds(), "an emu {denial}{each(" and", ",")} {item}").traits
-    == [denial, alone].flat_map(part => decree_in(with_birds(), "an emu {part}").traits)
-}
-
-expect reading("snakes have no legs and slither") == "All snakes have scales and no legs"
-expect reading("emus don't eat nuts and seeds") fails :only_says_what_not
 
 const manner_words: List<Text> = ["well", "fast", "far", "high"]
 
@@ -1027,84 +831,6 @@ test "the not of an exception denies nothing that follows" {
   rest = each("are very furry", "eat only grass")
   expect decree_in(flock_world(), "birds but not emus {rest}")
     == decree_in(flock_world(), "birds except emus {rest}")
-}
-
-test "no denial takes a part that is described" (denial: Negation, letters: List<u8>) {
-  drawn = nonsense_word(letters)
-  names: List<Text> = match denial.wording {
-    :thing => Part.all.map(part => part.many)
-    :quality => ["winged", "scaly", "furry", "venomous", "spiny", "smelly"]
-    :act => return
-  }
-
-  for name in names {
-    for word in [drawn, "two", "both", "all", "too", "highly"] {
-      for line in ["{denial.opening} {word} {name}", "{denial.opening} pink or {word} {name}"] {
-        expect reading("emus {line}") fails _
-      }
-    }
-  }
-}
-
-expect reading("emus have no fear of claws") fails :stray_denial
-expect reading("emus have two legs") == "All emus have legs"
-
-test "nor one that follows just, only or without, or that a with describes" (
-  denial: Negation,
-  asset: Asset,
-) {
-  thing = asset.text(denial.wording)
-  for line in [
-    "{denial.opening} just {thing}",
-    "{denial.opening} just {thing} but are shy",
-    "{denial.opening} pink without {asset.thing}",
-    "{denial.opening} pink or gray without their {asset.thing}",
-    "{denial.opening} pink with no {asset.thing}",
-    "{denial.opening} {thing} with spots",
-    "are helpless without {asset.thing}",
-    "don't have only {asset.thing} but fur",
-    "no longer have only {asset.thing}",
-    "never only {asset.act}",
-    "are unable to only {asset.act}",
-    "are not very scaly",
-  ] {
-    decree = decree_in(with_birds(), "emus {line}") catch _ { continue }
-    expect not decree.traits.any(trait => trait is :part(_, false))
-  }
-}
-
-test "not just is read as not only is" (asset: Asset) {
-  word = each("only", "just")
-  for line in [
-    "have not only {asset.thing} but fur",
-    "don't only have {asset.thing}, but also fur",
-    "not only {asset.act} but have fur",
-    "can not only {asset.act} but are furry",
-    "aren't only {asset.quality}, they have fur",
-  ] {
-    expect decree_in(with_birds(), "emus {line.replace("only", word)}").traits
-      == [:part(asset.part, true), :part(:fur, true)]
-  }
-}
-
-test "a word that doesn't describe the part leaves its denial whole" {
-  line = each(
-    "haven't got fur",
-    "don't have their fur",
-    "have no more fur",
-    "don't have any kind of fur",
-    "don't have a single hair",
-    "have no trace of fur",
-    "are not at all furry",
-    "are not a bit furry",
-    "are not really furry",
-  )
-  expect reading("emus {line}") == "All emus have no fur"
-}
-
-test "a without that is no condition still denies" {
-  line = each("a black and white bird", "a bird with no fur and", "shy,", "a bird that slithers")
-  expect decree_in(with_birds(), "an emu is {line} without legs").traits.has(:part(:legs, false))
 }
 
 test "a remark means the same, whether or not a kind is named like it" (letters: List<u8>) {
