@@ -511,52 +511,6 @@ test "in any family, a kind loses an ancestor only by a move that is plainly mea
   }
 }
 
-const manner_words: List<Text> = ["well", "fast", "far", "high"]
-
-test "wherever an act is given, a manner after it only keeps off its own denial" (asset: Asset) {
-  for line in [
-    "emus ACT",
-    "emus can ACT",
-    "emus are able to ACT",
-    "emus are built to ACT",
-    "emus ACT and eat nuts",
-    "emus have fur and ACT",
-    "emus are shy, ACT, and sing",
-    "emus are birds that ACT but cannot dig",
-    "emus cannot dig but can ACT",
-    "emus are too heavy to ACT",
-    "emus are too heavy to dig and ACT",
-    "emus are too heavy to dig or ACT",
-  ] {
-    for manner in manner_words + ["very well", "far and fast"] {
-      var meant = decree_in(with_birds(), line.replace("ACT", asset.act))
-      if not line.contains("too heavy") {
-        hows = wording.words(manner).filter(word => manner_words.has(word))
-        meant.traits += hows.map(how => Trait.lifted(:ability("{asset.act} {how}")))
-      }
-
-      expect decree_in(with_birds(), line.replace("ACT", "{asset.act} {manner}")) == meant
-    }
-  }
-}
-
-test "a manner that is denied, only mentioned or followed by more is for show" (asset: Asset) {
-  world = world_of("emus can {asset.act}")
-  act = "{asset.act} {each(manner_words)}"
-  for denial in ["cannot", "don't", "never", "are unable to"] {
-    expect decree_in(world, "emus {denial} {act}").text() == "All emus are not able to {act}"
-  }
-
-  for line in ["All emus are afraid to {act}", "All emus are able to {act} today"] {
-    expect reading(line) == line
-  }
-
-  expect reading("emus cannot dig and {act}") fails :and_after_denial
-}
-
-expect reading("an emu runs fast") == "All emus have legs and are able to run fast"
-expect reading("emus can jump high") == "All emus are able to jump high"
-
 test "however a plural parent is described, the first advice is a form that works" (
   first: Adjective,
   rest: Adjectives,

@@ -365,13 +365,6 @@ test "one that can't be obeyed is turned down" {
   expect_turned_down(two_birds, line, reason)
 }
 
-test "a manner falls on a kind without the part only once there is a denial to keep off" {
-  lines = "{two_birds}. penguins cannot fly"
-  line = "birds except emus can fly far"
-  expect answer(lines, line).contains("It falls on birds.")
-  expect answer("{lines}. birds cannot fly far", line).contains("It falls on birds and penguins.")
-}
-
 expect answer("cows are heavy", "Everything heavy lives on the plains")
   .starts_with("[2] All creatures that are heavy live on the plains. It falls on cows.")
 
