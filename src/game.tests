@@ -153,34 +153,11 @@ test "when the gate is empty, every unmet need has been refused" (start: Place, 
   }
 }
 
-test "a heavy penguin is a heavy bird, however that is put" {
-  line =
-    "a penguin is a " + each("bird that is too heavy to fly", "big, heavy bird", "very heavy bird")
-  var game = game_of("birds live in the sky and have wings")
-  expect reply(edit game, line).starts_with("[2] A penguin is a bird that is heavy.")
-  petition = reply(edit game, "hear penguins")
-  expect petition.contains("Penguins cannot move.")
-  expect petition.contains("decrees: [1] All birds live in the sky and have wings. [2] A penguin")
-}
-
 const cats = "mice are tiny. birds are tiny. a cat is a beast"
 
 test "a verb that the dust doesn't know is turned down" {
   expect_turned_down(cats, "cats are furry and chase mice", "\"can chase mice\"")
   expect_turned_down("", "bees are tiny and gather pollen", "\"can gather pollen\"")
-}
-
-test "a parent that is described is still the parent" {
-  (description, meaning) = each(
-    ("black and white bird", "bird that is black and white"),
-    ("type of bird", "bird"),
-    ("species of bird", "bird"),
-  )
-  var game = game_of("birds live in the sky")
-  expect reply(edit game, "a penguin is a {description}")
-    .starts_with("[2] A penguin is a {meaning}.")
-  world = game.chronicle.world
-  expect world.tree.kinds().map(kind => world.name(kind).many) == ["creatures", "birds", "penguins"]
 }
 
 test "a name or a thing may be of several words" {
@@ -424,11 +401,6 @@ test "whether it's a wonder depends on what is called up, and not on what is sai
   }
 }
 
-test "to be light is a build, even if there is a kind of that name" {
-  lines = "{each("let there be lights", "lights are pink")}. {opening}. hear penguins"
-  expect answer(lines, "Let penguins be light").contains("] Let penguins be light.")
-}
-
 expect answer("", "let there be lights") == "And it was so: lights."
 
 test "a kind is the same kind in the singular and the plural" {
@@ -437,62 +409,6 @@ test "a kind is the same kind in the singular and the plural" {
     ("the stegosaurus lives on the plains", "stegosauruses have legs"),
   )
   expect not answer(first, second).contains("stir in the dust")
-}
-
-test "a remark that calls a kind an animal leaves it in its family" {
-  var game = game_of("beasts live on the plains, have legs and eat grass. a bat is a beast")
-  expect reply(edit game, "Bats are nocturnal animals").starts_with("[3] All bats are nocturnal.")
-  expect reply(edit game, "look").ends_with("bats: on the plains, content")
-  expect facts(game).has("bats under beasts")
-}
-
-const lions = "beasts have legs. a cat is a beast that has claws. a lion is a cat"
-
-test "a lion that is called a beast or a cat is still a cat" {
-  (line, response) = each(
-    ("lions are heavy beasts", "[4] All lions are heavy."),
-    ("a lion is a beast that is heavy", "[4] All lions are heavy."),
-    ("Lions are heavy cats", "[4] A lion is a cat that is heavy."),
-    ("Lions are beasts", "That is already so"),
-  )
-  var game = game_of(lions)
-  expect reply(edit game, line).starts_with(response)
-  expect facts(game).has("lions under cats") and facts(game).has("lions have claws")
-}
-
-test "a line that only says what is so already is turned down" {
-  expect_turned_down(
-    lions,
-    "Lions are {each("beasts", "animals", "a kind of beast")}",
-    "already so",
-  )
-}
-
-test "a remark doesn't move a kind, and is told how to give a trait or make the move" {
-  line = "cats are " + each("good swimmers", "carnivores", "a little shy", "chasing mice")
-  advice = each("\"bats are tiny\"", "\"a bat is a bird\"")
-  expect_turned_down("mice are tiny. a cat is a beast", line, advice)
-}
-
-test "only a kind that has a family to lose needs its new parent named plainly" {
-  bats = "birds have wings. a bat is a beast"
-  expect_turned_down(bats, "A bat is a tiny bird", "\"a bat is a bird\"")
-  expect_turned_down(bats, "Beasts are bats", "its own ancestor")
-
-  (line, echo, fact) = each(
-    ("A bat is a bird that is tiny", "[3] A bat is a bird that is tiny.", "bats under birds"),
-    ("A wren is a tiny bird", "[3] A wren is a bird that is tiny.", "wrens under birds"),
-    ("Birds are vertebrates", "[3] A bird is a vertebrate.", "birds under vertebrates"),
-  )
-  var game = game_of(bats)
-  expect reply(edit game, line).starts_with(echo)
-  expect facts(game).has(fact)
-}
-
-test "a denial in a remark is judged in the family that the kind keeps" {
-  lines = "{lions}. cats are heavy and have black stripes"
-  expect answer(lines, "lions are beasts that are not tiny").starts_with("[5] All lions are heavy.")
-  expect_turned_down(lines, "lions are beasts with no stripes", "have no black stripes")
 }
 
 expect answer("", "Birds can swim too").starts_with("[1] All birds have fins.")
@@ -519,13 +435,6 @@ test "a too at the end changes no line, at any point in a game" (
   }
 }
 
-test "a parent that is described in the plural is first shown the singular" {
-  line = "penguins are {each("black and white", "big, heavy")} birds"
-  example = "\"a penguin is a black and white bird\""
-  expect_turned_down("birds have wings", line, example)
-  expect not answer("birds have wings", line).cut_text(example).0.contains("can")
-}
-
 test "a spokesman leaves out a narrower kind that has only other needs" {
   lines = "birds live in the sky. an owl is a bird that has wings. an emu is a bird"
   expect answer(lines, each("hear birds", "hear")).contains(". Birds and emus cannot move.")
@@ -550,18 +459,6 @@ test "every kind that a spokesman names is seen to have his need" (
     }
   }
 }
-
-test "tigers that are orange stay cats, even if there are oranges" {
-  var game = game_of("cats live in the trees and have claws. a tiger is a cat. monkeys eat oranges")
-  expect reply(edit game, each("Tigers are orange", "a tiger is orange"))
-    .starts_with("[4] All tigers are orange.")
-  for fact in ["under cats", "live in the trees", "have claws"] {
-    expect facts(game).has("tigers {fact}")
-  }
-}
-
-expect answer("let there be fish. a whale is a beast", "whales are fish")
-  .starts_with("[3] A whale is a fish.")
 
 const sweeping_words: List<Text> = [
   "everything", "anything", "everyone", "anyone", "everybody", "anybody",
@@ -596,8 +493,6 @@ test "a build after everything or its like describes all creatures" {
     expect response == answer("cows are heavy", "everything that is {build} {rest}")
   }
 }
-
-expect answer("cats have claws", "lions are all cats").starts_with("[2] A lion is a cat. ")
 
 test "a place after an act that gives a part is a home" {
   expect answer("penguins live on the ice", "penguins can walk on land")

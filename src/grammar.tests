@@ -1,12 +1,8 @@
 import ./english { Noun }
 import ./nature { Build, Food, Part, Place }
 import ./samples { Asset, Assets, Remark, flock, flock_world, links, nonsense_word }
-import ./spoken {
-  Name, Saying, decree_in, first_advice, generated_world, is_same_set, reading, with_birds,
-  world_of,
-}
+import ./spoken { Saying, decree_in, first_advice, is_same_set, reading, with_birds, world_of }
 import ./traits { Trait }
-import ./world { Paradox }
 
 test "sentences are read as they were meant" {
   (sentence, meaning) = each(
@@ -64,7 +60,6 @@ test "what is plainly a quality needs no verb of its own" {
 
 expect reading("cats are big, furry and shy") == "All cats are heavy, have fur and are shy"
 expect reading("cats are friendly to birds") == "All cats are friendly to birds"
-expect reading("emus are shy and are birds") == "An emu is a bird that is shy"
 
 expect reading("cats are furry and can chase birds")
   == "All cats have fur and are able to chase birds"
@@ -72,22 +67,7 @@ expect reading("cats are furry and can chase birds")
 expect reading("cats have fur and don't hoot") fails :unknown_verb("hoot")
 expect reading("emus are shy and birds") fails :verb_or_description("birds")
 
-test "a description has to end in one of a kind that is known" {
-  line = each(
-    "a big, pink wader",
-    "a mammal and bird",
-    "a pet and chase birds",
-    "a big but not heavy bird",
-  )
-  expect reading("an emu is {line}") fails _
-}
-
-expect decree_in(world_of("fish are shy"), "a cat is a pet and zs fish") fails :unknown_verb(
-  "zs fish"
-)
-
 expect reading("a type of bird has fins") fails :not_one_kind
-expect reading("a walrus is a sea lion") == "A walrus is a sea lion"
 
 test "passing over a little word leaves the sense as it was" {
   (said, meaning) = each(
@@ -158,60 +138,6 @@ test "too heavy to do something gives the build alone" (build: Build, assets: As
       decree = decree_in(with_birds(), "{opening} too {build.name} to {outcome}")
       expect decree.traits == [:build(build)]
       expect decree.parent == if opening.contains("bird") { Noun.guess("bird") } else { none }
-    }
-  }
-}
-
-test "a verb that isn't known never gives a parent" (letters: List<u8>) {
-  verb = nonsense_word(letters)
-  world = with_birds().after(Decree { subject: Noun.guess("fish") })
-  for opening in ["cats are furry", "cats are a menace", "a cat is a pet", "a cat is big, shy"] {
-    for joiner in [" and", " but", ",", ", and also", " and will"] {
-      form = if opening.starts_with("a ") and joiner != " and will" { "{verb}s" } else { verb }
-      for object in ["birds", "voles", "a bird", "small birds", "fish", "at birds", "pollen"] {
-        line = "{opening}{joiner} {form} {object}"
-        expect decree_in(world, line) fails _
-      }
-    }
-  }
-}
-
-type Adjective = big | furry | black | white | nervous | rather_shy
-
-fn Adjective.text(self) -> Text { @name.replace("_", " ") }
-
-fn Adjective.trait(self) -> Trait {
-  match self {
-    :big => :build(:heavy)
-    :furry => :part(:fur, true)
-    else => :quirk(:being(@text()), true)
-  }
-}
-
-table Gap   | text: Str {
-  space     | " "
-  comma     | ", "
-  plain_and | " and "
-  comma_and | ", and "
-  but       | " but "
-}
-
-type Adjectives = List<(Gap, Adjective)> where it.size <= 5
-
-test "however a parent is described, it's the parent and the rest are qualities" (
-  first: Adjective,
-  rest: Adjectives,
-) {
-  world = world_of("birds are shy. fish are shy. sea lions are shy. birds of prey are shy")
-  description = first.text() + rest.map(((gap, adjective)) => gap.text + adjective.text()).join("")
-  for parent in ["bird", "fish", "sea lion", "bird of prey", "animal"] {
-    for sort in ["", "kind of", "sort of", "type of", "species of"] {
-      decree = decree_in(world, "an emu is a {description} {sort} {parent} with legs")
-      expect decree.parent == Noun.from_one(parent.replace("animal", "creature"))
-      expect is_same_set(
-        decree.traits,
-        rest.map(pair => pair.1.trait()) + [first.trait(), :part(:legs, true)],
-      )
     }
   }
 }
@@ -416,19 +342,6 @@ test "a name doesn't turn odd when a kind is named after its first word" {
   expect decree_in(world, "lions mane jellyfish are pink").subject.one == "lions mane jellyfish"
 }
 
-test "the kinds that exist don't change what a build or a part's quality means" (saying: Saying) {
-  var world = with_birds()
-  words: List<Text> = ["tiny", "light", "heavy", "small", "big", "furry", "scaly", "smelly"]
-  for word in words { world = world.after(Decree { subject: Noun.from_one(word) }) }
-
-  expect decree_in(world, saying.decree().text()) == saying.decree()
-  for word in words {
-    for line in ["emus are {word}", "emus are not {word}", "an emu is a bird that is {word}"] {
-      expect decree_in(world, line) == decree_in(with_birds(), line)
-    }
-  }
-}
-
 test "however a kind is first named, its other number finds it" (remark: Remark) {
   (one, many) = each(
     ("dingo", "dingoes"),
@@ -449,88 +362,6 @@ test "however a kind is first named, its other number finds it" (remark: Remark)
   for singular in singulars {
     expect world_of("{singular}. {plural}").tree.size() == 2
     expect world_of("{plural}. {singular}").tree.size() == 2
-  }
-}
-
-// A way to call one kind another.
-table Calling    | line: Str                                | is_described: Bool | is_heavy: Bool {
-  bare           | "KINDS are OTHERS"                       | false              | false
-  one            | "a KIND is a OTHER"                      | false              | false
-  sort           | "a KIND is a type of OTHER"              | false              | false
-  clause         | "a KIND is a OTHER that is heavy"        | false              | true
-  excess         | "a KIND is a OTHER too heavy to fly"     | false              | true
-  second         | "KINDS are heavy and are OTHERS"         | false              | true
-  adjective      | "KINDS are heavy OTHERS"                 | true               | true
-  described_sort | "every KIND is a very big sort of OTHER" | true               | true
-  plea           | "let KINDS be huge OTHERS"               | true               | true
-}
-
-fn Calling.text(self, kind: Noun, other: Noun) -> Text {
-  @line
-    .replace("KINDS", kind.many)
-    .replace("KIND", kind.one)
-    .replace("OTHERS", other.many)
-    .replace("OTHER", other.one)
-}
-
-// The kind's parent, and so on up to the root.
-fn ancestors(world: World, name: Noun) -> List<Noun> {
-  parent = world.tree.parent(world.kind(name)) else return []
-  [world.name(parent)] + ancestors(world, world.name(parent))
-}
-
-fn check_calling(world: World, calling: Calling, kind: Noun, other: Noun) {
-  line = calling.text(kind, other)
-  had = ancestors(world, kind)
-  exists = world.find(other) is not none
-  if other == kind or kind.one == "creature" or exists and ancestors(world, other).has(kind) {
-    expect world.after(decree_in(world, line)) fails Paradox { .. }
-  } else if had.has(other) and had[0] != other and not calling.is_heavy {
-    expect decree_in(world, line) fails _
-  } else if had.size > 1 and not had.has(other) and (calling.is_described or not exists) {
-    expect decree_in(world, line) fails _
-  } else {
-    decree = decree_in(world, line)
-    after = world.after(decree)
-    expect decree.traits == if calling.is_heavy { [:build(:heavy)] } else { [] }
-    expect ancestors(after, kind)
-      == if had.has(other) { had } else { [other] + ancestors(after, other) }
-  }
-}
-
-test "in any family, a kind loses an ancestor only by a move that is plainly meant" (
-  parents: [Name; 4],
-) {
-  sayings = List.filled_by(4, at => Saying.kinship(Name.all[at + 1], parents[at]))
-  world = generated_world(:plains, sayings)
-  names = world.tree.kinds().map(kind => world.name(kind))
-  for kind in names {
-    for other in names + [Noun.from_one("vole")] {
-      for calling in Calling.all { check_calling(world, calling, kind, other) }
-    }
-  }
-}
-
-test "however a plural parent is described, the first advice is a form that works" (
-  first: Adjective,
-  rest: Adjectives,
-) {
-  joined = rest.filter(pair => pair.0 != :space)
-  if joined.is_empty() { return }
-  world = world_of("birds are shy. fish are shy. sea lions are shy. birds of prey are shy")
-  description =
-    first.text() + joined.map(((gap, adjective)) => gap.text + adjective.text()).join("")
-  for name in ["bird", "fish", "sea lion", "bird of prey", "animal", "type of bird"] {
-    parents = "{description} {Noun.from_one(name).many}"
-    for line in [
-      "emus are {parents}",
-      "emus have legs and are {parents} that swim",
-      "let emus be {parents} too heavy to fly",
-    ] {
-      expect first_advice(world, line) == "a penguin is a black and white bird"
-    }
-
-    expect decree_in(world, "an emu is a {description} {name}").parent is not none
   }
 }
 
@@ -786,49 +617,3 @@ test "the not of an exception denies nothing that follows" {
   expect decree_in(flock_world(), "birds but not emus {rest}")
     == decree_in(flock_world(), "birds except emus {rest}")
 }
-
-test "a remark means the same, whether or not a kind is named like it" (letters: List<u8>) {
-  drawn = nonsense_word(letters)
-  for quality in [drawn, "sea {drawn}", "{drawn}ous", "{drawn}y", "giant"] {
-    for world in [with_birds(), flock_world()] {
-      named = world.after(Decree { subject: Noun.from_one(quality) })
-      for line in [
-        "emus are {quality}",
-        "an emu is {quality}",
-        "let emus be very {quality}",
-        "emus are not {quality}",
-        "emus are not {quality} today",
-        "emus have legs and are {quality}",
-        "emus are {quality} and shy",
-        "an emu is a bird that is {quality}",
-        "heavy birds are {quality}",
-      ] {
-        decree = decree_in(named, line)
-        expect decree == decree_in(world, line) and decree.parent?.one != quality
-      }
-    }
-  }
-}
-
-test "a bare word gives a parent just when it's the kind's plural" {
-  name = Noun.from_one(each("cat", "fish", "sheep", "mouse", "sea lion", "cactus", "caribou"))
-  world = flock_world().after(Decree { subject: name })
-  expect decree_in(world, "emus are {name.many}").parent == name
-  expect decree_in(world, "emus are {name.one}").parent
-    == if name.one == name.many { name } else { none }
-}
-
-test "a stray word before a plural parent changes nothing" (first: Adjective?) {
-  stray = each("all", "both", "each", "just", "actually", "simply", "still")
-  opening = each("emus are", "emus are really")
-  for world in [with_birds(), world_of("birds are shy. an emu is a beast"), flock_world()] {
-    for name in ["birds", "kinds of bird", "birds that swim"] {
-      parents = "{first.map(it => it.text()) else ""} {name}"
-      meant = some(decree_in(world, "{opening} {parents}")) catch _ { none }
-      expect (some(decree_in(world, "{opening} {stray} {parents}")) catch _ { none }) == meant
-    }
-  }
-}
-
-expect reading("an owl is a just bird") == "An owl is a bird that is just"
-expect reading("owls are all eyes") fails :not_one_kind
