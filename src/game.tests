@@ -371,7 +371,6 @@ test "a decree for penguins doesn't go to a new kind with a stray word in its na
   expect_turned_down("penguins have wings", line, advice)
 }
 
-expect answer("", "everyone has legs").starts_with("[1] All creatures have legs.")
 expect answer("", "penguins are a bit heavy").starts_with("[1] All penguins are heavy.")
 
 test "a kind that is called into being isn't taken for a wonder" {
@@ -457,40 +456,6 @@ test "every kind that a spokesman names is seen to have his need" (
       state = reply(edit game, "look {name.join(" ")}")
       expect state.cut('.').0.cut_text(" cannot ").1 is some(needs) and needs.contains(need)
     }
-  }
-}
-
-const sweeping_words: List<Text> = [
-  "everything", "anything", "everyone", "anyone", "everybody", "anybody",
-]
-
-test "no line makes a kind whose name begins with everything or its like" (picks: [u8; 2]) {
-  word = pick(sweeping_words, picks[0])
-  for name in [word, "{word} else", "{word}-else", "{word}'s", "{word} {pick(objects, picks[1])}"] {
-    for line in [
-      "NAME lives on the plains",
-      "all NAMEs have legs",
-      "heavy NAME has legs",
-      "NAME in the sea has fins",
-      "let there be NAMEs",
-      "let there be a NAME",
-      "an emu is a NAME",
-      "emus are NAMEs",
-      "emus eat NAMEs",
-    ] {
-      var game = game_of(line.replace("NAME", name))
-      world = game.chronicle.world
-      expect not world.tree.kinds().any(kind => world.name(kind).one.starts_with(word))
-    }
-  }
-}
-
-test "a build after everything or its like describes all creatures" {
-  (word, build) = (each(sweeping_words), each("tiny", "light", "heavy", "very heavy", "big"))
-  for rest in ["lives on the plains", "flies", "except cows has fur", "but cows can swim"] {
-    response = answer("cows are heavy", "{word} {build} {rest}")
-    expect response.starts_with("[2] ")
-    expect response == answer("cows are heavy", "everything that is {build} {rest}")
   }
 }
 

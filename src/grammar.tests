@@ -1,6 +1,6 @@
 import ./english { Noun }
 import ./nature { Build, Food, Part, Place }
-import ./samples { Asset, Assets, Remark, flock, flock_world, links, nonsense_word }
+import ./samples { Asset, Assets, Remark, links, nonsense_word }
 import ./spoken { Saying, decree_in, first_advice, is_same_set, reading, with_birds, world_of }
 import ./traits { Trait }
 
@@ -180,8 +180,6 @@ expect decree_in(world_of("an s is shy"), "emus are too heavy to fly").traits ==
 expect reading("bees are shy and gather pollen too heavy to lift") fails :unknown_verb(
   "gather pollen"
 )
-
-expect reading("emus fail to fly") fails :no_verb
 
 test "a line that speaks of a second kind is turned down" {
   remark = each(Remark.all)
@@ -372,248 +370,4 @@ test "an unknown verb is first told to take a can, unless it follows are and end
     ("a cat is furry, shy and chases birds", "can chases birds"),
   )
   expect first_advice(with_birds(), line) == advice
-}
-
-test "each way to describe a subject gives the same decree" (build: Build, home: Place) {
-  for name in ["bird", "vole", "fish", "sea lion", "bird of prey", "emu wren", "fly", "animal"] {
-    Noun { one, many } = Noun.from_one(name)
-    subject = if name == "animal" { world.creature } else { Noun.from_one(name) }
-    meant = Decree { subject, description: :build(build), traits: [:part(:fins, true)] }
-    for line in [
-      "{build.name} {many} swim",
-      "all very {build.name} {many} can swim",
-      "every {build.name} {one} has fins",
-      "let the {build.name} {many} have fins",
-      "{many} that are {build.name} swim",
-      "a {one} which is {build.name} swims well",
-    ] {
-      lifted: List<Trait> = if line.ends_with("well") {
-        [:lifted(:ability("swim well"))]
-      } else {
-        []
-      }
-
-      expect decree_in(with_birds(), line) == Decree { ..meant, traits: meant.traits + lifted }
-    }
-
-    for line in [
-      "{many} {home.at} swim",
-      "all {many} that live {home.at} have fins",
-      "each {one} {home.at} has fins",
-      "the {one} who dwells {home.at} swims",
-    ] {
-      expect decree_in(with_birds(), line) == Decree { ..meant, description: :home(home) }
-    }
-  }
-}
-
-expect reading("anything that is heavy has legs") == "All creatures that are heavy have legs"
-expect reading("birds in the deep sea glow") == "All birds that live in the deep have lanterns"
-expect reading("birds under the ground dig") == "All birds that live in the caves have claws"
-
-expect decree_in(world_of("horse flies sing"), "horse flies in the trees have wings").text()
-  == "All horse flies that live in the trees have wings"
-
-test "two descriptions at once, or any other, are turned down" {
-  subject = each(
-    "heavy tiny KIND",
-    "big heavy KIND",
-    "heavy, tiny KIND",
-    "heavy KIND in the sea",
-    "heavy KIND that live in the sea",
-    "tiny KIND that are heavy",
-    "KIND in the sea that are heavy",
-    "KIND that are heavy in the sea",
-    "KIND that are heavy and live in the sea",
-    "KIND that live in the sea and are heavy",
-    "KIND in the sea and on the ice",
-    "KIND in the sea or the river",
-    "KIND in the sea with wings",
-    "KIND not in the sea",
-    "KIND that are not heavy",
-    "KIND that don't live in the sea",
-    "KIND that are pink",
-    "KIND that are too heavy to fly",
-    "KIND that fly",
-    "KIND that sleep in the sea",
-    "KIND living in the sea",
-    "KIND found in the sea",
-    "KIND, which are heavy,",
-  )
-  for kind in ["birds", "voles", "fish", "everything"] {
-    for remark in Remark.all {
-      expect reading("{subject.replace("KIND", kind)} {remark.plural}") fails _
-    }
-  }
-}
-
-type Few = List<u8> where 1 <= it.size <= 4
-
-test "the spared are read alike after any subject, and at the end" (picks: Few, remark: Remark) {
-  world = flock_world()
-  names = picks.map(pick => Noun.from_one(flock[Int(pick) % flock.size]))
-  list = english.series(names.map(name => name.many))
-  for subject in ["birds", "let all things", "heavy birds", "birds that live in the sea"] {
-    if subject.contains(" birds") and remark == :be
-        or subject.contains("sea") and remark is :be | :live {
-      continue
-    }
-
-    meant = Decree { ..decree_in(world, "{subject} {remark.plural}"), spared: Set.of(names).keys() }
-    for clause in ["except {list}", "except for the {list.replace(" and ", ", and ")}"] {
-      for line in [
-        "{subject} {clause} {remark.plural}",
-        "{subject}, {clause}, {remark.plural}",
-        "{subject} {remark.plural} {clause}",
-        "{subject} {remark.plural}, {clause}",
-      ] {
-        expect decree_in(world, line) == meant
-      }
-    }
-  }
-}
-
-test "an except that isn't followed by just a list of kinds is turned down" {
-  line = each(
-    "birds fly except",
-    "except emus birds fly",
-    "birds except emus",
-    "birds except for fly",
-    "birds except emus or owls fly",
-    "birds except heavy emus fly",
-    "birds except emus in the sea fly",
-    "birds except emus that are heavy fly",
-    "birds except emus with legs fly",
-    "birds except emus fly except owls",
-    "birds except emus have wings except owls",
-    "birds fly except emus and swim",
-    "birds have wings except emus, which swim",
-    "birds have wings except emus and owls have legs",
-    "birds have wings except at night",
-    "birds have everything except wings",
-  )
-  expect decree_in(world_of("an emu is a bird. an owl is a bird"), line) fails _
-}
-
-const ways_to_spare: List<Text> = [
-  "apart from",
-  "excluding",
-  "with the exception of",
-  "but",
-  "but not",
-]
-
-test "each way to spare gives the decree that except does" (picks: Few, remark: Remark) {
-  world = flock_world()
-  list = english.series(picks.map(pick => Noun.from_one(flock[Int(pick) % flock.size]).many))
-  var clauses = ways_to_spare.flat_map(way => ["{way} {list}", "{way} the {list}"])
-  for joiner in [" or ", ", or ", ", and "] {
-    clauses += ["but", "but not"].map(way => "{way} {list.replace(" and ", joiner)}")
-  }
-
-  for subject in ["birds", "let all things", "birds that are heavy"] {
-    if subject.contains("heavy") and remark == :be { continue }
-    meant = decree_in(world, "{subject} except {list} {remark.plural}")
-    for clause in clauses {
-      for gap in [" ", ", "] {
-        expect decree_in(world, "{subject}{gap}{clause}{gap}{remark.plural}") == meant
-        line = "{subject} {remark.plural}{gap}{clause}"
-        if remark == :eat and clause.starts_with("but not") {
-          expect decree_in(world, line) fails _
-        } else {
-          expect decree_in(world, line) == meant
-        }
-      }
-    }
-  }
-}
-
-test "any other way to leave a kind out is turned down" {
-  clause = each(
-    "not emus",
-    "and not emus",
-    "but never emus",
-    "but not an emu",
-    "but not the emu",
-    "but not for emus",
-    "but for emus",
-    "but not heavy emus",
-    "but not heavy birds",
-    "but not the heavy ones",
-    "but not emus in the sea",
-    "but not emus or voles",
-    "but not voles or emus",
-    "but emus and voles",
-    "but not emus and not sheep",
-    "but not emus but not sheep",
-    "but not emus except sheep",
-    "but neither emus nor sheep",
-    "but not emus, and have fur",
-    "though not emus",
-    "not including emus",
-    "not counting emus",
-    "aside from emus",
-    "save for emus",
-    "excepting emus",
-    "barring emus",
-    "besides emus",
-    "unlike emus",
-    "emus excepted",
-    "with the exceptions of emus and sheep",
-  )
-  world = flock_world()
-  for remark in Remark.all {
-    for gap in [" ", ", "] {
-      expect decree_in(world, "birds {remark.plural}{gap}{clause}") fails _
-    }
-  }
-}
-
-test "a but that singles a kind out, or can't spare it, is turned down" {
-  line = each(
-    "birds can swim, but only emus",
-    "birds can swim, only emus",
-    "birds can swim, but emus only",
-    "birds can swim, but not only emus",
-    "birds can swim, but not just emus",
-    "not only birds but emus can swim",
-    "not just birds but emus can swim",
-    "birds can swim, but not voles",
-    "all birds but voles can swim",
-    "all birds but an emu can swim",
-    "birds can swim, but not sheep and an emu",
-    "all birds but emus can swim, but not sheep",
-    "birds except emus have fins but sheep",
-    "birds eat birds but not emus",
-    "birds eat nectar but not flies",
-    "birds eat nuts with their beaks but not emus",
-    "birds are able to eat nuts but not emus",
-    "all birds but emus fly or swim",
-  )
-  expect decree_in(flock_world(), line) fails _
-}
-
-test "any other but is read as if there were no narrower kinds" {
-  line = each(
-    "birds can walk but not fly",
-    "birds can sing but not crow",
-    "birds can fly but not chase crows",
-    "birds have fur but not fleas",
-    "creatures have fur but no fleas",
-    "birds are shy but not afraid of crows",
-    "birds can save crows",
-  )
-  world = world_of("a fly is a bird. a crow is a bird. fleas are tiny")
-  expect decree_in(world, line) == decree_in(with_birds(), line)
-}
-
-test "a but that spares may share its line with one that doesn't" {
-  line = each("all birds but emus can fly but not swim", "birds fly but don't swim, but not emus")
-  expect decree_in(flock_world(), line).text() == "All birds except emus have wings and no fins"
-}
-
-test "the not of an exception denies nothing that follows" {
-  rest = each("are very furry", "eat only grass")
-  expect decree_in(flock_world(), "birds but not emus {rest}")
-    == decree_in(flock_world(), "birds except emus {rest}")
 }

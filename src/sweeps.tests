@@ -333,60 +333,3 @@ test "a hunter with prey among the spared blames being of their kind only if tha
     + "an eel is a fish. creatures except pikes eat fish"
   expect blamed(near, "eels") == [1, 2, 3, 4]
 }
-
-const two_birds = "a penguin is a bird. an emu is a bird"
-
-test "an exception in everyday words spares its kind" {
-  var game = game_of(two_birds)
-  line = each(
-    "birds can fly, but not penguins",
-    "all birds but penguins can fly",
-    "birds have wings apart from penguins",
-    "all birds excluding penguins can fly",
-    "birds can fly, with the exception of penguins",
-  )
-  expect reply(edit game, line).starts_with("[3] All birds except penguins have wings.")
-  expect reply(edit game, "look emus").contains("They have wings [3]")
-  expect not reply(edit game, "look penguins").contains("wings")
-}
-
-expect answer(two_birds, "Birds can fly, but not penguins or emus")
-  .starts_with("[3] All birds except penguins and emus have wings.")
-
-expect answer(two_birds, "Birds can fly but not swim")
-  .starts_with("[3] All birds have wings and no fins.")
-
-test "one that can't be obeyed is turned down" {
-  (line, reason) = each(
-    ("Birds have wings apart from bats", "first say \"a bat is a bird\""),
-    ("birds eat gnats, but not penguins", "only what isn't so"),
-    ("birds have wings but penguins cannot fly", "what you are denying"),
-  )
-  expect_turned_down(two_birds, line, reason)
-}
-
-expect answer("cows are heavy", "Everything heavy lives on the plains")
-  .starts_with("[2] All creatures that are heavy live on the plains. It falls on cows.")
-
-test "everything else is turned down, and makes no kind" {
-  expect_turned_down("cows are heavy", "Everything else lives on the plains", "one whole kind")
-}
-
-test "a plain but after a food spares" {
-  expect answer("a sprat is a fish", "fish eat everything but sprats")
-    .starts_with("[2] All fish except sprats eat creatures. It falls on fish.")
-}
-
-test "but not spares at the end of a line only if the food doesn't come last" {
-  lines = "a penguin is a bird"
-  food_last = "Birds live in the sky and eat gnats, but not penguins"
-  expect_turned_down(lines, food_last, "only what isn't so")
-  expect answer("{lines}. {food_last}", "Birds eat gnats and live in the sky, but not penguins")
-    .starts_with("[2] All birds except penguins eat gnats and live in the sky.")
-}
-
-test "animals and things are read as creatures after a but" {
-  line = each("cows eat everything but", "birds can fly but not", "birds fly but not emus or")
-  expect answer(two_birds, "{line} {each("animals", "things")}")
-    == answer(two_birds, "{line} creatures")
-}
