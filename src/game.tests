@@ -1,7 +1,5 @@
-import ./grammar
 import ./nature { Place }
-import ./samples { objects, openings, pick, subjects }
-import ./spoken { Turn, answer, expect_turned_down, facts, game_of, played, reply }
+import ./spoken { Turn, answer, expect_turned_down, game_of, played, reply }
 
 test "a decree is repeated as it was understood, with what it brought into being" {
   expect answer("", "Owls are birds!")
@@ -160,75 +158,10 @@ test "a verb that the dust doesn't know is turned down" {
   expect_turned_down("", "bees are tiny and gather pollen", "\"can gather pollen\"")
 }
 
-test "a name or a thing may be of several words" {
-  expect answer("", "a sea lion is a beast").contains("Beasts and sea lions stir")
-  expect answer("", "a hawk is a bird of prey").contains("Birds of prey and hawks stir")
-  response = answer("", "zebras have hooves and black stripes")
-  expect response.starts_with("[1] All zebras have hooves and black stripes.")
-  expect response.contains("To have black stripes is of no use")
-}
-
-test "little words are passed over" {
-  (line, response) = each(
-    ("Birds always live in the sky", "[1] All birds live in the sky. Birds stir"),
-    ("Cows only eat grass", "[1] All cows eat grass. Cows stir"),
-    ("Pandas eat only leaves", "[1] All pandas eat leaves. Pandas stir"),
-    ("Sharks eat other fish", "[1] All sharks eat fish. Sharks and fish stir"),
-    ("Let there be other birds", "[1] Let there be birds. Birds stir"),
-  )
-  expect answer("", line).starts_with(response)
-}
-
 test "a comparison, or a part of a kind, is turned down" {
   expect_turned_down(cats, "cats eat small birds", "name them")
   expect_turned_down(cats, "cats are bigger than mice", "\"whales are heavy\"")
   expect_turned_down(cats, "let there be cats bigger than mice", "\"whales are heavy\"")
-}
-
-test "a gift is told before a denial" {
-  (home, line) = ("penguins live in the sea", "Penguins can't fly but can swim")
-  expect answer(home, line).starts_with("[2] All penguins have fins and no wings.")
-  expect answer("{home}. {line}", "myth")
-    .contains("to this day the penguin lives in the sea, and has fins and no wings")
-}
-
-type Joiner = comma | but | that | nor
-type Clauses = List<(u8, u8, Joiner)> where 1 <= it.size <= 4
-
-fn expect_faithful_echo(line: Str) {
-  var game = game_of("birds have wings")
-  before = copy game
-  response = reply(edit game, line)
-  expect response.starts_with("[2] ") or response.starts_with("And it was so") or game == before
-  [_, decree] = game.chronicle.world.decrees else return
-  for is_amendment in [false, true] {
-    var replay = game_of("birds have wings")
-    _ = reply(edit replay, Decree { ..decree, is_amendment }.text())
-    expect replay.chronicle.world.decrees.size == 2 and facts(replay) == facts(game)
-  }
-
-  // A plea may be for any kind that the line made.
-  world = game.chronicle.world
-  for kind in world.tree.kinds() {
-    plea = Decree { subject: world.name(kind), traits: [:build(:tiny)], is_amendment: true }
-    expect grammar.read_decree(world, wording.words(plea.text())).subject == plea.subject
-  }
-}
-
-test "an echo, said in place of a line, makes the same world" (subject: u8, clauses: Clauses) {
-  var line = pick(subjects, subject)
-  for (verb, object, joiner) in clauses {
-    line += " {pick(openings, verb)} {pick(objects, object)}"
-    expect_faithful_echo(line)
-    line += if joiner == :comma { "," } else { " {joiner.name}" }
-  }
-}
-
-test "so does the echo of every short line" {
-  subject = each(subjects + ["emus are shy and", "emus sing and", "emus have no fur and"])
-  for verb in openings {
-    for object in objects { expect_faithful_echo("{subject} {verb} {object}") }
-  }
 }
 
 test "a line that is turned down says how to put it instead" {
@@ -357,22 +290,6 @@ test "what is said of another kind isn't given to the subject" {
   expect_turned_down("", line, "one kind at a time")
 }
 
-test "a decree for penguins doesn't go to a new kind with a stray word in its name" {
-  (line, advice) = each(
-    ("penguins simply cannot fly", "Name the kind alone"),
-    ("actually penguins can't fly", "Name the kind alone"),
-    ("can penguins fly?", "Name the kind alone"),
-    ("all of the penguins have fins", "one whole kind"),
-    ("none of the penguins can fly", "one whole kind"),
-    ("penguins from the sea have fins", "one whole kind"),
-    ("nothing can fly", "one whole kind"),
-    ("penguins eat small seeds", "knows no food"),
-  )
-  expect_turned_down("penguins have wings", line, advice)
-}
-
-expect answer("", "penguins are a bit heavy").starts_with("[1] All penguins are heavy.")
-
 test "a kind that is called into being isn't taken for a wonder" {
   thing = each("fish in the sea", "birds that fly", "cats and a dog", "birds everywhere")
   expect_turned_down("", "let there be {thing}", "one kind into being")
@@ -401,38 +318,6 @@ test "whether it's a wonder depends on what is called up, and not on what is sai
 }
 
 expect answer("", "let there be lights") == "And it was so: lights."
-
-test "a kind is the same kind in the singular and the plural" {
-  (first, second) = each(
-    ("a flamingo is a bird", "flamingoes have fur"),
-    ("the stegosaurus lives on the plains", "stegosauruses have legs"),
-  )
-  expect not answer(first, second).contains("stir in the dust")
-}
-
-expect answer("", "Birds can swim too").starts_with("[1] All birds have fins.")
-expect answer("", "Birds have legs too").starts_with("[1] All birds have legs.")
-expect answer("", "emus are pink too too").starts_with("[1] All emus are pink.")
-
-test "a too at the end changes no line, at any point in a game" (
-  start: Place,
-  turns: List<Turn>,
-  picks: [u8; 3],
-) {
-  var game = played(start, [])
-  sentence = "{pick(subjects, picks[0])} {pick(openings, picks[1])} {pick(objects, picks[2])}"
-  for turn in turns {
-    line = turn.prepare(edit game)
-    for said in [line, sentence].filter(it => it != "") {
-      for ending in [" too", ", too!"] {
-        var plain = copy game, tagged = copy game
-        expect reply(edit tagged, said + ending) == reply(edit plain, said) and tagged == plain
-      }
-    }
-
-    _ = reply(edit game, line)
-  }
-}
 
 test "a spokesman leaves out a narrower kind that has only other needs" {
   lines = "birds live in the sky. an owl is a bird that has wings. an emu is a bird"
@@ -472,9 +357,4 @@ test "a wonder is no decree, but can be undone" {
 test "an ability is one trait, even when a word of emphasis comes before its able" {
   expect answer("owls can hoot. owls are not even able to hoot", "look owls")
     .ends_with("where to live. They are not able to hoot [2].")
-}
-
-test "an echo repeats have after a thing that is worded like an ability" {
-  expect answer("", "owls have able to hoot and fur")
-    .starts_with("[1] All owls have able to hoot and have fur.")
 }

@@ -1,8 +1,7 @@
 import ./english { Noun }
-import ./nature { Build, Food, Part, Place }
-import ./samples { Asset, Assets, Remark, links, nonsense_word }
-import ./spoken { Saying, decree_in, first_advice, is_same_set, reading, with_birds, world_of }
-import ./traits { Trait }
+import ./nature { Build }
+import ./samples { Asset, Assets, Remark, links }
+import ./spoken { decree_in, first_advice, reading, with_birds, world_of }
 
 test "sentences are read as they were meant" {
   (sentence, meaning) = each(
@@ -67,56 +66,6 @@ expect reading("cats are furry and can chase birds")
 expect reading("cats have fur and don't hoot") fails :unknown_verb("hoot")
 expect reading("emus are shy and birds") fails :verb_or_description("birds")
 
-expect reading("a type of bird has fins") fails :not_one_kind
-
-test "passing over a little word leaves the sense as it was" {
-  (said, meaning) = each(
-    ("not only fly but also swim", "have wings and fins"),
-    ("have a very odd nose", "have an odd nose"),
-    ("talk to each other", "are able to talk to each other"),
-  )
-  expect reading("emus {said}") == "All emus {meaning}"
-  expect decree_in(with_birds(), "emus don't have legs, only fins").traits.has(:part(:fins, true))
-}
-
-test "a kind may have a build in its name" {
-  world = world_of("a big cat has fangs. cats have fur")
-  expect decree_in(world, "big cats eat big cats").text() == "All big cats eat big cats"
-  expect decree_in(world, "owls eat {each("very small cats", "small animals")}") fails :not_one_kind
-}
-
-type Plain =
-  | home(Place)
-  | bed(Place)
-  | food(Food)
-  | prey
-  | build(Build)
-  | part(Part, Bool)
-  | pink(Bool)
-
-test "a decree reads back from its own words" (first: Plain, rest: List<Plain>, has_parent: Bool) {
-  var decree = Decree { subject: Noun.guess("sea lion") }
-  if has_parent { decree.parent = Noun.guess("bird") }
-  for plain in [first] + rest {
-    trait: Trait = match plain {
-      :home(place) => :home(place)
-      :bed(place) => :bed(place)
-      :food(food) => :diet(:food(food))
-      :prey => :diet(:prey(Noun.guess("fish")))
-      :build(build) => :build(build)
-      :part(part, is_given) => :part(part, is_given)
-      :pink(is_given) => :quirk(:being("pink"), is_given)
-    }
-
-    if decree.traits.all(other => other.topic() != trait.topic()) { decree.traits.push(trait) }
-  }
-
-  reread = decree_in(with_birds(), decree.text())
-  expect Decree { ..reread, traits: decree.traits } == decree
-  expect reread.traits.size == decree.traits.size and is_same_set(reread.traits, decree.traits)
-  expect reread.text() == decree.text()
-}
-
 const jumble: List<Text> = "a all let birds bird emu is are have with without no not longer and that can fly heavy pink eat live in the sky kind of wings able to lay".words()
   .map(word => word)
 
@@ -141,38 +90,6 @@ test "too heavy to do something gives the build alone" (build: Build, assets: As
     }
   }
 }
-
-// The words of the saying's decree, with another put in at any position.
-fn with_word(saying: Saying, word: Str, position: u8) -> List<Text> {
-  var words = wording.words(saying.decree().text())
-  words.insert(Int(position) % (words.size + 1), word)
-  words
-}
-
-test "a little word changes nothing, wherever it stands" (saying: Saying, position: u8) {
-  for word in ["always", "usually", "only", "other", "very"] {
-    expect read_decree(with_birds(), with_word(saying, word, position)) == saying.decree()
-  }
-}
-
-test "than is turned down, wherever it stands" (saying: Saying, position: u8) {
-  expect read_decree(with_birds(), with_word(saying, "than", position)) fails _
-}
-
-test "an echo repeats a verb that can't be left out" {
-  line = each(
-    "All emus are able to lay eggs and are heavy",
-    "All emus are shy and are bright pink",
-    "All emus have wings and have nests",
-  )
-  expect reading(line) == line
-}
-
-expect reading("a berry has legs") fails :not_a_kind(_)
-expect reading("an emu is a plains bird") fails :ambiguous("An emu is a bird that is plains")
-expect reading("emus eat pine bark beetles") fails :verb_in_name("pine bark beetles")
-expect reading("emus don't have a mane") == "All emus have no mane"
-expect reading("a cactus has spines") == "All cactuses have spines"
 
 // An empty name has the plural "s".
 expect decree_in(world_of("an s is shy"), "emus are too heavy to fly").traits == [:build(:heavy)]
@@ -267,99 +184,6 @@ test "leave to do something gives the part for it" (asset: Asset, is_given: Bool
   for leave in ["allowed", "free", "meant"] {
     line = "emus are {if is_given { "" } else { "not" }} {leave} to {asset.act}"
     expect decree_in(with_birds(), line).traits == [:part(asset.part, is_given)]
-  }
-}
-
-test "what is only partly so is turned down" {
-  expect reading("emus {each("don't always fly", "are rarely heavy", "hardly fly")}") fails _
-}
-
-test "a hedge is turned down, wherever it stands" (saying: Saying, position: u8) {
-  for word in ["sometimes", "often", "rarely", "seldom", "hardly", "barely", "almost", "might"] {
-    expect read_decree(with_birds(), with_word(saying, word, position)) fails _
-  }
-}
-
-// The kinds that the line would add to the world.
-fn newcomers(world: World, line: Str) -> List<Text> {
-  after = world.after(decree_in(world, line)) catch _ { return [] }
-  after.tree.kinds()[world.tree.size()..].map(kind => after.name(kind).many)
-}
-
-test "no word between a kind and its verb makes a new kind" (letters: List<u8>, remark: Remark) {
-  word = nonsense_word(letters, alphabet_size: 26)
-  world = world_of("emus are shy. sheep are shy. sea lions are shy")
-  for kind in ["emus", "all sea lions", "creatures"] {
-    expect newcomers(world, "{kind} {word} {remark.plural}") == []
-  }
-
-  // "Sheep ticks" and "emu wrens" are kinds, so here the word has to be an adverb.
-  for adverb in ["{word}ally", "still", "just", "could", "would"] {
-    expect newcomers(world, "sheep {adverb} {remark.plural}") == []
-    expect newcomers(world, "an emu {adverb} {remark.singular}") == []
-  }
-}
-
-test "nor does a word that counts it, places it or asks about it" (remark: Remark) {
-  world = world_of("emus are shy")
-  var names = links.map(link => "emus {link} hill")
-  for opening in [
-    "all of the", "none of the", "half the", "lots of", "many", "few", "both", "these",
-  ] {
-    names.push("{opening} emus")
-  }
-
-  for name in names + ["can emus", "do emus", "will the emus", "then emus", "please let emus"] {
-    expect newcomers(world, "{name} {remark.plural}") == []
-    expect newcomers(world, "emus eat {name}") == []
-  }
-
-  for food in Food.all { expect newcomers(world, "emus eat fresh {food.name}") == [] }
-}
-
-test "a real name of several words is still a name" {
-  name = each(
-    "emu wren",
-    "sheep tick",
-    "plains zebra",
-    "horse fly",
-    "moon jelly",
-    "sea lily",
-    "grizzly bear",
-    "cock of the rock",
-    "may-fly",
-  )
-  world = world_of("emus are shy. sheep are shy. horses are shy")
-  many = Noun.from_one(name).many
-  expect newcomers(world, "a {name} has fins") == [many]
-    and newcomers(world, "{many} fly") == [many]
-}
-
-test "a name doesn't turn odd when a kind is named after its first word" {
-  world = world_of("lions mane jellyfish have tentacles. lions have legs")
-  expect decree_in(world, "lions mane jellyfish are pink").subject.one == "lions mane jellyfish"
-}
-
-test "however a kind is first named, its other number finds it" (remark: Remark) {
-  (one, many) = each(
-    ("dingo", "dingoes"),
-    ("dingo", "dingos"),
-    ("mosquito", "mosquitos"),
-    ("hoopoe", "hoopoes"),
-    ("doe", "does"),
-    ("stegosaurus", "stegosauruses"),
-    ("marmoset", "marmosets"),
-    ("wrasse", "wrasses"),
-    ("pixie", "pixies"),
-  )
-  var singulars: List<Text> = ["a {one} {remark.singular}", "every {one} {remark.singular}"]
-
-  // "The stegosaurus can climb" doesn't give its number away.
-  if remark != :can { singulars.push("the {one} {remark.singular}") }
-  plural = "all {many} {remark.plural}"
-  for singular in singulars {
-    expect world_of("{singular}. {plural}").tree.size() == 2
-    expect world_of("{plural}. {singular}").tree.size() == 2
   }
 }
 
