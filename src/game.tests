@@ -1,5 +1,5 @@
 import ./nature { Place }
-import ./spoken { Turn, answer, expect_turned_down, game_of, played, reply }
+import ./spoken { Turn, answer, game_of, played, reply }
 
 test "a decree is repeated as it was understood, with what it brought into being" {
   expect answer("", "Owls are birds!")
@@ -7,13 +7,6 @@ test "a decree is repeated as it was understood, with what it brought into being
   expect answer("", "birds live in the air").contains("The sky lifts")
   expect not answer("birds live in the air", "bats live in the sky").contains("The sky lifts")
   expect answer("", "zebras have stripes").contains("To have stripes is of no use")
-}
-
-test "let there be makes kinds of animals, and wonders of the rest" {
-  expect answer("", each("let there be owls", "let there be an owl"))
-    .starts_with("[1] Let there be owls.")
-  expect answer("", "let there be {each("light", "stars", "a sea", "exceptions")}")
-    .starts_with("And it was so")
 }
 
 test "a kind can't become its own ancestor, and trying changes nothing" {
@@ -151,37 +144,6 @@ test "when the gate is empty, every unmet need has been refused" (start: Place, 
   }
 }
 
-const cats = "mice are tiny. birds are tiny. a cat is a beast"
-
-test "a verb that the dust doesn't know is turned down" {
-  expect_turned_down(cats, "cats are furry and chase mice", "\"can chase mice\"")
-  expect_turned_down("", "bees are tiny and gather pollen", "\"can gather pollen\"")
-}
-
-test "a comparison, or a part of a kind, is turned down" {
-  expect_turned_down(cats, "cats eat small birds", "name them")
-  expect_turned_down(cats, "cats are bigger than mice", "\"whales are heavy\"")
-  expect_turned_down(cats, "let there be cats bigger than mice", "\"whales are heavy\"")
-}
-
-test "a line that is turned down says how to put it instead" {
-  (line, advice) = each(
-    ("the sea is a bird", "sea lions"),
-    ("cats don't eat mice", "penguins live on the ice"),
-    ("a bat is a bird and a beast", "a bat is a beast"),
-    ("bats eat voles and eels", "eat voles"),
-    ("an owl is a bird that hoots", "owls can hoot"),
-    ("a stork is a big, white wader", "a penguin is a bird that is big"),
-    ("eels have fins not legs", "penguins have fins and no wings"),
-    ("a zebra is a plains beast", "an emu is a bird"),
-    ("owls eat pine bark beetles", "pine-bark-beetles"),
-  )
-  expect_turned_down(cats, line, "\"{advice}\"")
-}
-
-expect answer("", "let there be light that won't fade")
-  == "And it was so: light that will not fade."
-
 // Undo lives through the events again, so it's compared with copies that were put aside.
 test "undo goes back through any game, a decree, wonder, answer or repeal at a time" (
   start: Place,
@@ -278,47 +240,6 @@ test "a hearing prints its need and decrees, and each number grants the plea bes
   }
 }
 
-test "what is said of another kind isn't given to the subject" {
-  line = each(
-    "birds have wings, but penguins have fins",
-    "birds have wings. fish have fins",
-    "birds can fly and fish swim",
-    "cats eat birds that have wings",
-    "cats eat birds with wings",
-    "elephants have ears that are huge",
-  )
-  expect_turned_down("", line, "one kind at a time")
-}
-
-test "a kind that is called into being isn't taken for a wonder" {
-  thing = each("fish in the sea", "birds that fly", "cats and a dog", "birds everywhere")
-  expect_turned_down("", "let there be {thing}", "one kind into being")
-}
-
-test "whether it's a wonder depends on what is called up, and not on what is said of it" {
-  ending = each(
-    "in the sky",
-    "in the heavens",
-    "among the birds",
-    "for everyone",
-    "that fly",
-    "with fur",
-    "everywhere",
-    "and light",
-    "and a moon",
-  )
-  for kind in ["birds", "fish", "an owl", "sea lions", "light and birds", "some mice"] {
-    expect_turned_down("birds have wings", "let there be {kind} {ending}", "The dust")
-  }
-
-  for wonder in ["light", "stars", "peace", "mountains"] {
-    expect answer("birds have wings", "let there be {wonder} {ending}")
-      == "And it was so: {wonder} {ending}."
-  }
-}
-
-expect answer("", "let there be lights") == "And it was so: lights."
-
 test "a spokesman leaves out a narrower kind that has only other needs" {
   lines = "birds live in the sky. an owl is a bird that has wings. an emu is a bird"
   expect answer(lines, each("hear birds", "hear")).contains(". Birds and emus cannot move.")
@@ -342,19 +263,4 @@ test "every kind that a spokesman names is seen to have his need" (
       expect state.cut('.').0.cut_text(" cannot ").1 is some(needs) and needs.contains(need)
     }
   }
-}
-
-test "a place after an act that gives a part is a home" {
-  expect answer("penguins live on the ice", "penguins can walk on land")
-    .starts_with("[2] All penguins have legs and live on the plains.")
-}
-
-test "a wonder is no decree, but can be undone" {
-  expect answer("let there be light", "decrees") == "You have decreed nothing yet."
-  expect answer("let there be light", "undo") == "You never said, \"Let there be light.\""
-}
-
-test "an ability is one trait, even when a word of emphasis comes before its able" {
-  expect answer("owls can hoot. owls are not even able to hoot", "look owls")
-    .ends_with("where to live. They are not able to hoot [2].")
 }

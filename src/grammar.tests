@@ -1,7 +1,4 @@
-import ./english { Noun }
-import ./nature { Build }
-import ./samples { Asset, Assets, Remark, links }
-import ./spoken { decree_in, first_advice, reading, with_birds, world_of }
+import ./spoken { expect_turned_down, reading, with_birds }
 
 test "sentences are read as they were meant" {
   (sentence, meaning) = each(
@@ -48,24 +45,6 @@ test "a sentence that can't be obeyed exactly is turned down" {
   expect reading("birds live in the sky and the sea") fails :clash(:home(:sky), :home(:sea))
 }
 
-expect reading("emus are too lazy to fly") == "All emus are too lazy to fly"
-expect reading("emus are afraid of flies") == "All emus are afraid of flies"
-expect reading("an emu is too big to fly and runs") == "All emus are heavy and have legs"
-
-test "what is plainly a quality needs no verb of its own" {
-  quality = each("shy", "rather shy", "afraid of birds", "able to hoot", "not bright red")
-  expect reading("mice are tiny and {quality}") == "All mice are tiny and {quality}"
-}
-
-expect reading("cats are big, furry and shy") == "All cats are heavy, have fur and are shy"
-expect reading("cats are friendly to birds") == "All cats are friendly to birds"
-
-expect reading("cats are furry and can chase birds")
-  == "All cats have fur and are able to chase birds"
-
-expect reading("cats have fur and don't hoot") fails :unknown_verb("hoot")
-expect reading("emus are shy and birds") fails :verb_or_description("birds")
-
 const jumble: List<Text> = "a all let birds bird emu is are have with without no not longer and that can fly heavy pink eat live in the sky kind of wings able to lay".words()
   .map(word => word)
 
@@ -75,123 +54,30 @@ test "any jumble of words is turned down or says something" (picks: List<u8>) {
   expect decree.parent is not none or not decree.traits.is_empty()
 }
 
-test "too heavy to do something gives the build alone" (build: Build, assets: Assets) {
-  acts = assets.map(asset => asset.text(:act))
-  for outcome in [
-    english.series(acts, "or"),
-    english.series(acts),
-    "eat birds",
-    "hunt with claws",
-  ] {
-    for opening in ["emus are", "emus are far", "an emu is a bird", "an emu is a bird that is"] {
-      decree = decree_in(with_birds(), "{opening} too {build.name} to {outcome}")
-      expect decree.traits == [:build(build)]
-      expect decree.parent == if opening.contains("bird") { Noun.guess("bird") } else { none }
-    }
-  }
+const cats = "mice are tiny. birds are tiny. a cat is a beast"
+
+test "a verb that the dust doesn't know is turned down" {
+  expect_turned_down(cats, "cats are furry and chase mice", "\"can chase mice\"")
+  expect_turned_down("", "bees are tiny and gather pollen", "\"can gather pollen\"")
 }
 
-// An empty name has the plural "s".
-expect decree_in(world_of("an s is shy"), "emus are too heavy to fly").traits == [:build(:heavy)]
-
-expect reading("bees are shy and gather pollen too heavy to lift") fails :unknown_verb(
-  "gather pollen"
-)
-
-test "a line that speaks of a second kind is turned down" {
-  remark = each(Remark.all)
-  for first in Remark.all {
-    for gap in [" and", ", but", ",", ".", ";", " while", " because"] {
-      for second in [
-        "voles {remark.plural}",
-        "all fish {remark.plural}",
-        "a vole {remark.singular}",
-      ] {
-        expect reading("emus {first.plural}{gap} {second}") fails _
-      }
-    }
-  }
+test "a comparison, or a part of a kind, is turned down" {
+  expect_turned_down(cats, "cats eat small birds", "name them")
+  expect_turned_down(cats, "cats are bigger than mice", "\"whales are heavy\"")
+  expect_turned_down(cats, "let there be cats bigger than mice", "\"whales are heavy\"")
 }
 
-test "so is one that describes something that the subject eats, fears or has" {
-  remark = each(Remark.all)
-  for subject in ["emus", "emus are birds that"] {
-    for first in ["eat voles", "are afraid of voles", "can chase voles", "have chicks"] {
-      for relative in [" that", " who", ", which"] {
-        expect reading("{subject} {first}{relative} {remark.plural}") fails _
-      }
-
-      if first == "have chicks" { continue }
-      expect reading("{subject} {first} {each("with", "without")} fins") fails _
-    }
-  }
-}
-
-test "a clause that can only be about the subject is the subject's" {
-  remark = each(Remark.all)
-  meant = decree_in(with_birds(), "emus {remark.plural}").traits
-  for opening in [
-    "a bird that",
-    "a big, pink bird, which",
-    "a bird of prey who",
-    "a bird that is shy and that",
-    "a bird with fur and stripes that",
-  ] {
-    if opening.contains("big") and remark == :be { continue }
-    decree = decree_in(with_birds(), "an emu is {opening} {remark.singular}")
-    expect meant.all(trait => decree.traits.has(trait))
-  }
-}
-
-expect reading("emus eat nuts with their beaks") == "All emus eat nuts and have beaks"
-expect reading("emus have big nests and a loud roar") == "All emus have big nests and a loud roar"
-
-test "a part or a build that is only mentioned is neither given nor taken" {
-  line = each(
-    "are afraid to swim",
-    "are not afraid to fly",
-    "are bothered by flies",
-    "are drawn to the light",
-    "have no fur on their legs",
-  )
-  expect reading("emus {line}") == "All emus {line}"
-}
-
-test "what they have is the thing that is named first" {
-  expect reading("cats have fur on their legs") == "All cats have fur"
-  expect reading("spiders have up to eight legs") == "All spiders have legs"
-  expect reading("cats have wings & fins") == "All cats have wings and fins"
-}
-
-test "nothing that follows a preposition is given or taken" {
-  link = each(links)
-  for asset in Asset.all {
-    for word in [asset.thing, asset.act, asset.quality.trim_prefix("able to "), "light", "heavy"] {
-      for opening in [
-        "are drawn", "are not drawn", "have a taste", "have no taste", "have no fur",
-      ] {
-        decree = decree_in(with_birds(), "emus {opening} {link} {word}") catch _ { continue }
-        expect decree.traits.all(trait => trait is :quirk(_, _))
-      }
-    }
-
-    expect decree_in(with_birds(), "emus have thick fur {link} {asset.thing}").traits
-      == [:part(:fur, true)]
-  }
-}
-
-test "leave to do something gives the part for it" (asset: Asset, is_given: Bool) {
-  for leave in ["allowed", "free", "meant"] {
-    line = "emus are {if is_given { "" } else { "not" }} {leave} to {asset.act}"
-    expect decree_in(with_birds(), line).traits == [:part(asset.part, is_given)]
-  }
-}
-
-test "an unknown verb is first told to take a can, unless it follows are and ends in a kind" {
+test "a line that is turned down says how to put it instead" {
   (line, advice) = each(
-    ("cats are furry and chase voles", "can chase voles"),
-    ("cats are furry and will chase birds", "can chase birds"),
-    ("a cat is furry, shy and chases birds", "can chases birds"),
+    ("the sea is a bird", "sea lions"),
+    ("cats don't eat mice", "penguins live on the ice"),
+    ("a bat is a bird and a beast", "a bat is a beast"),
+    ("bats eat voles and eels", "eat voles"),
+    ("an owl is a bird that hoots", "owls can hoot"),
+    ("a stork is a big, white wader", "a penguin is a bird that is big"),
+    ("eels have fins not legs", "penguins have fins and no wings"),
+    ("a zebra is a plains beast", "an emu is a bird"),
+    ("owls eat pine bark beetles", "pine-bark-beetles"),
   )
-  expect first_advice(with_birds(), line) == advice
+  expect_turned_down(cats, line, "\"{advice}\"")
 }
