@@ -30,7 +30,7 @@ test "a decree to eat a narrower kind leaves just that kind hungry" {
   expect life_of(world, "sprat")?.menu is some(:prey(_, []))
 }
 
-test "nor does that kind eat the sorts below it, or they it" {
+test "a kind that is told to eat itself neither eats the sorts below it nor is eaten by them" {
   world = world_of("fish live in the sea and eat sprats. a sprat is a fish. a brisling is a sprat")
   life = life_of(world, each("sprat", "brisling"))
   expect life?.menu is some(:prey(_, []))
@@ -83,7 +83,7 @@ test "who hunts whom follows from the decrees" (prey: Name, habits: [Habits; 5])
   check_hunts(hunting_world(prey, habits))
 }
 
-test "so it does when they describe or spare" (saga: Saga) {
+test "who hunts whom follows from decrees that describe or spare" (saga: Saga) {
   check_hunts(saga.world())
   check_hunts(saga.hunt())
 }

@@ -22,7 +22,7 @@ test "a kind that is called into being isn't taken for a wonder" {
   expect_turned_down("", "let there be {thing}", "one kind into being")
 }
 
-test "whether it's a wonder depends on what is called up, and not on what is said of it" {
+test "let there be makes a wonder by what is called up, and not by what is said of it" {
   ending = each(
     "in the sky",
     "in the heavens",

@@ -208,7 +208,9 @@ test "a denied list that ends in and is denied whole, or else turned down" (
   }
 }
 
-test "nor is the next item given, however the denial is put" (asset: Asset) {
+test "a bare item after a denial and an and is turned down, however the denial is put" (
+  asset: Asset,
+) {
   line = each(
     "have no fur or fangs and THING",
     "have no fur, no fangs and THING",
@@ -353,7 +355,7 @@ test "no denial takes a part that is described" (denial: Negation, letters: List
 expect reading("emus have no fear of claws") fails :stray_denial
 expect reading("emus have two legs") == "All emus have legs"
 
-test "nor one that follows just, only or without, or that a with describes" (
+test "no denial takes a part that follows just, only or without, or that a with describes" (
   denial: Negation,
   asset: Asset,
 ) {

@@ -94,7 +94,7 @@ test "an echo, said in place of a line, makes the same world" (subject: u8, clau
   }
 }
 
-test "so does the echo of every short line" {
+test "the echo of every short line, said in its place, makes the same world" {
   subject = each(subjects + ["emus are shy and", "emus sing and", "emus have no fur and"])
   for verb in openings {
     for object in objects { expect_faithful_echo("{subject} {verb} {object}") }

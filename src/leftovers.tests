@@ -233,7 +233,7 @@ test "non is read alike with or without its hyphen" {
   }
 }
 
-test "the same words are accepted where they deny nothing" {
+test "lost, shed, free and but are accepted where they deny nothing" {
   line = each(
     "are lost",
     "have a lost look",

@@ -85,7 +85,7 @@ fn is_kept_near(lines: Str, name: Str) -> Bool {
   answer(lines, "look {name}").contains("not able to fl")
 }
 
-test "it lifts one that they are under in any way, however it's put" {
+test "a manner lifts a denial that the kind is under in any way, however it's put" {
   start = each(
     "hens cannot fly far",
     "a hen never flies far",
@@ -104,7 +104,7 @@ test "it lifts one that they are under in any way, however it's put" {
   expect is_kept_near(start, "hens") and not is_kept_near("{start}. {gift}", "hens")
 }
 
-test "it lifts one that comes with a new parent, or that only narrower kinds fit" {
+test "a manner lifts a denial that comes with a new parent, or that only narrower kinds fit" {
   expect not is_kept_near("birds cannot fly far. a hen is a bird that can fly far", "hens")
   expect not is_kept_near(
     "heavy things cannot fly far. a hen is a heavy bird. birds fly far",
@@ -116,7 +116,7 @@ test "it lifts one that comes with a new parent, or that only narrower kinds fit
   )
 }
 
-test "it lifts no other denial, and none for another kind" {
+test "a manner lifts no denial but its own, and none for another kind" {
   start = "birds cannot fly far. a hen is a bird"
   gift = each(
     "hens can fly",

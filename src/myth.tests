@@ -102,7 +102,7 @@ test "the myth has the days, sayings, callers and counts that the player saw" (
   expect_true_days([Turn.say(:home(:creature, start))] + turns)
 }
 
-test "so does a myth of more than a week, which ends in peace" {
+test "a myth of more than a week has the days that the player saw, and may end in peace" {
   var turns: List<Turn> = [:say(:home(:bird, :sky)), :say(:home(:eel, :sea))]
   for _ in 0..8 { turns += [:call(:eel), :refuse, :wonder] }
 

@@ -81,7 +81,7 @@ test "no word between a kind and its verb makes a new kind" (letters: List<u8>, 
   }
 }
 
-test "nor does a word that counts it, places it or asks about it" (remark: Remark) {
+test "no word that counts a kind, places it or asks about it makes a new kind" (remark: Remark) {
   world = world_of("emus are shy")
   var names = links.map(link => "emus {link} hill")
   for opening in [

@@ -31,7 +31,7 @@ test "a parent that is described is still the parent" {
   expect world.tree.kinds().map(kind => world.name(kind).many) == ["creatures", "birds", "penguins"]
 }
 
-test "a description has to end in one of a kind that is known" {
+test "a parent's description has to end in one of a kind that is known" {
   line = each(
     "a big, pink wader",
     "a mammal and bird",

@@ -114,7 +114,7 @@ test "the cited decrees are in force, and cause the hardship by themselves" (
 }
 
 // A cited decree may give other traits too, which an uncited one has since overruled.
-test "so do cited decrees that say several things at once" (
+test "cited decrees that say several things at once are in force, and cause the hardship" (
   start: Place,
   sentences: List<(Saying, List<Saying>)>,
 ) {
@@ -157,14 +157,14 @@ test "a hunter of big prey blames neither wings that it doesn't need nor the siz
   ) == ["cat prey_is_too_big [0, 2, 3]"]
 }
 
-test "it blames a lack of wings only if they would reach smaller prey" {
+test "a hunter of big prey blames a lack of wings only if they would reach smaller prey" {
   start = "cats live on the plains, have legs and eat cows. cats have no wings. "
     + "cows are heavy and live on the plains. a zebu is a cow that lives in the desert"
   expect summary(start).has("cat prey_is_too_big [0, 2, 3]")
   expect summary(start + " and is tiny").has("cat prey_is_too_big [0, 1, 2, 3]")
 }
 
-test "it cites all that keeps small prey far away" {
+test "a hunter of big prey cites all that keeps small prey far away" {
   check_citations(
     world_of(
       "creatures live on the plains. fish live on the ice. birds are fish. eels are tiny birds. "
@@ -327,7 +327,7 @@ test "no cited decree is beside the point" (start: Place, sayings: List<Saying>)
   check_relevance(generated_world(start, sayings))
 }
 
-test "nor is one when there's a decree on every topic to choose from" (
+test "no cited decree is beside the point when there's one on every topic to choose from" (
   home: Place,
   bed: Place,
   food: Food,
@@ -353,7 +353,7 @@ test "among hunters, the cited decrees are enough, and are to the point" (
   check_relevance(hunting_world(prey, habits))
 }
 
-test "so are they when each kind is told everything in one decree" (
+test "the cited decrees are enough and to the point when one tells each hunter everything" (
   prey: Name,
   habits: [Habits; 5],
 ) {
@@ -397,12 +397,12 @@ test "where decrees describe or spare, those cited are enough" (saga: Saga) {
   check_citations(saga.hunt())
 }
 
-test "and they are to the point" (saga: Saga) {
+test "where decrees describe or spare, those cited are to the point" (saga: Saga) {
   check_relevance(saga.world())
   check_relevance(saga.hunt())
 }
 
-test "after repeals, those cited are still in force, enough and to the point" (
+test "after repeals, the cited decrees are still in force, enough and to the point" (
   saga: Saga,
   picks: [u8; 3],
 ) {

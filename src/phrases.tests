@@ -83,7 +83,7 @@ test "a line that speaks of a second kind is turned down" {
   }
 }
 
-test "so is one that describes something that the subject eats, fears or has" {
+test "a line that describes something that the subject eats, fears or has is turned down" {
   remark = each(Remark.all)
   for subject in ["emus", "emus are birds that"] {
     for first in ["eat voles", "are afraid of voles", "can chase voles", "have chicks"] {

@@ -41,11 +41,16 @@ test "every petition has a plea, and each plea ends its hardship" (
   check_pleas(generated_world(start, sayings))
 }
 
-test "so it is among hunters" (prey: Name, habits: [Habits; 5]) {
+test "among hunters, every petition has a plea, and each plea ends its hardship" (
+  prey: Name,
+  habits: [Habits; 5],
+) {
   check_pleas(hunting_world(prey, habits))
 }
 
-test "and where decrees describe or spare, and no plea returns a kind to dust" (saga: Saga) {
+test "where decrees describe or spare, every petition has pleas that end it and leave a home" (
+  saga: Saga,
+) {
   check_pleas(saga.world())
   check_pleas(saga.hunt())
 }
@@ -69,4 +74,6 @@ test "granting every first plea brings peace" (start: Place, sayings: List<Sayin
   check_peace(generated_world(start, sayings))
 }
 
-test "so it does where decrees describe or spare" (saga: Saga) { check_peace(saga.world()) }
+test "granting every first plea brings peace where decrees describe or spare" (saga: Saga) {
+  check_peace(saga.world())
+}

@@ -1,7 +1,7 @@
 import ./samples { Asset, links }
 import ./spoken { answer, decree_in, reading, with_birds }
 
-test "what they have is the thing that is named first" {
+test "after have, the thing that is named first is the one given" {
   expect reading("cats have fur on their legs") == "All cats have fur"
   expect reading("spiders have up to eight legs") == "All spiders have legs"
   expect reading("cats have wings & fins") == "All cats have wings and fins"

@@ -21,7 +21,7 @@ test "a repeal strikes out one decree, and the others keep their numbers" {
 
 const fish = "fish live in the river. fish live in the sea"
 
-test "an older decree that it replaced holds again" {
+test "a repeal brings back the older decree that was replaced" {
   expect answer("{fish}. repeal 2", "look").contains("fish: in the river")
   expect answer("{fish}. repeal 2. repeal 1", "look") == "creatures: dust fish: dust"
 }
@@ -51,7 +51,7 @@ test "a kind that loses its only parent stays, with those below it" {
 
 const bats = "a bat is a bird. let there be beasts. a bat is a beast"
 
-test "a kind goes back to the parent that it had before" {
+test "a repeal sends a kind back to the parent that it had before" {
   expect answer("{bats}. repeal 3", "look bats").ends_with("They are birds [1].")
   expect answer("{bats}. repeal 1", "look bats").ends_with("They are beasts [3].")
 }
@@ -67,7 +67,7 @@ test "a repeal that would make a kind its own ancestor is turned down, and says 
     == "You repeal [3] A bat is a beast. " + "At the gate: beasts. Say \"hear\"."
 }
 
-test "the other decrees hold as they were echoed, and not as they would be read now" {
+test "after a repeal, the other decrees hold as they were echoed, and aren't read again" {
   whales = "whales are heavy. whales are not small. repeal 1"
   expect answer(whales, "look whales").ends_with("They are heavy [2].")
 
@@ -79,7 +79,7 @@ test "the other decrees hold as they were echoed, and not as they would be read 
   expect answer(birds, "look birds").ends_with("They have wings [2].")
 }
 
-test "a denial that was lifted holds again" {
+test "a denial holds again when the decree that lifted it is repealed" {
   hens = "hens cannot fly far. hens can fly far"
   expect answer("{hens}. repeal 2", "look hens").ends_with("They are not able to fly far [1].")
   expect answer("{hens}. repeal 1", "look hens").ends_with("where to live. They have wings [2].")
@@ -109,7 +109,7 @@ test "a granted plea can be repealed, and that is no answer to the spokesman" {
   expect petition.contains("It blames this decree: [1] All birds live in the sky. It asks")
 }
 
-test "nor is it one if it ends his trouble" {
+test "a repeal is no answer to the spokesman, even if it ends his trouble" {
   var game = game_of("cows live on the plains, have legs and eat grass. cows have no legs. hear")
   expect reply(edit game, "repeal 2") == "You repeal [2] All cows have no legs."
   expect game.present is none and not reply(edit game, "myth").contains("came to the gate")

@@ -55,7 +55,7 @@ test "an except that isn't followed by just a list of kinds is turned down" {
 
 const two_birds = "a penguin is a bird. an emu is a bird"
 
-test "an exception in everyday words spares its kind" {
+test "a kind can be spared in everyday words" {
   var game = game_of(two_birds)
   line = each(
     "birds can fly, but not penguins",
@@ -75,7 +75,7 @@ expect answer(two_birds, "Birds can fly, but not penguins or emus")
 expect answer(two_birds, "Birds can fly but not swim")
   .starts_with("[3] All birds have wings and no fins.")
 
-test "one that can't be obeyed is turned down" {
+test "a sparing in everyday words that can't be obeyed is turned down" {
   (line, reason) = each(
     ("Birds have wings apart from bats", "first say \"a bat is a bird\""),
     ("birds eat gnats, but not penguins", "only what isn't so"),
@@ -136,7 +136,7 @@ test "each way to spare gives the decree that except does" (picks: Few, remark: 
   }
 }
 
-test "any other way to leave a kind out is turned down" {
+test "a way to leave a kind out that isn't read as except is turned down" {
   clause = each(
     "not emus",
     "and not emus",
@@ -201,7 +201,7 @@ test "a but that singles a kind out, or can't spare it, is turned down" {
   expect decree_in(flock_world(), line) fails _
 }
 
-test "any other but is read as if there were no narrower kinds" {
+test "a but that spares nobody is read as if there were no narrower kinds" {
   line = each(
     "birds can walk but not fly",
     "birds can sing but not crow",
@@ -220,7 +220,7 @@ test "a but that spares may share its line with one that doesn't" {
   expect decree_in(flock_world(), line).text() == "All birds except emus have wings and no fins"
 }
 
-test "the not of an exception denies nothing that follows" {
+test "the not of a sparing denies nothing that follows" {
   rest = each("are very furry", "eat only grass")
   expect decree_in(flock_world(), "birds but not emus {rest}")
     == decree_in(flock_world(), "birds except emus {rest}")

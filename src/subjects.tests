@@ -45,7 +45,7 @@ expect reading("birds under the ground dig") == "All birds that live in the cave
 expect decree_in(world_of("horse flies sing"), "horse flies in the trees have wings").text()
   == "All horse flies that live in the trees have wings"
 
-test "two descriptions at once, or any other, are turned down" {
+test "two descriptions at once are turned down, and so is any but a build or a home" {
   subject = each(
     "heavy tiny KIND",
     "big heavy KIND",

@@ -33,7 +33,7 @@ test "a described decree may fall on nobody, and make a kind that is waiting for
   expect reply(edit game, "look") == "creatures: dust birds: dust"
 }
 
-test "those that it falls on are in the order of look, and a crowd is cut short" {
+test "the kinds that a decree falls on are in the order of look, and a crowd is cut short" {
   lines =
     "let there be birds. let there be cows. an owl is a bird. an emu is a bird. a yak is a cow"
   expect answer(lines, "light things have legs")
@@ -135,7 +135,7 @@ test "a decree passes over the spared and all below them" {
   }
 }
 
-test "the decree that it replaces still holds for the spared" {
+test "the decree that a sparing one replaces still holds for the spared" {
   var game = game_of(owls)
   expect reply(edit game, "All birds except for penguins and owls live in the trees")
     .starts_with("[5] All birds except penguins and owls live in the trees. It falls on birds.")
@@ -156,7 +156,7 @@ test "a sparing that can't be obeyed is turned down, with what to decree first" 
   expect_turned_down(bats, line, advice)
 }
 
-test "once the advice is followed, the kind can be spared" {
+test "a kind that has the trait anyway can be spared once the advice is followed" {
   gift = each(
     "live on the plains",
     "sleep on the ice",
@@ -184,7 +184,7 @@ test "a sparing decree can answer a petition, and be undone" {
   expect game.chronicle == before
 }
 
-test "help shows both forms" {
+test "help shows how to describe a subject and how to spare a kind" {
   expect answer("", "help").contains(each("all heavy birds ", " in the sea has ", "birds except "))
 }
 
@@ -252,7 +252,7 @@ test "hunters leave alone only those that their decree reaches, and are cited fo
   expect blamed("{sharks}. fish except sprats and sharks eat fish", "sharks") == [1, 2, 6]
 }
 
-test "so is prey that lives far away for fitting" {
+test "a petition cites the decrees that put prey far away by a description" {
   lines =
     "cats live in the caves, have claws and whiskers, and eat yaks. heavy things live on the ice. "
       + "yaks are heavy. yaks have fur"

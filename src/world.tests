@@ -90,7 +90,7 @@ test "a repeal that would make a kind its own ancestor fails" {
   expect world.without(0).without(2).tree.depth(kind_named(world, "bird")) == 2
 }
 
-test "it doesn't if the kind has moved on since, and the later decrees all hold" {
+test "a repeal makes no paradox if the kind has moved on since, and the later decrees all hold" {
   world = world_of("{bats}. fish have fins. a bat is a fish").without(2)
   expect world.kinship_decrees(kind_named(world, "bird"), kind_named(world, "fish")) == [3, 5]
 }
@@ -145,7 +145,9 @@ test "after repeals, each kind has the parent and the traits that the other decr
 }
 
 // Sagas seldom move a kind often enough for an old parent to end up below it.
-test "so it has after any repeal among kinds that keep moving" (moves: [(Name, Name); 16]) {
+test "after any repeal among kinds that keep moving, each has what the other decrees give" (
+  moves: [(Name, Name); 16],
+) {
   world = generated_world(:plains, moves.map(((kind, parent)) => Saying.kinship(kind, parent)))
   var left = copy world
   for position in reverse 0..world.decrees.size {
