@@ -166,8 +166,7 @@ pub fn begins_clause(word: Str) -> Bool {
     or word is "while" | "they"
 }
 
-// These add nothing to a denial, as in "cannot even fly", and are dropped wherever they stand in
-// it.
+// These add nothing to a denial, as in "cannot even fly", and are dropped from it.
 pub fn stresses_denial(word: Str) -> Bool {
   word is "any" | "anymore" | "either" | "even" | "ever" | "really" | "whatsoever"
 }

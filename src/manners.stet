@@ -45,8 +45,8 @@ fn manners_in(phrase: Phrase) -> List<Quirk> {
   [.., act, how] = phrase.object else return []
   is_allowed = phrase.verb == :be
     and phrase.excess() is none
-    and phrase.object is [.., leave, "to", _, _]
-    and lexicon.means_able(leave)
+    and phrase.object is [.., word, "to", _, _]
+    and lexicon.means_able(word)
   is_act = phrase.verb == :act and phrase.object.size == 2 or is_allowed
   if not (is_act and ends_in_manner(phrase.object)) { return [] }
   ([how] + phrase.more_manners).map(manner => Quirk.ability("{Noun.guess(act).one} {manner}"))

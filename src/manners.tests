@@ -138,7 +138,8 @@ test "a manner lifts no denial but its own, and none for another kind" {
 
 test "a manner that is given first keeps off a later denial for a broader kind" {
   var game = game_of(
-    "beasts live on the plains and have legs. a cheetah is a beast that can run fast. a pig is a beast. beasts cannot run fast"
+    "beasts live on the plains and have legs. a cheetah is a beast that can run fast. "
+      + "a pig is a beast. beasts cannot run fast"
   )
   expect reply(edit game, "look pigs").contains("They are not able to run fast [4], being beasts.")
   expect reply(edit game, "look cheetahs").ends_with("They have legs [2].")

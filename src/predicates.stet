@@ -89,7 +89,7 @@ fn stem(thing: Str) -> Text {
 // The last word is the quality in "quite furry" or "allowed to fly", and not in "afraid to fly" or
 // "afraid of flies".
 pub fn quality_word(object: [Text]) -> Text? {
-  is_allowed = object is [.., leave, "to", _] and lexicon.means_able(leave)
+  is_allowed = object is [.., word, "to", _] and lexicon.means_able(word)
   is_about_another = before_preposition(object).size < object.size and not is_allowed
     or object.has("of") and object is not ["kind" | "sort", "of", _]
   if is_about_another { none } else { object[object.size - 1] }

@@ -1,4 +1,4 @@
-// Helpers that let tests build a world from sentences.
+// Helpers that let tests read sentences, build worlds and play games.
 import ./chronicle { Chronicle }
 import ./decrees { Decree }
 import ./english { Noun }
@@ -287,8 +287,8 @@ pub fn facts(game: Game) -> Set<Text> {
     }
 
     for ruling in world.rulings_for(kind) {
-      wording = decrees.predicate([ruling.trait], :plural)
-      _ = found.add("{name} {wording}{if ruling.trait is :quirk(_, _) { " for show" } else { "" }}")
+      told = decrees.predicate([ruling.trait], :plural)
+      _ = found.add("{name} {told}{if ruling.trait is :quirk(_, _) { " for show" } else { "" }}")
     }
   }
 
