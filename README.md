@@ -1,107 +1,198 @@
 # Let There Be Exceptions
 
-A terminal game. Speak a world into being with sweeping decrees, hear petitions from the creatures
-that they leave unable to move, eat or rest, and read the creation myth that comes of it.
+This is a terminal game about sweeping generalizations. You speak a world into being with decrees such
+as "all birds live in the sky". The creatures that your decrees leave unable to move, eat or rest send
+spokesmen to ask for exceptions. When you quit, all that you said becomes a creation myth, which
+explains why each animal is so odd.
 
-Build it with `stet build`, run `tmp/main`, and type a line at a time:
+## A first game
+Build the game with `stet build`, run `tmp/main`, and type a line at a time. In this game, which
+follows the welcome, the lines that you type are marked with `>`.
 
-    all birds live in the sky
-    a penguin is a bird that is heavy
-    hear penguins
-    1
-    quit
+```text
+> all beasts live on the plains, have legs and eat grass
+[1] All beasts live on the plains, have legs and eat grass.
+    Beasts stir in the dust.
+    The plains unroll: grass, seeds, termites, and leaves a long way up.
 
-`hear` lets a spokesman in. Answer with the number of a plea, with `refuse`, or with a decree of
-your own. `help` lists the places, foods, body parts and other commands. The myth is told when you
-quit, and nothing is saved. [test/penguin.txt](test/penguin.txt) is a whole game.
+> a giraffe is a beast that eats leaves
+[2] A giraffe is a beast that eats leaves.
+    Giraffes stir in the dust.
 
-A decree may describe its subject by one build or one home, spare some narrower kinds, or both:
+At the gate: giraffes. Say "hear".
+
+> hear
+A giraffe comes in, sighing. Giraffes cannot eat.
+    "The leaves are up there, and we are down here. We have tried jumping."
+It blames these decrees:
+    [1] All beasts live on the plains, have legs and eat grass.
+    [2] A giraffe is a beast that eats leaves.
+It asks for an exception:
+    1. Let giraffes have long necks.
+    2. Let giraffes eat seeds.
+    3. Let giraffes have trunks.
+Answer with a number, with "refuse", or with a decree of your own.
+
+> 1
+[3] Let giraffes have long necks.
+    Giraffes can now move, eat and rest.
+
+The gate is empty, and you see that it is good enough. Decree more, or say
+"myth".
+```
+
+Say `quit`, and the myth is told. This one ends with the giraffe's tale:
+
+```text
+WHY THE GIRAFFE HAS A LONG NECK
+
+The Maker said, "All beasts live on the plains, have legs and eat grass. A
+giraffe is a beast that eats leaves." But the giraffe could not get at the
+leaves. So the Maker said, "Let giraffes have long necks."
+
+And so to this day the giraffe eats leaves and has a long neck. Being a beast,
+it lives on the plains and has legs.
+```
+
+Nothing is saved between games. [test/penguin.txt](test/penguin.txt) is a longer one.
+
+## How to play
+A decree speaks of one kind. It says what they are, have, eat or can do, or where they live or sleep.
+"A penguin is a bird" gives penguins a parent, whose traits they inherit. A trait that the game doesn't
+know, such as stripes, is for show: it meets no need, but the myth tells of it.
+
+The game echoes each decree as it was understood, so read the echo. If it can't follow a line, it turns
+the line down, says why and changes nothing.
+
+| Command | What it does |
+|-|-|
+| `hear`, `hear KIND` | Lets a spokesman in. Answer with a plea's number, with `refuse` or with a decree. |
+| `look`, `look KIND` | Shows how all creatures fare, or why one is as it is. |
+| `decrees` | Lists your decrees with their numbers. |
+| `myth` | Tells the story so far. |
+| `undo` | Takes back the last thing that you said. |
+| `repeal NUMBER` | Strikes out that decree, and keeps the rest. |
+| `help` | Lists the places, foods, builds, body parts and commands. |
+| `quit` | Ends the game, and tells the myth. So do `amen` and `exit`. |
+
+### Describing and sparing
+A decree may describe its subject by one build or one home, spare some narrower kinds, or do both:
 
     all heavy birds live on the ice
     everything in the sea has gills
     all birds except penguins can fly
 
-"Apart from", "excluding" and "with the exception of" mean "except". So do "but" and "but not" before
-just the plurals of kinds that are already below the subject, as in "birds can fly, but not penguins or
-emus". After a food, "but not" is turned down.
+A description stands for good. It reaches the named kind, and each kind below it, just while that kind
+fits it.
 
-A description stands for good, and reaches each kind just while it fits. Of the decrees that reach a
-kind, those that name the narrowest kind win. Among them, one with a description that the named kind
-doesn't itself fit is preferred, and then the latest.
+A kind can be spared only if it's already below the subject, so first say "a penguin is a bird". That
+one decree then passes over penguins and all below them. "Apart from", "excluding" and "with the
+exception of" mean "except". So do "but" and "but not" before just the plurals of such kinds, as in
+"birds can fly, but not penguins or emus". After a food, a plain "but" spares, and "but not" is turned
+down.
 
-`undo` takes back the last thing that you said. To strike out an older decree and keep the rest, give
-its number, as `decrees` lists it:
+### Which decree wins
+Of the decrees on a topic that reach a kind, those that name the narrowest kind win. Among them, one
+with a description that the named kind doesn't itself fit is preferred, and then the latest.
 
-    repeal 3
+### Denying
+"Penguins cannot fly" and "penguins have no wings" both take their wings away. A denial covers a list
+that ends in "or" or "nor", so say "no legs or wings" to deny both, or "no legs but wings" to give the
+second.
 
-Each kind then has the parent and the traits that the other decrees give it, so one that [3] replaced
-holds again. If that would make a kind its own ancestor, the repeal is turned down. The myth tells
-both the decree and its repeal, and `undo` takes a repeal back.
+### Repealing
+After `repeal 3`, each kind has the parent and the traits that the other decrees give it, so a decree
+that [3] replaced holds again. If that would make a kind its own ancestor, the repeal is turned down.
+The myth tells both the decree and its repeal, and `undo` takes a repeal back.
 
-## What the dust can't tell
-It knows few verbs, and words without one take the verb before them. After "is" or "are" they have
-to be a single word, not counting "quite" and its like or an "of ..." at the end. So "bees are tiny
-and gather pollen" is turned down, and so is "bees are tiny and bright yellow". Say "and can gather
-pollen" or "and are bright yellow". But a lone verb, as in "owls are shy and hoot", passes for a
-quality, and after "have" any words pass for a thing, as in "cats have fur and chase mice".
+## Known limits
+The game goes by words and not by sense, and lines that would need a dictionary are left to be misread.
+If an echo isn't what you meant, say `undo`, and put it another way.
 
-A denial covers a list that ends in "or" or "nor", so say "no legs or wings" to deny both, or "no
-legs but wings" to give the second. "No legs and wings" is turned down. So is a denial that has a
-reason, as in "cannot fly because they are heavy", and one that would leave something that it names,
-as "no stripes" would leave "black stripes". So are "no long legs", "cannot breathe without gills",
-"have lost their legs", "anything but fly" and "flippers in place of wings".
+### Verbs and lists
+- The game knows few verbs, and words without one take the verb before them. After "is" or "are" they
+  have to be a single word, not counting "quite" and its like or an "of ..." at the end. So "bees are
+  tiny and gather pollen" and "bees are tiny and bright yellow" are turned down. Say "and can gather
+  pollen" or "and are bright yellow".
+- A lone verb passes for a quality in "owls are shy and hoot". After "have", any words pass for a thing,
+  as in "cats have fur and chase mice".
+- A line is about one kind, so "birds have wings and fish have fins" and "cats eat birds that have
+  wings" are turned down. But a second kind with no known verb slips by, so "birds have wings and fish
+  fins" gives birds both.
+- A list needs commas or "and". "Legs; claws; fur" gives only fur, "legs + claws" only claws, and "gills
+  as well as lungs" only gills.
 
-But the dust goes by words and not by sense. "Earthbound", "have stopped flying" and "flippers for
-wings" leave the wings. A word that it doesn't know passes for a description, so "fake wings" and
-"formerly venomous" give the part. "Mostly hairless", "tails without fur", "can drown without gills" and
-"are helpless with no gills" take the whole part. A denial that is for show, such as "not clawed" or
-"non-venomous", doesn't keep off claws or venom that are given later.
+### Names and parents
+- Most unknown words pass for part of a name, and a new name begins directly under "creature". So
+  "emperor penguins" are no penguins until you say so, nor "pink birds" birds, and "octopi" are not
+  octopuses.
+- "Let there be heavy birds" makes a kind of that name, which then gets the decrees for "heavy birds".
+- "Cats are chasing mice" and "cats are a little shy" give cats a parent if they have none but
+  "creature". Otherwise such lines are turned down. To move a kind, name one that exists, with no
+  describing word before it, as in "a bat is a bird that is tiny".
+- "Tigers are orange" is only a remark, but "are a sort of orange" and "are salmon" name a parent if
+  there is such a kind.
 
-Each act stands for one part, so "cannot walk" takes legs and leaves hooves. "Can run fast" gives
-legs, and keeps off a broader kind's "cannot run fast", but "can run for miles" is for show. A place
-after such an act is a home, so "can walk on land" moves a kind to the plains.
+### Body parts and acts
+- An unknown word before a part passes for a description, so "fake wings" and "formerly venomous" give
+  the part. Any "of" passes for an amount, so "a fear of claws" gives claws.
+- Each act stands for one part, so "cannot walk" takes legs and leaves hooves.
+- A place after such an act is a home, so "can walk on land" moves a kind to the plains.
+- "Can run fast" gives legs, but "can run for miles" is for show.
+- "Hens can fly but not far" says that they are "not able to far". Say "but cannot fly far".
+- A thing for show keeps its first wording. After "goats have horns", "has a horn" is told as "horns".
 
-A line is about one kind, so "birds have wings and fish have fins" and "cats eat birds that have
-wings" are turned down. But a second kind with no verb that it knows slips by: "birds have wings and
-fish fins" gives birds both. Any "of" passes for an amount, so "a fear of claws" gives claws.
+### Denials that are turned down
+- "No legs and wings" is turned down, since the "no" may or may not reach the wings.
+- A denial can't have a reason or a condition, as "cannot fly because they are heavy" and "cannot
+  breathe without gills" do.
+- A denial can't leave something that it names, as "no stripes" would leave "black stripes".
+- A part that is described can't be denied, as in "no long legs".
+- Roundabout denials are turned down, such as "have lost their legs", "anything but fly" and "flippers
+  in place of wings".
 
-Most words that it doesn't know pass for part of a name, and a new name begins directly under
-"creature". So "emperor penguins" are no penguins until you say so, nor "pink birds" birds, and
-"octopi" are not octopuses. "Cats are chasing mice" and "cats are a little shy" give cats a parent if
-they have none but "creature". Otherwise such lines are turned down: to move a kind, name one that
-exists, with no describing word before it, as in "a bat is a bird that is tiny". "Tigers are orange"
-is only a remark, but "are a sort of orange" and "are salmon" name a parent if there is such a kind.
+### Denials that are misread
+- "Earthbound", "have stopped flying" and "flippers for wings" leave the wings.
+- "Mostly hairless", "tails without fur", "can drown without gills" and "are helpless with no gills"
+  take the whole part.
+- A denial that is for show, such as "not clawed" or "non-venomous", doesn't keep off claws or venom
+  that are given later. Nor does "no stripes" keep off a later "are striped".
 
-An "except" spares kinds of the subject, even at the end of the line, so "fish eat fish except sprats"
-doesn't save the sprats. Prey can't be described: "owls eat tiny mice" is turned down once there are
-mice, and until then makes a kind called "tiny mice". Until penguins are birds, "birds have wings but
-not penguins" says that birds have no penguins. And "can fly but not baby penguins" spares nobody,
-since it looks just like "but not chase penguins". "Aside from penguins" is turned down, but rarer
-wordings, such as "leaving out penguins", pass for a trait.
+### Sparing
+- An "except" spares kinds of the subject, even at the end of the line. So "fish eat fish except sprats"
+  doesn't save the sprats, and only leaves them out of the decree. "Fish eat everything but sprats" is
+  read the same way.
+- Until penguins are birds, "birds have wings but not penguins" says that birds have no penguins.
+- "Can fly but not baby penguins" spares nobody, since it looks just like "but not chase penguins".
+- "Aside from penguins" is turned down, but rarer wordings, such as "leaving out penguins", pass for a
+  trait.
 
-Lines that would need a dictionary, such as "owls are shy and hoot", are left to be misread. Each
-decree is echoed as it was understood, and `undo` takes it back.
-
-## Other known limits
+### Food and prey
+- Prey can't be described. "Owls eat tiny mice" is turned down once there are mice, and until then it
+  makes a kind called "tiny mice".
 - "Flies" at the end of a list of food is a verb. "Eat gnats and flies" gives wings, and "eat gnats but
   not flies" takes them, unless flies are below the subject.
-- "Legs; claws; fur" gives only fur, and "gills as well as lungs" only gills.
-- "A whale is really a beast" gives no parent, and "an eel is really a fish" adds the trait "really a".
-  "Whales are really beasts" works.
 - "Are able to eat gnats" is for show, so the myth may say that a bird is able to eat and cannot.
-- A thing for show keeps its first wording. After "goats have horns", "has a horn" is told as "horns".
-- "Let there be light, and let there be birds" is all one wonder, and is quoted with "and and".
+
+### Petitions
 - A plea such as "let birds eat deer flies" is turned down if you type it. Its number works.
-- If nothing is left alive, the myth says that there have been no complaints, even if there were.
+- A decree of your own counts as the answer even if it ends a hardship by causing a worse one.
 - A refusal also silences kinds that are made later with the same trouble, and `hear KIND` brings back
   only the first of a kind's refused petitions.
+
+### Wonders and the myth
+- A wonder, such as "let there be light", is only for the myth. So "let there be nuts on the ice" feeds
+  nobody.
+- "Let there be light, and let there be birds" is all one wonder. Any ", and" in a wonder is quoted as
+  "and and".
+- If nothing is left alive, the myth says that there have been no complaints, even if there were.
 
 ## What is proved
 The proofs are about decrees as the game understood them, which may not be what you meant. They don't
 cover the wording of what it prints, and they don't rule out a crash. That the game carries out each
 good line is only tested.
 
-Kinds and traits:
+### Kinds and traits
 - No kind is its own ancestor. A decree is turned down as a paradox only if it would make one so, or if
   its subject and parent share a spelling. A repeal is turned down as a paradox exactly when the parent
   that it would bring back is now below the kind.
@@ -115,7 +206,7 @@ Kinds and traits:
   That such a line still gives its traits, and which other moves are turned down, is only tested.
 - A decree that describes or spares never gives a parent. The other limits on it are only tested.
 
-Needs and petitions:
+### Needs and petitions
 - Whether a creature can move, eat and rest is judged by its traits, by all the prey that it may eat,
   and by whether a hunter of it lives where it sleeps. Dust is neither prey nor a threat.
 - No kind eats itself, and no one decree sets two kinds to eat each other.
@@ -128,7 +219,7 @@ Needs and petitions:
 - Every unmet need has a spokesman, of that kind or an ancestor. That he comes to the gate, unless you
   refused him, is only tested.
 
-Commands:
+### Commands
 - A line that isn't understood, a paradox, a repeal that is turned down, or a number that has no plea
   changes nothing, even during a hearing. Nor does `look`, `decrees`, `myth` or `help`.
 - A repeal strikes out one decree and no other. Every kind stays, and every decree keeps its number. A
@@ -154,28 +245,44 @@ of which food needs which body part.
   its "a".
 
 ## What is only tested
-- On generated worlds, some of them all hunters and some with decrees that describe or spare: the
-  decrees that a petition cites are enough to cause the trouble, none is beside the point, and every
-  spokesman has a plea. "It falls on" names the right kinds, and a tale quotes each such decree that
-  gives its animal a trait, and gives the description as the reason.
-- On generated games, with repeals among their turns: everyone in trouble is heard unless refused; a
-  hearing prints its need and decrees, and a number grants the plea beside it; `undo` goes back
-  through the whole game; the myth has the days, sayings, callers, counts and ending that the player
-  saw; and each animal's tale has its hearings in order, takes back just the repealed decrees that it
-  quotes, and describes it as it now is. Every name that a spokesman prints is of a kind that `look`
-  shows to have his need.
-- On generated sentences: a denial covers its list and no more; whatever words follow a denial, the
-  thing is taken away or the line is turned down; "too heavy to ..." gives only the build; a described
-  parent is the parent; an unknown verb gives no parent; little words change nothing; a gift is never
-  told as if denied; an echo makes the same world as the line did; a denied list that ends in "and"
-  is denied whole or turned down; a manner that is given only keeps off its own denial, whichever is
-  spoken first; the denial of a described part is turned down; and a bare quality means the same whether
-  or not a kind has that name.
-- On sentences put together from lists: a second subject, a hedge or a double denial is turned down; a
-  part or a build that follows a preposition is neither given nor taken; a denial changes nothing else,
-  and works on a noun or its adjective; a part that is lost, replaced or left out isn't kept; a stray
-  word or the other number makes no new kind; no name begins with "everything"; and a kind that one "let
-  there be" calls up isn't taken for a wonder. Each way to describe or spare gives the same decree. Two
-  descriptions at once are turned down, and so are other ways to spare, such as "aside from".
-- On examples: other ways to word a denial, what `look` and `decrees` show after a repeal, and the rest
-  of the wording.
+Apart from what is said above, how a line is read and all that the game prints are only tested.
+
+These are tested on generated worlds, some of them all hunters and some with decrees that describe or
+spare:
+- The decrees that a petition cites are enough to cause the trouble, and none is beside the point.
+- Every spokesman has a plea.
+- "It falls on" names the right kinds. A tale quotes each such decree that gives its animal a trait,
+  and gives the description as the reason.
+
+These are tested on generated games, with repeals among their turns:
+- Everyone in trouble is heard, unless he was refused. Every name that a spokesman prints is of a kind
+  that `look` shows to have his need.
+- A hearing prints its need and decrees, and a number grants the plea beside it.
+- `undo` goes back through the whole game.
+- The myth has the days, sayings, callers, counts and ending that the player saw.
+- Each animal's tale has its hearings in order, takes back just the repealed decrees that it quotes, and
+  describes the animal as it now is.
+
+These are tested on generated sentences:
+- A denial covers its list and no more. A denied list that ends in "and" is denied whole or turned down.
+- Whatever words follow a denial, the thing is taken away or the line is turned down. The denial of a
+  described part is turned down.
+- "Too heavy to ..." gives only the build.
+- A described parent is the parent, and an unknown verb gives no parent. A bare quality means the same
+  whether or not a kind has that name.
+- A manner that is given, as in "run fast", only keeps off its own denial, whichever is spoken first.
+- Little words, such as "very", change nothing.
+- A gift is never told as if denied, and an echo makes the same world as the line did.
+
+These are tested on sentences put together from lists:
+- A second subject, a hedge or a double denial is turned down.
+- A part or a build that follows a preposition is neither given nor taken.
+- A denial changes nothing else, and works on a noun or its adjective. A part that is lost, replaced or
+  left out isn't kept.
+- A stray word or the other number makes no new kind, and no name begins with "everything". A kind that
+  one "let there be" calls up isn't taken for a wonder.
+- Each way to describe or spare gives the same decree. Two descriptions at once are turned down, and so
+  are other ways to spare, such as "aside from".
+
+Examples test the other ways to word a denial, what `look` and `decrees` show after a repeal, and the
+rest of the wording.
