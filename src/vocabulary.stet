@@ -111,5 +111,5 @@ const tricks: List<Text> = [
 
 // The plain form of a verb that is understood without a "can", as in "a platypus lays eggs".
 pub fn trick(word: Str) -> Text? {
-  try tricks.first_where(verb => word == verb or word == "{verb}s")
+  try tricks.first_where(verb => word.strip_prefix(verb) is some("" | "s"))
 }

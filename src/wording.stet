@@ -32,6 +32,7 @@ pub fn sentence(line: Str) -> List<Text> {
 }
 
 fn is_word_char(char: Char) -> Bool {
+  if char is 'a'..='z' { return true }  // This saves searching Unicode's tables for most letters.
   is_visible = unicode.is_printable(char) and not char.is_space() and not char.is_unsafe_to_print()
   is_visible and not unicode.is_punctuation_or_symbol(char)
 }
